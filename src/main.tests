@@ -1,5 +1,6 @@
 // These tests run the real server on a simulated network, disk and clock, which starts on
 // 2027-03-01 just after 09:00 UTC.
+import json
 import server/scenarios { TestClient, anonymous, as_user }
 
 with scenarios
@@ -11,6 +12,40 @@ fn with_server(scene: fn()) { scenarios.run(main, settings: manager_settings, sc
 fn log_in(name: Str) -> TestClient {
   as_user(name)
     .with_login(anonymous().post("/login", "name={name}&password={name}+password", :form))
+}
+
+fn add_researcher(manager: TestClient, name: Str) -> TestClient {
+  account = json.object().put("name", name).put("password", "{name} password").finish()
+  expect manager.post("/researchers", account).status() == 201
+  log_in(name)
+}
+
+// ## Accounts
+
+test "only the manager adds researchers and keeps the records" {
+  with_server(() => {
+    ann = add_researcher(log_in("manager"), "ann")
+    expect ann.post("/researchers", `{"name":"bo","password":"bo password"}`).status() == 403
+    expect ann.put("/researchers/manager/password", `{"password":"ann password"}`).status() == 403
+    expect ann.put("/trees/fig", `{"bearing":0,"distance":30}`).status() == 403
+  })
+}
+
+test "a researcher changes their password, is shut out, and is let back in" {
+  with_server(() => {
+    manager = log_in("manager")
+    change = `{"old_password":"ann password","new_password":"a secret of mine"}`
+    expect add_researcher(manager, "ann").put("/me/password", change).status() == 200
+
+    login = `{"name":"ann","password":"a secret of mine"}`
+    ann = as_user("ann").with_login(anonymous().post("/login", login))
+    expect manager.delete("/researchers/ann").status() == 204
+    expect ann.put("/me/password", change).status() == 401
+    expect anonymous().post("/login", login).status() == 403
+
+    expect manager.put("/researchers/ann/password", `{"password":"ann password"}`).status() == 204
+    expect log_in("ann").post("/logout", "").status() == 204
+  })
 }
 
 // ## The station's records
