@@ -1,4 +1,7 @@
 // Where things are, as the crane's driver sees them: by bearing and distance from the mast.
+//
+// The arithmetic is on whole tenths of a degree and of a meter. Sines and cosines are rounded so
+// that a tree at the very edge of a disturbance is inside it.
 
 pub type Tenths = Decimal(1)
 
@@ -7,3 +10,95 @@ pub type Bearing = Tenths where 0 <= it < 360, "must be from 0 to 359.9 degrees"
 pub type Meters = Tenths where 0 <= it <= 1_000, "must be from 0 to 1000 meters"
 
 pub data Position { bearing: Bearing, distance: Meters }
+
+// The jib turns from one bearing to another by the shorter way. If they're exactly opposite, the
+// driver may choose, so it counts as turning both ways.
+pub data Swing { from: Bearing, to: Bearing }
+
+// ## Angles, in tenths of a degree
+
+const full_turn = 3_600
+const half_turn = 1_800
+const quarter_turn = 900
+
+type Angle = Int where 0 <= it <= half_turn
+
+fn angle_between(a: Bearing, b: Bearing) -> Angle {
+  difference = (a.units - b.units).abs()
+  min(difference, full_turn - difference)
+}
+
+// How close the jib comes to a bearing during a swing.
+fn Swing.closest_angle(self, bearing: Bearing) -> Angle {
+  claim every jib: Bearing {
+    if @passes(jib) { result <= angle_between(jib, bearing) }
+  }
+
+  claim if @passes(bearing) {
+    result == 0
+  } else {
+    result == angle_between(@from, bearing) or result == angle_between(@to, bearing)
+  }
+
+  (from_start, from_end) = (angle_between(@from, bearing), angle_between(@to, bearing))
+  is_on_the_way = from_start + from_end == angle_between(@from, @to)
+  if is_on_the_way { 0 } else { min(from_start, from_end) }
+}
+
+spec fn clockwise(from: Bearing, to: Bearing) -> Int { (to.units - from.units).floor_mod(3_600) }
+
+// Whether the jib points at a bearing at some time during the swing.
+spec fn Swing.passes(self, bearing: Bearing) -> Bool {
+  clockwise(@from, bearing) <= clockwise(@from, @to) <= 1_800
+    or clockwise(bearing, @from) <= clockwise(@to, @from) <= 1_800
+}
+
+// ## Distances
+
+const cosine_scale = 1_000_000_000
+
+// For each Angle, a whole number that's just above its cosine times `cosine_scale`.
+const cosines: List<Int> = List.filled_by(half_turn + 1, angle => {
+  scaled = (F64(angle) / 10.0).to_radians().cos() * F64(cosine_scale)
+  (scaled.round().to_int() else panic("a cosine is finite")) + 1
+})
+
+// Whether two positions are at most `reach` apart, by the law of cosines.
+pub fn Position.is_within(self, reach: Meters, other: Position) -> Bool {
+  (a, b, limit) = (@distance.units, other.distance.units, reach.units)
+  cosine = cosines[angle_between(@bearing, other.bearing)]
+  (a * a + b * b - limit * limit) * cosine_scale <= 2 * a * b * cosine
+}
+
+// Whether the jib comes within `reach` of a tree. It's taken to be long enough to pass over any.
+pub fn Swing.comes_within(self, reach: Meters, tree: Position) -> Bool {
+  // Past a right angle, the nearest part of the jib is at the mast.
+  angle = min(@closest_angle(tree.bearing), quarter_turn)
+  sine = -cosines[quarter_turn + angle]
+  tree.distance.units * sine <= reach.units * cosine_scale
+}
+
+// ## What's proved of them
+
+// However short the reach, work disturbs the tree that it's done in.
+pub proof fn work_reaches_its_own_tree(tree: Position, reach: Meters) {
+  claim tree.is_within(reach, tree)
+}
+
+pub proof fn swing_reaches_every_tree_under_it(swing: Swing, tree: Position, reach: Meters) {
+  claim if swing.passes(tree.bearing) { swing.comes_within(reach, tree) }
+}
+
+// Turning the whole site by any angle changes no answer, so north is a bearing like any other.
+pub proof fn north_is_not_special(
+  swing: Swing,
+  tree: Position,
+  turned_swing: Swing,
+  turned_tree: Position,
+  reach: Meters,
+) {
+  require clockwise(swing.from, turned_swing.from) == clockwise(tree.bearing, turned_tree.bearing)
+  require clockwise(swing.to, turned_swing.to) == clockwise(tree.bearing, turned_tree.bearing)
+  require tree.distance == turned_tree.distance
+  claim swing.comes_within(reach, tree) == turned_swing.comes_within(reach, turned_tree)
+}
