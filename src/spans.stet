@@ -1,0 +1,36 @@
+// Stretches of time, in whole minutes since 1970.
+
+// It includes `from` but not `until`, so one span may begin at the minute that another ends.
+pub data Span { from: Int, until: Int }
+
+pub fn Span.has(self, minute: Int) -> Bool { @from <= minute < @until }
+
+// Whether the two have a minute in common.
+pub fn Span.overlaps(self, other: Span) -> Bool {
+  max(@from, other.from) < min(@until, other.until)
+}
+
+// What's left of this span once the blocked ones are taken out, in order.
+pub fn Span.without(self, blocked: [Span]) -> List<Span> {
+  claim every minute: Int {
+    result.any(span => span.has(minute))
+      == (@has(minute) and not blocked.any(span => span.has(minute)))
+  }
+
+  in_order = blocked.filter(span => span.overlaps(self)).sorted_by(span => span.from)
+  var free = List<Span>(), next = @from
+  for done, span in in_order {
+    invariant @from <= next <= max(@from, @until)
+    invariant every earlier in in_order[..done] { min(earlier.until, @until) <= next }
+    invariant every minute: Int {
+      free.any(piece => piece.has(minute))
+        == (@from <= minute < next and not in_order.any(taken => taken.has(minute)))
+    }
+
+    if next < span.from { free.push(Span { from: next, until: span.from }) }
+    next = max(next, min(span.until, @until))
+  }
+
+  if next < @until { free.push(Span { from: next, until: @until }) }
+  free
+}

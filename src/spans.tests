@@ -1,0 +1,15 @@
+fn span(from: Int, until: Int) -> Span { Span { from, until } }
+
+test "spans that only touch don't overlap" {
+  expect not span(0, 10).overlaps(span(10, 20))
+  expect span(0, 11).overlaps(span(10, 20))
+  expect not span(5, 5).overlaps(span(0, 10))
+}
+
+test "what's left is in order and in whole pieces, however the blocked spans come" {
+  blocked = [span(70, 200), span(30, 40), span(-5, 10), span(32, 35), span(40, 50), span(60, 60)]
+  expect span(0, 100).without(blocked) == [span(10, 30), span(50, 70)]
+  expect span(0, 100).without([]) == [span(0, 100)]
+  expect span(0, 100).without([span(0, 100)]).is_empty()
+  expect span(100, 0).without([]).is_empty()
+}
