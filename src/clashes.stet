@@ -1,0 +1,208 @@
+// When one visit gets in the way of another: by needing the crane at the same time, or by
+// disturbing a tree during another study's quiet period.
+import ./geometry { Bearing, Meters, Position, Swing }
+import ./spans { Span }
+
+pub const minutes_per_day = 1_440
+pub const longest_visit = 7 * minutes_per_day
+pub const longest_wait = 90 * minutes_per_day
+
+// This is 9000-01-01, so all that follows a visit is still in a year that can be written.
+const last_minute = 2_567_655 * minutes_per_day
+
+// A time, in minutes since 1970.
+pub type Minute = Int where 0 <= it <= last_minute
+pub type Length = Int where 1 <= it <= longest_visit, "must be from 1 minute to 7 days"
+pub type Wait = Int where 0 <= it <= longest_wait, "must be from 0 minutes to 90 days"
+
+// How far something disturbs the trees, and for how many minutes after the visit has ended.
+pub data Disturbance { reach: Meters, lingers: Wait }
+
+pub data Crane { parking: Bearing, swing: Disturbance }
+
+// The minutes of quiet that a study needs on either side of a visit, as well as during it.
+pub data Quiet { before: Wait, after: Wait }
+
+pub data Place { tree: Text, position: Position }
+
+// A visit without its start, together with what the station's records say about it.
+pub data Plan {
+  study: Text,
+  minutes: Length,
+  places: List<Place>,  // in the order that they're visited
+  work: Disturbance,
+  quiet: Quiet?,
+}
+
+pub type Cause = work | swing
+
+// The kind is from the new visit's side.
+pub type ClashKind = crane_in_use | disturbs(Cause) | is_disturbed(Cause)
+
+// `trees` are those whose quiet would be broken, if the new visit began at one of `starts`.
+pub data Clash { kind: ClashKind, trees: List<Text>, starts: Span }
+
+// ## The rule
+
+// The bearings that the jib stops at, from parking to parking.
+spec fn route(crane: Crane, plan: Plan) -> [Bearing] {
+  [crane.parking] + plan.places.map(place => place.position.bearing) + [crane.parking]
+}
+
+spec fn is_reached(crane: Crane, source: Plan, cause: Cause, tree: Position) -> Bool {
+  stops = route(crane, source)
+  match cause {
+    :work => any place in source.places { place.position.is_within(source.work.reach, tree) }
+    :swing => any leg in 0..stops.size - 1 {
+      Swing { from: stops[leg], to: stops[leg + 1] }.comes_within(crane.swing.reach, tree)
+    }
+  }
+}
+
+// Whether visit `a` breaks the quiet of visit `b`. Either may be the earlier one.
+pub spec fn disturbs(crane: Crane, a: Plan, a_start: Int, b: Plan, b_start: Int) -> Bool {
+  quiet = b.quiet else return false
+  (quiet_from, quiet_until) = (b_start - quiet.before, b_start + b.minutes + quiet.after)
+  by_work = quiet_from < a_start + a.minutes + a.work.lingers
+    and any place in b.places { is_reached(crane, a, :work, place.position) }
+  by_swing = quiet_from < a_start + a.minutes + crane.swing.lingers
+    and any place in b.places { is_reached(crane, a, :swing, place.position) }
+  a.study != b.study and a_start < quiet_until and (by_work or by_swing)
+}
+
+pub spec fn can_both_go(crane: Crane, a: Plan, a_start: Int, b: Plan, b_start: Int) -> Bool {
+  (a_start + a.minutes <= b_start or b_start + b.minutes <= a_start)
+    and not disturbs(crane, a, a_start, b, b_start)
+    and not disturbs(crane, b, b_start, a, a_start)
+}
+
+// ## Where and when a visit disturbs
+
+fn Plan.reaches(self, crane: Crane, cause: Cause, tree: Position) -> Bool {
+  claim result == is_reached(crane, self, cause, tree)
+
+  match cause {
+    :work => @places.any(place => place.position.is_within(@work.reach, tree))
+    :swing => @swing_reaches(crane, tree)
+  }
+}
+
+fn Plan.swing_reaches(self, crane: Crane, tree: Position) -> Bool {
+  claim result == is_reached(crane, self, :swing, tree)
+
+  spec stops = route(crane, self)
+  var from = crane.parking
+  for done, place in @places {
+    invariant from == stops[done]
+    invariant every leg in 0..done {
+      not (Swing { from: stops[leg], to: stops[leg + 1] }).comes_within(crane.swing.reach, tree)
+    }
+
+    to = place.position.bearing
+    if (Swing { from, to }).comes_within(crane.swing.reach, tree) { return true }
+    from = to
+  }
+
+  Swing { from, to: crane.parking }.comes_within(crane.swing.reach, tree)
+}
+
+// The names of `other`'s trees that this visit reaches.
+fn Plan.trees_reached(self, crane: Crane, cause: Cause, other: Plan) -> List<Text> {
+  claim every name: Text {
+    result.has(name) == any place in other.places {
+      place.tree == name and is_reached(crane, self, cause, place.position)
+    }
+  }
+
+  other.places.filter(place => @reaches(crane, cause, place.position)).map(place => place.tree)
+}
+
+pub fn Plan.time_in_crane(self, start: Minute) -> Span {
+  Span { from: start, until: start + @minutes }
+}
+
+// Nobody says when the basket is at which tree, so the whole route counts for the whole visit.
+fn Plan.time_disturbing(self, crane: Crane, cause: Cause, start: Minute) -> Span {
+  lingers = match cause {
+    :work => @work.lingers
+    :swing => crane.swing.lingers
+  }
+
+  Span { from: start, until: start + @minutes + lingers }
+}
+
+pub fn Plan.quiet_period(self, start: Minute) -> Span? {
+  quiet = try @quiet
+  Span { from: start - quiet.before, until: start + @minutes + quiet.after }
+}
+
+// ## Finding clashes
+
+// `own` is a span of the new visit's, as if that began at 0. Returns the starts at which it would
+// overlap `fixed`.
+fn starts_meeting(own: Span, fixed: Span) -> Span {
+  Span { from: fixed.from - own.until + 1, until: fixed.until - own.from }
+}
+
+// Each way in which `new` clashes with a booked visit, at any of the starts that are `wanted`.
+pub fn find(
+  crane: Crane,
+  new: Plan,
+  wanted: Span,
+  booked: Plan,
+  booked_start: Minute,
+) -> List<Clash> {
+  claim every start in wanted.from..wanted.until {
+    result.any(clash => clash.starts.has(start))
+      == not can_both_go(crane, new, start, booked, booked_start)
+  }
+
+  claim every clash in result { clash.starts.overlaps(wanted) }
+
+  var found = List<Clash>()
+  in_use = starts_meeting(new.time_in_crane(0), booked.time_in_crane(booked_start))
+  if in_use.overlaps(wanted) {
+    found.push(Clash { kind: :crane_in_use, trees: [], starts: in_use })
+  }
+
+  if new.study == booked.study { return found }
+
+  for cause in Cause.all {
+    if booked.quiet_period(booked_start) is some(quiet) {
+      starts = starts_meeting(new.time_disturbing(crane, cause, 0), quiet)
+      if starts.overlaps(wanted) {
+        trees = new.trees_reached(crane, cause, booked)
+        if not trees.is_empty() { found.push(Clash { kind: :disturbs(cause), trees, starts }) }
+      }
+    }
+
+    if new.quiet_period(0) is some(quiet) {
+      starts = starts_meeting(quiet, booked.time_disturbing(crane, cause, booked_start))
+      if starts.overlaps(wanted) {
+        trees = booked.trees_reached(crane, cause, new)
+        if not trees.is_empty() {
+          found.push(Clash { kind: :is_disturbed(cause), trees, starts })
+        }
+      }
+    }
+  }
+
+  found
+}
+
+// The harm itself, with no reaches or routes: nobody from another study is in a tree while it's
+// meant to be quiet.
+pub proof fn nobody_climbs_a_quiet_tree(
+  crane: Crane,
+  a: Plan,
+  a_start: Minute,
+  b: Plan,
+  b_start: Minute,
+  shared: Place,
+  minute: Int,
+) {
+  require a.study != b.study and a.places.has(shared) and b.places.has(shared)
+  require a_start <= minute < a_start + a.minutes
+  require b.quiet_period(b_start) is some(quiet) and quiet.has(minute)
+  claim not can_both_go(crane, a, a_start, b, b_start)
+}
