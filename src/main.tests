@@ -73,3 +73,27 @@ test "a position that's out of range is refused" {
     }
   })
 }
+
+test "researchers read the crane, the activities and the trees, a page at a time" {
+  with_server(() => {
+    manager = log_in("manager")
+    ann = add_researcher(manager, "ann")
+    expect ann.get("/crane").status() == 404
+
+    crane = `{"parking_bearing":340.0,"swing_reach":2.0,"swing_linger_minutes":10}`
+    expect manager.put("/crane", crane).status() == 200
+    expect ann.get("/crane").body == crane
+
+    cutting = manager.put("/activities/cut", `{"takes":"cuttings","reach":10,"linger_minutes":240}`)
+    expect cutting.body == `{"name":"cut","takes":"cuttings","reach":10.0,"linger_minutes":240}`
+    expect ann.get("/activities").json_at("items.0") == cutting.body
+
+    for name in ["palm", "fig"] {
+      _ = manager.put("/trees/{name}", `{"bearing":0,"distance":30}`)
+    }
+
+    first = ann.get("/trees?limit=1")
+    expect first.text_at("items.0.name") == "fig"
+    expect ann.get("/trees?cursor={first.text_at("next")}").text_at("items.0.name") == "palm"
+  })
+}

@@ -1,11 +1,44 @@
 // The routes for the station's records, which the manager keeps and every researcher may read.
+import error
 import json { Json }
-import server/http { Request, Response, Staff }
+import server/http { Request, Response, SignedIn, Staff }
 import server/verbs { Verbs }
+import ./clashes { Crane, Disturbance, Wait }
 import ./geometry { Bearing, Meters, Position }
-import ./state { database, Name, Tree }
+import ./state { Activity, database, Name, Takes, Tree }
+import ./wire { Listing, Paging }
 
-pub fn add_routes(edit router: http.Router<Text>) { router.write("PUT /trees/:name", put_tree) }
+pub fn add_routes(edit router: http.Router<Text>) {
+  router.read("GET /crane", show_crane)
+  router.write("PUT /crane", put_crane)
+  router.read("GET /trees", list_trees)
+  router.write("PUT /trees/:name", put_tree)
+  router.read("GET /activities", list_activities)
+  router.write("PUT /activities/:name", put_activity)
+}
+
+// ## The crane
+
+data CraneForm is Json { parking_bearing: Bearing, swing_reach: Meters, swing_linger_minutes: Wait }
+
+fn show_crane(_: SignedIn<Text>) -> CraneForm {
+  Crane { parking, swing } = error.found(database.state().crane)
+  CraneForm {
+    parking_bearing: parking,
+    swing_reach: swing.reach,
+    swing_linger_minutes: swing.lingers,
+  }
+}
+
+fn put_crane(manager: Staff<Text>, request: Request, form: CraneForm) -> Response {
+  swing = Disturbance { reach: form.swing_reach, lingers: form.swing_linger_minutes }
+  database.write(request, manager, (state, _) => {
+    state.crane = Crane { parking: form.parking_bearing, swing }
+    http.json_of(200, form)
+  })
+}
+
+// ## Trees
 
 data TreeForm is Json { bearing: Bearing, distance: Meters }
 data TreeView is Json { name: Text, bearing: Bearing, distance: Meters }
@@ -14,10 +47,49 @@ fn tree_view(name: Str, tree: Tree) -> TreeView {
   TreeView { name, bearing: tree.position.bearing, distance: tree.position.distance }
 }
 
+fn list_trees(_: SignedIn<Text>, request: Request, paging: Paging) -> Listing<TreeView> {
+  database.read(request, state => {
+    wire.listing(
+      state.trees.all().page(paging.cursor, paging.limit, (name, tree) => tree_view(name, tree))
+    )
+  })
+}
+
 fn put_tree(manager: Staff<Text>, request: Request, name: Name, form: TreeForm) -> Response {
   tree = Tree { position: Position { bearing: form.bearing, distance: form.distance } }
   database.write(request, manager, (state, _) => {
     state.trees.put(name, tree)
     http.json_of(200, tree_view(name, tree))
+  })
+}
+
+// ## Activities
+
+data ActivityForm is Json { takes: Takes, reach: Meters, linger_minutes: Wait }
+data ActivityView is Json { name: Text, takes: Takes, reach: Meters, linger_minutes: Wait }
+
+fn activity_view(name: Str, activity: Activity) -> ActivityView {
+  Activity { takes, work } = activity
+  ActivityView { name, takes, reach: work.reach, linger_minutes: work.lingers }
+}
+
+fn list_activities(_: SignedIn<Text>, request: Request, paging: Paging) -> Listing<ActivityView> {
+  database.read(request, state => {
+    rows = state.activities.all()
+    wire.listing(rows.page(paging.cursor, paging.limit, (name, row) => activity_view(name, row)))
+  })
+}
+
+fn put_activity(
+  manager: Staff<Text>,
+  request: Request,
+  name: Name,
+  form: ActivityForm,
+) -> Response {
+  work = Disturbance { reach: form.reach, lingers: form.linger_minutes }
+  activity = Activity { takes: form.takes, work }
+  database.write(request, manager, (state, _) => {
+    state.activities.put(name, activity)
+    http.json_of(200, activity_view(name, activity))
   })
 }

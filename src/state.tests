@@ -11,9 +11,22 @@ fn broken_rule(user_id: Str, make_edit: fn(edit State)) -> Text? {
   tx.broken_rule.map(e => "{e.text()}")
 }
 
+const slight = Disturbance { reach: 5, lingers: 10 }
+const fig = Tree { position: Position { bearing: 10, distance: 20 } }
+
+type Record = crane | tree | activity
+
+fn change_record(edit state: State, record: Record) {
+  match record {
+    :crane => state.crane = Crane { parking: 0, swing: slight }
+    :tree => state.trees.put("new", fig)
+    :activity => state.activities.put("new", Activity { takes: :nothing, work: slight })
+  }
+}
+
 test "only the manager changes the station's records" {
-  tree = Tree { position: Position { bearing: 10, distance: 20 } }
-  expect broken_rule("manager", state => state.trees.put("fig", tree)) is none
-  expect broken_rule("ann", state => state.trees.put("fig", tree))
+  record = each(Record.all)
+  expect broken_rule("manager", state => change_record(edit state, record)) is none
+  expect broken_rule("ann", state => change_record(edit state, record))
     == "only the manager changes the station's records"
 }
