@@ -12,10 +12,12 @@ import server/saved_state
 import ./accounts
 import ./records
 import ./state { database, manager_role }
+import ./studies
 
 fn add_routes(edit router: http.Router<Text>) {
   accounts.add_routes(edit router)
   records.add_routes(edit router)
+  studies.add_routes(edit router)
   router.health("/healthz", () => true)
 }
 

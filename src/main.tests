@@ -97,3 +97,34 @@ test "researchers read the crane, the activities and the trees, a page at a time
     expect ann.get("/trees?cursor={first.text_at("next")}").text_at("items.0.name") == "palm"
   })
 }
+
+// ## Studies
+
+test "a researcher proposes a study, and only the manager confirms it" {
+  with_server(() => {
+    manager = log_in("manager")
+    ann = add_researcher(manager, "ann")
+    study = `{"name":"birds","quiet":{"before_minutes":120,"after_minutes":15}}`
+    id = ann.post("/studies", study).text_at("id")
+    expect ann.post("/studies/{id}/confirm", "").status() == 403
+    expect ann.get("/studies/{id}").json_at("confirmed") == "false"
+
+    expect manager.post("/studies/{id}/confirm", "").status() == 200
+    expect ann.get("/studies").json_at("items.0").replace(id, "ID")
+      == `{"id":"ID","name":"birds","researcher":"ann",`
+        + `"quiet":{"before_minutes":120,"after_minutes":15},"confirmed":true}`
+  })
+}
+
+test "only its researcher or the manager withdraws a study" {
+  with_server(() => {
+    manager = log_in("manager")
+    (ann, bo) = (add_researcher(manager, "ann"), add_researcher(manager, "bo"))
+    for client in [ann, manager] {
+      id = ann.post("/studies", `{"name":"leaves"}`).text_at("id")
+      expect bo.delete("/studies/{id}").status() == 403
+      expect client.delete("/studies/{id}").status() == 204
+      expect ann.get("/studies/{id}").status() == 404
+    }
+  })
+}

@@ -1,7 +1,7 @@
 // The stored data, and the rules that every change to it has to follow.
 import server/saved_state { Tx }
 import server/store
-import ./clashes { Crane, Disturbance }
+import ./clashes { Crane, Disturbance, Quiet }
 import ./geometry { Position }
 
 // Researchers have role 0.
@@ -17,10 +17,26 @@ pub type Takes = nothing | samples | cuttings
 
 pub data Activity { takes: Takes, work: Disturbance }
 
+// A study with no `quiet` doesn't mind being disturbed.
+pub data Study {
+  name: Name,
+  researcher_id: Text,
+  researcher_name: Text,
+  quiet: Quiet?,
+  is_confirmed: Bool = false,
+}
+
+pub data StudyIndexes { researcher: store.Index<Text> }
+
+pub StudyIndexes is store.Indexes<Text, Study> {
+  fn add_keys(edit self, _id: Text, study: Study) { @researcher.add(study.researcher_id) }
+}
+
 pub type State {
   pub crane: Crane? = none,
   pub trees: store.Table<Text, Tree> = store.Table(),           // by name
   pub activities: store.Table<Text, Activity> = store.Table(),  // by name
+  pub studies: store.Table<Text, Study, store.InMemory, StudyIndexes> = store.Table(),
 }
 
 pub State is store.Tables
@@ -32,14 +48,39 @@ pub State is saved_state.Stored {
 
   fn rules(before: State, after: State, edit tx: Tx) {
     // A new table won't compile until it's listed here.
-    State { crane, trees, activities } = after
+    State { crane, trees, activities, studies } = after
+    is_manager = tx.role >= manager_role
 
     keeps_records = crane == before.crane
       and trees.all_changes(before.trees, (_, _, _) => false)
       and activities.all_changes(before.activities, (_, _, _) => false)
+    tx.guard_rule("only the manager changes the station's records", keeps_records or is_manager)
+
+    only_own_studies = studies.all_old_rows(before.studies, it => it.researcher_id == tx.user_id)
+      and studies.all_new_values(before.studies, it => it.researcher_id, id => id == tx.user_id)
+    tx.guard_rule("a researcher changes only their own studies", only_own_studies or is_manager)
+
+    confirms_none = studies.all_new_values(before.studies, it => it.is_confirmed, it => not it)
+    tx.guard_rule("only the manager confirms a study", confirms_none or is_manager)
+
+    // The manager confirmed it for that much quiet, and others have booked around it.
+    keeps_quiet = studies.all_changes(before.studies, (_, was, now) => match (was, now) {
+      (some(earlier), some(later)) => earlier.quiet == later.quiet
+      else => true
+    })
+
+    kept_quiet = tx.keeps_rule("the quiet that a study needs never changes", keeps_quiet)
+    proved require kept_quiet
+
+    within_quota = studies.all_new_values(
+      before.studies,
+      it => it.researcher_id,
+      id => studies.count_by(it => it.researcher, id) <= 1_000,
+    )
     tx.guard_rule(
-      "only the manager changes the station's records",
-      keeps_records or tx.role >= manager_role,
+      "a researcher has at most 1,000 studies",
+      within_quota,
+      message: "You have too many studies.",
     )
   }
 }

@@ -1,18 +1,36 @@
 // These tests break each rule in `State.rules` on purpose. The routes never do, so nothing else
 // would notice if a rule were weakened or removed.
 
+const slight = Disturbance { reach: 5, lingers: 10 }
+const fig = Tree { position: Position { bearing: 10, distance: 20 } }
+
+fn study_of(researcher: Str, is_confirmed: Bool) -> Study {
+  quiet = Quiet { before: 60, after: 0 }
+  Study {
+    name: "birds",
+    researcher_id: researcher,
+    researcher_name: researcher,
+    quiet,
+    is_confirmed,
+  }
+}
+
+// Each study's id is its researcher's, and only Cy's isn't confirmed.
+fn station() -> State {
+  var state = State {}
+  for id in ["ann", "bo", "cy"] { state.studies.put(id, study_of(id, id != "cy")) }
+  state
+}
+
 // Returns the name of the rule that refuses this edit, if any does.
 fn broken_rule(user_id: Str, make_edit: fn(edit State)) -> Text? {
-  before = State {}
+  before = station()
   role = if user_id == "manager" { manager_role } else { 0 }
   var after = copy before, tx = saved_state.fake_tx(user_id, Moment.epoch(), role)
   make_edit(edit after)
   saved_state.run_rules(before, after, edit tx)
   tx.broken_rule.map(e => "{e.text()}")
 }
-
-const slight = Disturbance { reach: 5, lingers: 10 }
-const fig = Tree { position: Position { bearing: 10, distance: 20 } }
 
 type Record = crane | tree | activity
 
@@ -29,4 +47,33 @@ test "only the manager changes the station's records" {
   expect broken_rule("manager", state => change_record(edit state, record)) is none
   expect broken_rule("ann", state => change_record(edit state, record))
     == "only the manager changes the station's records"
+}
+
+test "a researcher changes only their own studies" {
+  rule = "a researcher changes only their own studies"
+  expect broken_rule(each("ann", "manager"), state => state.studies.remove("ann")) is none
+  expect broken_rule("bo", state => state.studies.remove("ann")) == rule
+  expect broken_rule("bo", state => state.studies.put("new", study_of("ann", false))) == rule
+}
+
+test "only the manager confirms a study" {
+  expect broken_rule("manager", state => state.studies.put("cy", study_of("cy", true))) is none
+  expect broken_rule("cy", state => state.studies.put(each("cy", "new"), study_of("cy", true)))
+    == "only the manager confirms a study"
+}
+
+test "the quiet that a study needs never changes" {
+  careless = Study { ..study_of("ann", true), quiet: none }
+  expect broken_rule("manager", state => state.studies.put("ann", careless))
+    == "the quiet that a study needs never changes"
+}
+
+fn propose_many(edit state: State, count: Int) {
+  for i in 0..count { state.studies.put("{i}", study_of("ann", false)) }
+}
+
+test "a researcher has at most 1,000 studies" {
+  expect broken_rule("ann", state => propose_many(edit state, 999)) is none
+  expect broken_rule("ann", state => propose_many(edit state, 1_000))
+    == "You have too many studies."
 }
