@@ -3,6 +3,8 @@
 // It includes `from` but not `until`, so one span may begin at the minute that another ends.
 pub data Span { from: Int, until: Int }
 
+pub fn just(minute: Int) -> Span { Span { from: minute, until: minute + 1 } }
+
 pub fn Span.has(self, minute: Int) -> Bool { @from <= minute < @until }
 
 // Whether the two have a minute in common.

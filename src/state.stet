@@ -1,7 +1,7 @@
 // The stored data, and the rules that every change to it has to follow.
 import server/saved_state { Tx }
 import server/store
-import ./clashes { Crane, Disturbance, Quiet }
+import ./clashes { Crane, Disturbance, Length, Minute, Quiet }
 import ./geometry { Position }
 
 // Researchers have role 0.
@@ -32,11 +32,31 @@ pub StudyIndexes is store.Indexes<Text, Study> {
   fn add_keys(edit self, _id: Text, study: Study) { @researcher.add(study.researcher_id) }
 }
 
+// In the order that they're visited.
+pub type TreeNames = List<Name>
+  where 1 <= it.size <= 30 and it.all(name => it.count(other => other == name) == 1),
+    "must name 1 to 30 different trees"
+
+// What a researcher asks for, apart from when.
+pub data Trip { study_id: Text, activity: Name, trees: TreeNames, minutes: Length }
+
+pub data Visit { trip: Trip, start: Minute }
+
+pub data VisitIndexes { start: store.Index<Int>, study: store.Index<(Text, Int)> }
+
+pub VisitIndexes is store.Indexes<Text, Visit> {
+  fn add_keys(edit self, _id: Text, visit: Visit) {
+    @start.add(visit.start)
+    @study.add((visit.trip.study_id, visit.start))
+  }
+}
+
 pub type State {
   pub crane: Crane? = none,
   pub trees: store.Table<Text, Tree> = store.Table(),           // by name
   pub activities: store.Table<Text, Activity> = store.Table(),  // by name
   pub studies: store.Table<Text, Study, store.InMemory, StudyIndexes> = store.Table(),
+  pub visits: store.Table<Text, Visit, store.InMemory, VisitIndexes> = store.Table(),
 }
 
 pub State is store.Tables
@@ -48,7 +68,7 @@ pub State is saved_state.Stored {
 
   fn rules(before: State, after: State, edit tx: Tx) {
     // A new table won't compile until it's listed here.
-    State { crane, trees, activities, studies } = after
+    State { crane, trees, activities, studies, visits: _ } = after
     is_manager = tx.role >= manager_role
 
     keeps_records = crane == before.crane

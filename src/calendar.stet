@@ -1,0 +1,143 @@
+// What stands in the way of a trip, given all that's stored.
+import ./clashes { ClashKind, longest_visit, longest_wait, Minute, Place, Plan }
+import ./spans { Span }
+import ./state { State, Trip, Visit }
+import ./geometry { Position }
+
+pub type Reason = in_the_past | clash(visit_id: Text, kind: ClashKind)
+
+// The trip can't begin at any of `starts`.
+pub data Obstacle { reason: Reason, trees: List<Text>, starts: Span }
+
+// ## The rule
+
+spec fn plan_of(state: State, trip: Trip) -> Plan? {
+  study = try state.studies.row(trip.study_id)
+  activity = try state.activities.row(trip.activity)
+  if not trip.trees.all(name => state.trees.row(name) is not none) { return none }
+  places = trip.trees.map(name => Place { tree: name, position: position_of(state, name) })
+  Plan {
+    study: trip.study_id,
+    minutes: trip.minutes,
+    places,
+    work: activity.work,
+    quiet: study.quiet,
+  }
+}
+
+spec fn position_of(state: State, tree: Str) -> Position {
+  state.trees.row(tree)?.position else Position { bearing: 0, distance: 0 }
+}
+
+spec fn is_clear_of(state: State, trip: Trip, start: Int, booked: Visit) -> Bool {
+  crane = state.crane else return false
+  new = plan_of(state, trip) else return false
+  other = plan_of(state, booked.trip) else return true
+  clashes.can_both_go(crane, new, start, other, booked.start)
+}
+
+pub spec fn is_workable(state: State, trip: Trip, start: Int, now: Int) -> Bool {
+  start > now and every id: Text {
+    if state.visits.row(id) is some(booked) { is_clear_of(state, trip, start, booked) }
+  }
+}
+
+// ## Other visits
+
+// Visits keep only names, so the manager's corrections apply to those that are already booked.
+pub fn plan(state: State, trip: Trip) -> Plan {
+  claim plan_of(state, trip) == some(result)
+
+  study = state.studies.get(trip.study_id) else panic("a trip's study exists")
+  activity = state.activities.get(trip.activity) else panic("a trip's activity exists")
+  places = trip.trees.map(name => {
+    tree = state.trees.get(name) else panic("a trip's trees exist")
+    Place { tree: name, position: tree.position }
+  })
+
+  Plan {
+    study: trip.study_id,
+    minutes: trip.minutes,
+    places,
+    work: activity.work,
+    quiet: study.quiet,
+  }
+}
+
+// Two visits that start this far apart can't clash: one lasts, then lingers, and only then does the
+// other's quiet begin.
+const safe_gap = longest_visit + 2 * longest_wait
+
+// The visits that are near enough in time to clash with one that starts in this span, by id.
+fn visits_near(state: State, starts: Span) -> List<(Text, Visit)> {
+  claim every (id, visit) in result { state.visits.row(id) == some(visit) }
+  claim every id: Text {
+    if state.visits.row(id) is some(visit)
+        and starts.from - safe_gap <= visit.start < starts.until + safe_gap {
+      result.has((id, visit))
+    }
+  }
+
+  by_start = state.visits.all_by(it => it.start)
+  by_start.from(starts.from - safe_gap).before(starts.until + safe_gap).to_list()
+}
+
+pub fn visits_in_the_way(state: State, trip: Trip, wanted: Span) -> List<Obstacle> {
+  claim every start in wanted.from..wanted.until {
+    result.any(obstacle => obstacle.starts.has(start)) == any id: Text {
+      state.visits.row(id) is some(booked) and not is_clear_of(state, trip, start, booked)
+    }
+  }
+
+  claim every obstacle in result { obstacle.starts.overlaps(wanted) }
+
+  crane = state.crane else panic("a trip has a crane")
+  new = plan(state, trip)
+  nearby = visits_near(state, wanted)
+  var found = List<Obstacle>()
+  for done, (id, booked) in nearby {
+    invariant every start in wanted.from..wanted.until {
+      found.any(obstacle => obstacle.starts.has(start))
+        == any (_, earlier) in nearby[..done] { not is_clear_of(state, trip, start, earlier) }
+    }
+
+    found += clashes.find(crane, new, wanted, plan(state, booked.trip), booked.start).map(clash => {
+      Obstacle { reason: :clash(id, clash.kind), trees: clash.trees, starts: clash.starts }
+    })
+  }
+
+  found
+}
+
+// ## Everything together
+
+// Each thing that keeps a trip from beginning at one of the `wanted` minutes.
+pub fn obstacles(state: State, trip: Trip, wanted: Span, now: Int) -> List<Obstacle> {
+  claim every start in wanted.from..wanted.until {
+    result.any(obstacle => obstacle.starts.has(start)) == not is_workable(state, trip, start, now)
+  }
+
+  claim every obstacle in result { obstacle.starts.overlaps(wanted) }
+
+  var found = List<Obstacle>()
+  past = Span { from: wanted.from, until: now + 1 }
+  if past.overlaps(wanted) {
+    found.push(Obstacle { reason: :in_the_past, trees: [], starts: past })
+  }
+
+  found + visits_in_the_way(state, trip, wanted)
+}
+
+// Books the visit unless something is in its way, and returns what is.
+pub fn book(edit state: State, id: Str, visit: Visit, now: Int) -> List<Obstacle> {
+  claim result.is_empty() == is_workable(old state, visit.trip, visit.start, now)
+  claim if result.is_empty() {
+    state.visits.row(id) == some(visit) and state.visits.differs_only_at(old state.visits, id)
+  } else {
+    identical(state, old state)
+  }
+
+  found = obstacles(state, visit.trip, spans.just(visit.start), now)
+  if found.is_empty() { state.visits.insert(id, visit) }
+  found
+}

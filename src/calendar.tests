@@ -1,0 +1,39 @@
+import ./clashes { Crane, Disturbance, Quiet }
+import ./state { Activity, Study, Tree }
+
+// It has one tree, and every time is as long as it may be.
+fn slow_station() -> State {
+  lasting = Disturbance { reach: 0, lingers: longest_wait }
+  var state = State { crane: Crane { parking: 0, swing: Disturbance { reach: 0, lingers: 0 } } }
+  state.trees.put("fig", Tree { position: Position { bearing: 90, distance: 20 } })
+  state.activities.put("climb", Activity { takes: :nothing, work: lasting })
+  leaves = Study { name: "a study", researcher_id: "ann", researcher_name: "ann", quiet: none }
+  state.studies.put("leaves", leaves)
+  state.studies.put("birds", Study { ..leaves, quiet: Quiet { before: longest_wait, after: 0 } })
+  state
+}
+
+fn visit(study_id: Str, start: Minute) -> Visit {
+  Visit {
+    trip: Trip { study_id, activity: "climb", trees: ["fig"], minutes: longest_visit },
+    start,
+  }
+}
+
+test "a clash is found at the longest range, whichever visit is booked first" {
+  is_far_enough = each(false, true)
+  days_187 = 187 * 24 * 60
+  leaves = visit("leaves", 100)
+  birds = visit("birds", 100 + days_187 - if is_far_enough { 0 } else { 1 })
+  (first, second) = each((leaves, birds), (birds, leaves))
+  var state = slow_station()
+  expect book(edit state, "first", first, 0).is_empty()
+  expect book(edit state, "second", second, 0).is_empty() == is_far_enough
+  expect state.visits.has("second") == is_far_enough
+}
+
+test "a visit begins after the present minute" {
+  var state = slow_station()
+  expect book(edit state, "late", visit("birds", 100), 100).map(it => it.reason) == [:in_the_past]
+  expect book(edit state, "soon", visit("birds", 101), 100).is_empty()
+}
