@@ -48,7 +48,7 @@ pub spec fn is_workable(state: State, trip: Trip, start: Int, now: Int) -> Bool 
 pub fn plan(state: State, trip: Trip) -> Plan {
   claim plan_of(state, trip) == some(result)
 
-  study = state.studies.get(trip.study_id) else panic("a trip's study exists")
+  study = state.study(trip.study_id)
   activity = state.activities.get(trip.activity) else panic("a trip's activity exists")
   places = trip.trees.map(name => {
     tree = state.trees.get(name) else panic("a trip's trees exist")

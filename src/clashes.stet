@@ -8,12 +8,14 @@ pub const longest_visit = 7 * minutes_per_day
 pub const longest_wait = 90 * minutes_per_day
 
 // This is 9000-01-01, so all that follows a visit is still in a year that can be written.
-const last_minute = 2_567_655 * minutes_per_day
+pub const last_minute = 2_567_655 * minutes_per_day
 
 // A time, in minutes since 1970.
 pub type Minute = Int where 0 <= it <= last_minute
 pub type Length = Int where 1 <= it <= longest_visit, "must be from 1 minute to 7 days"
 pub type Wait = Int where 0 <= it <= longest_wait, "must be from 0 minutes to 90 days"
+
+pub fn minute_of(time: Moment) -> Int { time.micros().floor_div(60_000_000) }
 
 // How far something disturbs the trees, and for how many minutes after the visit has ended.
 pub data Disturbance { reach: Meters, lingers: Wait }

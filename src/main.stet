@@ -13,11 +13,13 @@ import ./accounts
 import ./records
 import ./state { database, manager_role }
 import ./studies
+import ./visits
 
 fn add_routes(edit router: http.Router<Text>) {
   accounts.add_routes(edit router)
   records.add_routes(edit router)
   studies.add_routes(edit router)
+  visits.add_routes(edit router)
   router.health("/healthz", () => true)
 }
 

@@ -1,7 +1,7 @@
 // These tests run the real server on a simulated network, disk and clock, which starts on
 // 2027-03-01 just after 09:00 UTC.
 import json
-import server/scenarios { TestClient, anonymous, as_user }
+import server/scenarios { Reply, TestClient, anonymous, as_user }
 
 with scenarios
 
@@ -126,5 +126,160 @@ test "only its researcher or the manager withdraws a study" {
       expect client.delete("/studies/{id}").status() == 204
       expect ann.get("/studies/{id}").status() == 404
     }
+  })
+}
+
+// ## Booking
+
+data Researcher { client: TestClient, study: Text }
+
+// Ann watches birds, which need two hours of quiet before and 15 minutes after. Bo studies leaves.
+data Station { manager: TestClient, ann: Researcher, bo: Researcher }
+
+fn put_record(manager: TestClient, path: Str, body: Str) {
+  expect manager.put(path, body).status() == 200
+}
+
+fn with_study(manager: TestClient, name: Str, proposal: Str) -> Researcher {
+  client = add_researcher(manager, name)
+  study = client.post("/studies", proposal).text_at("id")
+  expect manager.post("/studies/{study}/confirm", "").status() == 200
+  Researcher { client, study }
+}
+
+// The crane parks just west of north. The nest is due north, with the fig beside it, and the palm
+// is far beyond it. The kapok is in the other direction.
+fn open_station() -> Station {
+  manager = log_in("manager")
+  put_record(manager, "/crane", `{"parking_bearing":340,"swing_reach":2,"swing_linger_minutes":10}`)
+  put_record(manager, "/trees/nest", `{"bearing":0,"distance":40}`)
+  put_record(manager, "/trees/fig", `{"bearing":350,"distance":40}`)
+  put_record(manager, "/trees/palm", `{"bearing":60,"distance":40}`)
+  put_record(manager, "/trees/kapok", `{"bearing":250,"distance":40}`)
+  put_record(manager, "/activities/watch", `{"takes":"nothing","reach":0,"linger_minutes":0}`)
+  put_record(manager, "/activities/fog", `{"takes":"samples","reach":10,"linger_minutes":240}`)
+
+  birds = `{"name":"birds","quiet":{"before_minutes":120,"after_minutes":15}}`
+  ann = with_study(manager, "ann", birds)
+  Station { manager, ann, bo: with_study(manager, "bo", `{"name":"leaves"}`) }
+}
+
+// A time on the day after the clock starts.
+fn tomorrow(time: Str) -> Text { "2027-03-02T{time}:00.000Z" }
+
+fn Researcher.trip(self, activity: Str, trees: List<Text>) -> json.Writer {
+  json.object()
+    .put("study", @study)
+    .put("activity", activity)
+    .put("trees", trees)
+    .put("minutes", 60)
+}
+
+fn Researcher.book(self, activity: Str, tree: Str, time: Str) -> Reply {
+  @client.post("/visits", @trip(activity, [tree]).put("start", tomorrow(time)).finish())
+}
+
+// Each conflict in a few words, such as "would_disturb work nest of birds".
+fn conflicts_in(reply: Reply) -> List<Text> {
+  json.parse(reply.body).at("conflicts").items().map(it => {
+    words = [it.at("reason").opt_text(), it.at("cause").opt_text()].filter_map(word => word)
+    trees = it.at("trees").decode<List<Text>>()
+    study = it.at("study").at("name").opt_text().map(name => " of {name}") else ""
+    "{(words + trees).join(" ")}{study}"
+  })
+}
+
+test "a booked visit shows its quiet period, and the calendar is in order" {
+  with_server(() => {
+    Station { ann, bo, .. } = open_station()
+    booked = ann.book("watch", "nest", "12:00")
+    expect booked.status() == 201
+    expect booked.text_at("quiet_period.from") == tomorrow("10:00")
+    expect booked.text_at("quiet_period.until") == tomorrow("13:15")
+    expect bo.client.get("/visits/{booked.text_at("id")}").body == booked.body
+
+    earlier = bo.book("fog", "kapok", "11:00")
+    expect bo.client.get("/visits").json_at("items") == "[{earlier.body},{booked.body}]"
+    expect bo.client.get("/visits?from={tomorrow("11:01")}").json_at("items") == "[{booked.body}]"
+  })
+}
+
+test "a visit can't disturb a quiet period from before it or from after it" {
+  with_server(() => {
+    Station { ann, bo, .. } = open_station()
+    booked = ann.book("watch", "nest", "12:00")
+    for time in ["05:01", "13:14"] {
+      refused = bo.book("fog", "fig", time)
+      expect refused.status() == 409
+      expect conflicts_in(refused) == ["would_disturb work nest of birds"]
+      expect refused.text_at("conflicts.0.visit") == booked.text_at("id")
+      expect refused.text_at("conflicts.0.study.researcher") == "ann"
+      expect refused.text_at("conflicts.0.first_start") == tomorrow("05:01")
+      expect refused.text_at("conflicts.0.last_start") == tomorrow("13:14")
+    }
+
+    for time in ["05:00", "13:15"] { expect bo.book("fog", "fig", time).status() == 201 }
+  })
+}
+
+test "a quiet period can't be booked where a booked visit would disturb it" {
+  with_server(() => {
+    Station { ann, bo, .. } = open_station()
+    expect bo.book("fog", "fig", "08:00").status() == 201
+    for time in ["06:46", "14:59"] {
+      expect conflicts_in(ann.book("watch", "nest", time))
+        == ["would_be_disturbed work nest of leaves"]
+    }
+
+    for time in ["06:45", "15:00"] { expect ann.book("watch", "nest", time).status() == 201 }
+  })
+}
+
+test "a swing across north disturbs the nest, and the crane takes one visit at a time" {
+  with_server(() => {
+    Station { ann, bo, .. } = open_station()
+    expect ann.book("watch", "nest", "12:00").status() == 201
+    expect conflicts_in(bo.book("fog", "palm", "10:30")) == ["would_disturb swing nest of birds"]
+    expect conflicts_in(bo.book("fog", "kapok", "11:01")) == ["crane_in_use of birds"]
+    expect bo.book("fog", "kapok", "11:00").status() == 201
+  })
+}
+
+test "a request that's wrong is refused with its field" {
+  with_server(() => {
+    Station { bo, .. } = open_station()
+    good = bo.trip("fog", ["fig", "palm"]).put("start", tomorrow("12:00")).finish()
+    for (field, right, wrong) in [
+      ("study", bo.study[..], "nothing"),
+      ("activity", "fog", "dance"),
+      ("trees[1]", "palm", "oak"),
+      ("trees", "palm", "fig"),
+      ("trees", `"fig","palm"`, ""),
+      ("minutes", ":60", ":0"),
+      ("start", "12:00:00", "12:00:30"),
+      ("start", "2027-", "9999-"),
+    ] {
+      refused = bo.client.post("/visits", good.replace(right, wrong))
+      expect refused.status() == 400 and refused.text_at("field") == field
+    }
+
+    expect conflicts_in(bo.client.post("/visits", good.replace("2027-", "2026-")))
+      == ["in_the_past"]
+  })
+}
+
+test "a researcher books only for a study of their own that's confirmed" {
+  with_server(() => {
+    Station { ann, bo, .. } = open_station()
+    expect Researcher { ..bo, study: ann.study }.book("fog", "fig", "12:00").status() == 403
+    proposed = Researcher {
+      ..bo,
+      study: bo.client.post("/studies", `{"name":"ants"}`).text_at("id"),
+    }
+
+    expect proposed.book("fog", "fig", "12:00").text_at("error") == "not_confirmed"
+
+    expect bo.book("fog", "fig", "12:00").status() == 201
+    expect bo.client.delete("/studies/{bo.study}").text_at("error") == "has_visits"
   })
 }

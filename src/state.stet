@@ -3,6 +3,8 @@ import server/saved_state { Tx }
 import server/store
 import ./clashes { Crane, Disturbance, Length, Minute, Quiet }
 import ./geometry { Position }
+import ./calendar
+import ./spans
 
 // Researchers have role 0.
 pub const manager_role = 1
@@ -63,12 +65,18 @@ pub State is store.Tables
 
 pub const database = saved_state.Database<State>.new()
 
+pub fn State.study(self, id: Str) -> Study { @studies.get(id) else panic("a trip's study exists") }
+
+pub fn State.visit_count(self, study_id: Str) -> Size {
+  @visits.all_by(it => it.study).under(study_id).count()
+}
+
 pub State is saved_state.Stored {
   keeps_members = true
 
   fn rules(before: State, after: State, edit tx: Tx) {
     // A new table won't compile until it's listed here.
-    State { crane, trees, activities, studies, visits: _ } = after
+    State { crane, trees, activities, studies, visits } = after
     is_manager = tx.role >= manager_role
 
     keeps_records = crane == before.crane
@@ -102,5 +110,24 @@ pub State is saved_state.Stored {
       within_quota,
       message: "You have too many studies.",
     )
+
+    is_confirmed = visits.all_new_values(
+      before.visits,
+      visit => visit.trip.study_id,
+      id => studies.get(id)?.is_confirmed == true,
+    )
+      and studies.all_changes(before.studies, (id, _, study) => {
+        study?.is_confirmed == true or after.visit_count(id) == 0
+      })
+
+    tx.guard_rule("only a confirmed study has visits", is_confirmed)
+
+    // A booked visit always clashes with itself, over the crane.
+    is_clear = visits.all_changes(before.visits, (_, _, row) => {
+      visit = row else return true
+      calendar.visits_in_the_way(after, visit.trip, spans.just(visit.start)).size == 1
+    })
+
+    tx.guard_rule("a new visit clashes with no other", is_clear)
   }
 }

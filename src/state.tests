@@ -15,9 +15,16 @@ fn study_of(researcher: Str, is_confirmed: Bool) -> Study {
   }
 }
 
-// Each study's id is its researcher's, and only Cy's isn't confirmed.
+fn visit(study_id: Str, start: Minute) -> Visit {
+  Visit { trip: Trip { study_id, activity: "watch", trees: ["fig"], minutes: 30 }, start }
+}
+
+// Each study's id is its researcher's, and only Cy's isn't confirmed. Ann has booked a visit.
 fn station() -> State {
-  var state = State {}
+  var state = State { crane: Crane { parking: 90, swing: slight } }
+  state.trees.put("fig", fig)
+  state.activities.put("watch", Activity { takes: :nothing, work: slight })
+  state.visits.put("booked", visit("ann", 1_000))
   for id in ["ann", "bo", "cy"] { state.studies.put(id, study_of(id, id != "cy")) }
   state
 }
@@ -51,8 +58,8 @@ test "only the manager changes the station's records" {
 
 test "a researcher changes only their own studies" {
   rule = "a researcher changes only their own studies"
-  expect broken_rule(each("ann", "manager"), state => state.studies.remove("ann")) is none
-  expect broken_rule("bo", state => state.studies.remove("ann")) == rule
+  expect broken_rule(each("cy", "manager"), state => state.studies.remove("cy")) is none
+  expect broken_rule("bo", state => state.studies.remove("cy")) == rule
   expect broken_rule("bo", state => state.studies.put("new", study_of("ann", false))) == rule
 }
 
@@ -76,4 +83,18 @@ test "a researcher has at most 1,000 studies" {
   expect broken_rule("ann", state => propose_many(edit state, 999)) is none
   expect broken_rule("ann", state => propose_many(edit state, 1_000))
     == "You have too many studies."
+}
+
+test "only a confirmed study has visits" {
+  rule = "only a confirmed study has visits"
+  expect broken_rule("cy", state => state.visits.put("new", visit("cy", 5_000))) == rule
+  expect broken_rule("manager", state => state.studies.put("ann", study_of("ann", false))) == rule
+  expect broken_rule("ann", state => state.studies.remove("ann")) == rule
+}
+
+test "a new visit clashes with no other" {
+  rule = "a new visit clashes with no other"
+  expect broken_rule("bo", state => state.visits.put("new", visit("bo", each(900, 1_100)))) is none
+  expect broken_rule("bo", state => state.visits.put("new", visit("bo", each(901, 1_099)))) == rule
+  expect broken_rule("ann", state => state.visits.put("new", visit("ann", 1_029))) == rule
 }

@@ -2,6 +2,25 @@
 import json { Json }
 import server/http
 import server/store
+import ./clashes { last_minute, Minute }
+import ./spans { Span }
+
+// ## Times
+
+pub type WholeMinute = Moment
+  where it.micros() % 60_000_000 == 0 and 0 <= clashes.minute_of(it) <= last_minute,
+    "must be a whole minute, from 1970 to 9000"
+
+pub fn minute(time: WholeMinute) -> Minute { clashes.minute_of(time) }
+
+pub fn moment(minutes: Int) -> Moment { Moment.epoch() + minutes * 1m }
+
+// A caller is told the last start that a span has, which they can use as it is.
+pub fn first_and_last(starts: Span) -> (Moment, Moment) {
+  (moment(starts.from), moment(starts.until - 1))
+}
+
+// ## Lists
 
 pub type PageSize = Int where 1 <= it <= 200
 pub data Paging is http.Query { cursor: Text = "", limit: PageSize = 50 }

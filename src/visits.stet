@@ -1,0 +1,118 @@
+// The routes for booking visits and reading the calendar.
+import error
+import json { Json }
+import server/http { Request, Response, SignedIn }
+import server/verbs { Verbs }
+import ./access
+import ./calendar
+import ./clashes { Length }
+import ./conflicts
+import ./state { database, Name, State, TreeNames, Trip, Visit }
+import ./wire { Listing, PageSize, WholeMinute }
+
+pub fn add_routes(edit router: http.Router<Text>) {
+  router.read("GET /visits", list)
+  router.read("GET /visits/:id", show)
+  router.write("POST /visits", book)
+}
+
+// ## Reading the calendar
+
+data Period { from: Moment, until: Moment }
+
+data VisitView {
+  id: Text,
+  study: Text,
+  activity: Text,
+  trees: List<Text>,
+  start: Moment,
+  minutes: Int,
+  quiet_period: Period?,
+}
+
+VisitView is Json { writes_null = true }
+
+fn view(state: State, id: Str, visit: Visit) -> VisitView {
+  Visit { trip, start } = visit
+  quiet = calendar.plan(state, trip).quiet_period(start)
+  VisitView {
+    id,
+    study: trip.study_id,
+    activity: trip.activity,
+    trees: trip.trees,
+    start: wire.moment(start),
+    minutes: trip.minutes,
+    quiet_period: quiet.map(it => Period {
+      from: wire.moment(it.from),
+      until: wire.moment(it.until),
+    }),
+  }
+}
+
+data Wanted is http.Query { from: WholeMinute?, cursor: Text = "", limit: PageSize = 50 }
+
+fn list(_: SignedIn<Text>, request: Request, wanted: Wanted) -> Listing<VisitView> {
+  from = wanted.from.map(it => wire.minute(it)) else 0
+  database.read(request, state => {
+    rows = state.visits.all_by(it => it.start).from(from)
+    wire.listing(rows.page(wanted.cursor, wanted.limit, (id, visit) => view(state, id, visit)))
+  })
+}
+
+fn show(_: SignedIn<Text>, id: Str) -> VisitView {
+  state = database.state()
+  view(state, id, error.found(state.visits.get(id)))
+}
+
+// ## Booking
+
+fn unknown(field: Str) -> error.Error {
+  error.with_field(error.bad_request("that isn't on record", code: "unknown"), field)
+}
+
+// Refuses a trip that's wrong at any time, whatever else is booked.
+fn check_trip(state: State, trip: Trip) {
+  study = state.studies.get(trip.study_id) else fail unknown("study")
+  if not state.activities.has(trip.activity) { fail unknown("activity") }
+  for index, name in trip.trees {
+    if not state.trees.has(name) { fail unknown("trees[{index}]") }
+  }
+
+  if not study.is_confirmed {
+    fail error.conflict("the manager hasn't confirmed this study", code: "not_confirmed")
+  }
+
+  if state.crane is none {
+    fail error.conflict("the manager hasn't recorded the crane's swing", code: "no_crane")
+  }
+}
+
+data NewVisit is Json {
+  study: Text,
+  activity: Name,
+  trees: TreeNames,
+  minutes: Length,
+  start: WholeMinute,
+}
+
+fn book(caller: SignedIn<Text>, request: Request, new: NewVisit) -> Response {
+  trip = Trip {
+    study_id: new.study,
+    activity: new.activity,
+    trees: new.trees,
+    minutes: new.minutes,
+  }
+
+  visit = Visit { trip, start: wire.minute(new.start) }
+  database.write(request, caller, (state, tx) => {
+    check_trip(state, trip)
+    access.check_may_act_for(tx, state.study(trip.study_id))
+    id = tx.new_id()
+    obstacles = calendar.book(edit state, id, visit, clashes.minute_of(tx.now))
+    if not obstacles.is_empty() {
+      return conflicts.refuse(state, "the visit can't be booked", obstacles)
+    }
+
+    http.json_of(201, view(state, id, visit))
+  })
+}
