@@ -1,7 +1,7 @@
 // These tests run the real server on a simulated network, disk and clock, which starts on
 // 2027-03-01 just after 09:00 UTC.
 import json
-import server/scenarios { Reply, TestClient, anonymous, as_user }
+import server/scenarios { Reply, TestClient, anonymous, as_user, day, wait }
 
 with scenarios
 
@@ -281,5 +281,37 @@ test "a researcher books only for a study of their own that's confirmed" {
 
     expect bo.book("fog", "fig", "12:00").status() == 201
     expect bo.client.delete("/studies/{bo.study}").text_at("error") == "has_visits"
+  })
+}
+
+// ## Canceling
+
+fn cancel(client: TestClient, booked: Reply) -> Reply {
+  client.delete("/visits/{booked.text_at("id")}")
+}
+
+test "its researcher or the manager cancels a visit, which frees its quiet period" {
+  with_server(() => {
+    Station { manager, ann, bo } = open_station()
+    for client in [ann.client, manager] {
+      booked = ann.book("watch", "nest", "12:00")
+      expect cancel(bo.client, booked).status() == 403
+      expect cancel(client, booked).status() == 204
+      expect cancel(client, booked).status() == 404
+    }
+
+    expect bo.book("fog", "nest", "11:00").status() == 201
+  })
+}
+
+test "a visit that has begun can't be canceled, and what it disturbed still counts" {
+  with_server(() => {
+    Station { manager, ann, bo } = open_station()
+    booked = bo.book("fog", "fig", "09:00")
+    wait(day)
+    expect cancel(manager, booked).text_at("error") == "has_begun"
+    wait(2h)
+    expect conflicts_in(ann.book("watch", "nest", "15:59"))
+      == ["would_be_disturbed work nest of leaves"]
   })
 }

@@ -44,6 +44,8 @@ pub data Trip { study_id: Text, activity: Name, trees: TreeNames, minutes: Lengt
 
 pub data Visit { trip: Trip, start: Minute }
 
+pub fn Visit.has_begun(self, now: Moment) -> Bool { @start <= clashes.minute_of(now) }
+
 pub data VisitIndexes { start: store.Index<Int>, study: store.Index<(Text, Int)> }
 
 pub VisitIndexes is store.Indexes<Text, Visit> {
@@ -71,6 +73,10 @@ pub fn State.visit_count(self, study_id: Str) -> Size {
   @visits.all_by(it => it.study).under(study_id).count()
 }
 
+fn State.may_act_for(self, tx: Tx, study_id: Str) -> Bool {
+  tx.role >= manager_role or @studies.get(study_id)?.researcher_id == tx.user_id
+}
+
 pub State is saved_state.Stored {
   keeps_members = true
 
@@ -92,7 +98,7 @@ pub State is saved_state.Stored {
     tx.guard_rule("only the manager confirms a study", confirms_none or is_manager)
 
     // The manager confirmed it for that much quiet, and others have booked around it.
-    keeps_quiet = studies.all_changes(before.studies, (_, was, now) => match (was, now) {
+    keeps_quiet = studies.all_changes(before.studies, (_, was, row) => match (was, row) {
       (some(earlier), some(later)) => earlier.quiet == later.quiet
       else => true
     })
@@ -122,6 +128,24 @@ pub State is saved_state.Stored {
 
     tx.guard_rule("only a confirmed study has visits", is_confirmed)
 
+    only_own_visits = visits.all_old_rows(
+      before.visits,
+      it => before.may_act_for(tx, it.trip.study_id),
+    )
+      and visits.all_new_values(
+        before.visits,
+        it => it.trip.study_id,
+        id => before.may_act_for(tx, id),
+      )
+    kept_own_visits =
+      tx.keeps_rule("only its researcher or the manager books or cancels a visit", only_own_visits)
+    proved require kept_own_visits
+
+    // What it disturbed and what it cut still count.
+    keeps_history = visits.all_old_rows(before.visits, visit => not visit.has_begun(tx.now))
+    kept_history = tx.keeps_rule("a visit that has begun stays on the calendar", keeps_history)
+    proved require kept_history
+
     // A booked visit always clashes with itself, over the crane.
     is_clear = visits.all_changes(before.visits, (_, _, row) => {
       visit = row else return true
@@ -129,5 +153,17 @@ pub State is saved_state.Stored {
     })
 
     tx.guard_rule("a new visit clashes with no other", is_clear)
+
+    now = clashes.minute_of(tx.now)
+    within_visit_quota = visits.all_new_values(
+      before.visits,
+      visit => visit.trip.study_id,
+      id => visits.all_by(it => it.study).under(id).after((id, now)).count() <= 1_000,
+    )
+    tx.guard_rule(
+      "a study has at most 1,000 visits to come",
+      within_visit_quota,
+      message: "The study has too many visits to come.",
+    )
   }
 }

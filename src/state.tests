@@ -19,11 +19,13 @@ fn visit(study_id: Str, start: Minute) -> Visit {
   Visit { trip: Trip { study_id, activity: "watch", trees: ["fig"], minutes: 30 }, start }
 }
 
-// Each study's id is its researcher's, and only Cy's isn't confirmed. Ann has booked a visit.
+// Each study's id is its researcher's, and only Cy's isn't confirmed. Ann has made one visit,
+// and booked another.
 fn station() -> State {
   var state = State { crane: Crane { parking: 90, swing: slight } }
   state.trees.put("fig", fig)
   state.activities.put("watch", Activity { takes: :nothing, work: slight })
+  state.visits.put("begun", visit("ann", 0))
   state.visits.put("booked", visit("ann", 1_000))
   for id in ["ann", "bo", "cy"] { state.studies.put(id, study_of(id, id != "cy")) }
   state
@@ -97,4 +99,28 @@ test "a new visit clashes with no other" {
   expect broken_rule("bo", state => state.visits.put("new", visit("bo", each(900, 1_100)))) is none
   expect broken_rule("bo", state => state.visits.put("new", visit("bo", each(901, 1_099)))) == rule
   expect broken_rule("ann", state => state.visits.put("new", visit("ann", 1_029))) == rule
+}
+
+test "only its researcher or the manager books or cancels a visit" {
+  rule = "only its researcher or the manager books or cancels a visit"
+  expect broken_rule(each("ann", "manager"), state => state.visits.remove("booked")) is none
+  expect broken_rule("bo", state => state.visits.remove("booked")) == rule
+  expect broken_rule("bo", state => state.visits.put("new", visit("ann", 5_000))) == rule
+}
+
+test "a visit that has begun stays on the calendar" {
+  rule = "a visit that has begun stays on the calendar"
+  expect broken_rule("manager", state => state.visits.remove("begun")) == rule
+  expect broken_rule("ann", state => state.visits.put("begun", visit("ann", 5_000))) == rule
+}
+
+// They're a year apart, so that each is quick to check.
+fn book_many(edit state: State, count: Int) {
+  for year in 1..=count { state.visits.put("{year}", visit("ann", year * 525_600)) }
+}
+
+test "a study has at most 1,000 visits to come" {
+  expect broken_rule("ann", state => book_many(edit state, 999)) is none
+  expect broken_rule("ann", state => book_many(edit state, 1_000))
+    == "The study has too many visits to come."
 }

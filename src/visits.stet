@@ -14,6 +14,7 @@ pub fn add_routes(edit router: http.Router<Text>) {
   router.read("GET /visits", list)
   router.read("GET /visits/:id", show)
   router.write("POST /visits", book)
+  router.write("DELETE /visits/:id", cancel)
 }
 
 // ## Reading the calendar
@@ -114,5 +115,18 @@ fn book(caller: SignedIn<Text>, request: Request, new: NewVisit) -> Response {
     }
 
     http.json_of(201, view(state, id, visit))
+  })
+}
+
+fn cancel(caller: SignedIn<Text>, request: Request, id: Str) -> Response {
+  database.write(request, caller, (state, tx) => {
+    visit = error.found(state.visits.get(id))
+    access.check_may_act_for(tx, state.study(visit.trip.study_id))
+    if visit.has_begun(tx.now) {
+      fail error.conflict("the visit has begun", code: "has_begun")
+    }
+
+    state.visits.remove(id)
+    http.empty(204)
   })
 }
