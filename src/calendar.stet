@@ -128,6 +128,23 @@ pub fn obstacles(state: State, trip: Trip, wanted: Span, now: Int) -> List<Obsta
   found + visits_in_the_way(state, trip, wanted)
 }
 
+// The starts that would work, in order, and what rules out the others.
+pub data Options { workable: List<Span>, obstacles: List<Obstacle> }
+
+// Finds when a trip could be made, so that all of it is inside the window.
+pub fn search(state: State, trip: Trip, window: Span, now: Int) -> Options {
+  claim every start: Int {
+    result.workable.any(span => span.has(start))
+      == (window.from <= start
+        and start + trip.minutes <= window.until
+        and is_workable(state, trip, start, now))
+  }
+
+  wanted = Span { from: window.from, until: window.until - trip.minutes + 1 }
+  found = obstacles(state, trip, wanted, now)
+  Options { workable: wanted.without(found.map(obstacle => obstacle.starts)), obstacles: found }
+}
+
 // Books the visit unless something is in its way, and returns what is.
 pub fn book(edit state: State, id: Str, visit: Visit, now: Int) -> List<Obstacle> {
   claim result.is_empty() == is_workable(old state, visit.trip, visit.start, now)

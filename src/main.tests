@@ -315,3 +315,45 @@ test "a visit that has begun can't be canceled, and what it disturbed still coun
       == ["would_be_disturbed work nest of leaves"]
   })
 }
+
+// ## Workable times
+
+fn Researcher.search(self, activity: Str, tree: Str, from: Str, until: Str) -> Reply {
+  asked = @trip(activity, [tree]).put("from", from).put("until", until)
+  @client.post("/workable-times", asked.finish())
+}
+
+// Each run of workable starts, such as "05:00-06:30".
+fn workable_in(reply: Reply) -> List<Text> {
+  json.parse(reply.body).at("workable").items().map(it => {
+    "{it.at("first_start").text()[11..16]}-{it.at("last_start").text()[11..16]}"
+  })
+}
+
+test "a search gives the starts that work, and what rules out the rest" {
+  with_server(() => {
+    Station { ann, bo, .. } = open_station()
+    expect ann.book("watch", "nest", "12:00").status() == 201
+    found = bo.search("fog", "fig", tomorrow("04:00"), tomorrow("18:00"))
+    expect workable_in(found) == ["04:00-05:00", "13:15-17:00"]
+    expect conflicts_in(found) == ["crane_in_use of birds", "would_disturb work nest of birds"]
+
+    none_work = bo.search("fog", "palm", tomorrow("09:00"), tomorrow("11:00"))
+    expect workable_in(none_work).is_empty()
+    expect conflicts_in(none_work) == ["would_disturb swing nest of birds"]
+  })
+}
+
+test "a search leaves out the past, and needs a window that holds the visit" {
+  with_server(() => {
+    Station { bo, .. } = open_station()
+    today = bo.search("fog", "fig", "2027-03-01T04:00:00-04:00", "2027-03-01T08:00:00-04:00")
+    expect workable_in(today) == ["09:01-11:00"] and conflicts_in(today) == ["in_the_past"]
+
+    expect workable_in(bo.search("fog", "fig", tomorrow("09:00"), tomorrow("10:00")))
+      == ["09:00-09:00"]
+    for until in [tomorrow("08:00"), tomorrow("09:59"), "2028-03-02T09:01:00Z"] {
+      expect bo.search("fog", "fig", tomorrow("09:00"), until).text_at("field") == "until"
+    }
+  })
+}

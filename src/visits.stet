@@ -1,18 +1,20 @@
-// The routes for booking visits and reading the calendar.
+// The routes for finding times, booking visits and reading the calendar.
 import error
 import json { Json }
 import server/http { Request, Response, SignedIn }
 import server/verbs { Verbs }
 import ./access
 import ./calendar
-import ./clashes { Length }
-import ./conflicts
+import ./clashes { Length, minutes_per_day }
+import ./conflicts { Conflict }
+import ./spans { Span }
 import ./state { database, Name, State, TreeNames, Trip, Visit }
 import ./wire { Listing, PageSize, WholeMinute }
 
 pub fn add_routes(edit router: http.Router<Text>) {
   router.read("GET /visits", list)
   router.read("GET /visits/:id", show)
+  router.read("POST /workable-times", search)
   router.write("POST /visits", book)
   router.write("DELETE /visits/:id", cancel)
 }
@@ -86,6 +88,46 @@ fn check_trip(state: State, trip: Trip) {
   if state.crane is none {
     fail error.conflict("the manager hasn't recorded the crane's swing", code: "no_crane")
   }
+}
+
+const longest_search = 366 * minutes_per_day
+
+data Search is Json {
+  study: Text,
+  activity: Name,
+  trees: TreeNames,
+  minutes: Length,
+  from: WholeMinute,
+  until: WholeMinute,
+}
+
+data Starts { first_start: Moment, last_start: Moment }
+data Found is Json { workable: List<Starts>, conflicts: List<Conflict>, conflict_count: Int }
+
+fn search(_: SignedIn<Text>, request: Request, asked: Search) -> Found {
+  Search { study, activity, trees, minutes, from, until } = asked
+  trip = Trip { study_id: study, activity, trees, minutes }
+  window = Span { from: wire.minute(from), until: wire.minute(until) }
+  if not (minutes <= window.until - window.from <= longest_search) {
+    problem = error.bad_request("the window must hold the visit, and be at most 366 days long")
+    fail error.with_field(problem, "until")
+  }
+
+  now = clashes.minute_of(Clock.now())
+  database.read(request, state => {
+    check_trip(state, trip)
+    options = calendar.search(state, trip, window, now)
+    workable = options.workable.map(starts => {
+      (first_start, last_start) = wire.first_and_last(starts)
+      Starts { first_start, last_start }
+    })
+
+    Found {
+      workable,
+      conflicts: conflicts.list(state, options.obstacles),
+      conflict_count: options.obstacles.size,
+    }
+  })
 }
 
 data NewVisit is Json {
