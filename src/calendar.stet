@@ -1,10 +1,11 @@
 // What stands in the way of a trip, given all that's stored.
 import ./clashes { ClashKind, longest_visit, longest_wait, Minute, Place, Plan }
+import ./sampling
 import ./spans { Span }
 import ./state { State, Trip, Visit }
 import ./geometry { Position }
 
-pub type Reason = in_the_past | clash(visit_id: Text, kind: ClashKind)
+pub type Reason = in_the_past | set_aside | clash(visit_id: Text, kind: ClashKind)
 
 // The trip can't begin at any of `starts`.
 pub data Obstacle { reason: Reason, trees: List<Text>, starts: Span }
@@ -37,7 +38,7 @@ spec fn is_clear_of(state: State, trip: Trip, start: Int, booked: Visit) -> Bool
 }
 
 pub spec fn is_workable(state: State, trip: Trip, start: Int, now: Int) -> Bool {
-  start > now and every id: Text {
+  start > now and sampling.spares_trees_set_aside(state, trip) and every id: Text {
     if state.visits.row(id) is some(booked) { is_clear_of(state, trip, start, booked) }
   }
 }
@@ -49,12 +50,8 @@ pub fn plan(state: State, trip: Trip) -> Plan {
   claim plan_of(state, trip) == some(result)
 
   study = state.study(trip.study_id)
-  activity = state.activities.get(trip.activity) else panic("a trip's activity exists")
-  places = trip.trees.map(name => {
-    tree = state.trees.get(name) else panic("a trip's trees exist")
-    Place { tree: name, position: tree.position }
-  })
-
+  activity = state.activity(trip.activity)
+  places = trip.trees.map(name => Place { tree: name, position: state.tree(name).position })
   Plan {
     study: trip.study_id,
     minutes: trip.minutes,
@@ -123,6 +120,11 @@ pub fn obstacles(state: State, trip: Trip, wanted: Span, now: Int) -> List<Obsta
   past = Span { from: wanted.from, until: now + 1 }
   if past.overlaps(wanted) {
     found.push(Obstacle { reason: :in_the_past, trees: [], starts: past })
+  }
+
+  forbidden = sampling.forbidden_trees(state, trip)
+  if wanted.from < wanted.until and not forbidden.is_empty() {
+    found.push(Obstacle { reason: :set_aside, trees: forbidden, starts: wanted })
   }
 
   found + visits_in_the_way(state, trip, wanted)

@@ -5,7 +5,11 @@ import ./state { Activity, Study, Tree }
 fn slow_station() -> State {
   lasting = Disturbance { reach: 0, lingers: longest_wait }
   var state = State { crane: Crane { parking: 0, swing: Disturbance { reach: 0, lingers: 0 } } }
-  state.trees.put("fig", Tree { position: Position { bearing: 90, distance: 20 } })
+  state.trees.put("fig", Tree {
+    position: Position { bearing: 90, distance: 20 },
+    is_set_aside: false,
+  })
+
   state.activities.put("climb", Activity { takes: :nothing, work: lasting })
   leaves = Study { name: "a study", researcher_id: "ann", researcher_name: "ann", quiet: none }
   state.studies.put("leaves", leaves)

@@ -3,20 +3,21 @@ import json { Json }
 import server/http { Response }
 import ./calendar { Obstacle }
 import ./clashes { Cause }
+import ./corrections { Stranded }
 import ./state { State }
 import ./wire
 
 // A long search can meet thousands, so a reply has this many, and a count of them all.
 const max_listed = 200
 
-data OtherStudy { id: Text, name: Text, researcher: Text }
+data StudyName { id: Text, name: Text, researcher: Text }
 
 // It rules out every start from `first_start` to `last_start`.
 pub data Conflict {
   reason: Text,
   cause: Cause? = none,
   trees: List<Text>,
-  study: OtherStudy? = none,
+  study: StudyName? = none,
   visit: Text? = none,
   first_start: Moment,
   last_start: Moment,
@@ -29,6 +30,7 @@ fn describe(state: State, obstacle: Obstacle) -> Conflict {
   common = Conflict { reason: "", trees: obstacle.trees, first_start, last_start }
   match obstacle.reason {
     :in_the_past => Conflict { ..common, reason: "in_the_past" }
+    :set_aside => Conflict { ..common, reason: "set_aside" }
     :clash(visit, kind) => {
       with_visit = Conflict { ..common, study: study_of(state, visit), visit }
       match kind {
@@ -40,10 +42,10 @@ fn describe(state: State, obstacle: Obstacle) -> Conflict {
   }
 }
 
-fn study_of(state: State, visit_id: Str) -> OtherStudy {
-  id = state.visits.get(visit_id)?.trip.study_id else panic("a clash is with a booked visit")
+fn study_of(state: State, visit_id: Str) -> StudyName {
+  id = state.visits.get(visit_id)?.trip.study_id else panic("the visit is booked")
   study = state.study(id)
-  OtherStudy { id, name: study.name, researcher: study.researcher_name }
+  StudyName { id, name: study.name, researcher: study.researcher_name }
 }
 
 pub fn list(state: State, obstacles: [Obstacle]) -> List<Conflict> {
@@ -52,13 +54,29 @@ pub fn list(state: State, obstacles: [Obstacle]) -> List<Conflict> {
 
 data Refusal is Json { error: Text, message: Text, conflicts: List<Conflict>, conflict_count: Int }
 
-pub fn refuse(state: State, message: Str, obstacles: [Obstacle]) -> Response {
+pub fn refuse(state: State, obstacles: [Obstacle]) -> Response {
   refusal = Refusal {
     error: "conflict",
-    message,
+    message: "the visit can't be booked",
     conflicts: list(state, obstacles),
     conflict_count: obstacles.size,
   }
 
   http.json(409, json.encode(refusal))
+}
+
+// ## The manager's corrections
+
+data StrandedView { visit: Text, study: StudyName, conflict: Conflict }
+data RefusedCorrection is Json { error: Text, message: Text, stranded: List<StrandedView> }
+
+pub fn refuse_correction(state: State, stranded: [Stranded]) -> Response {
+  views = stranded.first_items(max_listed).map(it => StrandedView {
+    visit: it.visit_id,
+    study: study_of(state, it.visit_id),
+    conflict: describe(state, it.obstacle),
+  })
+
+  message = "visits that are booked would break the rules"
+  http.json(409, json.encode(RefusedCorrection { error: "conflict", message, stranded: views }))
 }

@@ -20,6 +20,11 @@ fn add_researcher(manager: TestClient, name: Str) -> TestClient {
   log_in(name)
 }
 
+// A tree 40 meters from the mast.
+fn tree_at(bearing: Int, is_set_aside: Bool = false) -> Text {
+  json.object().put("bearing", bearing).put("distance", 40).put("set_aside", is_set_aside).finish()
+}
+
 // ## Accounts
 
 test "only the manager adds researchers and keeps the records" {
@@ -27,7 +32,7 @@ test "only the manager adds researchers and keeps the records" {
     ann = add_researcher(log_in("manager"), "ann")
     expect ann.post("/researchers", `{"name":"bo","password":"bo password"}`).status() == 403
     expect ann.put("/researchers/manager/password", `{"password":"ann password"}`).status() == 403
-    expect ann.put("/trees/fig", `{"bearing":0,"distance":30}`).status() == 403
+    expect ann.put("/trees/fig", tree_at(0)).status() == 403
   })
 }
 
@@ -52,24 +57,24 @@ test "a researcher changes their password, is shut out, and is let back in" {
 
 test "the manager records a tree's position" {
   with_server(() => {
-    position = `{"bearing":359.9,"distance":30}`
+    position = `{"bearing":359.9,"distance":30,"set_aside":false}`
     expect anonymous().put("/trees/fig", position).status() == 401
     expect log_in("manager").put("/trees/fig", position).body
-      == `{"name":"fig","bearing":359.9,"distance":30.0}`
+      == `{"name":"fig","bearing":359.9,"distance":30.0,"set_aside":false}`
   })
 }
 
 test "a position that's out of range is refused" {
   with_server(() => {
     manager = log_in("manager")
-    for position in [
-      `{"bearing":360,"distance":30}`,
-      `{"bearing":-0.1,"distance":30}`,
-      `{"bearing":10.25,"distance":30}`,
-      `{"bearing":10,"distance":-1}`,
-      `{"bearing":10}`,
+    for (right, wrong) in [
+      (":10", ":360"),
+      (":10", ":-0.1"),
+      (":10", ":10.25"),
+      (":40", ":-1"),
+      (`"distance":40,`, ""),
     ] {
-      expect manager.put("/trees/fig", position).status() == 400
+      expect manager.put("/trees/fig", tree_at(10).replace(right, wrong)).status() == 400
     }
   })
 }
@@ -88,9 +93,7 @@ test "researchers read the crane, the activities and the trees, a page at a time
     expect cutting.body == `{"name":"cut","takes":"cuttings","reach":10.0,"linger_minutes":240}`
     expect ann.get("/activities").json_at("items.0") == cutting.body
 
-    for name in ["palm", "fig"] {
-      _ = manager.put("/trees/{name}", `{"bearing":0,"distance":30}`)
-    }
+    for name in ["palm", "fig"] { _ = manager.put("/trees/{name}", tree_at(0)) }
 
     first = ann.get("/trees?limit=1")
     expect first.text_at("items.0.name") == "fig"
@@ -152,10 +155,10 @@ fn with_study(manager: TestClient, name: Str, proposal: Str) -> Researcher {
 fn open_station() -> Station {
   manager = log_in("manager")
   put_record(manager, "/crane", `{"parking_bearing":340,"swing_reach":2,"swing_linger_minutes":10}`)
-  put_record(manager, "/trees/nest", `{"bearing":0,"distance":40}`)
-  put_record(manager, "/trees/fig", `{"bearing":350,"distance":40}`)
-  put_record(manager, "/trees/palm", `{"bearing":60,"distance":40}`)
-  put_record(manager, "/trees/kapok", `{"bearing":250,"distance":40}`)
+  put_record(manager, "/trees/nest", tree_at(0))
+  put_record(manager, "/trees/fig", tree_at(350))
+  put_record(manager, "/trees/palm", tree_at(60))
+  put_record(manager, "/trees/kapok", tree_at(250))
   put_record(manager, "/activities/watch", `{"takes":"nothing","reach":0,"linger_minutes":0}`)
   put_record(manager, "/activities/fog", `{"takes":"samples","reach":10,"linger_minutes":240}`)
 
@@ -355,5 +358,36 @@ test "a search leaves out the past, and needs a window that holds the visit" {
     for until in [tomorrow("08:00"), tomorrow("09:59"), "2028-03-02T09:01:00Z"] {
       expect bo.search("fog", "fig", tomorrow("09:00"), until).text_at("field") == "until"
     }
+  })
+}
+
+// ## Trees that are set aside
+
+test "a tree that's set aside can be watched, but never sampled" {
+  with_server(() => {
+    Station { manager, bo, .. } = open_station()
+    put_record(manager, "/trees/fig", tree_at(350, is_set_aside: true))
+    expect conflicts_in(bo.book("fog", "fig", "12:00")) == ["set_aside fig"]
+    found = bo.search("fog", "fig", tomorrow("04:00"), tomorrow("18:00"))
+    expect workable_in(found).is_empty() and conflicts_in(found) == ["set_aside fig"]
+
+    expect bo.book("watch", "fig", "12:00").status() == 201
+    sampling = `{"takes":"samples","reach":0,"linger_minutes":0}`
+    expect manager.put("/activities/watch", sampling).status() == 409
+  })
+}
+
+test "a tree can't be set aside until the visits that sample it are over" {
+  with_server(() => {
+    Station { manager, bo, .. } = open_station()
+    booked = bo.book("fog", "fig", "09:00")
+    refused = manager.put("/trees/fig", tree_at(350, is_set_aside: true))
+    expect refused.status() == 409 and refused.text_at("stranded.0.visit") == booked.text_at("id")
+    expect manager.get("/trees").json_at("items.0.set_aside") == "false"
+
+    wait(day + 59m)
+    expect manager.put("/trees/fig", tree_at(350, is_set_aside: true)).status() == 409
+    wait(1m)
+    expect manager.put("/trees/fig", tree_at(350, is_set_aside: true)).status() == 200
   })
 }

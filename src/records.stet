@@ -7,6 +7,8 @@ import ./clashes { Crane, Disturbance, Wait }
 import ./geometry { Bearing, Meters, Position }
 import ./state { Activity, database, Name, Takes, Tree }
 import ./wire { Listing, Paging }
+import ./corrections
+import ./conflicts
 
 pub fn add_routes(edit router: http.Router<Text>) {
   router.read("GET /crane", show_crane)
@@ -40,11 +42,13 @@ fn put_crane(manager: Staff<Text>, request: Request, form: CraneForm) -> Respons
 
 // ## Trees
 
-data TreeForm is Json { bearing: Bearing, distance: Meters }
-data TreeView is Json { name: Text, bearing: Bearing, distance: Meters }
+// No field has a default, so that correcting a position can't lift a tree's protection.
+data TreeForm is Json { bearing: Bearing, distance: Meters, set_aside: Bool }
+data TreeView is Json { name: Text, bearing: Bearing, distance: Meters, set_aside: Bool }
 
 fn tree_view(name: Str, tree: Tree) -> TreeView {
-  TreeView { name, bearing: tree.position.bearing, distance: tree.position.distance }
+  Position { bearing, distance } = tree.position
+  TreeView { name, bearing, distance, set_aside: tree.is_set_aside }
 }
 
 fn list_trees(_: SignedIn<Text>, request: Request, paging: Paging) -> Listing<TreeView> {
@@ -56,9 +60,13 @@ fn list_trees(_: SignedIn<Text>, request: Request, paging: Paging) -> Listing<Tr
 }
 
 fn put_tree(manager: Staff<Text>, request: Request, name: Name, form: TreeForm) -> Response {
-  tree = Tree { position: Position { bearing: form.bearing, distance: form.distance } }
-  database.write(request, manager, (state, _) => {
+  position = Position { bearing: form.bearing, distance: form.distance }
+  tree = Tree { position, is_set_aside: form.set_aside }
+  database.write(request, manager, (state, tx) => {
     state.trees.put(name, tree)
+    stranded = corrections.sampling_set_aside(state, name, clashes.minute_of(tx.now))
+    if not stranded.is_empty() { return conflicts.refuse_correction(state, stranded) }
+
     http.json_of(200, tree_view(name, tree))
   })
 }

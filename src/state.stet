@@ -5,6 +5,8 @@ import ./clashes { Crane, Disturbance, Length, Minute, Quiet }
 import ./geometry { Position }
 import ./calendar
 import ./spans
+import ./sampling
+import ./corrections
 
 // Researchers have role 0.
 pub const manager_role = 1
@@ -12,7 +14,8 @@ pub const manager_role = 1
 pub type Name = Text
   where not it.is_blank() and it.char_count() <= 80, "must have 1 to 80 characters"
 
-pub data Tree { position: Position }
+// A tree is set aside to be compared with those that are sampled.
+pub data Tree { position: Position, is_set_aside: Bool }
 
 // What an activity takes from a tree. Cuttings are the kind of sample that's counted.
 pub type Takes = nothing | samples | cuttings
@@ -46,12 +49,17 @@ pub data Visit { trip: Trip, start: Minute }
 
 pub fn Visit.has_begun(self, now: Moment) -> Bool { @start <= clashes.minute_of(now) }
 
-pub data VisitIndexes { start: store.Index<Int>, study: store.Index<(Text, Int)> }
+pub data VisitIndexes {
+  start: store.Index<Int>,
+  study: store.Index<(Text, Int)>,
+  activity: store.Index<Text>,
+}
 
 pub VisitIndexes is store.Indexes<Text, Visit> {
   fn add_keys(edit self, _id: Text, visit: Visit) {
     @start.add(visit.start)
     @study.add((visit.trip.study_id, visit.start))
+    @activity.add(visit.trip.activity)
   }
 }
 
@@ -66,6 +74,13 @@ pub type State {
 pub State is store.Tables
 
 pub const database = saved_state.Database<State>.new()
+
+// A trip's names are checked as it comes in, and nothing that a visit names is ever removed.
+pub fn State.tree(self, name: Str) -> Tree { @trees.get(name) else panic("a trip's trees exist") }
+
+pub fn State.activity(self, name: Str) -> Activity {
+  @activities.get(name) else panic("a trip's activity exists")
+}
 
 pub fn State.study(self, id: Str) -> Study { @studies.get(id) else panic("a trip's study exists") }
 
@@ -84,6 +99,7 @@ pub State is saved_state.Stored {
     // A new table won't compile until it's listed here.
     State { crane, trees, activities, studies, visits } = after
     is_manager = tx.role >= manager_role
+    now = clashes.minute_of(tx.now)
 
     keeps_records = crane == before.crane
       and trees.all_changes(before.trees, (_, _, _) => false)
@@ -154,7 +170,28 @@ pub State is saved_state.Stored {
 
     tx.guard_rule("a new visit clashes with no other", is_clear)
 
-    now = clashes.minute_of(tx.now)
+    spares_set_aside = visits.all_new_values(
+      before.visits,
+      visit => visit.trip,
+      trip => sampling.forbidden_trees(after, trip).is_empty(),
+    )
+      and trees.all_changes(before.trees, (name, _, _) => {
+        corrections.sampling_set_aside(after, name, now).is_empty()
+      })
+
+    tx.guard_rule("a tree that's set aside isn't sampled", spares_set_aside)
+
+    // Otherwise visits that were booked to watch could turn into ones that sample.
+    keeps_takes = activities.all_changes(before.activities, (name, was, row) => {
+      was?.takes == row?.takes or visits.count_by(it => it.activity, name) == 0
+    })
+
+    tx.guard_rule(
+      "what a booked activity takes never changes",
+      keeps_takes,
+      message: "Visits have been booked for this activity, so what it takes can't change.",
+    )
+
     within_visit_quota = visits.all_new_values(
       before.visits,
       visit => visit.trip.study_id,

@@ -2,7 +2,7 @@
 // would notice if a rule were weakened or removed.
 
 const slight = Disturbance { reach: 5, lingers: 10 }
-const fig = Tree { position: Position { bearing: 10, distance: 20 } }
+const fig = Tree { position: Position { bearing: 10, distance: 20 }, is_set_aside: false }
 
 fn study_of(researcher: Str, is_confirmed: Bool) -> Study {
   quiet = Quiet { before: 60, after: 0 }
@@ -25,6 +25,7 @@ fn station() -> State {
   var state = State { crane: Crane { parking: 90, swing: slight } }
   state.trees.put("fig", fig)
   state.activities.put("watch", Activity { takes: :nothing, work: slight })
+  state.activities.put("fog", Activity { takes: :samples, work: slight })
   state.visits.put("begun", visit("ann", 0))
   state.visits.put("booked", visit("ann", 1_000))
   for id in ["ann", "bo", "cy"] { state.studies.put(id, study_of(id, id != "cy")) }
@@ -33,7 +34,12 @@ fn station() -> State {
 
 // Returns the name of the rule that refuses this edit, if any does.
 fn broken_rule(user_id: Str, make_edit: fn(edit State)) -> Text? {
-  before = station()
+  broken_rule_from(_ => {}, user_id, make_edit)
+}
+
+fn broken_rule_from(prepare: fn(edit State), user_id: Str, make_edit: fn(edit State)) -> Text? {
+  var before = station()
+  prepare(edit before)
   role = if user_id == "manager" { manager_role } else { 0 }
   var after = copy before, tx = saved_state.fake_tx(user_id, Moment.epoch(), role)
   make_edit(edit after)
@@ -123,4 +129,25 @@ test "a study has at most 1,000 visits to come" {
   expect broken_rule("ann", state => book_many(edit state, 999)) is none
   expect broken_rule("ann", state => book_many(edit state, 1_000))
     == "The study has too many visits to come."
+}
+
+fn set_aside(edit state: State) { state.trees.put("fig", Tree { ..fig, is_set_aside: true }) }
+
+fn book_fogging(edit state: State) {
+  watching = visit("bo", 5_000)
+  state.visits.put("new", Visit { ..watching, trip: Trip { ..watching.trip, activity: "fog" } })
+}
+
+test "a tree that's set aside isn't sampled" {
+  rule = "a tree that's set aside isn't sampled"
+  expect broken_rule("manager", set_aside) is none and broken_rule("bo", book_fogging) is none
+  expect broken_rule_from(set_aside, "bo", book_fogging) == rule
+  expect broken_rule_from(book_fogging, "manager", set_aside) == rule
+}
+
+test "what a booked activity takes never changes" {
+  cutting = Activity { takes: :cuttings, work: slight }
+  expect broken_rule("manager", state => state.activities.put("fog", cutting)) is none
+  expect broken_rule("manager", state => state.activities.put("watch", cutting))
+    == "Visits have been booked for this activity, so what it takes can't change."
 }

@@ -152,9 +152,7 @@ fn book(caller: SignedIn<Text>, request: Request, new: NewVisit) -> Response {
     access.check_may_act_for(tx, state.study(trip.study_id))
     id = tx.new_id()
     obstacles = calendar.book(edit state, id, visit, clashes.minute_of(tx.now))
-    if not obstacles.is_empty() {
-      return conflicts.refuse(state, "the visit can't be booked", obstacles)
-    }
+    if not obstacles.is_empty() { return conflicts.refuse(state, obstacles) }
 
     http.json_of(201, view(state, id, visit))
   })
