@@ -12,7 +12,7 @@ pub data Obstacle { reason: Reason, trees: List<Text>, starts: Span }
 
 // ## The rule
 
-spec fn plan_of(state: State, trip: Trip) -> Plan? {
+pub spec fn plan_of(state: State, trip: Trip) -> Plan? {
   study = try state.studies.row(trip.study_id)
   activity = try state.activities.row(trip.activity)
   if not trip.trees.all(name => state.trees.row(name) is not none) { return none }
@@ -30,7 +30,7 @@ spec fn position_of(state: State, tree: Str) -> Position {
   state.trees.row(tree)?.position else Position { bearing: 0, distance: 0 }
 }
 
-spec fn is_clear_of(state: State, trip: Trip, start: Int, booked: Visit) -> Bool {
+pub spec fn is_clear_of(state: State, trip: Trip, start: Int, booked: Visit) -> Bool {
   crane = state.crane else return false
   new = plan_of(state, trip) else return false
   other = plan_of(state, booked.trip) else return true
@@ -63,10 +63,10 @@ pub fn plan(state: State, trip: Trip) -> Plan {
 
 // Two visits that start this far apart can't clash: one lasts, then lingers, and only then does the
 // other's quiet begin.
-const safe_gap = longest_visit + 2 * longest_wait
+pub const safe_gap = longest_visit + 2 * longest_wait
 
 // The visits that are near enough in time to clash with one that starts in this span, by id.
-fn visits_near(state: State, starts: Span) -> List<(Text, Visit)> {
+pub fn visits_near(state: State, starts: Span) -> List<(Text, Visit)> {
   claim every (id, visit) in result { state.visits.row(id) == some(visit) }
   claim every id: Text {
     if state.visits.row(id) is some(visit)

@@ -138,6 +138,13 @@ pub fn Plan.quiet_period(self, start: Minute) -> Span? {
   Span { from: start - quiet.before, until: start + @minutes + quiet.after }
 }
 
+// All the time in which a visit disturbs or needs quiet.
+pub fn Plan.extent(self, crane: Crane, start: Minute) -> Span {
+  quiet = @quiet else Quiet { before: 0, after: 0 }
+  afterward = max(quiet.after, max(@work.lingers, crane.swing.lingers))
+  Span { from: start - quiet.before, until: start + @minutes + afterward }
+}
+
 // ## Finding clashes
 
 // `own` is a span of the new visit's, as if that began at 0. Returns the starts at which it would

@@ -1,16 +1,122 @@
 // Finds the booked visits that a change to the station's records would put in the wrong. Each
 // function is given the State with that change made.
 import ./calendar { Obstacle, Reason }
-import ./clashes { longest_visit }
+import ./clashes { Crane, last_minute, longest_visit, Minute, Plan }
 import ./sampling
-import ./spans
-import ./state { State, Visit }
+import ./spans { Span }
+import ./state { State, Trip, Visit }
 
 pub data Stranded { visit_id: Text, obstacle: Obstacle }
 
 fn strand(id: Str, visit: Visit, take reason: Reason, take trees: List<Text>) -> Stranded {
   Stranded { visit_id: id, obstacle: Obstacle { reason, trees, starts: spans.just(visit.start) } }
 }
+
+pub type Record = crane | tree(Text) | activity(Text)
+
+fn Record.is_used_by(self, trip: Trip) -> Bool {
+  match self {
+    :crane => true
+    :tree(name) => trip.trees.any(tree => tree == name)
+    :activity(name) => trip.activity == name
+  }
+}
+
+// It's empty if the record is fine as it is now. Otherwise it may leave some visits out.
+pub fn stranded_by(state: State, record: Record, now: Int) -> List<Stranded> {
+  var found = List<Stranded>()
+  if record is :tree(name) { found += sampling_set_aside(state, name, now) }
+  found + clashing(state, record, now)
+}
+
+// ## Clashes
+
+// Any clash is enough to refuse a correction, and a wild one could cause millions.
+const enough = 200
+
+data Booked { id: Text, visit: Visit, plan: Plan, extent: Span }
+
+fn recent_and_coming(state: State, crane: Crane, now: Int) -> List<Booked> {
+  claim every one in result {
+    state.visits.row(one.id) == some(one.visit)
+      and calendar.plan_of(state, one.visit.trip) == some(one.plan)
+      and one.extent == one.plan.extent(crane, one.visit.start)
+  }
+
+  claim every id: Text {
+    if state.visits.row(id) is some(visit) and visit.start >= now - calendar.safe_gap {
+      result.any(one => one.id == id)
+    }
+  }
+
+  calendar.visits_near(state, Span { from: now, until: last_minute }).map(((id, visit)) => {
+    plan = calendar.plan(state, visit.trip)
+    Booked { id, visit, extent: plan.extent(crane, visit.start), plan }
+  })
+}
+
+// If both have begun, there's nothing left to cancel, so a clash doesn't hold up the correction.
+spec fn can_stay(crane: Crane, one: Booked, other: Booked, now: Int) -> Bool {
+  one.id == other.id
+    or max(one.visit.start, other.visit.start) <= now
+    or clashes.can_both_go(crane, one.plan, one.visit.start, other.plan, other.visit.start)
+}
+
+fn clashes_of(crane: Crane, one: Booked, all: [Booked], now: Int) -> List<Stranded> {
+  proved require one.extent == one.plan.extent(crane, one.visit.start)
+  proved require every other in all { other.extent == other.plan.extent(crane, other.visit.start) }
+  claim result.is_empty() == every other in all { can_stay(crane, one, other, now) }
+
+  start = one.visit.start
+  var found = List<Stranded>()
+  for done, other in all {
+    invariant found.is_empty()
+      == every earlier in all[..done] { can_stay(crane, one, earlier, now) }
+
+    if not one.extent.overlaps(other.extent) { continue }
+    if one.id == other.id or max(start, other.visit.start) <= now { continue }
+    found += clashes.find(crane, one.plan, spans.just(start), other.plan, other.visit.start)
+      .map(clash => strand(one.id, one.visit, :clash(other.id, clash.kind), clash.trees))
+  }
+
+  found
+}
+
+// The clashes between a visit that uses this record and any other.
+pub fn clashing(state: State, record: Record, now: Int) -> List<Stranded> {
+  claim if result.is_empty() and state.crane is not none {
+    every id: Text, other_id: Text {
+      if id != other_id
+          and state.visits.row(id) is some(one)
+          and state.visits.row(other_id) is some(other)
+          and calendar.plan_of(state, one.trip) is not none
+          and record.is_used_by(one.trip)
+          and max(one.start, other.start) > now {
+        calendar.is_clear_of(state, one.trip, one.start, other)
+      }
+    }
+  }
+
+  crane = state.crane else return []
+  all = recent_and_coming(state, crane, now)
+  var found = List<Stranded>()
+  for done, one in all {
+    invariant if found.is_empty() {
+      every earlier in all[..done] {
+        if record.is_used_by(earlier.visit.trip) {
+          every other in all { can_stay(crane, earlier, other, now) }
+        }
+      }
+    }
+
+    if record.is_used_by(one.visit.trip) { found += clashes_of(crane, one, all, now) }
+    if found.size >= enough { return found }
+  }
+
+  found
+}
+
+// ## Sampling
 
 // The visits that aren't over, and that sample this tree although it's set aside.
 pub fn sampling_set_aside(state: State, tree: Str, now: Int) -> List<Stranded> {

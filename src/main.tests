@@ -391,3 +391,51 @@ test "a tree can't be set aside until the visits that sample it are over" {
     expect manager.put("/trees/fig", tree_at(350, is_set_aside: true)).status() == 200
   })
 }
+
+// ## Corrections
+
+// Each of these makes work in the kapok disturb the nest.
+fn harmful_correction() -> (Text, Text) {
+  each(
+    ("/crane", `{"parking_bearing":10,"swing_reach":2,"swing_linger_minutes":10}`),
+    ("/trees/nest", tree_at(255)),
+    ("/trees/kapok", tree_at(5)),
+    ("/activities/fog", `{"takes":"samples","reach":70,"linger_minutes":240}`),
+  )
+}
+
+test "a correction that would make visits clash is refused, and changes nothing" {
+  (path, body) = harmful_correction()
+  with_server(() => {
+    Station { manager, ann, bo } = open_station()
+    (watching, fogging) = (ann.book("watch", "nest", "12:00"), bo.book("fog", "kapok", "10:00"))
+    refused = manager.put(path, body)
+    expect refused.status() == 409
+    expect refused.contains(watching.text_at("id")) and refused.contains(fogging.text_at("id"))
+    expect refused.json_at("stranded.0.conflict.trees") == `["nest"]`
+    expect bo.book("fog", "kapok", "11:00").status() == 201
+  })
+}
+
+test "a correction applies to the visits that are already booked" {
+  (path, body) = harmful_correction()
+  with_server(() => {
+    Station { manager, ann, bo } = open_station()
+    (watching, fogging) = (ann.book("watch", "nest", "12:00"), bo.book("fog", "kapok", "10:00"))
+    expect fogging.status() == 201 and cancel(manager, watching).status() == 204
+    expect manager.put(path, body).status() == 200
+    expect ann.book("watch", "nest", "12:00").status() == 409
+  })
+}
+
+test "a clash holds up a correction only while one of the visits can be canceled" {
+  (path, body) = harmful_correction()
+  with_server(() => {
+    Station { manager, ann, bo } = open_station()
+    _ = (ann.book("watch", "nest", "12:00"), bo.book("fog", "kapok", "10:00"))
+    wait(day + 179m)
+    expect manager.put(path, body).status() == 409
+    wait(1m)
+    expect manager.put(path, body).status() == 200
+  })
+}

@@ -2,12 +2,13 @@
 import error
 import json { Json }
 import server/http { Request, Response, SignedIn, Staff }
+import server/saved_state { Tx }
 import server/verbs { Verbs }
 import ./clashes { Crane, Disturbance, Wait }
 import ./geometry { Bearing, Meters, Position }
-import ./state { Activity, database, Name, Takes, Tree }
+import ./state { Activity, database, Name, State, Takes, Tree }
 import ./wire { Listing, Paging }
-import ./corrections
+import ./corrections { Record }
 import ./conflicts
 
 pub fn add_routes(edit router: http.Router<Text>) {
@@ -17,6 +18,13 @@ pub fn add_routes(edit router: http.Router<Text>) {
   router.write("PUT /trees/:name", put_tree)
   router.read("GET /activities", list_activities)
   router.write("PUT /activities/:name", put_activity)
+}
+
+// Ends a change to a record. A refusal undoes the change.
+fn reply<T: Json>(state: State, tx: Tx, record: Record, view: T) -> Response {
+  stranded = corrections.stranded_by(state, record, clashes.minute_of(tx.now))
+  if not stranded.is_empty() { return conflicts.refuse_correction(state, stranded) }
+  http.json_of(200, view)
 }
 
 // ## The crane
@@ -34,9 +42,9 @@ fn show_crane(_: SignedIn<Text>) -> CraneForm {
 
 fn put_crane(manager: Staff<Text>, request: Request, form: CraneForm) -> Response {
   swing = Disturbance { reach: form.swing_reach, lingers: form.swing_linger_minutes }
-  database.write(request, manager, (state, _) => {
+  database.write(request, manager, (state, tx) => {
     state.crane = Crane { parking: form.parking_bearing, swing }
-    http.json_of(200, form)
+    reply(state, tx, :crane, form)
   })
 }
 
@@ -64,10 +72,7 @@ fn put_tree(manager: Staff<Text>, request: Request, name: Name, form: TreeForm) 
   tree = Tree { position, is_set_aside: form.set_aside }
   database.write(request, manager, (state, tx) => {
     state.trees.put(name, tree)
-    stranded = corrections.sampling_set_aside(state, name, clashes.minute_of(tx.now))
-    if not stranded.is_empty() { return conflicts.refuse_correction(state, stranded) }
-
-    http.json_of(200, tree_view(name, tree))
+    reply(state, tx, :tree(name), tree_view(name, tree))
   })
 }
 
@@ -96,8 +101,8 @@ fn put_activity(
 ) -> Response {
   work = Disturbance { reach: form.reach, lingers: form.linger_minutes }
   activity = Activity { takes: form.takes, work }
-  database.write(request, manager, (state, _) => {
+  database.write(request, manager, (state, tx) => {
     state.activities.put(name, activity)
-    http.json_of(200, activity_view(name, activity))
+    reply(state, tx, :activity(name), activity_view(name, activity))
   })
 }

@@ -151,3 +151,28 @@ test "what a booked activity takes never changes" {
   expect broken_rule("manager", state => state.activities.put("watch", cutting))
     == "Visits have been booked for this activity, so what it takes can't change."
 }
+
+// Bo is in the palm just before Ann's visit to the fig, which is out of his reach.
+fn book_palm(edit state: State) {
+  state.trees.put("palm", Tree { ..fig, position: Position { bearing: 100, distance: 20 } })
+  trip = Trip { study_id: "dee", activity: "watch", trees: ["palm"], minutes: 30 }
+  state.studies.put("dee", Study { ..study_of("bo", true), quiet: none })
+  state.visits.put("palm", Visit { trip, start: 970 })
+}
+
+fn correct(edit state: State, record: Record, is_harmful: Bool) {
+  work = Disturbance { ..slight, reach: if is_harmful { 50 } else { 6 } }
+  position = Position { bearing: if is_harmful { 10 } else { 101 }, distance: 20 }
+  match record {
+    :crane => state.crane = Crane { parking: 90, swing: work }
+    :tree => state.trees.put("palm", Tree { ..fig, position })
+    :activity => state.activities.put("watch", Activity { takes: :nothing, work })
+  }
+}
+
+test "a correction makes no visits clash" {
+  record = each(Record.all)
+  expect broken_rule_from(book_palm, "manager", state => correct(edit state, record, false)) is none
+  expect broken_rule_from(book_palm, "manager", state => correct(edit state, record, true))
+    == "a correction makes no visits clash"
+}
