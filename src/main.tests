@@ -439,3 +439,23 @@ test "a clash holds up a correction only while one of the visits can be canceled
     expect manager.put(path, body).status() == 200
   })
 }
+
+// ## Seasons and cuttings
+
+fn season(from: Str, until: Str) -> Text {
+  json.object().put("from", from).put("until", until).finish()
+}
+
+test "the manager records seasons that don't overlap" {
+  with_server(() => {
+    manager = log_in("manager")
+    wet = manager.put("/seasons/wet", season(tomorrow("00:00"), tomorrow("12:00")))
+    expect manager.get("/seasons").json_at("items") == "[{wet.body}]"
+
+    overlapping = season(tomorrow("11:59"), tomorrow("20:00"))
+    expect manager.put("/seasons/dry", overlapping).status() == 409
+    expect manager.put("/seasons/dry", season(tomorrow("20:00"), tomorrow("20:00"))).status() == 400
+    expect manager.delete("/seasons/wet").status() == 204
+    expect manager.put("/seasons/dry", overlapping).status() == 200
+  })
+}

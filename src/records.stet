@@ -6,8 +6,8 @@ import server/saved_state { Tx }
 import server/verbs { Verbs }
 import ./clashes { Crane, Disturbance, Wait }
 import ./geometry { Bearing, Meters, Position }
-import ./state { Activity, database, Name, State, Takes, Tree }
-import ./wire { Listing, Paging }
+import ./state { Activity, database, Name, Season, State, Takes, Tree }
+import ./wire { Listing, Paging, WholeMinute }
 import ./corrections { Record }
 import ./conflicts
 
@@ -18,6 +18,9 @@ pub fn add_routes(edit router: http.Router<Text>) {
   router.write("PUT /trees/:name", put_tree)
   router.read("GET /activities", list_activities)
   router.write("PUT /activities/:name", put_activity)
+  router.read("GET /seasons", list_seasons)
+  router.write("PUT /seasons/:name", put_season)
+  router.write("DELETE /seasons/:name", remove_season)
 }
 
 // Ends a change to a record. A refusal undoes the change.
@@ -104,5 +107,43 @@ fn put_activity(
   database.write(request, manager, (state, tx) => {
     state.activities.put(name, activity)
     reply(state, tx, :activity(name), activity_view(name, activity))
+  })
+}
+
+// ## Seasons
+
+data SeasonForm is Json { from: WholeMinute, until: WholeMinute }
+data SeasonView is Json { name: Text, from: Moment, until: Moment }
+
+fn season_view(name: Str, season: Season) -> SeasonView {
+  SeasonView { name, from: wire.moment(season.from), until: wire.moment(season.until) }
+}
+
+fn list_seasons(_: SignedIn<Text>, request: Request, paging: Paging) -> Listing<SeasonView> {
+  database.read(request, state => {
+    rows = state.seasons.all()
+    wire.listing(rows.page(paging.cursor, paging.limit, (name, row) => season_view(name, row)))
+  })
+}
+
+// `State.rules` refuses the changes to seasons that aren't allowed, with its own messages.
+fn put_season(manager: Staff<Text>, request: Request, name: Name, form: SeasonForm) -> Response {
+  (from, until) = (wire.minute(form.from), wire.minute(form.until))
+  if until <= from {
+    fail error.with_field(error.bad_request("must be after `from`"), "until")
+  }
+
+  season = Season { from, until }
+  database.write(request, manager, (state, _) => {
+    state.seasons.put(name, season)
+    http.json_of(200, season_view(name, season))
+  })
+}
+
+fn remove_season(manager: Staff<Text>, request: Request, name: Name) -> Response {
+  database.write(request, manager, (state, _) => {
+    if not state.seasons.has(name) { fail error.not_found() }
+    state.seasons.remove(name)
+    http.empty(204)
   })
 }

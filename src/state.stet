@@ -4,7 +4,7 @@ import server/store
 import ./clashes { Crane, Disturbance, Length, Minute, Quiet }
 import ./geometry { Position }
 import ./calendar
-import ./spans
+import ./spans { Span }
 import ./sampling
 import ./corrections
 
@@ -21,6 +21,11 @@ pub data Tree { position: Position, is_set_aside: Bool }
 pub type Takes = nothing | samples | cuttings
 
 pub data Activity { takes: Takes, work: Disturbance }
+
+// Cuttings are counted afresh in each season.
+pub data Season { from: Minute, until: Minute } where @from < @until
+
+pub fn Season.span(self) -> Span { Span { from: @from, until: @until } }
 
 // A study with no `quiet` doesn't mind being disturbed.
 pub data Study {
@@ -67,6 +72,7 @@ pub type State {
   pub crane: Crane? = none,
   pub trees: store.Table<Text, Tree> = store.Table(),           // by name
   pub activities: store.Table<Text, Activity> = store.Table(),  // by name
+  pub seasons: store.Table<Text, Season> = store.Table(),       // by name
   pub studies: store.Table<Text, Study, store.InMemory, StudyIndexes> = store.Table(),
   pub visits: store.Table<Text, Visit, store.InMemory, VisitIndexes> = store.Table(),
 }
@@ -97,14 +103,26 @@ pub State is saved_state.Stored {
 
   fn rules(before: State, after: State, edit tx: Tx) {
     // A new table won't compile until it's listed here.
-    State { crane, trees, activities, studies, visits } = after
+    State { crane, trees, activities, seasons, studies, visits } = after
     is_manager = tx.role >= manager_role
     now = clashes.minute_of(tx.now)
 
     keeps_records = crane == before.crane
       and trees.all_changes(before.trees, (_, _, _) => false)
       and activities.all_changes(before.activities, (_, _, _) => false)
+      and seasons.all_changes(before.seasons, (_, _, _) => false)
     tx.guard_rule("only the manager changes the station's records", keeps_records or is_manager)
+
+    seasons_are_apart = seasons.all_changes(before.seasons, (_, _, row) => {
+      season = row else return true
+      seasons.all().values().count(other => other.span().overlaps(season.span())) == 1
+    })
+
+    tx.guard_rule(
+      "seasons don't overlap",
+      seasons_are_apart,
+      message: "That overlaps another season.",
+    )
 
     only_own_studies = studies.all_old_rows(before.studies, it => it.researcher_id == tx.user_id)
       and studies.all_new_values(before.studies, it => it.researcher_id, id => id == tx.user_id)

@@ -176,3 +176,21 @@ test "a correction makes no visits clash" {
   expect broken_rule_from(book_palm, "manager", state => correct(edit state, record, true))
     == "a correction makes no visits clash"
 }
+
+fn add_season(edit state: State, name: Str, from: Minute, until: Minute) {
+  state.seasons.put(name, Season { from, until })
+}
+
+fn add_wet_season(edit state: State) { add_season(edit state, "wet", 2_000, 9_000) }
+
+test "only the manager changes the seasons, and they don't overlap" {
+  expect broken_rule("ann", add_wet_season) == "only the manager changes the station's records"
+  for (from, until, is_apart) in [(0, 2_000, true), (0, 2_001, false), (8_999, 9_999, false)] {
+    broken = broken_rule_from(
+      add_wet_season,
+      "manager",
+      state => add_season(edit state, "dry", from, until),
+    )
+    expect broken == if is_apart { none } else { some("That overlaps another season.") }
+  }
+}
