@@ -5,7 +5,12 @@ import ./spans { Span }
 import ./state { State, Trip, Visit }
 import ./geometry { Position }
 
-pub type Reason = in_the_past | set_aside | clash(visit_id: Text, kind: ClashKind)
+pub type Reason =
+  | in_the_past
+  | set_aside
+  | out_of_season
+  | too_many_cuttings(season: Text)
+  | clash(visit_id: Text, kind: ClashKind)
 
 // The trip can't begin at any of `starts`.
 pub data Obstacle { reason: Reason, trees: List<Text>, starts: Span }
@@ -38,9 +43,12 @@ pub spec fn is_clear_of(state: State, trip: Trip, start: Int, booked: Visit) -> 
 }
 
 pub spec fn is_workable(state: State, trip: Trip, start: Int, now: Int) -> Bool {
-  start > now and sampling.spares_trees_set_aside(state, trip) and every id: Text {
-    if state.visits.row(id) is some(booked) { is_clear_of(state, trip, start, booked) }
-  }
+  start > now
+    and sampling.spares_trees_set_aside(state, trip)
+    and sampling.may_cut(state, trip, start)
+    and every id: Text {
+      if state.visits.row(id) is some(booked) { is_clear_of(state, trip, start, booked) }
+    }
 }
 
 // ## Other visits
@@ -106,6 +114,48 @@ pub fn visits_in_the_way(state: State, trip: Trip, wanted: Span) -> List<Obstacl
   found
 }
 
+// ## Seasons
+
+fn seasons_in_the_way(state: State, trip: Trip, wanted: Span) -> List<Obstacle> {
+  claim every start in wanted.from..wanted.until {
+    result.any(obstacle => obstacle.starts.has(start)) == not sampling.may_cut(state, trip, start)
+  }
+
+  claim every obstacle in result { obstacle.starts.overlaps(wanted) }
+
+  if trip.cuttings_per_tree == 0 { return [] }
+
+  seasons = state.seasons.all().to_list()
+  gaps = wanted.without(seasons.map(((_, season)) => sampling.starts_inside(season, trip)))
+  prove every start in wanted.from..wanted.until {
+    gaps.any(gap => gap.has(start))
+      == not any (_, season) in seasons { sampling.is_inside(season, trip, start) }
+  }
+
+  prove every (name, season) in seasons { state.seasons.row(name) == some(season) }
+
+  var found = gaps.map(starts => Obstacle { reason: :out_of_season, trees: [], starts })
+  for done, (name, season) in seasons {
+    invariant every obstacle in found { obstacle.starts.overlaps(wanted) }
+    invariant every start in wanted.from..wanted.until {
+      found.any(obstacle => obstacle.starts.has(start))
+        == (gaps.any(gap => gap.has(start)) or any (earlier_name, earlier) in seasons[..done] {
+          sampling.is_inside(earlier, trip, start)
+            and not sampling.has_room(state, trip, earlier_name)
+        })
+    }
+
+    starts = sampling.starts_inside(season, trip)
+    if not starts.overlaps(wanted) { continue }
+    trees = sampling.exhausted_trees(state, trip, name)
+    if not trees.is_empty() {
+      found.push(Obstacle { reason: :too_many_cuttings(name), trees, starts })
+    }
+  }
+
+  found
+}
+
 // ## Everything together
 
 // Each thing that keeps a trip from beginning at one of the `wanted` minutes.
@@ -127,7 +177,7 @@ pub fn obstacles(state: State, trip: Trip, wanted: Span, now: Int) -> List<Obsta
     found.push(Obstacle { reason: :set_aside, trees: forbidden, starts: wanted })
   }
 
-  found + visits_in_the_way(state, trip, wanted)
+  found + seasons_in_the_way(state, trip, wanted) + visits_in_the_way(state, trip, wanted)
 }
 
 // The starts that would work, in order, and what rules out the others.
@@ -147,16 +197,28 @@ pub fn search(state: State, trip: Trip, window: Span, now: Int) -> Options {
   Options { workable: wanted.without(found.map(obstacle => obstacle.starts)), obstacles: found }
 }
 
-// Books the visit unless something is in its way, and returns what is.
-pub fn book(edit state: State, id: Str, visit: Visit, now: Int) -> List<Obstacle> {
-  claim result.is_empty() == is_workable(old state, visit.trip, visit.start, now)
+// Books a visit unless something is in its way, and returns what is.
+pub fn book(edit state: State, id: Str, trip: Trip, start: Minute, now: Int) -> List<Obstacle> {
+  claim result.is_empty() == is_workable(old state, trip, start, now)
   claim if result.is_empty() {
-    state.visits.row(id) == some(visit) and state.visits.differs_only_at(old state.visits, id)
+    state.visits.row(id) is some(visit)
+      and visit.trip == trip
+      and visit.start == start
+      and state.visits.differs_only_at(old state.visits, id)
   } else {
     identical(state, old state)
   }
 
-  found = obstacles(state, visit.trip, spans.just(visit.start), now)
-  if found.is_empty() { state.visits.insert(id, visit) }
+  claim if result.is_empty() and trip.cuttings_per_tree > 0 {
+    state.visits.row(id)?.season is some(name)
+      and state.seasons.row(name) is some(season)
+      and sampling.is_inside(season, trip, start)
+  }
+
+  found = obstacles(state, trip, spans.just(start), now)
+  if found.is_empty() {
+    state.visits.insert(id, Visit { trip, start, season: sampling.season_for(state, trip, start) })
+  }
+
   found
 }

@@ -8,6 +8,7 @@ fn slow_station() -> State {
   state.trees.put("fig", Tree {
     position: Position { bearing: 90, distance: 20 },
     is_set_aside: false,
+    cuttings_per_season: 0,
   })
 
   state.activities.put("climb", Activity { takes: :nothing, work: lasting })
@@ -17,27 +18,24 @@ fn slow_station() -> State {
   state
 }
 
-fn visit(study_id: Str, start: Minute) -> Visit {
-  Visit {
-    trip: Trip { study_id, activity: "climb", trees: ["fig"], minutes: longest_visit },
-    start,
-  }
+fn climb(study_id: Str) -> Trip {
+  Trip { study_id, activity: "climb", trees: ["fig"], minutes: longest_visit }
 }
 
 test "a clash is found at the longest range, whichever visit is booked first" {
   is_far_enough = each(false, true)
   days_187 = 187 * 24 * 60
-  leaves = visit("leaves", 100)
-  birds = visit("birds", 100 + days_187 - if is_far_enough { 0 } else { 1 })
+  leaves = (climb("leaves"), 100)
+  birds = (climb("birds"), 100 + days_187 - if is_far_enough { 0 } else { 1 })
   (first, second) = each((leaves, birds), (birds, leaves))
   var state = slow_station()
-  expect book(edit state, "first", first, 0).is_empty()
-  expect book(edit state, "second", second, 0).is_empty() == is_far_enough
+  expect book(edit state, "first", first.0, first.1, 0).is_empty()
+  expect book(edit state, "second", second.0, second.1, 0).is_empty() == is_far_enough
   expect state.visits.has("second") == is_far_enough
 }
 
 test "a visit begins after the present minute" {
   var state = slow_station()
-  expect book(edit state, "late", visit("birds", 100), 100).map(it => it.reason) == [:in_the_past]
-  expect book(edit state, "soon", visit("birds", 101), 100).is_empty()
+  expect book(edit state, "late", climb("birds"), 100, 100).map(it => it.reason) == [:in_the_past]
+  expect book(edit state, "soon", climb("birds"), 101, 100).is_empty()
 }

@@ -17,6 +17,7 @@ pub data Conflict {
   reason: Text,
   cause: Cause? = none,
   trees: List<Text>,
+  season: Text? = none,
   study: StudyName? = none,
   visit: Text? = none,
   first_start: Moment,
@@ -31,6 +32,8 @@ fn describe(state: State, obstacle: Obstacle) -> Conflict {
   match obstacle.reason {
     :in_the_past => Conflict { ..common, reason: "in_the_past" }
     :set_aside => Conflict { ..common, reason: "set_aside" }
+    :out_of_season => Conflict { ..common, reason: "out_of_season" }
+    :too_many_cuttings(season) => Conflict { ..common, reason: "too_many_cuttings", season }
     :clash(visit, kind) => {
       with_visit = Conflict { ..common, study: study_of(state, visit), visit }
       match kind {

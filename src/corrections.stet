@@ -17,7 +17,7 @@ pub type Record = crane | tree(Text) | activity(Text)
 fn Record.is_used_by(self, trip: Trip) -> Bool {
   match self {
     :crane => true
-    :tree(name) => trip.trees.any(tree => tree == name)
+    :tree(name) => trip.includes(name)
     :activity(name) => trip.activity == name
   }
 }
@@ -25,7 +25,10 @@ fn Record.is_used_by(self, trip: Trip) -> Bool {
 // It's empty if the record is fine as it is now. Otherwise it may leave some visits out.
 pub fn stranded_by(state: State, record: Record, now: Int) -> List<Stranded> {
   var found = List<Stranded>()
-  if record is :tree(name) { found += sampling_set_aside(state, name, now) }
+  if record is :tree(name) {
+    found += sampling_set_aside(state, name, now) + cutting_too_much(state, name, now)
+  }
+
   found + clashing(state, record, now)
 }
 
@@ -128,4 +131,21 @@ pub fn sampling_set_aside(state: State, tree: Str, now: Int) -> List<Stranded> {
     if is_over or not sampling.forbidden_trees(state, visit.trip).has(tree) { return none }
     strand(id, visit, :set_aside, [tree])
   })
+}
+
+// The visits that cut this tree, in each season that isn't over and has more booked than its count.
+pub fn cutting_too_much(state: State, tree: Str, now: Int) -> List<Stranded> {
+  count = state.tree(tree).cuttings_per_season
+  var found = List<Stranded>()
+  for (name, season) in state.seasons.all().to_list() {
+    if season.until <= now { continue }
+    if sampling.cuttings_from(tree, sampling.visits_in(state, name)) <= count { continue }
+    for (id, visit) in state.visits.all_with_key(it => it.season, name).to_list() {
+      if visit.trip.includes(tree) {
+        found.push(strand(id, visit, :too_many_cuttings(name), [tree]))
+      }
+    }
+  }
+
+  found
 }

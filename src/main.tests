@@ -21,8 +21,13 @@ fn add_researcher(manager: TestClient, name: Str) -> TestClient {
 }
 
 // A tree 40 meters from the mast.
-fn tree_at(bearing: Int, is_set_aside: Bool = false) -> Text {
-  json.object().put("bearing", bearing).put("distance", 40).put("set_aside", is_set_aside).finish()
+fn tree_at(bearing: Int, is_set_aside: Bool = false, cuttings: Int = 5) -> Text {
+  json.object()
+    .put("bearing", bearing)
+    .put("distance", 40)
+    .put("set_aside", is_set_aside)
+    .put("cuttings_per_season", cuttings)
+    .finish()
 }
 
 // ## Accounts
@@ -57,10 +62,10 @@ test "a researcher changes their password, is shut out, and is let back in" {
 
 test "the manager records a tree's position" {
   with_server(() => {
-    position = `{"bearing":359.9,"distance":30,"set_aside":false}`
+    position = `{"bearing":359.9,"distance":30,"set_aside":false,"cuttings_per_season":5}`
     expect anonymous().put("/trees/fig", position).status() == 401
     expect log_in("manager").put("/trees/fig", position).body
-      == `{"name":"fig","bearing":359.9,"distance":30.0,"set_aside":false}`
+      == `{"name":"fig","bearing":359.9,"distance":30.0,"set_aside":false,"cuttings_per_season":5}`
   })
 }
 
@@ -161,6 +166,7 @@ fn open_station() -> Station {
   put_record(manager, "/trees/kapok", tree_at(250))
   put_record(manager, "/activities/watch", `{"takes":"nothing","reach":0,"linger_minutes":0}`)
   put_record(manager, "/activities/fog", `{"takes":"samples","reach":10,"linger_minutes":240}`)
+  put_record(manager, "/activities/cut", `{"takes":"cuttings","reach":5,"linger_minutes":30}`)
 
   birds = `{"name":"birds","quiet":{"before_minutes":120,"after_minutes":15}}`
   ann = with_study(manager, "ann", birds)
@@ -259,6 +265,8 @@ test "a request that's wrong is refused with its field" {
       ("trees", "palm", "fig"),
       ("trees", `"fig","palm"`, ""),
       ("minutes", ":60", ":0"),
+      ("cuttings_per_tree", "fog", "cut"),
+      ("cuttings_per_tree", ":60", `:60,"cuttings_per_tree":1`),
       ("start", "12:00:00", "12:00:30"),
       ("start", "2027-", "9999-"),
     ] {
@@ -457,5 +465,71 @@ test "the manager records seasons that don't overlap" {
     expect manager.put("/seasons/dry", season(tomorrow("20:00"), tomorrow("20:00"))).status() == 400
     expect manager.delete("/seasons/wet").status() == 204
     expect manager.put("/seasons/dry", overlapping).status() == 200
+  })
+}
+
+// The wet season ends at noon tomorrow, and the dry one runs from 14:00 to 20:00.
+fn open_station_with_seasons() -> Station {
+  station = open_station()
+  put_record(station.manager, "/seasons/wet", season(tomorrow("00:00"), tomorrow("12:00")))
+  put_record(station.manager, "/seasons/dry", season(tomorrow("14:00"), tomorrow("20:00")))
+  station
+}
+
+fn Researcher.cut(self, trees: List<Text>, cuttings: Int, time: Str) -> Reply {
+  visit = @trip("cut", trees).put("cuttings_per_tree", cuttings).put("start", tomorrow(time))
+  @client.post("/visits", visit.finish())
+}
+
+test "all studies share a tree's count, which starts again each season" {
+  with_server(() => {
+    Station { ann, bo, .. } = open_station_with_seasons()
+    first = ann.cut(["fig"], 3, "01:00")
+    expect first.text_at("season") == "wet"
+    refused = bo.cut(["palm", "fig"], 3, "06:00")
+    expect conflicts_in(refused) == ["too_many_cuttings fig"]
+    expect refused.text_at("conflicts.0.season") == "wet"
+
+    expect bo.cut(["palm", "fig"], 2, "06:00").status() == 201
+    expect conflicts_in(bo.cut(["fig"], 1, "08:00")) == ["too_many_cuttings fig"]
+    expect bo.cut(["fig"], 5, "14:00").text_at("season") == "dry"
+    expect cancel(ann.client, first).status() == 204
+    expect bo.cut(["fig"], 3, "08:00").status() == 201
+  })
+}
+
+test "cuttings are only offered and booked wholly inside a season that has room" {
+  with_server(() => {
+    Station { manager, bo, .. } = open_station_with_seasons()
+    for time in ["11:01", "13:59"] {
+      expect conflicts_in(bo.cut(["fig"], 1, time)) == ["out_of_season"]
+    }
+
+    asked = bo.trip("cut", ["fig"])
+      .put("cuttings_per_tree", 3)
+      .put("from", tomorrow("09:00"))
+      .put("until", tomorrow("23:00"))
+      .finish()
+    expect workable_in(bo.client.post("/workable-times", asked)) == ["09:00-11:00", "14:00-19:00"]
+    expect bo.cut(["fig"], 3, "01:00").status() == 201
+    expect workable_in(bo.client.post("/workable-times", asked)) == ["14:00-19:00"]
+
+    put_record(manager, "/trees/palm", tree_at(60, is_set_aside: true))
+    expect conflicts_in(bo.cut(["fig", "palm"], 1, "14:00")) == ["set_aside palm"]
+  })
+}
+
+test "the manager can't undercut booked cuttings, until their season is over" {
+  with_server(() => {
+    Station { manager, bo, .. } = open_station_with_seasons()
+    booked = bo.cut(["fig"], 4, "10:00")
+    expect manager.delete("/seasons/wet").status() == 409
+    put_record(manager, "/trees/fig", tree_at(350, cuttings: 4))
+
+    wait(day + 179m)
+    refused = manager.put("/trees/fig", tree_at(350, cuttings: 3))
+    expect refused.text_at("stranded.0.visit") == booked.text_at("id")
+    wait(1m)
+    put_record(manager, "/trees/fig", tree_at(350, cuttings: 3))
   })
 }

@@ -6,7 +6,7 @@ import server/saved_state { Tx }
 import server/verbs { Verbs }
 import ./clashes { Crane, Disturbance, Wait }
 import ./geometry { Bearing, Meters, Position }
-import ./state { Activity, database, Name, Season, State, Takes, Tree }
+import ./state { Activity, Cuttings, database, Name, Season, State, Takes, Tree }
 import ./wire { Listing, Paging, WholeMinute }
 import ./corrections { Record }
 import ./conflicts
@@ -54,12 +54,24 @@ fn put_crane(manager: Staff<Text>, request: Request, form: CraneForm) -> Respons
 // ## Trees
 
 // No field has a default, so that correcting a position can't lift a tree's protection.
-data TreeForm is Json { bearing: Bearing, distance: Meters, set_aside: Bool }
-data TreeView is Json { name: Text, bearing: Bearing, distance: Meters, set_aside: Bool }
+data TreeForm is Json {
+  bearing: Bearing,
+  distance: Meters,
+  set_aside: Bool,
+  cuttings_per_season: Cuttings,
+}
+
+data TreeView is Json {
+  name: Text,
+  bearing: Bearing,
+  distance: Meters,
+  set_aside: Bool,
+  cuttings_per_season: Int,
+}
 
 fn tree_view(name: Str, tree: Tree) -> TreeView {
-  Position { bearing, distance } = tree.position
-  TreeView { name, bearing, distance, set_aside: tree.is_set_aside }
+  Tree { position: Position { bearing, distance }, is_set_aside, cuttings_per_season } = tree
+  TreeView { name, bearing, distance, set_aside: is_set_aside, cuttings_per_season }
 }
 
 fn list_trees(_: SignedIn<Text>, request: Request, paging: Paging) -> Listing<TreeView> {
@@ -72,7 +84,12 @@ fn list_trees(_: SignedIn<Text>, request: Request, paging: Paging) -> Listing<Tr
 
 fn put_tree(manager: Staff<Text>, request: Request, name: Name, form: TreeForm) -> Response {
   position = Position { bearing: form.bearing, distance: form.distance }
-  tree = Tree { position, is_set_aside: form.set_aside }
+  tree = Tree {
+    position,
+    is_set_aside: form.set_aside,
+    cuttings_per_season: form.cuttings_per_season,
+  }
+
   database.write(request, manager, (state, tx) => {
     state.trees.put(name, tree)
     reply(state, tx, :tree(name), tree_view(name, tree))

@@ -1,5 +1,6 @@
 // What may be taken from a tree.
-import ./state { State, Trip }
+import ./spans { Span }
+import ./state { Season, State, Trip, Visit }
 
 // ## Trees that are set aside
 
@@ -14,4 +15,97 @@ pub fn forbidden_trees(state: State, trip: Trip) -> List<Text> {
 
   if state.activity(trip.activity).takes is :nothing { return [] }
   trip.trees.filter(name => state.tree(name).is_set_aside).map(name => copy name)
+}
+
+// ## Cuttings
+
+// The visits whose cuttings count toward a season.
+pub fn visits_in(state: State, season: Str) -> List<Visit> {
+  claim every visit in result { visit.season == season }
+  claim every id: Text {
+    if state.visits.row(id) is some(visit) and visit.season == season { result.has(visit) }
+  }
+
+  state.visits.all_with_key(it => it.season, season).values()
+}
+
+pub fn cuttings_from(tree: Str, visits: [Visit]) -> Int {
+  visits.sum(visit => if visit.trip.includes(tree) { visit.trip.cuttings_per_tree } else { 0 })
+}
+
+pub spec fn is_inside(season: Season, trip: Trip, start: Int) -> Bool {
+  season.from <= start and start + trip.minutes <= season.until
+}
+
+pub spec fn has_room(state: State, trip: Trip, season: Str) -> Bool {
+  every name in trip.trees {
+    state.trees.row(name) is some(tree)
+      and cuttings_from(name, visits_in(state, season)) + trip.cuttings_per_tree
+        <= tree.cuttings_per_season
+  }
+}
+
+// A trip that cuts is wholly inside a season, in which each of its trees has enough cuttings left.
+pub spec fn may_cut(state: State, trip: Trip, start: Int) -> Bool {
+  is_in_season = any name: Text {
+    state.seasons.row(name) is some(season) and is_inside(season, trip, start)
+  }
+
+  is_within_counts = every name: Text {
+    if state.seasons.row(name) is some(season) and is_inside(season, trip, start) {
+      has_room(state, trip, name)
+    }
+  }
+
+  trip.cuttings_per_tree == 0 or (is_in_season and is_within_counts)
+}
+
+// A visit that ran over the end of a season could take its cuttings in either one.
+pub fn starts_inside(season: Season, trip: Trip) -> Span {
+  Span { from: season.from, until: season.until - trip.minutes + 1 }
+}
+
+// The trees that this trip would take past their count for the season.
+pub fn exhausted_trees(state: State, trip: Trip, season: Str) -> List<Text> {
+  claim result.is_empty() == has_room(state, trip, season)
+
+  booked = visits_in(state, season)
+  var exhausted = List<Text>()
+  for name in trip.trees {
+    total = cuttings_from(name, booked) + trip.cuttings_per_tree
+    if total > state.tree(name).cuttings_per_season { exhausted.push(name) }
+  }
+
+  exhausted
+}
+
+// The name of the season that a trip's cuttings count toward, if it takes any.
+pub fn season_for(state: State, trip: Trip, start: Int) -> Text? {
+  claim if trip.cuttings_per_tree > 0 and may_cut(state, trip, start) {
+    result is some(name)
+      and state.seasons.row(name) is some(season)
+      and is_inside(season, trip, start)
+  }
+
+  if trip.cuttings_per_tree == 0 { return none }
+  seasons = state.seasons.all().to_list()
+  seasons.first_where(((_, season)) => starts_inside(season, trip).has(start))?.0
+}
+
+// ## Checks on a visit that's stored
+
+pub fn is_in_its_season(state: State, visit: Visit) -> Bool {
+  name = visit.season else return false
+  season = state.seasons.get(name) else return false
+  starts_inside(season, visit.trip).has(visit.start)
+}
+
+pub fn is_counted_and_allowed(state: State, visit: Visit) -> Bool {
+  trip = visit.trip
+  if state.activity(trip.activity).takes is not :cuttings { return trip.cuttings_per_tree == 0 }
+  season = visit.season else return false
+  booked = visits_in(state, season)
+  trip.cuttings_per_tree > 0
+    and is_in_its_season(state, visit)
+    and trip.trees.all(name => cuttings_from(name, booked) <= state.tree(name).cuttings_per_season)
 }

@@ -19,6 +19,8 @@ pub fn Span.without(self, blocked: [Span]) -> List<Span> {
       == (@has(minute) and not blocked.any(span => span.has(minute)))
   }
 
+  claim every span in result { span.overlaps(self) }
+
   in_order = blocked.filter(span => span.overlaps(self)).sorted_by(span => span.from)
   var free = List<Span>(), next = @from
   for done, span in in_order {

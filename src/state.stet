@@ -14,8 +14,10 @@ pub const manager_role = 1
 pub type Name = Text
   where not it.is_blank() and it.char_count() <= 80, "must have 1 to 80 characters"
 
+pub type Cuttings = Int where 0 <= it <= 1_000_000, "must be from 0 to 1000000"
+
 // A tree is set aside to be compared with those that are sampled.
-pub data Tree { position: Position, is_set_aside: Bool }
+pub data Tree { position: Position, is_set_aside: Bool, cuttings_per_season: Cuttings }
 
 // What an activity takes from a tree. Cuttings are the kind of sample that's counted.
 pub type Takes = nothing | samples | cuttings
@@ -48,9 +50,18 @@ pub type TreeNames = List<Name>
     "must name 1 to 30 different trees"
 
 // What a researcher asks for, apart from when.
-pub data Trip { study_id: Text, activity: Name, trees: TreeNames, minutes: Length }
+pub data Trip {
+  study_id: Text,
+  activity: Name,
+  trees: TreeNames,
+  minutes: Length,
+  cuttings_per_tree: Cuttings = 0,
+}
 
-pub data Visit { trip: Trip, start: Minute }
+pub fn Trip.includes(self, tree: Str) -> Bool { @trees.any(name => name == tree) }
+
+// `season` is the one that its cuttings count toward, if it takes any.
+pub data Visit { trip: Trip, start: Minute, season: Text? = none }
 
 pub fn Visit.has_begun(self, now: Moment) -> Bool { @start <= clashes.minute_of(now) }
 
@@ -58,6 +69,7 @@ pub data VisitIndexes {
   start: store.Index<Int>,
   study: store.Index<(Text, Int)>,
   activity: store.Index<Text>,
+  season: store.Index<Text>,
 }
 
 pub VisitIndexes is store.Indexes<Text, Visit> {
@@ -65,6 +77,7 @@ pub VisitIndexes is store.Indexes<Text, Visit> {
     @start.add(visit.start)
     @study.add((visit.trip.study_id, visit.start))
     @activity.add(visit.trip.activity)
+    if visit.season is some(season) { @season.add(season) }
   }
 }
 
@@ -208,6 +221,26 @@ pub State is saved_state.Stored {
       })
 
     tx.guard_rule("a tree that's set aside isn't sampled", spares_set_aside)
+
+    within_counts = visits.all_changes(before.visits, (_, _, row) => {
+      visit = row else return true
+      sampling.is_counted_and_allowed(after, visit)
+    })
+      and trees.all_changes(before.trees, (name, _, _) => {
+        corrections.cutting_too_much(after, name, now).is_empty()
+      })
+
+    tx.guard_rule("cuttings are within a tree's seasonal count", within_counts)
+
+    holds_its_cuttings = seasons.all_changes(before.seasons, (name, _, _) => {
+      sampling.visits_in(after, name).all(visit => sampling.is_in_its_season(after, visit))
+    })
+
+    tx.guard_rule(
+      "a season holds the visits that count toward it",
+      holds_its_cuttings,
+      message: "That would leave booked cuttings outside their season.",
+    )
 
     // Otherwise visits that were booked to watch could turn into ones that sample.
     keeps_takes = activities.all_changes(before.activities, (name, was, row) => {

@@ -2,7 +2,12 @@
 // would notice if a rule were weakened or removed.
 
 const slight = Disturbance { reach: 5, lingers: 10 }
-const fig = Tree { position: Position { bearing: 10, distance: 20 }, is_set_aside: false }
+
+const fig = Tree {
+  position: Position { bearing: 10, distance: 20 },
+  is_set_aside: false,
+  cuttings_per_season: 5,
+}
 
 fn study_of(researcher: Str, is_confirmed: Bool) -> Study {
   quiet = Quiet { before: 60, after: 0 }
@@ -193,4 +198,40 @@ test "only the manager changes the seasons, and they don't overlap" {
     )
     expect broken == if is_apart { none } else { some("That overlaps another season.") }
   }
+}
+
+fn cut_fig(edit state: State, start: Minute, cuttings_per_tree: Cuttings, season: Text?) {
+  trip = Trip { study_id: "bo", activity: "cut", trees: ["fig"], minutes: 30, cuttings_per_tree }
+  state.visits.put("{start}", Visit { trip, start, season })
+}
+
+// Three of the fig's five cuttings are booked, at minute 3,000.
+fn start_cutting(edit state: State) {
+  add_wet_season(edit state)
+  state.activities.put("cut", Activity { takes: :cuttings, work: slight })
+  cut_fig(edit state, 3_000, 3, "wet")
+}
+
+fn after_cutting(make_edit: fn(edit State)) -> Text? {
+  broken_rule_from(start_cutting, "manager", make_edit)
+}
+
+test "cuttings are within a tree's seasonal count" {
+  rule = "cuttings are within a tree's seasonal count"
+  expect after_cutting(state => cut_fig(edit state, 8_970, 2, "wet")) is none
+  expect after_cutting(state => cut_fig(edit state, 8_970, each(0, 3), "wet")) == rule
+  expect after_cutting(state => cut_fig(edit state, 8_971, 2, "wet")) == rule
+  expect after_cutting(state => cut_fig(edit state, 8_970, 2, none)) == rule
+  expect after_cutting(state => state.trees.put("fig", Tree { ..fig, cuttings_per_season: 3 }))
+    is none
+  expect after_cutting(state => state.trees.put("fig", Tree { ..fig, cuttings_per_season: 2 }))
+    == rule
+}
+
+test "a season holds the visits that count toward it" {
+  message = "That would leave booked cuttings outside their season."
+  expect after_cutting(state => add_season(edit state, "wet", 3_000, 3_030)) is none
+  expect after_cutting(state => add_season(edit state, "wet", 3_001, 9_000)) == message
+  expect after_cutting(state => add_season(edit state, "wet", 2_000, 3_029)) == message
+  expect after_cutting(state => state.seasons.remove("wet")) == message
 }

@@ -8,7 +8,7 @@ import ./calendar
 import ./clashes { Length, minutes_per_day }
 import ./conflicts { Conflict }
 import ./spans { Span }
-import ./state { database, Name, State, TreeNames, Trip, Visit }
+import ./state { Cuttings, database, Name, State, TreeNames, Trip, Visit }
 import ./wire { Listing, PageSize, WholeMinute }
 
 pub fn add_routes(edit router: http.Router<Text>) {
@@ -30,13 +30,15 @@ data VisitView {
   trees: List<Text>,
   start: Moment,
   minutes: Int,
+  cuttings_per_tree: Int,
+  season: Text?,
   quiet_period: Period?,
 }
 
 VisitView is Json { writes_null = true }
 
 fn view(state: State, id: Str, visit: Visit) -> VisitView {
-  Visit { trip, start } = visit
+  Visit { trip, start, season } = visit
   quiet = calendar.plan(state, trip).quiet_period(start)
   VisitView {
     id,
@@ -45,6 +47,8 @@ fn view(state: State, id: Str, visit: Visit) -> VisitView {
     trees: trip.trees,
     start: wire.moment(start),
     minutes: trip.minutes,
+    cuttings_per_tree: trip.cuttings_per_tree,
+    season,
     quiet_period: quiet.map(it => Period {
       from: wire.moment(it.from),
       until: wire.moment(it.until),
@@ -76,9 +80,15 @@ fn unknown(field: Str) -> error.Error {
 // Refuses a trip that's wrong at any time, whatever else is booked.
 fn check_trip(state: State, trip: Trip) {
   study = state.studies.get(trip.study_id) else fail unknown("study")
-  if not state.activities.has(trip.activity) { fail unknown("activity") }
+  activity = state.activities.get(trip.activity) else fail unknown("activity")
   for index, name in trip.trees {
     if not state.trees.has(name) { fail unknown("trees[{index}]") }
+  }
+
+  if (activity.takes is :cuttings) != (trip.cuttings_per_tree > 0) {
+    problem =
+      error.bad_request("must be at least 1 if the activity takes cuttings, and otherwise 0")
+    fail error.with_field(problem, "cuttings_per_tree")
   }
 
   if not study.is_confirmed {
@@ -97,6 +107,7 @@ data Search is Json {
   activity: Name,
   trees: TreeNames,
   minutes: Length,
+  cuttings_per_tree: Cuttings = 0,
   from: WholeMinute,
   until: WholeMinute,
 }
@@ -105,8 +116,8 @@ data Starts { first_start: Moment, last_start: Moment }
 data Found is Json { workable: List<Starts>, conflicts: List<Conflict>, conflict_count: Int }
 
 fn search(_: SignedIn<Text>, request: Request, asked: Search) -> Found {
-  Search { study, activity, trees, minutes, from, until } = asked
-  trip = Trip { study_id: study, activity, trees, minutes }
+  Search { study, activity, trees, minutes, cuttings_per_tree, from, until } = asked
+  trip = Trip { study_id: study, activity, trees, minutes, cuttings_per_tree }
   window = Span { from: wire.minute(from), until: wire.minute(until) }
   if not (minutes <= window.until - window.from <= longest_search) {
     problem = error.bad_request("the window must hold the visit, and be at most 366 days long")
@@ -135,25 +146,21 @@ data NewVisit is Json {
   activity: Name,
   trees: TreeNames,
   minutes: Length,
+  cuttings_per_tree: Cuttings = 0,
   start: WholeMinute,
 }
 
 fn book(caller: SignedIn<Text>, request: Request, new: NewVisit) -> Response {
-  trip = Trip {
-    study_id: new.study,
-    activity: new.activity,
-    trees: new.trees,
-    minutes: new.minutes,
-  }
-
-  visit = Visit { trip, start: wire.minute(new.start) }
+  NewVisit { study, activity, trees, minutes, cuttings_per_tree, start } = new
+  trip = Trip { study_id: study, activity, trees, minutes, cuttings_per_tree }
   database.write(request, caller, (state, tx) => {
     check_trip(state, trip)
     access.check_may_act_for(tx, state.study(trip.study_id))
     id = tx.new_id()
-    obstacles = calendar.book(edit state, id, visit, clashes.minute_of(tx.now))
+    obstacles = calendar.book(edit state, id, trip, wire.minute(start), clashes.minute_of(tx.now))
     if not obstacles.is_empty() { return conflicts.refuse(state, obstacles) }
 
+    visit = state.visits.get(id) else panic("it has just been booked")
     http.json_of(201, view(state, id, visit))
   })
 }
