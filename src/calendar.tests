@@ -1,5 +1,7 @@
-import ./clashes { Crane, Disturbance, Quiet }
-import ./state { Activity, Study, Tree }
+import ./clashes { Crane, Disturbance, Quiet, Wait }
+import ./corrections { Record }
+import ./geometry { Bearing, Meters, Tenths }
+import ./state { Activity, Name, Season, Study, Takes, Tree }
 
 // It has one tree, and every time is as long as it may be.
 fn slow_station() -> State {
@@ -38,4 +40,239 @@ test "a visit begins after the present minute" {
   var state = slow_station()
   expect book(edit state, "late", climb("birds"), 100, 100).map(it => it.reason) == [:in_the_past]
   expect book(edit state, "soon", climb("birds"), 101, 100).is_empty()
+}
+
+// ## Against a plain model
+// The model knows only what the spec says of a whole calendar. A step is allowed if the calendar is
+// still sound afterward. It walks through minutes and degrees, and shares no helper with the code.
+
+type Three = Int where 0 <= it <= 2
+type Slot = Int where 0 <= it <= 40
+type Sector = Int where 0 <= it <= 11
+
+data ModelTree { degrees: Int, meters: Int, is_set_aside: Bool, count: Int }
+
+data ModelVisit {
+  id: Text,
+  study: Three,
+  activity: Three,
+  trees: List<Int>,
+  minutes: Int,
+  start: Int,
+}
+
+// Activities 0, 1 and 2 watch, sample and cut two leaves. No reach ties with a distance.
+data Model {
+  trees: List<ModelTree>,
+  visits: List<ModelVisit> = [],
+  parking: Int = 330,
+  now: Int = 0,
+}
+
+const reaches: [Meters] = [0.3, 21.3, 11.3]
+const lingers: [Wait] = [0, 6, 2]
+const quiets: [Quiet?] = [none, Quiet { before: 4, after: 0 }, Quiet { before: 1, after: 3 }]
+const seasons: [(Minute, Minute)] = [(2, 20), (20, 38)]
+
+fn meters_apart(tree: ModelTree, degrees: Int, meters: F64) -> F64 {
+  turn = F64(degrees - tree.degrees).to_radians()
+  ((meters * turn.cos() - F64(tree.meters)).powi(2) + (meters * turn.sin()).powi(2)).sqrt()
+}
+
+fn Model.is_swept(self, visit: ModelVisit, tree: ModelTree) -> Bool {
+  stops = visit.trees.map(it => @trees[it].degrees)
+  var from = @parking
+  for to in stops + [@parking] {
+    for direction in [1, -1] {
+      turn = (direction * (to - from)).floor_mod(360)
+      if turn > 180 { continue }
+      for step in 0..=turn by 30 {
+        jib = from + direction * step
+        foot = max(F64(tree.meters) * F64(jib - tree.degrees).to_radians().cos(), 0.0)
+        if meters_apart(tree, jib, foot) <= 5.3 { return true }
+      }
+    }
+
+    from = to
+  }
+
+  false
+}
+
+fn Model.is_disturbed(self, tree: ModelTree, minute: Int, by: ModelVisit) -> Bool {
+  since_end = minute - (by.start + by.minutes)
+  reach = F64(reaches[by.activity].units) / 10.0
+  minute >= by.start
+    and ((since_end < 1 and @is_swept(by, tree))
+      or (since_end < lingers[by.activity]
+        and by.trees.any(
+          it => meters_apart(tree, @trees[it].degrees, F64(@trees[it].meters)) <= reach
+        )))
+}
+
+fn Model.harms(self, one: ModelVisit, other: ModelVisit) -> Bool {
+  if one.start <= other.start < one.start + one.minutes { return true }
+  quiet = quiets[other.study] else return false
+  if one.study == other.study { return false }
+  for minute in other.start - quiet.before..other.start + other.minutes + quiet.after {
+    if other.trees.any(it => @is_disturbed(@trees[it], minute, one)) { return true }
+  }
+
+  false
+}
+
+fn Model.is_sound(self) -> Bool {
+  for one in @visits {
+    end = one.start + one.minutes
+    if one.activity > 0 and end > @now and one.trees.any(it => @trees[it].is_set_aside) {
+      return false
+    }
+
+    if one.activity == 2 and not seasons.any(it => it.0 <= one.start and end <= it.1) {
+      return false
+    }
+
+    for other in @visits {
+      is_history = one.start <= @now and other.start <= @now
+      if one.id != other.id and not is_history and @harms(one, other) { return false }
+    }
+  }
+
+  for (from, until) in seasons {
+    for index, tree in @trees {
+      cuts =
+        @visits.count(it => it.activity == 2 and from <= it.start < until and it.trees.has(index))
+      if until > @now and 2 * cuts > tree.count { return false }
+    }
+  }
+
+  true
+}
+
+fn Model.allows(self, visit: ModelVisit) -> Bool {
+  visit.start > @now and Model { ..self, visits: @visits + [visit] }.is_sound()
+}
+
+fn bearing(degrees: Int) -> Bearing { Bearing(Tenths.units(degrees * 10)) }
+
+fn Model.write_records(self, edit state: State) {
+  state.crane = Crane { parking: bearing(@parking), swing: Disturbance { reach: 5.3, lingers: 1 } }
+  for i, tree in @trees {
+    position = Position {
+      bearing: bearing(tree.degrees),
+      distance: Meters(Tenths.units(tree.meters * 10)),
+    }
+
+    state.trees.put("{i}", Tree {
+      position,
+      is_set_aside: tree.is_set_aside,
+      cuttings_per_season: tree.count,
+    })
+  }
+
+  for i in 0..3 {
+    work = Disturbance { reach: reaches[i], lingers: lingers[i] }
+    state.activities.put("{i}", Activity { takes: Takes.all[i], work })
+    state.studies.put("{i}", Study {
+      name: "a study",
+      researcher_id: "",
+      researcher_name: "",
+      quiet: quiets[i],
+    })
+  }
+
+  for i, (from, until) in seasons { state.seasons.put("{i}", Season { from, until }) }
+}
+
+data Asked {
+  study: Three,
+  activity: Three,
+  tree: Three,
+  second_tree: Three,
+  length: Three,
+  pick: Slot,
+}
+
+type Step =
+  | book(Asked)
+  | cancel(Slot)
+  | move_tree(Three, Sector)
+  | protect_tree(Three, is_set_aside: Bool, cuts: Three)
+  | park(Sector)
+  | wait(Three)
+
+// Compares every start with the model, and then books one that works, if any does.
+fn search_and_book(edit state: State, edit model: Model, id: Str, asked: Asked) {
+  var trees: List<Int> = [asked.tree]
+  trees.push_unique(asked.second_tree)
+  minutes = asked.length + 1
+  visit = ModelVisit { id, study: asked.study, activity: asked.activity, trees, minutes, start: 0 }
+  trip = Trip {
+    study_id: "{asked.study}",
+    activity: "{asked.activity}",
+    trees: trees.map(it => Name("{it}")),
+    minutes,
+    cuttings_per_tree: if asked.activity == 2 { 2 } else { 0 },
+  }
+
+  offered = search(state, trip, Span { from: 0, until: 40 + minutes }, model.now).workable
+  var allowed = List<Minute>()
+  for start in 0..=40 {
+    is_allowed = model.allows(ModelVisit { ..visit, start })
+    expect offered.any(it => it.from <= start < it.until) == is_allowed
+    if is_allowed {
+      allowed.push(start)
+    } else {
+      expect not book(edit state, id, trip, start, model.now).is_empty()
+    }
+  }
+
+  if allowed.is_empty() { return }
+  start = allowed[asked.pick % allowed.size]
+  expect book(edit state, id, trip, start, model.now).is_empty()
+  model.visits.push(ModelVisit { ..visit, start })
+}
+
+fn correct(edit state: State, edit model: Model, record: Record, change: fn(edit Model)) {
+  var next_model = copy model, next_state = copy state
+  change(edit next_model)
+  next_model.write_records(edit next_state)
+  is_accepted = corrections.stranded_by(next_state, record, model.now).is_empty()
+  expect is_accepted == next_model.is_sound()
+  if is_accepted {
+    state = next_state
+    model = next_model
+  }
+}
+
+type Steps = List<Step> where it.size <= 20
+type Requests = List<Asked> where it.size <= 8
+
+test "searches, bookings and corrections agree with a plain model" (first: Requests, steps: Steps) {
+  trees = [(0, 40), (30, 40), (240, 10)].map(((degrees, meters)) => ModelTree {
+    degrees,
+    meters,
+    is_set_aside: false,
+    count: 4,
+  })
+
+  var state = State {}, model = Model { trees }
+  model.write_records(edit state)
+  for number, step in first.map(asked => Step.book(asked)) + steps {
+    match step {
+      :book(asked) => search_and_book(edit state, edit model, "{number}", asked)
+      :cancel(index) => if model.visits.get(index) is some(visit) and visit.start > model.now {
+        state.visits.remove(visit.id)
+        model.visits.remove(index)
+      }
+      :move_tree(i, sector) =>
+        correct(edit state, edit model, :tree("{i}"), it => it.trees[i].degrees = sector * 30)
+      :protect_tree(i, is_set_aside, cuts) => correct(edit state, edit model, :tree("{i}"), it => {
+        it.trees[i].is_set_aside = is_set_aside
+        it.trees[i].count = 2 * cuts
+      })
+      :park(sector) => correct(edit state, edit model, :crane, it => it.parking = sector * 30)
+      :wait(length) => model.now += 1 + 4 * length
+    }
+  }
 }
