@@ -1,7 +1,10 @@
 // These tests run the real server on a simulated network, disk and clock, which starts on
 // 2027-03-01 just after 09:00 UTC.
 import json
-import server/scenarios { Reply, TestClient, anonymous, as_user, day, wait }
+import tasks
+import server/access_test { Customer }
+import server/request_search
+import server/scenarios { Reply, TestClient, anonymous, as_user, day, power_loss, start, wait }
 
 with scenarios
 
@@ -532,4 +535,129 @@ test "the manager can't undercut booked cuttings, until their season is over" {
     wait(1m)
     put_record(manager, "/trees/fig", tree_at(350, cuttings: 3))
   })
+}
+
+// ## Callers at once, and failures
+
+fn count_of(statuses: [Int], wanted: Int) -> Int { statuses.count(it => it == wanted) }
+
+test "of three requests at once that all clash, exactly one is booked" {
+  with_server(() => {
+    Station { ann, bo, .. } = open_station()
+    requests = [
+      (ann, "watch", "nest", "12:00"),
+      (bo, "fog", "fig", "11:00"),
+      (bo, "fog", "palm", "11:30"),
+    ]
+    statuses = simulate(only: [], () => {
+      tasks.map(
+        requests,
+        ((who, activity, tree, time)) => Int(who.book(activity, tree, time).status()),
+      )
+    })
+
+    expect count_of(statuses, 201) == 1 and count_of(statuses, 409) == 2
+    expect ann.client.get("/visits").int_at("items.size") == 1
+  })
+}
+
+test "three requests at once can't take more cuttings than the tree has" {
+  with_server(() => {
+    Station { bo, .. } = open_station_with_seasons()
+    statuses = simulate(only: [], () => {
+      tasks.map_index(3, i => Int(bo.cut(["fig"], 2, "0{i}:00").status()))
+    })
+
+    expect count_of(statuses, 201) == 2 and count_of(statuses, 409) == 1
+  })
+}
+
+test "a tree isn't both set aside and booked for sampling, when the two race" {
+  with_server(() => {
+    Station { manager, bo, .. } = open_station()
+    statuses = simulate(only: [], () => tasks.map_index(2, i => {
+      reply = if i == 0 {
+        bo.book("fog", "fig", "12:00")
+      } else {
+        manager.put("/trees/fig", tree_at(350, is_set_aside: true))
+      }
+
+      Int(reply.status())
+    }))
+
+    expect statuses == [201, 409] or statuses == [409, 200]
+  })
+}
+
+fn cut_with_key(who: Researcher, i: Int) -> Reply {
+  client = who.client.with_header("idempotency-key", "key-{i}")
+  Researcher { ..who, client }.cut(["fig"], 2, "0{i}:00")
+}
+
+test "whatever fails, an acknowledged visit is kept and a retry doesn't book it twice" {
+  with_server(() => {
+    Station { bo, .. } = open_station_with_seasons()
+    replies = simulate(() => tasks.map_index(2, i => cut_with_key(bo, i)))
+    saved = bo.client.get("/visits")
+    for reply in replies {
+      if reply.end is :status(201) { expect saved.contains(reply.text_at("id")) }
+    }
+
+    for i in 0..2 { expect cut_with_key(bo, i).status() == 201 }
+    power_loss()
+    start([])
+    expect bo.client.get("/visits").int_at("items.size") == 2
+    expect conflicts_in(bo.cut(["fig"], 2, "08:00")) == ["too_many_cuttings fig"]
+  })
+}
+
+// ## Every route
+
+// Makes each kind of request once, so that the tests below can vary them.
+fn set_up_customer(name: Str) -> Customer {
+  manager = log_in("manager")
+  put_record(manager, "/crane", `{"parking_bearing":340,"swing_reach":2,"swing_linger_minutes":10}`)
+  put_record(manager, "/trees/fig", tree_at(10))
+  put_record(manager, "/trees/palm", tree_at(60))
+  put_record(manager, "/activities/fog", `{"takes":"samples","reach":10,"linger_minutes":240}`)
+  put_record(manager, "/activities/cut", `{"takes":"cuttings","reach":5,"linger_minutes":30}`)
+  put_record(manager, "/seasons/wet", season(tomorrow("00:00"), tomorrow("23:00")))
+
+  study = `{"name":"NAME","quiet":{"before_minutes":30,"after_minutes":0}}`.replace("NAME", name)
+  researcher = with_study(manager, name, study)
+  _ = researcher.client.post("/studies", study)
+  asked = researcher.trip("cut", ["fig"])
+    .put("cuttings_per_tree", 2)
+    .put("from", tomorrow("00:00"))
+    .put("until", tomorrow("23:00"))
+  start =
+    researcher.client.post("/workable-times", asked.finish()).text_at("workable.0.first_start")
+  expect researcher.cut(["fig", "palm"], 2, start[11..16]).status() == 201
+
+  put_record(manager, "/seasons/dry", season(tomorrow("23:00"), tomorrow("23:30")))
+  expect manager.delete("/seasons/dry").status() == 204
+  Customer {
+    people: [researcher.client],
+    staff: [manager],
+    staff_only: [
+      "/researchers/*",
+      "PUT /crane",
+      "PUT /trees/*",
+      "PUT /activities/*",
+      "PUT DELETE /seasons/*",
+      "/studies/:id/confirm",
+    ],
+  }
+}
+
+test "researchers can't change each other's studies and visits" {
+  set_time_limit(5m)
+  access_test.run(with_server, set_up_customer, [
+    :shared("GET /*"),
+    :shared("POST /workable-times"),
+  ])
+}
+
+test "no sequence of requests breaks a rule" (seed: request_search.Seed) {
+  request_search.run(with_server, seed, set_up_customer)
 }
