@@ -237,7 +237,7 @@ fn correct(edit state: State, edit model: Model, record: Record, change: fn(edit
   var next_model = copy model, next_state = copy state
   change(edit next_model)
   next_model.write_records(edit next_state)
-  is_accepted = corrections.stranded_by(next_state, record, model.now).is_empty()
+  is_accepted = corrections.stranded_by(state, next_state, record, model.now).is_empty()
   expect is_accepted == next_model.is_sound()
   if is_accepted {
     state = next_state

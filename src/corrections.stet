@@ -1,5 +1,5 @@
-// Finds the booked visits that a change to the station's records would put in the wrong. Each
-// function is given the State with that change made.
+// Finds the booked visits that a change to the station's records would put in the wrong. A lone
+// State is the one with that change made.
 import ./calendar { Obstacle, Reason }
 import ./clashes { Crane, last_minute, longest_visit, Minute, Plan }
 import ./sampling
@@ -22,14 +22,28 @@ fn Record.is_used_by(self, trip: Trip) -> Bool {
   }
 }
 
-// It's empty if the record is fine as it is now. Otherwise it may leave some visits out.
-pub fn stranded_by(state: State, record: Record, now: Int) -> List<Stranded> {
+// Whether the change alters where or how long anything is disturbed.
+fn Record.shifts_disturbance(self, before: State, after: State) -> Bool {
+  match self {
+    :crane => before.crane != after.crane
+    :tree(name) => before.trees.get(name)?.position != after.trees.get(name)?.position
+    :activity(name) => before.activities.get(name)?.work != after.activities.get(name)?.work
+  }
+}
+
+// Comparing visits is slow on a crowded calendar, which mustn't hold up protecting a tree.
+pub fn new_clashes(before: State, after: State, record: Record, now: Int) -> List<Stranded> {
+  if record.shifts_disturbance(before, after) { clashing(after, record, now) } else { [] }
+}
+
+// It's empty if the change is fine. Otherwise it may leave some visits out.
+pub fn stranded_by(before: State, after: State, record: Record, now: Int) -> List<Stranded> {
   var found = List<Stranded>()
   if record is :tree(name) {
-    found += sampling_set_aside(state, name, now) + cutting_too_much(state, name, now)
+    found += sampling_set_aside(after, name, now) + cutting_too_much(after, name, now)
   }
 
-  found + clashing(state, record, now)
+  found + new_clashes(before, after, record, now)
 }
 
 // ## Clashes
@@ -86,7 +100,7 @@ fn clashes_of(crane: Crane, one: Booked, all: [Booked], now: Int) -> List<Strand
 }
 
 // The clashes between a visit that uses this record and any other.
-pub fn clashing(state: State, record: Record, now: Int) -> List<Stranded> {
+fn clashing(state: State, record: Record, now: Int) -> List<Stranded> {
   claim if result.is_empty() and state.crane is not none {
     every id: Text, other_id: Text {
       if id != other_id

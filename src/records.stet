@@ -23,9 +23,19 @@ pub fn add_routes(edit router: http.Router<Text>) {
   router.write("DELETE /seasons/:name", remove_season)
 }
 
-// Ends a change to a record. A refusal undoes the change.
-fn reply<T: Json>(state: State, tx: Tx, record: Record, view: T) -> Response {
-  stranded = corrections.stranded_by(state, record, clashes.minute_of(tx.now))
+// Makes a change to one record, unless it would put booked visits in the wrong.
+fn correct<T: Json>(
+  edit state: State,
+  tx: Tx,
+  record: Record,
+  view: T,
+  change: fn(edit State),
+) -> Response {
+  before = copy state
+  change(edit state)
+  stranded = corrections.stranded_by(before, state, record, clashes.minute_of(tx.now))
+
+  // The store undoes a change whose response is a refusal.
   if not stranded.is_empty() { return conflicts.refuse_correction(state, stranded) }
   http.json_of(200, view)
 }
@@ -45,9 +55,9 @@ fn show_crane(_: SignedIn<Text>) -> CraneForm {
 
 fn put_crane(manager: Staff<Text>, request: Request, form: CraneForm) -> Response {
   swing = Disturbance { reach: form.swing_reach, lingers: form.swing_linger_minutes }
+  crane = Crane { parking: form.parking_bearing, swing }
   database.write(request, manager, (state, tx) => {
-    state.crane = Crane { parking: form.parking_bearing, swing }
-    reply(state, tx, :crane, form)
+    correct(edit state, tx, :crane, form, it => it.crane = crane)
   })
 }
 
@@ -91,8 +101,7 @@ fn put_tree(manager: Staff<Text>, request: Request, name: Name, form: TreeForm) 
   }
 
   database.write(request, manager, (state, tx) => {
-    state.trees.put(name, tree)
-    reply(state, tx, :tree(name), tree_view(name, tree))
+    correct(edit state, tx, :tree(name), tree_view(name, tree), it => it.trees.put(name, tree))
   })
 }
 
@@ -122,8 +131,8 @@ fn put_activity(
   work = Disturbance { reach: form.reach, lingers: form.linger_minutes }
   activity = Activity { takes: form.takes, work }
   database.write(request, manager, (state, tx) => {
-    state.activities.put(name, activity)
-    reply(state, tx, :activity(name), activity_view(name, activity))
+    view = activity_view(name, activity)
+    correct(edit state, tx, :activity(name), view, it => it.activities.put(name, activity))
   })
 }
 

@@ -201,12 +201,12 @@ pub State is saved_state.Stored {
 
     tx.guard_rule("a new visit clashes with no other", is_clear)
 
-    leaves_clear = (crane == before.crane or corrections.clashing(after, :crane, now).is_empty())
+    leaves_clear = corrections.new_clashes(before, after, :crane, now).is_empty()
       and trees.all_changes(before.trees, (name, _, _) => {
-        corrections.clashing(after, :tree(name), now).is_empty()
+        corrections.new_clashes(before, after, :tree(name), now).is_empty()
       })
       and activities.all_changes(before.activities, (name, _, _) => {
-        corrections.clashing(after, :activity(name), now).is_empty()
+        corrections.new_clashes(before, after, :activity(name), now).is_empty()
       })
 
     tx.guard_rule("a correction makes no visits clash", leaves_clear)
