@@ -1,9 +1,9 @@
 // What stands in the way of a trip, given all that's stored.
 import ./clashes { ClashKind, longest_visit, longest_wait, Minute, Place, Plan }
+import ./geometry { Position }
 import ./sampling
 import ./spans { Span }
 import ./state { State, Trip, Visit }
-import ./geometry { Position }
 
 pub type Reason =
   | in_the_past

@@ -5,11 +5,11 @@ import server/http { Request, Response, SignedIn, Staff }
 import server/saved_state { Tx }
 import server/verbs { Verbs }
 import ./clashes { Crane, Disturbance, Wait }
+import ./conflicts
+import ./corrections { Record }
 import ./geometry { Bearing, Meters, Position }
 import ./state { Activity, Cuttings, database, Name, Season, State, Takes, Tree }
 import ./wire { Listing, Paging, WholeMinute }
-import ./corrections { Record }
-import ./conflicts
 
 pub fn add_routes(edit router: http.Router<Text>) {
   router.read("GET /crane", show_crane)

@@ -1,12 +1,14 @@
-// The stored data, and the rules that every change to it has to follow.
+// The stored data. rules.stet has the rules that every change to it has to follow.
+part rules
+
 import server/saved_state { Tx }
 import server/store
-import ./clashes { Crane, Disturbance, Length, Minute, Quiet }
-import ./geometry { Position }
 import ./calendar
-import ./spans { Span }
-import ./sampling
+import ./clashes { Crane, Disturbance, Length, Minute, Quiet }
 import ./corrections
+import ./geometry { Position }
+import ./sampling
+import ./spans { Span }
 
 // Researchers have role 0.
 pub const manager_role = 1
@@ -107,161 +109,29 @@ pub fn State.visit_count(self, study_id: Str) -> Size {
   @visits.all_by(it => it.study).under(study_id).count()
 }
 
-fn State.may_act_for(self, tx: Tx, study_id: Str) -> Bool {
-  tx.role >= manager_role or @studies.get(study_id)?.researcher_id == tx.user_id
-}
-
 pub State is saved_state.Stored {
   keeps_members = true
 
   fn rules(before: State, after: State, edit tx: Tx) {
-    // A new table won't compile until it's listed here.
-    State { crane, trees, activities, seasons, studies, visits } = after
-    is_manager = tx.role >= manager_role
-    now = clashes.minute_of(tx.now)
+    // A new table won't compile until it's listed here, as a reminder to give it rules.
+    State { crane: _, trees: _, activities: _, seasons: _, studies: _, visits: _ } = after
 
-    keeps_records = crane == before.crane
-      and trees.all_changes(before.trees, (_, _, _) => false)
-      and activities.all_changes(before.activities, (_, _, _) => false)
-      and seasons.all_changes(before.seasons, (_, _, _) => false)
-    tx.guard_rule("only the manager changes the station's records", keeps_records or is_manager)
-
-    seasons_are_apart = seasons.all_changes(before.seasons, (_, _, row) => {
-      season = row else return true
-      seasons.all().values().count(other => other.span().overlaps(season.span())) == 1
-    })
-
-    tx.guard_rule(
-      "seasons don't overlap",
-      seasons_are_apart,
-      message: "That overlaps another season.",
-    )
-
-    only_own_studies = studies.all_old_rows(before.studies, it => it.researcher_id == tx.user_id)
-      and studies.all_new_values(before.studies, it => it.researcher_id, id => id == tx.user_id)
-    tx.guard_rule("a researcher changes only their own studies", only_own_studies or is_manager)
-
-    confirms_none = studies.all_new_values(before.studies, it => it.is_confirmed, it => not it)
-    tx.guard_rule("only the manager confirms a study", confirms_none or is_manager)
-
-    // The manager confirmed it for that much quiet, and others have booked around it.
-    keeps_quiet = studies.all_changes(before.studies, (_, was, row) => match (was, row) {
-      (some(earlier), some(later)) => earlier.quiet == later.quiet
-      else => true
-    })
-
-    kept_quiet = tx.keeps_rule("the quiet that a study needs never changes", keeps_quiet)
+    kept_quiet =
+      tx.keeps_rule("the quiet that a study needs never changes", keeps_quiet(before, after))
     proved require kept_quiet
 
-    within_quota = studies.all_new_values(
-      before.studies,
-      it => it.researcher_id,
-      id => studies.count_by(it => it.researcher, id) <= 1_000,
-    )
-    tx.guard_rule(
-      "a researcher has at most 1,000 studies",
-      within_quota,
-      message: "You have too many studies.",
-    )
+    is_own = changes_own_visits(before, after, tx)
+    kept_own = tx.keeps_rule("only its researcher or the manager books or cancels a visit", is_own)
+    proved require kept_own
 
-    is_confirmed = visits.all_new_values(
-      before.visits,
-      visit => visit.trip.study_id,
-      id => studies.get(id)?.is_confirmed == true,
-    )
-      and studies.all_changes(before.studies, (id, _, study) => {
-        study?.is_confirmed == true or after.visit_count(id) == 0
-      })
-
-    tx.guard_rule("only a confirmed study has visits", is_confirmed)
-
-    only_own_visits = visits.all_old_rows(
-      before.visits,
-      it => before.may_act_for(tx, it.trip.study_id),
-    )
-      and visits.all_new_values(
-        before.visits,
-        it => it.trip.study_id,
-        id => before.may_act_for(tx, id),
-      )
-    kept_own_visits =
-      tx.keeps_rule("only its researcher or the manager books or cancels a visit", only_own_visits)
-    proved require kept_own_visits
-
-    // What it disturbed and what it cut still count.
-    keeps_history = visits.all_old_rows(before.visits, visit => not visit.has_begun(tx.now))
-    kept_history = tx.keeps_rule("a visit that has begun stays on the calendar", keeps_history)
+    is_kept = keeps_history(before, after, tx.now)
+    kept_history = tx.keeps_rule("a visit that has begun stays on the calendar", is_kept)
     proved require kept_history
 
-    // A booked visit always clashes with itself, over the crane.
-    is_clear = visits.all_changes(before.visits, (_, _, row) => {
-      visit = row else return true
-      calendar.visits_in_the_way(after, visit.trip, spans.just(visit.start)).size == 1
-    })
-
-    tx.guard_rule("a new visit clashes with no other", is_clear)
-
-    leaves_clear = corrections.new_clashes(before, after, :crane, now).is_empty()
-      and trees.all_changes(before.trees, (name, _, _) => {
-        corrections.new_clashes(before, after, :tree(name), now).is_empty()
-      })
-      and activities.all_changes(before.activities, (name, _, _) => {
-        corrections.new_clashes(before, after, :activity(name), now).is_empty()
-      })
-
-    tx.guard_rule("a correction makes no visits clash", leaves_clear)
-
-    spares_set_aside = visits.all_new_values(
-      before.visits,
-      visit => visit.trip,
-      trip => sampling.forbidden_trees(after, trip).is_empty(),
-    )
-      and trees.all_changes(before.trees, (name, _, _) => {
-        corrections.sampling_set_aside(after, name, now).is_empty()
-      })
-
-    tx.guard_rule("a tree that's set aside isn't sampled", spares_set_aside)
-
-    within_counts = visits.all_changes(before.visits, (_, _, row) => {
-      visit = row else return true
-      sampling.is_counted_and_allowed(after, visit)
-    })
-      and trees.all_changes(before.trees, (name, _, _) => {
-        corrections.cutting_too_much(after, name, now).is_empty()
-      })
-
-    tx.guard_rule("cuttings are within a tree's seasonal count", within_counts)
-
-    holds_its_cuttings = seasons.all_changes(before.seasons, (name, _, _) => {
-      sampling.visits_in(after, name).all(visit => sampling.is_in_its_season(after, visit))
-    })
-
-    tx.guard_rule(
-      "a season holds the visits that count toward it",
-      holds_its_cuttings,
-      message: "That would leave booked cuttings outside their season.",
-    )
-
-    // Otherwise visits that were booked to watch could turn into ones that sample.
-    keeps_takes = activities.all_changes(before.activities, (name, was, row) => {
-      was?.takes == row?.takes or visits.count_by(it => it.activity, name) == 0
-    })
-
-    tx.guard_rule(
-      "what a booked activity takes never changes",
-      keeps_takes,
-      message: "Visits have been booked for this activity, so what it takes can't change.",
-    )
-
-    within_visit_quota = visits.all_new_values(
-      before.visits,
-      visit => visit.trip.study_id,
-      id => visits.all_by(it => it.study).under(id).after((id, now)).count() <= 1_000,
-    )
-    tx.guard_rule(
-      "a study has at most 1,000 visits to come",
-      within_visit_quota,
-      message: "The study has too many visits to come.",
-    )
+    record_rules(before, after, edit tx)
+    study_rules(before, after, edit tx)
+    visit_rules(before, after, edit tx)
+    clash_rules(before, after, edit tx)
+    sampling_rules(before, after, edit tx)
   }
 }

@@ -1,0 +1,171 @@
+// The rules that every change to the State has to follow, whichever route makes it. A change that
+// breaks one saves nothing. It gets 409 if the rule has a message, and otherwise 500, since the
+// route should have refused it.
+part of state
+
+fn record_rules(before: State, after: State, edit tx: Tx) {
+  State { crane, trees, activities, seasons, .. } = after
+  is_manager = tx.role >= manager_role
+
+  keeps_records = crane == before.crane
+    and trees.all_changes(before.trees, (_, _, _) => false)
+    and activities.all_changes(before.activities, (_, _, _) => false)
+    and seasons.all_changes(before.seasons, (_, _, _) => false)
+  tx.guard_rule("only the manager changes the station's records", keeps_records or is_manager)
+
+  seasons_are_apart = seasons.all_changes(before.seasons, (_, _, row) => {
+    season = row else return true
+    seasons.all().values().count(other => other.span().overlaps(season.span())) == 1
+  })
+
+  tx.guard_rule(
+    "seasons don't overlap",
+    seasons_are_apart,
+    message: "That overlaps another season.",
+  )
+}
+
+fn study_rules(before: State, after: State, edit tx: Tx) {
+  State { studies, .. } = after
+  is_manager = tx.role >= manager_role
+
+  only_own_studies = studies.all_old_rows(before.studies, it => it.researcher_id == tx.user_id)
+    and studies.all_new_values(before.studies, it => it.researcher_id, id => id == tx.user_id)
+  tx.guard_rule("a researcher changes only their own studies", only_own_studies or is_manager)
+
+  confirms_none = studies.all_new_values(before.studies, it => it.is_confirmed, it => not it)
+  tx.guard_rule("only the manager confirms a study", confirms_none or is_manager)
+
+  within_quota = studies.all_new_values(
+    before.studies,
+    it => it.researcher_id,
+    id => studies.count_by(it => it.researcher, id) <= 1_000,
+  )
+  tx.guard_rule(
+    "a researcher has at most 1,000 studies",
+    within_quota,
+    message: "You have too many studies.",
+  )
+}
+
+fn visit_rules(before: State, after: State, edit tx: Tx) {
+  State { studies, visits, .. } = after
+  now = clashes.minute_of(tx.now)
+
+  is_confirmed = visits.all_new_values(
+    before.visits,
+    visit => visit.trip.study_id,
+    id => studies.get(id)?.is_confirmed == true,
+  )
+    and studies.all_changes(before.studies, (id, _, study) => {
+      study?.is_confirmed == true or after.visit_count(id) == 0
+    })
+
+  tx.guard_rule("only a confirmed study has visits", is_confirmed)
+
+  within_visit_quota = visits.all_new_values(
+    before.visits,
+    visit => visit.trip.study_id,
+    id => visits.all_by(it => it.study).under(id).after((id, now)).count() <= 1_000,
+  )
+  tx.guard_rule(
+    "a study has at most 1,000 visits to come",
+    within_visit_quota,
+    message: "The study has too many visits to come.",
+  )
+}
+
+fn clash_rules(before: State, after: State, edit tx: Tx) {
+  State { trees, activities, visits, .. } = after
+  now = clashes.minute_of(tx.now)
+
+  // A booked visit always clashes with itself, over the crane.
+  is_clear = visits.all_changes(before.visits, (_, _, row) => {
+    visit = row else return true
+    calendar.visits_in_the_way(after, visit.trip, spans.just(visit.start)).size == 1
+  })
+
+  tx.guard_rule("a new visit clashes with no other", is_clear)
+
+  leaves_clear = corrections.new_clashes(before, after, :crane, now).is_empty()
+    and trees.all_changes(before.trees, (name, _, _) => {
+      corrections.new_clashes(before, after, :tree(name), now).is_empty()
+    })
+    and activities.all_changes(before.activities, (name, _, _) => {
+      corrections.new_clashes(before, after, :activity(name), now).is_empty()
+    })
+
+  tx.guard_rule("a correction makes no visits clash", leaves_clear)
+}
+
+fn sampling_rules(before: State, after: State, edit tx: Tx) {
+  State { trees, activities, seasons, visits, .. } = after
+  now = clashes.minute_of(tx.now)
+
+  spares_set_aside = visits.all_new_values(
+    before.visits,
+    visit => visit.trip,
+    trip => sampling.forbidden_trees(after, trip).is_empty(),
+  )
+    and trees.all_changes(before.trees, (name, _, _) => {
+      corrections.sampling_set_aside(after, name, now).is_empty()
+    })
+
+  tx.guard_rule("a tree that's set aside isn't sampled", spares_set_aside)
+
+  within_counts = visits.all_changes(before.visits, (_, _, row) => {
+    visit = row else return true
+    sampling.is_counted_and_allowed(after, visit)
+  })
+    and trees.all_changes(before.trees, (name, _, _) => {
+      corrections.cutting_too_much(after, name, now).is_empty()
+    })
+
+  tx.guard_rule("cuttings are within a tree's seasonal count", within_counts)
+
+  holds_its_cuttings = seasons.all_changes(before.seasons, (name, _, _) => {
+    sampling.visits_in(after, name).all(visit => sampling.is_in_its_season(after, visit))
+  })
+
+  tx.guard_rule(
+    "a season holds the visits that count toward it",
+    holds_its_cuttings,
+    message: "That would leave booked cuttings outside their season.",
+  )
+
+  // Otherwise visits that were booked to watch could turn into ones that sample.
+  keeps_takes = activities.all_changes(before.activities, (name, was, row) => {
+    was?.takes == row?.takes or visits.count_by(it => it.activity, name) == 0
+  })
+
+  tx.guard_rule(
+    "what a booked activity takes never changes",
+    keeps_takes,
+    message: "Visits have been booked for this activity, so what it takes can't change.",
+  )
+}
+
+// ## The rules that are proved of every route, as well as checked
+
+// The manager confirmed it for that much quiet, and others have booked around it.
+fn keeps_quiet(before: State, after: State) -> Bool {
+  after.studies.all_changes(before.studies, (_, was, row) => match (was, row) {
+    (some(earlier), some(later)) => earlier.quiet == later.quiet
+    else => true
+  })
+}
+
+fn State.may_act_for(self, tx: Tx, study_id: Str) -> Bool {
+  tx.role >= manager_role or @studies.get(study_id)?.researcher_id == tx.user_id
+}
+
+fn changes_own_visits(before: State, after: State, tx: Tx) -> Bool {
+  (was, visits) = (before.visits, after.visits)
+  visits.all_old_rows(was, it => before.may_act_for(tx, it.trip.study_id))
+    and visits.all_new_values(was, it => it.trip.study_id, id => before.may_act_for(tx, id))
+}
+
+// What a visit disturbed and what it cut still count.
+fn keeps_history(before: State, after: State, now: Moment) -> Bool {
+  after.visits.all_old_rows(before.visits, visit => not visit.has_begun(now))
+}
