@@ -1,0 +1,120 @@
+// Runs the built server on real sockets and files, with the largest visit, the longest quiet and a
+// study's whole quota. Tests of behavior, races and failures are in src/main.tests.
+//
+// It's run in an empty folder, with the program's path in PROGRAM, a free port in PORT, and that
+// port's address in URL.
+import exec
+import json { Json }
+import settings
+import time
+import unix
+import web
+
+const most_trees = 30
+const most_visits = 1_000
+
+data Login is Json { token: Text }
+data Saved is Json { id: Text }
+data Starts { first_start: Moment, last_start: Moment }
+data Found is Json { workable: List<Starts>, conflicts: List<json.RawJson>, conflict_count: Int }
+
+// Starts the server, and waits until it says that it's ready.
+fn start() -> exec.Child {
+  program = settings.program("PROGRAM") else panic("PROGRAM isn't set")
+  options = exec.Start {
+    output: :pipe,
+    settings: [
+      exec.EnvVar { name: "MANAGER_NAME", value: "manager" },
+      exec.EnvVar { name: "MANAGER_PASSWORD", value: "manager password" },
+    ],
+    overrides: exec.any_environment(),
+  }
+
+  :started(server) = exec.start(program, options) else panic("the server didn't start")
+  if Exec.stream(server, :output)?.next() is none { panic("the server didn't start") }
+  server
+}
+
+fn put(api: web.Client, path: Url, body: json.Whole) {
+  _ = api.request(path, web.Request { method: "PUT", body: :json(body) })
+}
+
+fn record_station(api: web.Client) {
+  put(api, "/crane", `{"parking_bearing":340,"swing_reach":2,"swing_linger_minutes":10}`)
+  put(api, "/activities/cut", `{"takes":"cuttings","reach":5,"linger_minutes":129600}`)
+  put(api, "/seasons/all", `{"from":"2100-01-01T00:00:00Z","until":"2102-01-01T00:00:00Z"}`)
+  for i in 0..most_trees {
+    tree = json.object().put("bearing", i * 12).put("distance", 1_000).put("set_aside", false)
+    put(api, "/trees/{i}", tree.put("cuttings_per_season", 1_000_000).finish())
+  }
+}
+
+fn add_study(api: web.Client) -> Text {
+  study = `{"name":"leaves","quiet":{"before_minutes":129600,"after_minutes":129600}}`
+  id = api.post_json<Saved>("/studies", study).id
+  _ = api.post("/studies/{id}/confirm", :empty)
+  id
+}
+
+fn hour(n: Int) -> Moment {
+  (time.parse("2100-01-01T00:00:00Z") else panic("it's a time")) + n * 1h
+}
+
+fn trip(study: Str) -> json.Writer {
+  json.object()
+    .put("study", study)
+    .put("activity", "cut")
+    .put("trees", List.filled_by(most_trees, i => "{i}"))
+    .put("minutes", 60)
+    .put("cuttings_per_tree", 1)
+}
+
+// Returns false if it's refused with 409.
+fn book(api: web.Client, study: Str, at: Moment) -> Bool {
+  visit = trip(study).put("start", time.format(at)).finish()
+  match api.send("/visits", web.Request { method: "POST", body: :json(visit) }) {
+    :response(reply) if reply.status == 201 => true
+    :response(reply) if reply.status == 409 => false
+    else => panic("a visit was neither booked nor refused")
+  }
+}
+
+fn main() {
+  url = settings.url("URL") else panic("URL isn't set")
+  var api = web.Client { site: web.site(url) }, server = start()
+  token = api.post_json<Login>("/login", `{"name":"manager","password":"manager password"}`).token
+  api.auth = web.bearer_from_secret(copy token, url)
+  record_station(api)
+
+  (busy, other) = (add_study(api), add_study(api))
+  for i in 0..most_visits {
+    if not book(api, busy, hour(i)) { panic("a visit was refused") }
+  }
+
+  if book(api, busy, hour(most_visits)) { panic("the quota wasn't kept") }
+
+  // The visits are really on the disk.
+  _ = exec.stop(server, :kill, 0s)
+  server = start()
+
+  // The last one's work lingers for 90 days, and then the other study needs 90 days of quiet.
+  year = trip(other).put("from", time.format(hour(0))).put("until", time.format(hour(366 * 24)))
+  found = api.post_json<Found>("/workable-times", year.finish())
+  free = Starts { first_start: hour(most_visits + 180 * 24), last_start: hour(366 * 24 - 1) }
+  if found.workable != [free] { panic("the wrong times were offered") }
+  if found.conflicts.size != 200 or found.conflict_count != 5 * most_visits {
+    panic("the wrong conflicts were listed")
+  }
+
+  if book(api, other, free.first_start - 1m) { panic("a visit was booked too early") }
+  if not book(api, other, free.first_start) { panic("a time that was offered was refused") }
+
+  // This compares every visit with every other.
+  put(api, "/crane", `{"parking_bearing":0,"swing_reach":3,"swing_linger_minutes":20}`)
+
+  // On Windows, :term is a kill.
+  stopped = exec.stop(server, :term, 10s)
+  if stopped is not :exited(0) and Process.system() is not :windows {
+    panic("the server didn't stop cleanly")
+  }
+}
