@@ -12,5 +12,20 @@
 3. A tree that's set aside for comparison is never sampled.
 4. The cuttings booked on a tree never exceed its count for the season.
 5. The crane is never promised to two visits at once.
-6. A time that I'm offered can be booked, and no time that could be booked is kept from me.
+6. A time that I'm offered can be booked, until someone else books or my quota is full, and no time that could be booked is kept from me.
 7. Only I or the manager can cancel my visit, and only the manager can change the station's records.
+
+## Other rules
+- Every tree of a visit, and every swing, counts as disturbed from the visit's start until its end plus the lingering time. A visit's minutes include the swings.
+- A study's quiet covers only the trees that it visits. Its own visits never count as disturbing it, but those of the same researcher's other studies do.
+- A tree exactly at the edge of a reach is disturbed. A disturbance may end at the minute that a quiet period begins, and a visit may begin at the minute that another ends.
+- A swing between opposite bearings counts as going both ways. The jib is taken to be long enough to pass over every tree, and to disturb nothing while it's parked.
+- The crane can be booked at any hour, from the next minute on. Nothing can be booked until the manager has recorded the crane.
+- A visit names each tree once, and takes the same number of cuttings from each.
+- A visit that cuts lies wholly inside one season, and seasons don't overlap. All studies share a tree's count, and canceling a visit gives its cuttings back.
+- A tree that's set aside can still be watched, or disturbed. The manager can set aside a tree that was sampled in the past, but not while a visit that samples it is booked or under way, and can lift the protection.
+- A tree's count can't go below what's booked in a season that isn't over. A season's dates can change as long as it still holds its cuttings.
+- Corrections apply to visits that are already booked. A clash between two visits that have both begun doesn't hold one up.
+- What an activity takes can't change while any visit has it. Trees and activities are never removed or renamed, and their names are case-sensitive.
+- A study's name and quiet can't be edited: propose another. A visit can't be edited either: cancel it and book again.
+- A researcher who is shut out keeps their studies and visits until the manager cancels them.

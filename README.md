@@ -1,3 +1,99 @@
 # Canopy Crane Quiet Time
 
-An HTTP service that books a rainforest research crane, and keeps each visit from disturbing other studies.
+An HTTP service that books a rainforest research crane. It checks each visit, and the crane's swing on the way, against other studies' quiet periods. It answers with the times that would work, or with the trees and studies that are in the way. NOTES.md has the rules, and the questions that the spec left open.
+
+## Running it
+
+    stet build
+    MANAGER_NAME=manager MANAGER_PASSWORD='a long password' tmp/main
+
+It listens on 127.0.0.1:8080 and keeps its data in data/. `HOST`, `PORT` and `DATA` change those, and `HOSTS` lists the names that it answers to. The two `MANAGER_` settings add the manager's account, once.
+
+## An example
+
+In another shell, the manager records the station, and adds a researcher:
+
+```sh
+api() { curl -s -X "$1" "127.0.0.1:8080$2" -H "Authorization: Bearer $token" ${3:+--json "$3"}; echo; }
+field() { sed "s/.*\"$1\":\"\([^\"]*\)\".*/\1/"; }
+log_in() { curl -s 127.0.0.1:8080/login --json "{\"name\":\"$1\",\"password\":\"$2\"}" | field token; }
+
+token=$(log_in manager 'a long password')
+api PUT /crane '{"parking_bearing":340,"swing_reach":2,"swing_linger_minutes":10}'
+api PUT /trees/nest '{"bearing":0,"distance":40,"set_aside":true,"cuttings_per_season":0}'
+api PUT /trees/palm '{"bearing":60,"distance":35,"set_aside":false,"cuttings_per_season":20}'
+api PUT /activities/watch '{"takes":"nothing","reach":3,"linger_minutes":0}'
+api PUT /activities/cut '{"takes":"cuttings","reach":10,"linger_minutes":240}'
+api PUT /seasons/wet '{"from":"2039-12-01T00:00:00-04:00","until":"2040-06-01T00:00:00-04:00"}'
+api POST /researchers '{"name":"bo","password":"another long password"}'
+
+# The manager has a study too, which needs two hours of quiet before each visit.
+birds=$(api POST /studies '{"name":"birds","quiet":{"before_minutes":120,"after_minutes":15}}' | field id)
+api POST /studies/$birds/confirm
+api POST /visits '{"study":"'$birds'","activity":"watch","trees":["nest"],"minutes":60,"start":"2040-03-02T12:00:00Z"}'
+
+# Bo proposes a study, and once it's confirmed, asks when he could cut leaves from the palm.
+leaves=$(token=$(log_in bo 'another long password'); api POST /studies '{"name":"leaves"}' | field id)
+api POST /studies/$leaves/confirm
+token=$(log_in bo 'another long password')
+trip='"study":"'$leaves'","activity":"cut","trees":["palm"],"minutes":60,"cuttings_per_tree":3'
+api POST /workable-times '{'$trip',"from":"2040-03-02T08:00:00Z","until":"2040-03-02T18:00:00Z"}'
+api POST /visits '{'$trip',"start":"2040-03-02T10:00:00Z"}'
+api POST /visits '{'$trip',"start":"2040-03-02T13:15:00Z"}'
+```
+
+He's offered the starts from 08:00 to 08:50, and from 13:15 to 17:00. The one at 10:00 gets 409, because the crane would swing across north and over the nest:
+
+```json
+{"error":"conflict","message":"the visit can't be booked","conflicts":[
+  {"reason":"would_disturb","cause":"swing","trees":["nest"],
+   "study":{"id":"…","name":"birds","researcher":"manager"},"visit":"…",
+   "first_start":"2040-03-02T08:51:00.000Z","last_start":"2040-03-02T13:14:00.000Z"}
+],"conflict_count":1}
+```
+
+## Routes
+
+Everything but logging in and `GET /healthz` needs a token, and anyone who has one may read everything.
+
+| Route | Who | What it does |
+|-|-|-|
+| `POST /login`, `POST /logout` | anyone | Gives a token for a `name` and `password`, or ends it |
+| `PUT /me/password` | anyone | Takes `old_password` and `new_password` |
+| `POST /researchers`, `DELETE /researchers/:name` | manager | Adds a researcher, or shuts one out |
+| `PUT /researchers/:name/password` | manager | Sets their `password`, and lets them back in |
+| `PUT /crane`, `/trees/:name`, `/activities/:name`, `/seasons/:name` | manager | Adds or corrects a record |
+| `DELETE /seasons/:name` | manager | Removes a season that has no cuttings |
+| `POST /studies` | anyone | Proposes a study. Without `quiet`, it doesn't mind being disturbed |
+| `POST /studies/:id/confirm` | manager | Lets it book visits |
+| `DELETE /studies/:id` | its researcher or the manager | Withdraws a study that has no visits |
+| `POST /workable-times` | anyone | Finds the starts at which a visit would fit between `from` and `until` |
+| `POST /visits`, `DELETE /visits/:id` | its researcher or the manager | Books a visit, or cancels one that hasn't begun |
+| `GET /crane`, `/studies/:id`, `/visits/:id` | anyone | Shows one |
+| `GET /trees`, `/activities`, `/seasons`, `/studies`, `/visits` | anyone | Lists `items`. Pass `next` back as `?cursor=`. `/visits` is in order of time, and takes `?from=` |
+
+- Bearings are degrees clockwise from north, and distances (from the mast) and reaches are meters, each to one decimal place. Times are RFC 3339, in whole minutes, and come back in UTC.
+- An activity `takes` `nothing`, `samples` or `cuttings`. Only the last has `cuttings_per_tree`.
+- A conflict's `reason` is `would_disturb` or `would_be_disturbed` (with a `cause` of `work` or `swing`), `crane_in_use`, `set_aside`, `too_many_cuttings`, `out_of_season` or `in_the_past`. It rules out the starts from `first_start` to `last_start`. A reply lists the first 200.
+- A correction that would make booked visits break a rule gets 409, and lists them as `stranded`.
+- A write that repeats an `idempotency-key` header gets the first reply.
+
+A visit has up to 30 trees and lasts up to 7 days. A disturbance lingers up to 90 days, and so may the quiet on each side of a visit. Distances go up to 1,000 m, and a search covers up to 366 days. A researcher has up to 1,000 studies, and a study up to 1,000 visits to come.
+
+With 5,000 visits to come, a booking or a year's search took under 0.05 s, and a correction about 0.1 s. Correcting a position, a reach or a lingering time compares every two visits whose disturbance or quiet overlap, and gets 422, with nothing saved, if that takes over a second. That happened with 800 visits of 30 trees each that all overlapped, and not with 200.
+
+## What's proved
+
+These are about the code that decides, given the stored records and the store's own promises.
+
+- Once a request has passed the checks on its names, its study and its quota, the visit is booked exactly when it's in the future, the crane is free, it disturbs no other study's quiet period, no other study's visit disturbs its own, it samples no tree that's set aside, and any cuttings are inside a season and fit in what's left of each tree's count. That covers every stored visit, earlier or later. Adding up the cuttings that are already booked is only tested.
+- A search offers exactly the starts in its window that pass those same checks.
+- Turning the whole site by any angle doesn't change which trees a swing reaches, so north isn't special. A swing always reaches the trees under it, and work the tree that it's in. The distances beyond that are only tested, against plain coordinates.
+- If the check of a correction finds no clash, then no visit that uses that record clashes with another, unless both have begun. Deciding whether a correction needs that check is only tested.
+- No route lets anyone but its researcher or the manager book or cancel a visit, removes a visit that has begun, or changes the quiet that a study needs.
+
+## What's checked or tested
+
+Every change is also checked before it's saved (src/rules.stet): for clashes, for trees that are set aside, for seasonal counts, that only a confirmed study has visits, and that only the manager changes records and confirms studies. Those checks are what keep a correction from breaking the rules on sampling, which isn't proved.
+
+Only tested are which trees and studies a conflict names, reading and writing requests and times, accounts, requests that race, and crashes and disk faults. Searches, bookings and corrections are also compared with a plain model.
