@@ -537,6 +537,19 @@ test "the manager can't undercut booked cuttings, until their season is over" {
   })
 }
 
+test "a season that's over can't be reopened with more cuttings than a tree now allows" {
+  with_server(() => {
+    Station { manager, bo, .. } = open_station_with_seasons()
+    expect bo.cut(["fig"], 4, "10:00").status() == 201
+    wait(day + 3h)
+    put_record(manager, "/trees/fig", tree_at(350, cuttings: 3))
+    longer = season(tomorrow("00:00"), tomorrow("14:00"))
+    expect manager.put("/seasons/wet", longer).status() == 409
+    put_record(manager, "/trees/fig", tree_at(350, cuttings: 4))
+    put_record(manager, "/seasons/wet", longer)
+  })
+}
+
 // ## Callers at once, and failures
 
 fn count_of(statuses: [Int], wanted: Int) -> Int { statuses.count(it => it == wanted) }

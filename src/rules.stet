@@ -133,6 +133,18 @@ fn sampling_rules(before: State, after: State, edit tx: Tx) {
     message: "That would leave booked cuttings outside their season.",
   )
 
+  // A count may have been lowered after the season ended.
+  reopens_within_counts = seasons.all_changes(before.seasons, (name, _, row) => {
+    season = row else return true
+    season.until <= now or sampling.is_within_counts(after, name)
+  })
+
+  tx.guard_rule(
+    "a season is only reopened within its trees' counts",
+    reopens_within_counts,
+    message: "That season has more cuttings than a tree's count now allows.",
+  )
+
   // Otherwise visits that were booked to watch could turn into ones that sample.
   keeps_takes = activities.all_changes(before.activities, (name, was, row) => {
     was?.takes == row?.takes or visits.count_by(it => it.activity, name) == 0

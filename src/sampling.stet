@@ -92,7 +92,7 @@ pub fn season_for(state: State, trip: Trip, start: Int) -> Text? {
   seasons.first_where(((_, season)) => starts_inside(season, trip).has(start))?.0
 }
 
-// ## Checks on a visit that's stored
+// ## Checks on what's stored
 
 pub fn is_in_its_season(state: State, visit: Visit) -> Bool {
   name = visit.season else return false
@@ -108,4 +108,15 @@ pub fn is_counted_and_allowed(state: State, visit: Visit) -> Bool {
   trip.cuttings_per_tree > 0
     and is_in_its_season(state, visit)
     and trip.trees.all(name => cuttings_from(name, booked) <= state.tree(name).cuttings_per_season)
+}
+
+pub fn is_within_counts(state: State, season: Str) -> Bool {
+  var totals = Map<Text, Int>()
+  for visit in visits_in(state, season) {
+    for name in visit.trip.trees {
+      totals.get_or_insert(name, 0) += visit.trip.cuttings_per_tree
+    }
+  }
+
+  totals.all((name, total) => total <= state.tree(name).cuttings_per_season)
 }
