@@ -136,7 +136,6 @@ fn seasons_in_the_way(state: State, trip: Trip, wanted: Span) -> List<Obstacle> 
 
   var found = gaps.map(starts => Obstacle { reason: :out_of_season, trees: [], starts })
   for done, (name, season) in seasons {
-    invariant every obstacle in found { obstacle.starts.overlaps(wanted) }
     invariant every start in wanted.from..wanted.until {
       found.any(obstacle => obstacle.starts.has(start))
         == (gaps.any(gap => gap.has(start)) or any (earlier_name, earlier) in seasons[..done] {

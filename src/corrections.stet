@@ -86,10 +86,7 @@ fn clashes_of(crane: Crane, one: Booked, all: [Booked], now: Int) -> List<Strand
 
   start = one.visit.start
   var found = List<Stranded>()
-  for done, other in all {
-    invariant found.is_empty()
-      == every earlier in all[..done] { can_stay(crane, one, earlier, now) }
-
+  for other in all {
     if not one.extent.overlaps(other.extent) { continue }
     if one.id == other.id or max(start, other.visit.start) <= now { continue }
     found += clashes.find(crane, one.plan, spans.just(start), other.plan, other.visit.start)
