@@ -212,6 +212,10 @@ pub fn book(edit state: State, id: Str, trip: Trip, start: Minute, now: Int) -> 
     state.visits.row(id)?.season is some(name)
       and state.seasons.row(name) is some(season)
       and sampling.is_inside(season, trip, start)
+      and every tree in trip.trees {
+        state.trees.row(tree) is some(record)
+          and sampling.total_booked(state, tree, name) <= record.cuttings_per_season
+      }
   }
 
   found = obstacles(state, trip, spans.just(start), now)

@@ -124,7 +124,7 @@ fn sampling_rules(before: State, after: State, edit tx: Tx) {
   tx.guard_rule("cuttings are within a tree's seasonal count", within_counts)
 
   holds_its_cuttings = seasons.all_changes(before.seasons, (name, _, _) => {
-    sampling.visits_in(after, name).all(visit => sampling.is_in_its_season(after, visit))
+    sampling.visits_in(after, name).all(((_, visit)) => sampling.is_in_its_season(after, visit))
   })
 
   tx.guard_rule(

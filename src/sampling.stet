@@ -19,18 +19,53 @@ pub fn forbidden_trees(state: State, trip: Trip) -> List<Text> {
 
 // ## Cuttings
 
-// The visits whose cuttings count toward a season.
-pub fn visits_in(state: State, season: Str) -> List<Visit> {
-  claim every visit in result { visit.season == season }
-  claim every id: Text {
-    if state.visits.row(id) is some(visit) and visit.season == season { result.has(visit) }
-  }
-
-  state.visits.all_with_key(it => it.season, season).values()
+pub spec fn taken_by(visit: Visit, tree: Str) -> Int {
+  if any name in visit.trip.trees { name == tree } { visit.trip.cuttings_per_tree } else { 0 }
 }
 
-pub fn cuttings_from(tree: Str, visits: [Visit]) -> Int {
-  visits.sum(visit => if visit.trip.includes(tree) { visit.trip.cuttings_per_tree } else { 0 })
+// All that's booked on a tree in a season. It reads every visit, and uses no index and no code.
+pub spec fn total_booked(state: State, tree: Str, season: Str) -> Int {
+  state.visits.entries().sum(row => if row.1.season == season { taken_by(row.1, tree) } else { 0 })
+}
+
+// The visits whose cuttings count toward a season, by id.
+pub fn visits_in(state: State, season: Str) -> List<(Text, Visit)> {
+  claim every (id, visit) in result {
+    state.visits.row(id) == some(visit) and visit.season == season
+  }
+
+  claim every id: Text {
+    if state.visits.row(id) is some(visit) and visit.season == season { result.has((id, visit)) }
+  }
+
+  claim every tree: Text {
+    result.sum(row => taken_by(row.1, tree)) == total_booked(state, tree, season)
+  }
+
+  rows = state.visits.all_with_key(it => it.season, season).to_list()
+  spec expected = state.visits.entries().filter(row => row.1.season == season)
+  prove every (id, visit) in rows {
+    state.visits.row(id) == some(visit) and visit.season == season
+  }
+
+  prove every id: Text {
+    if state.visits.row(id) is some(visit) and visit.season == season { rows.has((id, visit)) }
+  }
+
+  prove every row in rows { expected.has(row) }
+  prove every row in expected { rows.has(row) }
+  proof same_members_sorted(rows, expected, (a, b) => a.0 < b.0)
+  rows
+}
+
+pub fn cuttings_from(tree: Str, visits: [(Text, Visit)]) -> Int {
+  claim result == visits.sum(row => taken_by(row.1, tree))
+
+  visits.sum(((_, visit)) => if visit.trip.includes(tree) {
+    visit.trip.cuttings_per_tree
+  } else {
+    0
+  })
 }
 
 pub spec fn is_inside(season: Season, trip: Trip, start: Int) -> Bool {
@@ -40,8 +75,7 @@ pub spec fn is_inside(season: Season, trip: Trip, start: Int) -> Bool {
 pub spec fn has_room(state: State, trip: Trip, season: Str) -> Bool {
   every name in trip.trees {
     state.trees.row(name) is some(tree)
-      and cuttings_from(name, visits_in(state, season)) + trip.cuttings_per_tree
-        <= tree.cuttings_per_season
+      and total_booked(state, name, season) + trip.cuttings_per_tree <= tree.cuttings_per_season
   }
 }
 
@@ -112,7 +146,7 @@ pub fn is_counted_and_allowed(state: State, visit: Visit) -> Bool {
 
 pub fn is_within_counts(state: State, season: Str) -> Bool {
   var totals = Map<Text, Int>()
-  for visit in visits_in(state, season) {
+  for (_, visit) in visits_in(state, season) {
     for name in visit.trip.trees {
       totals.get_or_insert(name, 0) += visit.trip.cuttings_per_tree
     }
