@@ -78,6 +78,56 @@ pub spec fn can_both_go(crane: Crane, a: Plan, a_start: Int, b: Plan, b_start: I
     and not disturbs(crane, b, b_start, a, a_start)
 }
 
+// ## The same rule, a cause and a tree at a time
+
+// Whether this one of `b`'s trees is within reach of visit `a`.
+spec fn reaches_tree_of(crane: Crane, a: Plan, cause: Cause, b: Plan, tree: Str) -> Bool {
+  any place in b.places {
+    place.tree == tree and is_reached(crane, a, cause, place.position)
+  }
+}
+
+spec fn disturbs_by(
+  crane: Crane,
+  cause: Cause,
+  a: Plan,
+  a_start: Int,
+  b: Plan,
+  b_start: Int,
+) -> Bool {
+  quiet = b.quiet else return false
+  lingers = if cause is :work { a.work.lingers } else { crane.swing.lingers }
+  a.study != b.study
+    and a_start < b_start + b.minutes + quiet.after
+    and b_start - quiet.before < a_start + a.minutes + lingers
+    and any place in b.places { is_reached(crane, a, cause, place.position) }
+}
+
+// Whether `new` clashes with `booked` in this way.
+pub spec fn has_clash(
+  crane: Crane,
+  kind: ClashKind,
+  new: Plan,
+  start: Int,
+  booked: Plan,
+  booked_start: Int,
+) -> Bool {
+  match kind {
+    :crane_in_use => start < booked_start + booked.minutes and booked_start < start + new.minutes
+    :disturbs(cause) => disturbs_by(crane, cause, new, start, booked, booked_start)
+    :is_disturbed(cause) => disturbs_by(crane, cause, booked, booked_start, new, start)
+  }
+}
+
+// Whether such a clash would break this tree's quiet.
+pub spec fn involves(crane: Crane, kind: ClashKind, new: Plan, booked: Plan, tree: Str) -> Bool {
+  match kind {
+    :crane_in_use => false
+    :disturbs(cause) => reaches_tree_of(crane, new, cause, booked, tree)
+    :is_disturbed(cause) => reaches_tree_of(crane, booked, cause, new, tree)
+  }
+}
+
 // ## Where and when a visit disturbs
 
 fn Plan.reaches(self, crane: Crane, cause: Cause, tree: Position) -> Bool {
@@ -111,9 +161,7 @@ fn Plan.swing_reaches(self, crane: Crane, tree: Position) -> Bool {
 // The names of `other`'s trees that this visit reaches.
 fn Plan.trees_reached(self, crane: Crane, cause: Cause, other: Plan) -> List<Text> {
   claim every name: Text {
-    result.has(name) == any place in other.places {
-      place.tree == name and is_reached(crane, self, cause, place.position)
-    }
+    result.has(name) == reaches_tree_of(crane, self, cause, other, name)
   }
 
   other.places.filter(place => @reaches(crane, cause, place.position)).map(place => place.tree)
@@ -167,6 +215,26 @@ pub fn find(
   }
 
   claim every clash in result { clash.starts.overlaps(wanted) }
+
+  // Each clash has just the starts at which it happens, wanted or not, and just its trees.
+  claim every clash in result {
+    every start: Int {
+      clash.starts.has(start) == has_clash(crane, clash.kind, new, start, booked, booked_start)
+    }
+  }
+
+  claim every clash in result {
+    every tree: Text {
+      clash.trees.has(tree) == involves(crane, clash.kind, new, booked, tree)
+    }
+  }
+
+  // None is left out because another rules out the same starts.
+  claim every kind: ClashKind, start: Int {
+    if wanted.has(start) and has_clash(crane, kind, new, start, booked, booked_start) {
+      result.any(clash => clash.kind == kind)
+    }
+  }
 
   var found = List<Clash>()
   in_use = starts_meeting(new.time_in_crane(0), booked.time_in_crane(booked_start))
