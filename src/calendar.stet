@@ -51,6 +51,73 @@ pub spec fn is_workable(state: State, trip: Trip, start: Int, now: Int) -> Bool 
     }
 }
 
+// ## What a caller is told
+
+pub spec fn has_clash(state: State, trip: Trip, start: Int, id: Str, kind: ClashKind) -> Bool {
+  crane = state.crane else return false
+  booked = state.visits.row(id) else return false
+  new = plan_of(state, trip) else return false
+  other = plan_of(state, booked.trip) else return false
+  clashes.has_clash(crane, kind, new, start, other, booked.start)
+}
+
+spec fn is_out_of_season(state: State, trip: Trip, start: Int) -> Bool {
+  trip.cuttings_per_tree > 0 and every name: Text {
+    if state.seasons.row(name) is some(season) { not sampling.is_inside(season, trip, start) }
+  }
+}
+
+spec fn cuts_too_much(state: State, trip: Trip, start: Int, name: Str) -> Bool {
+  trip.cuttings_per_tree > 0
+    and state.seasons.row(name) is some(season)
+    and sampling.is_inside(season, trip, start)
+    and not sampling.has_room(state, trip, name)
+}
+
+spec fn Reason.rules_out(self, state: State, trip: Trip, start: Int, now: Int) -> Bool {
+  match self {
+    :in_the_past => start <= now
+    :set_aside => not sampling.spares_trees_set_aside(state, trip)
+    :out_of_season => is_out_of_season(state, trip, start)
+    :too_many_cuttings(season) => cuts_too_much(state, trip, start, season)
+    :clash(id, kind) => has_clash(state, trip, start, id, kind)
+  }
+}
+
+pub spec fn Reason.involves(self, state: State, trip: Trip, tree: Str) -> Bool {
+  match self {
+    :in_the_past | :out_of_season => false
+    :set_aside => sampling.samples_set_aside(state, trip, tree)
+    :too_many_cuttings(season) => sampling.would_exhaust(state, trip, season, tree)
+    :clash(id, kind) => state.crane is some(crane)
+      and state.visits.row(id) is some(booked)
+      and plan_of(state, trip) is some(new)
+      and plan_of(state, booked.trip) is some(other)
+      and clashes.involves(crane, kind, new, other, tree)
+  }
+}
+
+// Its reason holds at each of its starts, and it names just the trees that the reason is about.
+spec fn Obstacle.is_real(self, state: State, trip: Trip, now: Int) -> Bool {
+  (every start: Int {
+    if @starts.has(start) { @reason.rules_out(state, trip, start, now) }
+  }) and every tree: Text { @trees.has(tree) == @reason.involves(state, trip, tree) }
+}
+
+spec fn lists(found: [Obstacle], reason: Reason, start: Int) -> Bool {
+  any obstacle in found { obstacle.reason == reason and obstacle.starts.has(start) }
+}
+
+// Each obstacle is real, and each reason that rules out a wanted start is listed for that start.
+spec fn explains(found: [Obstacle], state: State, trip: Trip, wanted: Span, now: Int) -> Bool {
+  (every obstacle in found { obstacle.is_real(state, trip, now) })
+    and every reason: Reason, start: Int {
+      if wanted.has(start) and reason.rules_out(state, trip, start, now) {
+        lists(found, reason, start)
+      }
+    }
+}
+
 // ## Other visits
 
 // Visits keep only names, so the manager's corrections apply to those that are already booked.
@@ -95,6 +162,15 @@ pub fn visits_in_the_way(state: State, trip: Trip, wanted: Span) -> List<Obstacl
   }
 
   claim every obstacle in result { obstacle.starts.overlaps(wanted) }
+  claim every now: Int {
+    every obstacle in result { obstacle.is_real(state, trip, now) }
+  }
+
+  claim every id: Text, kind: ClashKind, start: Int {
+    if wanted.has(start) and has_clash(state, trip, start, id, kind) {
+      lists(result, :clash(id, kind), start)
+    }
+  }
 
   crane = state.crane else panic("a trip has a crane")
   new = plan(state, trip)
@@ -104,6 +180,18 @@ pub fn visits_in_the_way(state: State, trip: Trip, wanted: Span) -> List<Obstacl
     invariant every start in wanted.from..wanted.until {
       found.any(obstacle => obstacle.starts.has(start))
         == any (_, earlier) in nearby[..done] { not is_clear_of(state, trip, start, earlier) }
+    }
+
+    invariant every now: Int {
+      every obstacle in found { obstacle.is_real(state, trip, now) }
+    }
+
+    invariant every (earlier, _) in nearby[..done] {
+      every kind: ClashKind, start: Int {
+        if wanted.has(start) and has_clash(state, trip, start, earlier, kind) {
+          lists(found, :clash(earlier, kind), start)
+        }
+      }
     }
 
     found += clashes.find(crane, new, wanted, plan(state, booked.trip), booked.start).map(clash => {
@@ -122,6 +210,21 @@ fn seasons_in_the_way(state: State, trip: Trip, wanted: Span) -> List<Obstacle> 
   }
 
   claim every obstacle in result { obstacle.starts.overlaps(wanted) }
+  claim every now: Int {
+    every obstacle in result { obstacle.is_real(state, trip, now) }
+  }
+
+  claim every start: Int {
+    if wanted.has(start) and is_out_of_season(state, trip, start) {
+      lists(result, :out_of_season, start)
+    }
+  }
+
+  claim every name: Text, start: Int {
+    if wanted.has(start) and cuts_too_much(state, trip, start, name) {
+      lists(result, :too_many_cuttings(name), start)
+    }
+  }
 
   if trip.cuttings_per_tree == 0 { return [] }
 
@@ -144,6 +247,14 @@ fn seasons_in_the_way(state: State, trip: Trip, wanted: Span) -> List<Obstacle> 
         })
     }
 
+    invariant every (earlier, _) in seasons[..done] {
+      every start: Int {
+        if wanted.has(start) and cuts_too_much(state, trip, start, earlier) {
+          lists(found, :too_many_cuttings(earlier), start)
+        }
+      }
+    }
+
     starts = sampling.starts_inside(season, trip)
     if not starts.overlaps(wanted) { continue }
     trees = sampling.exhausted_trees(state, trip, name)
@@ -164,6 +275,7 @@ pub fn obstacles(state: State, trip: Trip, wanted: Span, now: Int) -> List<Obsta
   }
 
   claim every obstacle in result { obstacle.starts.overlaps(wanted) }
+  claim explains(result, state, trip, wanted, now)
 
   var found = List<Obstacle>()
   past = Span { from: wanted.from, until: now + 1 }
@@ -191,6 +303,15 @@ pub fn search(state: State, trip: Trip, window: Span, now: Int) -> Options {
         and is_workable(state, trip, start, now))
   }
 
+  claim every obstacle in result.obstacles { obstacle.is_real(state, trip, now) }
+  claim every reason: Reason, start: Int {
+    if window.from <= start
+        and start + trip.minutes <= window.until
+        and reason.rules_out(state, trip, start, now) {
+      lists(result.obstacles, reason, start)
+    }
+  }
+
   wanted = Span { from: window.from, until: window.until - trip.minutes + 1 }
   found = obstacles(state, trip, wanted, now)
   Options { workable: wanted.without(found.map(obstacle => obstacle.starts)), obstacles: found }
@@ -199,6 +320,7 @@ pub fn search(state: State, trip: Trip, window: Span, now: Int) -> Options {
 // Books a visit unless something is in its way, and returns what is.
 pub fn book(edit state: State, id: Str, trip: Trip, start: Minute, now: Int) -> List<Obstacle> {
   claim result.is_empty() == is_workable(old state, trip, start, now)
+  claim explains(result, old state, trip, spans.just(start), now)
   claim if result.is_empty() {
     state.visits.row(id) is some(visit)
       and visit.trip == trip

@@ -9,9 +9,16 @@ pub spec fn spares_trees_set_aside(state: State, trip: Trip) -> Bool {
     or every name in trip.trees { state.trees.row(name)?.is_set_aside == false }
 }
 
+pub spec fn samples_set_aside(state: State, trip: Trip, tree: Str) -> Bool {
+  state.activities.row(trip.activity)?.takes != :nothing
+    and state.trees.row(tree)?.is_set_aside == true
+    and any name in trip.trees { name == tree }
+}
+
 // The trees that this trip would sample although they're set aside.
 pub fn forbidden_trees(state: State, trip: Trip) -> List<Text> {
   claim result.is_empty() == spares_trees_set_aside(state, trip)
+  claim every tree: Text { result.has(tree) == samples_set_aside(state, trip, tree) }
 
   if state.activity(trip.activity).takes is :nothing { return [] }
   trip.trees.filter(name => state.tree(name).is_set_aside).map(name => copy name)
@@ -79,6 +86,12 @@ pub spec fn has_room(state: State, trip: Trip, season: Str) -> Bool {
   }
 }
 
+pub spec fn would_exhaust(state: State, trip: Trip, season: Str, name: Str) -> Bool {
+  state.trees.row(name) is some(tree)
+    and total_booked(state, name, season) + trip.cuttings_per_tree > tree.cuttings_per_season
+    and any other in trip.trees { other == name }
+}
+
 // A trip that cuts is wholly inside a season, in which each of its trees has enough cuttings left.
 pub spec fn may_cut(state: State, trip: Trip, start: Int) -> Bool {
   is_in_season = any name: Text {
@@ -102,6 +115,7 @@ pub fn starts_inside(season: Season, trip: Trip) -> Span {
 // The trees that this trip would take past their count for the season.
 pub fn exhausted_trees(state: State, trip: Trip, season: Str) -> List<Text> {
   claim result.is_empty() == has_room(state, trip, season)
+  claim every tree: Text { result.has(tree) == would_exhaust(state, trip, season, tree) }
 
   booked = visits_in(state, season)
   var exhausted = List<Text>()
