@@ -26,7 +26,41 @@ pub data Conflict {
 
 pub Conflict is Json
 
+spec fn StudyName.is_study_of(self, state: State, visit_id: Str) -> Bool {
+  state.visits.row(visit_id)?.trip.study_id == @id
+    and state.studies.row(@id) is some(study)
+    and @name == study.name
+    and @researcher == study.researcher_name
+}
+
+// It has the obstacle's reason, trees and starts, and names a study only if it's that of the visit
+// in the way.
+spec fn Conflict.tells(self, state: State, obstacle: Obstacle) -> Bool {
+  is_bare = @visit is none and @study is none and @cause is none
+  has_reason = match obstacle.reason {
+    :in_the_past => @reason == "in_the_past" and is_bare
+    :set_aside => @reason == "set_aside" and is_bare
+    :out_of_season => @reason == "out_of_season" and is_bare
+    :too_many_cuttings(season) => @reason == "too_many_cuttings" and @season == season and is_bare
+    :clash(id, kind) => @visit == id
+      and @study is some(study)
+      and study.is_study_of(state, id)
+      and match kind {
+        :crane_in_use => @reason == "crane_in_use" and @cause is none
+        :disturbs(cause) => @reason == "would_disturb" and @cause == cause
+        :is_disturbed(cause) => @reason == "would_be_disturbed" and @cause == cause
+      }
+  }
+
+  has_reason
+    and @trees == obstacle.trees
+    and wire.stands_for(@first_start, obstacle.starts.from)
+    and wire.stands_for(@last_start, obstacle.starts.until - 1)
+}
+
 fn describe(state: State, obstacle: Obstacle) -> Conflict {
+  claim result.tells(state, obstacle)
+
   (first_start, last_start) = wire.first_and_last(obstacle.starts)
   common = Conflict { reason: "", trees: obstacle.trees, first_start, last_start }
   match obstacle.reason {
@@ -52,6 +86,9 @@ fn study_of(state: State, visit_id: Str) -> StudyName {
 }
 
 pub fn list(state: State, obstacles: [Obstacle]) -> List<Conflict> {
+  claim result.size == min(obstacles.size, 200)
+  claim every i, conflict in result { conflict.tells(state, obstacles[i]) }
+
   obstacles.first_items(max_listed).map(obstacle => describe(state, obstacle))
 }
 
