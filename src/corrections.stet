@@ -132,8 +132,22 @@ fn clashing(state: State, record: Record, now: Int) -> List<Stranded> {
 
 // ## Sampling
 
+spec fn will_sample(state: State, id: Str, tree: Str, now: Int) -> Bool {
+  state.visits.row(id) is some(visit)
+    and now < visit.start + visit.trip.minutes
+    and sampling.samples_set_aside(state, visit.trip, tree)
+}
+
 // The visits that aren't over, and that sample this tree although it's set aside.
 pub fn sampling_set_aside(state: State, tree: Str, now: Int) -> List<Stranded> {
+  claim every id: Text {
+    result.any(it => it.visit_id == id) == will_sample(state, id, tree, now)
+  }
+
+  claim every it in result {
+    it.obstacle.reason is :set_aside and it.obstacle.trees == [tree]
+  }
+
   if not state.tree(tree).is_set_aside { return [] }
 
   recent = state.visits.all_by(it => it.start).from(now - longest_visit).to_list()
@@ -144,18 +158,38 @@ pub fn sampling_set_aside(state: State, tree: Str, now: Int) -> List<Stranded> {
   })
 }
 
+spec fn is_overbooked(state: State, tree: Str, season: Str, now: Int) -> Bool {
+  state.seasons.row(season) is some(dates)
+    and now < dates.until
+    and state.trees.row(tree) is some(record)
+    and sampling.total_booked(state, tree, season) > record.cuttings_per_season
+}
+
 // The visits that cut this tree, in each season that isn't over and has more booked than its count.
 pub fn cutting_too_much(state: State, tree: Str, now: Int) -> List<Stranded> {
+  claim result.is_empty() == every season: Text { not is_overbooked(state, tree, season, now) }
+  claim every it in result {
+    it.obstacle.reason is :too_many_cuttings(season)
+      and it.obstacle.trees == [tree]
+      and is_overbooked(state, tree, season, now)
+      and state.visits.row(it.visit_id) is some(visit)
+      and visit.season == season
+      and any name in visit.trip.trees { name == tree }
+  }
+
   count = state.tree(tree).cuttings_per_season
   var found = List<Stranded>()
-  for (name, season) in state.seasons.all().to_list() {
+  seasons = state.seasons.all().to_list()
+  for done, (name, season) in seasons {
+    invariant found.is_empty()
+      == every (earlier, _) in seasons[..done] { not is_overbooked(state, tree, earlier, now) }
+
     if season.until <= now { continue }
-    if sampling.cuttings_from(tree, sampling.visits_in(state, name)) <= count { continue }
-    for (id, visit) in state.visits.all_with_key(it => it.season, name).to_list() {
-      if visit.trip.includes(tree) {
-        found.push(strand(id, visit, :too_many_cuttings(name), [tree]))
-      }
-    }
+    booked = sampling.visits_in(state, name)
+    if sampling.cuttings_from(tree, booked) <= count { continue }
+    cutting = booked.filter(((_, visit)) => visit.trip.includes(tree))
+    prove not cutting.is_empty()
+    found += cutting.map(((id, visit)) => strand(id, visit, :too_many_cuttings(name), [tree]))
   }
 
   found
