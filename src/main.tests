@@ -298,6 +298,33 @@ test "a researcher books only for a study of their own that's confirmed" {
   })
 }
 
+test "nothing is offered or booked until the crane is recorded" {
+  with_server(() => {
+    manager = log_in("manager")
+    put_record(manager, "/trees/fig", tree_at(350))
+    put_record(manager, "/activities/watch", `{"takes":"nothing","reach":0,"linger_minutes":0}`)
+    bo = with_study(manager, "bo", `{"name":"leaves"}`)
+    expect bo.book("watch", "fig", "12:00").text_at("error") == "no_crane"
+    expect bo.search("watch", "fig", tomorrow("04:00"), tomorrow("18:00")).text_at("error")
+      == "no_crane"
+  })
+}
+
+test "what an activity takes can change only while no visit has it" {
+  with_server(() => {
+    Station { manager, bo, .. } = open_station()
+    booked = bo.book("watch", "fig", "12:00")
+    cutting = `{"takes":"cuttings","reach":0,"linger_minutes":0}`
+    expect manager.put("/activities/watch", cutting).text_at("message")
+      == "Visits have been booked for this activity, so what it takes can't change."
+    put_record(manager, "/activities/watch", `{"takes":"nothing","reach":1,"linger_minutes":0}`)
+    put_record(manager, "/activities/fog", cutting)
+
+    expect cancel(manager, booked).status() == 204
+    put_record(manager, "/activities/watch", cutting)
+  })
+}
+
 // ## Canceling
 
 fn cancel(client: TestClient, booked: Reply) -> Reply {

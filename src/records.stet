@@ -131,6 +131,14 @@ fn put_activity(
   work = Disturbance { reach: form.reach, lingers: form.linger_minutes }
   activity = Activity { takes: form.takes, work }
   database.write(request, manager, (state, tx) => {
+    // Otherwise visits that were booked to watch could turn into ones that sample.
+    if state.activities.get(name)?.takes != form.takes
+        and state.visits.count_by(it => it.activity, name) > 0 {
+      fail error.conflict(
+        "Visits have been booked for this activity, so what it takes can't change."
+      )
+    }
+
     view = activity_view(name, activity)
     correct(edit state, tx, :activity(name), view, it => it.activities.put(name, activity))
   })

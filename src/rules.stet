@@ -58,7 +58,7 @@ fn visit_rules(before: State, after: State, edit tx: Tx) {
     id => studies.get(id)?.is_confirmed == true,
   )
     and studies.all_changes(before.studies, (id, _, study) => {
-      study?.is_confirmed == true or after.visit_count(id) == 0
+      study?.is_confirmed == true or not after.has_visits(id)
     })
 
   tx.guard_rule("only a confirmed study has visits", is_confirmed)
@@ -145,16 +145,11 @@ fn sampling_rules(before: State, after: State, edit tx: Tx) {
     message: "That season has more cuttings than a tree's count now allows.",
   )
 
-  // Otherwise visits that were booked to watch could turn into ones that sample.
   keeps_takes = activities.all_changes(before.activities, (name, was, row) => {
     was?.takes == row?.takes or visits.count_by(it => it.activity, name) == 0
   })
 
-  tx.guard_rule(
-    "what a booked activity takes never changes",
-    keeps_takes,
-    message: "Visits have been booked for this activity, so what it takes can't change.",
-  )
+  tx.guard_rule("what a booked activity takes never changes", keeps_takes)
 }
 
 // ## The rules that are proved of every route, as well as checked

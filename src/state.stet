@@ -7,6 +7,7 @@ import ./calendar
 import ./clashes { Crane, Disturbance, Length, Minute, Quiet }
 import ./corrections
 import ./geometry { Position }
+import ./promises
 import ./sampling
 import ./spans { Span }
 
@@ -105,8 +106,16 @@ pub fn State.activity(self, name: Str) -> Activity {
 
 pub fn State.study(self, id: Str) -> Study { @studies.get(id) else panic("a trip's study exists") }
 
-pub fn State.visit_count(self, study_id: Str) -> Size {
-  @visits.all_by(it => it.study).under(study_id).count()
+pub fn State.has_visits(self, study_id: Str) -> Bool {
+  claim result == any id: Text { @visits.row(id)?.trip.study_id == study_id }
+
+  ids = @visits.all_by(it => it.study).under(study_id).keys()
+  prove every id in ids { @visits.row(id)?.trip.study_id == study_id }
+  prove every id: Text {
+    if @visits.row(id) is some(visit) and visit.trip.study_id == study_id { ids.has(id) }
+  }
+
+  not ids.is_empty()
 }
 
 pub State is saved_state.Stored {
@@ -133,5 +142,12 @@ pub State is saved_state.Stored {
     visit_rules(before, after, edit tx)
     clash_rules(before, after, edit tx)
     sampling_rules(before, after, edit tx)
+
+    // Only the tests that break a rule on purpose skip these (see package.stet).
+    if not tx.skips_proof {
+      proved require if promises.visits_are_on_record(before) {
+        promises.visits_are_on_record(after)
+      }
+    }
   }
 }

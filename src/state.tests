@@ -154,7 +154,7 @@ test "what a booked activity takes never changes" {
   cutting = Activity { takes: :cuttings, work: slight }
   expect broken_rule("manager", state => state.activities.put("fog", cutting)) is none
   expect broken_rule("manager", state => state.activities.put("watch", cutting))
-    == "Visits have been booked for this activity, so what it takes can't change."
+    == "what a booked activity takes never changes"
 }
 
 // Bo is in the palm just before Ann's visit to the fig, which is out of his reach.

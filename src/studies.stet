@@ -73,7 +73,7 @@ fn confirm(manager: Staff<Text>, request: Request, id: Str) -> Response {
 fn withdraw(caller: SignedIn<Text>, request: Request, id: Str) -> Response {
   database.write(request, caller, (state, tx) => {
     access.check_may_act_for(tx, error.found(state.studies.get(id)))
-    if state.visit_count(id) > 0 {
+    if state.has_visits(id) {
       fail error.conflict("the study has visits", code: "has_visits")
     }
 
