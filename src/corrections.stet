@@ -38,6 +38,10 @@ pub fn new_clashes(before: State, after: State, record: Record, now: Int) -> Lis
 
 // It's empty if the change is fine. Otherwise it may leave some visits out.
 pub fn stranded_by(before: State, after: State, record: Record, now: Int) -> List<Stranded> {
+  claim if result.is_empty() and record is :tree(name) {
+    every id: Text { not will_sample(after, id, name, now) }
+  }
+
   var found = List<Stranded>()
   if record is :tree(name) {
     found += sampling_set_aside(after, name, now) + cutting_too_much(after, name, now)

@@ -20,4 +20,25 @@ pub spec fn visits_are_on_record(state: State) -> Bool {
   }
 }
 
+// ## Trees that are set aside
+
+// No visit that's to come or under way takes anything from a tree that's set aside.
+pub spec fn spares_trees_set_aside(state: State, now: Int) -> Bool {
+  every id: Text {
+    if state.visits.row(id) is some(visit) and now < visit.start + visit.trip.minutes {
+      every name in visit.trip.trees {
+        if state.trees.row(name)?.is_set_aside == true {
+          state.activities.row(visit.trip.activity)?.takes == :nothing
+        }
+      }
+    }
+  }
+}
+
 pub proof fn a_new_station_keeps_them() { claim visits_are_on_record(State {}) }
+
+// So a promise that one change kept still holds when the next begins, unless the clock is set back.
+pub proof fn time_breaks_none(state: State, now: Int, later: Int) {
+  require now <= later
+  claim if spares_trees_set_aside(state, now) { spares_trees_set_aside(state, later) }
+}

@@ -34,10 +34,12 @@ fn correct<T: Json>(
   before = copy state
   change(edit state)
   stranded = corrections.stranded_by(before, state, record, clashes.minute_of(tx.now))
+  if stranded.is_empty() { return http.json_of(200, view) }
 
-  // The store undoes a change whose response is a refusal.
-  if not stranded.is_empty() { return conflicts.refuse_correction(state, stranded) }
-  http.json_of(200, view)
+  // The store would undo a refused change anyway, but the proofs of the rules don't count on that.
+  refusal = conflicts.refuse_correction(state, stranded)
+  state = before
+  refusal
 }
 
 // ## The crane

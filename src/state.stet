@@ -148,6 +148,11 @@ pub State is saved_state.Stored {
       proved require if promises.visits_are_on_record(before) {
         promises.visits_are_on_record(after)
       }
+
+      spec now = clashes.minute_of(tx.now)
+      proved require if promises.spares_trees_set_aside(before, now) {
+        promises.spares_trees_set_aside(after, now)
+      }
     }
   }
 }
