@@ -42,6 +42,10 @@ pub fn stranded_by(before: State, after: State, record: Record, now: Int) -> Lis
     every id: Text { not will_sample(after, id, name, now) }
   }
 
+  claim if result.is_empty() and record is :tree(name) {
+    every season: Text { not sampling.is_overbooked(after, name, season, now) }
+  }
+
   var found = List<Stranded>()
   if record is :tree(name) {
     found += sampling_set_aside(after, name, now) + cutting_too_much(after, name, now)
@@ -162,20 +166,14 @@ pub fn sampling_set_aside(state: State, tree: Str, now: Int) -> List<Stranded> {
   })
 }
 
-spec fn is_overbooked(state: State, tree: Str, season: Str, now: Int) -> Bool {
-  state.seasons.row(season) is some(dates)
-    and now < dates.until
-    and state.trees.row(tree) is some(record)
-    and sampling.total_booked(state, tree, season) > record.cuttings_per_season
-}
-
 // The visits that cut this tree, in each season that isn't over and has more booked than its count.
 pub fn cutting_too_much(state: State, tree: Str, now: Int) -> List<Stranded> {
-  claim result.is_empty() == every season: Text { not is_overbooked(state, tree, season, now) }
+  claim result.is_empty()
+    == every season: Text { not sampling.is_overbooked(state, tree, season, now) }
   claim every it in result {
     it.obstacle.reason is :too_many_cuttings(season)
       and it.obstacle.trees == [tree]
-      and is_overbooked(state, tree, season, now)
+      and sampling.is_overbooked(state, tree, season, now)
       and state.visits.row(it.visit_id) is some(visit)
       and visit.season == season
       and any name in visit.trip.trees { name == tree }
@@ -185,8 +183,9 @@ pub fn cutting_too_much(state: State, tree: Str, now: Int) -> List<Stranded> {
   var found = List<Stranded>()
   seasons = state.seasons.all().to_list()
   for done, (name, season) in seasons {
-    invariant found.is_empty()
-      == every (earlier, _) in seasons[..done] { not is_overbooked(state, tree, earlier, now) }
+    invariant found.is_empty() == every (earlier, _) in seasons[..done] {
+      not sampling.is_overbooked(state, tree, earlier, now)
+    }
 
     if season.until <= now { continue }
     booked = sampling.visits_in(state, name)

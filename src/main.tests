@@ -201,6 +201,12 @@ fn conflicts_in(reply: Reply) -> List<Text> {
   })
 }
 
+// The message of a refusal that has status 409.
+fn conflict_message(reply: Reply) -> Text {
+  expect reply.status() == 409
+  reply.text_at("message")
+}
+
 test "a booked visit shows its quiet period, and the calendar is in order" {
   with_server(() => {
     Station { ann, bo, .. } = open_station()
@@ -315,7 +321,7 @@ test "what an activity takes can change only while no visit has it" {
     Station { manager, bo, .. } = open_station()
     booked = bo.book("watch", "fig", "12:00")
     cutting = `{"takes":"cuttings","reach":0,"linger_minutes":0}`
-    expect manager.put("/activities/watch", cutting).text_at("message")
+    expect conflict_message(manager.put("/activities/watch", cutting))
       == "Visits have been booked for this activity, so what it takes can't change."
     put_record(manager, "/activities/watch", `{"takes":"nothing","reach":1,"linger_minutes":0}`)
     put_record(manager, "/activities/fog", cutting)
@@ -491,7 +497,8 @@ test "the manager records seasons that don't overlap" {
     expect manager.get("/seasons").json_at("items") == "[{wet.body}]"
 
     overlapping = season(tomorrow("11:59"), tomorrow("20:00"))
-    expect manager.put("/seasons/dry", overlapping).status() == 409
+    expect conflict_message(manager.put("/seasons/dry", overlapping))
+      == "That overlaps another season."
     expect manager.put("/seasons/dry", season(tomorrow("20:00"), tomorrow("20:00"))).status() == 400
     expect manager.delete("/seasons/wet").status() == 204
     expect manager.put("/seasons/dry", overlapping).status() == 200
@@ -553,7 +560,10 @@ test "the manager can't undercut booked cuttings, until their season is over" {
   with_server(() => {
     Station { manager, bo, .. } = open_station_with_seasons()
     booked = bo.cut(["fig"], 4, "10:00")
-    expect manager.delete("/seasons/wet").status() == 409
+    outside = "That would leave booked cuttings outside their season."
+    expect conflict_message(manager.delete("/seasons/wet")) == outside
+    shorter = season(tomorrow("00:00"), tomorrow("10:59"))
+    expect conflict_message(manager.put("/seasons/wet", shorter)) == outside
     put_record(manager, "/trees/fig", tree_at(350, cuttings: 4))
 
     wait(day + 179m)
@@ -571,7 +581,8 @@ test "a season that's over can't be reopened with more cuttings than a tree now 
     wait(day + 3h)
     put_record(manager, "/trees/fig", tree_at(350, cuttings: 3))
     longer = season(tomorrow("00:00"), tomorrow("14:00"))
-    expect manager.put("/seasons/wet", longer).status() == 409
+    expect conflict_message(manager.put("/seasons/wet", longer))
+      == "That season has more cuttings than a tree's count now allows."
     put_record(manager, "/trees/fig", tree_at(350, cuttings: 4))
     put_record(manager, "/seasons/wet", longer)
   })

@@ -1,5 +1,6 @@
 // What the station promises of its whole calendar. `State.rules` has each of these proved for every
 // route: if it holds before a change, it holds after it. Nothing here runs.
+import ./sampling
 import ./state { State, Trip }
 
 // ## What a visit names
@@ -35,10 +36,45 @@ pub spec fn spares_trees_set_aside(state: State, now: Int) -> Bool {
   }
 }
 
+// ## Cuttings
+
+pub spec fn seasons_are_apart(state: State) -> Bool {
+  every name: Text, other_name: Text {
+    if name != other_name
+        and state.seasons.row(name) is some(one)
+        and state.seasons.row(other_name) is some(other) {
+      one.until <= other.from or other.until <= one.from
+    }
+  }
+}
+
+// A visit that cuts counts toward a season, and is wholly inside it.
+pub spec fn cuttings_are_in_season(state: State) -> Bool {
+  every id: Text {
+    if state.visits.row(id) is some(visit) {
+      match visit.season {
+        none => visit.trip.cuttings_per_tree == 0
+        some(name) => state.seasons.row(name) is some(season)
+          and sampling.is_inside(season, visit.trip, visit.start)
+      }
+    }
+  }
+}
+
+// A count may be lowered once a season is over, so this leaves those out.
+pub spec fn no_tree_is_overbooked(state: State, now: Int) -> Bool {
+  every tree: Text, season: Text { not sampling.is_overbooked(state, tree, season, now) }
+}
+
+pub spec fn keeps_seasonal_counts(state: State, now: Int) -> Bool {
+  seasons_are_apart(state) and cuttings_are_in_season(state) and no_tree_is_overbooked(state, now)
+}
+
 pub proof fn a_new_station_keeps_them() { claim visits_are_on_record(State {}) }
 
 // So a promise that one change kept still holds when the next begins, unless the clock is set back.
 pub proof fn time_breaks_none(state: State, now: Int, later: Int) {
   require now <= later
   claim if spares_trees_set_aside(state, now) { spares_trees_set_aside(state, later) }
+  claim if keeps_seasonal_counts(state, now) { keeps_seasonal_counts(state, later) }
 }

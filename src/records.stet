@@ -8,6 +8,7 @@ import ./clashes { Crane, Disturbance, Wait }
 import ./conflicts
 import ./corrections { Record }
 import ./geometry { Bearing, Meters, Position }
+import ./seasons
 import ./state { Activity, Cuttings, database, Name, Season, State, Takes, Tree }
 import ./wire { Listing, Paging, WholeMinute }
 
@@ -162,7 +163,14 @@ fn list_seasons(_: SignedIn<Text>, request: Request, paging: Paging) -> Listing<
   })
 }
 
-// `State.rules` refuses the changes to seasons that aren't allowed, with its own messages.
+fn explain(refusal: seasons.Refusal) -> error.Error {
+  match refusal {
+    :overlaps_another => error.conflict("That overlaps another season.")
+    :strands_cuttings => error.conflict("That would leave booked cuttings outside their season.")
+    :over_a_count => error.conflict("That season has more cuttings than a tree's count now allows.")
+  }
+}
+
 fn put_season(manager: Staff<Text>, request: Request, name: Name, form: SeasonForm) -> Response {
   (from, until) = (wire.minute(form.from), wire.minute(form.until))
   if until <= from {
@@ -170,8 +178,8 @@ fn put_season(manager: Staff<Text>, request: Request, name: Name, form: SeasonFo
   }
 
   season = Season { from, until }
-  database.write(request, manager, (state, _) => {
-    state.seasons.put(name, season)
+  database.write(request, manager, (state, tx) => {
+    seasons.put(edit state, name, season, clashes.minute_of(tx.now)) catch e { fail explain(e) }
     http.json_of(200, season_view(name, season))
   })
 }
@@ -179,7 +187,7 @@ fn put_season(manager: Staff<Text>, request: Request, name: Name, form: SeasonFo
 fn remove_season(manager: Staff<Text>, request: Request, name: Name) -> Response {
   database.write(request, manager, (state, _) => {
     if not state.seasons.has(name) { fail error.not_found() }
-    state.seasons.remove(name)
+    seasons.remove(edit state, name) catch e { fail explain(e) }
     http.empty(204)
   })
 }

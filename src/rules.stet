@@ -18,11 +18,7 @@ fn record_rules(before: State, after: State, edit tx: Tx) {
     seasons.all().values().count(other => other.span().overlaps(season.span())) == 1
   })
 
-  tx.guard_rule(
-    "seasons don't overlap",
-    seasons_are_apart,
-    message: "That overlaps another season.",
-  )
+  tx.guard_rule("seasons don't overlap", seasons_are_apart)
 }
 
 fn study_rules(before: State, after: State, edit tx: Tx) {
@@ -124,26 +120,17 @@ fn sampling_rules(before: State, after: State, edit tx: Tx) {
   tx.guard_rule("cuttings are within a tree's seasonal count", within_counts)
 
   holds_its_cuttings = seasons.all_changes(before.seasons, (name, _, _) => {
-    sampling.visits_in(after, name).all(((_, visit)) => sampling.is_in_its_season(after, visit))
+    sampling.holds_its_cuttings(after, name)
   })
 
-  tx.guard_rule(
-    "a season holds the visits that count toward it",
-    holds_its_cuttings,
-    message: "That would leave booked cuttings outside their season.",
-  )
+  tx.guard_rule("a season holds the visits that count toward it", holds_its_cuttings)
 
-  // A count may have been lowered after the season ended.
   reopens_within_counts = seasons.all_changes(before.seasons, (name, _, row) => {
     season = row else return true
     season.until <= now or sampling.is_within_counts(after, name)
   })
 
-  tx.guard_rule(
-    "a season is only reopened within its trees' counts",
-    reopens_within_counts,
-    message: "That season has more cuttings than a tree's count now allows.",
-  )
+  tx.guard_rule("a season is only reopened within its trees' counts", reopens_within_counts)
 
   keeps_takes = activities.all_changes(before.activities, (name, was, row) => {
     was?.takes == row?.takes or visits.count_by(it => it.activity, name) == 0

@@ -35,6 +35,14 @@ pub spec fn total_booked(state: State, tree: Str, season: Str) -> Int {
   state.visits.entries().sum(row => if row.1.season == season { taken_by(row.1, tree) } else { 0 })
 }
 
+// Whether a season that isn't over has more booked on a tree than its count.
+pub spec fn is_overbooked(state: State, tree: Str, season: Str, now: Int) -> Bool {
+  state.seasons.row(season) is some(dates)
+    and now < dates.until
+    and state.trees.row(tree) is some(record)
+    and total_booked(state, tree, season) > record.cuttings_per_season
+}
+
 // The visits whose cuttings count toward a season, by id.
 pub fn visits_in(state: State, season: Str) -> List<(Text, Visit)> {
   claim every (id, visit) in result {
@@ -129,6 +137,7 @@ pub fn exhausted_trees(state: State, trip: Trip, season: Str) -> List<Text> {
 
 // The name of the season that a trip's cuttings count toward, if it takes any.
 pub fn season_for(state: State, trip: Trip, start: Int) -> Text? {
+  claim if trip.cuttings_per_tree == 0 { result is none }
   claim if trip.cuttings_per_tree > 0 and may_cut(state, trip, start) {
     result is some(name)
       and state.seasons.row(name) is some(season)
@@ -148,6 +157,16 @@ pub fn is_in_its_season(state: State, visit: Visit) -> Bool {
   starts_inside(season, visit.trip).has(visit.start)
 }
 
+pub fn holds_its_cuttings(state: State, name: Str) -> Bool {
+  claim result == every id: Text {
+    if state.visits.row(id) is some(visit) and visit.season == name {
+      state.seasons.row(name) is some(season) and is_inside(season, visit.trip, visit.start)
+    }
+  }
+
+  visits_in(state, name).all(((_, visit)) => is_in_its_season(state, visit))
+}
+
 pub fn is_counted_and_allowed(state: State, visit: Visit) -> Bool {
   trip = visit.trip
   if state.activity(trip.activity).takes is not :cuttings { return trip.cuttings_per_tree == 0 }
@@ -159,9 +178,30 @@ pub fn is_counted_and_allowed(state: State, visit: Visit) -> Bool {
 }
 
 pub fn is_within_counts(state: State, season: Str) -> Bool {
+  claim result == every name: Text {
+    if state.trees.row(name) is some(tree) {
+      total_booked(state, name, season) <= tree.cuttings_per_season
+    }
+  }
+
+  booked = visits_in(state, season)
   var totals = Map<Text, Int>()
-  for (_, visit) in visits_in(state, season) {
-    for name in visit.trip.trees {
+  for done, (_, visit) in booked {
+    invariant every tree: Text {
+      (totals.get(tree) else 0) == booked[..done].sum(row => taken_by(row.1, tree))
+    }
+
+    for at, name in visit.trip.trees {
+      invariant every tree: Text {
+        (totals.get(tree) else 0)
+          == booked[..done].sum(row => taken_by(row.1, tree))
+            + if any earlier in visit.trip.trees[..at] { earlier == tree } {
+              visit.trip.cuttings_per_tree
+            } else {
+              0
+            }
+      }
+
       totals.get_or_insert(name, 0) += visit.trip.cuttings_per_tree
     }
   }

@@ -153,6 +153,10 @@ pub State is saved_state.Stored {
       proved require if promises.spares_trees_set_aside(before, now) {
         promises.spares_trees_set_aside(after, now)
       }
+
+      proved require if promises.keeps_seasonal_counts(before, now) {
+        promises.keeps_seasonal_counts(after, now)
+      }
     }
   }
 }

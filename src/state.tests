@@ -196,7 +196,7 @@ test "only the manager changes the seasons, and they don't overlap" {
       "manager",
       state => add_season(edit state, "dry", from, until),
     )
-    expect broken == if is_apart { none } else { some("That overlaps another season.") }
+    expect broken == if is_apart { none } else { some("seasons don't overlap") }
   }
 }
 
@@ -229,9 +229,21 @@ test "cuttings are within a tree's seasonal count" {
 }
 
 test "a season holds the visits that count toward it" {
-  message = "That would leave booked cuttings outside their season."
+  rule = "a season holds the visits that count toward it"
   expect after_cutting(state => add_season(edit state, "wet", 3_000, 3_030)) is none
-  expect after_cutting(state => add_season(edit state, "wet", 3_001, 9_000)) == message
-  expect after_cutting(state => add_season(edit state, "wet", 2_000, 3_029)) == message
-  expect after_cutting(state => state.seasons.remove("wet")) == message
+  expect after_cutting(state => add_season(edit state, "wet", 3_001, 9_000)) == rule
+  expect after_cutting(state => add_season(edit state, "wet", 2_000, 3_029)) == rule
+  expect after_cutting(state => state.seasons.remove("wet")) == rule
+}
+
+// As if the count had been lowered while the season was over.
+fn overcut(edit state: State) {
+  start_cutting(edit state)
+  state.trees.put("fig", Tree { ..fig, cuttings_per_season: 2 })
+}
+
+test "a season is only reopened within its trees' counts" {
+  expect after_cutting(state => add_season(edit state, "wet", 2_000, 9_500)) is none
+  expect broken_rule_from(overcut, "manager", state => add_season(edit state, "wet", 2_000, 9_500))
+    == "a season is only reopened within its trees' counts"
 }
