@@ -1,6 +1,7 @@
 // What stands in the way of a trip, given all that's stored.
 import ./clashes { ClashKind, longest_visit, longest_wait, Minute, Place, Plan }
 import ./geometry { Position }
+import ./promises
 import ./sampling
 import ./spans { Span }
 import ./state { State, Trip, Visit }
@@ -338,6 +339,10 @@ pub fn book(edit state: State, id: Str, trip: Trip, start: Minute, now: Int) -> 
         state.trees.row(tree) is some(record)
           and sampling.total_booked(state, tree, name) <= record.cuttings_per_season
       }
+  }
+
+  claim if promises.visits_are_on_record(old state) and promises.has_no_clash(old state, now) {
+    promises.has_no_clash(state, now)
   }
 
   found = obstacles(state, trip, spans.just(start), now)

@@ -2,6 +2,7 @@
 // State is the one with that change made.
 import ./calendar { Obstacle, Reason }
 import ./clashes { Crane, last_minute, longest_visit, Minute, Plan }
+import ./promises
 import ./sampling
 import ./spans { Span }
 import ./state { State, Trip, Visit }
@@ -22,8 +23,31 @@ fn Record.is_used_by(self, trip: Trip) -> Bool {
   }
 }
 
+// The change added or replaced this record, and did nothing else.
+spec fn Record.is_all_that_changed(self, before: State, after: State) -> Bool {
+  match self {
+    :crane => after.crane is not none and identical(after, State { ..before, crane: after.crane })
+    :tree(name) => after.trees.row(name) is not none
+      and after.trees.differs_only_at(before.trees, name)
+      and identical(after, State { ..before, trees: after.trees })
+    :activity(name) => after.activities.row(name) is not none
+      and after.activities.differs_only_at(before.activities, name)
+      and identical(after, State { ..before, activities: after.activities })
+  }
+}
+
 // Whether the change alters where or how long anything is disturbed.
 fn Record.shifts_disturbance(self, before: State, after: State) -> Bool {
+  // A visit needs no second look if the answer is no, or if it doesn't use this record.
+  claim every trip: Trip {
+    if @is_all_that_changed(before, after)
+        and promises.is_on_record(before, trip)
+        and not (result and @is_used_by(trip)) {
+      after.crane == before.crane
+        and calendar.plan_of(after, trip) == calendar.plan_of(before, trip)
+    }
+  }
+
   match self {
     :crane => before.crane != after.crane
     :tree(name) => before.trees.get(name)?.position != after.trees.get(name)?.position
@@ -33,6 +57,13 @@ fn Record.shifts_disturbance(self, before: State, after: State) -> Bool {
 
 // Comparing visits is slow on a crowded calendar, which mustn't hold up protecting a tree.
 pub fn new_clashes(before: State, after: State, record: Record, now: Int) -> List<Stranded> {
+  claim if record.is_all_that_changed(before, after)
+      and promises.visits_are_on_record(before)
+      and promises.has_no_clash(before, now)
+      and result.is_empty() {
+    promises.has_no_clash(after, now)
+  }
+
   if record.shifts_disturbance(before, after) { clashing(after, record, now) } else { [] }
 }
 
@@ -44,6 +75,13 @@ pub fn stranded_by(before: State, after: State, record: Record, now: Int) -> Lis
 
   claim if result.is_empty() and record is :tree(name) {
     every season: Text { not sampling.is_overbooked(after, name, season, now) }
+  }
+
+  claim if record.is_all_that_changed(before, after)
+      and promises.visits_are_on_record(before)
+      and promises.has_no_clash(before, now)
+      and result.is_empty() {
+    promises.has_no_clash(after, now)
   }
 
   var found = List<Stranded>()

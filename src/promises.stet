@@ -1,11 +1,12 @@
 // What the station promises of its whole calendar. `State.rules` has each of these proved for every
 // route: if it holds before a change, it holds after it. Nothing here runs.
+import ./calendar
 import ./sampling
 import ./state { State, Trip }
 
 // ## What a visit names
 
-spec fn is_on_record(state: State, trip: Trip) -> Bool {
+pub spec fn is_on_record(state: State, trip: Trip) -> Bool {
   state.crane is not none
     and state.studies.row(trip.study_id)?.is_confirmed == true
     and state.activities.row(trip.activity) is some(activity)
@@ -18,6 +19,31 @@ spec fn is_on_record(state: State, trip: Trip) -> Bool {
 pub spec fn visits_are_on_record(state: State) -> Bool {
   every id: Text {
     if state.visits.row(id) is some(visit) { is_on_record(state, visit.trip) }
+  }
+}
+
+// ## Quiet periods and the crane
+
+// No two visits clash, unless both have begun. Those may, once a record has been corrected.
+pub spec fn has_no_clash(state: State, now: Int) -> Bool {
+  every id: Text, other_id: Text {
+    if id != other_id
+        and state.visits.row(id) is some(one)
+        and state.visits.row(other_id) is some(other)
+        and max(one.start, other.start) > now {
+      calendar.is_clear_of(state, one.trip, one.start, other)
+    }
+  }
+}
+
+// This holds of the past too, and whatever the clock does.
+pub spec fn never_shares_the_crane(state: State) -> Bool {
+  every id: Text, other_id: Text {
+    if id != other_id
+        and state.visits.row(id) is some(one)
+        and state.visits.row(other_id) is some(other) {
+      one.start + one.trip.minutes <= other.start or other.start + other.trip.minutes <= one.start
+    }
   }
 }
 
@@ -75,6 +101,7 @@ pub proof fn a_new_station_keeps_them() { claim visits_are_on_record(State {}) }
 // So a promise that one change kept still holds when the next begins, unless the clock is set back.
 pub proof fn time_breaks_none(state: State, now: Int, later: Int) {
   require now <= later
+  claim if has_no_clash(state, now) { has_no_clash(state, later) }
   claim if spares_trees_set_aside(state, now) { spares_trees_set_aside(state, later) }
   claim if keeps_seasonal_counts(state, now) { keeps_seasonal_counts(state, later) }
 }

@@ -149,7 +149,17 @@ pub State is saved_state.Stored {
         promises.visits_are_on_record(after)
       }
 
+      proved require if promises.visits_are_on_record(before)
+          and promises.never_shares_the_crane(before) {
+        promises.never_shares_the_crane(after)
+      }
+
       spec now = clashes.minute_of(tx.now)
+      proved require if promises.visits_are_on_record(before)
+          and promises.has_no_clash(before, now) {
+        promises.has_no_clash(after, now)
+      }
+
       proved require if promises.spares_trees_set_aside(before, now) {
         promises.spares_trees_set_aside(after, now)
       }
