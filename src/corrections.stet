@@ -9,6 +9,25 @@ import ./state { State, Trip, Visit }
 
 pub data Stranded { visit_id: Text, obstacle: Obstacle }
 
+// The visit would really break a rule, for this reason and at these trees.
+spec fn Stranded.is_real(self, state: State, now: Int) -> Bool {
+  visit = state.visits.row(@visit_id) else return false
+  Obstacle { reason, trees, starts } = @obstacle
+  starts == spans.just(visit.start) and match reason {
+    :in_the_past | :out_of_season => false
+    :set_aside => trees is [tree] and will_sample(state, @visit_id, tree, now)
+    :too_many_cuttings(season) => trees is [tree]
+      and visit.season == season
+      and sampling.is_overbooked(state, tree, season, now)
+      and any name in visit.trip.trees { name == tree }
+    :clash(other_id, kind) => other_id != @visit_id
+      and state.visits.row(other_id) is some(other)
+      and max(visit.start, other.start) > now
+      and calendar.has_clash(state, visit.trip, visit.start, other_id, kind)
+      and every tree: Text { trees.has(tree) == reason.involves(state, visit.trip, tree) }
+  }
+}
+
 fn strand(id: Str, visit: Visit, take reason: Reason, take trees: List<Text>) -> Stranded {
   Stranded { visit_id: id, obstacle: Obstacle { reason, trees, starts: spans.just(visit.start) } }
 }
@@ -64,6 +83,8 @@ pub fn new_clashes(before: State, after: State, record: Record, now: Int) -> Lis
     promises.has_no_clash(after, now)
   }
 
+  claim every it in result { it.is_real(after, now) }
+
   if record.shifts_disturbance(before, after) { clashing(after, record, now) } else { [] }
 }
 
@@ -83,6 +104,13 @@ pub fn stranded_by(before: State, after: State, record: Record, now: Int) -> Lis
       and result.is_empty() {
     promises.has_no_clash(after, now)
   }
+
+  // A correction is only refused if it would break a promise.
+  claim every it in result { it.is_real(after, now) }
+  claim result.is_empty()
+    or not (promises.has_no_clash(after, now)
+      and promises.spares_trees_set_aside(after, now)
+      and promises.no_tree_is_overbooked(after, now))
 
   var found = List<Stranded>()
   if record is :tree(name) {
@@ -125,10 +153,33 @@ spec fn can_stay(crane: Crane, one: Booked, other: Booked, now: Int) -> Bool {
     or clashes.can_both_go(crane, one.plan, one.visit.start, other.plan, other.visit.start)
 }
 
+spec fn Stranded.is_clash_between(
+  self,
+  crane: Crane,
+  one: Booked,
+  other: Booked,
+  now: Int,
+) -> Bool {
+  (start, other_start) = (one.visit.start, other.visit.start)
+  :clash(other_id, kind) = @obstacle.reason else return false
+  @visit_id == one.id
+    and other_id == other.id
+    and one.id != other.id
+    and @obstacle.starts == spans.just(start)
+    and max(start, other_start) > now
+    and clashes.has_clash(crane, kind, one.plan, start, other.plan, other_start)
+    and every tree: Text {
+      @obstacle.trees.has(tree) == clashes.involves(crane, kind, one.plan, other.plan, tree)
+    }
+}
+
 fn clashes_of(crane: Crane, one: Booked, all: [Booked], now: Int) -> List<Stranded> {
   proved require one.extent == one.plan.extent(crane, one.visit.start)
   proved require every other in all { other.extent == other.plan.extent(crane, other.visit.start) }
   claim result.is_empty() == every other in all { can_stay(crane, one, other, now) }
+  claim every it in result {
+    any other in all { it.is_clash_between(crane, one, other, now) }
+  }
 
   start = one.visit.start
   var found = List<Stranded>()
@@ -156,6 +207,8 @@ fn clashing(state: State, record: Record, now: Int) -> List<Stranded> {
       }
     }
   }
+
+  claim every it in result { it.is_real(state, now) }
 
   crane = state.crane else return []
   all = recent_and_coming(state, crane, now)
@@ -208,14 +261,7 @@ pub fn sampling_set_aside(state: State, tree: Str, now: Int) -> List<Stranded> {
 pub fn cutting_too_much(state: State, tree: Str, now: Int) -> List<Stranded> {
   claim result.is_empty()
     == every season: Text { not sampling.is_overbooked(state, tree, season, now) }
-  claim every it in result {
-    it.obstacle.reason is :too_many_cuttings(season)
-      and it.obstacle.trees == [tree]
-      and sampling.is_overbooked(state, tree, season, now)
-      and state.visits.row(it.visit_id) is some(visit)
-      and visit.season == season
-      and any name in visit.trip.trees { name == tree }
-  }
+  claim every it in result { it.is_real(state, now) }
 
   count = state.tree(tree).cuttings_per_season
   var found = List<Stranded>()
