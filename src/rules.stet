@@ -3,15 +3,8 @@
 // route should have refused it.
 part of state
 
-fn record_rules(before: State, after: State, edit tx: Tx) {
-  State { crane, trees, activities, seasons, .. } = after
-  is_manager = tx.role >= manager_role
-
-  keeps_records = crane == before.crane
-    and trees.all_changes(before.trees, (_, _, _) => false)
-    and activities.all_changes(before.activities, (_, _, _) => false)
-    and seasons.all_changes(before.seasons, (_, _, _) => false)
-  tx.guard_rule("only the manager changes the station's records", keeps_records or is_manager)
+fn season_rules(before: State, after: State, edit tx: Tx) {
+  State { seasons, .. } = after
 
   seasons_are_apart = seasons.all_changes(before.seasons, (_, _, row) => {
     season = row else return true
@@ -23,14 +16,6 @@ fn record_rules(before: State, after: State, edit tx: Tx) {
 
 fn study_rules(before: State, after: State, edit tx: Tx) {
   State { studies, .. } = after
-  is_manager = tx.role >= manager_role
-
-  only_own_studies = studies.all_old_rows(before.studies, it => it.researcher_id == tx.user_id)
-    and studies.all_new_values(before.studies, it => it.researcher_id, id => id == tx.user_id)
-  tx.guard_rule("a researcher changes only their own studies", only_own_studies or is_manager)
-
-  confirms_none = studies.all_new_values(before.studies, it => it.is_confirmed, it => not it)
-  tx.guard_rule("only the manager confirms a study", confirms_none or is_manager)
 
   within_quota = studies.all_new_values(
     before.studies,
@@ -140,6 +125,23 @@ fn sampling_rules(before: State, after: State, edit tx: Tx) {
 }
 
 // ## The rules that are proved of every route, as well as checked
+
+fn keeps_records(before: State, after: State) -> Bool {
+  after.crane == before.crane
+    and after.trees.all_changes(before.trees, (_, _, _) => false)
+    and after.activities.all_changes(before.activities, (_, _, _) => false)
+    and after.seasons.all_changes(before.seasons, (_, _, _) => false)
+}
+
+fn changes_own_studies(before: State, after: State, tx: Tx) -> Bool {
+  (was, studies) = (before.studies, after.studies)
+  studies.all_old_rows(was, it => it.researcher_id == tx.user_id)
+    and studies.all_new_values(was, it => it.researcher_id, id => id == tx.user_id)
+}
+
+fn confirms_none(before: State, after: State) -> Bool {
+  after.studies.all_new_values(before.studies, it => it.is_confirmed, it => not it)
+}
 
 // The manager confirmed it for that much quiet, and others have booked around it.
 fn keeps_quiet(before: State, after: State) -> Bool {

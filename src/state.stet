@@ -137,7 +137,20 @@ pub State is saved_state.Stored {
     kept_history = tx.keeps_rule("a visit that has begun stays on the calendar", is_kept)
     proved require kept_history
 
-    record_rules(before, after, edit tx)
+    is_manager = tx.role >= manager_role
+    may_record = is_manager or keeps_records(before, after)
+    kept_records = tx.keeps_rule("only the manager changes the station's records", may_record)
+    proved require kept_records
+
+    may_change = is_manager or changes_own_studies(before, after, tx)
+    kept_studies = tx.keeps_rule("a researcher changes only their own studies", may_change)
+    proved require kept_studies
+
+    may_confirm = is_manager or confirms_none(before, after)
+    kept_confirming = tx.keeps_rule("only the manager confirms a study", may_confirm)
+    proved require kept_confirming
+
+    season_rules(before, after, edit tx)
     study_rules(before, after, edit tx)
     visit_rules(before, after, edit tx)
     clash_rules(before, after, edit tx)
