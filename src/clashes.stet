@@ -283,3 +283,30 @@ pub proof fn nobody_climbs_a_quiet_tree(
   require b.quiet_period(b_start) is some(quiet) and quiet.has(minute)
   claim not can_both_go(crane, a, a_start, b, b_start)
 }
+
+// Nor does the jib pass over it, on any leg of another study's route.
+pub proof fn nobody_swings_over_a_quiet_tree(
+  crane: Crane,
+  a: Plan,
+  a_start: Minute,
+  b: Plan,
+  b_start: Minute,
+  leg: Int,
+  place: Place,
+  minute: Int,
+) {
+  require a.study != b.study and b.places.has(place) and 0 <= leg <= a.places.size
+  require Swing {
+    from: if leg == 0 { crane.parking } else { a.places[leg - 1].position.bearing },
+    to: a.places.get(leg)?.position.bearing else crane.parking,
+  }.passes(place.position.bearing)
+
+  require a_start <= minute < a_start + a.minutes
+  require b.quiet_period(b_start) is some(quiet) and quiet.has(minute)
+  claim not can_both_go(crane, a, a_start, b, b_start)
+
+  spec stops = route(crane, a)
+  spec swing = Swing { from: stops[leg], to: stops[leg + 1] }
+  geometry.swing_reaches_every_tree_under_it(swing, place.position, crane.swing.reach)
+  prove is_reached(crane, a, :swing, place.position)
+}

@@ -48,7 +48,7 @@ fn Swing.closest_angle(self, bearing: Bearing) -> Angle {
 spec fn clockwise(from: Bearing, to: Bearing) -> Int { (to.units - from.units).floor_mod(3_600) }
 
 // Whether the jib points at a bearing at some time during the swing.
-spec fn Swing.passes(self, bearing: Bearing) -> Bool {
+pub spec fn Swing.passes(self, bearing: Bearing) -> Bool {
   clockwise(@from, bearing) <= clockwise(@from, @to) <= 1_800
     or clockwise(bearing, @from) <= clockwise(@to, @from) <= 1_800
 }
@@ -101,4 +101,18 @@ pub proof fn north_is_not_special(
   require clockwise(swing.to, turned_swing.to) == clockwise(tree.bearing, turned_tree.bearing)
   require tree.distance == turned_tree.distance
   claim swing.comes_within(reach, tree) == turned_swing.comes_within(reach, turned_tree)
+}
+
+// The same goes for the reach of the work in a tree.
+pub proof fn work_reaches_across_north(
+  work: Position,
+  tree: Position,
+  turned_work: Position,
+  turned_tree: Position,
+  reach: Meters,
+) {
+  require clockwise(work.bearing, turned_work.bearing)
+    == clockwise(tree.bearing, turned_tree.bearing)
+  require work.distance == turned_work.distance and tree.distance == turned_tree.distance
+  claim work.is_within(reach, tree) == turned_work.is_within(reach, turned_tree)
 }

@@ -2,7 +2,7 @@
 // route: if it holds before a change, it holds after it. Nothing here runs.
 import ./calendar
 import ./sampling
-import ./state { State, Trip }
+import ./state { Season, State, Tree, Trip, Visit }
 
 // ## What a visit names
 
@@ -96,6 +96,8 @@ pub spec fn keeps_seasonal_counts(state: State, now: Int) -> Bool {
   seasons_are_apart(state) and cuttings_are_in_season(state) and no_tree_is_overbooked(state, now)
 }
 
+// ## From one change to the next
+
 pub proof fn a_new_station_keeps_them() { claim visits_are_on_record(State {}) }
 
 // So a promise that one change kept still holds when the next begins, unless the clock is set back.
@@ -104,4 +106,38 @@ pub proof fn time_breaks_none(state: State, now: Int, later: Int) {
   claim if has_no_clash(state, now) { has_no_clash(state, later) }
   claim if spares_trees_set_aside(state, now) { spares_trees_set_aside(state, later) }
   claim if keeps_seasonal_counts(state, now) { keeps_seasonal_counts(state, later) }
+}
+
+// ## The harms, in a researcher's words
+
+// Going by the dates alone, and not by the season that each visit is filed under.
+pub proof fn no_tree_is_cut_too_much(
+  state: State,
+  now: Int,
+  name: Text,
+  season_name: Text,
+  tree: Tree,
+  season: Season,
+) {
+  require keeps_seasonal_counts(state, now) and now < season.until
+  require state.trees.row(name) == some(tree) and state.seasons.row(season_name) == some(season)
+  claim state.visits.entries().sum(((_, visit)) => {
+    is_during = visit.start < season.until and season.from < visit.start + visit.trip.minutes
+    if is_during { sampling.taken_by(visit, name) } else { 0 }
+  }) <= tree.cuttings_per_season
+
+  prove not sampling.is_overbooked(state, name, season_name, now)
+}
+
+pub proof fn nothing_is_cut_from_a_tree_set_aside(
+  state: State,
+  now: Int,
+  id: Text,
+  visit: Visit,
+  name: Text,
+) {
+  require visits_are_on_record(state) and spares_trees_set_aside(state, now)
+  require state.visits.row(id) == some(visit) and now < visit.start + visit.trip.minutes
+  require state.trees.row(name)?.is_set_aside == true
+  claim sampling.taken_by(visit, name) == 0
 }
