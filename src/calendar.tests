@@ -1,7 +1,10 @@
+import server/saved_state
 import ./clashes { Crane, Disturbance, Quiet, Wait }
 import ./corrections { Record }
 import ./geometry { Bearing, Meters, Tenths }
-import ./state { Activity, Name, Season, Study, Takes, Tree }
+import ./seasons
+import ./wire
+import ./state { Activity, manager_role, Name, Season, Study, Takes, Tree }
 
 // It has one tree, and every time is as long as it may be.
 fn slow_station() -> State {
@@ -66,13 +69,13 @@ data Model {
   trees: List<ModelTree>,
   visits: List<ModelVisit> = [],
   parking: Int = 330,
+  lingers: List<Wait> = [0, 6, 2],
+  seasons: List<(Minute, Minute)> = [(2, 20), (20, 38)],
   now: Int = 0,
 }
 
 const reaches: [Meters] = [0.3, 21.3, 11.3]
-const lingers: [Wait] = [0, 6, 2]
 const quiets: [Quiet?] = [none, Quiet { before: 4, after: 0 }, Quiet { before: 1, after: 3 }]
-const seasons: [(Minute, Minute)] = [(2, 20), (20, 38)]
 
 fn meters_apart(tree: ModelTree, degrees: Int, meters: F64) -> F64 {
   turn = F64(degrees - tree.degrees).to_radians()
@@ -104,7 +107,7 @@ fn Model.is_disturbed(self, tree: ModelTree, minute: Int, by: ModelVisit) -> Boo
   reach = F64(reaches[by.activity].units) / 10.0
   minute >= by.start
     and ((since_end < 1 and @is_swept(by, tree))
-      or (since_end < lingers[by.activity]
+      or (since_end < @lingers[by.activity]
         and by.trees.any(
           it => meters_apart(tree, @trees[it].degrees, F64(@trees[it].meters)) <= reach
         )))
@@ -128,7 +131,7 @@ fn Model.is_sound(self) -> Bool {
       return false
     }
 
-    if one.activity == 2 and not seasons.any(it => it.0 <= one.start and end <= it.1) {
+    if one.activity == 2 and not @seasons.any(it => it.0 <= one.start and end <= it.1) {
       return false
     }
 
@@ -138,7 +141,8 @@ fn Model.is_sound(self) -> Bool {
     }
   }
 
-  for (from, until) in seasons {
+  for (from, until) in @seasons {
+    if @seasons.count(it => it.0 < until and from < it.1) > 1 { return false }
     for index, tree in @trees {
       cuts =
         @visits.count(it => it.activity == 2 and from <= it.start < until and it.trees.has(index))
@@ -171,17 +175,18 @@ fn Model.write_records(self, edit state: State) {
   }
 
   for i in 0..3 {
-    work = Disturbance { reach: reaches[i], lingers: lingers[i] }
+    work = Disturbance { reach: reaches[i], lingers: @lingers[i] }
     state.activities.put("{i}", Activity { takes: Takes.all[i], work })
     state.studies.put("{i}", Study {
       name: "a study",
       researcher_id: "",
       researcher_name: "",
       quiet: quiets[i],
+      is_confirmed: true,
     })
   }
 
-  for i, (from, until) in seasons { state.seasons.put("{i}", Season { from, until }) }
+  for i, (from, until) in @seasons { state.seasons.put("{i}", Season { from, until }) }
 }
 
 data Asked {
@@ -199,6 +204,8 @@ type Step =
   | move_tree(Three, Sector)
   | protect_tree(Three, is_set_aside: Bool, cuts: Three)
   | park(Sector)
+  | linger(Three, Three)
+  | move_season(is_first: Bool, Slot, Slot)
   | wait(Three)
 
 // Compares every start with the model, and then books one that works, if any does.
@@ -245,6 +252,25 @@ fn correct(edit state: State, edit model: Model, record: Record, change: fn(edit
   }
 }
 
+fn move_season(edit state: State, edit model: Model, index: Int, from: Minute, until: Minute) {
+  var next_model = copy model, next_state = copy state
+  next_model.seasons[index] = (from, until)
+  season = Season { from, until }
+  if next_model.is_sound() {
+    seasons.put(edit state, "{index}", season, model.now)
+    model = next_model
+  } else {
+    expect seasons.put(edit next_state, "{index}", season, model.now) fails seasons.Refusal(_)
+  }
+}
+
+// A check that was too strict would answer a fair request with 500, which no proof rules out.
+fn expect_saved(before: State, after: State, now: Int) {
+  var tx = saved_state.fake_tx("manager", wire.moment(now), manager_role)
+  saved_state.run_rules(before, after, edit tx)
+  expect tx.broken_rule.map(e => "{e.text()}") is none
+}
+
 type Steps = List<Step> where it.size <= 20
 type Requests = List<Asked> where it.size <= 8
 
@@ -259,6 +285,7 @@ test "searches, bookings and corrections agree with a plain model" (first: Reque
   var state = State {}, model = Model { trees }
   model.write_records(edit state)
   for number, step in first.map(asked => Step.book(asked)) + steps {
+    before = copy state
     match step {
       :book(asked) => search_and_book(edit state, edit model, "{number}", asked)
       :cancel(index) => if model.visits.get(index) is some(visit) and visit.start > model.now {
@@ -272,7 +299,13 @@ test "searches, bookings and corrections agree with a plain model" (first: Reque
         it.trees[i].count = 2 * cuts
       })
       :park(sector) => correct(edit state, edit model, :crane, it => it.parking = sector * 30)
+      :linger(i, length) =>
+        correct(edit state, edit model, :activity("{i}"), it => it.lingers[i] = 5 * length)
+      :move_season(is_first, a, b) =>
+        move_season(edit state, edit model, if is_first { 0 } else { 1 }, min(a, b), max(a, b) + 1)
       :wait(length) => model.now += 1 + 4 * length
     }
+
+    expect_saved(before, state, model.now)
   }
 }
