@@ -15,7 +15,12 @@ pub type Minute = Int where 0 <= it <= last_minute
 pub type Length = Int where 1 <= it <= longest_visit, "must be from 1 minute to 7 days"
 pub type Wait = Int where 0 <= it <= longest_wait, "must be from 0 minutes to 90 days"
 
-pub fn minute_of(time: Moment) -> Int { time.micros().floor_div(60_000_000) }
+pub fn minute_of(time: Moment) -> Int {
+  // The routes and their rules all tell the time by this, so only this claim would notice a slip.
+  claim 0 <= time.micros() - result * 60_000_000 < 60_000_000
+
+  time.micros().floor_div(60_000_000)
+}
 
 // How far something disturbs the trees, and for how many minutes after the visit has ended.
 pub data Disturbance { reach: Meters, lingers: Wait }

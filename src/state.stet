@@ -66,7 +66,11 @@ pub fn Trip.includes(self, tree: Str) -> Bool { @trees.any(name => name == tree)
 // `season` is the one that its cuttings count toward, if it takes any.
 pub data Visit { trip: Trip, start: Minute, season: Text? = none }
 
-pub fn Visit.has_begun(self, now: Moment) -> Bool { @start <= clashes.minute_of(now) }
+pub fn Visit.has_begun(self, now: Moment) -> Bool {
+  claim result == (now.micros() >= @start * 60_000_000)
+
+  @start <= clashes.minute_of(now)
+}
 
 pub data VisitIndexes {
   start: store.Index<Int>,
