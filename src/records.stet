@@ -135,8 +135,7 @@ fn put_activity(
   activity = Activity { takes: form.takes, work }
   database.write(request, manager, (state, tx) => {
     // Otherwise visits that were booked to watch could turn into ones that sample.
-    if state.activities.get(name)?.takes != form.takes
-        and state.visits.count_by(it => it.activity, name) > 0 {
+    if state.activities.get(name)?.takes != form.takes and state.is_booked(name) {
       fail error.conflict(
         "Visits have been booked for this activity, so what it takes can't change."
       )

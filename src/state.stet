@@ -122,6 +122,12 @@ pub fn State.has_visits(self, study_id: Str) -> Bool {
   not ids.is_empty()
 }
 
+pub fn State.is_booked(self, activity: Str) -> Bool {
+  claim result == any id: Text { @visits.row(id)?.trip.activity == activity }
+
+  @visits.count_by(it => it.activity, activity) > 0
+}
+
 pub State is saved_state.Stored {
   keeps_members = true
 
