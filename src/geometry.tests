@@ -45,6 +45,13 @@ fn expect_edge_at(meters: F64, is_reached: fn(Meters) -> Bool) {
   if Meters.of(Tenths.units(tenths - 1)) is some(shorter) { expect not is_reached(shorter) }
 }
 
+test "every cosine is rounded up, so rounding never leaves a tree out" {
+  for angle, cosine in cosines {
+    (_, north) = east_and_north(F64(angle) / 10.0, 1e9)
+    expect north < F64(cosine) < north + 2.0
+  }
+}
+
 test "distances agree with plain coordinates" (a: Position, b: Position) {
   expect_edge_at(meters_apart(a.point(), b.point()), reach => a.is_within(reach, b))
 }

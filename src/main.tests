@@ -405,6 +405,61 @@ test "a search leaves out the past, and needs a window that holds the visit" {
   })
 }
 
+test "the next minute can be booked, and the present one can't" {
+  with_server(() => {
+    Station { bo, .. } = open_station()
+    wait(day + 59s)
+    expect conflicts_in(bo.book("fog", "fig", "09:00")) == ["in_the_past"]
+    expect bo.book("fog", "fig", "09:01").status() == 201
+  })
+}
+
+test "the crane goes to the trees in the order that's asked for" {
+  with_server(() => {
+    Station { manager, ann, bo } = open_station()
+    put_record(manager, "/trees/oak", tree_at(150))
+    put_record(manager, "/trees/teak", tree_at(200))
+    expect ann.book("watch", "nest", "12:00").status() == 201
+
+    // From the oak, the shorter way back to parking is across north.
+    ends_at_oak = each(true, false)
+    trees: List<Text> = if ends_at_oak {
+      ["kapok", "teak", "oak"]
+    } else {
+      ["kapok", "oak", "teak"]
+    }
+
+    asked = bo.trip("fog", trees).put("from", tomorrow("10:30")).put("until", tomorrow("11:30"))
+    found = bo.client.post("/workable-times", asked.finish())
+    booked =
+      bo.client.post("/visits", bo.trip("fog", trees).put("start", tomorrow("10:30")).finish())
+    if ends_at_oak {
+      expect conflicts_in(each(found, booked)) == ["would_disturb swing nest of birds"]
+    } else {
+      expect workable_in(found) == ["10:30-10:30"]
+      expect booked.json_at("trees") == `["kapok","oak","teak"]`
+    }
+  })
+}
+
+test "a reply lists and counts every reason, even if they rule out the same start" {
+  with_server(() => {
+    Station { manager, ann, bo } = open_station()
+    put_record(manager, "/trees/nest", tree_at(0, is_set_aside: true))
+    expect ann.book("watch", "nest", "12:00").status() == 201
+    found = bo.search("fog", "nest", tomorrow("12:00"), tomorrow("13:00"))
+    for reply in [found, bo.book("fog", "nest", "12:00")] {
+      expect conflicts_in(reply) == [
+        "set_aside nest",
+        "crane_in_use of birds",
+        "would_disturb work nest of birds",
+        "would_disturb swing nest of birds",
+      ]
+      expect reply.int_at("conflict_count") == 4
+    }
+  })
+}
+
 // ## Trees that are set aside
 
 test "a tree that's set aside can be watched, but never sampled" {
@@ -461,6 +516,26 @@ test "a correction that would make visits clash is refused, and changes nothing"
   })
 }
 
+test "a refused correction tells of each visit from its own side" {
+  with_server(() => {
+    Station { manager, ann, bo } = open_station()
+    (watching, fogging) = (ann.book("watch", "nest", "12:00"), bo.book("fog", "kapok", "10:00"))
+    refused =
+      manager.put("/crane", `{"parking_bearing":10,"swing_reach":2,"swing_linger_minutes":10}`)
+    expect refused.int_at("stranded.size") == 2
+    for i, (own, other, reason) in [
+      (fogging, watching, "would_disturb"),
+      (watching, fogging, "would_be_disturbed"),
+    ] {
+      expect refused.text_at("stranded.{i}.visit") == own.text_at("id")
+      expect refused.text_at("stranded.{i}.study.id") == own.text_at("study")
+      expect refused.text_at("stranded.{i}.conflict.reason") == reason
+      expect refused.text_at("stranded.{i}.conflict.visit") == other.text_at("id")
+      expect refused.text_at("stranded.{i}.conflict.study.id") == other.text_at("study")
+    }
+  })
+}
+
 test "a correction applies to the visits that are already booked" {
   (path, body) = harmful_correction()
   with_server(() => {
@@ -501,6 +576,7 @@ test "the manager records seasons that don't overlap" {
       == "That overlaps another season."
     expect manager.put("/seasons/dry", season(tomorrow("20:00"), tomorrow("20:00"))).status() == 400
     expect manager.delete("/seasons/wet").status() == 204
+    expect manager.delete("/seasons/wet").status() == 404
     expect manager.put("/seasons/dry", overlapping).status() == 200
   })
 }
@@ -522,7 +598,7 @@ test "all studies share a tree's count, which starts again each season" {
   with_server(() => {
     Station { ann, bo, .. } = open_station_with_seasons()
     first = ann.cut(["fig"], 3, "01:00")
-    expect first.text_at("season") == "wet"
+    expect first.text_at("season") == "wet" and first.int_at("cuttings_per_tree") == 3
     refused = bo.cut(["palm", "fig"], 3, "06:00")
     expect conflicts_in(refused) == ["too_many_cuttings fig"]
     expect refused.text_at("conflicts.0.season") == "wet"
@@ -580,7 +656,8 @@ test "a season that's over can't be reopened with more cuttings than a tree now 
     expect bo.cut(["fig"], 4, "10:00").status() == 201
     wait(day + 3h)
     put_record(manager, "/trees/fig", tree_at(350, cuttings: 3))
-    longer = season(tomorrow("00:00"), tomorrow("14:00"))
+    put_record(manager, "/seasons/wet", season(tomorrow("01:00"), tomorrow("12:00")))  // still over
+    longer = season(tomorrow("00:00"), tomorrow(each("12:01", "14:00")))
     expect conflict_message(manager.put("/seasons/wet", longer))
       == "That season has more cuttings than a tree's count now allows."
     put_record(manager, "/trees/fig", tree_at(350, cuttings: 4))
