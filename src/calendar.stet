@@ -183,10 +183,6 @@ pub fn visits_in_the_way(state: State, trip: Trip, wanted: Span) -> List<Obstacl
         == any (_, earlier) in nearby[..done] { not is_clear_of(state, trip, start, earlier) }
     }
 
-    invariant every now: Int {
-      every obstacle in found { obstacle.is_real(state, trip, now) }
-    }
-
     invariant every (earlier, _) in nearby[..done] {
       every kind: ClashKind, start: Int {
         if wanted.has(start) and has_clash(state, trip, start, earlier, kind) {

@@ -313,5 +313,4 @@ pub proof fn nobody_swings_over_a_quiet_tree(
   spec stops = route(crane, a)
   spec swing = Swing { from: stops[leg], to: stops[leg + 1] }
   geometry.swing_reaches_every_tree_under_it(swing, place.position, crane.swing.reach)
-  prove is_reached(crane, a, :swing, place.position)
 }

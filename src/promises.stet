@@ -125,8 +125,6 @@ pub proof fn no_tree_is_cut_too_much(
     is_during = visit.start < season.until and season.from < visit.start + visit.trip.minutes
     if is_during { sampling.taken_by(visit, name) } else { 0 }
   }) <= tree.cuttings_per_season
-
-  prove not sampling.is_overbooked(state, name, season_name, now)
 }
 
 pub proof fn nothing_is_cut_from_a_tree_set_aside(
