@@ -84,16 +84,32 @@ With 5,000 visits to come, a booking or a year's search took under 0.05 s, and a
 
 ## What's proved
 
-These are about the code that decides, given the stored records and the store's own promises.
+**Of every route,** including any that's added later (src/promises.stet and `State.rules`). A new station starts out with each of these true, and no change makes one false:
 
-- Once a request has passed the checks on its names, its study and its quota, the visit is booked exactly when it's in the future, the crane is free, it disturbs no other study's quiet period, no other study's visit disturbs its own, it samples no tree that's set aside, and any cuttings are inside a season and fit in what's left of each tree's count. That covers every stored visit, earlier or later. Adding up the cuttings that are already booked is only tested.
+- No visit disturbs another study's quiet period, by its work or by the crane's swing, whichever is first. The exception is two visits that had both begun when a record was corrected.
+- No two visits have the crane at once.
+- No visit that's to come or under way samples a tree that's set aside.
+- A visit that cuts is wholly inside a season, and seasons don't overlap. In a season that isn't over, the cuttings booked on a tree add up to no more than its count.
+- Every visit belongs to a confirmed study, and a study's quiet never changes.
+- Only its researcher or the manager books or cancels a visit, or changes a study, and a visit that has begun stays. Only the manager changes the station's records, or confirms a study.
+
+**Of the code that decides and explains:**
+
+- Once a request has passed the checks on its names, its study and its quota, the visit is booked exactly when it's in the future, the crane is free, it disturbs no other study's quiet period, no other study's visit disturbs its own, it samples no tree that's set aside, and any cuttings are inside a season and fit in what's left of each tree's count.
 - A search offers exactly the starts in its window that pass those same checks.
-- Turning the whole site by any angle doesn't change which trees a swing reaches, so north isn't special. A swing always reaches the trees under it, and work the tree that it's in. The distances beyond that are only tested, against plain coordinates.
-- If the check of a correction finds no clash, then no visit that uses that record clashes with another, unless both have begun. Deciding whether a correction needs that check is only tested.
-- No route lets anyone but its researcher or the manager book or cancel a visit, removes a visit that has begun, or changes the quiet that a study needs.
+- Each conflict of a search or a booking is real at every start that it gives, and names exactly the trees concerned. A clash names the visit in the way and its study. Every reason that rules out a start is found, and the first 200 conflicts are listed.
+- A correction is refused as stranding visits only if it would break a rule above, and each visit that's found really would. It may not find them all. A season's dates are refused only if they'd break a rule above, and its removal only if it has cuttings.
+- Turning the whole site by any angle doesn't change which trees a swing or work reaches, so north isn't special. A swing always reaches the trees under it, and work the tree that it's in.
+
+**Where the proofs stop:**
+
+- They take the code's word for whether a tree is within a reach, apart from the last point above. The distances are only tested, against plain coordinates.
+- They take the store's word for its tables and indexes, and sign-in's for who is calling.
+- They go by the machine's clock. If that's set back past a correction, a visit or a season that had begun or ended counts again, and may break the corrected record.
+- They don't look at rows that are already saved. An earlier version's were only checked as they were saved.
 
 ## What's checked or tested
 
-Every change is also checked before it's saved (src/rules.stet): for clashes, for trees that are set aside, for seasonal counts, that only a confirmed study has visits, and that only the manager changes records and confirms studies. Those checks are what keep a correction from breaking the rules on sampling, which isn't proved.
+The quotas on studies and visits are checked at run time, before each change is saved (src/rules.stet). So are the rules above, as a second defense. It's only tested that those checks never refuse a fair change.
 
-Only tested are which trees and studies a conflict names, reading and writing requests and times, accounts, requests that race, and crashes and disk faults. Searches, bookings and corrections are also compared with a plain model.
+Also only tested are: that a route passes on the trees, times and amounts that it was sent, and saves a correction that isn't refused; putting conflicts and stranded visits into a reply, and `conflict_count`; reading and writing JSON; accounts; requests that race; and crashes and disk faults. Searches, bookings, corrections and changes to seasons are also compared with a plain model.
