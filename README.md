@@ -91,7 +91,8 @@ With 5,000 visits to come, a booking or a year's search took under 0.05 s, and a
 - No visit that's to come or under way samples a tree that's set aside.
 - A visit that cuts is wholly inside a season, and seasons don't overlap. In a season that isn't over, the cuttings booked on a tree add up to no more than its count.
 - Every visit belongs to a confirmed study, and a study's quiet never changes.
-- Only its researcher or the manager books or cancels a visit, or changes a study, and a visit that has begun stays. Only the manager changes the station's records, or confirms a study.
+- Only its researcher or the manager books or cancels a visit, or changes a study. Only the manager changes the station's records, or confirms a study.
+- A visit is only booked or canceled before it begins.
 
 **Of the code that decides and explains:**
 

@@ -165,3 +165,12 @@ fn changes_own_visits(before: State, after: State, tx: Tx) -> Bool {
 fn keeps_history(before: State, after: State, now: Moment) -> Bool {
   after.visits.all_old_rows(before.visits, visit => not visit.has_begun(now))
 }
+
+// The promises leave out some of the past, so a visit that was booked there would escape them.
+fn books_ahead(before: State, after: State, now: Moment) -> Bool {
+  after.visits.all_new_values(
+    before.visits,
+    it => it.start,
+    start => start > clashes.minute_of(now),
+  )
+}

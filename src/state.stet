@@ -147,6 +147,10 @@ pub State is saved_state.Stored {
     kept_history = tx.keeps_rule("a visit that has begun stays on the calendar", is_kept)
     proved require kept_history
 
+    kept_ahead =
+      tx.keeps_rule("a visit is booked before it begins", books_ahead(before, after, tx.now))
+    proved require kept_ahead
+
     is_manager = tx.role >= manager_role
     may_record = is_manager or keeps_records(before, after)
     kept_records = tx.keeps_rule("only the manager changes the station's records", may_record)

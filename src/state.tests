@@ -125,6 +125,16 @@ test "a visit that has begun stays on the calendar" {
   expect broken_rule("ann", state => state.visits.put("begun", visit("ann", 5_000))) == rule
 }
 
+test "a visit is booked before it begins" {
+  start = each(0, 1)
+  broken = broken_rule_from(
+    state => state.visits.remove("begun"),
+    "ann",
+    state => state.visits.put("new", visit("ann", start)),
+  )
+  expect broken == if start == 0 { some("a visit is booked before it begins") } else { none }
+}
+
 // They're a year apart, so that each is quick to check.
 fn book_many(edit state: State, count: Int) {
   for year in 1..=count { state.visits.put("{year}", visit("ann", year * 525_600)) }
