@@ -491,6 +491,20 @@ test "a tree can't be set aside until the visits that sample it are over" {
   })
 }
 
+test "setting a tree aside by another spelling of its name is refused, and adds no second tree" {
+  with_server(() => {
+    manager = log_in("manager")
+    put_record(manager, "/trees/{"ipê".percent_encode()}", tree_at(10))
+    for name in ["ipe\u{302}", "Ipê", "ipê "] {
+      refused = manager.put("/trees/{name.percent_encode()}", tree_at(10, is_set_aside: true))
+      expect refused.status() == 409 and refused.text_at("recorded_as") == "ipê"
+    }
+
+    expect manager.get("/trees").int_at("items.size") == 1
+    put_record(manager, "/trees/ipe", tree_at(20))
+  })
+}
+
 // ## Corrections
 
 // Each of these makes work in the kapok disturb the nest.
