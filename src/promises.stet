@@ -1,8 +1,28 @@
 // What the station promises of its whole calendar. `State.rules` has each of these proved for every
 // route: if it holds before a change, it holds after it. Nothing here runs.
+import unicode
+import server/store
 import ./calendar
 import ./sampling
 import ./state { Season, State, Tree, Trip, Visit }
+
+// ## The names of records
+
+// No record is added under another spelling of a name that's in use. The other promises go by exact
+// names, so a tree with two records could be set aside in one, and sampled through the other.
+pub spec fn adds_no_twin<Row: Copy + Owned>(
+  before: store.Table<Text, Row>,
+  after: store.Table<Text, Row>,
+) -> Bool {
+  every name: Text, other: Text {
+    if name != other
+        and before.row(name) is none
+        and after.row(name) is not none
+        and after.row(other) is not none {
+      unicode.name_key(name) != unicode.name_key(other)
+    }
+  }
+}
 
 // ## What a visit names
 

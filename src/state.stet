@@ -172,6 +172,10 @@ pub State is saved_state.Stored {
 
     // Only the tests that break a rule on purpose skip these (see package.stet).
     if not tx.skips_proof {
+      proved require promises.adds_no_twin(before.trees, after.trees)
+      proved require promises.adds_no_twin(before.activities, after.activities)
+      proved require promises.adds_no_twin(before.seasons, after.seasons)
+
       proved require if promises.visits_are_on_record(before) {
         promises.visits_are_on_record(after)
       }
