@@ -26,6 +26,6 @@
 - A tree that's set aside can still be watched, or disturbed. The manager can set aside a tree that was sampled in the past, but not while a visit that samples it is booked or under way, and can lift the protection.
 - A tree's count can't go below what's booked in a season that isn't over. A season's dates can change as long as it still holds its cuttings, and one that's over can't be reopened if they're above a tree's present count.
 - Corrections apply to visits that are already booked. A clash between two visits that have both begun doesn't hold one up.
-- What an activity takes can't change while any visit has it. Trees and activities are never removed or renamed, and their names are case-sensitive.
+- What an activity takes can't change while any visit has it. Trees and activities are never removed or renamed, and a request has to spell their names exactly as they were recorded.
 - A study's name and quiet can't be edited: propose another. A visit can't be edited either: cancel it and book again.
 - A researcher who is shut out keeps their studies and visits until the manager cancels them.

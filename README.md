@@ -76,6 +76,7 @@ Everything but logging in and `GET /healthz` needs a token, and anyone who has o
 - An activity `takes` `nothing`, `samples` or `cuttings`. Only the last has `cuttings_per_tree`.
 - A conflict's `reason` is `would_disturb` or `would_be_disturbed` (with a `cause` of `work` or `swing`), `crane_in_use`, `set_aside`, `too_many_cuttings`, `out_of_season` or `in_the_past`. It rules out the starts from `first_start` to `last_start`. A reply lists the first 200.
 - A correction that would make booked visits break a rule gets 409, and lists them as `stranded`.
+- A new tree, activity or season gets 409 if its name differs from one on record only in case, in spaces at its ends or in how an accent is encoded. `recorded_as` has the spelling to use.
 - A write that repeats an `idempotency-key` header gets the first reply.
 
 A visit has up to 30 trees and lasts up to 7 days. A disturbance lingers up to 90 days, and so may the quiet on each side of a visit. Distances go up to 1,000 m, and a search covers up to 366 days. A researcher has up to 1,000 studies, and a study up to 1,000 visits to come.
@@ -93,6 +94,7 @@ With 5,000 visits to come, a booking or a year's search took under 0.05 s, and a
 - Every visit belongs to a confirmed study, and a study's quiet never changes.
 - Only its researcher or the manager books or cancels a visit, or changes a study. Only the manager changes the station's records, or confirms a study.
 - A visit is only booked or canceled before it begins.
+- No tree, activity or season is added under another spelling of a name on record.
 
 **Of the code that decides and explains:**
 

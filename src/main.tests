@@ -109,6 +109,21 @@ test "researchers read the crane, the activities and the trees, a page at a time
   })
 }
 
+test "an activity or a season is corrected by its own spelling, and by no other" {
+  (list, body) = each(
+    ("activities", `{"takes":"nothing","reach":0,"linger_minutes":0}`),
+    ("seasons", `{"from":"2030-01-01T00:00:00Z","until":"2030-06-01T00:00:00Z"}`),
+  )
+  with_server(() => {
+    manager = log_in("manager")
+    for _ in 0..2 { put_record(manager, "/{list}/first", body) }
+
+    refused = manager.put("/{list}/First", body)
+    expect refused.status() == 409 and refused.text_at("recorded_as") == "first"
+    expect manager.get("/{list}").int_at("items.size") == 1
+  })
+}
+
 // ## Studies
 
 test "a researcher proposes a study, and only the manager confirms it" {

@@ -1,8 +1,10 @@
 // The routes for the station's records, which the manager keeps and every researcher may read.
 import error
 import json { Json }
+import unicode
 import server/http { Request, Response, SignedIn, Staff }
 import server/saved_state { Tx }
+import server/store
 import server/verbs { Verbs }
 import ./clashes { Crane, Disturbance, Wait }
 import ./conflicts
@@ -22,6 +24,23 @@ pub fn add_routes(edit router: http.Router<Text>) {
   router.read("GET /seasons", list_seasons)
   router.write("PUT /seasons/:name", put_season)
   router.write("DELETE /seasons/:name", remove_season)
+}
+
+// If this name is new, finds one on record that differs from it only in case, in spaces at its ends
+// or in how an accent is encoded.
+fn other_spelling<Row: Copy + Owned>(records: store.Table<Text, Row>, name: Str) -> Text? {
+  claim match result {
+    some(other) => records.row(name) is none
+      and records.row(other) is not none
+      and unicode.name_key(other) == unicode.name_key(name)
+    none => records.row(name) is not none or every other: Text {
+      if records.row(other) is not none { unicode.name_key(other) != unicode.name_key(name) }
+    }
+  }
+
+  if records.has(name) { return none }
+  key = unicode.name_key(name)
+  records.all().keys().first_where(other => unicode.name_key(other) == key)
 }
 
 // Makes a change to one record, unless it would put booked visits in the wrong.
@@ -104,6 +123,7 @@ fn put_tree(manager: Staff<Text>, request: Request, name: Name, form: TreeForm) 
   }
 
   database.write(request, manager, (state, tx) => {
+    if other_spelling(state.trees, name) is some(other) { return conflicts.refuse_name(other) }
     correct(edit state, tx, :tree(name), tree_view(name, tree), it => it.trees.put(name, tree))
   })
 }
@@ -134,6 +154,8 @@ fn put_activity(
   work = Disturbance { reach: form.reach, lingers: form.linger_minutes }
   activity = Activity { takes: form.takes, work }
   database.write(request, manager, (state, tx) => {
+    if other_spelling(state.activities, name) is some(other) { return conflicts.refuse_name(other) }
+
     // Otherwise visits that were booked to watch could turn into ones that sample.
     if state.activities.get(name)?.takes != form.takes and state.is_booked(name) {
       fail error.conflict(
@@ -178,6 +200,7 @@ fn put_season(manager: Staff<Text>, request: Request, name: Name, form: SeasonFo
 
   season = Season { from, until }
   database.write(request, manager, (state, tx) => {
+    if other_spelling(state.seasons, name) is some(other) { return conflicts.refuse_name(other) }
     seasons.put(edit state, name, season, clashes.minute_of(tx.now)) catch e { fail explain(e) }
     http.json_of(200, season_view(name, season))
   })
