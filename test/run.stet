@@ -1,43 +1,17 @@
 // Runs the built server on real sockets and files, with the largest visit, the longest quiet and a
 // study's whole quota. Tests of behavior, races and failures are in src/main.tests.
-//
-// It's run in an empty folder, with the program's path in PROGRAM, a free port in PORT, and that
-// port's address in URL.
 import exec
 import json { Json }
-import settings
 import time
 import unix
 import web
+import ./service { add_study, hour, log_in, put, start }
 
 const most_trees = 30
 const most_visits = 1_000
 
-data Login is Json { token: Text }
-data Saved is Json { id: Text }
 data Starts { first_start: Moment, last_start: Moment }
 data Found is Json { workable: List<Starts>, conflicts: List<json.RawJson>, conflict_count: Int }
-
-// Starts the server, and waits until it says that it's ready.
-fn start() -> exec.Child {
-  program = settings.program("PROGRAM") else panic("PROGRAM isn't set")
-  options = exec.Start {
-    output: :pipe,
-    settings: [
-      exec.EnvVar { name: "MANAGER_NAME", value: "manager" },
-      exec.EnvVar { name: "MANAGER_PASSWORD", value: "manager password" },
-    ],
-    overrides: exec.any_environment(),
-  }
-
-  :started(server) = exec.start(program, options) else panic("the server didn't start")
-  if Exec.stream(server, :output)?.next() is none { panic("the server didn't start") }
-  server
-}
-
-fn put(api: web.Client, path: Url, body: json.Whole) {
-  _ = api.request(path, web.Request { method: "PUT", body: :json(body) })
-}
 
 fn record_station(api: web.Client) {
   put(api, "/crane", `{"parking_bearing":340,"swing_reach":2,"swing_linger_minutes":10}`)
@@ -47,17 +21,6 @@ fn record_station(api: web.Client) {
     tree = json.object().put("bearing", i * 12).put("distance", 1_000).put("set_aside", false)
     put(api, "/trees/{i}", tree.put("cuttings_per_season", 1_000_000).finish())
   }
-}
-
-fn add_study(api: web.Client) -> Text {
-  study = `{"name":"leaves","quiet":{"before_minutes":129600,"after_minutes":129600}}`
-  id = api.post_json<Saved>("/studies", study).id
-  _ = api.post("/studies/{id}/confirm", :empty)
-  id
-}
-
-fn hour(n: Int) -> Moment {
-  (time.parse("2100-01-01T00:00:00Z") else panic("it's a time")) + n * 1h
 }
 
 fn trip(study: Str) -> json.Writer {
@@ -80,13 +43,11 @@ fn book(api: web.Client, study: Str, at: Moment) -> Bool {
 }
 
 fn main() {
-  url = settings.url("URL") else panic("URL isn't set")
-  var api = web.Client { site: web.site(url) }, server = start()
-  token = api.post_json<Login>("/login", `{"name":"manager","password":"manager password"}`).token
-  api.auth = web.bearer_from_secret(copy token, url)
+  var server = start()
+  api = log_in()
   record_station(api)
 
-  (busy, other) = (add_study(api), add_study(api))
+  (busy, other) = (add_study(api, quiet_days: 90), add_study(api, quiet_days: 90))
   for i in 0..most_visits {
     if not book(api, busy, hour(i)) { panic("a visit was refused") }
   }
