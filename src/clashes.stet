@@ -56,7 +56,7 @@ spec fn route(crane: Crane, plan: Plan) -> [Bearing] {
   [crane.parking] + plan.places.map(place => place.position.bearing) + [crane.parking]
 }
 
-spec fn is_reached(crane: Crane, source: Plan, cause: Cause, tree: Position) -> Bool {
+pub spec fn is_reached(crane: Crane, source: Plan, cause: Cause, tree: Position) -> Bool {
   stops = route(crane, source)
   match cause {
     :work => any place in source.places { place.position.is_within(source.work.reach, tree) }
@@ -92,7 +92,7 @@ spec fn reaches_tree_of(crane: Crane, a: Plan, cause: Cause, b: Plan, tree: Str)
   }
 }
 
-spec fn disturbs_by(
+pub spec fn disturbs_by(
   crane: Crane,
   cause: Cause,
   a: Plan,
@@ -135,7 +135,7 @@ pub spec fn involves(crane: Crane, kind: ClashKind, new: Plan, booked: Plan, tre
 
 // ## Where and when a visit disturbs
 
-fn Plan.reaches(self, crane: Crane, cause: Cause, tree: Position) -> Bool {
+pub fn Plan.reaches(self, crane: Crane, cause: Cause, tree: Position) -> Bool {
   claim result == is_reached(crane, self, cause, tree)
 
   match cause {
@@ -177,7 +177,7 @@ pub fn Plan.time_in_crane(self, start: Minute) -> Span {
 }
 
 // Nobody says when the basket is at which tree, so the whole route counts for the whole visit.
-fn Plan.time_disturbing(self, crane: Crane, cause: Cause, start: Minute) -> Span {
+pub fn Plan.time_disturbing(self, crane: Crane, cause: Cause, start: Minute) -> Span {
   lingers = match cause {
     :work => @work.lingers
     :swing => crane.swing.lingers
@@ -189,13 +189,6 @@ fn Plan.time_disturbing(self, crane: Crane, cause: Cause, start: Minute) -> Span
 pub fn Plan.quiet_period(self, start: Minute) -> Span? {
   quiet = try @quiet
   Span { from: start - quiet.before, until: start + @minutes + quiet.after }
-}
-
-// All the time in which a visit disturbs or needs quiet.
-pub fn Plan.extent(self, crane: Crane, start: Minute) -> Span {
-  quiet = @quiet else Quiet { before: 0, after: 0 }
-  afterward = max(quiet.after, max(@work.lingers, crane.swing.lingers))
-  Span { from: start - quiet.before, until: start + @minutes + afterward }
 }
 
 // ## Finding clashes

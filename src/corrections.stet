@@ -1,7 +1,8 @@
 // Finds the booked visits that a change to the station's records would put in the wrong. A lone
 // State is the one with that change made.
 import ./calendar { Obstacle, Reason }
-import ./clashes { Crane, last_minute, longest_visit, Minute, Plan }
+import ./clashes { Crane, last_minute, longest_visit }
+import ./disturbers { Booked, Pair }
 import ./promises
 import ./sampling
 import ./spans { Span }
@@ -122,16 +123,13 @@ pub fn stranded_by(before: State, after: State, record: Record, now: Int) -> Lis
 
 // ## Clashes
 
-// Any clash is enough to refuse a correction, and a wild one could cause millions.
-const enough = 200
-
-data Booked { id: Text, visit: Visit, plan: Plan, extent: Span }
-
-fn recent_and_coming(state: State, crane: Crane, now: Int) -> List<Booked> {
+// In order of time.
+fn recent_and_coming(state: State, record: Record, now: Int) -> List<Booked> {
+  claim disturbers.is_in_order(result)
   claim every one in result {
     state.visits.row(one.id) == some(one.visit)
       and calendar.plan_of(state, one.visit.trip) == some(one.plan)
-      and one.extent == one.plan.extent(crane, one.visit.start)
+      and one.is_corrected == record.is_used_by(one.visit.trip)
   }
 
   claim every id: Text {
@@ -140,66 +138,79 @@ fn recent_and_coming(state: State, crane: Crane, now: Int) -> List<Booked> {
     }
   }
 
-  calendar.visits_near(state, Span { from: now, until: last_minute }).map(((id, visit)) => {
-    plan = calendar.plan(state, visit.trip)
-    Booked { id, visit, extent: plan.extent(crane, visit.start), plan }
+  // They come in this order already, but the store doesn't claim that.
+  var visits = calendar.visits_near(state, Span { from: now, until: last_minute })
+  visits.sort_by(((_, visit)) => visit.start)
+  visits.map(((id, visit)) => Booked {
+    id,
+    visit,
+    plan: calendar.plan(state, visit.trip),
+    is_corrected: record.is_used_by(visit.trip),
   })
 }
 
-// If both have begun, there's nothing left to cancel, so a clash doesn't hold up the correction.
-spec fn can_stay(crane: Crane, one: Booked, other: Booked, now: Int) -> Bool {
-  one.id == other.id
-    or max(one.visit.start, other.visit.start) <= now
-    or clashes.can_both_go(crane, one.plan, one.visit.start, other.plan, other.visit.start)
-}
-
-spec fn Stranded.is_clash_between(
-  self,
-  crane: Crane,
-  one: Booked,
-  other: Booked,
-  now: Int,
-) -> Bool {
-  (start, other_start) = (one.visit.start, other.visit.start)
+spec fn Stranded.is_clash_between(self, crane: Crane, one: Booked, other: Booked) -> Bool {
   :clash(other_id, kind) = @obstacle.reason else return false
   @visit_id == one.id
     and other_id == other.id
-    and one.id != other.id
-    and @obstacle.starts == spans.just(start)
-    and max(start, other_start) > now
-    and clashes.has_clash(crane, kind, one.plan, start, other.plan, other_start)
+    and @obstacle.starts == spans.just(one.visit.start)
+    and clashes.has_clash(crane, kind, one.plan, one.visit.start, other.plan, other.visit.start)
     and every tree: Text {
       @obstacle.trees.has(tree) == clashes.involves(crane, kind, one.plan, other.plan, tree)
     }
 }
 
-fn clashes_of(crane: Crane, one: Booked, all: [Booked], now: Int) -> List<Stranded> {
-  proved require one.extent == one.plan.extent(crane, one.visit.start)
-  proved require every other in all { other.extent == other.plan.extent(crane, other.visit.start) }
-  claim result.is_empty() == every other in all { can_stay(crane, one, other, now) }
-  claim every it in result {
-    any other in all { it.is_clash_between(crane, one, other, now) }
-  }
+fn clashes_of(crane: Crane, one: Booked, other: Booked) -> List<Stranded> {
+  claim result.is_empty()
+    == clashes.can_both_go(crane, one.plan, one.visit.start, other.plan, other.visit.start)
+  claim every it in result { it.is_clash_between(crane, one, other) }
 
-  start = one.visit.start
-  var found = List<Stranded>()
-  for other in all {
-    if not one.extent.overlaps(other.extent) { continue }
-    if one.id == other.id or max(start, other.visit.start) <= now { continue }
-    found += clashes.find(crane, one.plan, spans.just(start), other.plan, other.visit.start)
-      .map(clash => strand(one.id, one.visit, :clash(other.id, clash.kind), clash.trees))
-  }
-
-  found
+  clashes.find(crane, one.plan, spans.just(one.visit.start), other.plan, other.visit.start)
+    .map(clash => strand(one.id, one.visit, :clash(other.id, clash.kind), clash.trees))
 }
 
-// The clashes between a visit that uses this record and any other.
+// A pair is told of from the side of each visit that uses the corrected record, in order of time.
+fn sides_of(pairs: [Pair], all: [Booked]) -> List<(Int, Int)> {
+  claim every (one, other) in result {
+    any pair in pairs {
+      (pair.disturber == one and pair.disturbed == other)
+        or (pair.disturber == other and pair.disturbed == one)
+    }
+  }
+
+  claim if result.is_empty() {
+    every pair in pairs {
+      all.get(pair.disturber)?.is_corrected == false
+        and all.get(pair.disturbed)?.is_corrected == false
+    }
+  }
+
+  var sides = List<(Int, Int)>()
+  for Pair { disturber, disturbed } in pairs {
+    if all[disturber].is_corrected { sides.push_unique((disturber, disturbed)) }
+    if all[disturbed].is_corrected { sides.push_unique((disturbed, disturber)) }
+  }
+
+  sides.sorted()
+}
+
+spec fn cannot_stay(crane: Crane, all: [Booked], one: Int, other: Int, now: Int) -> Bool {
+  all.get(one) is some(a)
+    and all.get(other) is some(b)
+    and a.id != b.id
+    and max(a.visit.start, b.visit.start) > now
+    and not clashes.can_both_go(crane, a.plan, a.visit.start, b.plan, b.visit.start)
+}
+
+// The clashes between a visit that uses this record and any other. A correction moves no visit, so
+// it can't make two share the crane.
 fn clashing(state: State, record: Record, now: Int) -> List<Stranded> {
   claim if result.is_empty() and state.crane is not none {
     every id: Text, other_id: Text {
-      if id != other_id
-          and state.visits.row(id) is some(one)
+      if state.visits.row(id) is some(one)
           and state.visits.row(other_id) is some(other)
+          and (one.start + one.trip.minutes <= other.start
+            or other.start + other.trip.minutes <= one.start)
           and calendar.plan_of(state, one.trip) is not none
           and record.is_used_by(one.trip)
           and max(one.start, other.start) > now {
@@ -211,21 +222,19 @@ fn clashing(state: State, record: Record, now: Int) -> List<Stranded> {
   claim every it in result { it.is_real(state, now) }
 
   crane = state.crane else return []
-  all = recent_and_coming(state, crane, now)
-  var found = List<Stranded>()
-  for done, one in all {
-    invariant if found.is_empty() {
-      every earlier in all[..done] {
-        if record.is_used_by(earlier.visit.trip) {
-          every other in all { can_stay(crane, earlier, other, now) }
-        }
-      }
-    }
-
-    if record.is_used_by(one.visit.trip) { found += clashes_of(crane, one, all, now) }
-    if found.size >= enough { return found }
+  all = recent_and_coming(state, record, now)
+  pairs = disturbers.find(crane, all, now)
+  sides = sides_of(pairs, all)
+  prove every pair in pairs {
+    cannot_stay(crane, all, pair.disturber, pair.disturbed, now)
+      and cannot_stay(crane, all, pair.disturbed, pair.disturber, now)
   }
 
+  prove every (one, other) in sides { cannot_stay(crane, all, one, other, now) }
+  prove if sides.is_empty() { pairs.is_empty() }
+
+  found = sides.flat_map(((one, other)) => clashes_of(crane, all[one], all[other]))
+  prove if found.is_empty() { pairs.is_empty() }
   found
 }
 

@@ -38,3 +38,36 @@ pub fn Span.without(self, blocked: [Span]) -> List<Span> {
   if next < @until { free.push(Span { from: next, until: @until }) }
   free
 }
+
+pub spec fn are_in_order(spans: [Span]) -> Bool {
+  every i in 0..spans.size {
+    every j in i..spans.size { spans[i].from <= spans[j].from }
+  }
+}
+
+// The indexes of the spans that overlap any of `others`, found in one pass over both.
+pub fn find_overlapping(spans: [Span], others: [Span]) -> List<Int> {
+  proved require are_in_order(spans)
+  claim every at: Int {
+    result.has(at) == (0 <= at < spans.size and others.any(other => other.overlaps(spans[at])))
+  }
+
+  in_order = others.filter(other => other.from < other.until).sorted_by(other => other.from)
+  var found = List<Int>(), next = 0
+  for at, span in spans {
+    invariant 0 <= next <= in_order.size
+    invariant every ended in in_order[..next] {
+      every later in spans[at..] { ended.until <= later.from }
+    }
+
+    invariant every i: Int {
+      found.has(i) == (0 <= i < at and in_order.any(other => other.overlaps(spans[i])))
+    }
+
+    while next < in_order.size and in_order[next].until <= span.from { next += 1 }
+    if next == in_order.size { break }
+    if in_order[next].overlaps(span) { found.push(at) }
+  }
+
+  found
+}

@@ -13,3 +13,10 @@ test "what's left is in order and in whole pieces, however the blocked spans com
   expect span(0, 100).without([span(0, 100)]).is_empty()
   expect span(100, 0).without([]).is_empty()
 }
+
+test "overlaps are found among spans that are out of order, nested, empty or only touch" {
+  sorted = [span(0, 10), span(0, 11), span(25, 26), span(30, 60), span(55, 100), span(70, 80)]
+  expect find_overlapping(sorted, [span(60, 70), span(40, 40), span(10, 30), span(12, 15)])
+    == [1, 2, 4]
+  expect find_overlapping(sorted, []).is_empty()
+}
