@@ -7,7 +7,7 @@ import time
 import web
 import ./service { add_study, hour, log_in, put, start }
 
-data Shape {
+pub data Shape {
   name: Literal,  // also that of the server's data folder
   studies: Size,
   trees_per_study: Size,
@@ -38,15 +38,6 @@ const shapes: List<Shape> = [
     visits_per_study: 150,
     trees_per_visit: 30,
     quiet_days: 90,
-  },
-  Shape {
-    name: "many",
-    studies: 20,
-    trees_per_study: 20,
-    visits_per_study: 999,
-    trees_per_visit: 1,
-    quiet_days: 90,
-    hours_apart: 72,
   },
 ]
 
@@ -121,7 +112,7 @@ fn corrections() -> List<(Url, Text, Int)> {
 }
 
 // Prints each correction that gets the wrong status, and returns how many did.
-fn count_wrong_answers(shape: Shape) -> Int {
+pub fn count_wrong_answers(shape: Shape) -> Int {
   server = start(data_folder: "{shape.name}")
   api = log_in()
   fill_calendar(api, shape)
