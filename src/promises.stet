@@ -118,7 +118,11 @@ pub spec fn keeps_seasonal_counts(state: State, now: Int) -> Bool {
 
 // ## From one change to the next
 
-pub proof fn a_new_station_keeps_them() { claim visits_are_on_record(State {}) }
+pub proof fn a_new_station_keeps_them(now: Int) {
+  claim visits_are_on_record(State {})
+  claim has_no_clash(State {}, now) and never_shares_the_crane(State {})
+  claim spares_trees_set_aside(State {}, now) and keeps_seasonal_counts(State {}, now)
+}
 
 // So a promise that one change kept still holds when the next begins, unless the clock is set back.
 pub proof fn time_breaks_none(state: State, now: Int, later: Int) {
