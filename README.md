@@ -74,10 +74,10 @@ Everything but logging in and `GET /healthz` needs a token, and anyone who has o
 
 - Bearings are degrees clockwise from north, and distances (from the mast) and reaches are meters, each to one decimal place. Times are RFC 3339, in whole minutes, and come back in UTC.
 - An activity `takes` `nothing`, `samples` or `cuttings`. Only the last has `cuttings_per_tree`.
-- A conflict's `reason` is `would_disturb` or `would_be_disturbed` (with a `cause` of `work` or `swing`), `crane_in_use`, `set_aside`, `too_many_cuttings`, `out_of_season` or `in_the_past`. It rules out the starts from `first_start` to `last_start`. A reply lists the first 200.
-- A correction that would make booked visits break a rule gets 409, and lists them as `stranded`.
+- A conflict's `reason` is `would_disturb` or `would_be_disturbed` (with a `cause` of `work` or `swing`), `crane_in_use`, `set_aside`, `too_many_cuttings`, `out_of_season` or `in_the_past`. It rules out the starts from `first_start` to `last_start`. A reply lists the first 200, so if `conflict_count` is higher, other studies may be in the way too.
+- A correction that would make booked visits break a rule gets 409, and lists up to 200 of their conflicts as `stranded`.
 - A new tree, activity or season gets 409 if its name differs from one on record only in case, in spaces at its ends or in how an accent is encoded. `recorded_as` has the spelling to use.
-- A write that repeats an `idempotency-key` header gets the first reply.
+- A write that was saved isn't done again if it's repeated with the same `idempotency-key` header. It gets the first reply, or 409 `already_done` if it set a password. One that was refused is tried afresh.
 
 A visit has up to 30 trees and lasts up to 7 days. A disturbance lingers up to 90 days, and so may the quiet on each side of a visit. Distances go up to 1,000 m, and a search covers up to 366 days. A researcher has up to 1,000 studies, and a study up to 1,000 visits to come.
 
@@ -113,6 +113,6 @@ With 5,000 visits to come, a booking or a year's search took under 0.05 s. A cor
 
 ## What's checked or tested
 
-The quotas on studies and visits are checked at run time, before each change is saved (src/rules.stet). So are the rules above, as a second defense. It's only tested that those checks never refuse a fair change.
+The quotas on studies and visits are checked at run time, before each change is saved (src/rules.stet). So are the rules above, apart from the one on spelling, as a second defense. It's only tested that those checks never refuse a fair change.
 
-Also only tested are: that a route passes on the trees, times and amounts that it was sent, and saves a correction that isn't refused; putting conflicts and stranded visits into a reply, and `conflict_count`; reading and writing JSON; accounts; requests that race; and crashes and disk faults. Searches, bookings, corrections and changes to seasons are also compared with a plain model.
+Also only tested are: that a route passes on the trees, times and amounts that it was sent, and saves a correction that isn't refused; putting workable times, conflicts and stranded visits into a reply, and `conflict_count`; reading and writing JSON; accounts; requests that race; that a correction is quick enough on a full calendar; and crashes and disk faults. Searches, bookings, corrections and changes to seasons are also compared with a plain model.
