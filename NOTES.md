@@ -6,6 +6,7 @@
 - **Which way does the crane swing?** Here it leaves its parking bearing, goes to the trees in the order asked for, and parks again, each time by the shorter way. If the driver does otherwise, the check doesn't cover it.
 - **When are the seasons?** Here the manager records their dates. Nothing can be cut outside one.
 - **How is a wrongly recorded activity put right?** Here what it takes is fixed for good once one of its visits has begun, and it can't be removed. So pruning that was recorded as taking `nothing` can still be booked, uncounted and on trees that are set aside, and the manager can only cancel each visit. The alternative is to let the manager retire an activity.
+- **Should adding a tree be a different request from correcting one?** Here both are a PUT that gets 200. Another spelling of a name is refused, but a typo or an invisible character adds a second tree, which can't be removed, and leaves the first as it was.
 - **Can the manager stop a confirmed study?** Here, once it has made a visit, only by shutting its researcher out of everything. Until then it can book up to 1,000 visits ahead, each with its quiet. The alternative is to let the manager close a study.
 - **Should a reply name every study that's in the way?** Here it lists the first 200 conflicts and counts the rest, so one busy study can hide another. The alternative is to add a list with one entry for each study.
 
