@@ -1,14 +1,7 @@
 # Notes
 
 ## Open questions about the spec
-- **What is a study's quiet period?** Here a study says how long its trees must be left alone before and after each of its visits, and the period runs from the one to the other. There are no quiet periods on fixed dates without a visit.
-- **Who confirms a study?** Here the manager does, having seen how much quiet it asks for. Until then it can't book, so it has no quiet periods.
-- **Which way does the crane swing?** Here it leaves its parking bearing, goes to the trees in the order asked for, and parks again, each time by the shorter way. If the driver does otherwise, the check doesn't cover it.
-- **When are the seasons?** Here the manager records their dates. Nothing can be cut outside one.
-- **How is a wrongly recorded activity put right?** Here what it takes is fixed for good once one of its visits has begun, and it can't be removed. So pruning that was recorded as taking `nothing` can still be booked, uncounted and on trees that are set aside, and the manager can only cancel each visit. The alternative is to let the manager retire an activity.
-- **Should adding a tree be a different request from correcting one?** Here both are a PUT that gets 200. Another spelling of a name is refused, but a typo or an invisible character adds a second tree, which can't be removed, and leaves the first as it was.
-- **Can the manager stop a confirmed study?** Here, once it has made a visit, only by shutting its researcher out of everything. Until then it can book up to 1,000 visits ahead, each with its quiet. The alternative is to let the manager close a study.
-- **Should a reply name every study that's in the way?** Here it lists the first 200 conflicts and counts the rest, so one busy study can hide another. The alternative is to add a list with one entry for each study.
+None.
 
 ## Rules that must always hold
 1. Nobody's visit disturbs my confirmed study's quiet period, by its work or by the crane's swing, whichever of us is first on the calendar and whichever booked first.
@@ -18,8 +11,16 @@
 5. The crane is never promised to two visits at once.
 6. A time that I'm offered can be booked, until someone else books or my quota is full, and no time that could be booked is kept from me.
 7. Only I or the manager can cancel my visit, and only the manager can change the station's records.
+8. No visit is ever booked with a retired activity, and a retired activity never comes back.
+9. A tree that a visit names is never removed.
+10. `studies_in_the_way` names exactly the studies in conflict with my visit, each with exactly the trees concerned.
 
 ## Other rules
+- A study's quiet period lies around each of its visits, from as long before it until as long after it as the study asked. There are none on fixed dates without a visit.
+- The manager confirms studies. Until then a study can't book, so it has no quiet periods.
+- The manager records the seasons, and nothing can be cut outside one.
+- The crane leaves its parking bearing, goes to the trees in the order asked for, and parks again, each time by the shorter way.
+- A confirmed study can't be closed, though one with no visits can be withdrawn. The manager cancels its visits, or shuts its researcher out.
 - Every tree of a visit, and every swing, counts as disturbed from the visit's start until its end plus the lingering time. A visit's minutes include the swings.
 - A study's quiet covers only the trees that it visits. Its own visits never count as disturbing it, but those of the same researcher's other studies do.
 - A tree exactly at the edge of a reach is disturbed. A disturbance may end at the minute that a quiet period begins, and a visit may begin at the minute that another ends.
@@ -30,6 +31,12 @@
 - A tree that's set aside can still be watched, or disturbed. The manager can set aside a tree that was sampled in the past, but not while a visit that samples it is booked or under way, and can lift the protection.
 - A tree's count can't go below what's booked in a season that isn't over. A season's dates can change as long as it still holds its cuttings, and one that's over can't be reopened if they're above a tree's present count.
 - Corrections apply to visits that are already booked. A clash between two visits that have both begun doesn't hold one up.
-- What an activity takes can't change while any visit has it. Trees and activities are never removed or renamed, and a request has to spell their names exactly as they were recorded.
+- What an activity takes can't change while any visit has it. Activities are never removed, and no record is renamed. A request has to spell a name exactly as it was recorded, even to retire an activity or remove a tree.
+- A retired activity's visits stay as they are: they disturb, keep their quiet and count their cuttings. It can be corrected like any other, and its name stays taken.
+- A booking or a search with a retired activity gets 400 if it's malformed, names something unknown or has the wrong `cuttings_per_tree`. Otherwise it gets 409 `retired`, before any other refusal.
+- Retiring again lists the visits that haven't begun afresh, unless it's a retry under the same `idempotency-key`, which gets the first reply like any other write.
+- A PUT of a tree, an activity or a season says `added` just when the name was new. Typos aren't guessed at.
+- A past visit keeps its trees on record for good, but a canceled one doesn't. A removed tree's name is free again, in any spelling.
+- `studies_in_the_way` is drawn from all the conflicts, is never cut short, and includes my own study. Where another study would disturb mine, its entry has my trees, as the conflict does.
 - A study's name and quiet can't be edited: propose another. A visit can't be edited either: cancel it and book again.
 - A researcher who is shut out keeps their studies and visits until the manager cancels them.
