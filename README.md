@@ -63,6 +63,7 @@ Everything but logging in and `GET /healthz` needs a token, and anyone who has o
 | `POST /researchers`, `DELETE /researchers/:name` | manager | Adds a researcher, or shuts one out |
 | `PUT /researchers/:name/password` | manager | Sets their `password`, and lets them back in |
 | `PUT /crane`, `/trees/:name`, `/activities/:name`, `/seasons/:name` | manager | Adds or corrects a record |
+| `POST /activities/:name/retire` | manager | Stops an activity from being booked, for good |
 | `DELETE /seasons/:name` | manager | Removes a season that has no cuttings |
 | `POST /studies` | anyone | Proposes a study. Without `quiet`, it doesn't mind being disturbed |
 | `POST /studies/:id/confirm` | manager | Lets it book visits |
@@ -77,6 +78,7 @@ Everything but logging in and `GET /healthz` needs a token, and anyone who has o
 - A conflict's `reason` is `would_disturb` or `would_be_disturbed` (with a `cause` of `work` or `swing`), `crane_in_use`, `set_aside`, `too_many_cuttings`, `out_of_season` or `in_the_past`. It rules out the starts from `first_start` to `last_start`. A reply lists the first 200, so if `conflict_count` is higher, other studies may be in the way too.
 - A correction that would make booked visits break a rule gets 409, and lists up to 200 of their conflicts as `stranded`.
 - A new tree, activity or season gets 409 if its name differs from one on record only in case, in spaces at its ends or in how an accent is encoded. `recorded_as` has the spelling to use.
+- What an activity takes can't change while a visit has it. If it's wrong, retire the activity, and record the right one under a new name. The reply's `visits_to_come` has the ids of all its visits that haven't begun, earliest first. They stay booked until they're canceled. From then on its record has `retired` true, and a booking or a search with it gets 409 `retired`.
 - A write that was saved isn't done again if it's repeated with the same `idempotency-key` header. It gets the first reply, or 409 `already_done` if it set a password. One that was refused is tried afresh.
 
 A visit has up to 30 trees and lasts up to 7 days. A disturbance lingers up to 90 days, and so may the quiet on each side of a visit. Distances go up to 1,000 m, and a search covers up to 366 days. A researcher has up to 1,000 studies, and a study up to 1,000 visits to come.

@@ -155,6 +155,19 @@ pub fn visits_near(state: State, starts: Span) -> List<(Text, Visit)> {
   by_start.from(starts.from - safe_gap).before(starts.until + safe_gap).to_list()
 }
 
+// The ids of an activity's visits that haven't begun, earliest first.
+pub fn visits_to_come(state: State, activity: Str, now: Int) -> List<Text> {
+  claim every id: Text {
+    result.has(id)
+      == (state.visits.row(id) is some(visit)
+        and visit.trip.activity == activity
+        and visit.start > now)
+  }
+
+  coming = state.visits.all_by(it => it.start).after(now).keys()
+  coming.filter(id => state.visits.get(id)?.trip.activity == activity)
+}
+
 pub fn visits_in_the_way(state: State, trip: Trip, wanted: Span) -> List<Obstacle> {
   claim every start in wanted.from..wanted.until {
     result.any(obstacle => obstacle.starts.has(start)) == any id: Text {

@@ -98,7 +98,8 @@ test "researchers read the crane, the activities and the trees, a page at a time
     expect ann.get("/crane").body == crane
 
     cutting = manager.put("/activities/cut", `{"takes":"cuttings","reach":10,"linger_minutes":240}`)
-    expect cutting.body == `{"name":"cut","takes":"cuttings","reach":10.0,"linger_minutes":240}`
+    expect cutting.body
+      == `{"name":"cut","takes":"cuttings","reach":10.0,"linger_minutes":240,"retired":false}`
     expect ann.get("/activities").json_at("items.0") == cutting.body
 
     for name in ["palm", "fig"] { _ = manager.put("/trees/{name}", tree_at(0)) }
@@ -202,8 +203,12 @@ fn Researcher.trip(self, activity: Str, trees: List<Text>) -> json.Writer {
     .put("minutes", 60)
 }
 
+fn Researcher.book_at(self, activity: Str, trees: List<Text>, start: Str) -> Reply {
+  @client.post("/visits", @trip(activity, trees).put("start", start).finish())
+}
+
 fn Researcher.book(self, activity: Str, tree: Str, time: Str) -> Reply {
-  @client.post("/visits", @trip(activity, [tree]).put("start", tomorrow(time)).finish())
+  @book_at(activity, [tree], tomorrow(time))
 }
 
 // Each conflict in a few words, such as "would_disturb work nest of birds".
@@ -694,6 +699,142 @@ test "a season that's over can't be reopened with more cuttings than a tree now 
   })
 }
 
+// ## Retiring an activity
+
+data Grove { manager: TestClient, birds: Researcher, frogs: Researcher, leaves: Researcher }
+
+fn taking_nothing(reach: Int, lingers: Int) -> Text {
+  json.object().put("takes", "nothing").put("reach", reach).put("linger_minutes", lingers).finish()
+}
+
+fn needing_quiet(name: Str) -> Text {
+  quiet = json.object().put("before_minutes", 120).put("after_minutes", 15)
+  json.object().put("name", name).object("quiet", quiet).finish()
+}
+
+// The crane swings over the nest and the fig on its way to the palm. Pruning is wrongly recorded as
+// taking nothing.
+fn open_grove() -> Grove {
+  manager = log_in("manager")
+  put_record(manager, "/crane", `{"parking_bearing":340,"swing_reach":2,"swing_linger_minutes":10}`)
+  put_record(manager, "/trees/nest", tree_at(0, is_set_aside: true))
+  put_record(manager, "/trees/fig", tree_at(30))
+  put_record(manager, "/trees/palm", tree_at(60).replace(":40", ":35"))
+  for name in ["watch", "prune"] {
+    put_record(manager, "/activities/{name}", taking_nothing(3, 0))
+  }
+
+  Grove {
+    manager,
+    birds: with_study(manager, "ann", needing_quiet("birds")),
+    frogs: with_study(manager, "cy", needing_quiet("frogs")),
+    leaves: with_study(manager, "bo", `{"name":"leaves"}`),
+  }
+}
+
+// Takes a time such as "03-02T12:00".
+fn in_2040(time: Str) -> Text { "2040-{time}:00Z" }
+
+fn retire(client: TestClient, activity: Str) -> Reply {
+  client.post("/activities/{activity}/retire", "")
+}
+
+fn ids_of(booked: [Reply]) -> Text { json.encode(booked.map(it => it.text_at("id"))) }
+
+// Such as "409 retired".
+fn refusal(reply: Reply) -> Text { "{reply.status()} {reply.text_at("error")}" }
+
+test "the manager retires an activity, and is told of its visits to come" {
+  with_server(() => {
+    Grove { manager, leaves, .. } = open_grove()
+    later = leaves.book_at("prune", ["palm"], in_2040("03-03T12:00"))
+    earlier = leaves.book_at("prune", ["palm"], in_2040("03-02T12:00"))
+    expect retire(leaves.client, "prune").status() == 403
+
+    retired = retire(manager, "prune")
+    expect retired.status() == 200
+    expect retired.body.replace(ids_of([earlier, later]), "IDS")
+      == `{"name":"prune","takes":"nothing","reach":3.0,"linger_minutes":0,`
+        + `"retired":true,"visits_to_come":IDS}`
+    expect manager.get("/visits").json_at("items") == "[{earlier.body},{later.body}]"
+
+    expect refusal(leaves.book_at("prune", ["palm"], in_2040("03-10T12:00"))) == "409 retired"
+    expect refusal(leaves.search("prune", "palm", in_2040("03-10T00:00"), in_2040("03-11T00:00")))
+      == "409 retired"
+
+    expect cancel(manager, earlier).status() == 204
+    expect retire(manager, "prune").json_at("visits_to_come") == ids_of([later])
+    for name in ["nosuch", "Prune"] { expect retire(manager, name).status() == 404 }
+  })
+}
+
+test "the visits to come are of every study, but not of another activity, nor once they begin" {
+  with_server(() => {
+    Grove { manager, birds, leaves, .. } = open_grove()
+    (first, last) = (leaves.book("prune", "palm", "09:00"), leaves.book("prune", "palm", "20:00"))
+    second = birds.book("prune", "nest", "14:00")
+    expect leaves.book("watch", "palm", "22:00").status() == 201
+    wait(day - 1m)
+    expect retire(manager, "prune").json_at("visits_to_come") == ids_of([first, second, last])
+    wait(1m)
+    expect retire(manager, "prune").json_at("visits_to_come") == ids_of([second, last])
+  })
+}
+
+test "a retired activity is corrected like any other, and never comes back" {
+  with_server(() => {
+    Grove { manager, birds, leaves, .. } = open_grove()
+    pruning = leaves.book_at("prune", ["palm"], in_2040("03-02T08:00"))
+    expect birds.book_at("watch", ["nest"], in_2040("03-02T12:00")).status() == 201
+    expect retire(manager, "prune").status() == 200
+
+    refused = manager.put("/activities/prune", taking_nothing(50, 240))
+    expect refused.status() == 409 and refused.text_at("stranded.0.visit") == pruning.text_at("id")
+    expect manager.put("/activities/prune", taking_nothing(3, 0).replace("nothing", "samples"))
+        .status()
+      == 409
+    expect refusal(manager.put("/activities/Prune", taking_nothing(3, 0))) == "409 other_spelling"
+
+    corrected = manager.put("/activities/prune", taking_nothing(4, 0))
+    expect corrected.status() == 200 and corrected.json_at("retired") == "true"
+
+    power_loss()
+    start([])
+    expect manager.get("/activities").json_at("items")
+      == `[{"name":"prune","takes":"nothing","reach":4.0,"linger_minutes":0,"retired":true},`
+        + `{"name":"watch","takes":"nothing","reach":3.0,"linger_minutes":0,"retired":false}]`
+  })
+}
+
+test "only a request that's wrong in itself isn't told that its activity is retired" {
+  with_server(() => {
+    Grove { manager, leaves, .. } = open_grove()
+    expect retire(manager, "prune").status() == 200
+    expect refusal(leaves.book("prune", "oak", "12:00")) == "400 unknown"
+    expect refusal(leaves.book_at("prune", ["nest"], "2026-03-02T12:00:00Z")) == "409 retired"
+
+    unconfirmed = leaves.client.post("/studies", `{"name":"ants"}`).text_at("id")
+    expect refusal(Researcher { ..leaves, study: unconfirmed }.book("prune", "fig", "12:00"))
+      == "409 retired"
+  })
+}
+
+test "a retired activity's visits still disturb, keep their quiet and count their cuttings" {
+  with_server(() => {
+    Station { manager, ann, bo } = open_station_with_seasons()
+    put_record(manager, "/activities/snip", `{"takes":"cuttings","reach":0,"linger_minutes":0}`)
+    snip = ann.trip("snip", ["nest"]).put("cuttings_per_tree", 3).put("start", tomorrow("03:00"))
+    expect ann.client.post("/visits", snip.finish()).status() == 201
+    expect bo.book("fog", "fig", "14:00").status() == 201
+    for name in ["snip", "fog"] { expect retire(manager, name).status() == 200 }
+
+    expect conflicts_in(ann.book("watch", "nest", "20:00"))
+      == ["would_be_disturbed work nest of leaves"]
+    expect conflicts_in(bo.book("watch", "palm", "01:00")) == ["would_disturb swing nest of birds"]
+    expect conflicts_in(bo.cut(["nest"], 3, "08:00")) == ["too_many_cuttings nest"]
+  })
+}
+
 // ## Callers at once, and failures
 
 fn count_of(statuses: [Int], wanted: Int) -> Int { statuses.count(it => it == wanted) }
@@ -746,6 +887,22 @@ test "a tree isn't both set aside and booked for sampling, when the two race" {
   })
 }
 
+test "a booking that races its activity's retirement is either refused or listed" {
+  with_server(() => {
+    Station { manager, bo, .. } = open_station()
+    replies = simulate(only: [], () => tasks.map_index(2, i => {
+      if i == 0 { bo.book("fog", "fig", "12:00") } else { retire(manager, "fog") }
+    }))
+
+    (booking, listed) = (replies[0], replies[1].json_at("visits_to_come"))
+    if booking.status() == 201 {
+      expect listed == ids_of([booking])
+    } else {
+      expect refusal(booking) == "409 retired" and listed == "[]"
+    }
+  })
+}
+
 fn cut_with_key(who: Researcher, i: Int) -> Reply {
   client = who.client.with_header("idempotency-key", "key-{i}")
   Researcher { ..who, client }.cut(["fig"], 2, "0{i}:00")
@@ -793,6 +950,8 @@ fn set_up_customer(name: Str) -> Customer {
 
   put_record(manager, "/seasons/dry", season(tomorrow("23:00"), tomorrow("23:30")))
   expect manager.delete("/seasons/dry").status() == 204
+  put_record(manager, "/activities/prune", taking_nothing(3, 0))
+  expect retire(manager, "prune").status() == 200
   Customer {
     people: [researcher.client],
     staff: [manager],
@@ -800,7 +959,7 @@ fn set_up_customer(name: Str) -> Customer {
       "/researchers/*",
       "PUT /crane",
       "PUT /trees/*",
-      "PUT /activities/*",
+      "PUT POST /activities/*",
       "PUT DELETE /seasons/*",
       "/studies/:id/confirm",
     ],

@@ -1,11 +1,13 @@
 // The routes for the station's records, which the manager keeps and every researcher may read.
 import error
+import format { Flat }
 import json { Json }
 import unicode
 import server/http { Request, Response, SignedIn, Staff }
 import server/saved_state { Tx }
 import server/store
 import server/verbs { Verbs }
+import ./calendar
 import ./clashes { Crane, Disturbance, Wait }
 import ./conflicts
 import ./corrections { Record }
@@ -21,6 +23,7 @@ pub fn add_routes(edit router: http.Router<Text>) {
   router.write("PUT /trees/:name", put_tree)
   router.read("GET /activities", list_activities)
   router.write("PUT /activities/:name", put_activity)
+  router.write("POST /activities/:name/retire", retire_activity)
   router.read("GET /seasons", list_seasons)
   router.write("PUT /seasons/:name", put_season)
   router.write("DELETE /seasons/:name", remove_season)
@@ -131,11 +134,18 @@ fn put_tree(manager: Staff<Text>, request: Request, name: Name, form: TreeForm) 
 // ## Activities
 
 data ActivityForm is Json { takes: Takes, reach: Meters, linger_minutes: Wait }
-data ActivityView is Json { name: Text, takes: Takes, reach: Meters, linger_minutes: Wait }
+
+data ActivityView is Json {
+  name: Text,
+  takes: Takes,
+  reach: Meters,
+  linger_minutes: Wait,
+  retired: Bool,
+}
 
 fn activity_view(name: Str, activity: Activity) -> ActivityView {
-  Activity { takes, work } = activity
-  ActivityView { name, takes, reach: work.reach, linger_minutes: work.lingers }
+  Activity { takes, work, is_retired } = activity
+  ActivityView { name, takes, reach: work.reach, linger_minutes: work.lingers, retired: is_retired }
 }
 
 fn list_activities(_: SignedIn<Text>, request: Request, paging: Paging) -> Listing<ActivityView> {
@@ -152,7 +162,6 @@ fn put_activity(
   form: ActivityForm,
 ) -> Response {
   work = Disturbance { reach: form.reach, lingers: form.linger_minutes }
-  activity = Activity { takes: form.takes, work }
   database.write(request, manager, (state, tx) => {
     if other_spelling(state.activities, name) is some(other) { return conflicts.refuse_name(other) }
 
@@ -163,8 +172,21 @@ fn put_activity(
       )
     }
 
+    is_retired = state.activities.get(name)?.is_retired == true
+    activity = Activity { takes: form.takes, work, is_retired }
     view = activity_view(name, activity)
     correct(edit state, tx, :activity(name), view, it => it.activities.put(name, activity))
+  })
+}
+
+data Retired is Json { activity: Flat<ActivityView>, visits_to_come: List<Text> }
+
+fn retire_activity(manager: Staff<Text>, request: Request, name: Name) -> Response {
+  database.write(request, manager, (state, tx) => {
+    activity = Activity { ..error.found(state.activities.get(name)), is_retired: true }
+    state.activities.put(name, activity)
+    visits_to_come = calendar.visits_to_come(state, name, clashes.minute_of(tx.now))
+    http.json_of(200, Retired { activity: Flat(activity_view(name, activity)), visits_to_come })
   })
 }
 

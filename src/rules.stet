@@ -174,3 +174,17 @@ fn books_ahead(before: State, after: State, now: Moment) -> Bool {
     start => start > clashes.minute_of(now),
   )
 }
+
+// Nor is it removed, since its name could then be recorded afresh.
+fn keeps_retired(before: State, after: State) -> Bool {
+  after.activities.all_changes(before.activities, (_, was, row) => {
+    was?.is_retired != true or row?.is_retired == true
+  })
+}
+
+fn books_none_retired(before: State, after: State) -> Bool {
+  after.visits.all_changes(before.visits, (_, _, row) => {
+    visit = row else return true
+    after.activities.get(visit.trip.activity)?.is_retired != true
+  })
+}

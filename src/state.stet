@@ -25,7 +25,8 @@ pub data Tree { position: Position, is_set_aside: Bool, cuttings_per_season: Cut
 // What an activity takes from a tree. Cuttings are the kind of sample that's counted.
 pub type Takes = nothing | samples | cuttings
 
-pub data Activity { takes: Takes, work: Disturbance }
+// A retired activity can't be booked, but stays on record for the visits that have it.
+pub data Activity { takes: Takes, work: Disturbance, is_retired: Bool = false }
 
 // Cuttings are counted afresh in each season.
 pub data Season { from: Minute, until: Minute } where @from < @until
@@ -150,6 +151,14 @@ pub State is saved_state.Stored {
     kept_ahead =
       tx.keeps_rule("a visit is booked before it begins", books_ahead(before, after, tx.now))
     proved require kept_ahead
+
+    kept_retired =
+      tx.keeps_rule("a retired activity never comes back", keeps_retired(before, after))
+    proved require kept_retired
+
+    is_in_use = books_none_retired(before, after)
+    kept_in_use = tx.keeps_rule("no visit is booked with a retired activity", is_in_use)
+    proved require kept_in_use
 
     is_manager = tx.role >= manager_role
     may_record = is_manager or keeps_records(before, after)

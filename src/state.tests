@@ -167,6 +167,24 @@ test "what a booked activity takes never changes" {
     == "what a booked activity takes never changes"
 }
 
+const fog = Activity { takes: :samples, work: slight }
+
+fn retire_fog(edit state: State) {
+  state.activities.put("fog", Activity { ..fog, is_retired: true })
+}
+
+test "no visit is booked with a retired activity" {
+  expect broken_rule_from(book_fogging, "manager", retire_fog) is none
+  expect broken_rule_from(retire_fog, each("bo", "manager"), book_fogging)
+    == "no visit is booked with a retired activity"
+}
+
+test "a retired activity never comes back" {
+  rule = "a retired activity never comes back"
+  expect broken_rule_from(retire_fog, "manager", state => state.activities.put("fog", fog)) == rule
+  expect broken_rule_from(retire_fog, "manager", state => state.activities.remove("fog")) == rule
+}
+
 // Bo is in the palm just before Ann's visit to the fig, which is out of his reach.
 fn book_palm(edit state: State) {
   state.trees.put("palm", Tree { ..fig, position: Position { bearing: 100, distance: 20 } })

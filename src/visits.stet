@@ -91,6 +91,10 @@ fn check_trip(state: State, trip: Trip) {
     fail error.with_field(problem, "cuttings_per_tree")
   }
 
+  if activity.is_retired {
+    fail error.conflict("the manager has retired this activity", code: "retired")
+  }
+
   if not study.is_confirmed {
     fail error.conflict("the manager hasn't confirmed this study", code: "not_confirmed")
   }
