@@ -78,6 +78,7 @@ Everything but logging in and `GET /healthz` needs a token, and anyone who has o
 - A conflict's `reason` is `would_disturb` or `would_be_disturbed` (with a `cause` of `work` or `swing`), `crane_in_use`, `set_aside`, `too_many_cuttings`, `out_of_season` or `in_the_past`. It rules out the starts from `first_start` to `last_start`. A reply lists the first 200, so if `conflict_count` is higher, other studies may be in the way too.
 - A correction that would make booked visits break a rule gets 409, and lists up to 200 of their conflicts as `stranded`.
 - A new tree, activity or season gets 409 if its name differs from one on record only in case, in spaces at its ends or in how an accent is encoded. `recorded_as` has the spelling to use.
+- The reply to a PUT of a tree, an activity or a season has `added`, which is true just when the name was new.
 - What an activity takes can't change while a visit has it. If it's wrong, retire the activity, and record the right one under a new name. The reply's `visits_to_come` has the ids of all its visits that haven't begun, earliest first. They stay booked until they're canceled. From then on its record has `retired` true, and a booking or a search with it gets 409 `retired`.
 - A write that was saved isn't done again if it's repeated with the same `idempotency-key` header. It gets the first reply, or 409 `already_done` if it set a password. One that was refused is tried afresh.
 

@@ -63,12 +63,16 @@ test "a researcher changes their password, is shut out, and is let back in" {
 
 // ## The station's records
 
+// The record that a PUT has added, as a list should show it.
+fn without_added(reply: Reply) -> Text { reply.body.replace(`,"added":true`, "") }
+
 test "the manager records a tree's position" {
   with_server(() => {
     position = `{"bearing":359.9,"distance":30,"set_aside":false,"cuttings_per_season":5}`
     expect anonymous().put("/trees/fig", position).status() == 401
     expect log_in("manager").put("/trees/fig", position).body
-      == `{"name":"fig","bearing":359.9,"distance":30.0,"set_aside":false,"cuttings_per_season":5}`
+      == `{"name":"fig","bearing":359.9,"distance":30.0,"set_aside":false,`
+        + `"cuttings_per_season":5,"added":true}`
   })
 }
 
@@ -98,9 +102,9 @@ test "researchers read the crane, the activities and the trees, a page at a time
     expect ann.get("/crane").body == crane
 
     cutting = manager.put("/activities/cut", `{"takes":"cuttings","reach":10,"linger_minutes":240}`)
-    expect cutting.body
+    expect without_added(cutting)
       == `{"name":"cut","takes":"cuttings","reach":10.0,"linger_minutes":240,"retired":false}`
-    expect ann.get("/activities").json_at("items.0") == cutting.body
+    expect ann.get("/activities").json_at("items.0") == without_added(cutting)
 
     for name in ["palm", "fig"] { _ = manager.put("/trees/{name}", tree_at(0)) }
 
@@ -122,6 +126,21 @@ test "an activity or a season is corrected by its own spelling, and by no other"
     refused = manager.put("/{list}/First", body)
     expect refused.status() == 409 and refused.text_at("recorded_as") == "first"
     expect manager.get("/{list}").int_at("items.size") == 1
+  })
+}
+
+test "a PUT says that it added a record just when the name was new" {
+  (list, body) = each(
+    ("trees", tree_at(10)),
+    ("activities", taking_nothing(10, 0)),
+    ("seasons", season(tomorrow("00:00"), tomorrow("10:00"))),
+  )
+  with_server(() => {
+    manager = log_in("manager")
+    expect manager.put("/{list}/first", body).json_at("added") == "true"
+    expect manager.put("/{list}/first", body).json_at("added") == "false"
+    expect manager.put("/{list}/first", body.replace("10", "11")).json_at("added") == "false"
+    expect not manager.get("/{list}").contains("added")
   })
 }
 
@@ -603,7 +622,7 @@ test "the manager records seasons that don't overlap" {
   with_server(() => {
     manager = log_in("manager")
     wet = manager.put("/seasons/wet", season(tomorrow("00:00"), tomorrow("12:00")))
-    expect manager.get("/seasons").json_at("items") == "[{wet.body}]"
+    expect manager.get("/seasons").json_at("items") == "[{without_added(wet)}]"
 
     overlapping = season(tomorrow("11:59"), tomorrow("20:00"))
     expect conflict_message(manager.put("/seasons/dry", overlapping))
@@ -797,6 +816,7 @@ test "a retired activity is corrected like any other, and never comes back" {
 
     corrected = manager.put("/activities/prune", taking_nothing(4, 0))
     expect corrected.status() == 200 and corrected.json_at("retired") == "true"
+    expect corrected.json_at("added") == "false"
 
     power_loss()
     start([])

@@ -46,6 +46,10 @@ fn other_spelling<Row: Copy + Owned>(records: store.Table<Text, Row>, name: Str)
   records.all().keys().first_where(other => unicode.name_key(other) == key)
 }
 
+// A mistyped name adds a record, and `added` is how the manager can tell that from a correction.
+data Recorded<View> { record: Flat<View>, added: Bool }
+Recorded<View: Json> is Json
+
 // Makes a change to one record, unless it would put booked visits in the wrong.
 fn correct<T: Json>(
   edit state: State,
@@ -127,7 +131,8 @@ fn put_tree(manager: Staff<Text>, request: Request, name: Name, form: TreeForm) 
 
   database.write(request, manager, (state, tx) => {
     if other_spelling(state.trees, name) is some(other) { return conflicts.refuse_name(other) }
-    correct(edit state, tx, :tree(name), tree_view(name, tree), it => it.trees.put(name, tree))
+    reply = Recorded { record: Flat(tree_view(name, tree)), added: not state.trees.has(name) }
+    correct(edit state, tx, :tree(name), reply, it => it.trees.put(name, tree))
   })
 }
 
@@ -175,7 +180,8 @@ fn put_activity(
     is_retired = state.activities.get(name)?.is_retired == true
     activity = Activity { takes: form.takes, work, is_retired }
     view = activity_view(name, activity)
-    correct(edit state, tx, :activity(name), view, it => it.activities.put(name, activity))
+    reply = Recorded { record: Flat(view), added: not state.activities.has(name) }
+    correct(edit state, tx, :activity(name), reply, it => it.activities.put(name, activity))
   })
 }
 
@@ -223,8 +229,9 @@ fn put_season(manager: Staff<Text>, request: Request, name: Name, form: SeasonFo
   season = Season { from, until }
   database.write(request, manager, (state, tx) => {
     if other_spelling(state.seasons, name) is some(other) { return conflicts.refuse_name(other) }
+    reply = Recorded { record: Flat(season_view(name, season)), added: not state.seasons.has(name) }
     seasons.put(edit state, name, season, clashes.minute_of(tx.now)) catch e { fail explain(e) }
-    http.json_of(200, season_view(name, season))
+    http.json_of(200, reply)
   })
 }
 
