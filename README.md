@@ -64,6 +64,7 @@ Everything but logging in and `GET /healthz` needs a token, and anyone who has o
 | `PUT /researchers/:name/password` | manager | Sets their `password`, and lets them back in |
 | `PUT /crane`, `/trees/:name`, `/activities/:name`, `/seasons/:name` | manager | Adds or corrects a record |
 | `POST /activities/:name/retire` | manager | Stops an activity from being booked, for good |
+| `DELETE /trees/:name` | manager | Removes a tree that no visit names |
 | `DELETE /seasons/:name` | manager | Removes a season that has no cuttings |
 | `POST /studies` | anyone | Proposes a study. Without `quiet`, it doesn't mind being disturbed |
 | `POST /studies/:id/confirm` | manager | Lets it book visits |
@@ -79,6 +80,7 @@ Everything but logging in and `GET /healthz` needs a token, and anyone who has o
 - A correction that would make booked visits break a rule gets 409, and lists up to 200 of their conflicts as `stranded`.
 - A new tree, activity or season gets 409 if its name differs from one on record only in case, in spaces at its ends or in how an accent is encoded. `recorded_as` has the spelling to use.
 - The reply to a PUT of a tree, an activity or a season has `added`, which is true just when the name was new.
+- **A typo in a name adds a record,** and leaves the one that you meant as it was. So does an invisible character. If you meant a correction and `added` is true, send it again under the right name, and remove the stray tree or season, or retire the stray activity. Removing a tree gets 409 `has_visits` while any visit names it, so cancel those first. Once one has begun, the tree stays for good.
 - What an activity takes can't change while a visit has it. If it's wrong, retire the activity, and record the right one under a new name. The reply's `visits_to_come` has the ids of all its visits that haven't begun, earliest first. They stay booked until they're canceled. From then on its record has `retired` true, and a booking or a search with it gets 409 `retired`.
 - A write that was saved isn't done again if it's repeated with the same `idempotency-key` header. It gets the first reply, or 409 `already_done` if it set a password. One that was refused is tried afresh.
 

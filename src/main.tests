@@ -855,6 +855,44 @@ test "a retired activity's visits still disturb, keep their quiet and count thei
   })
 }
 
+// ## Removing a tree
+
+test "the manager removes a mistyped tree, which frees its name" {
+  with_server(() => {
+    Grove { manager, leaves, .. } = open_grove()
+    set_aside = tree_at(60, is_set_aside: true)
+    expect manager.put("/trees/plam", set_aside).json_at("added") == "true"
+    expect manager.put("/trees/plam", set_aside).json_at("added") == "false"
+    expect leaves.book("watch", "palm", "08:00").status() == 201
+
+    expect leaves.client.delete("/trees/plam").status() == 403
+    expect manager.delete("/trees/Plam").status() == 404
+    expect manager.delete("/trees/plam").status() == 204
+    power_loss()
+    start([])
+    expect manager.delete("/trees/plam").status() == 404
+    expect refusal(leaves.book("watch", "plam", "12:00")) == "400 unknown"
+    expect manager.put("/trees/Plam", set_aside).json_at("added") == "true"
+  })
+}
+
+test "a tree can be removed once its visit is canceled, but never once it's made" {
+  with_server(() => {
+    Grove { manager, leaves, .. } = open_grove()
+    booked = leaves.book_at("watch", ["fig", "palm"], tomorrow("12:00"))
+    expect refusal(manager.delete("/trees/palm")) == "409 has_visits"
+
+    is_canceled = each(true, false)
+    if is_canceled {
+      expect cancel(leaves.client, booked).status() == 204
+      expect manager.delete("/trees/palm").status() == 204
+    } else {
+      wait(200 * day)  // Nothing that's booked now could clash with it.
+      expect refusal(log_in("manager").delete("/trees/palm")) == "409 has_visits"
+    }
+  })
+}
+
 // ## Callers at once, and failures
 
 fn count_of(statuses: [Int], wanted: Int) -> Int { statuses.count(it => it == wanted) }
@@ -923,6 +961,18 @@ test "a booking that races its activity's retirement is either refused or listed
   })
 }
 
+test "a tree isn't both removed and booked, when the two race" {
+  with_server(() => {
+    Station { manager, bo, .. } = open_station()
+    statuses = simulate(only: [], () => tasks.map_index(2, i => {
+      reply = if i == 0 { bo.book("fog", "fig", "12:00") } else { manager.delete("/trees/fig") }
+      Int(reply.status())
+    }))
+
+    expect statuses == [201, 409] or statuses == [400, 204]
+  })
+}
+
 fn cut_with_key(who: Researcher, i: Int) -> Reply {
   client = who.client.with_header("idempotency-key", "key-{i}")
   Researcher { ..who, client }.cut(["fig"], 2, "0{i}:00")
@@ -972,13 +1022,15 @@ fn set_up_customer(name: Str) -> Customer {
   expect manager.delete("/seasons/dry").status() == 204
   put_record(manager, "/activities/prune", taking_nothing(3, 0))
   expect retire(manager, "prune").status() == 200
+  put_record(manager, "/trees/plam", tree_at(60))
+  expect manager.delete("/trees/plam").status() == 204
   Customer {
     people: [researcher.client],
     staff: [manager],
     staff_only: [
       "/researchers/*",
       "PUT /crane",
-      "PUT /trees/*",
+      "PUT DELETE /trees/*",
       "PUT POST /activities/*",
       "PUT DELETE /seasons/*",
       "/studies/:id/confirm",

@@ -21,6 +21,7 @@ pub fn add_routes(edit router: http.Router<Text>) {
   router.write("PUT /crane", put_crane)
   router.read("GET /trees", list_trees)
   router.write("PUT /trees/:name", put_tree)
+  router.write("DELETE /trees/:name", remove_tree)
   router.read("GET /activities", list_activities)
   router.write("PUT /activities/:name", put_activity)
   router.write("POST /activities/:name/retire", retire_activity)
@@ -133,6 +134,18 @@ fn put_tree(manager: Staff<Text>, request: Request, name: Name, form: TreeForm) 
     if other_spelling(state.trees, name) is some(other) { return conflicts.refuse_name(other) }
     reply = Recorded { record: Flat(tree_view(name, tree)), added: not state.trees.has(name) }
     correct(edit state, tx, :tree(name), reply, it => it.trees.put(name, tree))
+  })
+}
+
+fn remove_tree(manager: Staff<Text>, request: Request, name: Name) -> Response {
+  database.write(request, manager, (state, _) => {
+    if not state.trees.has(name) { fail error.not_found() }
+    if state.is_visited(name) {
+      fail error.conflict("a visit names the tree", code: "has_visits")
+    }
+
+    state.trees.remove(name)
+    http.empty(204)
   })
 }
 

@@ -69,8 +69,8 @@ fn clash_rules(before: State, after: State, edit tx: Tx) {
   tx.guard_rule("a new visit clashes with no other", is_clear)
 
   leaves_clear = corrections.new_clashes(before, after, :crane, now).is_empty()
-    and trees.all_changes(before.trees, (name, _, _) => {
-      corrections.new_clashes(before, after, :tree(name), now).is_empty()
+    and trees.all_changes(before.trees, (name, _, row) => {
+      row is none or corrections.new_clashes(before, after, :tree(name), now).is_empty()
     })
     and activities.all_changes(before.activities, (name, _, _) => {
       corrections.new_clashes(before, after, :activity(name), now).is_empty()
@@ -88,8 +88,8 @@ fn sampling_rules(before: State, after: State, edit tx: Tx) {
     visit => visit.trip,
     trip => sampling.forbidden_trees(after, trip).is_empty(),
   )
-    and trees.all_changes(before.trees, (name, _, _) => {
-      corrections.sampling_set_aside(after, name, now).is_empty()
+    and trees.all_changes(before.trees, (name, _, row) => {
+      row is none or corrections.sampling_set_aside(after, name, now).is_empty()
     })
 
   tx.guard_rule("a tree that's set aside isn't sampled", spares_set_aside)
@@ -98,8 +98,8 @@ fn sampling_rules(before: State, after: State, edit tx: Tx) {
     visit = row else return true
     sampling.is_counted_and_allowed(after, visit)
   })
-    and trees.all_changes(before.trees, (name, _, _) => {
-      corrections.cutting_too_much(after, name, now).is_empty()
+    and trees.all_changes(before.trees, (name, _, row) => {
+      row is none or corrections.cutting_too_much(after, name, now).is_empty()
     })
 
   tx.guard_rule("cuttings are within a tree's seasonal count", within_counts)
@@ -187,4 +187,11 @@ fn books_none_retired(before: State, after: State) -> Bool {
     visit = row else return true
     after.activities.get(visit.trip.activity)?.is_retired != true
   })
+}
+
+fn keeps_visited_trees(before: State, after: State) -> Bool {
+  after.trees.all_changes(
+    before.trees,
+    (name, _, row) => row is not none or not before.is_visited(name),
+  )
 }

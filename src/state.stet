@@ -129,6 +129,19 @@ pub fn State.is_booked(self, activity: Str) -> Bool {
   @visits.count_by(it => it.activity, activity) > 0
 }
 
+// This reads the whole calendar, since removing a tree is too rare to be worth an index.
+pub fn State.is_visited(self, tree: Str) -> Bool {
+  claim result == any id: Text {
+    @visits.row(id) is some(visit) and any name in visit.trip.trees { name == tree }
+  }
+
+  for row in @visits.all() {
+    if row.value().trip.includes(tree) { return true }
+  }
+
+  false
+}
+
 pub State is saved_state.Stored {
   keeps_members = true
 
@@ -159,6 +172,12 @@ pub State is saved_state.Stored {
     is_in_use = books_none_retired(before, after)
     kept_in_use = tx.keeps_rule("no visit is booked with a retired activity", is_in_use)
     proved require kept_in_use
+
+    kept_trees = tx.keeps_rule(
+      "a tree that a visit names is never removed",
+      keeps_visited_trees(before, after),
+    )
+    proved require kept_trees
 
     is_manager = tx.role >= manager_role
     may_record = is_manager or keeps_records(before, after)

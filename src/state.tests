@@ -193,6 +193,21 @@ fn book_palm(edit state: State) {
   state.visits.put("palm", Visit { trip, start: 970 })
 }
 
+test "a tree that a visit names is never removed" {
+  rule = "a tree that a visit names is never removed"
+  expect broken_rule_from(
+    state => state.trees.put("palm", fig),
+    "manager",
+    state => state.trees.remove("palm"),
+  ) is none
+  expect broken_rule_from(book_palm, "manager", state => state.trees.remove("palm")) == rule
+  expect broken_rule_from(
+    state => state.visits.remove("booked"),
+    "manager",
+    state => state.trees.remove("fig"),
+  ) == rule
+}
+
 fn correct(edit state: State, record: Record, is_harmful: Bool) {
   work = Disturbance { ..slight, reach: if is_harmful { 50 } else { 6 } }
   position = Position { bearing: if is_harmful { 10 } else { 101 }, distance: 20 }
