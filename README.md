@@ -49,7 +49,9 @@ He's offered the starts from 08:00 to 08:50, and from 13:15 to 17:00. The one at
   {"reason":"would_disturb","cause":"swing","trees":["nest"],
    "study":{"id":"…","name":"birds","researcher":"manager"},"visit":"…",
    "first_start":"2040-03-02T08:51:00.000Z","last_start":"2040-03-02T13:14:00.000Z"}
-],"conflict_count":1}
+],"conflict_count":1,"studies_in_the_way":[
+  {"id":"…","name":"birds","researcher":"manager","conflict_count":1,"trees":["nest"]}
+]}
 ```
 
 ## Routes
@@ -76,7 +78,8 @@ Everything but logging in and `GET /healthz` needs a token, and anyone who has o
 
 - Bearings are degrees clockwise from north, and distances (from the mast) and reaches are meters, each to one decimal place. Times are RFC 3339, in whole minutes, and come back in UTC.
 - An activity `takes` `nothing`, `samples` or `cuttings`. Only the last has `cuttings_per_tree`.
-- A conflict's `reason` is `would_disturb` or `would_be_disturbed` (with a `cause` of `work` or `swing`), `crane_in_use`, `set_aside`, `too_many_cuttings`, `out_of_season` or `in_the_past`. It rules out the starts from `first_start` to `last_start`. A reply lists the first 200, so if `conflict_count` is higher, other studies may be in the way too.
+- A conflict's `reason` is `would_disturb` or `would_be_disturbed` (with a `cause` of `work` or `swing`), `crane_in_use`, `set_aside`, `too_many_cuttings`, `out_of_season` or `in_the_past`. It rules out the starts from `first_start` to `last_start`. A reply lists the first 200, and `conflict_count` counts them all.
+- `studies_in_the_way` has an entry for every study that a conflict names, listed or not, even your own. It counts that study's conflicts, and has each tree that they name once, in the order of `GET /trees`: by code point, so `Z` is before `a`. Entries are sorted by name in that way, and then by id.
 - A correction that would make booked visits break a rule gets 409, and lists up to 200 of their conflicts as `stranded`.
 - A new tree, activity or season gets 409 if its name differs from one on record only in case, in spaces at its ends or in how an accent is encoded. `recorded_as` has the spelling to use.
 - The reply to a PUT of a tree, an activity or a season has `added`, which is true just when the name was new.

@@ -79,8 +79,12 @@ fn describe(state: State, obstacle: Obstacle) -> Conflict {
   }
 }
 
+fn study_id_of(state: State, visit_id: Str) -> Text {
+  state.visits.get(visit_id)?.trip.study_id else panic("the visit is booked")
+}
+
 fn study_of(state: State, visit_id: Str) -> StudyName {
-  id = state.visits.get(visit_id)?.trip.study_id else panic("the visit is booked")
+  id = study_id_of(state, visit_id)
   study = state.study(id)
   StudyName { id, name: study.name, researcher: study.researcher_name }
 }
@@ -92,7 +96,58 @@ pub fn list(state: State, obstacles: [Obstacle]) -> List<Conflict> {
   obstacles.first_items(max_listed).map(obstacle => describe(state, obstacle))
 }
 
-data Refusal is Json { error: Text, message: Text, conflicts: List<Conflict>, conflict_count: Int }
+// ## The same conflicts, a study at a time
+
+pub data StudyInTheWay {
+  id: Text,
+  name: Text,
+  researcher: Text,
+  conflict_count: Int,
+  trees: List<Text>,
+}
+
+pub StudyInTheWay is Json
+
+data Tally { count: Int = 0, trees: Set<Text> = Set() }
+
+// By the study's id.
+fn tally_by_study(state: State, obstacles: [Obstacle]) -> Map<Text, Tally> {
+  var tallies = Map<Text, Tally>()
+  for obstacle in obstacles {
+    :clash(visit_id, _) = obstacle.reason else continue
+    edit tally = tallies.get_or_insert(study_id_of(state, visit_id), Tally {})
+    tally.count += 1
+    tally.trees.extend(obstacle.trees)
+  }
+
+  tallies
+}
+
+// Unlike `list`, this is never cut short, so a busy study can't hide another.
+pub fn studies_in_the_way(state: State, obstacles: [Obstacle]) -> List<StudyInTheWay> {
+  entries = tally_by_study(state, obstacles).map((id, tally) => {
+    study = state.study(id)
+    StudyInTheWay {
+      id,
+      name: study.name,
+      researcher: study.researcher_name,
+      conflict_count: tally.count,
+      trees: tally.trees.keys().sorted(),
+    }
+  })
+
+  entries.sorted_by(entry => (entry.name[..], entry.id[..]))
+}
+
+// ## A refused booking
+
+data Refusal is Json {
+  error: Text,
+  message: Text,
+  conflicts: List<Conflict>,
+  conflict_count: Int,
+  studies_in_the_way: List<StudyInTheWay>,
+}
 
 pub fn refuse(state: State, obstacles: [Obstacle]) -> Response {
   refusal = Refusal {
@@ -100,6 +155,7 @@ pub fn refuse(state: State, obstacles: [Obstacle]) -> Response {
     message: "the visit can't be booked",
     conflicts: list(state, obstacles),
     conflict_count: obstacles.size,
+    studies_in_the_way: studies_in_the_way(state, obstacles),
   }
 
   http.json(409, json.encode(refusal))

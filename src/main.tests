@@ -2,6 +2,7 @@
 // 2027-03-01 just after 09:00 UTC.
 import json
 import tasks
+import time
 import server/access_test { Customer }
 import server/request_search
 import server/scenarios { Reply, TestClient, anonymous, as_user, day, power_loss, start, wait }
@@ -890,6 +891,83 @@ test "a tree can be removed once its visit is canceled, but never once it's made
       wait(200 * day)  // Nothing that's booked now could clash with it.
       expect refusal(log_in("manager").delete("/trees/palm")) == "409 has_visits"
     }
+  })
+}
+
+// ## The studies in the way
+
+// Each in a few words, such as "birds 2 fig nest".
+fn studies_in(reply: Reply) -> List<Text> {
+  json.parse(reply.body).at("studies_in_the_way").items().map(it => {
+    head: List<Text> = [it.at("name").text(), "{it.at("conflict_count").int()}"]
+    (head + it.at("trees").decode<List<Text>>()).join(" ")
+  })
+}
+
+test "a busy study doesn't hide another" {
+  set_time_limit(120s)
+  with_server(() => {
+    Grove { birds, frogs, leaves, .. } = open_grove()
+    new_year = time.parse(in_2040("01-01T12:00")) else panic("it's a time")
+    for i in 0..250 {
+      expect birds.book_at("watch", ["nest"], time.format(new_year + i * day)).status() == 201
+    }
+
+    expect frogs.book_at("watch", ["fig"], in_2040("12-01T12:00")).status() == 201
+    found = leaves.search("watch", "palm", in_2040("01-01T00:00"), in_2040("12-31T00:00"))
+    expect found.int_at("conflicts.size") == 200 and found.int_at("conflict_count") == 502
+    expect studies_in(found) == ["birds 500 nest", "frogs 2 fig"]
+  })
+}
+
+test "the asker's own study can be in the way, and a conflict with no study names none" {
+  with_server(() => {
+    Grove { leaves, .. } = open_grove()
+    expect leaves.book_at("watch", ["palm"], in_2040("03-02T12:00")).status() == 201
+    refused = leaves.book_at("watch", ["palm"], in_2040("03-02T12:00"))
+    expect refused.status() == 409
+    expect refused.json_at("studies_in_the_way").replace(leaves.study, "ID")
+      == `[{"id":"ID","name":"leaves","researcher":"bo","conflict_count":1,"trees":[]}]`
+
+    free = leaves.search("watch", "palm", in_2040("03-05T00:00"), in_2040("03-06T00:00"))
+    past = leaves.book_at("watch", ["palm"], "2026-03-02T12:00:00Z")
+    for reply in [free, past] { expect reply.json_at("studies_in_the_way") == "[]" }
+  })
+}
+
+test "a study's entry has the trees whose quiet would be broken, on either side" {
+  with_server(() => {
+    Grove { birds, frogs, .. } = open_grove()
+    expect frogs.book_at("watch", ["palm", "fig"], tomorrow("12:00")).status() == 201
+    expect studies_in(birds.book("watch", "nest", "14:00")) == ["frogs 1 nest"]
+    expect studies_in(birds.book_at("watch", ["nest", "fig"], tomorrow("11:00")))
+      == ["frogs 4 fig nest"]
+  })
+}
+
+test "studies and their trees are in the order of the list of trees, and namesakes go by id" {
+  with_server(() => {
+    Grove { manager, leaves, .. } = open_grove()
+    names: List<Text> = ["é", "b", "a9", "Z", "a10", "a b", "a", "🌴", "ﬁr"]
+    for name in names {
+      put_record(manager, "/trees/{name.percent_encode()}", tree_at(20))
+    }
+
+    // The last to be proposed is the first on the calendar.
+    ids = (names + ["Z"]).map(name => manager.post("/studies", needing_quiet(name)).text_at("id"))
+    for i, study in ids {
+      expect manager.post("/studies/{study}/confirm", "").status() == 200
+      booked =
+        Researcher { client: manager, study }.book_at("watch", names, in_2040("03-{20 - i}T12:00"))
+      expect booked.status() == 201
+    }
+
+    listed =
+      json.parse(manager.get("/trees").body).at("items").items().map(it => it.at("name").text())
+    in_order = listed.filter(name => names.has(name))
+    found = leaves.search("watch", "palm", in_2040("03-01T00:00"), in_2040("04-01T00:00"))
+    expect studies_in(found) == (["Z"] + in_order).map(name => "{name} 2 {in_order.join(" ")}")
+    expect found.text_at("studies_in_the_way.0.id") < found.text_at("studies_in_the_way.1.id")
   })
 }
 

@@ -6,7 +6,7 @@ import server/verbs { Verbs }
 import ./access
 import ./calendar
 import ./clashes { Length, minutes_per_day }
-import ./conflicts { Conflict }
+import ./conflicts { Conflict, StudyInTheWay }
 import ./spans { Span }
 import ./state { Cuttings, database, Name, State, TreeNames, Trip, Visit }
 import ./wire { Listing, PageSize, WholeMinute }
@@ -117,7 +117,13 @@ data Search is Json {
 }
 
 data Starts { first_start: Moment, last_start: Moment }
-data Found is Json { workable: List<Starts>, conflicts: List<Conflict>, conflict_count: Int }
+
+data Found is Json {
+  workable: List<Starts>,
+  conflicts: List<Conflict>,
+  conflict_count: Int,
+  studies_in_the_way: List<StudyInTheWay>,
+}
 
 fn search(_: SignedIn<Text>, request: Request, asked: Search) -> Found {
   Search { study, activity, trees, minutes, cuttings_per_tree, from, until } = asked
@@ -141,6 +147,7 @@ fn search(_: SignedIn<Text>, request: Request, asked: Search) -> Found {
       workable,
       conflicts: conflicts.list(state, options.obstacles),
       conflict_count: options.obstacles.size,
+      studies_in_the_way: conflicts.studies_in_the_way(state, options.obstacles),
     }
   })
 }
