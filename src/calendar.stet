@@ -75,7 +75,7 @@ spec fn cuts_too_much(state: State, trip: Trip, start: Int, name: Str) -> Bool {
     and not sampling.has_room(state, trip, name)
 }
 
-spec fn Reason.rules_out(self, state: State, trip: Trip, start: Int, now: Int) -> Bool {
+pub spec fn Reason.rules_out(self, state: State, trip: Trip, start: Int, now: Int) -> Bool {
   match self {
     :in_the_past => start <= now
     :set_aside => not sampling.spares_trees_set_aside(state, trip)
@@ -110,7 +110,7 @@ spec fn lists(found: [Obstacle], reason: Reason, start: Int) -> Bool {
 }
 
 // Each obstacle is real, and each reason that rules out a wanted start is listed for that start.
-spec fn explains(found: [Obstacle], state: State, trip: Trip, wanted: Span, now: Int) -> Bool {
+pub spec fn explains(found: [Obstacle], state: State, trip: Trip, wanted: Span, now: Int) -> Bool {
   (every obstacle in found { obstacle.is_real(state, trip, now) })
     and every reason: Reason, start: Int {
       if wanted.has(start) and reason.rules_out(state, trip, start, now) {
@@ -164,7 +164,21 @@ pub fn visits_to_come(state: State, activity: Str, now: Int) -> List<Text> {
         and visit.start > now)
   }
 
+  claim every i in 1..result.size {
+    state.visits.row(result[i - 1]) is some(earlier)
+      and state.visits.row(result[i]) is some(later)
+      and earlier.start <= later.start
+  }
+
   coming = state.visits.all_by(it => it.start).after(now).keys()
+  prove every i in 0..coming.size {
+    every j in i..coming.size {
+      state.visits.row(coming[i]) is some(earlier)
+        and state.visits.row(coming[j]) is some(later)
+        and earlier.start <= later.start
+    }
+  }
+
   coming.filter(id => state.visits.get(id)?.trip.activity == activity)
 }
 
@@ -314,6 +328,10 @@ pub fn search(state: State, trip: Trip, window: Span, now: Int) -> Options {
   }
 
   claim every obstacle in result.obstacles { obstacle.is_real(state, trip, now) }
+  claim every obstacle in result.obstacles {
+    obstacle.starts.overlaps(Span { from: window.from, until: window.until - trip.minutes + 1 })
+  }
+
   claim every reason: Reason, start: Int {
     if window.from <= start
         and start + trip.minutes <= window.until
@@ -331,6 +349,7 @@ pub fn search(state: State, trip: Trip, window: Span, now: Int) -> Options {
 pub fn book(edit state: State, id: Str, trip: Trip, start: Minute, now: Int) -> List<Obstacle> {
   claim result.is_empty() == is_workable(old state, trip, start, now)
   claim explains(result, old state, trip, spans.just(start), now)
+  claim every obstacle in result { obstacle.starts.has(start) }
   claim if result.is_empty() {
     state.visits.row(id) is some(visit)
       and visit.trip == trip

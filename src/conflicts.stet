@@ -1,10 +1,11 @@
 // Tells a caller what's in the way: which trees, which studies, and for which starts.
 import json { Json }
 import server/http { Response }
-import ./calendar { Obstacle }
-import ./clashes { Cause }
+import ./calendar { Obstacle, Reason }
+import ./clashes { Cause, ClashKind }
 import ./corrections { Stranded }
-import ./state { State }
+import ./spans { Span }
+import ./state { State, Trip }
 import ./wire
 
 // A long search can meet thousands, so a reply has this many, and a count of them all.
@@ -108,12 +109,58 @@ pub data StudyInTheWay {
 
 pub StudyInTheWay is Json
 
+// It has its study's name and researcher, and its trees are in order, each once.
+spec fn StudyInTheWay.is_well_formed(self, state: State) -> Bool {
+  state.studies.row(@id) is some(study)
+    and @name == study.name
+    and @researcher == study.researcher_name
+    and every i in 1..@trees.size { @trees[i - 1] < @trees[i] }
+}
+
+spec fn is_with(state: State, obstacle: Obstacle, study_id: Str) -> Bool {
+  obstacle.reason is :clash(visit_id, _) and state.visits.row(visit_id)?.trip.study_id == study_id
+}
+
+spec fn count_with(state: State, obstacles: [Obstacle], study_id: Str) -> Int {
+  obstacles.count(obstacle => is_with(state, obstacle, study_id))
+}
+
+spec fn concerns_tree(state: State, obstacles: [Obstacle], study_id: Str, tree: Text) -> Bool {
+  any obstacle in obstacles {
+    is_with(state, obstacle, study_id) and obstacle.trees.has(tree)
+  }
+}
+
 data Tally { count: Int = 0, trees: Set<Text> = Set() }
 
 // By the study's id.
 fn tally_by_study(state: State, obstacles: [Obstacle]) -> Map<Text, Tally> {
+  claim every id: Text {
+    result.has(id) == any it in obstacles { is_with(state, it, id) }
+  }
+
+  claim every id, tally in result { tally.count == count_with(state, obstacles, id) }
+  claim every id, tally in result {
+    every tree: Text {
+      tally.trees.has(tree) == concerns_tree(state, obstacles, id, tree)
+    }
+  }
+
   var tallies = Map<Text, Tally>()
-  for obstacle in obstacles {
+  for done, obstacle in obstacles {
+    invariant every id: Text {
+      tallies.has(id) == any it in obstacles[..done] { is_with(state, it, id) }
+    }
+
+    invariant every id: Text {
+      (tallies.get(id)?.count else 0) == count_with(state, obstacles[..done], id)
+    }
+
+    invariant every id: Text, tree: Text {
+      (tallies.get(id) is some(it) and it.trees.has(tree))
+        == concerns_tree(state, obstacles[..done], id, tree)
+    }
+
     :clash(visit_id, _) = obstacle.reason else continue
     edit tally = tallies.get_or_insert(study_id_of(state, visit_id), Tally {})
     tally.count += 1
@@ -123,20 +170,106 @@ fn tally_by_study(state: State, obstacles: [Obstacle]) -> Map<Text, Tally> {
   tallies
 }
 
+fn Tally.entry(self, state: State, id: Str) -> StudyInTheWay {
+  claim result.id == id and result.conflict_count == @count and result.is_well_formed(state)
+  claim every tree: Text { result.trees.has(tree) == @trees.has(tree) }
+
+  study = state.study(id)
+  StudyInTheWay {
+    id,
+    name: study.name,
+    researcher: study.researcher_name,
+    conflict_count: @count,
+    trees: @trees.keys().sorted(),
+  }
+}
+
 // Unlike `list`, this is never cut short, so a busy study can't hide another.
 pub fn studies_in_the_way(state: State, obstacles: [Obstacle]) -> List<StudyInTheWay> {
-  entries = tally_by_study(state, obstacles).map((id, tally) => {
-    study = state.study(id)
-    StudyInTheWay {
-      id,
-      name: study.name,
-      researcher: study.researcher_name,
-      conflict_count: tally.count,
-      trees: tally.trees.keys().sorted(),
+  claim every id: Text {
+    (any entry in result { entry.id == id }) == any it in obstacles { is_with(state, it, id) }
+  }
+
+  claim every entry in result {
+    entry.is_well_formed(state) and entry.conflict_count == count_with(state, obstacles, entry.id)
+  }
+
+  claim every entry in result {
+    every tree: Text {
+      entry.trees.has(tree) == concerns_tree(state, obstacles, entry.id, tree)
     }
-  })
+  }
+
+  claim result.all_distinct(entry => entry.id)
+  claim every i in 1..result.size {
+    (result[i - 1].name, result[i - 1].id) <= (result[i].name, result[i].id)
+  }
+
+  tallies = tally_by_study(state, obstacles)
+  var entries = List<StudyInTheWay>()
+  for id, tally in tallies {
+    invariant every done: Text {
+      (any entry in entries { entry.id == done }) == (tallies.has(done) and not _rest.has(done))
+    }
+
+    invariant entries.all_distinct(entry => entry.id)
+    invariant every entry in entries {
+      every tree: Text {
+        entry.trees.has(tree) == concerns_tree(state, obstacles, entry.id, tree)
+      }
+    }
+
+    entries.push(tally.entry(state, id))
+  }
 
   entries.sorted_by(entry => (entry.name[..], entry.id[..]))
+}
+
+// The harm, going by the calendar and not by the obstacles: a study or a tree that's blamed for
+// nothing, or that's in the way and isn't named. Searches and bookings claim what this requires.
+pub proof fn names_just_the_studies_in_conflict(
+  state: State,
+  trip: Trip,
+  wanted: Span,
+  now: Int,
+  obstacles: [Obstacle],
+  study_id: Text,
+  tree: Text,
+) {
+  require calendar.explains(obstacles, state, trip, wanted, now)
+  require every obstacle in obstacles { obstacle.starts.overlaps(wanted) }
+  claim if studies_in_the_way(state, obstacles) returns entries {
+    (any entry in entries { entry.id == study_id }) == any id: Text, kind: ClashKind, start: Int {
+      state.visits.row(id)?.trip.study_id == study_id
+        and wanted.has(start)
+        and calendar.has_clash(state, trip, start, id, kind)
+    }
+  }
+
+  claim if studies_in_the_way(state, obstacles) returns entries {
+    (any entry in entries { entry.id == study_id and entry.trees.has(tree) })
+      == any id: Text, kind: ClashKind, start: Int {
+        state.visits.row(id)?.trip.study_id == study_id
+          and wanted.has(start)
+          and calendar.has_clash(state, trip, start, id, kind)
+          and Reason.clash(id, kind).involves(state, trip, tree)
+      }
+  }
+
+  prove every it in obstacles {
+    first = max(it.starts.from, wanted.from)
+    wanted.has(first) and it.starts.has(first) and it.reason.rules_out(state, trip, first, now)
+  }
+
+  prove every id: Text, kind: ClashKind, start: Int {
+    if state.visits.row(id)?.trip.study_id == study_id
+        and wanted.has(start)
+        and calendar.has_clash(state, trip, start, id, kind) {
+      Reason.clash(id, kind).rules_out(state, trip, start, now) and any it in obstacles {
+        it.reason == :clash(id, kind) and is_with(state, it, study_id)
+      }
+    }
+  }
 }
 
 // ## A refused booking
