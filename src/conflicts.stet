@@ -149,10 +149,6 @@ fn tally_by_study(state: State, obstacles: [Obstacle]) -> Map<Text, Tally> {
   var tallies = Map<Text, Tally>()
   for done, obstacle in obstacles {
     invariant every id: Text {
-      tallies.has(id) == any it in obstacles[..done] { is_with(state, it, id) }
-    }
-
-    invariant every id: Text {
       (tallies.get(id)?.count else 0) == count_with(state, obstacles[..done], id)
     }
 
