@@ -1,5 +1,6 @@
 import server/saved_state
 import ./clashes { Crane, Disturbance, Quiet, Wait }
+import ./conflicts
 import ./corrections { Record }
 import ./geometry { Bearing, Meters, Tenths }
 import ./seasons
@@ -157,6 +158,31 @@ fn Model.allows(self, visit: ModelVisit) -> Bool {
   visit.start > @now and Model { ..self, visits: @visits + [visit] }.is_sound()
 }
 
+fn Model.trees_harmed(self, one: ModelVisit, other: ModelVisit) -> List<Int> {
+  quiet = quiets[other.study] else return []
+  if one.study == other.study { return [] }
+  var harmed = List<Int>()
+  for minute in other.start - quiet.before..other.start + other.minutes + quiet.after {
+    harmed += other.trees.filter(it => @is_disturbed(@trees[it], minute, one))
+  }
+
+  harmed
+}
+
+// Each study that's in the visit's way at some start, with the trees concerned.
+fn Model.studies_in_the_way(self, visit: ModelVisit) -> Map<Text, Set<Text>> {
+  var found = Map<Text, Set<Text>>()
+  for start in 0..=40 {
+    new = ModelVisit { ..visit, start }
+    for other in @visits.filter(it => @harms(new, it) or @harms(it, new)) {
+      trees = @trees_harmed(new, other) + @trees_harmed(other, new)
+      found.get_or_insert("{other.study}", Set()).extend(trees.map(it => "{it}"))
+    }
+  }
+
+  found
+}
+
 fn bearing(degrees: Int) -> Bearing { Bearing(Tenths.units(degrees * 10)) }
 
 fn Model.write_records(self, edit state: State) {
@@ -222,7 +248,11 @@ fn search_and_book(edit state: State, edit model: Model, id: Str, asked: Asked) 
     cuttings_per_tree: if asked.activity == 2 { 2 } else { 0 },
   }
 
-  offered = search(state, trip, Span { from: 0, until: 40 + minutes }, model.now).workable
+  Options { workable: offered, obstacles: found } =
+    search(state, trip, Span { from: 0, until: 40 + minutes }, model.now)
+  named = conflicts.studies_in_the_way(state, found)
+  expect Map.of(named, it => (it.id, Set.of(it.trees))) == model.studies_in_the_way(visit)
+
   var allowed = List<Minute>()
   for start in 0..=40 {
     is_allowed = model.allows(ModelVisit { ..visit, start })

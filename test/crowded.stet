@@ -1,7 +1,7 @@
 // The store gives a change about a second, so the built server has to check a correction in that
 // time. This draws full calendars of several shapes, and makes each kind of correction to them.
 import exec
-import json
+import json { Json }
 import random
 import time
 import web
@@ -111,6 +111,17 @@ fn corrections() -> List<(Url, Text, Int)> {
   ]
 }
 
+data Retired is Json { visits_to_come: List<Text> }
+
+// Each of these reads the whole calendar.
+fn undo_records(api: web.Client, shape: Shape) {
+  _ = api.request("/trees/new", web.Request { method: "DELETE" })
+  listed = api.post_json<Retired>("/activities/watch/retire", `{}`).visits_to_come
+  if listed.size != shape.studies * shape.visits_per_study + 1 {
+    panic("the wrong visits were listed")
+  }
+}
+
 // Prints each correction that gets the wrong status, and returns how many did.
 pub fn count_wrong_answers(shape: Shape) -> Int {
   server = start(data_folder: "{shape.name}")
@@ -126,6 +137,7 @@ pub fn count_wrong_answers(shape: Shape) -> Int {
     }
   }
 
+  undo_records(api, shape)
   _ = exec.stop(server, :kill, 0s)
   wrong
 }

@@ -11,7 +11,14 @@ const most_trees = 30
 const most_visits = 1_000
 
 data Starts { first_start: Moment, last_start: Moment }
-data Found is Json { workable: List<Starts>, conflicts: List<json.RawJson>, conflict_count: Int }
+data InTheWay { id: Text, conflict_count: Int, trees: List<Text> }
+
+data Found is Json {
+  workable: List<Starts>,
+  conflicts: List<json.RawJson>,
+  conflict_count: Int,
+  studies_in_the_way: List<InTheWay>,
+}
 
 fn record_station(api: web.Client) {
   put(api, "/crane", `{"parking_bearing":340,"swing_reach":2,"swing_linger_minutes":10}`)
@@ -65,6 +72,11 @@ fn main() {
   if found.workable != [free] { panic("the wrong times were offered") }
   if found.conflicts.size != 200 or found.conflict_count != 5 * most_visits {
     panic("the wrong conflicts were listed")
+  }
+
+  trees = List.filled_by(most_trees, i => "{i}").sorted()
+  if found.studies_in_the_way != [InTheWay { id: busy, conflict_count: 5 * most_visits, trees }] {
+    panic("the wrong studies were named")
   }
 
   if book(api, other, free.first_start - 1m) { panic("a visit was booked too early") }
