@@ -1,6 +1,6 @@
 # Canopy Crane Quiet Time
 
-An HTTP service that books a rainforest research crane. It checks each visit, and the crane's swing on the way, against other studies' quiet periods. It answers with the times that would work, or with the trees and studies that are in the way. NOTES.md has the rules, and the questions that the spec left open.
+An HTTP service that books a rainforest research crane. It checks each visit, and the crane's swing on the way, against other studies' quiet periods. It answers with the times that would work, or with the trees and studies that are in the way. NOTES.md has the rules.
 
 ## Running it
 
@@ -74,7 +74,7 @@ Everything but logging in and `GET /healthz` needs a token, and anyone who has o
 | `POST /workable-times` | anyone | Finds the starts at which a visit would fit between `from` and `until` |
 | `POST /visits`, `DELETE /visits/:id` | its researcher or the manager | Books a visit, or cancels one that hasn't begun |
 | `GET /crane`, `/studies/:id`, `/visits/:id` | anyone | Shows one |
-| `GET /trees`, `/activities`, `/seasons`, `/studies`, `/visits` | anyone | Lists `items`. Pass `next` back as `?cursor=`. `/visits` is in order of time, and takes `?from=` |
+| `GET /trees`, `/activities`, `/seasons`, `/studies`, `/visits` | anyone | Lists `items`. Pass `next` back as `?cursor=`. A garbled cursor that can't be read gives the first page, and no error. `/visits` is in order of time, and takes `?from=` |
 
 - Bearings are degrees clockwise from north, and distances (from the mast) and reaches are meters, each to one decimal place. Times are RFC 3339, in whole minutes, and come back in UTC.
 - An activity `takes` `nothing`, `samples` or `cuttings`. Only the last has `cuttings_per_tree`.
@@ -85,11 +85,11 @@ Everything but logging in and `GET /healthz` needs a token, and anyone who has o
 - The reply to a PUT of a tree, an activity or a season has `added`, which is true just when the name was new.
 - **A typo in a name adds a record,** and leaves the one that you meant as it was. So does an invisible character. If you meant a correction and `added` is true, send it again under the right name, and remove the stray tree or season, or retire the stray activity. Removing a tree gets 409 `has_visits` while any visit names it, so cancel those first. Once one has begun, the tree stays for good.
 - What an activity takes can't change while a visit has it. If it's wrong, retire the activity, and record the right one under a new name. The reply's `visits_to_come` has the ids of all its visits that haven't begun, earliest first. They stay booked until they're canceled. From then on its record has `retired` true, and a booking or a search with it gets 409 `retired`.
-- A write that was saved isn't done again if it's repeated with the same `idempotency-key` header. It gets the first reply, or 409 `already_done` if it set a password. One that was refused is tried afresh.
+- A write that was saved isn't done again if it's repeated with the same `idempotency-key` header. It gets the first reply, or 409 `already_done` if it set a password or that reply was too large to keep, as with 50,000 `visits_to_come`. One that was refused is tried afresh.
 
 A visit has up to 30 trees and lasts up to 7 days. A disturbance lingers up to 90 days, and so may the quiet on each side of a visit. Distances go up to 1,000 m, and a search covers up to 366 days. A researcher has up to 1,000 studies, and a study up to 1,000 visits to come.
 
-With 5,000 visits to come, a booking or a year's search took under 0.05 s. A correction took under 0.1 s with 2,000 visits of 30 trees each, and 0.2 s with 20,000 visits of one tree. One that takes over a second gets 422, with nothing saved. That happened to a correction of the crane with 5,000 visits of 30 trees each, all made while about 1,000 trees needed quiet.
+With 5,000 visits of 30 trees each in its way, a booking or a year's search took under 0.1 s. With 50,000 such visits on the calendar, retiring an activity or removing a tree took under 0.2 s. A correction took under 0.1 s with 2,000 visits of 30 trees each, and 0.2 s with 20,000 visits of one tree. One that takes over a second gets 422, with nothing saved. That happened to a correction of the crane with 5,000 visits of 30 trees each, all made while about 1,000 trees needed quiet.
 
 ## What's proved
 
@@ -103,12 +103,17 @@ With 5,000 visits to come, a booking or a year's search took under 0.05 s. A cor
 - Only its researcher or the manager books or cancels a visit, or changes a study. Only the manager changes the station's records, or confirms a study.
 - A visit is only booked or canceled before it begins.
 - No tree, activity or season is added under another spelling of a name on record.
+- No visit is booked with a retired activity, and a retired activity never comes back.
+- A tree that a visit names is never removed.
 
 **Of the code that decides and explains:**
 
-- Once a request has passed the checks on its names, its study and its quota, the visit is booked exactly when it's in the future, the crane is free, it disturbs no other study's quiet period, no other study's visit disturbs its own, it samples no tree that's set aside, and any cuttings are inside a season and fit in what's left of each tree's count.
+- Once a request has passed the checks on its names, its activity, its study and its quota, the visit is booked exactly when it's in the future, the crane is free, it disturbs no other study's quiet period, no other study's visit disturbs its own, it samples no tree that's set aside, and any cuttings are inside a season and fit in what's left of each tree's count.
 - A search offers exactly the starts in its window that pass those same checks.
 - Each conflict of a search or a booking is real at every start that it gives, and names exactly the trees concerned. A clash names the visit in the way and its study. Every reason that rules out a start is found, and the first 200 conflicts are listed.
+- The studies in the way are exactly those with a visit that clashes at a start that was asked about, each with exactly the trees concerned. Each counts all the conflicts that name it. Studies and trees come once each, in order.
+- An activity's visits to come are exactly those that haven't begun, earliest first.
+- A tree is only found to have visits if one names it.
 - A correction is refused as stranding visits only if it would break a rule above, and each visit that's found really would. It may not find them all. A season's dates are refused only if they'd break a rule above, and its removal only if it has cuttings.
 - Turning the whole site by any angle doesn't change which trees a swing or work reaches, so north isn't special. A swing always reaches the trees under it, and work the tree that it's in.
 
@@ -123,4 +128,4 @@ With 5,000 visits to come, a booking or a year's search took under 0.05 s. A cor
 
 The quotas on studies and visits are checked at run time, before each change is saved (src/rules.stet). So are the rules above, apart from the one on spelling, as a second defense. It's only tested that those checks never refuse a fair change.
 
-Also only tested are: that a route passes on the trees, times and amounts that it was sent, and saves a correction that isn't refused; putting workable times, conflicts and stranded visits into a reply, and `conflict_count`; reading and writing JSON; accounts; requests that race; that a correction is quick enough on a full calendar; and crashes and disk faults. Searches, bookings, corrections and changes to seasons are also compared with a plain model.
+Also only tested are: that a route passes on the trees, times and amounts that it was sent, and saves a correction, a retirement or a removal that isn't refused; that a search with a retired activity is refused; putting workable times, conflicts, studies, visits to come and stranded visits into a reply, and its own `conflict_count` and `added`; that `GET /trees` has the same order as `studies_in_the_way`; reading and writing JSON; accounts; requests that race; that a correction is quick enough on a full calendar; and crashes and disk faults. Searches, bookings, corrections and changes to seasons are also compared with a plain model.

@@ -112,6 +112,7 @@ test "researchers read the crane, the activities and the trees, a page at a time
     first = ann.get("/trees?limit=1")
     expect first.text_at("items.0.name") == "fig"
     expect ann.get("/trees?cursor={first.text_at("next")}").text_at("items.0.name") == "palm"
+    expect ann.get("/trees?limit=1&cursor=garbled").body == first.body
   })
 }
 
