@@ -89,7 +89,7 @@ Everything but logging in and `GET /healthz` needs a token, and anyone who has o
 
 A visit has up to 30 trees and lasts up to 7 days. A disturbance lingers up to 90 days, and so may the quiet on each side of a visit. Distances go up to 1,000 m, and a search covers up to 366 days. A researcher has up to 1,000 studies, and a study up to 1,000 visits to come.
 
-With 5,000 visits of 30 trees each in its way, a booking or a year's search took under 0.1 s. With 50,000 such visits on the calendar, retiring an activity or removing a tree took under 0.2 s. A correction took under 0.1 s with 2,000 visits of 30 trees each, and 0.2 s with 20,000 visits of one tree. One that takes over a second gets 422, with nothing saved. That happened to a correction of the crane with 5,000 visits of 30 trees each, all made while about 1,000 trees needed quiet.
+With 5,000 visits of 30 trees each in its way, a booking or a year's search took about 0.1 s. With 50,000 such visits on the calendar, retiring an activity or removing a tree took under 0.3 s. A correction took under 0.1 s with 2,000 visits of 30 trees each, and 0.2 s with 20,000 visits of one tree. One that takes over a second gets 422, with nothing saved. That happened to a correction of the crane with 5,000 visits of 30 trees each, all made while about 1,000 trees needed quiet.
 
 ## What's proved
 
