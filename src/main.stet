@@ -14,12 +14,14 @@ import ./records
 import ./state { database, manager_role }
 import ./studies
 import ./visits
+import ./zones
 
 fn add_routes(edit router: http.Router<Text>) {
   accounts.add_routes(edit router)
   records.add_routes(edit router)
   studies.add_routes(edit router)
   visits.add_routes(edit router)
+  zones.add_routes(edit router)
   router.health("/healthz", () => true)
 }
 

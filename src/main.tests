@@ -972,6 +972,138 @@ test "studies and their trees are in the order of the list of trees, and namesak
   })
 }
 
+// ## Quiet zones
+
+// The crane swings over the nest on its way to the fig or the palm, but not to the oak. Drilling
+// the fig reaches the nest. No study needs quiet around its visits.
+fn open_glade() -> Grove {
+  manager = log_in("manager")
+  put_record(manager, "/crane", `{"parking_bearing":340,"swing_reach":2,"swing_linger_minutes":10}`)
+  put_record(manager, "/trees/nest", tree_at(0, is_set_aside: true))
+  put_record(manager, "/trees/fig", tree_at(30))
+  put_record(manager, "/trees/palm", tree_at(60).replace(":40", ":35"))
+  put_record(manager, "/trees/oak", tree_at(300).replace(":40", ":30"))
+  put_record(manager, "/activities/watch", taking_nothing(3, 0))
+  put_record(manager, "/activities/drill", taking_nothing(25, 240))
+  Grove {
+    manager,
+    birds: with_study(manager, "ann", `{"name":"birds"}`),
+    frogs: with_study(manager, "cy", `{"name":"frogs"}`),
+    leaves: with_study(manager, "bo", `{"name":"leaves"}`),
+  }
+}
+
+fn Researcher.zone(self, trees: List<Text>, start: Str, minutes: Int) -> json.Writer {
+  json.object().put("study", @study).put("trees", trees).put("start", start).put("minutes", minutes)
+}
+
+fn Researcher.propose(self, trees: List<Text>, start: Str, minutes: Int, days: Int = 1) -> Reply {
+  @client.post("/quiet-zones", @zone(trees, start, minutes).put("days", days).finish())
+}
+
+fn Researcher.propose_dawn(self) -> Reply {
+  @propose(["nest"], in_2040("03-01T09:00"), 120, days: 3)
+}
+
+fn path_of(zone: Reply) -> Text { "/quiet-zones/{zone.text_at("id")}" }
+
+test "anyone reads a zone, and zones are listed by start, a page at a time" {
+  with_server(() => {
+    Grove { manager, birds, leaves, .. } = open_glade()
+    dawn = birds.propose_dawn()
+    expect dawn.status() == 201
+    expect dawn.body.replace(dawn.text_at("id"), "ID").replace(birds.study, "BIRDS")
+      == `{"id":"ID","study":"BIRDS","trees":["nest"],"start":"2040-03-01T09:00:00.000Z",`
+        + `"minutes":120,"days":3,"confirmed":false}`
+    expect leaves.client.get(path_of(dawn)).body == dawn.body
+    expect anonymous().get(path_of(dawn)).status() == 401
+
+    earlier =
+      manager.post("/quiet-zones", birds.zone(["oak", "fig"], tomorrow("09:00"), 1).finish())
+    expect earlier.int_at("days") == 1 and earlier.json_at("trees") == `["oak","fig"]`
+    first = leaves.client.get("/quiet-zones?limit=1")
+    expect first.text_at("items.0.id") == earlier.text_at("id")
+    second = leaves.client.get("/quiet-zones?cursor={first.text_at("next")}")
+    expect second.text_at("items.0.id") == dawn.text_at("id") and second.json_at("next") == "null"
+  })
+}
+
+test "a zone keeps its tree and its study, until its researcher or the manager removes it" {
+  with_server(() => {
+    Grove { manager, birds, leaves, .. } = open_glade()
+    expect Researcher { ..leaves, study: birds.study }.propose_dawn().status() == 403
+    for client in [birds.client, manager] {
+      dawn = birds.propose_dawn()
+      expect refusal(manager.delete("/trees/nest")) == "409 has_zones"
+      expect refusal(client.delete("/studies/{birds.study}")) == "409 has_zones"
+
+      booked = birds.book("watch", "nest", "12:00")
+      expect refusal(manager.delete("/trees/nest")) == "409 has_visits"
+      expect refusal(client.delete("/studies/{birds.study}")) == "409 has_visits"
+      expect cancel(client, booked).status() == 204
+
+      expect leaves.client.delete(path_of(dawn)).status() == 403
+      expect client.delete(path_of(dawn)).status() == 204
+      expect client.delete(path_of(dawn)).status() == 404
+      expect client.get(path_of(dawn)).status() == 404
+    }
+
+    expect manager.delete("/trees/nest").status() == 204
+    expect birds.client.delete("/studies/{birds.study}").status() == 204
+  })
+}
+
+test "a proposal that's wrong is refused with its field, and so is an unconfirmed study's" {
+  with_server(() => {
+    Grove { birds, .. } = open_glade()
+    good = birds.zone(["nest", "fig"], in_2040("03-01T09:00"), 120).put("days", 2).finish()
+    for (field, right, wrong) in [
+      ("study", birds.study[..], "nothing"),
+      ("trees[1]", `"fig"`, `"teak"`),
+      ("trees", `"fig"`, `"nest"`),
+      ("trees", `"nest","fig"`, ""),
+      ("start", "09:00:00", "09:00:30"),
+      ("minutes", ":120", ":0"),
+      ("minutes", ":120", ":1440"),
+      ("minutes", `:120,"days":2`, ":527041"),
+      ("days", `"days":2`, `"days":0`),
+      ("days", `"days":2`, `"days":367`),
+    ] {
+      refused = birds.client.post("/quiet-zones", good.replace(right, wrong))
+      expect refused.status() == 400 and refused.text_at("field") == field
+    }
+
+    expect birds.propose(["nest"], "9000-01-01T00:00:00Z", 1_439, days: 366).status() == 201
+    unconfirmed = birds.client.post("/studies", `{"name":"ants"}`).text_at("id")
+    expect refusal(Researcher { ..birds, study: unconfirmed }.propose_dawn()) == "409 not_confirmed"
+  })
+}
+
+test "a zone is proposed only if some of its quiet comes after the present minute" {
+  with_server(() => {
+    Grove { birds, .. } = open_glade()
+    expect refusal(birds.propose(["nest"], "2020-03-01T09:00:00Z", 120, days: 3)) == "409 is_over"
+    wait(day)
+    expect refusal(birds.propose(["nest"], tomorrow("08:00"), 61)) == "409 is_over"
+    expect birds.propose(["nest"], tomorrow("08:00"), 62).status() == 201
+    expect birds.propose(["nest"], tomorrow("08:00"), 1, days: 2).status() == 201
+  })
+}
+
+test "a study has at most 100 zones, counting those that are over" {
+  with_server(() => {
+    Grove { birds, frogs, .. } = open_glade()
+    over = birds.propose(["nest"], tomorrow("08:00"), 1)
+    wait(day)
+    for _ in 0..99 { expect birds.propose_dawn().status() == 201 }
+    expect conflict_message(birds.propose_dawn()) == "The study has too many zones."
+    expect frogs.propose_dawn().status() == 201
+
+    expect birds.client.delete(path_of(over)).status() == 204
+    expect birds.propose_dawn().status() == 201
+  })
+}
+
 // ## Callers at once, and failures
 
 fn count_of(statuses: [Int], wanted: Int) -> Int { statuses.count(it => it == wanted) }
@@ -1096,6 +1228,7 @@ fn set_up_customer(name: Str) -> Customer {
   start =
     researcher.client.post("/workable-times", asked.finish()).text_at("workable.0.first_start")
   expect researcher.cut(["fig", "palm"], 2, start[11..16]).status() == 201
+  expect researcher.propose(["palm"], tomorrow("20:00"), 60, days: 2).status() == 201
 
   put_record(manager, "/seasons/dry", season(tomorrow("23:00"), tomorrow("23:30")))
   expect manager.delete("/seasons/dry").status() == 204

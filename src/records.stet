@@ -144,6 +144,10 @@ fn remove_tree(manager: Staff<Text>, request: Request, name: Name) -> Response {
       fail error.conflict("a visit names the tree", code: "has_visits")
     }
 
+    if state.is_in_a_zone(name) {
+      fail error.conflict("a quiet zone names the tree", code: "has_zones")
+    }
+
     state.trees.remove(name)
     http.empty(204)
   })

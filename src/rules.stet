@@ -56,6 +56,43 @@ fn visit_rules(before: State, after: State, edit tx: Tx) {
   )
 }
 
+fn zone_rules(before: State, after: State, edit tx: Tx) {
+  State { trees, studies, zones, .. } = after
+
+  is_confirmed = zones.all_new_values(
+    before.zones,
+    zone => zone.study_id,
+    id => studies.get(id)?.is_confirmed == true,
+  )
+    and studies.all_changes(before.studies, (id, _, study) => {
+      study?.is_confirmed == true or not after.has_zones(id)
+    })
+
+  tx.guard_rule("only a confirmed study has zones", is_confirmed)
+
+  has_its_trees = zones.all_new_values(
+    before.zones,
+    zone => zone.trees,
+    names => names.all(name => trees.has(name)),
+  )
+    and trees.all_changes(before.trees, (name, _, row) => {
+      row is not none or not after.is_in_a_zone(name)
+    })
+
+  tx.guard_rule("a zone's trees are on record", has_its_trees)
+
+  within_quota = zones.all_new_values(
+    before.zones,
+    zone => zone.study_id,
+    id => zones.count_by(it => it.study, id) <= 100,
+  )
+  tx.guard_rule(
+    "a study has at most 100 zones",
+    within_quota,
+    message: "The study has too many zones.",
+  )
+}
+
 fn clash_rules(before: State, after: State, edit tx: Tx) {
   State { trees, activities, visits, .. } = after
   now = clashes.minute_of(tx.now)
@@ -194,4 +231,23 @@ fn keeps_visited_trees(before: State, after: State) -> Bool {
     before.trees,
     (name, _, row) => row is not none or not before.is_visited(name),
   )
+}
+
+fn changes_own_zones(before: State, after: State, tx: Tx) -> Bool {
+  (was, zones) = (before.zones, after.zones)
+  zones.all_old_rows(was, it => before.may_act_for(tx, it.study_id))
+    and zones.all_new_values(was, it => it.study_id, id => before.may_act_for(tx, id))
+}
+
+fn confirms_no_zone(before: State, after: State) -> Bool {
+  after.zones.all_new_values(before.zones, it => it.is_confirmed, it => not it)
+}
+
+// The manager confirms just what was proposed, and that's all that ever changes.
+fn edits_no_zone(before: State, after: State) -> Bool {
+  after.zones.all_changes(before.zones, (_, was, row) => match (was, row) {
+    (some(earlier), some(later)) => later == earlier
+      or later == Zone { ..earlier, is_confirmed: true }
+    else => true
+  })
 }

@@ -9,6 +9,7 @@ import ./corrections
 import ./geometry { Position }
 import ./promises
 import ./sampling
+import ./schedules { Schedule }
 import ./spans { Span }
 
 // Researchers have role 0.
@@ -89,6 +90,21 @@ pub VisitIndexes is store.Indexes<Text, Visit> {
   }
 }
 
+// Trees that a study needs quiet, with nobody in the basket. It protects nothing until it's
+// confirmed.
+pub data Zone { study_id: Text, trees: TreeNames, schedule: Schedule, is_confirmed: Bool = false }
+
+pub fn Zone.includes(self, tree: Str) -> Bool { @trees.any(name => name == tree) }
+
+pub data ZoneIndexes { start: store.Index<Int>, study: store.Index<Text> }
+
+pub ZoneIndexes is store.Indexes<Text, Zone> {
+  fn add_keys(edit self, _id: Text, zone: Zone) {
+    @start.add(zone.schedule.start)
+    @study.add(zone.study_id)
+  }
+}
+
 pub type State {
   pub crane: Crane? = none,
   pub trees: store.Table<Text, Tree> = store.Table(),           // by name
@@ -96,13 +112,14 @@ pub type State {
   pub seasons: store.Table<Text, Season> = store.Table(),       // by name
   pub studies: store.Table<Text, Study, store.InMemory, StudyIndexes> = store.Table(),
   pub visits: store.Table<Text, Visit, store.InMemory, VisitIndexes> = store.Table(),
+  pub zones: store.Table<Text, Zone, store.InMemory, ZoneIndexes> = store.Table(),
 }
 
 pub State is store.Tables
 
 pub const database = saved_state.Database<State>.new()
 
-// A trip's names are checked as it comes in, and nothing that a visit names is ever removed.
+// Names are checked as they come in, and nothing that a visit or a zone names is ever removed.
 pub fn State.tree(self, name: Str) -> Tree { @trees.get(name) else panic("a trip's trees exist") }
 
 pub fn State.activity(self, name: Str) -> Activity {
@@ -142,12 +159,24 @@ pub fn State.is_visited(self, tree: Str) -> Bool {
   false
 }
 
+pub fn State.has_zones(self, study_id: Str) -> Bool {
+  @zones.count_by(it => it.study, study_id) > 0
+}
+
+pub fn State.is_in_a_zone(self, tree: Str) -> Bool {
+  for row in @zones.all() {
+    if row.value().includes(tree) { return true }
+  }
+
+  false
+}
+
 pub State is saved_state.Stored {
   keeps_members = true
 
   fn rules(before: State, after: State, edit tx: Tx) {
     // A new table won't compile until it's listed here, as a reminder to give it rules.
-    State { crane: _, trees: _, activities: _, seasons: _, studies: _, visits: _ } = after
+    State { crane: _, trees: _, activities: _, seasons: _, studies: _, visits: _, zones: _ } = after
 
     kept_quiet =
       tx.keeps_rule("the quiet that a study needs never changes", keeps_quiet(before, after))
@@ -192,9 +221,22 @@ pub State is saved_state.Stored {
     kept_confirming = tx.keeps_rule("only the manager confirms a study", may_confirm)
     proved require kept_confirming
 
+    is_own_zone = changes_own_zones(before, after, tx)
+    kept_own_zones =
+      tx.keeps_rule("only its researcher or the manager proposes or removes a zone", is_own_zone)
+    proved require kept_own_zones
+
+    may_confirm_zone = is_manager or confirms_no_zone(before, after)
+    kept_confirming_zones = tx.keeps_rule("only the manager confirms a zone", may_confirm_zone)
+    proved require kept_confirming_zones
+
+    kept_zones = tx.keeps_rule("a zone is never edited", edits_no_zone(before, after))
+    proved require kept_zones
+
     season_rules(before, after, edit tx)
     study_rules(before, after, edit tx)
     visit_rules(before, after, edit tx)
+    zone_rules(before, after, edit tx)
     clash_rules(before, after, edit tx)
     sampling_rules(before, after, edit tx)
 

@@ -290,3 +290,62 @@ test "a season is only reopened within its trees' counts" {
   expect broken_rule_from(overcut, "manager", state => add_season(edit state, "wet", 2_000, 9_500))
     == "a season is only reopened within its trees' counts"
 }
+
+// ## Quiet zones
+
+// The fig is quiet from minute 6,000 to 6,100, and again a day later.
+fn zone_of(study_id: Str, is_confirmed: Bool = false) -> Zone {
+  schedule = Schedule { start: 6_000, minutes: 100, days: 2 }
+  Zone { study_id, trees: ["fig"], schedule, is_confirmed }
+}
+
+fn propose_zone(edit state: State) { state.zones.put("dawn", zone_of("bo")) }
+
+fn confirm_zone(edit state: State) { state.zones.put("dawn", zone_of("bo", is_confirmed: true)) }
+
+fn remove_zone(edit state: State) { state.zones.remove("dawn") }
+
+test "only its researcher or the manager proposes or removes a zone" {
+  rule = "only its researcher or the manager proposes or removes a zone"
+  allowed = each("bo", "manager")
+  expect broken_rule(allowed, propose_zone) is none
+  expect broken_rule_from(confirm_zone, allowed, remove_zone) is none
+  expect broken_rule("ann", propose_zone) == rule
+  expect broken_rule_from(confirm_zone, "ann", remove_zone) == rule
+}
+
+test "only the manager confirms a zone" {
+  rule = "only the manager confirms a zone"
+  expect broken_rule_from(propose_zone, "manager", confirm_zone) is none
+  expect broken_rule_from(propose_zone, "bo", confirm_zone) == rule
+  expect broken_rule("bo", confirm_zone) == rule
+}
+
+test "a zone is never edited" {
+  edited = each(zone_of("bo"), zone_of("ann", is_confirmed: true))
+  expect broken_rule_from(confirm_zone, "manager", state => state.zones.put("dawn", edited))
+    == "a zone is never edited"
+}
+
+test "only a confirmed study has zones" {
+  rule = "only a confirmed study has zones"
+  expect broken_rule("cy", state => state.zones.put("new", zone_of("cy"))) == rule
+  expect broken_rule_from(propose_zone, "bo", state => state.studies.remove("bo")) == rule
+}
+
+fn propose_palm(edit state: State) {
+  state.zones.put("palm", Zone { ..zone_of("bo"), trees: ["fig", "palm"] })
+}
+
+test "a zone's trees are on record" {
+  rule = "a zone's trees are on record"
+  expect broken_rule("bo", propose_palm) == rule
+  expect broken_rule_from(
+    state => {
+      state.trees.put("palm", fig)
+      propose_palm(edit state)
+    },
+    "manager",
+    state => state.trees.remove("palm"),
+  ) == rule
+}

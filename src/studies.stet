@@ -77,6 +77,10 @@ fn withdraw(caller: SignedIn<Text>, request: Request, id: Str) -> Response {
       fail error.conflict("the study has visits", code: "has_visits")
     }
 
+    if state.has_zones(id) {
+      fail error.conflict("the study has quiet zones", code: "has_zones")
+    }
+
     state.studies.remove(id)
     http.empty(204)
   })

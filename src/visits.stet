@@ -8,7 +8,7 @@ import ./calendar
 import ./clashes { Length, minutes_per_day }
 import ./conflicts { Conflict, StudyInTheWay }
 import ./spans { Span }
-import ./state { Cuttings, database, Name, State, TreeNames, Trip, Visit }
+import ./state { Cuttings, database, Name, State, Study, TreeNames, Trip, Visit }
 import ./wire { Listing, PageSize, WholeMinute }
 
 pub fn add_routes(edit router: http.Router<Text>) {
@@ -73,17 +73,27 @@ fn show(_: SignedIn<Text>, id: Str) -> VisitView {
 
 // ## Booking
 
-fn unknown(field: Str) -> error.Error {
+pub fn unknown(field: Str) -> error.Error {
   error.with_field(error.bad_request("that isn't on record", code: "unknown"), field)
+}
+
+pub fn check_trees(state: State, trees: TreeNames) {
+  for index, name in trees {
+    if not state.trees.has(name) { fail unknown("trees[{index}]") }
+  }
+}
+
+pub fn check_confirmed(study: Study) {
+  if not study.is_confirmed {
+    fail error.conflict("the manager hasn't confirmed this study", code: "not_confirmed")
+  }
 }
 
 // Refuses a trip that's wrong at any time, whatever else is booked.
 fn check_trip(state: State, trip: Trip) {
   study = state.studies.get(trip.study_id) else fail unknown("study")
   activity = state.activities.get(trip.activity) else fail unknown("activity")
-  for index, name in trip.trees {
-    if not state.trees.has(name) { fail unknown("trees[{index}]") }
-  }
+  check_trees(state, trip.trees)
 
   if (activity.takes is :cuttings) != (trip.cuttings_per_tree > 0) {
     problem =
@@ -95,10 +105,7 @@ fn check_trip(state: State, trip: Trip) {
     fail error.conflict("the manager has retired this activity", code: "retired")
   }
 
-  if not study.is_confirmed {
-    fail error.conflict("the manager hasn't confirmed this study", code: "not_confirmed")
-  }
-
+  check_confirmed(study)
   if state.crane is none {
     fail error.conflict("the manager hasn't recorded the crane's swing", code: "no_crane")
   }
