@@ -1,10 +1,11 @@
 // What stands in the way of a trip, given all that's stored.
-import ./clashes { ClashKind, longest_visit, longest_wait, Minute, Place, Plan }
+import ./areas { Area }
+import ./clashes { Cause, ClashKind, longest_visit, longest_wait, Minute, Place, Plan }
 import ./geometry { Position }
 import ./promises
 import ./sampling
 import ./spans { Span }
-import ./state { State, Trip, Visit }
+import ./state { State, Trip, Visit, Zone }
 
 pub type Reason =
   | in_the_past
@@ -221,6 +222,35 @@ pub fn visits_in_the_way(state: State, trip: Trip, wanted: Span) -> List<Obstacl
     found += clashes.find(crane, new, wanted, plan(state, booked.trip), booked.start).map(clash => {
       Obstacle { reason: :clash(id, clash.kind), trees: clash.trees, starts: clash.starts }
     })
+  }
+
+  found
+}
+
+// ## Quiet zones
+
+// Zones keep only names too.
+pub fn area(state: State, zone: Zone) -> Area {
+  places = zone.trees.map(name => Place { tree: name, position: state.tree(name).position })
+  Area { study: zone.study_id, places, schedule: zone.schedule }
+}
+
+// A visit that disturbs a zone, and the zone's trees that it disturbs, in order.
+pub data Intruder { visit_id: Text, trees: List<Text> }
+
+// Earliest first, whether or not they've begun.
+pub fn intruders(state: State, zone: Zone, now: Int) -> List<Intruder> {
+  crane = state.crane else return []  // Nothing is booked without one.
+  quiet = area(state, zone)
+  to_come = Span { from: max(zone.schedule.start, now), until: zone.schedule.end() }
+  var found = List<Intruder>()
+  for (id, visit) in visits_near(state, to_come) {
+    booked = plan(state, visit.trip)
+    trees =
+      Cause.all.flat_map(cause => quiet.trees_disturbed(crane, cause, booked, visit.start, now))
+    if not trees.is_empty() {
+      found.push(Intruder { visit_id: id, trees: Set.of(trees).keys().sorted() })
+    }
   }
 
   found

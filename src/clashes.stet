@@ -85,9 +85,15 @@ pub spec fn can_both_go(crane: Crane, a: Plan, a_start: Int, b: Plan, b_start: I
 
 // ## The same rule, a cause and a tree at a time
 
-// Whether this one of `b`'s trees is within reach of visit `a`.
-spec fn reaches_tree_of(crane: Crane, a: Plan, cause: Cause, b: Plan, tree: Str) -> Bool {
-  any place in b.places {
+// Whether this tree is one of `places`, and is within reach of visit `a`.
+pub spec fn reaches_tree_of(
+  crane: Crane,
+  a: Plan,
+  cause: Cause,
+  places: [Place],
+  tree: Str,
+) -> Bool {
+  any place in places {
     place.tree == tree and is_reached(crane, a, cause, place.position)
   }
 }
@@ -128,8 +134,8 @@ pub spec fn has_clash(
 pub spec fn involves(crane: Crane, kind: ClashKind, new: Plan, booked: Plan, tree: Str) -> Bool {
   match kind {
     :crane_in_use => false
-    :disturbs(cause) => reaches_tree_of(crane, new, cause, booked, tree)
-    :is_disturbed(cause) => reaches_tree_of(crane, booked, cause, new, tree)
+    :disturbs(cause) => reaches_tree_of(crane, new, cause, booked.places, tree)
+    :is_disturbed(cause) => reaches_tree_of(crane, booked, cause, new.places, tree)
   }
 }
 
@@ -163,13 +169,13 @@ fn Plan.swing_reaches(self, crane: Crane, tree: Position) -> Bool {
   Swing { from, to: crane.parking }.comes_within(crane.swing.reach, tree)
 }
 
-// The names of `other`'s trees that this visit reaches.
-fn Plan.trees_reached(self, crane: Crane, cause: Cause, other: Plan) -> List<Text> {
+// The names of the trees among `others` that this visit reaches.
+pub fn Plan.trees_reached(self, crane: Crane, cause: Cause, others: [Place]) -> List<Text> {
   claim every name: Text {
-    result.has(name) == reaches_tree_of(crane, self, cause, other, name)
+    result.has(name) == reaches_tree_of(crane, self, cause, others, name)
   }
 
-  other.places.filter(place => @reaches(crane, cause, place.position)).map(place => place.tree)
+  others.filter(place => @reaches(crane, cause, place.position)).map(place => place.tree)
 }
 
 pub fn Plan.time_in_crane(self, start: Minute) -> Span {
@@ -246,7 +252,7 @@ pub fn find(
     if booked.quiet_period(booked_start) is some(quiet) {
       starts = starts_meeting(new.time_disturbing(crane, cause, 0), quiet)
       if starts.overlaps(wanted) {
-        trees = new.trees_reached(crane, cause, booked)
+        trees = new.trees_reached(crane, cause, booked.places)
         if not trees.is_empty() { found.push(Clash { kind: :disturbs(cause), trees, starts }) }
       }
     }
@@ -254,7 +260,7 @@ pub fn find(
     if new.quiet_period(0) is some(quiet) {
       starts = starts_meeting(quiet, booked.time_disturbing(crane, cause, booked_start))
       if starts.overlaps(wanted) {
-        trees = booked.trees_reached(crane, cause, new)
+        trees = booked.trees_reached(crane, cause, new.places)
         if not trees.is_empty() {
           found.push(Clash { kind: :is_disturbed(cause), trees, starts })
         }

@@ -5,7 +5,7 @@ import ./calendar { Obstacle, Reason }
 import ./clashes { Cause, ClashKind }
 import ./corrections { Stranded }
 import ./spans { Span }
-import ./state { State, Trip }
+import ./state { State, Trip, Zone }
 import ./wire
 
 // A long search can meet thousands, so a reply has this many, and a count of them all.
@@ -288,6 +288,20 @@ pub fn refuse(state: State, obstacles: [Obstacle]) -> Response {
   }
 
   http.json(409, json.encode(refusal))
+}
+
+// ## The visits that disturb a zone
+
+pub data VisitInTheWay { visit: Text, study: StudyName, trees: List<Text> }
+pub VisitInTheWay is Json
+
+// This is never cut short either.
+pub fn visits_in_the_way(state: State, zone: Zone, now: Int) -> List<VisitInTheWay> {
+  calendar.intruders(state, zone, now).map(it => VisitInTheWay {
+    visit: it.visit_id,
+    study: study_of(state, it.visit_id),
+    trees: it.trees,
+  })
 }
 
 // ## The manager's corrections

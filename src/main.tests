@@ -1014,7 +1014,7 @@ test "anyone reads a zone, and zones are listed by start, a page at a time" {
     expect dawn.status() == 201
     expect dawn.body.replace(dawn.text_at("id"), "ID").replace(birds.study, "BIRDS")
       == `{"id":"ID","study":"BIRDS","trees":["nest"],"start":"2040-03-01T09:00:00.000Z",`
-        + `"minutes":120,"days":3,"confirmed":false}`
+        + `"minutes":120,"days":3,"confirmed":false,"visits_in_the_way":[]}`
     expect leaves.client.get(path_of(dawn)).body == dawn.body
     expect anonymous().get(path_of(dawn)).status() == 401
 
@@ -1101,6 +1101,35 @@ test "a study has at most 100 zones, counting those that are over" {
 
     expect birds.client.delete(path_of(over)).status() == 204
     expect birds.propose_dawn().status() == 201
+  })
+}
+
+// Each as its visit's id and a few words, such as "leaves fig nest".
+fn visits_in(reply: Reply) -> List<(Text, Text)> {
+  json.parse(reply.body).at("visits_in_the_way").items().map(it => {
+    trees = it.at("trees").decode<List<Text>>()
+    (it.at("visit").text(), "{it.at("study").at("name").text()} {trees.join(" ")}")
+  })
+}
+
+test "a zone shows the other studies' visits that disturb it, earliest first, and afresh" {
+  with_server(() => {
+    Grove { birds, frogs, leaves, .. } = open_glade()
+    swings_over = frogs.book_at("watch", ["palm"], in_2040("03-03T10:59"))
+    lingers = leaves.book_at("drill", ["palm"], in_2040("03-02T04:01"))  // Its swing doesn't.
+    expect leaves.book_at("drill", ["palm"], in_2040("03-01T04:00")).status() == 201
+    expect leaves.book_at("watch", ["oak"], in_2040("03-01T09:00")).status() == 201
+    expect birds.book_at("watch", ["nest"], in_2040("03-01T10:00")).status() == 201
+
+    zone = birds.propose(["palm", "nest", "fig"], in_2040("03-01T09:00"), 120, days: 3)
+    later = (swings_over.text_at("id"), Text("frogs fig nest palm"))
+    expect visits_in(zone) == [(lingers.text_at("id"), "leaves fig palm"), later]
+    expect zone.json_at("visits_in_the_way.0.study").replace(leaves.study, "ID")
+      == `{"id":"ID","name":"leaves","researcher":"bo"}`
+
+    expect cancel(leaves.client, lingers).status() == 204
+    expect visits_in(frogs.client.get(path_of(zone))) == [later]
+    expect not frogs.client.get("/quiet-zones").contains("visits_in_the_way")
   })
 }
 

@@ -1,5 +1,6 @@
 // When a quiet zone needs its quiet.
 import ./clashes { Minute, minutes_per_day }
+import ./spans { Span }
 
 pub type QuietLength = Int
   where 1 <= it <= 366 * minutes_per_day, "must be from 1 minute to 366 days"
@@ -15,3 +16,29 @@ pub fn Schedule.end(self) -> Int { @start + (@days - 1) * minutes_per_day + @min
 
 // Only the quiet from the next minute on ever counts.
 pub fn Schedule.is_over(self, now: Int) -> Bool { @end() <= now + 1 }
+
+// What's still to come of one repeat, which may be nothing. The first is on day 0.
+pub fn Schedule.repeat(self, day: Int, now: Int) -> Span {
+  begins = @start + day * minutes_per_day
+  Span { from: max(begins, now + 1), until: begins + @minutes }
+}
+
+// The first day whose repeat overlaps the span, and the day after the last.
+fn Schedule.days_during(self, span: Span, now: Int) -> (Int, Int) {
+  from = max(span.from, now + 1)
+  if span.until <= from { return (0, 0) }
+  ended = (from - @start - @minutes).floor_div(minutes_per_day) + 1
+  begun = (span.until - 1 - @start).floor_div(minutes_per_day) + 1
+  (max(ended, 0), min(begun, @days))
+}
+
+pub fn Schedule.needs_quiet_during(self, span: Span, now: Int) -> Bool {
+  (first, after_last) = @days_during(span, now)
+  first < after_last
+}
+
+pub fn Schedule.repeats_during(self, span: Span, now: Int) -> List<Span> {
+  (first, after_last) = @days_during(span, now)
+  if after_last <= first { return [] }
+  List.filled_by(after_last - first, i => @repeat(first + i, now))
+}

@@ -1,12 +1,14 @@
 // The routes for quiet zones, which keep trees quiet with nobody in the basket.
 import error
+import format { Flat }
 import json { Json }
 import server/http { Request, Response, SignedIn }
 import server/verbs { Verbs }
 import ./access
 import ./clashes { minutes_per_day }
+import ./conflicts { VisitInTheWay }
 import ./schedules { Days, QuietLength, Schedule }
-import ./state { database, TreeNames, Zone }
+import ./state { database, State, TreeNames, Zone }
 import ./visits
 import ./wire { Listing, Paging, WholeMinute }
 
@@ -40,6 +42,13 @@ fn view(id: Str, zone: Zone) -> ZoneView {
   }
 }
 
+data FullView is Json { zone: Flat<ZoneView>, visits_in_the_way: List<VisitInTheWay> }
+
+fn full_view(state: State, id: Str, zone: Zone, now: Int) -> FullView {
+  visits_in_the_way = conflicts.visits_in_the_way(state, zone, now)
+  FullView { zone: Flat(view(id, zone)), visits_in_the_way }
+}
+
 fn list(_: SignedIn<Text>, request: Request, paging: Paging) -> Listing<ZoneView> {
   database.read(request, state => {
     rows = state.zones.all_by(it => it.start)
@@ -47,8 +56,9 @@ fn list(_: SignedIn<Text>, request: Request, paging: Paging) -> Listing<ZoneView
   })
 }
 
-fn show(_: SignedIn<Text>, request: Request, id: Str) -> ZoneView {
-  database.read(request, state => view(id, error.found(state.zones.get(id))))
+fn show(_: SignedIn<Text>, request: Request, id: Str) -> FullView {
+  now = clashes.minute_of(Clock.now())
+  database.read(request, state => full_view(state, id, error.found(state.zones.get(id)), now))
 }
 
 data NewZone is Json {
@@ -78,7 +88,7 @@ fn propose(caller: SignedIn<Text>, request: Request, new: NewZone) -> Response {
 
     id = tx.new_id()
     state.zones.insert(id, zone)
-    http.json_of(201, view(id, zone))
+    http.json_of(201, full_view(state, id, zone, now))
   })
 }
 
