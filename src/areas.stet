@@ -2,9 +2,39 @@
 // the only way in which the two can clash.
 import ./clashes { Cause, Crane, Minute, Place, Plan }
 import ./schedules { Schedule }
+import ./spans { Span }
 
 // A zone, together with where the station's records say that its trees are.
 pub data Area { study: Text, places: List<Place>, schedule: Schedule }
+
+// ## The rule
+
+// Whether it's another study's visit, and lasts or lingers into quiet that's still to come.
+pub spec fn Area.is_exposed_to(
+  self,
+  crane: Crane,
+  cause: Cause,
+  plan: Plan,
+  start: Int,
+  now: Int,
+) -> Bool {
+  lingers = if cause is :work { plan.work.lingers } else { crane.swing.lingers }
+  plan.study != @study and @schedule.has_quiet_in(start, start + plan.minutes + lingers, now)
+}
+
+pub spec fn Area.is_disturbed_by(
+  self,
+  crane: Crane,
+  cause: Cause,
+  plan: Plan,
+  start: Int,
+  now: Int,
+) -> Bool {
+  @is_exposed_to(crane, cause, plan, start, now)
+    and any place in @places { clashes.is_reached(crane, plan, cause, place.position) }
+}
+
+// ## Finding what's disturbed
 
 // Whether the visit would disturb any of these trees that it reaches by this cause.
 pub fn Area.minds(self, crane: Crane, cause: Cause, plan: Plan, start: Minute, now: Int) -> Bool {
@@ -22,4 +52,19 @@ pub fn Area.trees_disturbed(
 ) -> List<Text> {
   if not @minds(crane, cause, plan, start, now) { return [] }
   plan.trees_reached(crane, cause, @places)
+}
+
+// For each repeat, the starts at which the zone would mind the visit, if any of those are `wanted`.
+pub fn Area.starts_minded(
+  self,
+  crane: Crane,
+  cause: Cause,
+  plan: Plan,
+  wanted: Span,
+  now: Int,
+) -> List<Span> {
+  if plan.study == @study or wanted.until <= wanted.from { return [] }
+  own = plan.time_disturbing(crane, cause, 0)
+  at_stake = Span { from: wanted.from, until: wanted.until - 1 + own.until }
+  @schedule.repeats_during(at_stake, now).map(quiet => clashes.starts_meeting(own, quiet))
 }

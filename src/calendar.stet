@@ -1,6 +1,6 @@
 // What stands in the way of a trip, given all that's stored.
 import ./areas { Area }
-import ./clashes { Cause, ClashKind, longest_visit, longest_wait, Minute, Place, Plan }
+import ./clashes { Cause, ClashKind, Crane, longest_visit, longest_wait, Minute, Place, Plan }
 import ./geometry { Position }
 import ./promises
 import ./sampling
@@ -13,6 +13,7 @@ pub type Reason =
   | out_of_season
   | too_many_cuttings(season: Text)
   | clash(visit_id: Text, kind: ClashKind)
+  | zone(zone_id: Text, cause: Cause)
 
 // The trip can't begin at any of `starts`.
 pub data Obstacle { reason: Reason, trees: List<Text>, starts: Span }
@@ -44,10 +45,46 @@ pub spec fn is_clear_of(state: State, trip: Trip, start: Int, booked: Visit) -> 
   clashes.can_both_go(crane, new, start, other, booked.start)
 }
 
+pub spec fn area_of(state: State, zone: Zone) -> Area? {
+  if not zone.trees.all(name => state.trees.row(name) is not none) { return none }
+  places = zone.trees.map(name => Place { tree: name, position: position_of(state, name) })
+  Area { study: zone.study_id, places, schedule: zone.schedule }
+}
+
+pub spec fn disturbs_zone(
+  state: State,
+  trip: Trip,
+  start: Int,
+  zone: Zone,
+  cause: Cause,
+  now: Int,
+) -> Bool {
+  crane = state.crane else return false
+  visit = plan_of(state, trip) else return false
+  quiet = area_of(state, zone) else return false
+  quiet.is_disturbed_by(crane, cause, visit, start, now)
+}
+
+pub spec fn reaches_in_zone(state: State, trip: Trip, zone: Zone, cause: Cause, tree: Str) -> Bool {
+  crane = state.crane else return false
+  visit = plan_of(state, trip) else return false
+  quiet = area_of(state, zone) else return false
+  clashes.reaches_tree_of(crane, visit, cause, quiet.places, tree)
+}
+
+pub spec fn spares_zones(state: State, trip: Trip, start: Int, now: Int) -> Bool {
+  every id: Text, cause: Cause {
+    if state.zones.row(id) is some(zone) and zone.is_confirmed {
+      not disturbs_zone(state, trip, start, zone, cause, now)
+    }
+  }
+}
+
 pub spec fn is_workable(state: State, trip: Trip, start: Int, now: Int) -> Bool {
   start > now
     and sampling.spares_trees_set_aside(state, trip)
     and sampling.may_cut(state, trip, start)
+    and spares_zones(state, trip, start, now)
     and every id: Text {
       if state.visits.row(id) is some(booked) { is_clear_of(state, trip, start, booked) }
     }
@@ -83,6 +120,9 @@ pub spec fn Reason.rules_out(self, state: State, trip: Trip, start: Int, now: In
     :out_of_season => is_out_of_season(state, trip, start)
     :too_many_cuttings(season) => cuts_too_much(state, trip, start, season)
     :clash(id, kind) => has_clash(state, trip, start, id, kind)
+    :zone(id, cause) => state.zones.row(id) is some(zone)
+      and zone.is_confirmed
+      and disturbs_zone(state, trip, start, zone, cause, now)
   }
 }
 
@@ -96,6 +136,8 @@ pub spec fn Reason.involves(self, state: State, trip: Trip, tree: Str) -> Bool {
       and plan_of(state, trip) is some(new)
       and plan_of(state, booked.trip) is some(other)
       and clashes.involves(crane, kind, new, other, tree)
+    :zone(id, cause) =>
+      state.zones.row(id) is some(zone) and reaches_in_zone(state, trip, zone, cause, tree)
   }
 }
 
@@ -235,6 +277,43 @@ pub fn area(state: State, zone: Zone) -> Area {
   Area { study: zone.study_id, places, schedule: zone.schedule }
 }
 
+// The confirmed zones that end after this minute, by id.
+pub fn zones_in_force(state: State, minute: Int) -> List<(Text, Zone)> {
+  state.zones.all_by(it => it.confirmed_until).after(minute).to_list()
+}
+
+// One for each repeat.
+fn zone_in_the_way(
+  crane: Crane,
+  cause: Cause,
+  new: Plan,
+  wanted: Span,
+  id: Str,
+  quiet: Area,
+  now: Int,
+) -> List<Obstacle> {
+  minded = quiet.starts_minded(crane, cause, new, wanted, now)
+  if minded.is_empty() { return [] }
+  trees = new.trees_reached(crane, cause, quiet.places)
+  if trees.is_empty() { return [] }
+  minded.map(starts => Obstacle { reason: :zone(id, cause), trees, starts })
+}
+
+pub fn zones_in_the_way(state: State, trip: Trip, wanted: Span, now: Int) -> List<Obstacle> {
+  crane = state.crane else panic("a trip has a crane")
+  new = plan(state, trip)
+  var found = List<Obstacle>()
+  for (id, zone) in zones_in_force(state, wanted.from) {
+    quiet = area(state, zone)
+    found += zone_in_the_way(crane, :work, new, wanted, id, quiet, now)
+    found += zone_in_the_way(crane, :swing, new, wanted, id, quiet, now)
+  }
+
+  // A reply lists only the first few, so those should be the earliest, whichever zones they're of.
+  found.sort_by(obstacle => obstacle.starts.until)
+  found
+}
+
 // A visit that disturbs a zone, and the zone's trees that it disturbs, in order.
 pub data Intruder { visit_id: Text, trees: List<Text> }
 
@@ -342,7 +421,10 @@ pub fn obstacles(state: State, trip: Trip, wanted: Span, now: Int) -> List<Obsta
     found.push(Obstacle { reason: :set_aside, trees: forbidden, starts: wanted })
   }
 
-  found + seasons_in_the_way(state, trip, wanted) + visits_in_the_way(state, trip, wanted)
+  found
+    + seasons_in_the_way(state, trip, wanted)
+    + visits_in_the_way(state, trip, wanted)
+    + zones_in_the_way(state, trip, wanted, now)
 }
 
 // The starts that would work, in order, and what rules out the others.

@@ -201,7 +201,7 @@ pub fn Plan.quiet_period(self, start: Minute) -> Span? {
 
 // `own` is a span of the new visit's, as if that began at 0. Returns the starts at which it would
 // overlap `fixed`.
-fn starts_meeting(own: Span, fixed: Span) -> Span {
+pub fn starts_meeting(own: Span, fixed: Span) -> Span {
   Span { from: fixed.from - own.until + 1, until: fixed.until - own.from }
 }
 

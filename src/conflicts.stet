@@ -21,36 +21,44 @@ pub data Conflict {
   season: Text? = none,
   study: StudyName? = none,
   visit: Text? = none,
+  zone: Text? = none,
   first_start: Moment,
   last_start: Moment,
 }
 
 pub Conflict is Json
 
-spec fn StudyName.is_study_of(self, state: State, visit_id: Str) -> Bool {
-  state.visits.row(visit_id)?.trip.study_id == @id
+spec fn StudyName.names(self, state: State, study_id: Text?) -> Bool {
+  study_id == @id
     and state.studies.row(@id) is some(study)
     and @name == study.name
     and @researcher == study.researcher_name
 }
 
 // It has the obstacle's reason, trees and starts, and names a study only if it's that of the visit
-// in the way.
+// or the zone in the way.
 spec fn Conflict.tells(self, state: State, obstacle: Obstacle) -> Bool {
-  is_bare = @visit is none and @study is none and @cause is none
+  is_bare = @visit is none and @zone is none and @study is none and @cause is none
   has_reason = match obstacle.reason {
     :in_the_past => @reason == "in_the_past" and is_bare
     :set_aside => @reason == "set_aside" and is_bare
     :out_of_season => @reason == "out_of_season" and is_bare
     :too_many_cuttings(season) => @reason == "too_many_cuttings" and @season == season and is_bare
     :clash(id, kind) => @visit == id
+      and @zone is none
       and @study is some(study)
-      and study.is_study_of(state, id)
+      and study.names(state, state.visits.row(id)?.trip.study_id)
       and match kind {
         :crane_in_use => @reason == "crane_in_use" and @cause is none
         :disturbs(cause) => @reason == "would_disturb" and @cause == cause
         :is_disturbed(cause) => @reason == "would_be_disturbed" and @cause == cause
       }
+    :zone(id, cause) => @zone == id
+      and @visit is none
+      and @study is some(study)
+      and study.names(state, state.zones.row(id)?.study_id)
+      and @reason == "would_disturb"
+      and @cause == cause
   }
 
   has_reason
@@ -77,6 +85,10 @@ fn describe(state: State, obstacle: Obstacle) -> Conflict {
         :is_disturbed(cause) => Conflict { ..with_visit, reason: "would_be_disturbed", cause }
       }
     }
+    :zone(zone, cause) => {
+      study = study_name(state, study_id_of_zone(state, zone))
+      Conflict { ..common, reason: "would_disturb", cause, study, zone }
+    }
   }
 }
 
@@ -84,8 +96,15 @@ fn study_id_of(state: State, visit_id: Str) -> Text {
   state.visits.get(visit_id)?.trip.study_id else panic("the visit is booked")
 }
 
+fn study_id_of_zone(state: State, zone_id: Str) -> Text {
+  state.zones.get(zone_id)?.study_id else panic("the zone exists")
+}
+
 fn study_of(state: State, visit_id: Str) -> StudyName {
-  id = study_id_of(state, visit_id)
+  study_name(state, study_id_of(state, visit_id))
+}
+
+fn study_name(state: State, id: Str) -> StudyName {
   study = state.study(id)
   StudyName { id, name: study.name, researcher: study.researcher_name }
 }
@@ -118,7 +137,11 @@ spec fn StudyInTheWay.is_well_formed(self, state: State) -> Bool {
 }
 
 spec fn is_with(state: State, obstacle: Obstacle, study_id: Str) -> Bool {
-  obstacle.reason is :clash(visit_id, _) and state.visits.row(visit_id)?.trip.study_id == study_id
+  match obstacle.reason {
+    :clash(visit_id, _) => state.visits.row(visit_id)?.trip.study_id == study_id
+    :zone(zone_id, _) => state.zones.row(zone_id)?.study_id == study_id
+    else => false
+  }
 }
 
 spec fn count_with(state: State, obstacles: [Obstacle], study_id: Str) -> Int {
@@ -157,8 +180,13 @@ fn tally_by_study(state: State, obstacles: [Obstacle]) -> Map<Text, Tally> {
         == concerns_tree(state, obstacles[..done], id, tree)
     }
 
-    :clash(visit_id, _) = obstacle.reason else continue
-    edit tally = tallies.get_or_insert(study_id_of(state, visit_id), Tally {})
+    study_id = match obstacle.reason {
+      :clash(visit_id, _) => study_id_of(state, visit_id)
+      :zone(zone_id, _) => study_id_of_zone(state, zone_id)
+      else => continue
+    }
+
+    edit tally = tallies.get_or_insert(study_id, Tally {})
     tally.count += 1
     tally.trees.extend(obstacle.trees)
   }
@@ -302,6 +330,17 @@ pub fn visits_in_the_way(state: State, zone: Zone, now: Int) -> List<VisitInTheW
     study: study_of(state, it.visit_id),
     trees: it.trees,
   })
+}
+
+data RefusedZone is Json { error: Text, message: Text, visits_in_the_way: List<VisitInTheWay> }
+
+pub fn refuse_zone(take visits: List<VisitInTheWay>) -> Response {
+  message = "visits that are booked disturb the zone"
+  http.json(409, json.encode(RefusedZone {
+    error: "disturbed",
+    message,
+    visits_in_the_way: visits,
+  }))
 }
 
 // ## The manager's corrections

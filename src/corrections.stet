@@ -15,7 +15,7 @@ spec fn Stranded.is_real(self, state: State, now: Int) -> Bool {
   visit = state.visits.row(@visit_id) else return false
   Obstacle { reason, trees, starts } = @obstacle
   starts == spans.just(visit.start) and match reason {
-    :in_the_past | :out_of_season => false
+    :in_the_past | :out_of_season | :zone(_, _) => false
     :set_aside => trees is [tree] and will_sample(state, @visit_id, tree, now)
     :too_many_cuttings(season) => trees is [tree]
       and visit.season == season

@@ -1133,6 +1133,135 @@ test "a zone shows the other studies' visits that disturb it, earliest first, an
   })
 }
 
+fn confirm(client: TestClient, zone: Reply) -> Reply { client.post("{path_of(zone)}/confirm", "") }
+
+fn confirmed(manager: TestClient, take zone: Reply) -> Reply {
+  expect confirm(manager, zone).status() == 200
+  zone
+}
+
+// Each run of starts in this list, such as "03-01T11:00 03-02T04:00".
+fn starts_in(reply: Reply, list: Str) -> List<Text> {
+  json.parse(reply.body).at(list).items().map(it => {
+    "{it.at("first_start").text()[5..16]} {it.at("last_start").text()[5..16]}"
+  })
+}
+
+test "a zone protects nothing until the manager confirms it, which takes a clear calendar" {
+  with_server(() => {
+    Grove { manager, birds, leaves, .. } = open_glade()
+    dawn = birds.propose_dawn()
+    booked = leaves.book_at("watch", ["palm"], in_2040("03-02T10:00"))
+    expect confirm(birds.client, dawn).status() == 403
+    disturbed = confirm(manager, dawn)
+    expect refusal(disturbed) == "409 disturbed"
+    expect visits_in(disturbed) == [(booked.text_at("id"), "leaves nest")]
+    expect manager.get(path_of(dawn)).json_at("confirmed") == "false"
+
+    expect cancel(leaves.client, booked).status() == 204
+    for _ in 0..2 {
+      done = confirm(manager, dawn)
+      expect done.status() == 200 and done.body == dawn.body.replace(":false", ":true")
+    }
+
+    refused = leaves.book_at("watch", ["palm"], in_2040("03-02T10:00"))
+    expect refused.status() == 409
+      and conflicts_in(refused) == ["would_disturb swing nest of birds"]
+    expect refused.text_at("conflicts.0.zone") == dawn.text_at("id")
+    expect not refused.body.contains(`"visit"`)
+    expect starts_in(refused, "conflicts") == ["03-02T07:51 03-02T10:59"]
+    for time in ["03-02T07:50", "03-02T11:00"] {
+      expect leaves.book_at("watch", ["palm"], in_2040(time)).status() == 201
+    }
+
+    expect birds.client.delete(path_of(dawn)).status() == 204
+    expect confirm(manager, dawn).status() == 404
+    expect leaves.book_at("watch", ["palm"], in_2040("03-02T10:00")).status() == 201
+  })
+}
+
+test "a search goes around each repeat, with a conflict for each cause" {
+  with_server(() => {
+    Grove { manager, birds, leaves, .. } = open_glade()
+    _ = confirmed(manager, birds.propose_dawn())
+    found = leaves.search("drill", "fig", in_2040("03-01T00:00"), in_2040("03-05T00:00"))
+    expect starts_in(found, "workable") == [
+      "03-01T00:00 03-01T04:00",
+      "03-01T11:00 03-02T04:00",
+      "03-02T11:00 03-03T04:00",
+      "03-03T11:00 03-04T23:00",
+    ]
+    expect starts_in(found, "conflicts").first_items(3)
+      == ["03-01T04:01 03-01T10:59", "03-01T07:51 03-01T10:59", "03-02T04:01 03-02T10:59"]
+    expect found.int_at("conflict_count") == 6 and studies_in(found) == ["birds 6 nest"]
+  })
+}
+
+test "a zone leaves the crane free, lets its own study in, and overlaps other zones" {
+  with_server(() => {
+    Grove { manager, birds, frogs, leaves } = open_glade()
+    _ = confirmed(manager, birds.propose_dawn())
+    expect leaves.book_at("watch", ["oak"], in_2040("03-01T09:00")).status() == 201
+    expect birds.book_at("watch", ["nest"], in_2040("03-02T09:00")).status() == 201
+
+    shared_dawn = confirmed(manager, frogs.propose(["nest"], in_2040("03-03T09:00"), 120))
+    refused = birds.book_at("watch", ["nest"], in_2040("03-03T09:00"))
+    expect conflicts_in(refused)
+      == ["would_disturb work nest of frogs", "would_disturb swing nest of frogs"]
+    for i in 0..2 {
+      expect refused.text_at("conflicts.{i}.zone") == shared_dawn.text_at("id")
+    }
+  })
+}
+
+test "a year of quiet outlasts a power failure, and ends on the minute" {
+  with_server(() => {
+    Grove { manager, frogs, leaves, .. } = open_glade()
+    _ = confirmed(manager, frogs.propose(["fig"], in_2040("01-01T00:00"), 527_040))
+    power_loss()
+    start([])
+    expect leaves.book_at("watch", ["palm"], in_2040("12-31T23:59")).status() == 409
+    expect leaves.book_at("watch", ["palm"], "2041-01-01T00:00:00Z").status() == 201
+  })
+}
+
+// Drills for one minute at 09:00 tomorrow, and waits until 09:02.
+fn Researcher.drill_and_leave(self, tree: Str) -> Reply {
+  visit = @trip("drill", [tree]).put("start", tomorrow("09:00")).finish()
+  booked = @client.post("/visits", visit.replace(`"minutes":60`, `"minutes":1`))
+  wait(day + 2m)
+  booked
+}
+
+test "a visit that's over is in the way while it lingers into quiet that's still to come" {
+  with_server(() => {
+    Grove { manager, birds, leaves, .. } = open_glade()
+    drilled = leaves.drill_and_leave("fig")
+    for time in ["09:00", "13:00"] {
+      zone = birds.propose(["nest"], tomorrow(time), 1_440)
+      expect visits_in(zone) == [(drilled.text_at("id"), "leaves nest")]
+      expect refusal(confirm(manager, zone)) == "409 disturbed"
+    }
+
+    _ = confirmed(manager, birds.propose(["nest"], tomorrow("13:01"), 1_440))
+    _ = confirmed(manager, birds.propose(["nest"], tomorrow("09:00"), 1, days: 2))
+  })
+}
+
+test "quiet that has passed rules out nothing, though its zone stays" {
+  with_server(() => {
+    Grove { manager, birds, leaves, .. } = open_glade()
+    over = birds.propose(["nest"], tomorrow("08:00"), 61)
+    _ = confirmed(manager, birds.propose(["nest"], tomorrow("06:00"), 240))
+    wait(day)
+    expect confirm(manager, over).status() == 200
+    found = leaves.search("watch", "palm", tomorrow("00:00"), tomorrow("12:00"))
+    expect conflicts_in(found) == ["in_the_past", "would_disturb swing nest of birds"]
+    expect starts_in(found, "conflicts")[1] == "03-02T07:52 03-02T09:59"
+    expect manager.get("/quiet-zones").int_at("items.size") == 2
+  })
+}
+
 // ## Callers at once, and failures
 
 fn count_of(statuses: [Int], wanted: Int) -> Int { statuses.count(it => it == wanted) }
@@ -1213,6 +1342,19 @@ test "a tree isn't both removed and booked, when the two race" {
   })
 }
 
+test "a zone isn't both confirmed and disturbed, when the manager races a booking" {
+  with_server(() => {
+    Grove { manager, birds, leaves, .. } = open_glade()
+    zone = birds.propose(["nest"], tomorrow("12:00"), 60)
+    statuses = simulate(only: [], () => tasks.map_index(2, i => {
+      reply = if i == 0 { leaves.book("watch", "palm", "12:00") } else { confirm(manager, zone) }
+      Int(reply.status())
+    }))
+
+    expect statuses == [201, 409] or statuses == [409, 200]
+  })
+}
+
 fn cut_with_key(who: Researcher, i: Int) -> Reply {
   client = who.client.with_header("idempotency-key", "key-{i}")
   Researcher { ..who, client }.cut(["fig"], 2, "0{i}:00")
@@ -1258,6 +1400,7 @@ fn set_up_customer(name: Str) -> Customer {
     researcher.client.post("/workable-times", asked.finish()).text_at("workable.0.first_start")
   expect researcher.cut(["fig", "palm"], 2, start[11..16]).status() == 201
   expect researcher.propose(["palm"], tomorrow("20:00"), 60, days: 2).status() == 201
+  _ = confirmed(manager, researcher.propose(["fig"], tomorrow("20:00"), 60))
 
   put_record(manager, "/seasons/dry", season(tomorrow("23:00"), tomorrow("23:30")))
   expect manager.delete("/seasons/dry").status() == 204
@@ -1275,6 +1418,7 @@ fn set_up_customer(name: Str) -> Customer {
       "PUT POST /activities/*",
       "PUT DELETE /seasons/*",
       "/studies/:id/confirm",
+      "/quiet-zones/:id/confirm",
     ],
   }
 }

@@ -94,7 +94,7 @@ fn zone_rules(before: State, after: State, edit tx: Tx) {
 }
 
 fn clash_rules(before: State, after: State, edit tx: Tx) {
-  State { trees, activities, visits, .. } = after
+  State { trees, activities, visits, zones, .. } = after
   now = clashes.minute_of(tx.now)
 
   // A booked visit always clashes with itself, over the crane.
@@ -104,6 +104,17 @@ fn clash_rules(before: State, after: State, edit tx: Tx) {
   })
 
   tx.guard_rule("a new visit clashes with no other", is_clear)
+
+  spares_zones = visits.all_changes(before.visits, (_, _, row) => {
+    visit = row else return true
+    calendar.zones_in_the_way(after, visit.trip, spans.just(visit.start), now).is_empty()
+  })
+    and zones.all_changes(before.zones, (_, _, row) => {
+      zone = row else return true
+      not zone.is_confirmed or calendar.intruders(after, zone, now).is_empty()
+    })
+
+  tx.guard_rule("no visit disturbs a confirmed zone", spares_zones)
 
   leaves_clear = corrections.new_clashes(before, after, :crane, now).is_empty()
     and trees.all_changes(before.trees, (name, _, row) => {

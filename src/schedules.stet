@@ -11,6 +11,16 @@ pub type Days = Int where 1 <= it <= 366, "must be from 1 to 366"
 pub data Schedule { start: Minute, minutes: QuietLength, days: Days }
   where @days == 1 or @minutes < minutes_per_day
 
+// Whether this day's repeat has a minute that's after `now`, and from `from` up to `until`.
+pub spec fn Schedule.meets(self, day: Int, from: Int, until: Int, now: Int) -> Bool {
+  begins = @start + day * 1_440
+  0 <= day < @days and max(max(begins, from), now + 1) < min(begins + @minutes, until)
+}
+
+pub spec fn Schedule.has_quiet_in(self, from: Int, until: Int, now: Int) -> Bool {
+  any day: Int { @meets(day, from, until, now) }
+}
+
 // When the last repeat ends.
 pub fn Schedule.end(self) -> Int { @start + (@days - 1) * minutes_per_day + @minutes }
 

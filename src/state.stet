@@ -96,12 +96,17 @@ pub data Zone { study_id: Text, trees: TreeNames, schedule: Schedule, is_confirm
 
 pub fn Zone.includes(self, tree: Str) -> Bool { @trees.any(name => name == tree) }
 
-pub data ZoneIndexes { start: store.Index<Int>, study: store.Index<Text> }
+pub data ZoneIndexes {
+  start: store.Index<Int>,
+  study: store.Index<Text>,
+  confirmed_until: store.Index<Int>,
+}
 
 pub ZoneIndexes is store.Indexes<Text, Zone> {
   fn add_keys(edit self, _id: Text, zone: Zone) {
     @start.add(zone.schedule.start)
     @study.add(zone.study_id)
+    if zone.is_confirmed { @confirmed_until.add(zone.schedule.end()) }
   }
 }
 

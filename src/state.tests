@@ -349,3 +349,12 @@ test "a zone's trees are on record" {
     state => state.trees.remove("palm"),
   ) == rule
 }
+
+test "no visit disturbs a confirmed zone, whichever comes first" {
+  (start, is_clear) = each((5_960, true), (5_961, false), (7_539, false), (7_540, true))
+  wanted: Text? = if is_clear { none } else { "no visit disturbs a confirmed zone" }
+  new = visit("ann", start)
+  expect broken_rule_from(confirm_zone, "ann", state => state.visits.put("new", new)) == wanted
+  expect broken_rule_from(state => state.visits.put("new", new), "manager", confirm_zone) == wanted
+  expect broken_rule_from(propose_zone, "ann", state => state.visits.put("new", new)) is none
+}

@@ -2,7 +2,7 @@
 import error
 import format { Flat }
 import json { Json }
-import server/http { Request, Response, SignedIn }
+import server/http { Request, Response, SignedIn, Staff }
 import server/verbs { Verbs }
 import ./access
 import ./clashes { minutes_per_day }
@@ -16,6 +16,7 @@ pub fn add_routes(edit router: http.Router<Text>) {
   router.read("GET /quiet-zones", list)
   router.read("GET /quiet-zones/:id", show)
   router.write("POST /quiet-zones", propose)
+  router.write("POST /quiet-zones/:id/confirm", confirm)
   router.write("DELETE /quiet-zones/:id", remove)
 }
 
@@ -89,6 +90,17 @@ fn propose(caller: SignedIn<Text>, request: Request, new: NewZone) -> Response {
     id = tx.new_id()
     state.zones.insert(id, zone)
     http.json_of(201, full_view(state, id, zone, now))
+  })
+}
+
+fn confirm(manager: Staff<Text>, request: Request, id: Str) -> Response {
+  database.write(request, manager, (state, tx) => {
+    zone = Zone { ..error.found(state.zones.get(id)), is_confirmed: true }
+    in_the_way = conflicts.visits_in_the_way(state, zone, clashes.minute_of(tx.now))
+    if not in_the_way.is_empty() { return conflicts.refuse_zone(in_the_way) }
+
+    state.zones.put(id, zone)
+    http.json_of(200, FullView { zone: Flat(view(id, zone)), visits_in_the_way: [] })
   })
 }
 
