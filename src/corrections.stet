@@ -3,10 +3,11 @@
 import ./calendar { Obstacle, Reason }
 import ./clashes { Crane, last_minute, longest_visit }
 import ./disturbers { Booked, Pair }
+import ./intrusions { Guarded }
 import ./promises
 import ./sampling
 import ./spans { Span }
-import ./state { State, Trip, Visit }
+import ./state { State, Trip, Visit, Zone }
 
 pub data Stranded { visit_id: Text, obstacle: Obstacle }
 
@@ -15,7 +16,7 @@ spec fn Stranded.is_real(self, state: State, now: Int) -> Bool {
   visit = state.visits.row(@visit_id) else return false
   Obstacle { reason, trees, starts } = @obstacle
   starts == spans.just(visit.start) and match reason {
-    :in_the_past | :out_of_season | :zone(_, _) => false
+    :in_the_past | :out_of_season => false
     :set_aside => trees is [tree] and will_sample(state, @visit_id, tree, now)
     :too_many_cuttings(season) => trees is [tree]
       and visit.season == season
@@ -25,6 +26,8 @@ spec fn Stranded.is_real(self, state: State, now: Int) -> Bool {
       and state.visits.row(other_id) is some(other)
       and max(visit.start, other.start) > now
       and calendar.has_clash(state, visit.trip, visit.start, other_id, kind)
+      and every tree: Text { trees.has(tree) == reason.involves(state, visit.trip, tree) }
+    :zone(_, _) => reason.rules_out(state, visit.trip, visit.start, now)
       and every tree: Text { trees.has(tree) == reason.involves(state, visit.trip, tree) }
   }
 }
@@ -42,6 +45,8 @@ fn Record.is_used_by(self, trip: Trip) -> Bool {
     :activity(name) => trip.activity == name
   }
 }
+
+fn Record.is_in(self, zone: Zone) -> Bool { self is :tree(name) and zone.includes(name) }
 
 // The change added or replaced this record, and did nothing else.
 spec fn Record.is_all_that_changed(self, before: State, after: State) -> Bool {
@@ -202,8 +207,28 @@ spec fn cannot_stay(crane: Crane, all: [Booked], one: Int, other: Int, now: Int)
     and not clashes.can_both_go(crane, a.plan, a.visit.start, b.plan, b.visit.start)
 }
 
-// The clashes between a visit that uses this record and any other. A correction moves no visit, so
-// it can't make two share the crane.
+// The visits that disturb a confirmed zone, where one of the two uses this record.
+fn disturbing_zones(
+  state: State,
+  crane: Crane,
+  all: [Booked],
+  record: Record,
+  now: Int,
+) -> List<Stranded> {
+  zones = calendar.zones_in_force(state, now).map(((id, zone)) => Guarded {
+    id,
+    area: calendar.area(state, zone),
+    is_corrected: record.is_in(zone),
+  })
+
+  intrusions.find(crane, all, zones, now).map(it => {
+    one = all[it.visit]
+    strand(one.id, one.visit, :zone(zones[it.zone].id, it.cause), it.trees)
+  })
+}
+
+// The clashes between a visit that uses this record and any other, and then those with zones. A
+// correction moves no visit, so it can't make two share the crane.
 fn clashing(state: State, record: Record, now: Int) -> List<Stranded> {
   claim if result.is_empty() and state.crane is not none {
     every id: Text, other_id: Text {
@@ -235,7 +260,7 @@ fn clashing(state: State, record: Record, now: Int) -> List<Stranded> {
 
   found = sides.flat_map(((one, other)) => clashes_of(crane, all[one], all[other]))
   prove if found.is_empty() { pairs.is_empty() }
-  found
+  found + disturbing_zones(state, crane, all, record, now)
 }
 
 // ## Sampling

@@ -13,7 +13,7 @@ pub data Booked { id: Text, visit: Visit, plan: Plan, is_corrected: Bool }
 pub data Pair { disturber: Int, disturbed: Int }
 
 // Any pair is enough to refuse a correction, and a wild one could cause millions.
-const enough = 200
+pub const enough = 200
 
 // If both have begun, there's nothing left to cancel, so a clash doesn't hold up the correction.
 pub fn can_hold_up(a: Booked, b: Booked, now: Int) -> Bool {

@@ -1262,6 +1262,50 @@ test "quiet that has passed rules out nothing, though its zone stays" {
   })
 }
 
+test "a correction can't make a visit disturb a zone, once that's confirmed and until it's removed" {
+  (path, body, cause) = each(
+    ("/crane", Text(`{"parking_bearing":10,"swing_reach":2,"swing_linger_minutes":10}`), "swing"),
+    ("/trees/nest", tree_at(320, is_set_aside: true), "swing"),
+    ("/trees/oak", tree_at(20), "swing"),
+    ("/activities/watch", taking_nothing(40, 0), "work"),
+  )
+  with_server(() => {
+    Grove { manager, birds, leaves, .. } = open_glade()
+    dawn = confirmed(manager, birds.propose_dawn())
+    expect birds.propose_dawn().status() == 201
+    booked = leaves.book_at("watch", ["oak"], in_2040("03-01T09:00"))
+    refused = manager.put(path, body)
+    expect refused.status() == 409 and refused.int_at("stranded.size") == 1
+    expect refused.text_at("stranded.0.visit") == booked.text_at("id")
+    expect refused.text_at("stranded.0.study.name") == "leaves"
+    expect refused.json_at("stranded.0.conflict")
+        .replace(birds.study, "BIRDS")
+        .replace(dawn.text_at("id"), "DAWN")
+        .replace(cause, "CAUSE")
+      == `{"reason":"would_disturb","cause":"CAUSE","trees":["nest"],`
+        + `"study":{"id":"BIRDS","name":"birds","researcher":"ann"},"zone":"DAWN",`
+        + `"first_start":"2040-03-01T09:00:00.000Z","last_start":"2040-03-01T09:00:00.000Z"}`
+
+    put_record(manager, "/activities/watch", taking_nothing(36, 0))
+    expect manager.delete(path_of(dawn)).status() == 204
+    put_record(manager, path, body)
+  })
+}
+
+test "a visit that's over holds up a correction that would make it linger into a zone" {
+  with_server(() => {
+    Grove { manager, birds, leaves, .. } = open_glade()
+    drilled = leaves.drill_and_leave("fig")
+    _ = confirmed(manager, birds.propose(["nest"], tomorrow("13:01"), 1_440))
+    longer = taking_nothing(25, 241)
+    wait(238m)
+    expect manager.put("/activities/drill", longer).text_at("stranded.0.visit")
+      == drilled.text_at("id")
+    wait(1m)
+    put_record(manager, "/activities/drill", longer)
+  })
+}
+
 // ## Callers at once, and failures
 
 fn count_of(statuses: [Int], wanted: Int) -> Int { statuses.count(it => it == wanted) }
@@ -1352,6 +1396,20 @@ test "a zone isn't both confirmed and disturbed, when the manager races a bookin
     }))
 
     expect statuses == [201, 409] or statuses == [409, 200]
+  })
+}
+
+test "a zone isn't both confirmed and moved into a visit's way, when the two race" {
+  with_server(() => {
+    Grove { manager, birds, leaves, .. } = open_glade()
+    zone = birds.propose(["nest"], tomorrow("12:00"), 60)
+    expect leaves.book("watch", "oak", "12:00").status() == 201
+    statuses = simulate(only: [], () => tasks.map_index(2, i => {
+      reply = if i == 0 { manager.put("/trees/nest", tree_at(320)) } else { confirm(manager, zone) }
+      Int(reply.status())
+    }))
+
+    expect statuses.sorted() == [200, 409]
   })
 }
 

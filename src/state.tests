@@ -358,3 +358,18 @@ test "no visit disturbs a confirmed zone, whichever comes first" {
   expect broken_rule_from(state => state.visits.put("new", new), "manager", confirm_zone) == wanted
   expect broken_rule_from(propose_zone, "ann", state => state.visits.put("new", new)) is none
 }
+
+// Dee is in the palm during Bo's zone, and Ann has nothing booked.
+fn book_palm_in_zone(edit state: State) {
+  book_palm(edit state)
+  confirm_zone(edit state)
+  state.visits.remove("booked")
+  expect state.visits.update("palm", it => { it.start = 6_000 })
+}
+
+test "a correction makes no visit clash with a zone" {
+  (record, is_harmful) = (each(Record.all), each(false, true))
+  broken =
+    broken_rule_from(book_palm_in_zone, "manager", state => correct(edit state, record, is_harmful))
+  expect broken == if is_harmful { some("a correction makes no visits clash") } else { none }
+}
