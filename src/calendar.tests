@@ -3,6 +3,7 @@ import ./clashes { Crane, Disturbance, Quiet, Wait }
 import ./conflicts
 import ./corrections { Record }
 import ./geometry { Bearing, Meters, Tenths }
+import ./schedules { Schedule }
 import ./seasons
 import ./wire
 import ./state { Activity, manager_role, Name, Season, Study, Takes, Tree }
@@ -65,14 +66,28 @@ data ModelVisit {
   start: Int,
 }
 
+data ModelZone {
+  id: Text,
+  study: Three,
+  trees: List<Int>,
+  start: Int,
+  minutes: Int,
+  days: Int,
+  is_confirmed: Bool = false,
+}
+
+// All happens within an hour or so of this minute, but a zone may have begun on an earlier day.
+const opening = 2 * 24 * 60
+
 // Activities 0, 1 and 2 watch, sample and cut two leaves. No reach ties with a distance.
 data Model {
   trees: List<ModelTree>,
   visits: List<ModelVisit> = [],
+  zones: List<ModelZone> = [],
   parking: Int = 330,
   lingers: List<Wait> = [0, 6, 2],
-  seasons: List<(Minute, Minute)> = [(2, 20), (20, 38)],
-  now: Int = 0,
+  seasons: List<(Minute, Minute)> = [(opening + 2, opening + 20), (opening + 20, opening + 38)],
+  now: Int = opening,
 }
 
 const reaches: [Meters] = [0.3, 21.3, 11.3]
@@ -125,6 +140,22 @@ fn Model.harms(self, one: ModelVisit, other: ModelVisit) -> Bool {
   false
 }
 
+fn ModelZone.needs_quiet(self, minute: Int) -> Bool {
+  for day in 0..@days {
+    if 0 <= minute - @start - day * 24 * 60 < @minutes { return true }
+  }
+
+  false
+}
+
+// In order. Nothing here lasts and lingers for 20 minutes.
+fn Model.zone_trees_harmed(self, visit: ModelVisit, zone: ModelZone) -> List<Text> {
+  if visit.study == zone.study { return [] }
+  quiet = List.filled_by(20, i => visit.start + i).filter(it => it > @now and zone.needs_quiet(it))
+  harmed = zone.trees.filter(it => quiet.any(minute => @is_disturbed(@trees[it], minute, visit)))
+  harmed.sorted().map(it => "{it}")
+}
+
 fn Model.is_sound(self) -> Bool {
   for one in @visits {
     end = one.start + one.minutes
@@ -133,6 +164,10 @@ fn Model.is_sound(self) -> Bool {
     }
 
     if one.activity == 2 and not @seasons.any(it => it.0 <= one.start and end <= it.1) {
+      return false
+    }
+
+    if @zones.any(it => it.is_confirmed and not @zone_trees_harmed(one, it).is_empty()) {
       return false
     }
 
@@ -172,11 +207,16 @@ fn Model.trees_harmed(self, one: ModelVisit, other: ModelVisit) -> List<Int> {
 // Each study that's in the visit's way at some start, with the trees concerned.
 fn Model.studies_in_the_way(self, visit: ModelVisit) -> Map<Text, Set<Text>> {
   var found = Map<Text, Set<Text>>()
-  for start in 0..=40 {
+  for start in opening..=opening + 40 {
     new = ModelVisit { ..visit, start }
     for other in @visits.filter(it => @harms(new, it) or @harms(it, new)) {
       trees = @trees_harmed(new, other) + @trees_harmed(other, new)
       found.get_or_insert("{other.study}", Set()).extend(trees.map(it => "{it}"))
+    }
+
+    for zone in @zones.filter(it => it.is_confirmed) {
+      trees = @zone_trees_harmed(new, zone)
+      if not trees.is_empty() { found.get_or_insert("{zone.study}", Set()).extend(trees) }
     }
   }
 
@@ -224,7 +264,21 @@ data Asked {
   pick: Slot,
 }
 
+data AskedZone {
+  study: Three,
+  tree: Three,
+  second_tree: Three,
+  slot: Slot,
+  length: Slot,
+  is_most_of_the_day: Bool,
+  days_ago: Three,
+  more_days: Three,
+}
+
 type Step =
+  | propose_zone(AskedZone)
+  | confirm_zone(Three)
+  | remove_zone(Three)
   | book(Asked)
   | cancel(Slot)
   | move_tree(Three, Sector)
@@ -249,12 +303,12 @@ fn search_and_book(edit state: State, edit model: Model, id: Str, asked: Asked) 
   }
 
   Options { workable: offered, obstacles: found } =
-    search(state, trip, Span { from: 0, until: 40 + minutes }, model.now)
+    search(state, trip, Span { from: opening, until: opening + 40 + minutes }, model.now)
   named = conflicts.studies_in_the_way(state, found)
   expect Map.of(named, it => (it.id, Set.of(it.trees))) == model.studies_in_the_way(visit)
 
   var allowed = List<Minute>()
-  for start in 0..=40 {
+  for start in opening..=opening + 40 {
     is_allowed = model.allows(ModelVisit { ..visit, start })
     expect offered.any(it => it.from <= start < it.until) == is_allowed
     if is_allowed {
@@ -294,6 +348,34 @@ fn move_season(edit state: State, edit model: Model, index: Int, from: Minute, u
   }
 }
 
+fn propose_zone(edit state: State, edit model: Model, id: Str, asked: AskedZone) {
+  var trees: List<Int> = [asked.tree]
+  trees.push_unique(asked.second_tree)
+  start = opening + asked.slot - asked.days_ago * 24 * 60
+  minutes = if asked.is_most_of_the_day { 1_439 - asked.length } else { asked.length + 1 }
+  days = asked.more_days + 1
+  model.zones.push(ModelZone { id, study: asked.study, trees, start, minutes, days })
+  state.zones.insert(id, Zone {
+    study_id: "{asked.study}",
+    trees: trees.map(it => Name("{it}")),
+    schedule: Schedule { start, minutes, days },
+  })
+}
+
+fn confirm_zone(edit state: State, edit model: Model, index: Int) {
+  wanted = model.zones.get(index) else return
+  zone = state.zones.get(wanted.id) else panic("it was proposed")
+  in_the_way = model.visits
+    .sorted_by(it => it.start)
+    .map(it => Intruder { visit_id: it.id, trees: model.zone_trees_harmed(it, wanted) })
+    .filter(it => not it.trees.is_empty())
+  expect intruders(state, zone, model.now) == in_the_way
+  if in_the_way.is_empty() {
+    state.zones.put(wanted.id, Zone { ..zone, is_confirmed: true })
+    model.zones[index].is_confirmed = true
+  }
+}
+
 // A check that was too strict would answer a fair request with 500, which no proof rules out.
 fn expect_saved(before: State, after: State, now: Int) {
   var tx = saved_state.fake_tx("manager", wire.moment(now), manager_role)
@@ -303,8 +385,13 @@ fn expect_saved(before: State, after: State, now: Int) {
 
 type Steps = List<Step> where it.size <= 20
 type Requests = List<Asked> where it.size <= 8
+type Proposals = List<AskedZone> where it.size <= 3
 
-test "searches, bookings and corrections agree with a plain model" (first: Requests, steps: Steps) {
+test "searches, bookings, zones and corrections agree with a plain model" (
+  zones: Proposals,
+  first: Requests,
+  steps: Steps,
+) {
   trees = [(0, 40), (30, 40), (240, 10)].map(((degrees, meters)) => ModelTree {
     degrees,
     meters,
@@ -314,9 +401,17 @@ test "searches, bookings and corrections agree with a plain model" (first: Reque
 
   var state = State {}, model = Model { trees }
   model.write_records(edit state)
-  for number, step in first.map(asked => Step.book(asked)) + steps {
+  zoning =
+    zones.map(asked => Step.propose_zone(asked)) + [Step.confirm_zone(0), Step.confirm_zone(1)]
+  for number, step in zoning + first.map(asked => Step.book(asked)) + steps {
     before = copy state
     match step {
+      :propose_zone(asked) => propose_zone(edit state, edit model, "{number}", asked)
+      :confirm_zone(index) => confirm_zone(edit state, edit model, index)
+      :remove_zone(index) => if model.zones.get(index) is some(zone) {
+        state.zones.remove(zone.id)
+        model.zones.remove(index)
+      }
       :book(asked) => search_and_book(edit state, edit model, "{number}", asked)
       :cancel(index) => if model.visits.get(index) is some(visit) and visit.start > model.now {
         state.visits.remove(visit.id)
@@ -331,8 +426,13 @@ test "searches, bookings and corrections agree with a plain model" (first: Reque
       :park(sector) => correct(edit state, edit model, :crane, it => it.parking = sector * 30)
       :linger(i, length) =>
         correct(edit state, edit model, :activity("{i}"), it => it.lingers[i] = 5 * length)
-      :move_season(is_first, a, b) =>
-        move_season(edit state, edit model, if is_first { 0 } else { 1 }, min(a, b), max(a, b) + 1)
+      :move_season(is_first, a, b) => move_season(
+        edit state,
+        edit model,
+        if is_first { 0 } else { 1 },
+        opening + min(a, b),
+        opening + max(a, b) + 1,
+      )
       :wait(length) => model.now += 1 + 4 * length
     }
 
