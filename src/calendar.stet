@@ -15,8 +15,9 @@ pub type Reason =
   | clash(visit_id: Text, kind: ClashKind)
   | zone(zone_id: Text, cause: Cause)
 
-// The trip can't begin at any of `starts`.
-pub data Obstacle { reason: Reason, trees: List<Text>, starts: Span }
+// The trip can't begin at any of `starts`. A zone's repeats share their list of trees, since a copy
+// for each would take more memory than a request may use.
+pub data Obstacle { reason: Reason, trees: Frozen<List<Text>>, starts: Span }
 
 // ## The rule
 
@@ -145,7 +146,10 @@ pub spec fn Reason.involves(self, state: State, trip: Trip, tree: Str) -> Bool {
 spec fn Obstacle.is_real(self, state: State, trip: Trip, now: Int) -> Bool {
   (every start: Int {
     if @starts.has(start) { @reason.rules_out(state, trip, start, now) }
-  }) and every tree: Text { @trees.has(tree) == @reason.involves(state, trip, tree) }
+  })
+    and every tree: Text {
+      @trees.value.has(tree) == @reason.involves(state, trip, tree)
+    }
 }
 
 spec fn lists(found: [Obstacle], reason: Reason, start: Int) -> Bool {
@@ -262,7 +266,11 @@ pub fn visits_in_the_way(state: State, trip: Trip, wanted: Span) -> List<Obstacl
     }
 
     found += clashes.find(crane, new, wanted, plan(state, booked.trip), booked.start).map(clash => {
-      Obstacle { reason: :clash(id, clash.kind), trees: clash.trees, starts: clash.starts }
+      Obstacle {
+        reason: :clash(id, clash.kind),
+        trees: Frozen.of(clash.trees),
+        starts: clash.starts,
+      }
     })
   }
 
@@ -294,8 +302,8 @@ fn zone_in_the_way(
 ) -> List<Obstacle> {
   minded = quiet.starts_minded(crane, cause, new, wanted, now)
   if minded.is_empty() { return [] }
-  trees = new.trees_reached(crane, cause, quiet.places)
-  if trees.is_empty() { return [] }
+  trees = Frozen.of(new.trees_reached(crane, cause, quiet.places))
+  if trees.value.is_empty() { return [] }
   minded.map(starts => Obstacle { reason: :zone(id, cause), trees, starts })
 }
 
@@ -370,7 +378,7 @@ fn seasons_in_the_way(state: State, trip: Trip, wanted: Span) -> List<Obstacle> 
 
   prove every (name, season) in seasons { state.seasons.row(name) == some(season) }
 
-  var found = gaps.map(starts => Obstacle { reason: :out_of_season, trees: [], starts })
+  var found = gaps.map(starts => Obstacle { reason: :out_of_season, trees: Frozen.of([]), starts })
   for done, (name, season) in seasons {
     invariant every start in wanted.from..wanted.until {
       found.any(obstacle => obstacle.starts.has(start))
@@ -392,7 +400,7 @@ fn seasons_in_the_way(state: State, trip: Trip, wanted: Span) -> List<Obstacle> 
     if not starts.overlaps(wanted) { continue }
     trees = sampling.exhausted_trees(state, trip, name)
     if not trees.is_empty() {
-      found.push(Obstacle { reason: :too_many_cuttings(name), trees, starts })
+      found.push(Obstacle { reason: :too_many_cuttings(name), trees: Frozen.of(trees), starts })
     }
   }
 
@@ -413,12 +421,12 @@ pub fn obstacles(state: State, trip: Trip, wanted: Span, now: Int) -> List<Obsta
   var found = List<Obstacle>()
   past = Span { from: wanted.from, until: now + 1 }
   if past.overlaps(wanted) {
-    found.push(Obstacle { reason: :in_the_past, trees: [], starts: past })
+    found.push(Obstacle { reason: :in_the_past, trees: Frozen.of([]), starts: past })
   }
 
   forbidden = sampling.forbidden_trees(state, trip)
   if wanted.from < wanted.until and not forbidden.is_empty() {
-    found.push(Obstacle { reason: :set_aside, trees: forbidden, starts: wanted })
+    found.push(Obstacle { reason: :set_aside, trees: Frozen.of(forbidden), starts: wanted })
   }
 
   found

@@ -62,7 +62,7 @@ spec fn Conflict.tells(self, state: State, obstacle: Obstacle) -> Bool {
   }
 
   has_reason
-    and @trees == obstacle.trees
+    and @trees == obstacle.trees.value
     and wire.stands_for(@first_start, obstacle.starts.from)
     and wire.stands_for(@last_start, obstacle.starts.until - 1)
 }
@@ -71,7 +71,7 @@ fn describe(state: State, obstacle: Obstacle) -> Conflict {
   claim result.tells(state, obstacle)
 
   (first_start, last_start) = wire.first_and_last(obstacle.starts)
-  common = Conflict { reason: "", trees: obstacle.trees, first_start, last_start }
+  common = Conflict { reason: "", trees: obstacle.trees.value, first_start, last_start }
   match obstacle.reason {
     :in_the_past => Conflict { ..common, reason: "in_the_past" }
     :set_aside => Conflict { ..common, reason: "set_aside" }
@@ -150,7 +150,7 @@ spec fn count_with(state: State, obstacles: [Obstacle], study_id: Str) -> Int {
 
 spec fn concerns_tree(state: State, obstacles: [Obstacle], study_id: Str, tree: Text) -> Bool {
   any obstacle in obstacles {
-    is_with(state, obstacle, study_id) and obstacle.trees.has(tree)
+    is_with(state, obstacle, study_id) and obstacle.trees.value.has(tree)
   }
 }
 
@@ -188,7 +188,7 @@ fn tally_by_study(state: State, obstacles: [Obstacle]) -> Map<Text, Tally> {
 
     edit tally = tallies.get_or_insert(study_id, Tally {})
     tally.count += 1
-    tally.trees.extend(obstacle.trees)
+    tally.trees.extend(obstacle.trees.value)
   }
 
   tallies

@@ -14,8 +14,8 @@ pub data Stranded { visit_id: Text, obstacle: Obstacle }
 // The visit would really break a rule, for this reason and at these trees.
 spec fn Stranded.is_real(self, state: State, now: Int) -> Bool {
   visit = state.visits.row(@visit_id) else return false
-  Obstacle { reason, trees, starts } = @obstacle
-  starts == spans.just(visit.start) and match reason {
+  (reason, trees) = (@obstacle.reason, @obstacle.trees.value)
+  @obstacle.starts == spans.just(visit.start) and match reason {
     :in_the_past | :out_of_season => false
     :set_aside => trees is [tree] and will_sample(state, @visit_id, tree, now)
     :too_many_cuttings(season) => trees is [tree]
@@ -33,7 +33,10 @@ spec fn Stranded.is_real(self, state: State, now: Int) -> Bool {
 }
 
 fn strand(id: Str, visit: Visit, take reason: Reason, take trees: List<Text>) -> Stranded {
-  Stranded { visit_id: id, obstacle: Obstacle { reason, trees, starts: spans.just(visit.start) } }
+  Stranded {
+    visit_id: id,
+    obstacle: Obstacle { reason, trees: Frozen.of(trees), starts: spans.just(visit.start) },
+  }
 }
 
 pub type Record = crane | tree(Text) | activity(Text)
@@ -161,7 +164,7 @@ spec fn Stranded.is_clash_between(self, crane: Crane, one: Booked, other: Booked
     and @obstacle.starts == spans.just(one.visit.start)
     and clashes.has_clash(crane, kind, one.plan, one.visit.start, other.plan, other.visit.start)
     and every tree: Text {
-      @obstacle.trees.has(tree) == clashes.involves(crane, kind, one.plan, other.plan, tree)
+      @obstacle.trees.value.has(tree) == clashes.involves(crane, kind, one.plan, other.plan, tree)
     }
 }
 
@@ -278,7 +281,7 @@ pub fn sampling_set_aside(state: State, tree: Str, now: Int) -> List<Stranded> {
   }
 
   claim every it in result {
-    it.obstacle.reason is :set_aside and it.obstacle.trees == [tree]
+    it.obstacle.reason is :set_aside and it.obstacle.trees.value == [tree]
   }
 
   if not state.tree(tree).is_set_aside { return [] }

@@ -41,7 +41,7 @@ const shapes: List<Shape> = [
   },
 ]
 
-fn crane(parking: Int, reach: Int) -> Text {
+pub fn crane(parking: Int, reach: Int) -> Text {
   json.object()
     .put("parking_bearing", parking)
     .put("swing_reach", reach)
@@ -49,11 +49,11 @@ fn crane(parking: Int, reach: Int) -> Text {
     .finish()
 }
 
-fn activity(reach: Int, lingers: Int) -> Text {
+pub fn activity(reach: Int, lingers: Int) -> Text {
   json.object().put("takes", "nothing").put("reach", reach).put("linger_minutes", lingers).finish()
 }
 
-fn tree(bearing: Int, distance: Int) -> Text {
+pub fn tree(bearing: Int, distance: Int) -> Text {
   json.object()
     .put("bearing", bearing)
     .put("distance", distance)
@@ -62,7 +62,7 @@ fn tree(bearing: Int, distance: Int) -> Text {
     .finish()
 }
 
-fn book(api: web.Client, study: Str, trees: List<Text>, at: Moment) {
+pub fn book(api: web.Client, study: Str, trees: List<Text>, at: Moment) {
   visit = json.object()
     .put("study", study)
     .put("activity", "watch")
