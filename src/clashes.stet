@@ -1,6 +1,6 @@
 // When one visit gets in the way of another: by needing the crane at the same time, or by
 // disturbing a tree during another study's quiet period.
-import ./geometry { Bearing, Meters, Position, Swing }
+import ./geometry { Bearing, Meters, Position, Sweep, Swing }
 import ./spans { Span }
 
 pub const minutes_per_day = 1_440
@@ -167,6 +167,10 @@ fn Plan.swing_reaches(self, crane: Crane, tree: Position) -> Bool {
   }
 
   Swing { from, to: crane.parking }.comes_within(crane.swing.reach, tree)
+}
+
+pub fn Plan.sweep(self, crane: Crane) -> Sweep {
+  geometry.sweep(crane.parking, @places.map(place => place.position.bearing) + [crane.parking])
 }
 
 // The names of the trees among `others` that this visit reaches.

@@ -224,9 +224,10 @@ fn disturbing_zones(
     is_corrected: record.is_in(zone),
   })
 
-  intrusions.find(crane, all, zones, now).map(it => {
-    one = all[it.visit]
-    strand(one.id, one.visit, :zone(zones[it.zone].id, it.cause), it.trees)
+  intrusions.find(crane, all, zones, now).sorted_by(it => it.visit).map(it => {
+    (one, zone) = (all[it.visit], zones[it.zone])
+    trees = one.plan.trees_reached(crane, it.cause, zone.area.places)
+    strand(one.id, one.visit, :zone(zone.id, it.cause), trees)
   })
 }
 

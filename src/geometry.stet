@@ -70,12 +70,50 @@ pub fn Position.is_within(self, reach: Meters, other: Position) -> Bool {
   (a * a + b * b - limit * limit) * cosine_scale <= 2 * a * b * cosine
 }
 
+fn is_near_the_jib(tree: Position, angle: Angle, reach: Meters) -> Bool {
+  // Past a right angle, the nearest part of the jib is at the mast.
+  sine = -cosines[quarter_turn + min(angle, quarter_turn)]
+  tree.distance.units * sine <= reach.units * cosine_scale
+}
+
 // Whether the jib comes within `reach` of a tree. It's taken to be long enough to pass over any.
 pub fn Swing.comes_within(self, reach: Meters, tree: Position) -> Bool {
-  // Past a right angle, the nearest part of the jib is at the mast.
-  angle = min(@closest_angle(tree.bearing), quarter_turn)
-  sine = -cosines[quarter_turn + angle]
-  tree.distance.units * sine <= reach.units * cosine_scale
+  is_near_the_jib(tree, @closest_angle(tree.bearing), reach)
+}
+
+// ## Several swings at once
+
+// The one arc that swings cover if each begins where the last ended. Its ends are in tenths of a
+// degree clockwise from north, and don't wrap around.
+pub data Sweep { least: Int, most: Int }
+
+// How far the jib turns clockwise, which is negative if it turns the other way.
+fn Swing.turn(self) -> Int {
+  (@to.units - @from.units + half_turn).floor_mod(full_turn) - half_turn
+}
+
+// What the jib covers as it swings from `first` to each of the stops in turn.
+pub fn sweep(first: Bearing, stops: [Bearing]) -> Sweep {
+  var from = first, at: Int = first.units
+  var covered = Sweep { least: at, most: at }
+  for to in stops {
+    turn = Swing { from, to }.turn()
+    other_way = if turn == -half_turn { at + half_turn } else { at }
+    at += turn
+    covered = Sweep { least: min(covered.least, at), most: max(covered.most, max(at, other_way)) }
+    from = to
+  }
+
+  covered
+}
+
+fn Sweep.closest_angle(self, bearing: Bearing) -> Angle {
+  (along, width) = ((bearing.units - @least).floor_mod(full_turn), @most - @least)
+  if along <= width { 0 } else { min(along - width, full_turn - along) }
+}
+
+pub fn Sweep.comes_within(self, reach: Meters, tree: Position) -> Bool {
+  is_near_the_jib(tree, @closest_angle(tree.bearing), reach)
 }
 
 // ## What's proved of them

@@ -72,3 +72,21 @@ test "a swing agrees with turning the jib a step at a time" (swing: Swing, tree:
 
   expect_edge_at(nearest, reach => swing.comes_within(reach, tree))
 }
+
+test "a sweep comes near just the trees that one of its swings does" (
+  first: Bearing,
+  later: List<Bearing>,
+  tree: Position,
+  reach: Meters,
+) {
+  stops = [first] + later + [first]
+  swings = List.filled_by(stops.size - 1, i => Swing { from: stops[i], to: stops[i + 1] })
+  covered = sweep(first, stops[1..])
+  expect covered.closest_angle(tree.bearing)
+    == swings.map(it => it.closest_angle(tree.bearing)).min()
+  expect covered.comes_within(reach, tree) == swings.any(it => it.comes_within(reach, tree))
+}
+
+test "a sweep between opposite bearings goes both ways" {
+  expect sweep(10, [190]).closest_angle(each(100, 280)) == 0
+}

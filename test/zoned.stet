@@ -1,13 +1,14 @@
-// Runs the built server with 50 daily, year-long zones of 30 trees each.
+// Runs the built server with 50 daily, year-long zones of 30 trees each, and 2,000 visits.
 import exec
 import json { Json }
 import random
 import time
 import web
-import ./crowded { activity, crane, tree }
+import ./crowded { activity, book, crane, tree }
 import ./service { add_study, hour, log_in, put, start }
 
 const zone_count = 50
+const visit_count = 2_000
 const most_trees = 30
 
 data Zone is Json { id: Text, visits_in_the_way: List<json.RawJson> }
@@ -29,15 +30,18 @@ fn trees_of_zone(number: Int) -> List<Text> {
 }
 
 // The crane parks at north. No two zones share a tree, and each is spread over the whole south.
-fn add_zones(api: web.Client) {
+fn add_southern_trees(api: web.Client) {
   var rng = random.new(1)
   for number in 0..zone_count {
-    trees = trees_of_zone(number)
-    for name in trees {
+    for name in trees_of_zone(number) {
       put(api, "/trees/{name}", tree(rng.between(100, 260), rng.between(40, 90)))
     }
+  }
+}
 
-    zone = propose(api, add_study(api, quiet_days: 0), trees)
+fn add_zones(api: web.Client) {
+  for number in 0..zone_count {
+    zone = propose(api, add_study(api, quiet_days: 0), trees_of_zone(number))
     _ = api.post("/quiet-zones/{zone.id}/confirm", :empty)
   }
 }
@@ -58,8 +62,57 @@ fn search_a_year(api: web.Client) {
   named = found.studies_in_the_way.count(
     it => it.conflict_count == 2 * 366 and it.trees.size == most_trees
   )
-  if found.conflict_count != zone_count * 2 * 366 or named != zone_count {
+  if found.conflict_count != found.studies_in_the_way.sum(it => it.conflict_count)
+      or named != zone_count {
     panic("the wrong conflicts were found")
+  }
+}
+
+// The visits keep to the north. They're all made while every zone needs quiet.
+fn add_visits(api: web.Client) {
+  var rng = random.new(2)
+  put(api, "/activities/watch", activity(reach: 1, lingers: 0))
+  put(api, "/trees/favorite", tree(0, 50))
+  trees = List.filled_by(300, i => "north-{i}")
+  for name in trees {
+    put(api, "/trees/{name}", tree(rng.between(-80, 80).floor_mod(360), rng.between(40, 90)))
+  }
+
+  studies = List.filled_by(2, _ => add_study(api, quiet_days: 0))
+  for i in 0..visit_count {
+    book(api, studies[i % 2], rng.sample(trees, most_trees - 1) + ["favorite"], hour(4 * i))
+  }
+}
+
+fn expect_status(api: web.Client, path: Url, request: web.Request, wanted: Int) {
+  :response(reply) = api.send(path, request) else panic("a request wasn't answered")
+  if reply.status != wanted { panic("a request got {reply.status}, and not {wanted}") }
+}
+
+fn propose_and_confirm(api: web.Client) {
+  study = add_study(api, quiet_days: 0)
+  clear = propose(api, study, trees_of_zone(0))
+  disturbed = propose(api, study, List.filled_by(most_trees, i => "north-{i}"))
+  for (zone, in_the_way, status) in [(clear, 0, 200), (disturbed, visit_count, 409)] {
+    if zone.visits_in_the_way.size != in_the_way { panic("the wrong visits were listed") }
+    expect_status(api, "/quiet-zones/{zone.id}/confirm", web.Request { method: "POST" }, status)
+  }
+}
+
+// The visits are three hours apart, so none of these makes them clash with each other.
+fn correct_records(api: web.Client) {
+  corrections: List<(Url, Text, Int)> = [
+    ("/crane", crane(parking: 1, reach: 2), 200),
+    ("/activities/watch", activity(reach: 2, lingers: 180), 200),
+    ("/trees/favorite", tree(5, 60), 200),
+    ("/trees/{trees_of_zone(0)[0]}", tree(180, 60), 200),
+    ("/crane", crane(parking: 180, reach: 2), 409),
+    ("/activities/watch", activity(reach: 1_000, lingers: 180), 409),
+    ("/trees/favorite", tree(180, 60), 409),
+    ("/trees/{trees_of_zone(zone_count - 1)[0]}", tree(5, 60), 409),
+  ]
+  for (path, body, status) in corrections {
+    expect_status(api, path, web.Request { method: "PUT", body: :json(body) }, status)
   }
 }
 
@@ -67,7 +120,11 @@ fn main() {
   server = start()
   api = log_in()
   put(api, "/crane", crane(parking: 0, reach: 1))
+  add_southern_trees(api)
+  add_visits(api)
   add_zones(api)
   search_a_year(api)
+  propose_and_confirm(api)
+  correct_records(api)
   _ = exec.stop(server, :kill, 0s)
 }
