@@ -38,6 +38,8 @@ pub spec fn Area.is_disturbed_by(
 
 // Whether the visit would disturb any of these trees that it reaches by this cause.
 pub fn Area.minds(self, crane: Crane, cause: Cause, plan: Plan, start: Minute, now: Int) -> Bool {
+  claim result == @is_exposed_to(crane, cause, plan, start, now)
+
   @schedule.needs_quiet_during(plan.time_disturbing(crane, cause, start), now)
     and plan.study != @study
 }
@@ -50,6 +52,13 @@ pub fn Area.trees_disturbed(
   start: Minute,
   now: Int,
 ) -> List<Text> {
+  claim result.is_empty() == not @is_disturbed_by(crane, cause, plan, start, now)
+  claim every tree: Text {
+    result.has(tree)
+      == (@is_disturbed_by(crane, cause, plan, start, now)
+        and clashes.reaches_tree_of(crane, plan, cause, @places, tree))
+  }
+
   if not @minds(crane, cause, plan, start, now) { return [] }
   plan.trees_reached(crane, cause, @places)
 }
@@ -63,6 +72,19 @@ pub fn Area.starts_minded(
   wanted: Span,
   now: Int,
 ) -> List<Span> {
+  claim every starts in result { starts.overlaps(wanted) }
+  claim every starts in result {
+    every start: Int {
+      if starts.has(start) { @is_exposed_to(crane, cause, plan, start, now) }
+    }
+  }
+
+  claim every start: Int {
+    if wanted.has(start) and @is_exposed_to(crane, cause, plan, start, now) {
+      any starts in result { starts.has(start) }
+    }
+  }
+
   if plan.study == @study or wanted.until <= wanted.from { return [] }
   own = plan.time_disturbing(crane, cause, 0)
   at_stake = Span { from: wanted.from, until: wanted.until - 1 + own.until }

@@ -281,12 +281,21 @@ pub fn visits_in_the_way(state: State, trip: Trip, wanted: Span) -> List<Obstacl
 
 // Zones keep only names too.
 pub fn area(state: State, zone: Zone) -> Area {
+  claim area_of(state, zone) == some(result)
+
   places = zone.trees.map(name => Place { tree: name, position: state.tree(name).position })
   Area { study: zone.study_id, places, schedule: zone.schedule }
 }
 
 // The confirmed zones that end after this minute, by id.
 pub fn zones_in_force(state: State, minute: Int) -> List<(Text, Zone)> {
+  claim every (id, zone) in result { state.zones.row(id) == some(zone) and zone.is_confirmed }
+  claim every id: Text {
+    if state.zones.row(id) is some(zone) and zone.is_confirmed and zone.schedule.end() > minute {
+      result.has((id, zone))
+    }
+  }
+
   state.zones.all_by(it => it.confirmed_until).after(minute).to_list()
 }
 
@@ -300,6 +309,29 @@ fn zone_in_the_way(
   quiet: Area,
   now: Int,
 ) -> List<Obstacle> {
+  claim every obstacle in result {
+    obstacle.reason == :zone(id, cause) and obstacle.starts.overlaps(wanted)
+  }
+
+  claim every obstacle in result {
+    every start: Int {
+      if obstacle.starts.has(start) { quiet.is_disturbed_by(crane, cause, new, start, now) }
+    }
+  }
+
+  claim every obstacle in result {
+    every tree: Text {
+      obstacle.trees.value.has(tree)
+        == clashes.reaches_tree_of(crane, new, cause, quiet.places, tree)
+    }
+  }
+
+  claim every start: Int {
+    if wanted.has(start) and quiet.is_disturbed_by(crane, cause, new, start, now) {
+      lists(result, :zone(id, cause), start)
+    }
+  }
+
   minded = quiet.starts_minded(crane, cause, new, wanted, now)
   if minded.is_empty() { return [] }
   trees = Frozen.of(new.trees_reached(crane, cause, quiet.places))
@@ -308,10 +340,39 @@ fn zone_in_the_way(
 }
 
 pub fn zones_in_the_way(state: State, trip: Trip, wanted: Span, now: Int) -> List<Obstacle> {
+  claim every start in wanted.from..wanted.until {
+    result.any(obstacle => obstacle.starts.has(start)) == not spares_zones(state, trip, start, now)
+  }
+
+  claim every obstacle in result {
+    obstacle.starts.overlaps(wanted) and obstacle.is_real(state, trip, now)
+  }
+
+  claim every id: Text, cause: Cause, start: Int {
+    if wanted.has(start) and Reason.zone(id, cause).rules_out(state, trip, start, now) {
+      lists(result, :zone(id, cause), start)
+    }
+  }
+
   crane = state.crane else panic("a trip has a crane")
   new = plan(state, trip)
   var found = List<Obstacle>()
-  for (id, zone) in zones_in_force(state, wanted.from) {
+  zones = zones_in_force(state, wanted.from)
+  for done, (id, zone) in zones {
+    invariant every obstacle in found {
+      obstacle.reason is :zone(_, _)
+        and obstacle.starts.overlaps(wanted)
+        and obstacle.is_real(state, trip, now)
+    }
+
+    invariant every (earlier_id, earlier) in zones[..done] {
+      every cause: Cause, start: Int {
+        if wanted.has(start) and disturbs_zone(state, trip, start, earlier, cause, now) {
+          lists(found, :zone(earlier_id, cause), start)
+        }
+      }
+    }
+
     quiet = area(state, zone)
     found += zone_in_the_way(crane, :work, new, wanted, id, quiet, now)
     found += zone_in_the_way(crane, :swing, new, wanted, id, quiet, now)
@@ -325,13 +386,54 @@ pub fn zones_in_the_way(state: State, trip: Trip, wanted: Span, now: Int) -> Lis
 // A visit that disturbs a zone, and the zone's trees that it disturbs, in order.
 pub data Intruder { visit_id: Text, trees: List<Text> }
 
+pub spec fn intrudes(state: State, visit_id: Str, zone: Zone, now: Int) -> Bool {
+  visit = state.visits.row(visit_id) else return false
+  any cause: Cause {
+    disturbs_zone(state, visit.trip, visit.start, zone, cause, now)
+  }
+}
+
+pub spec fn intrudes_at(state: State, visit_id: Str, zone: Zone, tree: Str, now: Int) -> Bool {
+  visit = state.visits.row(visit_id) else return false
+  any cause: Cause {
+    disturbs_zone(state, visit.trip, visit.start, zone, cause, now)
+      and reaches_in_zone(state, visit.trip, zone, cause, tree)
+  }
+}
+
 // Earliest first, whether or not they've begun.
 pub fn intruders(state: State, zone: Zone, now: Int) -> List<Intruder> {
+  claim every id: Text {
+    (any it in result { it.visit_id == id }) == intrudes(state, id, zone, now)
+  }
+
+  claim every it in result {
+    every tree: Text {
+      it.trees.has(tree) == intrudes_at(state, it.visit_id, zone, tree, now)
+    }
+  }
+
+  claim if result.is_empty() { promises.is_left_quiet(state, zone, now) }
+
   crane = state.crane else return []  // Nothing is booked without one.
   quiet = area(state, zone)
   to_come = Span { from: max(zone.schedule.start, now), until: zone.schedule.end() }
   var found = List<Intruder>()
-  for (id, visit) in visits_near(state, to_come) {
+  nearby = visits_near(state, to_come)
+  for done, (id, visit) in nearby {
+    invariant every it in found { intrudes(state, it.visit_id, zone, now) }
+    invariant every it in found {
+      every tree: Text {
+        it.trees.has(tree) == intrudes_at(state, it.visit_id, zone, tree, now)
+      }
+    }
+
+    invariant every (earlier, _) in nearby[..done] {
+      if intrudes(state, earlier, zone, now) {
+        any it in found { it.visit_id == earlier }
+      }
+    }
+
     booked = plan(state, visit.trip)
     trees =
       Cause.all.flat_map(cause => quiet.trees_disturbed(crane, cause, booked, visit.start, now))
@@ -429,10 +531,16 @@ pub fn obstacles(state: State, trip: Trip, wanted: Span, now: Int) -> List<Obsta
     found.push(Obstacle { reason: :set_aside, trees: Frozen.of(forbidden), starts: wanted })
   }
 
-  found
-    + seasons_in_the_way(state, trip, wanted)
-    + visits_in_the_way(state, trip, wanted)
-    + zones_in_the_way(state, trip, wanted, now)
+  others = found + seasons_in_the_way(state, trip, wanted) + visits_in_the_way(state, trip, wanted)
+  prove every reason: Reason, start: Int {
+    if reason is not :zone(_, _)
+        and wanted.has(start)
+        and reason.rules_out(state, trip, start, now) {
+      lists(others, reason, start)
+    }
+  }
+
+  others + zones_in_the_way(state, trip, wanted, now)
 }
 
 // The starts that would work, in order, and what rules out the others.
@@ -492,6 +600,8 @@ pub fn book(edit state: State, id: Str, trip: Trip, start: Minute, now: Int) -> 
   claim if promises.visits_are_on_record(old state) and promises.has_no_clash(old state, now) {
     promises.has_no_clash(state, now)
   }
+
+  claim if promises.keeps_zones_quiet(old state, now) { promises.keeps_zones_quiet(state, now) }
 
   found = obstacles(state, trip, spans.just(start), now)
   if found.is_empty() {

@@ -169,7 +169,14 @@ fn Plan.swing_reaches(self, crane: Crane, tree: Position) -> Bool {
   Swing { from, to: crane.parking }.comes_within(crane.swing.reach, tree)
 }
 
+pub spec fn Plan.stays_in(self, crane: Crane, sweep: Sweep) -> Bool {
+  stops = route(crane, self)
+  every leg in 0..stops.size - 1 { sweep.covers(Swing { from: stops[leg], to: stops[leg + 1] }) }
+}
+
 pub fn Plan.sweep(self, crane: Crane) -> Sweep {
+  claim @stays_in(crane, result)
+
   geometry.sweep(crane.parking, @places.map(place => place.position.bearing) + [crane.parking])
 }
 

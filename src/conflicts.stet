@@ -136,8 +136,9 @@ spec fn StudyInTheWay.is_well_formed(self, state: State) -> Bool {
     and every i in 1..@trees.size { @trees[i - 1] < @trees[i] }
 }
 
-spec fn is_with(state: State, obstacle: Obstacle, study_id: Str) -> Bool {
-  match obstacle.reason {
+// Whether the reason is one of this study's visits or zones.
+spec fn is_with(state: State, reason: Reason, study_id: Str) -> Bool {
+  match reason {
     :clash(visit_id, _) => state.visits.row(visit_id)?.trip.study_id == study_id
     :zone(zone_id, _) => state.zones.row(zone_id)?.study_id == study_id
     else => false
@@ -145,12 +146,12 @@ spec fn is_with(state: State, obstacle: Obstacle, study_id: Str) -> Bool {
 }
 
 spec fn count_with(state: State, obstacles: [Obstacle], study_id: Str) -> Int {
-  obstacles.count(obstacle => is_with(state, obstacle, study_id))
+  obstacles.count(obstacle => is_with(state, obstacle.reason, study_id))
 }
 
 spec fn concerns_tree(state: State, obstacles: [Obstacle], study_id: Str, tree: Text) -> Bool {
   any obstacle in obstacles {
-    is_with(state, obstacle, study_id) and obstacle.trees.value.has(tree)
+    is_with(state, obstacle.reason, study_id) and obstacle.trees.value.has(tree)
   }
 }
 
@@ -159,7 +160,7 @@ data Tally { count: Int = 0, trees: Set<Text> = Set() }
 // By the study's id.
 fn tally_by_study(state: State, obstacles: [Obstacle]) -> Map<Text, Tally> {
   claim every id: Text {
-    result.has(id) == any it in obstacles { is_with(state, it, id) }
+    result.has(id) == any it in obstacles { is_with(state, it.reason, id) }
   }
 
   claim every id, tally in result { tally.count == count_with(state, obstacles, id) }
@@ -211,7 +212,8 @@ fn Tally.entry(self, state: State, id: Str) -> StudyInTheWay {
 // Unlike `list`, this is never cut short, so a busy study can't hide another.
 pub fn studies_in_the_way(state: State, obstacles: [Obstacle]) -> List<StudyInTheWay> {
   claim every id: Text {
-    (any entry in result { entry.id == id }) == any it in obstacles { is_with(state, it, id) }
+    (any entry in result { entry.id == id })
+      == any it in obstacles { is_with(state, it.reason, id) }
   }
 
   claim every entry in result {
@@ -263,36 +265,26 @@ pub proof fn names_just_the_studies_in_conflict(
   require calendar.explains(obstacles, state, trip, wanted, now)
   require every obstacle in obstacles { obstacle.starts.overlaps(wanted) }
   claim if studies_in_the_way(state, obstacles) returns entries {
-    (any entry in entries { entry.id == study_id }) == any id: Text, kind: ClashKind, start: Int {
-      state.visits.row(id)?.trip.study_id == study_id
+    (any entry in entries { entry.id == study_id }) == any reason: Reason, start: Int {
+      is_with(state, reason, study_id)
         and wanted.has(start)
-        and calendar.has_clash(state, trip, start, id, kind)
+        and reason.rules_out(state, trip, start, now)
     }
   }
 
   claim if studies_in_the_way(state, obstacles) returns entries {
     (any entry in entries { entry.id == study_id and entry.trees.has(tree) })
-      == any id: Text, kind: ClashKind, start: Int {
-        state.visits.row(id)?.trip.study_id == study_id
+      == any reason: Reason, start: Int {
+        is_with(state, reason, study_id)
           and wanted.has(start)
-          and calendar.has_clash(state, trip, start, id, kind)
-          and Reason.clash(id, kind).involves(state, trip, tree)
+          and reason.rules_out(state, trip, start, now)
+          and reason.involves(state, trip, tree)
       }
   }
 
   prove every it in obstacles {
     first = max(it.starts.from, wanted.from)
     wanted.has(first) and it.starts.has(first) and it.reason.rules_out(state, trip, first, now)
-  }
-
-  prove every id: Text, kind: ClashKind, start: Int {
-    if state.visits.row(id)?.trip.study_id == study_id
-        and wanted.has(start)
-        and calendar.has_clash(state, trip, start, id, kind) {
-      Reason.clash(id, kind).rules_out(state, trip, start, now) and any it in obstacles {
-        it.reason == :clash(id, kind) and is_with(state, it, study_id)
-      }
-    }
   }
 }
 

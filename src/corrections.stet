@@ -1,7 +1,7 @@
 // Finds the booked visits that a change to the station's records would put in the wrong. A lone
 // State is the one with that change made.
 import ./calendar { Obstacle, Reason }
-import ./clashes { Crane, last_minute, longest_visit }
+import ./clashes { Cause, Crane, last_minute, longest_visit }
 import ./disturbers { Booked, Pair }
 import ./intrusions { Guarded }
 import ./promises
@@ -76,6 +76,15 @@ fn Record.shifts_disturbance(self, before: State, after: State) -> Bool {
     }
   }
 
+  // Nor does a zone.
+  claim every zone: Zone {
+    if @is_all_that_changed(before, after)
+        and calendar.area_of(before, zone) is not none
+        and not (result and @is_in(zone)) {
+      calendar.area_of(after, zone) == calendar.area_of(before, zone)
+    }
+  }
+
   match self {
     :crane => before.crane != after.crane
     :tree(name) => before.trees.get(name)?.position != after.trees.get(name)?.position
@@ -90,6 +99,14 @@ pub fn new_clashes(before: State, after: State, record: Record, now: Int) -> Lis
       and promises.has_no_clash(before, now)
       and result.is_empty() {
     promises.has_no_clash(after, now)
+  }
+
+  claim if record.is_all_that_changed(before, after)
+      and promises.visits_are_on_record(before)
+      and promises.zones_are_on_record(before)
+      and promises.keeps_zones_quiet(before, now)
+      and result.is_empty() {
+    promises.keeps_zones_quiet(after, now)
   }
 
   claim every it in result { it.is_real(after, now) }
@@ -114,10 +131,19 @@ pub fn stranded_by(before: State, after: State, record: Record, now: Int) -> Lis
     promises.has_no_clash(after, now)
   }
 
+  claim if record.is_all_that_changed(before, after)
+      and promises.visits_are_on_record(before)
+      and promises.zones_are_on_record(before)
+      and promises.keeps_zones_quiet(before, now)
+      and result.is_empty() {
+    promises.keeps_zones_quiet(after, now)
+  }
+
   // A correction is only refused if it would break a promise.
   claim every it in result { it.is_real(after, now) }
   claim result.is_empty()
     or not (promises.has_no_clash(after, now)
+      and promises.keeps_zones_quiet(after, now)
       and promises.spares_trees_set_aside(after, now)
       and promises.no_tree_is_overbooked(after, now))
 
@@ -131,20 +157,23 @@ pub fn stranded_by(before: State, after: State, record: Record, now: Int) -> Lis
 
 // ## Clashes
 
-// In order of time.
-fn recent_and_coming(state: State, record: Record, now: Int) -> List<Booked> {
-  claim disturbers.is_in_order(result)
-  claim every one in result {
+spec fn are_recent_and_coming(all: [Booked], state: State, record: Record, now: Int) -> Bool {
+  (every one in all {
     state.visits.row(one.id) == some(one.visit)
       and calendar.plan_of(state, one.visit.trip) == some(one.plan)
       and one.is_corrected == record.is_used_by(one.visit.trip)
-  }
-
-  claim every id: Text {
-    if state.visits.row(id) is some(visit) and visit.start >= now - calendar.safe_gap {
-      result.any(one => one.id == id)
+  })
+    and every id: Text {
+      if state.visits.row(id) is some(visit) and visit.start >= now - calendar.safe_gap {
+        all.any(one => one.id == id)
+      }
     }
-  }
+}
+
+// In order of time.
+fn recent_and_coming(state: State, record: Record, now: Int) -> List<Booked> {
+  claim disturbers.is_in_order(result)
+  claim are_recent_and_coming(result, state, record, now)
 
   // They come in this order already, but the store doesn't claim that.
   var visits = calendar.visits_near(state, Span { from: now, until: last_minute })
@@ -210,6 +239,17 @@ spec fn cannot_stay(crane: Crane, all: [Booked], one: Int, other: Int, now: Int)
     and not clashes.can_both_go(crane, a.plan, a.visit.start, b.plan, b.visit.start)
 }
 
+spec fn Record.leaves_zones_quiet(self, state: State, now: Int) -> Bool {
+  every id: Text, zone_id: Text, cause: Cause {
+    if state.visits.row(id) is some(visit)
+        and state.zones.row(zone_id) is some(zone)
+        and zone.is_confirmed
+        and (@is_used_by(visit.trip) or @is_in(zone)) {
+      not calendar.disturbs_zone(state, visit.trip, visit.start, zone, cause, now)
+    }
+  }
+}
+
 // The visits that disturb a confirmed zone, where one of the two uses this record.
 fn disturbing_zones(
   state: State,
@@ -218,6 +258,10 @@ fn disturbing_zones(
   record: Record,
   now: Int,
 ) -> List<Stranded> {
+  proved require state.crane == some(crane) and are_recent_and_coming(all, state, record, now)
+  claim if result.is_empty() { record.leaves_zones_quiet(state, now) }
+  claim every it in result { it.is_real(state, now) }
+
   zones = calendar.zones_in_force(state, now).map(((id, zone)) => Guarded {
     id,
     area: calendar.area(state, zone),
@@ -248,6 +292,7 @@ fn clashing(state: State, record: Record, now: Int) -> List<Stranded> {
     }
   }
 
+  claim if result.is_empty() { record.leaves_zones_quiet(state, now) }
   claim every it in result { it.is_real(state, now) }
 
   crane = state.crane else return []

@@ -85,26 +85,68 @@ pub fn Swing.comes_within(self, reach: Meters, tree: Position) -> Bool {
 
 // The one arc that swings cover if each begins where the last ended. Its ends are in tenths of a
 // degree clockwise from north, and don't wrap around.
-pub data Sweep { least: Int, most: Int }
+pub data Sweep { least: Int, most: Int } where @least <= @most
 
 // How far the jib turns clockwise, which is negative if it turns the other way.
 fn Swing.turn(self) -> Int {
   (@to.units - @from.units + half_turn).floor_mod(full_turn) - half_turn
 }
 
+spec fn Sweep.angle_to(self, bearing: Bearing) -> Int {
+  along = (bearing.units - @least).floor_mod(3_600)
+  max(min(@least + along - @most, 3_600 - along), 0)
+}
+
+// The swing comes no closer to any bearing than the sweep does.
+pub spec fn Sweep.covers(self, swing: Swing) -> Bool {
+  every bearing: Bearing { @angle_to(bearing) <= swing.closest_angle(bearing) }
+}
+
+// `at` is the place in this sweep where the swing begins.
+fn Sweep.with_swing(self, swing: Swing, at: Int) -> Sweep {
+  proved require @least <= at <= @most and at.floor_mod(full_turn) == swing.from.units
+  claim result.least <= at + swing.turn() <= result.most
+  claim result.covers(swing)
+  claim every earlier: Swing {
+    if @covers(earlier) { result.covers(earlier) }
+  }
+
+  end = at + swing.turn()
+  other_end = if swing.turn() == -half_turn { at + half_turn } else { end }
+  Sweep { least: min(@least, end), most: max(@most, other_end) }
+}
+
 // What the jib covers as it swings from `first` to each of the stops in turn.
 pub fn sweep(first: Bearing, stops: [Bearing]) -> Sweep {
+  spec route = [first] + stops
+  claim every leg in 0..stops.size {
+    result.covers(Swing { from: route[leg], to: route[leg + 1] })
+  }
+
   var from = first, at: Int = first.units
   var covered = Sweep { least: at, most: at }
-  for to in stops {
-    turn = Swing { from, to }.turn()
-    other_way = if turn == -half_turn { at + half_turn } else { at }
-    at += turn
-    covered = Sweep { least: min(covered.least, at), most: max(covered.most, max(at, other_way)) }
+  for done, to in stops {
+    invariant from == route[done] and at.floor_mod(full_turn) == from.units
+    invariant covered.least <= at <= covered.most
+    invariant every leg in 0..done {
+      covered.covers(Swing { from: route[leg], to: route[leg + 1] })
+    }
+
+    swing = Swing { from, to }
+    covered = covered.with_swing(swing, at)
+    at += swing.turn()
     from = to
   }
 
   covered
+}
+
+proof fn cosines_fall() {
+  claim every i in 0..=half_turn {
+    every j in i..=half_turn { cosines[j] <= cosines[i] }
+  }
+
+  prove every i in 0..half_turn { cosines[i + 1] <= cosines[i] }
 }
 
 fn Sweep.closest_angle(self, bearing: Bearing) -> Angle {
@@ -113,6 +155,11 @@ fn Sweep.closest_angle(self, bearing: Bearing) -> Angle {
 }
 
 pub fn Sweep.comes_within(self, reach: Meters, tree: Position) -> Bool {
+  claim every swing: Swing {
+    if @covers(swing) and swing.comes_within(reach, tree) { result }
+  }
+
+  proof cosines_fall()
   is_near_the_jib(tree, @closest_angle(tree.bearing), reach)
 }
 

@@ -3,8 +3,10 @@
 import unicode
 import server/store
 import ./calendar
+import ./clashes { Cause }
 import ./sampling
-import ./state { Season, State, Tree, Trip, Visit }
+import ./state { Season, State, Tree, Trip, Visit, Zone }
+import ./geometry
 
 // ## The names of records
 
@@ -67,6 +69,33 @@ pub spec fn never_shares_the_crane(state: State) -> Bool {
   }
 }
 
+// ## Quiet zones
+
+// Each zone is a confirmed study's, and names only trees that are on record.
+pub spec fn zones_are_on_record(state: State) -> Bool {
+  every id: Text {
+    if state.zones.row(id) is some(zone) {
+      state.studies.row(zone.study_id)?.is_confirmed == true
+        and every name in zone.trees { state.trees.row(name) is not none }
+    }
+  }
+}
+
+// No other study's visit disturbs the quiet that's still to come, even one that has begun.
+pub spec fn is_left_quiet(state: State, zone: Zone, now: Int) -> Bool {
+  every id: Text, cause: Cause {
+    if state.visits.row(id) is some(visit) {
+      not calendar.disturbs_zone(state, visit.trip, visit.start, zone, cause, now)
+    }
+  }
+}
+
+pub spec fn keeps_zones_quiet(state: State, now: Int) -> Bool {
+  every id: Text {
+    if state.zones.row(id) is some(zone) and zone.is_confirmed { is_left_quiet(state, zone, now) }
+  }
+}
+
 // ## Trees that are set aside
 
 // No visit that's to come or under way takes anything from a tree that's set aside.
@@ -122,6 +151,7 @@ pub proof fn a_new_station_keeps_them(now: Int) {
   claim visits_are_on_record(State {})
   claim has_no_clash(State {}, now) and never_shares_the_crane(State {})
   claim spares_trees_set_aside(State {}, now) and keeps_seasonal_counts(State {}, now)
+  claim zones_are_on_record(State {}) and keeps_zones_quiet(State {}, now)
 }
 
 // So a promise that one change kept still holds when the next begins, unless the clock is set back.
@@ -130,6 +160,22 @@ pub proof fn time_breaks_none(state: State, now: Int, later: Int) {
   claim if has_no_clash(state, now) { has_no_clash(state, later) }
   claim if spares_trees_set_aside(state, now) { spares_trees_set_aside(state, later) }
   claim if keeps_seasonal_counts(state, now) { keeps_seasonal_counts(state, later) }
+  claim if keeps_zones_quiet(state, now) { keeps_zones_quiet(state, later) }
+}
+
+pub proof fn zones_disturb_nothing(before: State, after: State, now: Int) {
+  require identical(after, State { ..before, zones: after.zones })
+  claim every zone: Zone {
+    if is_left_quiet(before, zone, now) { is_left_quiet(after, zone, now) }
+  }
+
+  prove every zone: Zone {
+    calendar.area_of(after, zone) == calendar.area_of(before, zone)
+  }
+
+  prove every trip: Trip {
+    calendar.plan_of(after, trip) == calendar.plan_of(before, trip)
+  }
 }
 
 // ## The harms, in a researcher's words
@@ -162,4 +208,40 @@ pub proof fn nothing_is_cut_from_a_tree_set_aside(
   require state.visits.row(id) == some(visit) and now < visit.start + visit.trip.minutes
   require state.trees.row(name)?.is_set_aside == true
   claim sampling.taken_by(visit, name) == 0
+}
+
+// Going by the clock and the names alone: at no quiet minute that's to come is another study in one
+// of a confirmed zone's trees.
+pub proof fn nobody_climbs_into_a_quiet_zone(
+  state: State,
+  now: Int,
+  zone_id: Text,
+  zone: Zone,
+  id: Text,
+  visit: Visit,
+  name: Text,
+  minute: Int,
+) {
+  require visits_are_on_record(state)
+    and zones_are_on_record(state)
+    and keeps_zones_quiet(state, now)
+  require state.zones.row(zone_id) == some(zone) and zone.is_confirmed and zone.includes(name)
+  require state.visits.row(id) == some(visit) and visit.trip.includes(name)
+  require now < minute and visit.start <= minute < visit.start + visit.trip.minutes
+  require any day in 0..zone.schedule.days {
+    0 <= minute - zone.schedule.start - day * 24 * 60 < zone.schedule.minutes
+  }
+
+  claim visit.trip.study_id == zone.study_id
+
+  crane = state.crane else return
+  plan = calendar.plan_of(state, visit.trip) else return
+  area = calendar.area_of(state, zone) else return
+  tree = state.trees.row(name) else return
+  geometry.work_reaches_its_own_tree(tree.position, plan.work.reach)
+  prove any place in plan.places { place.position == tree.position }
+  prove any place in area.places { place.position == tree.position }
+  prove zone.schedule.has_quiet_in(visit.start, visit.start + plan.minutes + plan.work.lingers, now)
+  prove not calendar.disturbs_zone(state, visit.trip, visit.start, zone, :work, now)
+  prove clashes.is_reached(crane, plan, :work, tree.position)
 }

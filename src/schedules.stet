@@ -25,16 +25,26 @@ pub spec fn Schedule.has_quiet_in(self, from: Int, until: Int, now: Int) -> Bool
 pub fn Schedule.end(self) -> Int { @start + (@days - 1) * minutes_per_day + @minutes }
 
 // Only the quiet from the next minute on ever counts.
-pub fn Schedule.is_over(self, now: Int) -> Bool { @end() <= now + 1 }
+pub fn Schedule.is_over(self, now: Int) -> Bool {
+  claim result == every from: Int, until: Int { not @has_quiet_in(from, until, now) }
+
+  prove @end() <= now + 1
+    or (@meets(@days - 1, @start, @end(), now) and @has_quiet_in(@start, @end(), now))
+  @end() <= now + 1
+}
 
 // What's still to come of one repeat, which may be nothing. The first is on day 0.
-pub fn Schedule.repeat(self, day: Int, now: Int) -> Span {
+fn Schedule.repeat(self, day: Int, now: Int) -> Span {
   begins = @start + day * minutes_per_day
   Span { from: max(begins, now + 1), until: begins + @minutes }
 }
 
 // The first day whose repeat overlaps the span, and the day after the last.
 fn Schedule.days_during(self, span: Span, now: Int) -> (Int, Int) {
+  claim every day: Int {
+    (result.0 <= day < result.1) == @meets(day, span.from, span.until, now)
+  }
+
   from = max(span.from, now + 1)
   if span.until <= from { return (0, 0) }
   ended = (from - @start - @minutes).floor_div(minutes_per_day) + 1
@@ -43,12 +53,35 @@ fn Schedule.days_during(self, span: Span, now: Int) -> (Int, Int) {
 }
 
 pub fn Schedule.needs_quiet_during(self, span: Span, now: Int) -> Bool {
+  claim result == @has_quiet_in(span.from, span.until, now)
+
   (first, after_last) = @days_during(span, now)
+  prove (first < after_last) == @meets(first, span.from, span.until, now)
   first < after_last
 }
 
 pub fn Schedule.repeats_during(self, span: Span, now: Int) -> List<Span> {
+  claim every quiet in result {
+    any day in 0..@days {
+      @meets(day, span.from, span.until, now) and quiet == @repeat(day, now)
+    }
+  }
+
+  claim every day in 0..@days {
+    if @meets(day, span.from, span.until, now) { result.has(@repeat(day, now)) }
+  }
+
   (first, after_last) = @days_during(span, now)
-  if after_last <= first { return [] }
-  List.filled_by(after_last - first, i => @repeat(first + i, now))
+  var found = List<Span>()
+  for day in first..after_last {
+    invariant every quiet in found {
+      any earlier in first..day { quiet == @repeat(earlier, now) }
+    }
+
+    invariant every earlier in first..day { found.has(@repeat(earlier, now)) }
+
+    found.push(@repeat(day, now))
+  }
+
+  found
 }

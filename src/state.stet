@@ -165,10 +165,16 @@ pub fn State.is_visited(self, tree: Str) -> Bool {
 }
 
 pub fn State.has_zones(self, study_id: Str) -> Bool {
+  claim result == any id: Text { @zones.row(id)?.study_id == study_id }
+
   @zones.count_by(it => it.study, study_id) > 0
 }
 
 pub fn State.is_in_a_zone(self, tree: Str) -> Bool {
+  claim result == any id: Text {
+    @zones.row(id) is some(zone) and any name in zone.trees { name == tree }
+  }
+
   for row in @zones.all() {
     if row.value().includes(tree) { return true }
   }
@@ -264,6 +270,14 @@ pub State is saved_state.Stored {
       proved require if promises.visits_are_on_record(before)
           and promises.has_no_clash(before, now) {
         promises.has_no_clash(after, now)
+      }
+
+      proved require if promises.zones_are_on_record(before) { promises.zones_are_on_record(after) }
+
+      proved require if promises.visits_are_on_record(before)
+          and promises.zones_are_on_record(before)
+          and promises.keeps_zones_quiet(before, now) {
+        promises.keeps_zones_quiet(after, now)
       }
 
       proved require if promises.spares_trees_set_aside(before, now) {

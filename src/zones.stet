@@ -11,6 +11,7 @@ import ./schedules { Days, QuietLength, Schedule }
 import ./state { database, State, TreeNames, Zone }
 import ./visits
 import ./wire { Listing, Paging, WholeMinute }
+import ./promises
 
 pub fn add_routes(edit router: http.Router<Text>) {
   router.read("GET /quiet-zones", list)
@@ -88,7 +89,9 @@ fn propose(caller: SignedIn<Text>, request: Request, new: NewZone) -> Response {
     }
 
     id = tx.new_id()
+    spec before = state
     state.zones.insert(id, zone)
+    proof promises.zones_disturb_nothing(before, state, now)
     http.json_of(201, full_view(state, id, zone, now))
   })
 }
