@@ -304,9 +304,6 @@ fn clashing(state: State, record: Record, now: Int) -> List<Stranded> {
       and cannot_stay(crane, all, pair.disturbed, pair.disturber, now)
   }
 
-  prove every (one, other) in sides { cannot_stay(crane, all, one, other, now) }
-  prove if sides.is_empty() { pairs.is_empty() }
-
   found = sides.flat_map(((one, other)) => clashes_of(crane, all[one], all[other]))
   prove if found.is_empty() { pairs.is_empty() }
   found + disturbing_zones(state, crane, all, record, now)

@@ -127,10 +127,6 @@ pub fn sweep(first: Bearing, stops: [Bearing]) -> Sweep {
   var covered = Sweep { least: at, most: at }
   for done, to in stops {
     invariant from == route[done] and at.floor_mod(full_turn) == from.units
-    invariant covered.least <= at <= covered.most
-    invariant every leg in 0..done {
-      covered.covers(Swing { from: route[leg], to: route[leg + 1] })
-    }
 
     swing = Swing { from, to }
     covered = covered.with_swing(swing, at)

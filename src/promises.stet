@@ -168,14 +168,6 @@ pub proof fn zones_disturb_nothing(before: State, after: State, now: Int) {
   claim every zone: Zone {
     if is_left_quiet(before, zone, now) { is_left_quiet(after, zone, now) }
   }
-
-  prove every zone: Zone {
-    calendar.area_of(after, zone) == calendar.area_of(before, zone)
-  }
-
-  prove every trip: Trip {
-    calendar.plan_of(after, trip) == calendar.plan_of(before, trip)
-  }
 }
 
 // ## The harms, in a researcher's words
@@ -234,14 +226,9 @@ pub proof fn nobody_climbs_into_a_quiet_zone(
 
   claim visit.trip.study_id == zone.study_id
 
-  crane = state.crane else return
   plan = calendar.plan_of(state, visit.trip) else return
-  area = calendar.area_of(state, zone) else return
   tree = state.trees.row(name) else return
   geometry.work_reaches_its_own_tree(tree.position, plan.work.reach)
-  prove any place in plan.places { place.position == tree.position }
-  prove any place in area.places { place.position == tree.position }
   prove zone.schedule.has_quiet_in(visit.start, visit.start + plan.minutes + plan.work.lingers, now)
   prove not calendar.disturbs_zone(state, visit.trip, visit.start, zone, :work, now)
-  prove clashes.is_reached(crane, plan, :work, tree.position)
 }

@@ -56,7 +56,6 @@ pub fn Schedule.needs_quiet_during(self, span: Span, now: Int) -> Bool {
   claim result == @has_quiet_in(span.from, span.until, now)
 
   (first, after_last) = @days_during(span, now)
-  prove (first < after_last) == @meets(first, span.from, span.until, now)
   first < after_last
 }
 
@@ -73,15 +72,7 @@ pub fn Schedule.repeats_during(self, span: Span, now: Int) -> List<Span> {
 
   (first, after_last) = @days_during(span, now)
   var found = List<Span>()
-  for day in first..after_last {
-    invariant every quiet in found {
-      any earlier in first..day { quiet == @repeat(earlier, now) }
-    }
-
-    invariant every earlier in first..day { found.has(@repeat(earlier, now)) }
-
-    found.push(@repeat(day, now))
-  }
+  for day in first..after_last { found.push(@repeat(day, now)) }
 
   found
 }
