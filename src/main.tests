@@ -1090,6 +1090,14 @@ test "a zone is proposed only if some of its quiet comes after the present minut
   })
 }
 
+test "a zone is proposed and confirmed before the crane is recorded" {
+  with_server(() => {
+    manager = log_in("manager")
+    put_record(manager, "/trees/nest", tree_at(0))
+    _ = confirmed(manager, with_study(manager, "ann", `{"name":"birds"}`).propose_dawn())
+  })
+}
+
 test "a study has at most 100 zones, counting those that are over" {
   with_server(() => {
     Grove { birds, frogs, .. } = open_glade()
