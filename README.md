@@ -1,6 +1,6 @@
 # Canopy Crane Quiet Time
 
-An HTTP service that books a rainforest research crane. It checks each visit, and the crane's swing on the way, against other studies' quiet periods. It answers with the times that would work, or with the trees and studies that are in the way. NOTES.md has the rules.
+An HTTP service that books a rainforest research crane. It checks each visit, and the crane's swing on the way, against other studies' quiet periods and quiet zones. It answers with the times that would work, or with the trees and studies that are in the way. NOTES.md has the rules.
 
 ## Running it
 
@@ -66,15 +66,17 @@ Everything but logging in and `GET /healthz` needs a token, and anyone who has o
 | `PUT /researchers/:name/password` | manager | Sets their `password`, and lets them back in |
 | `PUT /crane`, `/trees/:name`, `/activities/:name`, `/seasons/:name` | manager | Adds or corrects a record |
 | `POST /activities/:name/retire` | manager | Stops an activity from being booked, for good |
-| `DELETE /trees/:name` | manager | Removes a tree that no visit names |
+| `DELETE /trees/:name` | manager | Removes a tree that no visit or zone names |
 | `DELETE /seasons/:name` | manager | Removes a season that has no cuttings |
 | `POST /studies` | anyone | Proposes a study. Without `quiet`, it doesn't mind being disturbed |
-| `POST /studies/:id/confirm` | manager | Lets it book visits |
-| `DELETE /studies/:id` | its researcher or the manager | Withdraws a study that has no visits |
+| `POST /studies/:id/confirm` | manager | Lets it book visits and propose zones |
+| `DELETE /studies/:id` | its researcher or the manager | Withdraws a study that has no visits or zones |
 | `POST /workable-times` | anyone | Finds the starts at which a visit would fit between `from` and `until` |
 | `POST /visits`, `DELETE /visits/:id` | its researcher or the manager | Books a visit, or cancels one that hasn't begun |
-| `GET /crane`, `/studies/:id`, `/visits/:id` | anyone | Shows one |
-| `GET /trees`, `/activities`, `/seasons`, `/studies`, `/visits` | anyone | Lists `items`. Pass `next` back as `?cursor=`. A garbled cursor that can't be read gives the first page, and no error. `/visits` is in order of time, and takes `?from=` |
+| `POST /quiet-zones`, `DELETE /quiet-zones/:id` | its researcher or the manager | Proposes a quiet zone, or removes one at any time |
+| `POST /quiet-zones/:id/confirm` | manager | Puts it in force, unless a visit is in its way |
+| `GET /crane`, `/studies/:id`, `/visits/:id`, `/quiet-zones/:id` | anyone | Shows one |
+| `GET /trees`, `/activities`, `/seasons`, `/studies`, `/visits`, `/quiet-zones` | anyone | Lists `items`. Pass `next` back as `?cursor=`. A garbled cursor that can't be read gives the first page, and no error. `/visits` is in order of time, and takes `?from=`. Zones are in order of start |
 
 - Bearings are degrees clockwise from north, and distances (from the mast) and reaches are meters, each to one decimal place. Times are RFC 3339, in whole minutes, and come back in UTC.
 - An activity `takes` `nothing`, `samples` or `cuttings`. Only the last has `cuttings_per_tree`.
@@ -83,24 +85,45 @@ Everything but logging in and `GET /healthz` needs a token, and anyone who has o
 - A correction that would make booked visits break a rule gets 409, and lists up to 200 of their conflicts as `stranded`.
 - A new tree, activity or season gets 409 if its name differs from one on record only in case, in spaces at its ends or in how an accent is encoded. `recorded_as` has the spelling to use.
 - The reply to a PUT of a tree, an activity or a season has `added`, which is true just when the name was new.
-- **A typo in a name adds a record,** and leaves the one that you meant as it was. So does an invisible character. If you meant a correction and `added` is true, send it again under the right name, and remove the stray tree or season, or retire the stray activity. Removing a tree gets 409 `has_visits` while any visit names it, so cancel those first. Once one has begun, the tree stays for good.
+- **A typo in a name adds a record,** and leaves the one that you meant as it was. So does an invisible character. If you meant a correction and `added` is true, send it again under the right name, and remove the stray tree or season, or retire the stray activity. Removing a tree gets 409 `has_visits` while any visit names it, so cancel those first. Once one has begun, the tree stays for good. Otherwise it gets 409 `has_zones` while any zone names it, and so does withdrawing a study.
 - What an activity takes can't change while a visit has it. If it's wrong, retire the activity, and record the right one under a new name. The reply's `visits_to_come` has the ids of all its visits that haven't begun, earliest first. They stay booked until they're canceled. From then on its record has `retired` true, and a booking or a search with it gets 409 `retired`.
 - A write that was saved isn't done again if it's repeated with the same `idempotency-key` header. It gets the first reply, or 409 `already_done` if it set a password or that reply was too large to keep, as with 50,000 `visits_to_come`. One that was refused is tried afresh.
 
-A visit has up to 30 trees and lasts up to 7 days. A disturbance lingers up to 90 days, and so may the quiet on each side of a visit. Distances go up to 1,000 m, and a search covers up to 366 days. A researcher has up to 1,000 studies, and a study up to 1,000 visits to come.
+### Quiet zones
+
+A zone keeps trees quiet with nobody in the basket. It doesn't hold the crane or disturb anything, so several studies can share a dawn. This asks for two hours on each of three days:
+
+```json
+{"study":"…","trees":["nest"],"start":"2040-03-01T09:00:00Z","minutes":120,"days":3}
+```
+
+- `days` is 1 to 366, and 1 if it's left out. `minutes` is 1 to 527,040, and under 1,440 if the zone repeats. Only the quiet from the next minute on counts, and a proposal with none gets 409 `is_over`.
+- **A zone protects nothing until the manager confirms it.** That gets 409 `disturbed` while another study's visit disturbs it, even one that's over and still lingers.
+- That refusal, and every reply that shows one zone, has `visits_in_the_way`: all such visits, earliest first, each with its `visit`, its `study` and the zone's `trees` that it disturbs, in the order of `GET /trees`.
+- In a search or a booking, a confirmed zone is a `would_disturb` conflict for each cause and each repeat, with `zone` in place of `visit`. These come after the other conflicts, in the order that the repeats end.
+- A correction that would make a visit disturb a confirmed zone gets 409, with such a conflict in `stranded`. If the visit has begun, the manager has to remove the zone, or wait until the two no longer meet.
+
+### Limits
+
+A visit has up to 30 trees and lasts up to 7 days. A disturbance lingers up to 90 days, and so may the quiet on each side of a visit. Distances go up to 1,000 m, and a search covers up to 366 days. A researcher has up to 1,000 studies, and a study up to 1,000 visits to come and 100 zones, each of up to 30 trees.
 
 With 5,000 visits of 30 trees each in its way, a booking or a year's search took about 0.1 s. With 50,000 such visits on the calendar, retiring an activity or removing a tree took under 0.3 s. A correction took under 0.1 s with 2,000 visits of 30 trees each, and 0.2 s with 20,000 visits of one tree. One that takes over a second gets 422, with nothing saved. That happened to a correction of the crane with 5,000 visits of 30 trees each, all made while about 1,000 trees needed quiet.
+
+With 50 daily, year-long zones of 30 trees, and 2,000 visits of 30 trees, a year's search, a proposal, a confirmation and a correction each took under 0.3 s, even with the longest names.
 
 ## What's proved
 
 **Of every route,** including any that's added later (src/promises.stet and `State.rules`). A new station starts out with each of these true, and no change makes one false:
 
 - No visit disturbs another study's quiet period, by its work or by the crane's swing, whichever is first. The exception is two visits that had both begun when a record was corrected.
+- No other study's visit disturbs the quiet that's to come in a confirmed zone, whichever was asked for first, and whatever is corrected later. That includes visits that have begun.
 - No two visits have the crane at once.
 - No visit that's to come or under way samples a tree that's set aside.
 - A visit that cuts is wholly inside a season, and seasons don't overlap. In a season that isn't over, the cuttings booked on a tree add up to no more than its count.
 - Every visit belongs to a confirmed study, and a study's quiet never changes.
 - Only its researcher or the manager books or cancels a visit, or changes a study. Only the manager changes the station's records, or confirms a study.
+- Only its researcher or the manager proposes or removes a zone. Only the manager confirms one, and nothing else about it ever changes.
+- Every zone belongs to a confirmed study, and its study and trees stay on record while it does.
 - A visit is only booked or canceled before it begins.
 - No tree, activity or season is added under another spelling of a name on record.
 - No visit is booked with a retired activity, and a retired activity never comes back.
@@ -108,12 +131,13 @@ With 5,000 visits of 30 trees each in its way, a booking or a year's search took
 
 **Of the code that decides and explains:**
 
-- Once a request has passed the checks on its names, its activity, its study and its quota, the visit is booked exactly when it's in the future, the crane is free, it disturbs no other study's quiet period, no other study's visit disturbs its own, it samples no tree that's set aside, and any cuttings are inside a season and fit in what's left of each tree's count.
+- Once a request has passed the checks on its names, its activity, its study and its quota, the visit is booked exactly when it's in the future, the crane is free, it disturbs no other study's quiet period or confirmed zone, no other study's visit disturbs its own, it samples no tree that's set aside, and any cuttings are inside a season and fit in what's left of each tree's count.
 - A search offers exactly the starts in its window that pass those same checks.
-- Each conflict of a search or a booking is real at every start that it gives, and names exactly the trees concerned. A clash names the visit in the way and its study. Every reason that rules out a start is found, and the first 200 conflicts are listed.
-- The studies in the way are exactly those with a visit that clashes at a start that was asked about, each with exactly the trees concerned. Each counts all the conflicts that name it. Studies and trees come once each, in order.
+- Each conflict of a search or a booking is real at every start that it gives, and names exactly the trees concerned. A clash names the visit or the zone in the way, and its study. Every reason that rules out a start is found, and the first 200 conflicts are listed.
+- The studies in the way are exactly those with a visit or a confirmed zone that clashes at a start that was asked about, each with exactly the trees concerned. Each counts all the conflicts that name it. Studies and trees come once each, in order.
 - An activity's visits to come are exactly those that haven't begun, earliest first.
-- A tree is only found to have visits if one names it.
+- The visits found in a zone's way are exactly those that disturb it, each with exactly the trees that it disturbs. A zone is found to be over exactly when none of its quiet is to come.
+- A tree is only found to have visits, and a tree or a study to have zones, if one names it.
 - A correction is refused as stranding visits only if it would break a rule above, and each visit that's found really would. It may not find them all. A season's dates are refused only if they'd break a rule above, and its removal only if it has cuttings.
 - Turning the whole site by any angle doesn't change which trees a swing or work reaches, so north isn't special. A swing always reaches the trees under it, and work the tree that it's in.
 
@@ -126,6 +150,6 @@ With 5,000 visits of 30 trees each in its way, a booking or a year's search took
 
 ## What's checked or tested
 
-The quotas on studies and visits are checked at run time, before each change is saved (src/rules.stet). So are the rules above, apart from the one on spelling, as a second defense. It's only tested that those checks never refuse a fair change.
+The quotas on studies, visits and zones are checked at run time, before each change is saved (src/rules.stet). So are the rules above, apart from the one on spelling, as a second defense. It's only tested that those checks never refuse a fair change.
 
-Also only tested are: that a route passes on the trees, times and amounts that it was sent, and saves a correction, a retirement or a removal that isn't refused; that a search with a retired activity is refused; putting workable times, conflicts, studies, visits to come and stranded visits into a reply, and its own `conflict_count` and `added`; that `GET /trees` has the same order as `studies_in_the_way`; reading and writing JSON; accounts; requests that race; that a correction is quick enough on a full calendar; and crashes and disk faults. Searches, bookings, corrections and changes to seasons are also compared with a plain model.
+Also only tested are: that a route passes on the trees, times and amounts that it was sent, and saves a correction, a retirement, a zone, a confirmation or a removal that isn't refused; that a zone that's over is refused; that a zone has just one conflict for each cause and repeat; the order of zones, of their conflicts, and of the visits and trees in their way; that a search with a retired activity is refused; putting workable times, conflicts, studies, visits to come, visits in the way and stranded visits into a reply, and its own `conflict_count` and `added`; that `GET /trees` has the same order as `studies_in_the_way`; reading and writing JSON; accounts; requests that race; that corrections and zones are quick enough on a full calendar; and crashes and disk faults. Searches, bookings, zones, corrections and changes to seasons are also compared with a plain model.
