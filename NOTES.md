@@ -1,7 +1,7 @@
 # Notes
 
 ## Open questions about the spec
-None.
+- Should a hand-over that would break someone's quiet be refused? The ticket's list of refusals leaves that out, but rules 1 and 11 must always hold, so it gets 409 `conflict`. It happens when the visit would disturb its old study's other visits or confirmed zones, or when another study's visit, even one that's over, would disturb the quiet that it gains. So two visits of one study that would disturb each other if they were in different studies can't be handed over one at a time: one has to be canceled and booked again.
 
 ## Rules that must always hold
 1. Nobody's visit disturbs my confirmed study's quiet period, by its work or by the crane's swing, whichever of us is first on the calendar and whichever booked first.
@@ -16,6 +16,9 @@ None.
 10. `studies_in_the_way` names exactly the studies in conflict with my visit, each with exactly the trees concerned.
 11. No other study's visit disturbs the quiet that's to come in my confirmed zone, whichever was asked for first, and whatever is corrected later.
 12. Only the manager confirms a zone, and only I or the manager can propose or remove mine.
+13. A hand-over never moves or loses a visit, and never changes the cuttings booked on a tree.
+14. Only the manager, or a researcher who has both studies, can hand a visit over.
+15. A visit that has begun stays with its study.
 
 ## Other rules
 - A study's quiet period lies around each of its visits, from as long before it until as long after it as the study asked. Quiet on fixed dates, without a visit, takes a quiet zone.
@@ -40,7 +43,8 @@ None.
 - A PUT of a tree, an activity or a season says `added` just when the name was new. Typos aren't guessed at.
 - A past visit keeps its trees on record for good, but a canceled one doesn't. A removed tree's name is free again, in any spelling.
 - `studies_in_the_way` is drawn from all the conflicts, is never cut short, and includes my own study. Where another study would disturb mine, its entry has my trees, as the conflict does.
-- A study's name and quiet can't be edited: propose another. A visit can't be edited either: cancel it and book again.
+- A study's name and quiet can't be edited: propose another. A visit can be handed to another study. To change anything else about it, cancel it and book again.
+- A hand-over is refused in this order: 400 if it's malformed, 404, 400 `unknown`, 403, and then 409 for `has_begun`, `retired`, `not_confirmed`, the quota and lastly `conflict`. Naming the visit's own study goes through all but the last, and then gets 200 and changes nothing.
 - A researcher who is shut out keeps their studies, visits and zones until the manager cancels or removes them.
 - A zone's trees need quiet for its `minutes` from its `start`, and again every 24 hours, `days` times in all. Only what's still to come, from the next minute on, ever counts, even in the starts that a conflict gives.
 - A zone protects nothing until the manager confirms it, which is refused while any visit disturbs it. It doesn't hold the crane or disturb anything, and its study needn't have `quiet`.
