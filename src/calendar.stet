@@ -15,6 +15,8 @@ pub type Reason =
   | clash(visit_id: Text, kind: ClashKind)
   | zone(zone_id: Text, cause: Cause)
 
+fn Reason.is_clash_with(self, visit_id: Str) -> Bool { self is :clash(id, _) and id == visit_id }
+
 // The trip can't begin at any of `starts`. A zone's repeats share their list of trees, since a copy
 // for each would take more memory than a request may use.
 pub data Obstacle { reason: Reason, trees: Frozen<List<Text>>, starts: Span }
@@ -609,4 +611,26 @@ pub fn book(edit state: State, id: Str, trip: Trip, start: Minute, now: Int) -> 
   }
 
   found
+}
+
+// ## Handing a visit over
+
+// Gives a visit to a study unless that would break someone's quiet, and returns what's in the way.
+// The visit takes on that study's quiet, and may now disturb its old study's visits and zones.
+pub fn hand_over(edit state: State, id: Str, study_id: Str, now: Int) -> List<Obstacle> {
+  visit = state.visits.get(id) else panic("the visit is booked")
+  if visit.trip.study_id == study_id { return [] }
+
+  handed = visit.handed_to(study_id)
+  found = obstacles_to_replacing(state, id, handed, now)
+  if found.is_empty() { state.visits.put(id, handed) }
+
+  found
+}
+
+// The visits and zones that `new` would clash with, if it took the place of the visit with this id.
+fn obstacles_to_replacing(state: State, id: Str, new: Visit, now: Int) -> List<Obstacle> {
+  wanted = spans.just(new.start)
+  others = visits_in_the_way(state, new.trip, wanted).filter(it => not it.reason.is_clash_with(id))
+  others + zones_in_the_way(state, new.trip, wanted, now)
 }

@@ -288,7 +288,7 @@ pub proof fn names_just_the_studies_in_conflict(
   }
 }
 
-// ## A refused booking
+// ## A refused booking or hand-over
 
 data Refusal is Json {
   error: Text,
@@ -298,10 +298,10 @@ data Refusal is Json {
   studies_in_the_way: List<StudyInTheWay>,
 }
 
-pub fn refuse(state: State, obstacles: [Obstacle]) -> Response {
+pub fn refuse(state: State, obstacles: [Obstacle], message: Str) -> Response {
   refusal = Refusal {
     error: "conflict",
-    message: "the visit can't be booked",
+    message,
     conflicts: list(state, obstacles),
     conflict_count: obstacles.size,
     studies_in_the_way: studies_in_the_way(state, obstacles),

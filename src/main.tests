@@ -1314,6 +1314,258 @@ test "a visit that's over holds up a correction that would make it linger into a
   })
 }
 
+// ## Handing a visit over
+
+// Ann has both the birds and the moths. Only the birds need quiet.
+data Camp { manager: TestClient, birds: Researcher, moths: Researcher, leaves: Researcher }
+
+fn Researcher.with_another_study(self, manager: TestClient, proposal: Str) -> Researcher {
+  study = @client.post("/studies", proposal).text_at("id")
+  expect manager.post("/studies/{study}/confirm", "").status() == 200
+  Researcher { ..self, study }
+}
+
+// The crane swings over the nest on its way to the palm, but not to the oak.
+fn open_camp() -> Camp {
+  manager = log_in("manager")
+  put_record(manager, "/crane", `{"parking_bearing":340,"swing_reach":2,"swing_linger_minutes":10}`)
+  put_record(manager, "/trees/nest", tree_at(0, is_set_aside: true))
+  put_record(manager, "/trees/palm", tree_at(60, cuttings: 20).replace(":40", ":35"))
+  put_record(manager, "/trees/oak", tree_at(300).replace(":40", ":30"))
+  put_record(manager, "/activities/watch", taking_nothing(3, 0))
+  put_record(manager, "/activities/cut", `{"takes":"cuttings","reach":10,"linger_minutes":240}`)
+  put_record(manager, "/seasons/wet", season(in_2040("01-01T00:00"), in_2040("06-01T00:00")))
+  birds = with_study(manager, "ann", needing_quiet("birds"))
+  Camp {
+    manager,
+    birds,
+    moths: birds.with_another_study(manager, `{"name":"moths"}`),
+    leaves: with_study(manager, "bo", `{"name":"leaves"}`),
+  }
+}
+
+// Books a visit on March 2, 2040.
+fn Researcher.watch(self, tree: Str, time: Str) -> Reply {
+  booked = @book_at("watch", [tree], in_2040("03-02T{time}"))
+  expect booked.status() == 201
+  booked
+}
+
+fn Researcher.cut_palm(self, cuttings: Int, time: Str) -> Reply {
+  visit = @trip("cut", ["palm"]).put("cuttings_per_tree", cuttings).put("start", in_2040(time))
+  @client.post("/visits", visit.finish())
+}
+
+fn naming(study: Str) -> Text { json.object().put("study", study).finish() }
+
+fn hand_over(client: TestClient, booked: Reply, study: Str) -> Reply {
+  client.post("/visits/{booked.text_at("id")}/hand-over", naming(study))
+}
+
+// Whether the visit is now just as this reply showed it.
+fn is_current(client: TestClient, visit: Reply) -> Bool {
+  client.get("/visits/{visit.text_at("id")}").body == visit.body
+}
+
+test "a researcher hands a visit between their own studies, and it takes the new one's quiet" {
+  with_server(() => {
+    Camp { birds, moths, .. } = open_camp()
+    booked = moths.watch("nest", "12:00")
+    handed = hand_over(moths.client, booked, birds.study)
+    quiet = `"quiet_period":{"from":"2040-03-02T10:00:00.000Z","until":"2040-03-02T13:15:00.000Z"}`
+    expect handed.status() == 200
+    expect handed.body
+      == booked.body.replace(moths.study, birds.study).replace(`"quiet_period":null`, quiet)
+
+    again = hand_over(moths.client, booked, birds.study)
+    expect again.status() == 200 and again.body == handed.body
+
+    power_loss()
+    start([])
+    expect moths.client.get("/visits").json_at("items") == "[{handed.body}]"
+
+    back = hand_over(moths.client, booked, moths.study)
+    expect back.status() == 200 and back.body == booked.body
+  })
+}
+
+test "only the manager hands a visit between researchers, and then it's wholly the new study's" {
+  with_server(() => {
+    Camp { manager, birds, leaves, .. } = open_camp()
+    booked = leaves.watch("oak", "12:00")
+    for client in [leaves.client, birds.client] {
+      expect refusal(hand_over(client, booked, birds.study)) == "403 not_yours"
+    }
+
+    expect is_current(manager, booked)
+    expect hand_over(manager, booked, birds.study).status() == 200
+    expect cancel(leaves.client, booked).status() == 403
+    expect leaves.client.delete("/studies/{leaves.study}").status() == 204
+    expect refusal(birds.client.delete("/studies/{birds.study}")) == "409 has_visits"
+    expect cancel(birds.client, booked).status() == 204
+  })
+}
+
+test "a visit that's handed over keeps its cuttings, which count once" {
+  with_server(() => {
+    Camp { manager, moths, leaves, .. } = open_camp()
+    handed = hand_over(manager, moths.cut_palm(20, "03-02T12:00"), leaves.study)
+    expect handed.status() == 200
+    expect handed.int_at("cuttings_per_tree") == 20 and handed.text_at("season") == "wet"
+
+    refused = moths.cut_palm(1, "03-09T12:00")
+    expect refused.status() == 409 and conflicts_in(refused) == ["too_many_cuttings palm"]
+    expect cancel(leaves.client, handed).status() == 204
+    expect moths.cut_palm(1, "03-09T12:00").status() == 201
+  })
+}
+
+// Each request also has all the faults of those before it.
+test "a hand-over's refusals come in order, and leave the visit as it was" {
+  with_server(() => {
+    Camp { manager, moths, leaves, .. } = open_camp()
+    booked = moths.book("watch", "oak", "09:00")
+    proposed = leaves.client.post("/studies", `{"name":"ants"}`).text_at("id")
+    expect refusal(hand_over(manager, booked, proposed)) == "409 not_confirmed"
+
+    studies = [proposed, leaves.study, moths.study]
+    expect retire(manager, "watch").status() == 200
+    for study in studies {
+      expect refusal(hand_over(manager, booked, study)) == "409 retired"
+    }
+
+    wait(day + 1m)
+    for study in studies {
+      expect refusal(hand_over(manager, booked, study)) == "409 has_begun"
+      expect refusal(hand_over(leaves.client, booked, study)) == "403 not_yours"
+    }
+
+    for study in ["nobody", "", "x".repeat(60_000)] {
+      refused = hand_over(leaves.client, booked, study)
+      expect refusal(refused) == "400 unknown" and refused.text_at("field") == "study"
+    }
+
+    expect leaves.client.post("/visits/none/hand-over", naming("nobody")).status() == 404
+    expect leaves.client.post("/visits/none/hand-over", `{}`).status() == 400
+    expect is_current(manager, booked)
+  })
+}
+
+test "a hand-over takes a visit and a study that are on record, and nothing else" {
+  with_server(() => {
+    Camp { manager, moths, leaves, .. } = open_camp()
+    booked = moths.watch("oak", "12:00")
+    expect manager.post("/visits/none/hand-over", naming(leaves.study)).status() == 404
+    expect refusal(hand_over(manager, booked, "nobody")) == "400 unknown"
+
+    longer = json.object().put("study", leaves.study).put("minutes", 90).finish()
+    for body in [`{}`, `{"study":null}`, `{"study":1}`, longer] {
+      expect manager.post("/visits/{booked.text_at("id")}/hand-over", body).status() == 400
+    }
+
+    expect is_current(manager, booked)
+  })
+}
+
+test "a visit can be handed over until the minute that it begins" {
+  with_server(() => {
+    Camp { manager, moths, leaves, .. } = open_camp()
+    booked = leaves.book("watch", "oak", "09:01")
+    wait(day)
+    handed = hand_over(manager, booked, moths.study)
+    expect handed.text_at("study") == moths.study
+    for _ in 0..2 {
+      wait(1m)
+      expect refusal(hand_over(manager, booked, leaves.study)) == "409 has_begun"
+    }
+
+    expect is_current(manager, handed)
+  })
+}
+
+// Books 1,000 visits, and returns the first.
+fn Researcher.fill_quota(self) -> Reply {
+  new_year = time.parse(in_2040("01-01T00:00")) else panic("it's a time")
+  for i in 1..1_000 {
+    expect @book_at("watch", ["oak"], time.format(new_year + i * 1h)).status() == 201
+  }
+
+  @book_at("watch", ["oak"], time.format(new_year))
+}
+
+test "a study that has 1,000 visits to come is handed no more" {
+  set_time_limit(120s)
+  with_server(() => {
+    Camp { manager, birds, moths, leaves } = open_camp()
+    too_many = "The study has too many visits to come."
+    first = leaves.fill_quota()
+    booked = moths.watch("oak", "12:00")
+    expect conflict_message(hand_over(manager, booked, leaves.study)) == too_many
+    expect is_current(manager, booked)
+    expect hand_over(manager, first, leaves.study).status() == 200
+
+    // The quota is told of before a conflict.
+    _ = birds.watch("nest", "18:00")
+    disturbing = birds.watch("nest", "17:00")
+    expect hand_over(manager, disturbing, leaves.study).body
+      == leaves.book_at("watch", ["oak"], in_2040("04-01T00:00")).body
+
+    expect cancel(manager, first).status() == 204
+    expect hand_over(manager, booked, leaves.study).status() == 200
+  })
+}
+
+test "a visit isn't handed over while it would disturb another of its old study's" {
+  (tree, time, causes) =
+    each(("palm", "09:00", ["swing"][..]), ("nest", "13:14", ["work", "swing"][..]))
+  with_server(() => {
+    Camp { birds, moths, .. } = open_camp()
+    (quiet, booked) = (birds.watch("nest", "12:00"), birds.watch(tree, time))
+    refused = hand_over(birds.client, booked, moths.study)
+    expect conflict_message(refused) == "the visit can't be handed over"
+    expect conflicts_in(refused) == causes.map(cause => "would_disturb {cause} nest of birds")
+    expect refused.text_at("conflicts.0.visit") == quiet.text_at("id")
+    expect studies_in(refused) == ["birds {causes.size} nest"]
+    expect is_current(birds.client, booked)
+    expect hand_over(birds.client, booked, birds.study).body == booked.body
+
+    expect cancel(birds.client, quiet).status() == 204
+    expect hand_over(birds.client, booked, moths.study).status() == 200
+  })
+}
+
+test "a visit isn't handed into quiet that another would disturb, even one that's over" {
+  with_server(() => {
+    Camp { manager, birds, moths, leaves } = open_camp()
+    put_record(manager, "/activities/drill", taking_nothing(25, 240))
+    _ = leaves.drill_and_leave("oak")
+    early = moths.book("watch", "oak", "15:00")
+    expect conflicts_in(hand_over(manager, early, birds.study))
+      == ["would_be_disturbed work oak of leaves"]
+    expect is_current(manager, early)
+
+    expect cancel(manager, early).status() == 204
+    expect hand_over(manager, moths.book("watch", "oak", "15:01"), birds.study).status() == 200
+  })
+}
+
+test "a visit isn't handed over inside its old study's zone, if that's confirmed" {
+  with_server(() => {
+    Camp { manager, moths, leaves, .. } = open_camp()
+    (zone, booked) = (moths.propose_dawn(), moths.watch("palm", "10:00"))
+    expect hand_over(manager, booked, leaves.study).status() == 200
+    expect visits_in(confirm(manager, zone)) == [(booked.text_at("id"), "leaves nest")]
+
+    expect hand_over(manager, booked, moths.study).status() == 200
+    expect confirm(manager, zone).status() == 200
+    refused = hand_over(manager, booked, leaves.study)
+    expect refusal(refused) == "409 conflict"
+    expect conflicts_in(refused) == ["would_disturb swing nest of moths"]
+    expect refused.text_at("conflicts.0.zone") == zone.text_at("id")
+    expect is_current(manager, booked)
+  })
+}
+
 // ## Callers at once, and failures
 
 fn count_of(statuses: [Int], wanted: Int) -> Int { statuses.count(it => it == wanted) }
@@ -1464,7 +1716,12 @@ fn set_up_customer(name: Str) -> Customer {
     .put("until", tomorrow("23:00"))
   start =
     researcher.client.post("/workable-times", asked.finish()).text_at("workable.0.first_start")
-  expect researcher.cut(["fig", "palm"], 2, start[11..16]).status() == 201
+  booked = researcher.cut(["fig", "palm"], 2, start[11..16])
+  expect booked.status() == 201
+  for next in [researcher.with_another_study(manager, study), researcher] {
+    expect hand_over(researcher.client, booked, next.study).status() == 200
+  }
+
   expect researcher.propose(["palm"], tomorrow("20:00"), 60, days: 2).status() == 201
   _ = confirmed(manager, researcher.propose(["fig"], tomorrow("20:00"), 60))
 

@@ -47,12 +47,12 @@ fn visit_rules(before: State, after: State, edit tx: Tx) {
   within_visit_quota = visits.all_new_values(
     before.visits,
     visit => visit.trip.study_id,
-    id => visits.all_by(it => it.study).under(id).after((id, now)).count() <= 1_000,
+    id => after.count_visits_to_come(id, now) <= max_visits_to_come,
   )
   tx.guard_rule(
     "a study has at most 1,000 visits to come",
     within_visit_quota,
-    message: "The study has too many visits to come.",
+    message: too_many_visits,
   )
 }
 

@@ -15,6 +15,10 @@ import ./spans { Span }
 // Researchers have role 0.
 pub const manager_role = 1
 
+// Each study's quota.
+pub const max_visits_to_come = 1_000
+pub const too_many_visits = "The study has too many visits to come."
+
 pub type Name = Text
   where not it.is_blank() and it.char_count() <= 80, "must have 1 to 80 characters"
 
@@ -72,6 +76,10 @@ pub fn Visit.has_begun(self, now: Moment) -> Bool {
   claim result == (now.micros() >= @start * 60_000_000)
 
   @start <= clashes.minute_of(now)
+}
+
+pub fn Visit.handed_to(self, study_id: Str) -> Visit {
+  Visit { ..self, trip: Trip { ..@trip, study_id } }
 }
 
 pub data VisitIndexes {
@@ -143,6 +151,10 @@ pub fn State.has_visits(self, study_id: Str) -> Bool {
   }
 
   not ids.is_empty()
+}
+
+pub fn State.count_visits_to_come(self, study_id: Str, now: Int) -> Int {
+  @visits.all_by(it => it.study).under(study_id).after((study_id, now)).count()
 }
 
 pub fn State.is_booked(self, activity: Str) -> Bool {

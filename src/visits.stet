@@ -1,4 +1,4 @@
-// The routes for finding times, booking visits and reading the calendar.
+// The routes for finding times, booking visits, handing them over and reading the calendar.
 import error
 import json { Json }
 import server/http { Request, Response, SignedIn }
@@ -8,7 +8,10 @@ import ./calendar
 import ./clashes { Length, minutes_per_day }
 import ./conflicts { Conflict, StudyInTheWay }
 import ./spans { Span }
-import ./state { Cuttings, database, Name, State, Study, TreeNames, Trip, Visit }
+import ./state {
+  Activity, Cuttings, database, max_visits_to_come, Name, State, Study, too_many_visits, TreeNames,
+  Trip, Visit,
+}
 import ./wire { Listing, PageSize, WholeMinute }
 
 pub fn add_routes(edit router: http.Router<Text>) {
@@ -16,6 +19,7 @@ pub fn add_routes(edit router: http.Router<Text>) {
   router.read("GET /visits/:id", show)
   router.read("POST /workable-times", search)
   router.write("POST /visits", book)
+  router.write("POST /visits/:id/hand-over", hand_over)
   router.write("DELETE /visits/:id", cancel)
 }
 
@@ -89,6 +93,12 @@ pub fn check_confirmed(study: Study) {
   }
 }
 
+fn check_not_retired(activity: Activity) {
+  if activity.is_retired {
+    fail error.conflict("the manager has retired this activity", code: "retired")
+  }
+}
+
 // Refuses a trip that's wrong at any time, whatever else is booked.
 fn check_trip(state: State, trip: Trip) {
   study = state.studies.get(trip.study_id) else fail unknown("study")
@@ -101,10 +111,7 @@ fn check_trip(state: State, trip: Trip) {
     fail error.with_field(problem, "cuttings_per_tree")
   }
 
-  if activity.is_retired {
-    fail error.conflict("the manager has retired this activity", code: "retired")
-  }
-
+  check_not_retired(activity)
   check_confirmed(study)
   if state.crane is none {
     fail error.conflict("the manager hasn't recorded the crane's swing", code: "no_crane")
@@ -176,10 +183,51 @@ fn book(caller: SignedIn<Text>, request: Request, new: NewVisit) -> Response {
     access.check_may_act_for(tx, state.study(trip.study_id))
     id = tx.new_id()
     obstacles = calendar.book(edit state, id, trip, wire.minute(start), clashes.minute_of(tx.now))
-    if not obstacles.is_empty() { return conflicts.refuse(state, obstacles) }
+    if not obstacles.is_empty() {
+      return conflicts.refuse(state, obstacles, "the visit can't be booked")
+    }
 
     visit = state.visits.get(id) else panic("it has just been booked")
     http.json_of(201, view(state, id, visit))
+  })
+}
+
+// ## Handing over and canceling
+
+fn check_not_begun(visit: Visit, now: Moment) {
+  if visit.has_begun(now) {
+    fail error.conflict("the visit has begun", code: "has_begun")
+  }
+}
+
+// `State.rules` keeps the quota too, but only once a hand-over's conflicts would have been sent.
+fn check_has_room(state: State, study_id: Str, visit: Visit, now: Int) {
+  added = if visit.trip.study_id == study_id { 0 } else { 1 }
+  if state.count_visits_to_come(study_id, now) + added > max_visits_to_come {
+    fail error.conflict(too_many_visits)
+  }
+}
+
+data HandOver is Json { study: Text }
+
+fn hand_over(caller: SignedIn<Text>, request: Request, id: Str, asked: HandOver) -> Response {
+  database.write(request, caller, (state, tx) => {
+    visit = error.found(state.visits.get(id))
+    study = state.studies.get(asked.study) else fail unknown("study")
+    access.check_may_act_for(tx, state.study(visit.trip.study_id))
+    access.check_may_act_for(tx, study)
+    check_not_begun(visit, tx.now)
+    check_not_retired(state.activity(visit.trip.activity))
+    check_confirmed(study)
+    now = clashes.minute_of(tx.now)
+    check_has_room(state, asked.study, visit, now)
+    obstacles = calendar.hand_over(edit state, id, asked.study, now)
+    if not obstacles.is_empty() {
+      return conflicts.refuse(state, obstacles, "the visit can't be handed over")
+    }
+
+    handed = state.visits.get(id) else panic("it's still booked")
+    http.json_of(200, view(state, id, handed))
   })
 }
 
@@ -187,10 +235,7 @@ fn cancel(caller: SignedIn<Text>, request: Request, id: Str) -> Response {
   database.write(request, caller, (state, tx) => {
     visit = error.found(state.visits.get(id))
     access.check_may_act_for(tx, state.study(visit.trip.study_id))
-    if visit.has_begun(tx.now) {
-      fail error.conflict("the visit has begun", code: "has_begun")
-    }
-
+    check_not_begun(visit, tx.now)
     state.visits.remove(id)
     http.empty(204)
   })
