@@ -204,10 +204,15 @@ fn Model.trees_harmed(self, one: ModelVisit, other: ModelVisit) -> List<Int> {
   harmed
 }
 
-// Each study that's in the visit's way at some start, with the trees concerned.
-fn Model.studies_in_the_way(self, visit: ModelVisit) -> Map<Text, Set<Text>> {
+// Each study that's in the visit's way at one of these starts, with the trees concerned.
+fn Model.studies_in_the_way(
+  self,
+  visit: ModelVisit,
+  first: Int,
+  last: Int,
+) -> Map<Text, Set<Text>> {
   var found = Map<Text, Set<Text>>()
-  for start in opening..=opening + 40 {
+  for start in first..=last {
     new = ModelVisit { ..visit, start }
     for other in @visits.filter(it => @harms(new, it) or @harms(it, new)) {
       trees = @trees_harmed(new, other) + @trees_harmed(other, new)
@@ -280,6 +285,7 @@ type Step =
   | confirm_zone(Three)
   | remove_zone(Three)
   | book(Asked)
+  | hand_over(Slot, study: Three)
   | cancel(Slot)
   | move_tree(Three, Sector)
   | protect_tree(Three, is_set_aside: Bool, cuts: Three)
@@ -287,6 +293,10 @@ type Step =
   | linger(Three, Three)
   | move_season(is_first: Bool, Slot, Slot)
   | wait(Three)
+
+fn studies_named(state: State, found: [Obstacle]) -> Map<Text, Set<Text>> {
+  Map.of(conflicts.studies_in_the_way(state, found), it => (it.id, Set.of(it.trees)))
+}
 
 // Compares every start with the model, and then books one that works, if any does.
 fn search_and_book(edit state: State, edit model: Model, id: Str, asked: Asked) {
@@ -304,8 +314,7 @@ fn search_and_book(edit state: State, edit model: Model, id: Str, asked: Asked) 
 
   Options { workable: offered, obstacles: found } =
     search(state, trip, Span { from: opening, until: opening + 40 + minutes }, model.now)
-  named = conflicts.studies_in_the_way(state, found)
-  expect Map.of(named, it => (it.id, Set.of(it.trees))) == model.studies_in_the_way(visit)
+  expect studies_named(state, found) == model.studies_in_the_way(visit, opening, opening + 40)
 
   var allowed = List<Minute>()
   for start in opening..=opening + 40 {
@@ -322,6 +331,20 @@ fn search_and_book(edit state: State, edit model: Model, id: Str, asked: Asked) 
   start = allowed[asked.pick % allowed.size]
   expect book(edit state, id, trip, start, model.now).is_empty()
   model.visits.push(ModelVisit { ..visit, start })
+}
+
+fn try_to_hand_over(edit state: State, edit model: Model, pick: Slot, study: Three) {
+  to_come = model.visits.filter(it => it.start > model.now)
+  if to_come.is_empty() { return }
+  handed = ModelVisit { ..to_come[pick % to_come.size], study }
+  rest = Model { ..model, visits: model.visits.filter(it => it.id != handed.id) }
+  found = hand_over(edit state, handed.id, "{study}", model.now)
+  expect found.is_empty() == rest.allows(handed)
+  expect studies_named(state, found) == rest.studies_in_the_way(handed, handed.start, handed.start)
+  if found.is_empty() { model.visits = rest.visits + [handed] }
+  for visit in model.visits {
+    expect state.visits.get(visit.id)?.trip.study_id == "{visit.study}"
+  }
 }
 
 fn correct(edit state: State, edit model: Model, record: Record, change: fn(edit Model)) {
@@ -413,6 +436,7 @@ test "searches, bookings, zones and corrections agree with a plain model" (
         model.zones.remove(index)
       }
       :book(asked) => search_and_book(edit state, edit model, "{number}", asked)
+      :hand_over(pick, study) => try_to_hand_over(edit state, edit model, pick, study)
       :cancel(index) => if model.visits.get(index) is some(visit) and visit.start > model.now {
         state.visits.remove(visit.id)
         model.visits.remove(index)

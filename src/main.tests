@@ -1673,6 +1673,53 @@ test "a zone isn't both confirmed and moved into a visit's way, when the two rac
   })
 }
 
+test "a visit isn't both handed into quiet and disturbed, when the two race" {
+  with_server(() => {
+    Camp { birds, moths, leaves, .. } = open_camp()
+    booked = moths.book("watch", "nest", "12:00")
+    statuses = simulate(only: [], () => tasks.map_index(2, i => {
+      reply = if i == 0 {
+        leaves.book("watch", "palm", "11:00")
+      } else {
+        hand_over(moths.client, booked, birds.study)
+      }
+
+      Int(reply.status())
+    }))
+
+    expect statuses == [201, 409] or statuses == [409, 200]
+  })
+}
+
+test "nobody takes a visit's time or its cuttings while it's handed over" {
+  with_server(() => {
+    Camp { manager, birds, moths, leaves } = open_camp()
+    booked = moths.cut_palm(20, "03-02T12:00")
+    statuses = simulate(only: [], () => tasks.map_index(3, i => {
+      reply = match i {
+        0 => hand_over(manager, booked, leaves.study)
+        1 => birds.book_at("watch", ["oak"], in_2040("03-02T12:00"))
+        else => birds.cut_palm(1, "03-09T12:00")
+      }
+
+      Int(reply.status())
+    }))
+
+    expect statuses == [200, 409, 409]
+  })
+}
+
+test "whatever fails, a visit is with one study or the other, and an acknowledged hand-over is kept" {
+  with_server(() => {
+    Camp { manager, moths, leaves, .. } = open_camp()
+    booked = moths.cut_palm(20, "03-02T12:00")
+    reply = simulate(() => hand_over(manager, booked, leaves.study))
+    saved = manager.get("/visits").json_at("items")
+    expect saved == "[{booked.body.replace(moths.study, leaves.study)}]"
+      or (saved == "[{booked.body}]" and reply.end is not :status(200))
+  })
+}
+
 fn cut_with_key(who: Researcher, i: Int) -> Reply {
   client = who.client.with_header("idempotency-key", "key-{i}")
   Researcher { ..who, client }.cut(["fig"], 2, "0{i}:00")
