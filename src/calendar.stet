@@ -15,8 +15,6 @@ pub type Reason =
   | clash(visit_id: Text, kind: ClashKind)
   | zone(zone_id: Text, cause: Cause)
 
-fn Reason.is_clash_with(self, visit_id: Str) -> Bool { self is :clash(id, _) and id == visit_id }
-
 // The trip can't begin at any of `starts`. A zone's repeats share their list of trees, since a copy
 // for each would take more memory than a request may use.
 pub data Obstacle { reason: Reason, trees: Frozen<List<Text>>, starts: Span }
@@ -231,10 +229,18 @@ pub fn visits_to_come(state: State, activity: Str, now: Int) -> List<Text> {
   coming.filter(id => state.visits.get(id)?.trip.activity == activity)
 }
 
-pub fn visits_in_the_way(state: State, trip: Trip, wanted: Span) -> List<Obstacle> {
+// `except` is the id of a visit to leave out.
+pub fn visits_in_the_way(
+  state: State,
+  trip: Trip,
+  wanted: Span,
+  except: Text? = none,
+) -> List<Obstacle> {
   claim every start in wanted.from..wanted.until {
     result.any(obstacle => obstacle.starts.has(start)) == any id: Text {
-      state.visits.row(id) is some(booked) and not is_clear_of(state, trip, start, booked)
+      except != id
+        and state.visits.row(id) is some(booked)
+        and not is_clear_of(state, trip, start, booked)
     }
   }
 
@@ -243,8 +249,9 @@ pub fn visits_in_the_way(state: State, trip: Trip, wanted: Span) -> List<Obstacl
     every obstacle in result { obstacle.is_real(state, trip, now) }
   }
 
+  claim every obstacle in result { obstacle.reason is :clash(id, _) and except != id }
   claim every id: Text, kind: ClashKind, start: Int {
-    if wanted.has(start) and has_clash(state, trip, start, id, kind) {
+    if except != id and wanted.has(start) and has_clash(state, trip, start, id, kind) {
       lists(result, :clash(id, kind), start)
     }
   }
@@ -256,17 +263,22 @@ pub fn visits_in_the_way(state: State, trip: Trip, wanted: Span) -> List<Obstacl
   for done, (id, booked) in nearby {
     invariant every start in wanted.from..wanted.until {
       found.any(obstacle => obstacle.starts.has(start))
-        == any (_, earlier) in nearby[..done] { not is_clear_of(state, trip, start, earlier) }
+        == any (earlier_id, earlier) in nearby[..done] {
+          except != earlier_id and not is_clear_of(state, trip, start, earlier)
+        }
     }
 
     invariant every (earlier, _) in nearby[..done] {
       every kind: ClashKind, start: Int {
-        if wanted.has(start) and has_clash(state, trip, start, earlier, kind) {
+        if except != earlier
+            and wanted.has(start)
+            and has_clash(state, trip, start, earlier, kind) {
           lists(found, :clash(earlier, kind), start)
         }
       }
     }
 
+    if except == id { continue }
     found += clashes.find(crane, new, wanted, plan(state, booked.trip), booked.start).map(clash => {
       Obstacle {
         reason: :clash(id, clash.kind),
@@ -350,6 +362,7 @@ pub fn zones_in_the_way(state: State, trip: Trip, wanted: Span, now: Int) -> Lis
     obstacle.starts.overlaps(wanted) and obstacle.is_real(state, trip, now)
   }
 
+  claim every obstacle in result { obstacle.reason is :zone(_, _) }
   claim every id: Text, cause: Cause, start: Int {
     if wanted.has(start) and Reason.zone(id, cause).rules_out(state, trip, start, now) {
       lists(result, :zone(id, cause), start)
@@ -615,9 +628,57 @@ pub fn book(edit state: State, id: Str, trip: Trip, start: Minute, now: Int) -> 
 
 // ## Handing a visit over
 
+// Whether `new` would be clear of the confirmed zones, and of every visit but the one with this id.
+spec fn can_replace(state: State, id: Str, new: Visit, now: Int) -> Bool {
+  spares_zones(state, new.trip, new.start, now) and every other_id: Text {
+    if other_id != id and state.visits.row(other_id) is some(other) {
+      is_clear_of(state, new.trip, new.start, other)
+    }
+  }
+}
+
+// Each obstacle is a real one with another visit or a zone, and each such reason is listed.
+spec fn explains_replacing(found: [Obstacle], state: State, id: Str, new: Visit, now: Int) -> Bool {
+  (every it in found {
+    it.reason.is_with_another(id) and it.starts.has(new.start) and it.is_real(state, new.trip, now)
+  })
+    and every reason: Reason {
+      if reason.is_with_another(id) and reason.rules_out(state, new.trip, new.start, now) {
+        lists(found, reason, new.start)
+      }
+    }
+}
+
+spec fn Reason.is_with_another(self, visit_id: Str) -> Bool {
+  self is :zone(_, _) or (self is :clash(id, _) and id != visit_id)
+}
+
 // Gives a visit to a study unless that would break someone's quiet, and returns what's in the way.
 // The visit takes on that study's quiet, and may now disturb its old study's visits and zones.
 pub fn hand_over(edit state: State, id: Str, study_id: Str, now: Int) -> List<Obstacle> {
+  claim (old state).visits.row(id) is some(was)
+    and result.is_empty()
+      == (was.trip.study_id == study_id or can_replace(old state, id, was.handed_to(study_id), now))
+  claim if (old state).visits.row(id) is some(was) and was.trip.study_id != study_id {
+    explains_replacing(result, old state, id, was.handed_to(study_id), now)
+  }
+
+  claim if result.is_empty() {
+    (old state).visits.row(id) is some(was)
+      and state.visits.row(id) == some(Visit { ..was, trip: Trip { ..was.trip, study_id } })
+  } else {
+    identical(state, old state)
+  }
+
+  // The harms: a visit that's moved or lost, or a change in the cuttings booked on a tree.
+  claim every any_id: Text {
+    state.visits.row(any_id)?.start == (old state).visits.row(any_id)?.start
+  }
+
+  claim every tree: Text, season: Text {
+    sampling.total_booked(state, tree, season) == sampling.total_booked(old state, tree, season)
+  }
+
   visit = state.visits.get(id) else panic("the visit is booked")
   if visit.trip.study_id == study_id { return [] }
 
@@ -630,7 +691,15 @@ pub fn hand_over(edit state: State, id: Str, study_id: Str, now: Int) -> List<Ob
 
 // The visits and zones that `new` would clash with, if it took the place of the visit with this id.
 fn obstacles_to_replacing(state: State, id: Str, new: Visit, now: Int) -> List<Obstacle> {
+  claim result.is_empty() == can_replace(state, id, new, now)
+  claim explains_replacing(result, state, id, new, now)
+
   wanted = spans.just(new.start)
-  others = visits_in_the_way(state, new.trip, wanted).filter(it => not it.reason.is_clash_with(id))
-  others + zones_in_the_way(state, new.trip, wanted, now)
+  visits = visits_in_the_way(state, new.trip, wanted, except: id)
+  zones = zones_in_the_way(state, new.trip, wanted, now)
+  prove wanted.has(new.start)
+  prove visits.is_empty() == not visits.any(obstacle => obstacle.starts.has(new.start))
+  prove zones.is_empty() == not zones.any(obstacle => obstacle.starts.has(new.start))
+  prove zones.is_empty() == spares_zones(state, new.trip, new.start, now)
+  visits + zones
 }

@@ -203,6 +203,7 @@ fn State.may_act_for(self, tx: Tx, study_id: Str) -> Bool {
   tx.role >= manager_role or @studies.get(study_id)?.researcher_id == tx.user_id
 }
 
+// A hand-over counts as canceling the old study's visit and booking the new one's.
 fn changes_own_visits(before: State, after: State, tx: Tx) -> Bool {
   (was, visits) = (before.visits, after.visits)
   visits.all_old_rows(was, it => before.may_act_for(tx, it.trip.study_id))
@@ -212,6 +213,14 @@ fn changes_own_visits(before: State, after: State, tx: Tx) -> Bool {
 // What a visit disturbed and what it cut still count.
 fn keeps_history(before: State, after: State, now: Moment) -> Bool {
   after.visits.all_old_rows(before.visits, visit => not visit.has_begun(now))
+}
+
+fn edits_only_study(before: State, after: State) -> Bool {
+  after.visits.all_changes(before.visits, (_, was, row) => match (was, row) {
+    (some(earlier), some(later)) => later
+      == Visit { ..earlier, trip: Trip { ..earlier.trip, study_id: later.trip.study_id } }
+    else => true
+  })
 }
 
 // The promises leave out some of the past, so a visit that was booked there would escape them.

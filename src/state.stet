@@ -213,6 +213,10 @@ pub State is saved_state.Stored {
     kept_history = tx.keeps_rule("a visit that has begun stays on the calendar", is_kept)
     proved require kept_history
 
+    kept_visits =
+      tx.keeps_rule("only a visit's study ever changes", edits_only_study(before, after))
+    proved require kept_visits
+
     kept_ahead =
       tx.keeps_rule("a visit is booked before it begins", books_ahead(before, after, tx.now))
     proved require kept_ahead

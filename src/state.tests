@@ -125,6 +125,31 @@ test "a visit that has begun stays on the calendar" {
   expect broken_rule("ann", state => state.visits.put("begun", visit("ann", 5_000))) == rule
 }
 
+fn hand_to_bo(edit state: State) { state.visits.put("booked", visit("bo", 1_000)) }
+
+test "only the manager, or a researcher who has both studies, hands a visit over" {
+  expect broken_rule("manager", hand_to_bo) is none
+  expect broken_rule_from(
+    state => state.studies.put("bo", study_of("ann", true)),
+    "ann",
+    hand_to_bo,
+  ) is none
+  expect broken_rule(each("ann", "bo"), hand_to_bo)
+    == "only its researcher or the manager books or cancels a visit"
+}
+
+test "a visit that has begun stays with its study" {
+  expect broken_rule("manager", state => state.visits.put("begun", visit("bo", 0)))
+    == "a visit that has begun stays on the calendar"
+}
+
+test "only a visit's study ever changes" {
+  handed = visit("bo", 1_000)
+  edited = each(visit("bo", 1_001), Visit { ..handed, trip: Trip { ..handed.trip, minutes: 31 } })
+  expect broken_rule("manager", state => state.visits.put("booked", edited))
+    == "only a visit's study ever changes"
+}
+
 test "a visit is booked before it begins" {
   start = each(0, 1)
   broken = broken_rule_from(
