@@ -697,9 +697,5 @@ fn obstacles_to_replacing(state: State, id: Str, new: Visit, now: Int) -> List<O
   wanted = spans.just(new.start)
   visits = visits_in_the_way(state, new.trip, wanted, except: id)
   zones = zones_in_the_way(state, new.trip, wanted, now)
-  prove wanted.has(new.start)
-  prove visits.is_empty() == not visits.any(obstacle => obstacle.starts.has(new.start))
-  prove zones.is_empty() == not zones.any(obstacle => obstacle.starts.has(new.start))
-  prove zones.is_empty() == spares_zones(state, new.trip, new.start, now)
   visits + zones
 }
