@@ -49,6 +49,18 @@ fn book(api: web.Client, study: Str, at: Moment) -> Bool {
   }
 }
 
+data Visit is Json { id: Text, study: Text }
+data Calendar is Json { items: List<Visit> }
+data Refused is Json { conflict_count: Int }
+
+fn hand_over(api: web.Client, at: Moment, study: Str) -> web.Response {
+  visit = api.get_json<Calendar>("/visits?from={time.format(at)}").items[0]
+  request = web.Request { method: "POST", body: :json(json.object().put("study", study).finish()) }
+  sent = api.send("/visits/{visit.id}/hand-over", request)
+  :response(reply) = sent else panic("a hand-over wasn't answered")
+  reply
+}
+
 fn main() {
   var server = start()
   api = log_in()
@@ -81,6 +93,14 @@ fn main() {
 
   if book(api, other, free.first_start - 1m) { panic("a visit was booked too early") }
   if not book(api, other, free.first_start) { panic("a time that was offered was refused") }
+
+  // The busy study's first visit would disturb each of its others, and be disturbed, by both
+  // causes.
+  third = add_study(api, quiet_days: 90)
+  refused = json.decode<Refused>(hand_over(api, hour(0), third).body)
+  if refused.conflict_count != 4 * (most_visits - 1) { panic("the wrong conflicts were counted") }
+  handed = json.decode<Visit>(hand_over(api, free.first_start, third).body)
+  if handed.study != third { panic("a visit wasn't handed over") }
 
   // This compares every visit with every other.
   put(api, "/crane", `{"parking_bearing":0,"swing_reach":3,"swing_linger_minutes":20}`)
