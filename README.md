@@ -73,6 +73,7 @@ Everything but logging in and `GET /healthz` needs a token, and anyone who has o
 | `DELETE /studies/:id` | its researcher or the manager | Withdraws a study that has no visits or zones |
 | `POST /workable-times` | anyone | Finds the starts at which a visit would fit between `from` and `until` |
 | `POST /visits`, `DELETE /visits/:id` | its researcher or the manager | Books a visit, or cancels one that hasn't begun |
+| `POST /visits/:id/hand-over` | the researcher of both studies, or the manager | Gives a visit that hasn't begun to another `study` |
 | `POST /quiet-zones`, `DELETE /quiet-zones/:id` | its researcher or the manager | Proposes a quiet zone, or removes one at any time |
 | `POST /quiet-zones/:id/confirm` | manager | Puts it in force, unless a visit is in its way |
 | `GET /crane`, `/studies/:id`, `/visits/:id`, `/quiet-zones/:id` | anyone | Shows one |
@@ -88,6 +89,14 @@ Everything but logging in and `GET /healthz` needs a token, and anyone who has o
 - **A typo in a name adds a record,** and leaves the one that you meant as it was. So does an invisible character. If you meant a correction and `added` is true, send it again under the right name, and remove the stray tree or season, or retire the stray activity. Removing a tree gets 409 `has_visits` while any visit names it, so cancel those first. Once one has begun, the tree stays for good. Otherwise it gets 409 `has_zones` while any zone names it, and so does withdrawing a study.
 - What an activity takes can't change while a visit has it. If it's wrong, retire the activity, and record the right one under a new name. The reply's `visits_to_come` has the ids of all its visits that haven't begun, earliest first. They stay booked until they're canceled. From then on its record has `retired` true, and a booking or a search with it gets 409 `retired`.
 - A write that was saved isn't done again if it's repeated with the same `idempotency-key` header. It gets the first reply, or 409 `already_done` if it set a password or that reply was too large to keep, as with 50,000 `visits_to_come`. One that was refused is tried afresh.
+
+### Handing a visit over
+
+Send `{"study":"…"}`, and get 200 with the visit. Only its study changes, and with that its `quiet_period` and who can cancel it. Nobody can take its time or its cuttings meanwhile.
+
+- After 400 for a malformed request, the refusals are, in order: 404, 400 `unknown`, 403, and 409 for `has_begun`, `retired`, `not_confirmed` and the new study's quota. Naming the study that it already has goes through those too, and then changes nothing.
+- **A hand-over that would break someone's quiet gets 409 `conflict`,** after all of those, with `conflicts` and `studies_in_the_way` as for a booking. A study's own visits never disturb it, so a visit that leaves may disturb its old study's other visits or confirmed zones. And another study's visit may disturb the quiet that it gains.
+- A refusal leaves the visit booked as it was.
 
 ### Quiet zones
 
@@ -111,6 +120,8 @@ With 5,000 visits of 30 trees each in its way, a booking or a year's search took
 
 With 50 daily, year-long zones of 30 trees, and 2,000 visits of 30 trees, a year's search, a proposal, a confirmation and a correction each took under 0.3 s, even with the longest names.
 
+A hand-over took under 0.5 s with 5,000 visits or 100 daily zones in its way, each of 30 trees with the longest names.
+
 ## What's proved
 
 **Of every route,** including any that's added later (src/promises.stet and `State.rules`). A new station starts out with each of these true, and no change makes one false:
@@ -124,9 +135,10 @@ With 50 daily, year-long zones of 30 trees, and 2,000 visits of 30 trees, a year
 - Only its researcher or the manager books or cancels a visit, or changes a study. Only the manager changes the station's records, or confirms a study.
 - Only its researcher or the manager proposes or removes a zone. Only the manager confirms one, and nothing else about it ever changes.
 - Every zone belongs to a confirmed study, and its study and trees stay on record while it does.
-- A visit is only booked or canceled before it begins.
+- Only the manager, or a researcher who has both studies, hands a visit over. Nothing about a visit but its study ever changes.
+- A visit is only booked, handed over or canceled before it begins.
 - No tree, activity or season is added under another spelling of a name on record.
-- No visit is booked with a retired activity, and a retired activity never comes back.
+- No visit is booked or handed over with a retired activity, and a retired activity never comes back.
 - A tree that a visit names is never removed.
 
 **Of the code that decides and explains:**
@@ -135,6 +147,7 @@ With 50 daily, year-long zones of 30 trees, and 2,000 visits of 30 trees, a year
 - A search offers exactly the starts in its window that pass those same checks.
 - Each conflict of a search or a booking is real at every start that it gives, and names exactly the trees concerned. A clash names the visit or the zone in the way, and its study. Every reason that rules out a start is found, and the first 200 conflicts are listed.
 - The studies in the way are exactly those with a visit or a confirmed zone that clashes at a start that was asked about, each with exactly the trees concerned. Each counts all the conflicts that name it. Studies and trees come once each, in order.
+- Once a hand-over to another study has passed its other checks, it's made exactly when the visit, as that study's, would clash with no other visit and disturb no confirmed zone. Otherwise nothing changes, and just those clashes are found, with their trees. It never moves or loses a visit, or changes the cuttings booked on a tree.
 - An activity's visits to come are exactly those that haven't begun, earliest first.
 - The visits found in a zone's way are exactly those that disturb it, each with exactly the trees that it disturbs. A zone is found to be over exactly when none of its quiet is to come.
 - A tree is only found to have visits, and a tree or a study to have zones, if one names it.
@@ -152,4 +165,4 @@ With 50 daily, year-long zones of 30 trees, and 2,000 visits of 30 trees, a year
 
 The quotas on studies, visits and zones are checked at run time, before each change is saved (src/rules.stet). So are the rules above, apart from the one on spelling, as a second defense. It's only tested that those checks never refuse a fair change.
 
-Also only tested are: that a route passes on the trees, times and amounts that it was sent, and saves a correction, a retirement, a zone, a confirmation or a removal that isn't refused; that a zone that's over is refused; that a zone has just one conflict for each cause and repeat; the order of zones, of their conflicts, and of the visits and trees in their way; that a search with a retired activity is refused; putting workable times, conflicts, studies, visits to come, visits in the way and stranded visits into a reply, and its own `conflict_count` and `added`; that `GET /trees` has the same order as `studies_in_the_way`; reading and writing JSON; accounts; requests that race; that corrections and zones are quick enough on a full calendar; and crashes and disk faults. Searches, bookings, zones, corrections and changes to seasons are also compared with a plain model.
+Also only tested are: that a route passes on the study, trees, times and amounts that it was sent, and saves a correction, a retirement, a zone, a confirmation or a removal that isn't refused; that a zone that's over is refused; that a zone has just one conflict for each cause and repeat; the order of zones, of their conflicts, and of the visits and trees in their way; that a search with a retired activity is refused; the order of a hand-over's refusals; putting workable times, conflicts, studies, visits to come, visits in the way and stranded visits into a reply, and its own `conflict_count` and `added`; that `GET /trees` has the same order as `studies_in_the_way`; reading and writing JSON; accounts; requests that race; that corrections, zones and hand-overs are quick enough on a full calendar; and crashes and disk faults. Searches, bookings, hand-overs, zones, corrections and changes to seasons are also compared with a plain model.
