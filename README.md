@@ -126,38 +126,45 @@ A hand-over took under 0.5 s with 5,000 visits or 100 daily zones in its way, ea
 
 **Of every route,** including any that's added later (src/promises.stet and `State.rules`). A new station starts out with each of these true, and no change makes one false:
 
-- No visit disturbs another study's quiet period, by its work or by the crane's swing, whichever is first. The exception is two visits that had both begun when a record was corrected.
+- No visit disturbs another study's quiet period, by its work or by the crane's swing, whichever is first. The exception is two visits that had both begun when a record was corrected, even if some of the quiet was still to come.
 - No other study's visit disturbs the quiet that's to come in a confirmed zone, whichever was asked for first, and whatever is corrected later. That includes visits that have begun.
 - No two visits have the crane at once.
 - No visit that's to come or under way samples a tree that's set aside.
 - A visit that cuts is wholly inside a season, and seasons don't overlap. In a season that isn't over, the cuttings booked on a tree add up to no more than its count.
 - Every visit belongs to a confirmed study, and a study's quiet never changes.
-- Only its researcher or the manager books or cancels a visit, or changes a study. Only the manager changes the station's records, or confirms a study.
+- Only its researcher or the manager books or cancels a visit, or changes a study. Only the manager changes the records of the crane, trees, activities and seasons, or confirms a study.
 - Only its researcher or the manager proposes or removes a zone. Only the manager confirms one, and nothing else about it ever changes.
 - Every zone belongs to a confirmed study, and its study and trees stay on record while it does.
 - Only the manager, or a researcher who has both studies, hands a visit over. Nothing about a visit but its study ever changes.
 - A visit is only booked, handed over or canceled before it begins.
-- No tree, activity or season is added under another spelling of a name on record.
+- No tree, activity or season is added under a name that differs from one on record only in case, in spaces at its ends or in how an accent is encoded.
 - No visit is booked or handed over with a retired activity, and a retired activity never comes back.
 - A tree that a visit names is never removed.
 
 **Of the code that decides and explains:**
 
-- Once a request has passed the checks on its names, its activity, its study and its quota, the visit is booked exactly when it's in the future, the crane is free, it disturbs no other study's quiet period or confirmed zone, no other study's visit disturbs its own, it samples no tree that's set aside, and any cuttings are inside a season and fit in what's left of each tree's count.
-- A search offers exactly the starts in its window that pass those same checks.
+- A valid booking is made exactly when:
+  - it's in the future, and the crane is free;
+  - it disturbs no other study's quiet period or confirmed zone, and no other study's visit disturbs its own quiet;
+  - it samples no tree that's set aside;
+  - and any cuttings are inside a season, and fit in what's left of each tree's count.
+- A valid search offers exactly the starts in its window that pass those same checks.
 - Each conflict of a search or a booking is real at every start that it gives, and names exactly the trees concerned. A clash names the visit or the zone in the way, and its study. Every reason that rules out a start is found, and the first 200 conflicts are listed.
 - The studies in the way are exactly those with a visit or a confirmed zone that clashes at a start that was asked about, each with exactly the trees concerned. Each counts all the conflicts that name it. Studies and trees come once each, in order.
-- Once a hand-over to another study has passed its other checks, it's made exactly when the visit, as that study's, would clash with no other visit and disturb no confirmed zone. Otherwise nothing changes, and just those clashes are found, with their trees. It never moves or loses a visit, or changes the cuttings booked on a tree.
+- A valid hand-over to another study is made exactly when the visit, once it's that study's, would clash with no other visit and disturb no confirmed zone. Otherwise nothing changes, and just those clashes are found, with their trees. It never moves or loses a visit, or changes the cuttings booked on a tree.
 - An activity's visits to come are exactly those that haven't begun, earliest first.
 - The visits found in a zone's way are exactly those that disturb it, each with exactly the trees that it disturbs. A zone is found to be over exactly when none of its quiet is to come.
-- A tree is only found to have visits, and a tree or a study to have zones, if one names it.
-- A correction is refused as stranding visits only if it would break a rule above, and each visit that's found really would. It may not find them all. A season's dates are refused only if they'd break a rule above, and its removal only if it has cuttings.
+- The checks before removing a tree or a study find a visit or a zone only if one really names it.
+- A correction is refused with `stranded` only if it would make booked visits break a rule above. Each visit that's found really would break one, but there may be others.
+- A season's dates are refused only if they'd break a rule above, and its removal only if it has cuttings.
 - Turning the whole site by any angle doesn't change which trees a swing or work reaches, so north isn't special. A swing always reaches the trees under it, and work the tree that it's in.
 
 **Where the proofs stop:**
 
-- They take the code's word for whether a tree is within a reach, apart from the last point above. The distances are only tested, against plain coordinates.
-- They take the store's word for its tables and indexes, and sign-in's for who is calling.
+- Deciding that a request is valid is only tested. That means checking its form, its caller, its names, its activity, its study and the quota, that the crane is recorded, and that a visit to hand over hasn't begun. So it isn't proved that a fair request gets through.
+- Whether a tree is near enough to be disturbed is only tested, against plain coordinates, apart from the last point in the list above.
+- They know a tree only by its name. If a typo or an invisible character gives one tree two records, it can be set aside in one and sampled through the other, and each has its own count.
+- They trust the store to keep its tables and indexes right, and sign-in to say who is calling.
 - They go by the machine's clock. If that's set back past a correction, a visit or a season that had begun or ended counts again, and may break the corrected record.
 - They don't look at rows that are already saved. An earlier version's were only checked as they were saved.
 
@@ -165,4 +172,12 @@ A hand-over took under 0.5 s with 5,000 visits or 100 daily zones in its way, ea
 
 The quotas on studies, visits and zones are checked at run time, before each change is saved (src/rules.stet). So are the rules above, apart from the one on spelling, as a second defense. It's only tested that those checks never refuse a fair change.
 
-Also only tested are: that a route passes on the study, trees, times and amounts that it was sent, and saves a correction, a retirement, a zone, a confirmation or a removal that isn't refused; that a zone that's over is refused; that a zone has just one conflict for each cause and repeat; the order of zones, of their conflicts, and of the visits and trees in their way; that a search with a retired activity is refused; the order of a hand-over's refusals; putting workable times, conflicts, studies, visits to come, visits in the way and stranded visits into a reply, and its own `conflict_count` and `added`; that `GET /trees` has the same order as `studies_in_the_way`; reading and writing JSON; accounts; requests that race; that corrections, zones and hand-overs are quick enough on a full calendar; and crashes and disk faults. Searches, bookings, hand-overs, zones, corrections and changes to seasons are also compared with a plain model.
+These are also only tested:
+
+- **Requests:** reading and writing JSON; that a route passes on the study, trees, times and amounts that it was sent; and that it saves a correction, a retirement, a zone, a confirmation or a removal that isn't refused.
+- **Refusals:** that a zone that's over is refused, and so is a search with a retired activity; and the order of a hand-over's refusals.
+- **Replies:** that they show what was saved or found. That covers the lists and their pages, a visit and its `quiet_period`, workable times, conflicts, studies, visits to come, visits in the way, stranded visits, and a reply's own `conflict_count` and `added`.
+- **Order:** that of zones, of their conflicts, and of the visits and trees in their way; that a zone has just one conflict for each cause and repeat; and that `GET /trees` has the same order as `studies_in_the_way`.
+- **The running service:** accounts; requests that race; crashes and disk faults; and that corrections, zones and hand-overs are quick enough on a full calendar.
+
+Searches, bookings, hand-overs, zones, corrections and changes to seasons are also compared with a plain model.
