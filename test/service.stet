@@ -43,7 +43,10 @@ pub fn put(api: web.Client, path: Url, body: json.Whole) {
 pub fn add_study(api: web.Client, quiet_days: Int) -> Text {
   minutes = quiet_days * 1_440
   quiet = json.object().put("before_minutes", minutes).put("after_minutes", minutes)
-  study = json.object().put("name", "leaves").object("quiet", quiet).finish()
+  add_confirmed(api, json.object().put("name", "leaves").object("quiet", quiet).finish())
+}
+
+pub fn add_confirmed(api: web.Client, study: json.Whole) -> Text {
   id = api.post_json<Saved>("/studies", study).id
   _ = api.post("/studies/{id}/confirm", :empty)
   id
