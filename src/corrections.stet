@@ -51,6 +51,15 @@ fn Record.is_used_by(self, trip: Trip) -> Bool {
 
 fn Record.is_in(self, zone: Zone) -> Bool { self is :tree(name) and zone.includes(name) }
 
+// No visit or zone uses a record that's being added, so there's no need to read the calendar.
+fn Record.is_new_to(self, state: State) -> Bool {
+  match self {
+    :crane => state.crane is none
+    :tree(name) => not state.trees.has(name)
+    :activity(name) => not state.activities.has(name)
+  }
+}
+
 // The change added or replaced this record, and did nothing else.
 spec fn Record.is_all_that_changed(self, before: State, after: State) -> Bool {
   match self {
@@ -85,6 +94,7 @@ fn Record.shifts_disturbance(self, before: State, after: State) -> Bool {
     }
   }
 
+  if @is_new_to(before) { return false }
   match self {
     :crane => before.crane != after.crane
     :tree(name) => before.trees.get(name)?.position != after.trees.get(name)?.position
@@ -116,11 +126,13 @@ pub fn new_clashes(before: State, after: State, record: Record, now: Int) -> Lis
 
 // It's empty if the change is fine. Otherwise it may leave some visits out.
 pub fn stranded_by(before: State, after: State, record: Record, now: Int) -> List<Stranded> {
-  claim if result.is_empty() and record is :tree(name) {
+  spec is_one_change =
+    record.is_all_that_changed(before, after) and promises.visits_are_on_record(before)
+  claim if is_one_change and result.is_empty() and record is :tree(name) {
     every id: Text { not will_sample(after, id, name, now) }
   }
 
-  claim if result.is_empty() and record is :tree(name) {
+  claim if is_one_change and result.is_empty() and record is :tree(name) {
     every season: Text { not sampling.is_overbooked(after, name, season, now) }
   }
 
@@ -146,6 +158,8 @@ pub fn stranded_by(before: State, after: State, record: Record, now: Int) -> Lis
       and promises.keeps_zones_quiet(after, now)
       and promises.spares_trees_set_aside(after, now)
       and promises.no_tree_is_overbooked(after, now))
+
+  if record.is_new_to(before) { return [] }
 
   var found = List<Stranded>()
   if record is :tree(name) {

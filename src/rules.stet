@@ -136,8 +136,8 @@ fn sampling_rules(before: State, after: State, edit tx: Tx) {
     visit => visit.trip,
     trip => sampling.forbidden_trees(after, trip).is_empty(),
   )
-    and trees.all_changes(before.trees, (name, _, row) => {
-      row is none or corrections.sampling_set_aside(after, name, now).is_empty()
+    and trees.all_changes(before.trees, (name, was, row) => {
+      was is none or row is none or corrections.sampling_set_aside(after, name, now).is_empty()
     })
 
   tx.guard_rule("a tree that's set aside isn't sampled", spares_set_aside)
@@ -146,8 +146,8 @@ fn sampling_rules(before: State, after: State, edit tx: Tx) {
     visit = row else return true
     sampling.is_counted_and_allowed(after, visit)
   })
-    and trees.all_changes(before.trees, (name, _, row) => {
-      row is none or corrections.cutting_too_much(after, name, now).is_empty()
+    and trees.all_changes(before.trees, (name, was, row) => {
+      was is none or row is none or corrections.cutting_too_much(after, name, now).is_empty()
     })
 
   tx.guard_rule("cuttings are within a tree's seasonal count", within_counts)

@@ -296,11 +296,13 @@ pub State is saved_state.Stored {
         promises.keeps_zones_quiet(after, now)
       }
 
-      proved require if promises.spares_trees_set_aside(before, now) {
+      proved require if promises.visits_are_on_record(before)
+          and promises.spares_trees_set_aside(before, now) {
         promises.spares_trees_set_aside(after, now)
       }
 
-      proved require if promises.keeps_seasonal_counts(before, now) {
+      proved require if promises.visits_are_on_record(before)
+          and promises.keeps_seasonal_counts(before, now) {
         promises.keeps_seasonal_counts(after, now)
       }
     }
