@@ -1,8 +1,9 @@
 // Finds which visits disturb which, across a whole calendar. Comparing every two would take longer
-// than the store allows a change. But a study keeps going back to the same trees, so this takes
-// each of those once, and looks at the visits that are made while it has to be quiet.
+// than the store allows a change. So this takes a study at a time, and looks only at the visits
+// that disturb something while it needs quiet. Those keep going back to the same trees, and so does
+// the study, so each tree is taken once.
 import ./clashes { Cause, Crane, Plan }
-import ./geometry { Position }
+import ./geometry { Meters, Position, Sweep }
 import ./spans { Span }
 import ./state { Visit }
 
@@ -44,38 +45,98 @@ data Spot { study: Text, position: Position }
 // The quiet period of the visit at this index.
 data Need { at: Int, period: Span }
 
-spec fn Need.is_at(self, spot: Spot, all: [Booked]) -> Bool {
+spec fn Need.is_of(self, study: Str, all: [Booked]) -> Bool {
   all.get(@at) is some(one)
     and one.plan.quiet_period(one.visit.start) == @period
-    and one.plan.study == spot.study
-    and any place in one.plan.places { place.position == spot.position }
+    and one.plan.study == study
 }
 
-spec fn has_needs_of(needs: Map<Spot, List<Need>>, at: Int, one: Booked) -> Bool {
-  period = one.plan.quiet_period(one.visit.start) else return true
-  every place in one.plan.places {
-    needs.get(Spot { study: one.plan.study, position: place.position }) is some(here)
-      and here.has(Need { at, period })
-  }
+spec fn Need.is_at(self, spot: Spot, all: [Booked]) -> Bool {
+  @is_of(spot.study, all) and any place in all[@at].plan.places { place.position == spot.position }
 }
 
-fn needs_by_spot(all: [Booked]) -> Map<Spot, List<Need>> {
-  claim every spot, needs in result {
-    every need in needs { need.is_at(spot, all) }
+fn needs_by_study(all: [Booked]) -> Map<Text, List<Need>> {
+  claim every study, needs in result {
+    every need in needs { need.is_of(study, all) }
   }
 
-  claim every at, one in all { has_needs_of(result, at, one) }
-
-  var needs = Map<Spot, List<Need>>()
-  for at, one in all {
-    period = one.plan.quiet_period(one.visit.start) else continue
-    for place in one.plan.places {
-      spot = Spot { study: one.plan.study, position: place.position }
-      needs.get_or_insert(spot, []).push(Need { at, period })
+  claim every at, one in all {
+    if one.plan.quiet_period(one.visit.start) is some(period) {
+      result.get(one.plan.study) is some(its) and its.has(Need { at, period })
     }
   }
 
-  needs
+  var by_study = Map<Text, List<Need>>()
+  for at, one in all {
+    period = one.plan.quiet_period(one.visit.start) else continue
+    by_study.get_or_insert(one.plan.study, []).push(Need { at, period })
+  }
+
+  by_study
+}
+
+fn needs_by_position(needs: [Need], all: [Booked]) -> Map<Position, List<Need>> {
+  proved require every need in needs { 0 <= need.at < all.size }
+  claim every position, here in result {
+    every need in here {
+      needs.has(need) and any place in all[need.at].plan.places { place.position == position }
+    }
+  }
+
+  claim every need in needs {
+    every place in all[need.at].plan.places {
+      result.get(place.position) is some(here) and here.has(need)
+    }
+  }
+
+  var by_position = Map<Position, List<Need>>()
+  for need in needs {
+    for place in all[need.at].plan.places {
+      by_position.get_or_insert(place.position, []).push(need)
+    }
+  }
+
+  by_position
+}
+
+// ## Where visits disturb
+
+type Source = work(Position, reach: Meters) | sweep(Sweep, reach: Meters)
+
+fn Source.reaches(self, tree: Position) -> Bool {
+  match self {
+    :work(position, reach) => position.is_within(reach, tree)
+    :sweep(sweep, reach) => sweep.comes_within(reach, tree)
+  }
+}
+
+fn sources_of(crane: Crane, cause: Cause, plan: Plan) -> List<Source> {
+  claim every tree: Position {
+    if clashes.is_reached(crane, plan, cause, tree) {
+      any source in result { source.reaches(tree) }
+    }
+  }
+
+  match cause {
+    :work => plan.places.map(place => Source.work(place.position, plan.work.reach))
+    :swing => [Source.sweep(plan.sweep(crane), crane.swing.reach)]
+  }
+}
+
+// Each comes once, however many of the visits have it.
+fn sources_among(crane: Crane, cause: Cause, all: [Booked], among: [Int]) -> List<Source> {
+  proved require every at in among { 0 <= at < all.size }
+  claim every at in among {
+    every tree: Position {
+      if clashes.is_reached(crane, all[at].plan, cause, tree) {
+        any source in result { source.reaches(tree) }
+      }
+    }
+  }
+
+  var sources = Set<Source>()
+  for at in among { sources.extend(sources_of(crane, cause, all[at].plan)) }
+  sources.keys()
 }
 
 // ## Who breaks it
@@ -94,15 +155,16 @@ spec fn Spot.is_spared_by(
   }
 }
 
-// The visits that disturb during one of these periods, where one of the two uses the corrected
-// record. `times` has the time for which each visit disturbs.
-fn visits_during(needs: [Need], all: [Booked], times: [Span]) -> List<Int> {
+// The visits in `among` that disturb during one of these periods, where one of the two uses the
+// corrected record. `times` has the time for which each visit disturbs.
+fn visits_during(needs: [Need], all: [Booked], times: [Span], among: [Int]) -> List<Int> {
   proved require spans.are_in_order(times) and times.size == all.size
-  claim every at in result { 0 <= at < all.size }
-  claim every at, one in all {
+  proved require spans.are_indexes_in_order(among, all.size)
+  claim every at in result { among.has(at) }
+  claim every at in among {
     every need in needs {
       if need.period.overlaps(times[at])
-          and (one.is_corrected or all.get(need.at)?.is_corrected == true) {
+          and (all[at].is_corrected or all.get(need.at)?.is_corrected == true) {
         result.has(at)
       }
     }
@@ -110,8 +172,8 @@ fn visits_during(needs: [Need], all: [Booked], times: [Span]) -> List<Int> {
 
   periods = needs.map(need => need.period)
   corrected_periods = needs.filter(need => all[need.at].is_corrected).map(need => need.period)
-  spans.find_overlapping(times, periods).filter(at => all[at].is_corrected)
-    + spans.find_overlapping(times, corrected_periods).filter(at => not all[at].is_corrected)
+  spans.find_overlapping(times, among, periods).filter(at => all[at].is_corrected)
+    + spans.find_overlapping(times, among, corrected_periods).filter(at => not all[at].is_corrected)
 }
 
 fn pairs_at(
@@ -119,20 +181,23 @@ fn pairs_at(
   cause: Cause,
   all: [Booked],
   times: [Span],
+  suspects: [Int],
   spot: Spot,
   needs: [Need],
   now: Int,
 ) -> List<Pair> {
   proved require is_in_order(all) and every need in needs { need.is_at(spot, all) }
   proved require times == all.map(one => one.plan.time_disturbing(crane, cause, one.visit.start))
+  proved require spans.are_indexes_in_order(suspects, all.size)
+  proved require every at in suspects { all[at].plan.study != spot.study }
   claim every pair in result { pair.is_real(crane, all, now) }
   claim if result.is_empty() {
-    every one in all { spot.is_spared_by(crane, cause, one, needs, all, now) }
+    every at in suspects { spot.is_spared_by(crane, cause, all[at], needs, all, now) }
   }
 
-  during = visits_during(needs, all, times)
-  prove every at, one in all {
-    during.has(at) or spot.is_spared_by(crane, cause, one, needs, all, now)
+  during = visits_during(needs, all, times, suspects)
+  prove every at in suspects {
+    during.has(at) or spot.is_spared_by(crane, cause, all[at], needs, all, now)
   }
 
   var found = List<Pair>()
@@ -145,13 +210,56 @@ fn pairs_at(
     }
 
     one = all[at]
-    if one.plan.study == spot.study or not one.plan.reaches(crane, cause, spot.position) {
-      continue
-    }
+    if not one.plan.reaches(crane, cause, spot.position) { continue }
 
     found += needs
       .filter(need => need.period.overlaps(times[at]) and can_hold_up(one, all[need.at], now))
       .map(need => Pair { disturber: at, disturbed: need.at })
+    if found.size >= enough { return found }
+  }
+
+  found
+}
+
+fn pairs_against(
+  crane: Crane,
+  cause: Cause,
+  all: [Booked],
+  times: [Span],
+  suspects: [Int],
+  study: Str,
+  needs: [Need],
+  now: Int,
+) -> Set<Pair> {
+  proved require is_in_order(all) and every need in needs { need.is_of(study, all) }
+  proved require times == all.map(one => one.plan.time_disturbing(crane, cause, one.visit.start))
+  proved require spans.are_indexes_in_order(suspects, all.size)
+  proved require every at in suspects { all[at].plan.study != study }
+  claim every pair in result { pair.is_real(crane, all, now) }
+  claim if result.is_empty() {
+    every at in suspects {
+      every need in needs { not harms(crane, cause, all[at], all[need.at], now) }
+    }
+  }
+
+  sources = sources_among(crane, cause, all, suspects)
+  by_position = needs_by_position(needs, all)
+  var found = Set<Pair>()
+  for position, here in by_position {
+    invariant if found.is_empty() {
+      every done, there in by_position {
+        _rest.has(done) or every at in suspects {
+          Spot { study, position: done }.is_spared_by(crane, cause, all[at], there, all, now)
+        }
+      }
+    }
+
+    if not sources.any(source => source.reaches(position)) { continue }
+    spot = Spot { study, position }
+    pairs = pairs_at(crane, cause, all, times, suspects, spot, here, now)
+    if pairs.is_empty() { continue }
+    found.extend(pairs)
+    prove found.has(pairs[0])
     if found.size >= enough { return found }
   }
 
@@ -168,17 +276,21 @@ fn pairs_by(crane: Crane, cause: Cause, all: [Booked], now: Int) -> Set<Pair> {
   }
 
   times = all.map(one => one.plan.time_disturbing(crane, cause, one.visit.start))
-  by_spot = needs_by_spot(all)
+  everyone = List.filled_by(all.size, at => at)
+  by_study = needs_by_study(all)
   var found = Set<Pair>()
-  for spot, needs in by_spot {
+  for study, needs in by_study {
     invariant if found.is_empty() {
-      every done, its_needs in by_spot {
-        _rest.has(done)
-          or every one in all { done.is_spared_by(crane, cause, one, its_needs, all, now) }
+      every done, its_needs in by_study {
+        _rest.has(done) or every one in all {
+          every need in its_needs { not harms(crane, cause, one, all[need.at], now) }
+        }
       }
     }
 
-    found.extend(pairs_at(crane, cause, all, times, spot, needs, now))
+    during = visits_during(needs, all, times, everyone)
+    suspects = during.filter(at => all[at].plan.study != study).sorted()
+    found.add_all(pairs_against(crane, cause, all, times, suspects, study, needs, now))
     if found.size >= enough { return found }
   }
 

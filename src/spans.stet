@@ -45,25 +45,32 @@ pub spec fn are_in_order(spans: [Span]) -> Bool {
   }
 }
 
-// The indexes of the spans that overlap any of `others`, found in one pass over both.
-pub fn find_overlapping(spans: [Span], others: [Span]) -> List<Int> {
-  proved require are_in_order(spans)
+pub spec fn are_indexes_in_order(indexes: [Int], size: Int) -> Bool {
+  every i in 0..indexes.size {
+    every j in i..indexes.size { 0 <= indexes[i] <= indexes[j] < size }
+  }
+}
+
+// The indexes in `among` whose spans overlap any of `others`, found in one pass over both.
+pub fn find_overlapping(spans: [Span], among: [Int], others: [Span]) -> List<Int> {
+  proved require are_in_order(spans) and are_indexes_in_order(among, spans.size)
   claim every at: Int {
-    result.has(at) == (0 <= at < spans.size and others.any(other => other.overlaps(spans[at])))
+    result.has(at) == (among.has(at) and others.any(other => other.overlaps(spans[at])))
   }
 
   in_order = others.filter(other => other.from < other.until).sorted_by(other => other.from)
   var found = List<Int>(), next = 0
-  for at, span in spans {
+  for done, at in among {
     invariant 0 <= next <= in_order.size
     invariant every ended in in_order[..next] {
-      every later in spans[at..] { ended.until <= later.from }
+      every later in among[done..] { ended.until <= spans[later].from }
     }
 
     invariant every i: Int {
-      found.has(i) == (0 <= i < at and in_order.any(other => other.overlaps(spans[i])))
+      found.has(i) == (among[..done].has(i) and in_order.any(other => other.overlaps(spans[i])))
     }
 
+    span = spans[at]
     while next < in_order.size and in_order[next].until <= span.from { next += 1 }
     if next == in_order.size { break }
     if in_order[next].overlaps(span) { found.push(at) }

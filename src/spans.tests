@@ -16,7 +16,9 @@ test "what's left is in order and in whole pieces, however the blocked spans com
 
 test "overlaps are found among spans that are out of order, nested, empty or only touch" {
   sorted = [span(0, 10), span(0, 11), span(25, 26), span(30, 60), span(55, 100), span(70, 80)]
-  expect find_overlapping(sorted, [span(60, 70), span(40, 40), span(10, 30), span(12, 15)])
-    == [1, 2, 4]
-  expect find_overlapping(sorted, []).is_empty()
+  others = [span(60, 70), span(40, 40), span(10, 30), span(12, 15)]
+  all = [0, 1, 2, 3, 4, 5]
+  expect find_overlapping(sorted, all, others) == [1, 2, 4]
+  expect find_overlapping(sorted, [0, 2, 3], others) == [2]
+  expect find_overlapping(sorted, all, []).is_empty()
 }
