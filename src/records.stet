@@ -18,16 +18,20 @@ import ./wire { Listing, Paging, WholeMinute }
 
 pub fn add_routes(edit router: http.Router<Text>) {
   router.read("GET /crane", show_crane)
-  router.write("PUT /crane", put_crane)
   router.read("GET /trees", list_trees)
-  router.write("PUT /trees/:name", put_tree)
   router.write("DELETE /trees/:name", remove_tree)
   router.read("GET /activities", list_activities)
-  router.write("PUT /activities/:name", put_activity)
   router.write("POST /activities/:name/retire", retire_activity)
   router.read("GET /seasons", list_seasons)
   router.write("PUT /seasons/:name", put_season)
   router.write("DELETE /seasons/:name", remove_season)
+
+  // A correction is checked against the whole calendar, so it gets more than the usual second.
+  router.with(http.Options { cpu: 10s }, group => {
+    group.write("PUT /crane", put_crane)
+    group.write("PUT /trees/:name", put_tree)
+    group.write("PUT /activities/:name", put_activity)
+  })
 }
 
 // If this name is new, finds one on record that differs from it only in case, in spaces at its ends

@@ -1,5 +1,5 @@
-// The store gives a change about a second, so the built server has to check a correction in that
-// time. This draws full calendars of several shapes, and makes each kind of correction to them.
+// The built server has to check a correction in the time that its route allows.
+// This draws full calendars of several shapes, and makes each kind of correction to them.
 import exec
 import json { Json }
 import random
