@@ -1566,6 +1566,60 @@ test "a visit isn't handed over inside its old study's zone, if that's confirmed
   })
 }
 
+// ## Names that only look the same
+
+data Plot { manager: TestClient, birds: Researcher, leaves: Researcher }
+
+// The wet season began yesterday. Only the birds need quiet.
+fn open_plot() -> Plot {
+  manager = log_in("manager")
+  put_record(manager, "/crane", `{"parking_bearing":340,"swing_reach":2,"swing_linger_minutes":10}`)
+  put_record(manager, "/trees/nest", tree_at(0, is_set_aside: true, cuttings: 20))
+  put_record(manager, "/trees/fig", tree_at(30, cuttings: 20))
+  put_record(manager, "/trees/palm", tree_at(60, cuttings: 20).replace(":40", ":35"))
+  put_record(manager, "/trees/oak", tree_at(300, cuttings: 20).replace(":40", ":30"))
+  put_record(manager, "/activities/watch", taking_nothing(3, 0))
+  put_record(manager, "/activities/cut", `{"takes":"cuttings","reach":10,"linger_minutes":240}`)
+  put_record(manager, "/seasons/wet", season("2027-02-28T00:00:00Z", "2027-06-08T00:00:00Z"))
+  Plot {
+    manager,
+    birds: with_study(manager, "ann", needing_quiet("birds")),
+    leaves: with_study(manager, "bo", `{"name":"leaves"}`),
+  }
+}
+
+fn put_named(manager: TestClient, list: Str, name: Str, body: Str) -> Reply {
+  manager.put("/{list}/{name.percent_encode()}", body)
+}
+
+fn recorded_as(reply: Reply) -> Text {
+  expect reply.status() == 409 and reply.text_at("error") == "other_spelling"
+  reply.text_at("recorded_as")
+}
+
+test "an invisible character or another kind of space doesn't make a new name" {
+  with_server(() => {
+    Plot { manager, .. } = open_plot()
+    for name in ["ne\u{200b}st", "ne\u{ad}st", "ne\u{2060}st", "\u{feff}Nest"] {
+      expect recorded_as(put_named(manager, "trees", name, tree_at(0))) == "nest"
+    }
+
+    expect put_named(manager, "trees", "big fig", tree_at(90)).json_at("added") == "true"
+    for name in ["big  fig", "big\u{a0}fig", "big \u{200b} fig"] {
+      expect recorded_as(put_named(manager, "trees", name, tree_at(90))) == "big fig"
+    }
+
+    for name in ["bigfig", "n\u{435}st"] {  // That's a Cyrillic letter.
+      expect put_named(manager, "trees", name, tree_at(90)).json_at("added") == "true"
+    }
+
+    watching = put_named(manager, "activities", "watch\u{200b}", taking_nothing(3, 0))
+    expect recorded_as(watching) == "watch"
+    later = season(in_2040("01-01T00:00"), in_2040("06-01T00:00"))
+    expect recorded_as(put_named(manager, "seasons", "wet\u{200b}", later)) == "wet"
+  })
+}
+
 // ## Callers at once, and failures
 
 fn count_of(statuses: [Int], wanted: Int) -> Int { statuses.count(it => it == wanted) }
