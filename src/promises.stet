@@ -1,10 +1,10 @@
 // What the station promises of its whole calendar. `State.rules` has each of these proved for every
 // route: if it holds before a change, it holds after it. Nothing here runs.
-import unicode
 import server/store
 import ./calendar
 import ./clashes { Cause }
 import ./sampling
+import ./spelling
 import ./state { Season, State, Tree, Trip, Visit, Zone }
 import ./geometry
 
@@ -21,7 +21,7 @@ pub spec fn adds_no_twin<Row: Copy + Owned>(
         and before.row(name) is none
         and after.row(name) is not none
         and after.row(other) is not none {
-      unicode.name_key(name) != unicode.name_key(other)
+      spelling.key(name) != spelling.key(other)
     }
   }
 }
