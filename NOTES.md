@@ -19,6 +19,7 @@
 13. A hand-over never moves or loses a visit, and never changes the cuttings booked on a tree.
 14. Only the manager, or a researcher who has both studies, can hand a visit over.
 15. A visit that has begun stays with its study.
+16. No tree, activity or season is added under a name that matches one on record, once invisible characters are left out, each run of white space is one space, and case, spaces at the ends and the encoding of accents are ignored.
 
 ## Other rules
 - A study's quiet period lies around each of its visits, from as long before it until as long after it as the study asked. Quiet on fixed dates, without a visit, takes a quiet zone.
@@ -41,6 +42,7 @@
 - A booking or a search with a retired activity gets 400 if it's malformed, names something unknown or has the wrong `cuttings_per_tree`. Otherwise it gets 409 `retired`, before any other refusal.
 - Retiring again lists the visits that haven't begun afresh, unless it's a retry under the same `idempotency-key`, which gets the first reply like any other write.
 - A PUT of a tree, an activity or a season says `added` just when the name was new. Typos aren't guessed at.
+- Twins that an earlier version saved stay, and each is corrected by its exact name. If a new name matches several, `recorded_as` is the first with the same spacing and invisible characters, or else the first in its list.
 - A past visit keeps its trees on record for good, but a canceled one doesn't. A removed tree's name is free again, in any spelling.
 - `studies_in_the_way` is drawn from all the conflicts, is never cut short, and includes my own study. Where another study would disturb mine, its entry has my trees, as the conflict does.
 - A study's name and quiet can't be edited: propose another. A visit can be handed to another study. To change anything else about it, cancel it and book again.

@@ -84,9 +84,9 @@ Everything but logging in and `GET /healthz` needs a token, and anyone who has o
 - A conflict's `reason` is `would_disturb` or `would_be_disturbed` (with a `cause` of `work` or `swing`), `crane_in_use`, `set_aside`, `too_many_cuttings`, `out_of_season` or `in_the_past`. It rules out the starts from `first_start` to `last_start`. A reply lists the first 200, and `conflict_count` counts them all.
 - `studies_in_the_way` has an entry for every study that a conflict names, listed or not, even your own. It counts that study's conflicts, and has each tree that they name once, in the order of `GET /trees`: by code point, so `Z` is before `a`. Entries are sorted by name in that way, and then by id.
 - A correction that would make booked visits break a rule gets 409, and lists up to 200 of their conflicts as `stranded`.
-- A new tree, activity or season gets 409 if its name differs from one on record only in case, in spaces at its ends or in how an accent is encoded. `recorded_as` has the spelling to use.
+- A new tree, activity or season gets 409 `other_spelling` if its name matches one on record, and `recorded_as` has the spelling to use. Names are compared without their invisible characters (Unicode's default ignorable ones), with any run of white space as one space, and ignoring case, spaces at their ends and how an accent is encoded. Twins that are already saved stay, and each is corrected by its exact name.
 - The reply to a PUT of a tree, an activity or a season has `added`, which is true just when the name was new.
-- **A typo in a name adds a record,** and leaves the one that you meant as it was. So does an invisible character. If you meant a correction and `added` is true, send it again under the right name, and remove the stray tree or season, or retire the stray activity. Removing a tree gets 409 `has_visits` while any visit names it, so cancel those first. Once one has begun, the tree stays for good. Otherwise it gets 409 `has_zones` while any zone names it, and so does withdrawing a study.
+- **A typo in a name adds a record,** and leaves the one that you meant as it was. So does any other look-alike, such as a Cyrillic letter. If you meant a correction and `added` is true, send it again under the right name, and remove the stray tree or season, or retire the stray activity. Removing a tree gets 409 `has_visits` while any visit names it, so cancel those first. Once one has begun, the tree stays for good. Otherwise it gets 409 `has_zones` while any zone names it, and so does withdrawing a study.
 - What an activity takes can't change while a visit has it. If it's wrong, retire the activity, and record the right one under a new name. The reply's `visits_to_come` has the ids of all its visits that haven't begun, earliest first. They stay booked until they're canceled. From then on its record has `retired` true, and a booking or a search with it gets 409 `retired`.
 - A write that was saved isn't done again if it's repeated with the same `idempotency-key` header. It gets the first reply, or 409 `already_done` if it set a password or that reply was too large to keep, as with 50,000 `visits_to_come`. One that was refused is tried afresh.
 
@@ -137,7 +137,7 @@ A hand-over took under 0.5 s with 5,000 visits or 100 daily zones in its way, ea
 - Every zone belongs to a confirmed study, and its study and trees stay on record while it does.
 - Only the manager, or a researcher who has both studies, hands a visit over. Nothing about a visit but its study ever changes.
 - A visit is only booked, handed over or canceled before it begins.
-- No tree, activity or season is added under a name that differs from one on record only in case, in spaces at its ends or in how an accent is encoded.
+- No tree, activity or season is added under a name that matches one on record. Which names match is only tested.
 - No visit is booked or handed over with a retired activity, and a retired activity never comes back.
 - A tree that a visit names is never removed.
 
@@ -163,7 +163,7 @@ A hand-over took under 0.5 s with 5,000 visits or 100 daily zones in its way, ea
 
 - Deciding that a request is valid is only tested. That means checking its form, its caller, its names, its activity, its study and the quota, that the crane is recorded, and that a visit to hand over hasn't begun. So it isn't proved that a fair request gets through.
 - Whether a tree is near enough to be disturbed is only tested, against plain coordinates, apart from the last point in the list above.
-- They know a tree only by its name. If a typo or an invisible character gives one tree two records, it can be set aside in one and sampled through the other, and each has its own count.
+- They know a tree only by its name. If a typo, a look-alike letter or an earlier version's twin gives one tree two records, it can be set aside in one and sampled through the other, and each has its own count.
 - They trust the store to keep its tables and indexes right, and sign-in to say who is calling.
 - They go by the machine's clock. If that's set back past a correction, a visit or a season that had begun or ended counts again, and may break the corrected record.
 - They don't look at rows that are already saved. An earlier version's were only checked as they were saved.

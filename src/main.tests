@@ -6,6 +6,8 @@ import time
 import server/access_test { Customer }
 import server/request_search
 import server/scenarios { Reply, TestClient, anonymous, as_user, day, power_loss, start, wait }
+import ./geometry { Position }
+import ./state { Tree }
 
 with scenarios
 
@@ -1617,6 +1619,39 @@ test "an invisible character or another kind of space doesn't make a new name" {
     expect recorded_as(watching) == "watch"
     later = season(in_2040("01-01T00:00"), in_2040("06-01T00:00"))
     expect recorded_as(put_named(manager, "seasons", "wet\u{200b}", later)) == "wet"
+  })
+}
+
+// An earlier version's routes could save these.
+fn save_twins() {
+  with saved_state.Store = database.open() {
+    members.add_admin_from_env_with("MANAGER_NAME", "MANAGER_PASSWORD", database, (draft, _) => {
+      position = Position { bearing: 90, distance: 40 }
+      for name in ["big fig", "big  fig"] {
+        draft.state.trees.put(name, Tree { position, is_set_aside: false, cuttings_per_season: 5 })
+      }
+    })
+
+    database.close()
+  }
+}
+
+fn serve_with_twins() -> u8 {
+  save_twins() catch _ { return 1 }
+  main()
+}
+
+test "twins that are already saved stay, and each is corrected by its exact name" {
+  scenarios.run(serve_with_twins, settings: manager_settings, () => {
+    manager = log_in("manager")
+    for name in ["big fig", "big  fig"] {
+      corrected = put_named(manager, "trees", name, tree_at(91))
+      expect corrected.status() == 200 and corrected.json_at("added") == "false"
+      expect recorded_as(put_named(manager, "trees", name.upper_ascii(), tree_at(91))) == name
+    }
+
+    expect refusal(put_named(manager, "trees", "big   fig", tree_at(91))) == "409 other_spelling"
+    expect manager.get("/trees").int_at("items.size") == 2
   })
 }
 

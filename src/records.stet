@@ -13,6 +13,7 @@ import ./conflicts
 import ./corrections { Record }
 import ./geometry { Bearing, Meters, Position }
 import ./seasons
+import ./spelling
 import ./state { Activity, Cuttings, database, Name, Season, State, Takes, Tree }
 import ./wire { Listing, Paging, WholeMinute }
 
@@ -34,21 +35,23 @@ pub fn add_routes(edit router: http.Router<Text>) {
   })
 }
 
-// If this name is new, finds one on record that differs from it only in case, in spaces at its ends
-// or in how an accent is encoded.
+// If this name is new, finds one on record that counts as the same.
 fn other_spelling<Row: Copy + Owned>(records: store.Table<Text, Row>, name: Str) -> Text? {
   claim match result {
     some(other) => records.row(name) is none
       and records.row(other) is not none
-      and unicode.name_key(other) == unicode.name_key(name)
+      and spelling.key(other) == spelling.key(name)
     none => records.row(name) is not none or every other: Text {
-      if records.row(other) is not none { unicode.name_key(other) != unicode.name_key(name) }
+      if records.row(other) is not none { spelling.key(other) != spelling.key(name) }
     }
   }
 
   if records.has(name) { return none }
-  key = unicode.name_key(name)
-  records.all().keys().first_where(other => unicode.name_key(other) == key)
+  key = spelling.key(name)
+  matches = records.all().keys().filter(other => spelling.key(other) == key)
+
+  // An earlier version may have saved twins. The one with the same spacing is the one that's meant.
+  matches.min_by(other => unicode.name_key(other) != unicode.name_key(name))
 }
 
 // A mistyped name adds a record, and `added` is how the manager can tell that from a correction.
