@@ -1655,6 +1655,38 @@ test "twins that are already saved stay, and each is corrected by its exact name
   })
 }
 
+// ## Late retries
+
+fn keyed(client: TestClient, key: Str) -> TestClient { client.with_header("idempotency-key", key) }
+
+test "a correction that's retried weeks later doesn't lift a tree's protection" {
+  with_server(() => {
+    Plot { manager, leaves, .. } = open_plot()
+    (moved, ants) = (tree_at(31, cuttings: 20), `{"name":"ants"}`)
+    corrected = keyed(manager, "k1").put("/trees/fig", moved)
+    proposed = keyed(manager, "k2").post("/studies", ants)
+    put_record(manager, "/trees/fig", tree_at(31, is_set_aside: true, cuttings: 20))
+
+    wait(25h)
+    expect keyed(manager, "k1").put("/trees/fig", moved).body == corrected.body
+    expect manager.get("/trees").json_at("items.0.set_aside") == "true"
+    expect keyed(manager, "k2").post("/studies", ants).body == proposed.body
+
+    wait(29 * day - 25h)
+    start([])
+    again = log_in("manager")
+    expect keyed(again, "k1").put("/trees/fig", moved).body == corrected.body
+    expect keyed(again, "k2").post("/studies", ants).body == proposed.body
+    expect again.get("/studies").int_at("items.size") == 3
+
+    cut = leaves.trip("cut", ["fig"])
+      .put("cuttings_per_tree", 1)
+      .put("start", "2027-03-31T09:00:00Z")
+    refused = log_in("bo").post("/visits", cut.finish())
+    expect refused.status() == 409 and conflicts_in(refused) == ["set_aside fig"]
+  })
+}
+
 // ## Callers at once, and failures
 
 fn count_of(statuses: [Int], wanted: Int) -> Int { statuses.count(it => it == wanted) }
