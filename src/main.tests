@@ -5,7 +5,9 @@ import tasks
 import time
 import server/access_test { Customer }
 import server/request_search
-import server/scenarios { Reply, TestClient, anonymous, as_user, day, power_loss, start, wait }
+import server/scenarios {
+  Reply, TestClient, anonymous, as_user, day, power_loss, start, stored_rows, wait,
+}
 import ./geometry { Position }
 import ./state { Tree }
 
@@ -1684,6 +1686,80 @@ test "a correction that's retried weeks later doesn't lift a tree's protection" 
       .put("start", "2027-03-31T09:00:00Z")
     refused = log_in("bo").post("/visits", cut.finish())
     expect refused.status() == 409 and conflicts_in(refused) == ["set_aside fig"]
+  })
+}
+
+data Write { method: Text, path: Text, body: Text, reply: Reply }
+
+// Its key is its place in the list.
+fn send(
+  edit sent: List<Write>,
+  client: TestClient,
+  method: Str,
+  path: Str,
+  body: Str = "",
+) -> Reply {
+  reply = keyed(client, "{sent.size}").call(method, path, body)
+  expect reply.status() < 300
+  sent.push(Write { method, path, body, reply })
+  reply
+}
+
+fn send_each_kind_of_write(manager: TestClient, other_study: Str) -> List<Write> {
+  var sent = List<Write>()
+  study = send(edit sent, manager, "POST", "/studies", `{"name":"ants"}`).text_at("id")
+  _ = send(edit sent, manager, "POST", "/studies/{study}/confirm")
+  ants = Researcher { client: manager, study }
+  trip = ants.trip("watch", ["oak"]).put("start", in_2040("03-02T12:00")).finish()
+  visit = send(edit sent, manager, "POST", "/visits", trip).text_at("id")
+  dawn = ants.zone(["nest"], in_2040("03-01T09:00"), 60).finish()
+  zone = path_of(send(edit sent, manager, "POST", "/quiet-zones", dawn))
+  others: List<(Str, Text, Text)> = [
+    ("POST", "/visits/{visit}/hand-over", naming(other_study)),
+    ("DELETE", "/visits/{visit}", ""),
+    ("POST", "{zone}/confirm", ""),
+    ("DELETE", zone, ""),
+    ("DELETE", "/studies/{study}", ""),
+    ("PUT", "/crane", `{"parking_bearing":0,"swing_reach":2,"swing_linger_minutes":10}`),
+    ("PUT", "/trees/fig", tree_at(30, cuttings: 20)),  // This changes nothing.
+    ("DELETE", "/trees/fig", ""),
+    ("PUT", "/activities/prune", taking_nothing(3, 0)),
+    ("POST", "/activities/prune/retire", ""),
+    ("PUT", "/seasons/dry", season(in_2040("01-01T00:00"), in_2040("06-01T00:00"))),
+    ("DELETE", "/seasons/dry", ""),
+    ("POST", "/researchers", `{"name":"cy","password":"cy password"}`),
+    ("PUT", "/researchers/cy/password", `{"password":"another password"}`),
+    ("DELETE", "/researchers/cy", ""),
+  ]
+  for (method, path, body) in others { _ = send(edit sent, manager, method, path, body) }
+
+  sent
+}
+
+type HoursEarly = Int where 0 <= it < 30 * 24
+
+test "no kind of write is done again for 30 days" (early: HoursEarly, loses_power: Bool) {
+  with_server(() => {
+    Plot { manager, leaves, .. } = open_plot()
+    sent = send_each_kind_of_write(manager, leaves.study)
+    wait(30 * day - 1m - early * 1h)
+    if loses_power {
+      power_loss()
+      start([])
+    }
+
+    again = log_in("manager")
+    before = stored_rows()
+    for key, Write { method, path, body, reply } in sent {
+      repeat = keyed(again, "{key}").call(method, path, body)
+      if body.contains("password") {
+        expect refusal(repeat) == "409 already_done"
+      } else {
+        expect repeat.status() == reply.status() and repeat.body == reply.body
+      }
+    }
+
+    expect stored_rows() == before
   })
 }
 
