@@ -88,7 +88,8 @@ Everything but logging in and `GET /healthz` needs a token, and anyone who has o
 - The reply to a PUT of a tree, an activity or a season has `added`, which is true just when the name was new.
 - **A typo in a name adds a record,** and leaves the one that you meant as it was. So does any other look-alike, such as a Cyrillic letter. If you meant a correction and `added` is true, send it again under the right name, and remove the stray tree or season, or retire the stray activity. Removing a tree gets 409 `has_visits` while any visit names it, so cancel those first. Once one has begun, the tree stays for good. Otherwise it gets 409 `has_zones` while any zone names it, and so does withdrawing a study.
 - What an activity takes can't change while a visit has it. If it's wrong, retire the activity, and record the right one under a new name. The reply's `visits_to_come` has the ids of all its visits that haven't begun, earliest first. They stay booked until they're canceled. From then on its record has `retired` true, and a booking or a search with it gets 409 `retired`.
-- A write that was saved isn't done again if it's repeated with the same `idempotency-key` header. It gets the first reply, or 409 `already_done` if it set a password or that reply was too large to keep, as with 50,000 `visits_to_come`. One that was refused is tried afresh.
+- For **30 days**, even across restarts and logins, a write that was saved isn't done again if it's repeated with the same `idempotency-key` header. It gets the first reply, or 409 `already_done` if it set a password or that reply was too large to keep, as with 50,000 `visits_to_come`. After that it's done again, and one that was refused is always tried afresh. A caller who has used 3,000,000 keys in 30 days gets 429.
+- A key that an earlier version saved lasts only a day. Logging in and `PUT /me/password` ignore the key, but a repeat of the second is refused unless its `old_password` is right again.
 
 ### Handing a visit over
 

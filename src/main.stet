@@ -29,6 +29,14 @@ fn sign_in(request: http.SignInRequest) -> auth.SignIn<Text> {
   members.identify_caller(request, database.members())
 }
 
+// A field laptop can be offline for weeks before it retries a write.
+const retry_days = 30
+
+const store_options = saved_state.Options {
+  idempotency_key_ttl: retry_days * 24h,
+  max_idempotency_keys_per_caller: retry_days * 100_000,  // The default is for one day.
+}
+
 fn main() {
   system.private_file_modes()  // so that this machine's other users can't read what it saves
   host = settings.host("HOST") else "127.0.0.1"
@@ -37,7 +45,7 @@ fn main() {
 
   // Check the settings first, since opening the data may upgrade it, and that can't be undone.
   http_config.validate(host)
-  with saved_state.Store = database.open() {
+  with saved_state.Store = database.open(store_options) {
     members.add_admin_from_env("MANAGER_NAME", "MANAGER_PASSWORD", database, role: manager_role)
     cores.each(config.core_count(port), _ => {
       http.serve(
