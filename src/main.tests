@@ -1763,6 +1763,48 @@ test "no kind of write is done again for 30 days" (early: HoursEarly, loses_powe
   })
 }
 
+// ## Several managers
+
+fn restart_with_manager(name: Str) {
+  start(["MANAGER_NAME={name}", "MANAGER_PASSWORD={name} password"])
+}
+
+// It's the one that `log_in` uses.
+fn set_password(client: TestClient, name: Str) -> Reply {
+  password = json.object().put("password", "{name} password").finish()
+  client.put("/researchers/{name}/password", password)
+}
+
+fn try_to_log_in(name: Str) -> Reply {
+  anonymous().post("/login", "name={name}&password={name}+password", :form)
+}
+
+test "a new manager shuts the old one out, and lets them back in" {
+  with_server(() => {
+    Plot { manager, leaves, .. } = open_plot()
+    restart_with_manager("second")
+    second = log_in("second")
+    for client in [manager, second] {
+      expect client.delete("/researchers/second").status() == 403
+      expect set_password(client, "second").status() == 403
+    }
+
+    expect second.delete("/researchers/manager").status() == 204
+    for _ in 0..2 {
+      expect manager.put("/trees/nest", tree_at(0)).status() == 401
+      expect try_to_log_in("manager").status() == 403
+      restart_with_manager("manager")
+    }
+
+    put_record(second, "/trees/fig", tree_at(31))
+    ants = leaves.with_another_study(second, `{"name":"ants"}`)
+    expect cancel(second, ants.watch("oak", "12:00")).status() == 204
+
+    expect set_password(second, "manager").status() == 204
+    put_record(log_in("manager"), "/trees/fig", tree_at(32))
+  })
+}
+
 // ## Callers at once, and failures
 
 fn count_of(statuses: [Int], wanted: Int) -> Int { statuses.count(it => it == wanted) }
