@@ -8,3 +8,5 @@ limits src/main.stet
   may edit ($DATA or data) including $MORE_DATA
   // Every route has to be proved to keep the rules.
   nobody may use saved_state.Tx.skip_proof
+  // No route may get around the managers' ranks.
+  nobody may use members.allowed_by_app, members.as_self, members.set_role, members.remove_account

@@ -1805,6 +1805,36 @@ test "a new manager shuts the old one out, and lets them back in" {
   })
 }
 
+// The managers are in the order that they're added. The researcher is added last.
+type Person = researcher | manager | zoe | abe
+
+test "only a later manager shuts a manager out or sets their password" {
+  (caller, target) = (each(Person.all), each(Person.all))
+  with_server(() => {
+    for name in ["zoe", "manager", "abe"] { restart_with_manager(name) }
+    _ = add_researcher(log_in("manager"), "researcher")
+
+    // Naming an account that exists doesn't raise it.
+    restart_with_manager(caller.name)
+
+    (client, theirs) = (log_in(caller.name), log_in(target.name))
+    replies = [
+      client.delete("/researchers/{target.name}"),
+      theirs.get("/trees"),
+      try_to_log_in(target.name),
+      set_password(client, target.name),
+      try_to_log_in(target.name),
+    ]
+    wanted = if Int(caller) > Int(target) {
+      [204, 401, 403, 204, 200]
+    } else {
+      [403, 200, 200, 403, 200]
+    }
+
+    expect replies.map(it => Int(it.status())) == wanted
+  })
+}
+
 // ## Callers at once, and failures
 
 fn count_of(statuses: [Int], wanted: Int) -> Int { statuses.count(it => it == wanted) }
