@@ -20,6 +20,7 @@
 14. Only the manager, or a researcher who has both studies, can hand a visit over.
 15. A visit that has begun stays with its study.
 16. No tree, activity or season is added under a name that matches one on record, once invisible characters are left out, each run of white space is one space, and case, spaces at the ends and the encoding of accents are ignored.
+17. Nobody shuts out a manager or sets their password for them, except a manager who was added later.
 
 ## Other rules
 - A study's quiet period lies around each of its visits, from as long before it until as long after it as the study asked. Quiet on fixed dates, without a visit, takes a quiet zone.
@@ -47,6 +48,7 @@
 - `studies_in_the_way` is drawn from all the conflicts, is never cut short, and includes my own study. Where another study would disturb mine, its entry has my trees, as the conflict does.
 - A study's name and quiet can't be edited: propose another. A visit can be handed to another study. To change anything else about it, cancel it and book again.
 - A hand-over is refused in this order: 400 if it's malformed, 404, 400 `unknown`, 403, and then 409 for `has_begun`, `retired`, `not_confirmed`, the quota and lastly `conflict`. Naming the visit's own study goes through all but the last, and then gets 200 and changes nothing.
+- Managers that an earlier version added all rank the same, so none of them can shut out another. Any that's added now can.
 - A researcher who is shut out keeps their studies, visits and zones until the manager cancels or removes them.
 - A zone's trees need quiet for its `minutes` from its `start`, and again every 24 hours, `days` times in all. Only what's still to come, from the next minute on, ever counts, even in the starts that a conflict gives.
 - A zone protects nothing until the manager confirms it, which is refused while any visit disturbs it. It doesn't hold the crane or disturb anything, and its study needn't have `quiet`.

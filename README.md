@@ -7,7 +7,9 @@ An HTTP service that books a rainforest research crane. It checks each visit, an
     stet build
     MANAGER_NAME=manager MANAGER_PASSWORD='a long password' tmp/main
 
-It listens on 127.0.0.1:8080 and keeps its data in data/. `HOST`, `PORT` and `DATA` change those, and `HOSTS` lists the names that it answers to. The two `MANAGER_` settings add the manager's account, once.
+It listens on 127.0.0.1:8080 and keeps its data in data/. `HOST`, `PORT` and `DATA` change those, and `HOSTS` lists the names that it answers to. The two `MANAGER_` settings add the manager's account, once for each name.
+
+To replace a manager, restart with a new `MANAGER_NAME` and `MANAGER_PASSWORD`. The new manager can shut out any earlier one, or set their password, just as for a researcher. Doing either to a later manager, or to oneself, gets 403. Each new manager's `role` is one higher, but otherwise all have the same powers, and "the manager" below means any of them.
 
 ## An example
 
@@ -62,7 +64,7 @@ Everything but logging in and `GET /healthz` needs a token, and anyone who has o
 |-|-|-|
 | `POST /login`, `POST /logout` | anyone | Gives a token for a `name` and `password`, or ends it |
 | `PUT /me/password` | anyone | Takes `old_password` and `new_password` |
-| `POST /researchers`, `DELETE /researchers/:name` | manager | Adds a researcher, or shuts one out |
+| `POST /researchers`, `DELETE /researchers/:name` | manager | Adds a researcher, or shuts out a researcher or an earlier manager |
 | `PUT /researchers/:name/password` | manager | Sets their `password`, and lets them back in |
 | `PUT /crane`, `/trees/:name`, `/activities/:name`, `/seasons/:name` | manager | Adds or corrects a record |
 | `POST /activities/:name/retire` | manager | Stops an activity from being booked, for good |

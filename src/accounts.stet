@@ -6,7 +6,7 @@ import server/http { Anyone, NoLimit, Request, Response, SignedIn, Staff }
 import server/members { Member }
 import server/saved_state { Tx }
 import server/verbs { Verbs }
-import ./state { database }
+import ./state { database, manager_role }
 
 pub fn add_routes(edit router: http.Router<Text>) {
   router.write("POST /logout", log_out)
@@ -19,6 +19,14 @@ pub fn add_routes(edit router: http.Router<Text>) {
     group.write("POST /researchers", add_researcher)
     group.write("PUT /researchers/:name/password", reset_password)
   })
+}
+
+// Adds the manager that the settings name, if the name is new. Staff can only shut out someone with
+// a lower role, or set their password, so each manager's is higher than any before it.
+pub fn add_manager() {
+  above_all = database.members().list().items.map(member => member.role + 1).max()
+  role = above_all else manager_role
+  members.add_admin_from_env("MANAGER_NAME", "MANAGER_PASSWORD", database, role)
 }
 
 // server/members limits this route's rate itself.

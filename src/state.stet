@@ -12,7 +12,7 @@ import ./sampling
 import ./schedules { Schedule }
 import ./spans { Span }
 
-// Researchers have role 0.
+// Researchers have role 0. The first manager has this one, and later managers have higher ones.
 pub const manager_role = 1
 
 // Each study's quota.
