@@ -1835,6 +1835,47 @@ test "only a later manager shuts a manager out or sets their password" {
   })
 }
 
+// ## Ending a visit
+
+fn end(client: TestClient, booked: Reply) -> Reply {
+  client.post("/visits/{booked.text_at("id")}/end", "")
+}
+
+// It begins a day and a minute after the clock starts.
+fn Researcher.cut_for_a_week(self) -> Reply {
+  visit = @trip("cut", ["palm"]).put("cuttings_per_tree", 20).put("start", tomorrow("09:01"))
+  @client.post("/visits", visit.finish().replace(`"minutes":60`, `"minutes":10080`))
+}
+
+test "a mistaken visit is ended, which frees the crane and gives no cuttings back" {
+  with_server(() => {
+    Plot { manager, birds, leaves } = open_plot()
+    booked = leaves.cut_for_a_week()
+    expect refusal(end(birds.client, booked)) == "403 not_yours"
+    expect refusal(end(manager, booked)) == "409 not_begun"
+    expect birds.client.post("/visits/none/end", "").status() == 404
+
+    wait(day + 1m + 90s)
+    expect refusal(end(birds.client, booked)) == "403 not_yours"
+    ended = end(manager, booked)
+    expect ended.status() == 200
+    expect ended.body == booked.body.replace(`"minutes":10080`, `"minutes":2`)
+
+    expect leaves.book("watch", "oak", "09:03").status() == 201
+    found = birds.search("watch", "palm", tomorrow("09:00"), tomorrow("23:00"))
+    expect workable_in(found) == ["15:03-22:00"]
+    one_more = leaves.trip("cut", ["palm"]).put("cuttings_per_tree", 1)
+    refused = leaves.client.post("/visits", one_more.put("start", "2027-03-03T09:00:00Z").finish())
+    expect refused.status() == 409 and conflicts_in(refused) == ["too_many_cuttings palm"]
+    expect refusal(cancel(manager, booked)) == "409 has_begun"
+
+    wait(1m)
+    start([])
+    again = end(leaves.client, booked)
+    expect again.status() == 200 and again.body == ended.body
+  })
+}
+
 // ## Callers at once, and failures
 
 fn count_of(statuses: [Int], wanted: Int) -> Int { statuses.count(it => it == wanted) }
