@@ -1876,6 +1876,35 @@ test "a mistaken visit is ended, which frees the crane and gives no cuttings bac
   })
 }
 
+type FewMinutes = Int where 1 <= it <= 4
+type FewSeconds = Int where 0 <= it <= 6 * 60
+
+test "whenever a visit is ended, it keeps the minutes that have begun, and frees the rest" (
+  minutes: FewMinutes,
+  seconds: FewSeconds,
+  is_manager: Bool,
+) {
+  with_server(() => {
+    Plot { manager, birds, leaves } = open_plot()
+    visit = birds.trip("watch", ["nest"]).put("start", tomorrow("09:01")).finish()
+    booked = birds.client.post("/visits", visit.replace(":60,", ":{minutes},"))
+    wait(day + seconds * 1s)
+    reply = end(if is_manager { manager } else { birds.client }, booked)
+    if seconds < 60 {
+      expect refusal(reply) == "409 not_begun" and is_current(manager, booked)
+      return
+    }
+
+    kept = min(minutes, seconds / 60)
+    expect reply.int_at("minutes") == kept and is_current(manager, reply)
+    expect reply.text_at("quiet_period.until") == tomorrow("09:{1 + kept + 15}")
+    for (tree, first_free) in [("oak", 1 + seconds / 60), ("nest", 1 + kept + 15)] {
+      found = leaves.search("watch", tree, tomorrow("09:00"), tomorrow("11:00"))
+      expect workable_in(found) == ["09:{first_free.zero_pad(2)}-10:00"]
+    }
+  })
+}
+
 // ## Callers at once, and failures
 
 fn count_of(statuses: [Int], wanted: Int) -> Int { statuses.count(it => it == wanted) }
