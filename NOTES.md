@@ -21,6 +21,7 @@
 15. A visit that has begun stays with its study.
 16. No tree, activity or season is added under a name that matches one on record, once invisible characters are left out, each run of white space is one space, and case, spaces at the ends and the encoding of accents are ignored.
 17. Nobody shuts out a manager or sets their password for them, except a manager who was added later.
+18. A visit's minutes change only when its researcher or the manager ends it. That never lengthens it, takes away time that has passed, or gives cuttings back.
 
 ## Other rules
 - A study's quiet period lies around each of its visits, from as long before it until as long after it as the study asked. Quiet on fixed dates, without a visit, takes a quiet zone.
@@ -39,14 +40,14 @@
 - A tree's count can't go below what's booked in a season that isn't over. A season's dates can change as long as it still holds its cuttings, and one that's over can't be reopened if they're above a tree's present count.
 - Corrections apply to visits that are already booked. A clash between two visits that have both begun doesn't hold one up. A visit that would disturb a confirmed zone does, even if it has begun or ended.
 - What an activity takes can't change while any visit has it. Activities are never removed, and no record is renamed. A request has to spell a name exactly as it was recorded, even to retire an activity or remove a tree.
-- A retired activity's visits stay as they are: they disturb, keep their quiet and count their cuttings. It can be corrected like any other, and its name stays taken.
+- A retired activity's visits stay as they are: they disturb, keep their quiet, count their cuttings and can be ended. It can be corrected like any other, and its name stays taken.
 - A booking or a search with a retired activity gets 400 if it's malformed, names something unknown or has the wrong `cuttings_per_tree`. Otherwise it gets 409 `retired`, before any other refusal.
 - Retiring again lists the visits that haven't begun afresh, unless it's a retry under the same `idempotency-key`, which gets the first reply like any other write.
 - A PUT of a tree, an activity or a season says `added` just when the name was new. Typos aren't guessed at.
 - Twins that an earlier version saved stay, and each is corrected by its exact name. If a new name matches several, `recorded_as` is the first with the same spacing and invisible characters, or else the first in its list.
 - A past visit keeps its trees on record for good, but a canceled one doesn't. A removed tree's name is free again, in any spelling.
 - `studies_in_the_way` is drawn from all the conflicts, is never cut short, and includes my own study. Where another study would disturb mine, its entry has my trees, as the conflict does.
-- A study's name and quiet can't be edited: propose another. A visit can be handed to another study. To change anything else about it, cancel it and book again.
+- A study's name and quiet can't be edited: propose another. A visit can be handed to another study before it begins, or ended once it has. To change anything else about it, cancel it and book again.
 - A hand-over is refused in this order: 400 if it's malformed, 404, 400 `unknown`, 403, and then 409 for `has_begun`, `retired`, `not_confirmed`, the quota and lastly `conflict`. Naming the visit's own study goes through all but the last, and then gets 200 and changes nothing.
 - Managers that an earlier version added all rank the same, so none of them can shut out another. Any that's added now can.
 - A researcher who is shut out keeps their studies, visits and zones until the manager cancels or removes them.

@@ -76,6 +76,7 @@ Everything but logging in and `GET /healthz` needs a token, and anyone who has o
 | `POST /workable-times` | anyone | Finds the starts at which a visit would fit between `from` and `until` |
 | `POST /visits`, `DELETE /visits/:id` | its researcher or the manager | Books a visit, or cancels one that hasn't begun |
 | `POST /visits/:id/hand-over` | the researcher of both studies, or the manager | Gives a visit that hasn't begun to another `study` |
+| `POST /visits/:id/end` | its researcher or the manager | Ends a visit that has begun, which frees the crane |
 | `POST /quiet-zones`, `DELETE /quiet-zones/:id` | its researcher or the manager | Proposes a quiet zone, or removes one at any time |
 | `POST /quiet-zones/:id/confirm` | manager | Puts it in force, unless a visit is in its way |
 | `GET /crane`, `/studies/:id`, `/visits/:id`, `/quiet-zones/:id` | anyone | Shows one |
@@ -100,6 +101,10 @@ Send `{"study":"…"}`, and get 200 with the visit. Only its study changes, and 
 - After 400 for a malformed request, the refusals are, in order: 404, 400 `unknown`, 403, and 409 for `has_begun`, `retired`, `not_confirmed` and the new study's quota. Naming the study that it already has goes through those too, and then changes nothing.
 - **A hand-over that would break someone's quiet gets 409 `conflict`,** after all of those, with `conflicts` and `studies_in_the_way` as for a booking. A study's own visits never disturb it, so a visit that leaves may disturb its old study's other visits or confirmed zones. And another study's visit may disturb the quiet that it gains.
 - A refusal leaves the visit booked as it was.
+
+### Ending a visit
+
+Send no body, and get 200 with the visit. Its `minutes` are shortened so that it ends when the present minute does, and its lingering and its quiet afterward count from then. Nothing else changes, and **its cuttings stay counted.** A visit that's over gets 200, unchanged. The refusals are, in order: 404, 403, and 409 `not_begun`. A retired activity doesn't prevent it.
 
 ### Quiet zones
 

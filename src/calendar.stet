@@ -699,3 +699,35 @@ fn obstacles_to_replacing(state: State, id: Str, new: Visit, now: Int) -> List<O
   zones = zones_in_the_way(state, new.trip, wanted, now)
   visits + zones
 }
+
+// ## Ending a visit
+
+// Makes a visit that has begun end when the present minute does, unless it's over, and returns it.
+pub fn end(edit state: State, id: Str, now: Int) -> Visit {
+  proved require state.visits.row(id) is some(was) and was.start <= now
+  claim state.visits.row(id) == some(result) and state.visits.differs_only_at(old state.visits, id)
+  claim (old state).visits.row(id) is some(was)
+    and result == Visit { ..was, trip: Trip { ..was.trip, minutes: result.trip.minutes } }
+    and was.start + result.trip.minutes == min(was.start + was.trip.minutes, now + 1)
+
+  // The harm: cuttings that are given back, though they may have been taken.
+  claim every tree: Text, season: Text {
+    sampling.total_booked(state, tree, season) == sampling.total_booked(old state, tree, season)
+  }
+
+  claim if promises.keeps_zones_quiet(old state, now) { promises.keeps_zones_quiet(state, now) }
+
+  visit = state.visits.get(id) else panic("the visit is booked")
+  minutes = now + 1 - visit.start
+  if minutes >= visit.trip.minutes { return visit }
+
+  prove every zone: Zone, cause: Cause {
+    if disturbs_zone(state, Trip { ..visit.trip, minutes }, visit.start, zone, cause, now) {
+      disturbs_zone(state, visit.trip, visit.start, zone, cause, now)
+    }
+  }
+
+  ended = Visit { ..visit, trip: Trip { ..visit.trip, minutes } }
+  state.visits.put(id, ended)
+  ended
+}

@@ -1841,6 +1841,15 @@ fn end(client: TestClient, booked: Reply) -> Reply {
   client.post("/visits/{booked.text_at("id")}/end", "")
 }
 
+// Books the first hour that's free on the clock's first day, and waits until it has begun.
+fn Researcher.begin_watching(self) -> Reply {
+  found = @search("watch", "fig", "2027-03-01T09:00:00Z", tomorrow("00:00"))
+  start = found.text_at("workable.0.first_start")
+  booked = @book_at("watch", ["fig"], start)
+  wait((time.parse(start) else panic("it's a time")) - Clock.now() + 1ms)
+  booked
+}
+
 // It begins a day and a minute after the clock starts.
 fn Researcher.cut_for_a_week(self) -> Reply {
   visit = @trip("cut", ["palm"]).put("cuttings_per_tree", 20).put("start", tomorrow("09:01"))
@@ -1902,6 +1911,18 @@ test "whenever a visit is ended, it keeps the minutes that have begun, and frees
       found = leaves.search("watch", tree, tomorrow("09:00"), tomorrow("11:00"))
       expect workable_in(found) == ["09:{first_free.zero_pad(2)}-10:00"]
     }
+  })
+}
+
+test "a visit is ended though its activity is retired, and a correction has left it clashing" {
+  with_server(() => {
+    Plot { manager, birds, leaves } = open_plot()
+    expect leaves.book("watch", "oak", "08:00").status() == 201
+    booked = birds.book("watch", "nest", "09:00")
+    wait(day)
+    put_record(manager, "/trees/oak", tree_at(1))
+    expect retire(manager, "watch").status() == 200
+    expect end(birds.client, booked).int_at("minutes") == 1
   })
 }
 
@@ -2107,6 +2128,9 @@ fn set_up_customer(name: Str) -> Customer {
   for next in [researcher.with_another_study(manager, study), researcher] {
     expect hand_over(researcher.client, booked, next.study).status() == 200
   }
+
+  put_record(manager, "/activities/watch", taking_nothing(3, 0))
+  expect end(researcher.client, researcher.begin_watching()).status() == 200
 
   expect researcher.propose(["palm"], tomorrow("20:00"), 60, days: 2).status() == 201
   _ = confirmed(manager, researcher.propose(["fig"], tomorrow("20:00"), 60))

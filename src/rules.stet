@@ -93,20 +93,36 @@ fn zone_rules(before: State, after: State, edit tx: Tx) {
   )
 }
 
+// Tests each visit that's booked or handed over. One that's ended only gives up time, so it needn't
+// pass as a new one would: its activity may be retired, or a correction may have left it clashing.
+fn all_bookings(before: State, after: State, now: Int, is_allowed: fn(Visit) -> Bool) -> Bool {
+  after.visits.all_changes(before.visits, (_, was, row) => {
+    visit = row else return true
+    is_an_ending(was, row, now) or is_allowed(visit)
+  })
+}
+
+// Whether the visit is just shortened, so as to end when the present minute does.
+fn is_an_ending(was: Visit?, row: Visit?, now: Int) -> Bool {
+  (some(earlier), some(later)) = (was, row) else return false
+  minutes = later.trip.minutes
+  later == Visit { ..earlier, trip: Trip { ..earlier.trip, minutes } }
+    and minutes < earlier.trip.minutes
+    and later.start + minutes - 1 == now
+}
+
 fn clash_rules(before: State, after: State, edit tx: Tx) {
-  State { trees, activities, visits, zones, .. } = after
+  State { trees, activities, zones, .. } = after
   now = clashes.minute_of(tx.now)
 
   // A booked visit always clashes with itself, over the crane.
-  is_clear = visits.all_changes(before.visits, (_, _, row) => {
-    visit = row else return true
+  is_clear = all_bookings(before, after, now, visit => {
     calendar.visits_in_the_way(after, visit.trip, spans.just(visit.start)).size == 1
   })
 
   tx.guard_rule("a new visit clashes with no other", is_clear)
 
-  spares_zones = visits.all_changes(before.visits, (_, _, row) => {
-    visit = row else return true
+  spares_zones = all_bookings(before, after, now, visit => {
     calendar.zones_in_the_way(after, visit.trip, spans.just(visit.start), now).is_empty()
   })
     and zones.all_changes(before.zones, (_, _, row) => {
@@ -131,21 +147,16 @@ fn sampling_rules(before: State, after: State, edit tx: Tx) {
   State { trees, activities, seasons, visits, .. } = after
   now = clashes.minute_of(tx.now)
 
-  spares_set_aside = visits.all_new_values(
-    before.visits,
-    visit => visit.trip,
-    trip => sampling.forbidden_trees(after, trip).is_empty(),
-  )
+  spares_set_aside = all_bookings(before, after, now, visit => {
+    sampling.forbidden_trees(after, visit.trip).is_empty()
+  })
     and trees.all_changes(before.trees, (name, was, row) => {
       was is none or row is none or corrections.sampling_set_aside(after, name, now).is_empty()
     })
 
   tx.guard_rule("a tree that's set aside isn't sampled", spares_set_aside)
 
-  within_counts = visits.all_changes(before.visits, (_, _, row) => {
-    visit = row else return true
-    sampling.is_counted_and_allowed(after, visit)
-  })
+  within_counts = all_bookings(before, after, now, it => sampling.is_counted_and_allowed(after, it))
     and trees.all_changes(before.trees, (name, was, row) => {
       was is none or row is none or corrections.cutting_too_much(after, name, now).is_empty()
     })
@@ -212,13 +223,16 @@ fn changes_own_visits(before: State, after: State, tx: Tx) -> Bool {
 
 // What a visit disturbed and what it cut still count.
 fn keeps_history(before: State, after: State, now: Moment) -> Bool {
-  after.visits.all_old_rows(before.visits, visit => not visit.has_begun(now))
+  after.visits.all_changes(before.visits, (_, was, row) => {
+    visit = was else return true
+    not visit.has_begun(now) or is_an_ending(was, row, clashes.minute_of(now))
+  })
 }
 
-fn edits_only_study(before: State, after: State) -> Bool {
+fn only_hands_over_or_ends(before: State, after: State, now: Moment) -> Bool {
   after.visits.all_changes(before.visits, (_, was, row) => match (was, row) {
-    (some(earlier), some(later)) => later
-      == Visit { ..earlier, trip: Trip { ..earlier.trip, study_id: later.trip.study_id } }
+    (some(earlier), some(later)) => is_an_ending(was, row, clashes.minute_of(now))
+      or later == Visit { ..earlier, trip: Trip { ..earlier.trip, study_id: later.trip.study_id } }
     else => true
   })
 }
@@ -239,9 +253,8 @@ fn keeps_retired(before: State, after: State) -> Bool {
   })
 }
 
-fn books_none_retired(before: State, after: State) -> Bool {
-  after.visits.all_changes(before.visits, (_, _, row) => {
-    visit = row else return true
+fn books_none_retired(before: State, after: State, now: Moment) -> Bool {
+  all_bookings(before, after, clashes.minute_of(now), visit => {
     after.activities.get(visit.trip.activity)?.is_retired != true
   })
 }

@@ -213,8 +213,8 @@ pub State is saved_state.Stored {
     kept_history = tx.keeps_rule("a visit that has begun stays on the calendar", is_kept)
     proved require kept_history
 
-    kept_visits =
-      tx.keeps_rule("only a visit's study ever changes", edits_only_study(before, after))
+    is_fair_edit = only_hands_over_or_ends(before, after, tx.now)
+    kept_visits = tx.keeps_rule("a visit changes only by a hand-over or an ending", is_fair_edit)
     proved require kept_visits
 
     kept_ahead =
@@ -225,7 +225,7 @@ pub State is saved_state.Stored {
       tx.keeps_rule("a retired activity never comes back", keeps_retired(before, after))
     proved require kept_retired
 
-    is_in_use = books_none_retired(before, after)
+    is_in_use = books_none_retired(before, after, tx.now)
     kept_in_use = tx.keeps_rule("no visit is booked with a retired activity", is_in_use)
     proved require kept_in_use
 

@@ -43,10 +43,19 @@ fn broken_rule(user_id: Str, make_edit: fn(edit State)) -> Text? {
 }
 
 fn broken_rule_from(prepare: fn(edit State), user_id: Str, make_edit: fn(edit State)) -> Text? {
+  broken_rule_at(0s, prepare, user_id, make_edit)
+}
+
+fn broken_rule_at(
+  time: Duration,
+  prepare: fn(edit State),
+  user_id: Str,
+  make_edit: fn(edit State),
+) -> Text? {
   var before = station()
   prepare(edit before)
   role = if user_id == "manager" { manager_role } else { 0 }
-  var after = copy before, tx = saved_state.fake_tx(user_id, Moment.epoch(), role)
+  var after = copy before, tx = saved_state.fake_tx(user_id, Moment.epoch() + time, role)
   make_edit(edit after)
   saved_state.run_rules(before, after, edit tx)
   tx.broken_rule.map(e => "{e.text()}")
@@ -143,11 +152,43 @@ test "a visit that has begun stays with its study" {
     == "a visit that has begun stays on the calendar"
 }
 
-test "only a visit's study ever changes" {
+test "a visit changes only by a hand-over or an ending" {
   handed = visit("bo", 1_000)
   edited = each(visit("bo", 1_001), Visit { ..handed, trip: Trip { ..handed.trip, minutes: 31 } })
   expect broken_rule("manager", state => state.visits.put("booked", edited))
-    == "only a visit's study ever changes"
+    == "a visit changes only by a hand-over or an ending"
+}
+
+fn lasting(visit: Visit, minutes: Length) -> Visit {
+  Visit { ..visit, trip: Trip { ..visit.trip, minutes } }
+}
+
+// It's minute 9 of the visit that has begun.
+fn broken_by_ending(user_id: Str, ended: Visit) -> Text? {
+  broken_rule_at(9m, _ => {}, user_id, state => state.visits.put("begun", ended))
+}
+
+test "only its researcher or the manager ends a visit" {
+  ended = lasting(visit("ann", 0), 10)
+  expect broken_by_ending(each("ann", "manager"), ended) is none
+  expect broken_by_ending("bo", ended)
+    == "only its researcher or the manager books or cancels a visit"
+}
+
+test "a visit is ended just when the present minute is, and nothing else about it changes" {
+  wrong = each(
+    lasting(visit("ann", 0), 9),
+    lasting(visit("ann", 0), 11),
+    lasting(visit("bo", 0), 10),
+    lasting(visit("ann", 1), 9),
+  )
+  expect broken_by_ending("manager", wrong) == "a visit that has begun stays on the calendar"
+}
+
+test "ending a visit that's over doesn't lengthen it" {
+  longer = lasting(visit("ann", 0), 31)
+  expect broken_rule_at(30m, _ => {}, "manager", state => state.visits.put("begun", longer))
+    == "a visit that has begun stays on the calendar"
 }
 
 test "a visit is booked before it begins" {

@@ -1,4 +1,5 @@
-// The routes for finding times, booking visits, handing them over and reading the calendar.
+// The routes for finding times, for booking, handing over and ending visits, and for reading the
+// calendar.
 import error
 import json { Json }
 import server/http { Request, Response, SignedIn }
@@ -20,6 +21,7 @@ pub fn add_routes(edit router: http.Router<Text>) {
   router.read("POST /workable-times", search)
   router.write("POST /visits", book)
   router.write("POST /visits/:id/hand-over", hand_over)
+  router.write("POST /visits/:id/end", end)
   router.write("DELETE /visits/:id", cancel)
 }
 
@@ -192,7 +194,7 @@ fn book(caller: SignedIn<Text>, request: Request, new: NewVisit) -> Response {
   })
 }
 
-// ## Handing over and canceling
+// ## Handing over, ending and canceling
 
 fn check_not_begun(visit: Visit, now: Moment) {
   if visit.has_begun(now) {
@@ -228,6 +230,19 @@ fn hand_over(caller: SignedIn<Text>, request: Request, id: Str, asked: HandOver)
 
     handed = state.visits.get(id) else panic("it's still booked")
     http.json_of(200, view(state, id, handed))
+  })
+}
+
+fn end(caller: SignedIn<Text>, request: Request, id: Str) -> Response {
+  database.write(request, caller, (state, tx) => {
+    visit = error.found(state.visits.get(id))
+    access.check_may_act_for(tx, state.study(visit.trip.study_id))
+    if not visit.has_begun(tx.now) {
+      fail error.conflict("the visit hasn't begun", code: "not_begun")
+    }
+
+    ended = calendar.end(edit state, id, clashes.minute_of(tx.now))
+    http.json_of(200, view(state, id, ended))
   })
 }
 
