@@ -287,6 +287,7 @@ type Step =
   | book(Asked)
   | hand_over(Slot, study: Three)
   | cancel(Slot)
+  | end(Slot, minutes_in: Three)
   | move_tree(Three, Sector)
   | protect_tree(Three, is_set_aside: Bool, cuts: Three)
   | park(Sector)
@@ -345,6 +346,16 @@ fn try_to_hand_over(edit state: State, edit model: Model, pick: Slot, study: Thr
   for visit in model.visits {
     expect state.visits.get(visit.id)?.trip.study_id == "{visit.study}"
   }
+}
+
+fn wait_and_end(edit state: State, edit model: Model, pick: Slot, minutes_in: Three) {
+  if model.visits.is_empty() { return }
+  index = pick % model.visits.size
+  model.now = max(model.now, model.visits[index].start + minutes_in)
+  edit visit = model.visits[index]
+  while visit.start + visit.minutes - 1 > model.now { visit.minutes -= 1 }
+  expect end(edit state, visit.id, model.now).trip.minutes == visit.minutes
+  expect model.is_sound()
 }
 
 fn correct(edit state: State, edit model: Model, record: Record, change: fn(edit Model)) {
@@ -437,6 +448,7 @@ test "searches, bookings, zones and corrections agree with a plain model" (
       }
       :book(asked) => search_and_book(edit state, edit model, "{number}", asked)
       :hand_over(pick, study) => try_to_hand_over(edit state, edit model, pick, study)
+      :end(pick, minutes_in) => wait_and_end(edit state, edit model, pick, minutes_in)
       :cancel(index) => if model.visits.get(index) is some(visit) and visit.start > model.now {
         state.visits.remove(visit.id)
         model.visits.remove(index)

@@ -1706,6 +1706,7 @@ fn send(
 }
 
 fn send_each_kind_of_write(manager: TestClient, other_study: Str) -> List<Write> {
+  begun = Researcher { client: manager, study: other_study }.begin_watching().text_at("id")
   var sent = List<Write>()
   study = send(edit sent, manager, "POST", "/studies", `{"name":"ants"}`).text_at("id")
   _ = send(edit sent, manager, "POST", "/studies/{study}/confirm")
@@ -1715,6 +1716,7 @@ fn send_each_kind_of_write(manager: TestClient, other_study: Str) -> List<Write>
   dawn = ants.zone(["nest"], in_2040("03-01T09:00"), 60).finish()
   zone = path_of(send(edit sent, manager, "POST", "/quiet-zones", dawn))
   others: List<(Str, Text, Text)> = [
+    ("POST", "/visits/{begun}/end", ""),
     ("POST", "/visits/{visit}/hand-over", naming(other_study)),
     ("DELETE", "/visits/{visit}", ""),
     ("POST", "{zone}/confirm", ""),
@@ -1722,7 +1724,7 @@ fn send_each_kind_of_write(manager: TestClient, other_study: Str) -> List<Write>
     ("DELETE", "/studies/{study}", ""),
     ("PUT", "/crane", `{"parking_bearing":0,"swing_reach":2,"swing_linger_minutes":10}`),
     ("PUT", "/trees/fig", tree_at(30, cuttings: 20)),  // This changes nothing.
-    ("DELETE", "/trees/fig", ""),
+    ("DELETE", "/trees/palm", ""),
     ("PUT", "/activities/prune", taking_nothing(3, 0)),
     ("POST", "/activities/prune/retire", ""),
     ("PUT", "/seasons/dry", season(in_2040("01-01T00:00"), in_2040("06-01T00:00"))),
@@ -2077,6 +2079,35 @@ test "whatever fails, a visit is with one study or the other, and an acknowledge
     saved = manager.get("/visits").json_at("items")
     expect saved == "[{booked.body.replace(moths.study, leaves.study)}]"
       or (saved == "[{booked.body}]" and reply.end is not :status(200))
+  })
+}
+
+test "a visit is ended once, and its time goes to one study at most, when they all race" {
+  with_server(() => {
+    Plot { manager, birds, leaves } = open_plot()
+    booked = leaves.cut_for_a_week()
+    wait(day + 3h)
+    replies = simulate(only: [], () => tasks.map_index(4, i => match i {
+      0 => end(manager, booked)
+      1 => end(leaves.client, booked)
+      2 => leaves.book("watch", "oak", "18:00")
+      else => birds.book("watch", "oak", "18:00")
+    }))
+
+    for reply in replies[..2] { expect reply.int_at("minutes") == 180 }
+    made = replies.count(it => it.status() == 201)
+    expect made <= 1 and replies.count(it => it.status() == 409) == 2 - made
+    expect manager.get("/visits").int_at("items.size") == 1 + made
+  })
+}
+
+test "whatever fails, an acknowledged ending is kept" {
+  with_server(() => {
+    Plot { manager, leaves, .. } = open_plot()
+    booked = leaves.cut_for_a_week()
+    wait(day + 3h)
+    reply = simulate(() => end(manager, booked))
+    if reply.end is :status(200) { expect is_current(manager, reply) }
   })
 }
 
