@@ -136,15 +136,11 @@ pub fn stranded_by(before: State, after: State, record: Record, now: Int) -> Lis
     every season: Text { not sampling.is_overbooked(after, name, season, now) }
   }
 
-  claim if record.is_all_that_changed(before, after)
-      and promises.visits_are_on_record(before)
-      and promises.has_no_clash(before, now)
-      and result.is_empty() {
+  claim if is_one_change and promises.has_no_clash(before, now) and result.is_empty() {
     promises.has_no_clash(after, now)
   }
 
-  claim if record.is_all_that_changed(before, after)
-      and promises.visits_are_on_record(before)
+  claim if is_one_change
       and promises.zones_are_on_record(before)
       and promises.keeps_zones_quiet(before, now)
       and result.is_empty() {
@@ -166,6 +162,7 @@ pub fn stranded_by(before: State, after: State, record: Record, now: Int) -> Lis
     found += sampling_set_aside(after, name, now) + cutting_too_much(after, name, now)
   }
 
+  prove every it in found { it.is_real(after, now) }
   found + new_clashes(before, after, record, now)
 }
 
