@@ -1,7 +1,7 @@
 # Notes
 
 ## Open questions about the spec
-- Should a hand-over that would break someone's quiet be refused? The ticket's list of refusals leaves that out, but rules 1 and 11 must always hold, so it gets 409 `conflict`. It happens when the visit would disturb its old study's other visits or confirmed zones, or when another study's visit, even one that's over, would disturb the quiet that it gains. So two visits of one study that would disturb each other if they were in different studies can't be handed over one at a time: one has to be canceled and booked again.
+None.
 
 ## Rules that must always hold
 1. Nobody's visit disturbs my confirmed study's quiet period, by its work or by the crane's swing, whichever of us is first on the calendar and whichever booked first.
@@ -44,11 +44,12 @@
 - A booking or a search with a retired activity gets 400 if it's malformed, names something unknown or has the wrong `cuttings_per_tree`. Otherwise it gets 409 `retired`, before any other refusal.
 - Retiring again lists the visits that haven't begun afresh, unless it's a retry under the same `idempotency-key`, which gets the first reply like any other write.
 - A PUT of a tree, an activity or a season says `added` just when the name was new. Typos aren't guessed at.
-- Twins that an earlier version saved stay, and each is corrected by its exact name. If a new name matches several, `recorded_as` is the first with the same spacing and invisible characters, or else the first in its list.
+- If a new name matches several twins that an earlier version saved, `recorded_as` is the first with the same spacing and invisible characters, or else the first in its list.
 - A past visit keeps its trees on record for good, but a canceled one doesn't. A removed tree's name is free again, in any spelling.
 - `studies_in_the_way` is drawn from all the conflicts, is never cut short, and includes my own study. Where another study would disturb mine, its entry has my trees, as the conflict does.
 - A study's name and quiet can't be edited: propose another. A visit can be handed to another study before it begins, or ended once it has. To change anything else about it, cancel it and book again.
 - A hand-over is refused in this order: 400 if it's malformed, 404, 400 `unknown`, 403, and then 409 for `has_begun`, `retired`, `not_confirmed`, the quota and lastly `conflict`. Naming the visit's own study goes through all but the last, and then gets 200 and changes nothing.
+- Two visits of one study that would disturb each other if they were in different studies can't be handed over one at a time: one has to be canceled and booked again.
 - Managers that an earlier version added all rank the same, so none of them can shut out another. Any that's added now can.
 - A researcher who is shut out keeps their studies, visits and zones until the manager cancels or removes them.
 - A zone's trees need quiet for its `minutes` from its `start`, and again every 24 hours, `days` times in all. Only what's still to come, from the next minute on, ever counts, even in the starts that a conflict gives.

@@ -11,6 +11,8 @@ It listens on 127.0.0.1:8080 and keeps its data in data/. `HOST`, `PORT` and `DA
 
 To replace a manager, restart with a new `MANAGER_NAME` and `MANAGER_PASSWORD`. The new manager can shut out any earlier one, or set their password, just as for a researcher. Doing either to a later manager, or to oneself, gets 403. Each new manager's `role` is one higher, but otherwise all have the same powers, and "the manager" below means any of them.
 
+**Copy the data only after a clean stop,** as by SIGTERM. Otherwise a file that's truncated can go unnoticed, and the server starts without the changes that were cut off.
+
 ## An example
 
 In another shell, the manager records the station, and adds a researcher:
@@ -87,6 +89,8 @@ Everything but logging in and `GET /healthz` needs a token, and anyone who has o
 - A conflict's `reason` is `would_disturb` or `would_be_disturbed` (with a `cause` of `work` or `swing`), `crane_in_use`, `set_aside`, `too_many_cuttings`, `out_of_season` or `in_the_past`. It rules out the starts from `first_start` to `last_start`. A reply lists the first 200, and `conflict_count` counts them all.
 - `studies_in_the_way` has an entry for every study that a conflict names, listed or not, even your own. It counts that study's conflicts, and has each tree that they name once, in the order of `GET /trees`: by code point, so `Z` is before `a`. Entries are sorted by name in that way, and then by id.
 - A correction that would make booked visits break a rule gets 409, and lists up to 200 of their conflicts as `stranded`.
+- **A new parking bearing applies to past swings too.** So if the crane has really moved, a swing that still lingers may be forgotten.
+- **A name can't have a slash,** even an encoded one, if it's a tree's, an activity's or a season's. That gets 400 `odd_path`, so write `2039-40` and not `2039/40`.
 - A new tree, activity or season gets 409 `other_spelling` if its name matches one on record, and `recorded_as` has the spelling to use. Names are compared without their invisible characters (Unicode's default ignorable ones), with any run of white space as one space, and ignoring case, spaces at their ends and how an accent is encoded. Twins that are already saved stay, and each is corrected by its exact name.
 - The reply to a PUT of a tree, an activity or a season has `added`, which is true just when the name was new.
 - **A typo in a name adds a record,** and leaves the one that you meant as it was. So does any other look-alike, such as a Cyrillic letter. If you meant a correction and `added` is true, send it again under the right name, and remove the stray tree or season, or retire the stray activity. Removing a tree gets 409 `has_visits` while any visit names it, so cancel those first. Once one has begun, the tree stays for good. Otherwise it gets 409 `has_zones` while any zone names it, and so does withdrawing a study.
@@ -124,7 +128,20 @@ A zone keeps trees quiet with nobody in the basket. It doesn't hold the crane or
 
 A visit has up to 30 trees and lasts up to 7 days. A disturbance lingers up to 90 days, and so may the quiet on each side of a visit. Distances go up to 1,000 m, and a search covers up to 366 days. A researcher has up to 1,000 studies, and a study up to 1,000 visits to come and 100 zones, each of up to 30 trees.
 
-With 5,000 visits of 30 trees each in its way, a booking or a year's search took about 0.1 s. With 50,000 such visits on the calendar, retiring an activity or removing a tree took under 0.3 s. A correction took under 0.1 s with 2,000 visits of 30 trees each, and 0.2 s with 20,000 visits of one tree. One that takes over a second gets 422, with nothing saved. That happened to a correction of the crane with 5,000 visits of 30 trees each, all made while about 1,000 trees needed quiet.
+With 5,000 visits of 30 trees each in its way, a booking or a year's search took about 0.1 s. With 50,000 such visits on the calendar, retiring an activity or removing a tree took under 0.3 s.
+
+Adding a record doesn't read the calendar, and took under 0.01 s with 200,000 visits. A correction reads every visit from 187 days ago on, and other writes wait for it. One that takes over 10 seconds gets 422 `over_cpu`, and one that needs over 256 MiB gets 413 `over_memory`, with nothing saved. This was the slowest of about 20 corrections, harmless or not, on each calendar:
+
+| Calendar | Visits | Slowest correction |
+|-|-:|-|
+| 40 studies that need quiet share 600 trees, with eight visits of ten trees a day (slow/busy.stet) | 5,840 | 0.3 s |
+| | 120,000 | 2.1 s |
+| | 200,000 | 413 |
+| One study keeps 990 trees quiet for 90 days, and visits of 30 other trees follow with no gap (slow/long_quiet.stet) | 4,033 | 0.1 s |
+| | 40,033 | 1.1 s |
+| | 80,033 | 413 |
+
+Long names take more memory. With the longest, the second calendar could be corrected at 8,033 visits, and got 413 at 16,033. Setting a tree aside without moving it worked at every size in the table.
 
 With 50 daily, year-long zones of 30 trees, and 2,000 visits of 30 trees, a year's search, a proposal, a confirmation and a correction each took under 0.3 s, even with the longest names.
 
@@ -143,7 +160,8 @@ A hand-over took under 0.5 s with 5,000 visits or 100 daily zones in its way, ea
 - Only its researcher or the manager books or cancels a visit, or changes a study. Only the manager changes the records of the crane, trees, activities and seasons, or confirms a study.
 - Only its researcher or the manager proposes or removes a zone. Only the manager confirms one, and nothing else about it ever changes.
 - Every zone belongs to a confirmed study, and its study and trees stay on record while it does.
-- Only the manager, or a researcher who has both studies, hands a visit over. Nothing about a visit but its study ever changes.
+- Only the manager, or a researcher who has both studies, hands a visit over.
+- A visit's minutes change only when its researcher or the manager ends it. That shortens it, to end when the present minute does. Nothing else about a visit but its study ever changes.
 - A visit is only booked, handed over or canceled before it begins.
 - No tree, activity or season is added under a name that matches one on record. Which names match is only tested.
 - No visit is booked or handed over with a retired activity, and a retired activity never comes back.
@@ -160,6 +178,7 @@ A hand-over took under 0.5 s with 5,000 visits or 100 daily zones in its way, ea
 - Each conflict of a search or a booking is real at every start that it gives, and names exactly the trees concerned. A clash names the visit or the zone in the way, and its study. Every reason that rules out a start is found, and the first 200 conflicts are listed.
 - The studies in the way are exactly those with a visit or a confirmed zone that clashes at a start that was asked about, each with exactly the trees concerned. Each counts all the conflicts that name it. Studies and trees come once each, in order.
 - A valid hand-over to another study is made exactly when the visit, once it's that study's, would clash with no other visit and disturb no confirmed zone. Otherwise nothing changes, and just those clashes are found, with their trees. It never moves or loses a visit, or changes the cuttings booked on a tree.
+- Ending a visit that has begun makes it end when the present minute does, unless it's over by then. It never changes the cuttings booked on a tree.
 - An activity's visits to come are exactly those that haven't begun, earliest first.
 - The visits found in a zone's way are exactly those that disturb it, each with exactly the trees that it disturbs. A zone is found to be over exactly when none of its quiet is to come.
 - The checks before removing a tree or a study find a visit or a zone only if one really names it.
@@ -169,7 +188,7 @@ A hand-over took under 0.5 s with 5,000 visits or 100 daily zones in its way, ea
 
 **Where the proofs stop:**
 
-- Deciding that a request is valid is only tested. That means checking its form, its caller, its names, its activity, its study and the quota, that the crane is recorded, and that a visit to hand over hasn't begun. So it isn't proved that a fair request gets through.
+- Deciding that a request is valid is only tested. That means checking its form, its caller, its names, its activity, its study and the quota, that the crane is recorded, and whether a visit has begun. So it isn't proved that a fair request gets through.
 - Whether a tree is near enough to be disturbed is only tested, against plain coordinates, apart from the last point in the list above.
 - They know a tree only by its name. If a typo, a look-alike letter or an earlier version's twin gives one tree two records, it can be set aside in one and sampled through the other, and each has its own count.
 - They trust the store to keep its tables and indexes right, and sign-in to say who is calling.
@@ -183,9 +202,9 @@ The quotas on studies, visits and zones are checked at run time, before each cha
 These are also only tested:
 
 - **Requests:** reading and writing JSON; that a route passes on the study, trees, times and amounts that it was sent; and that it saves a correction, a retirement, a zone, a confirmation or a removal that isn't refused.
-- **Refusals:** that a zone that's over is refused, and so is a search with a retired activity; and the order of a hand-over's refusals.
+- **Refusals:** that a zone that's over is refused, and so is a search with a retired activity; and the order of a hand-over's or an ending's refusals.
 - **Replies:** that they show what was saved or found. That covers the lists and their pages, a visit and its `quiet_period`, workable times, conflicts, studies, visits to come, visits in the way, stranded visits, and a reply's own `conflict_count` and `added`.
 - **Order:** that of zones, of their conflicts, and of the visits and trees in their way; that a zone has just one conflict for each cause and repeat; and that `GET /trees` has the same order as `studies_in_the_way`.
-- **The running service:** accounts; requests that race; crashes and disk faults; and that corrections, zones and hand-overs are quick enough on a full calendar.
+- **The running service:** accounts, including who may shut out a manager; retries; requests that race; crashes and disk faults; and that new records, corrections, zones and hand-overs are quick enough on a full calendar.
 
 Searches, bookings, hand-overs, zones, corrections and changes to seasons are also compared with a plain model.
