@@ -9,7 +9,7 @@ import server/scenarios {
   Reply, TestClient, anonymous, as_user, day, power_loss, start, stored_rows, wait,
 }
 import ./geometry { Position }
-import ./state { Tree }
+import ./state { Takes, Tree }
 
 with scenarios
 
@@ -28,14 +28,44 @@ fn add_researcher(manager: TestClient, name: Str) -> TestClient {
   log_in(name)
 }
 
-// A tree 40 meters from the mast.
-fn tree_at(bearing: Int, is_set_aside: Bool = false, cuttings: Int = 5) -> Text {
+// ## The bodies of requests
+
+fn crane_parked_at(bearing: Int) -> Text {
+  json.object()
+    .put("parking_bearing", bearing)
+    .put("swing_reach", 2)
+    .put("swing_linger_minutes", 10)
+    .finish()
+}
+
+fn tree_at(
+  bearing: Int,
+  distance: Int = 40,
+  is_set_aside: Bool = false,
+  cuttings: Int = 5,
+) -> Text {
   json.object()
     .put("bearing", bearing)
-    .put("distance", 40)
+    .put("distance", distance)
     .put("set_aside", is_set_aside)
     .put("cuttings_per_season", cuttings)
     .finish()
+}
+
+// An activity.
+fn taking(takes: Takes, reach: Int, lingers: Int = 0) -> Text {
+  json.object().put("takes", takes.name).put("reach", reach).put("linger_minutes", lingers).finish()
+}
+
+fn season(from: Str, until: Str) -> Text {
+  json.object().put("from", from).put("until", until).finish()
+}
+
+// A study. If it needs quiet, that's two hours before each visit and 15 minutes after.
+fn proposal(name: Str, needs_quiet: Bool = false) -> Text {
+  study = json.object().put("name", name)
+  if not needs_quiet { return study.finish() }
+  study.object("quiet", json.object().put("before_minutes", 120).put("after_minutes", 15)).finish()
 }
 
 // ## Accounts
@@ -84,14 +114,14 @@ test "the manager records a tree's position" {
 test "a position that's out of range is refused" {
   with_server(() => {
     manager = log_in("manager")
-    for (right, wrong) in [
-      (":10", ":360"),
-      (":10", ":-0.1"),
-      (":10", ":10.25"),
-      (":40", ":-1"),
-      (`"distance":40,`, ""),
+    for wrong in [
+      `{"bearing":360,"distance":40,"set_aside":false,"cuttings_per_season":5}`,
+      `{"bearing":-0.1,"distance":40,"set_aside":false,"cuttings_per_season":5}`,
+      `{"bearing":10.25,"distance":40,"set_aside":false,"cuttings_per_season":5}`,
+      `{"bearing":10,"distance":-1,"set_aside":false,"cuttings_per_season":5}`,
+      `{"bearing":10,"set_aside":false,"cuttings_per_season":5}`,
     ] {
-      expect manager.put("/trees/fig", tree_at(10).replace(right, wrong)).status() == 400
+      expect manager.put("/trees/fig", wrong).status() == 400
     }
   })
 }
@@ -106,7 +136,7 @@ test "researchers read the crane, the activities and the trees, a page at a time
     expect manager.put("/crane", crane).status() == 200
     expect ann.get("/crane").body == crane
 
-    cutting = manager.put("/activities/cut", `{"takes":"cuttings","reach":10,"linger_minutes":240}`)
+    cutting = manager.put("/activities/cut", taking(:cuttings, reach: 10, lingers: 240))
     expect without_added(cutting)
       == `{"name":"cut","takes":"cuttings","reach":10.0,"linger_minutes":240,"retired":false}`
     expect ann.get("/activities").json_at("items.0") == without_added(cutting)
@@ -122,8 +152,8 @@ test "researchers read the crane, the activities and the trees, a page at a time
 
 test "an activity or a season is corrected by its own spelling, and by no other" {
   (list, body) = each(
-    ("activities", `{"takes":"nothing","reach":0,"linger_minutes":0}`),
-    ("seasons", `{"from":"2030-01-01T00:00:00Z","until":"2030-06-01T00:00:00Z"}`),
+    ("activities", taking(:nothing, reach: 0)),
+    ("seasons", season("2030-01-01T00:00:00Z", "2030-06-01T00:00:00Z")),
   )
   with_server(() => {
     manager = log_in("manager")
@@ -136,16 +166,20 @@ test "an activity or a season is corrected by its own spelling, and by no other"
 }
 
 test "a PUT says that it added a record just when the name was new" {
-  (list, body) = each(
-    ("trees", tree_at(10)),
-    ("activities", taking_nothing(10, 0)),
-    ("seasons", season(tomorrow("00:00"), tomorrow("10:00"))),
+  (list, body, corrected) = each(
+    ("trees", tree_at(10), tree_at(11)),
+    ("activities", taking(:nothing, reach: 10), taking(:nothing, reach: 11)),
+    (
+      "seasons",
+      season(tomorrow("00:00"), tomorrow("10:00")),
+      season(tomorrow("00:00"), tomorrow("11:00")),
+    ),
   )
   with_server(() => {
     manager = log_in("manager")
     expect manager.put("/{list}/first", body).json_at("added") == "true"
     expect manager.put("/{list}/first", body).json_at("added") == "false"
-    expect manager.put("/{list}/first", body.replace("10", "11")).json_at("added") == "false"
+    expect manager.put("/{list}/first", corrected).json_at("added") == "false"
     expect not manager.get("/{list}").contains("added")
   })
 }
@@ -156,7 +190,7 @@ test "a researcher proposes a study, and only the manager confirms it" {
   with_server(() => {
     manager = log_in("manager")
     ann = add_researcher(manager, "ann")
-    study = `{"name":"birds","quiet":{"before_minutes":120,"after_minutes":15}}`
+    study = proposal("birds", needs_quiet: true)
     id = ann.post("/studies", study).text_at("id")
     expect ann.post("/studies/{id}/confirm", "").status() == 403
     expect ann.get("/studies/{id}").json_at("confirmed") == "false"
@@ -173,7 +207,7 @@ test "only its researcher or the manager withdraws a study" {
     manager = log_in("manager")
     (ann, bo) = (add_researcher(manager, "ann"), add_researcher(manager, "bo"))
     for client in [ann, manager] {
-      id = ann.post("/studies", `{"name":"leaves"}`).text_at("id")
+      id = ann.post("/studies", proposal("leaves")).text_at("id")
       expect bo.delete("/studies/{id}").status() == 403
       expect client.delete("/studies/{id}").status() == 204
       expect ann.get("/studies/{id}").status() == 404
@@ -192,9 +226,9 @@ fn put_record(manager: TestClient, path: Str, body: Str) {
   expect manager.put(path, body).status() == 200
 }
 
-fn with_study(manager: TestClient, name: Str, proposal: Str) -> Researcher {
+fn with_study(manager: TestClient, name: Str, proposed: Str) -> Researcher {
   client = add_researcher(manager, name)
-  study = client.post("/studies", proposal).text_at("id")
+  study = client.post("/studies", proposed).text_at("id")
   expect manager.post("/studies/{study}/confirm", "").status() == 200
   Researcher { client, study }
 }
@@ -203,33 +237,39 @@ fn with_study(manager: TestClient, name: Str, proposal: Str) -> Researcher {
 // is far beyond it. The kapok is in the other direction.
 fn open_station() -> Station {
   manager = log_in("manager")
-  put_record(manager, "/crane", `{"parking_bearing":340,"swing_reach":2,"swing_linger_minutes":10}`)
+  put_record(manager, "/crane", crane_parked_at(340))
   put_record(manager, "/trees/nest", tree_at(0))
   put_record(manager, "/trees/fig", tree_at(350))
   put_record(manager, "/trees/palm", tree_at(60))
   put_record(manager, "/trees/kapok", tree_at(250))
-  put_record(manager, "/activities/watch", `{"takes":"nothing","reach":0,"linger_minutes":0}`)
-  put_record(manager, "/activities/fog", `{"takes":"samples","reach":10,"linger_minutes":240}`)
-  put_record(manager, "/activities/cut", `{"takes":"cuttings","reach":5,"linger_minutes":30}`)
+  put_record(manager, "/activities/watch", taking(:nothing, reach: 0))
+  put_record(manager, "/activities/fog", taking(:samples, reach: 10, lingers: 240))
+  put_record(manager, "/activities/cut", taking(:cuttings, reach: 5, lingers: 30))
 
-  birds = `{"name":"birds","quiet":{"before_minutes":120,"after_minutes":15}}`
+  birds = proposal("birds", needs_quiet: true)
   ann = with_study(manager, "ann", birds)
-  Station { manager, ann, bo: with_study(manager, "bo", `{"name":"leaves"}`) }
+  Station { manager, ann, bo: with_study(manager, "bo", proposal("leaves")) }
 }
 
 // A time on the day after the clock starts.
 fn tomorrow(time: Str) -> Text { "2027-03-02T{time}:00.000Z" }
 
-fn Researcher.trip(self, activity: Str, trees: List<Text>) -> json.Writer {
+fn Researcher.trip(self, activity: Str, trees: List<Text>, minutes: Int = 60) -> json.Writer {
   json.object()
     .put("study", @study)
     .put("activity", activity)
     .put("trees", trees)
-    .put("minutes", 60)
+    .put("minutes", minutes)
 }
 
-fn Researcher.book_at(self, activity: Str, trees: List<Text>, start: Str) -> Reply {
-  @client.post("/visits", @trip(activity, trees).put("start", start).finish())
+fn Researcher.book_at(
+  self,
+  activity: Str,
+  trees: List<Text>,
+  start: Str,
+  minutes: Int = 60,
+) -> Reply {
+  @client.post("/visits", @trip(activity, trees, minutes).put("start", start).finish())
 }
 
 fn Researcher.book(self, activity: Str, tree: Str, time: Str) -> Reply {
@@ -318,9 +358,9 @@ test "a request that's wrong is refused with its field" {
       ("trees[1]", "palm", "oak"),
       ("trees", "palm", "fig"),
       ("trees", `"fig","palm"`, ""),
-      ("minutes", ":60", ":0"),
+      ("minutes", `"minutes":60`, `"minutes":0`),
       ("cuttings_per_tree", "fog", "cut"),
-      ("cuttings_per_tree", ":60", `:60,"cuttings_per_tree":1`),
+      ("cuttings_per_tree", `"fog"`, `"fog","cuttings_per_tree":1`),
       ("start", "12:00:00", "12:00:30"),
       ("start", "2027-", "9999-"),
     ] {
@@ -339,7 +379,7 @@ test "a researcher books only for a study of their own that's confirmed" {
     expect Researcher { ..bo, study: ann.study }.book("fog", "fig", "12:00").status() == 403
     proposed = Researcher {
       ..bo,
-      study: bo.client.post("/studies", `{"name":"ants"}`).text_at("id"),
+      study: bo.client.post("/studies", proposal("ants")).text_at("id"),
     }
 
     expect proposed.book("fog", "fig", "12:00").text_at("error") == "not_confirmed"
@@ -353,8 +393,8 @@ test "nothing is offered or booked until the crane is recorded" {
   with_server(() => {
     manager = log_in("manager")
     put_record(manager, "/trees/fig", tree_at(350))
-    put_record(manager, "/activities/watch", `{"takes":"nothing","reach":0,"linger_minutes":0}`)
-    bo = with_study(manager, "bo", `{"name":"leaves"}`)
+    put_record(manager, "/activities/watch", taking(:nothing, reach: 0))
+    bo = with_study(manager, "bo", proposal("leaves"))
     expect bo.book("watch", "fig", "12:00").text_at("error") == "no_crane"
     expect bo.search("watch", "fig", tomorrow("04:00"), tomorrow("18:00")).text_at("error")
       == "no_crane"
@@ -365,10 +405,10 @@ test "what an activity takes can change only while no visit has it" {
   with_server(() => {
     Station { manager, bo, .. } = open_station()
     booked = bo.book("watch", "fig", "12:00")
-    cutting = `{"takes":"cuttings","reach":0,"linger_minutes":0}`
+    cutting = taking(:cuttings, reach: 0)
     expect conflict_message(manager.put("/activities/watch", cutting))
       == "Visits have been booked for this activity, so what it takes can't change."
-    put_record(manager, "/activities/watch", `{"takes":"nothing","reach":1,"linger_minutes":0}`)
+    put_record(manager, "/activities/watch", taking(:nothing, reach: 1))
     put_record(manager, "/activities/fog", cutting)
 
     expect cancel(manager, booked).status() == 204
@@ -516,7 +556,7 @@ test "a tree that's set aside can be watched, but never sampled" {
     expect workable_in(found).is_empty() and conflicts_in(found) == ["set_aside fig"]
 
     expect bo.book("watch", "fig", "12:00").status() == 201
-    sampling = `{"takes":"samples","reach":0,"linger_minutes":0}`
+    sampling = taking(:samples, reach: 0)
     expect manager.put("/activities/watch", sampling).status() == 409
   })
 }
@@ -555,10 +595,10 @@ test "setting a tree aside by another spelling of its name is refused, and adds 
 // Each of these makes work in the kapok disturb the nest.
 fn harmful_correction() -> (Text, Text) {
   each(
-    ("/crane", `{"parking_bearing":10,"swing_reach":2,"swing_linger_minutes":10}`),
+    ("/crane", crane_parked_at(10)),
     ("/trees/nest", tree_at(255)),
     ("/trees/kapok", tree_at(5)),
-    ("/activities/fog", `{"takes":"samples","reach":70,"linger_minutes":240}`),
+    ("/activities/fog", taking(:samples, reach: 70, lingers: 240)),
   )
 }
 
@@ -579,8 +619,7 @@ test "a refused correction tells of each visit from its own side" {
   with_server(() => {
     Station { manager, ann, bo } = open_station()
     (watching, fogging) = (ann.book("watch", "nest", "12:00"), bo.book("fog", "kapok", "10:00"))
-    refused =
-      manager.put("/crane", `{"parking_bearing":10,"swing_reach":2,"swing_linger_minutes":10}`)
+    refused = manager.put("/crane", crane_parked_at(10))
     expect refused.int_at("stranded.size") == 2
     for i, (own, other, reason) in [
       (fogging, watching, "would_disturb"),
@@ -619,10 +658,6 @@ test "a clash holds up a correction only while one of the visits can be canceled
 }
 
 // ## Seasons and cuttings
-
-fn season(from: Str, until: Str) -> Text {
-  json.object().put("from", from).put("until", until).finish()
-}
 
 test "the manager records seasons that don't overlap" {
   with_server(() => {
@@ -728,32 +763,23 @@ test "a season that's over can't be reopened with more cuttings than a tree now 
 
 data Grove { manager: TestClient, birds: Researcher, frogs: Researcher, leaves: Researcher }
 
-fn taking_nothing(reach: Int, lingers: Int) -> Text {
-  json.object().put("takes", "nothing").put("reach", reach).put("linger_minutes", lingers).finish()
-}
-
-fn needing_quiet(name: Str) -> Text {
-  quiet = json.object().put("before_minutes", 120).put("after_minutes", 15)
-  json.object().put("name", name).object("quiet", quiet).finish()
-}
-
 // The crane swings over the nest and the fig on its way to the palm. Pruning is wrongly recorded as
 // taking nothing.
 fn open_grove() -> Grove {
   manager = log_in("manager")
-  put_record(manager, "/crane", `{"parking_bearing":340,"swing_reach":2,"swing_linger_minutes":10}`)
+  put_record(manager, "/crane", crane_parked_at(340))
   put_record(manager, "/trees/nest", tree_at(0, is_set_aside: true))
   put_record(manager, "/trees/fig", tree_at(30))
-  put_record(manager, "/trees/palm", tree_at(60).replace(":40", ":35"))
+  put_record(manager, "/trees/palm", tree_at(60, distance: 35))
   for name in ["watch", "prune"] {
-    put_record(manager, "/activities/{name}", taking_nothing(3, 0))
+    put_record(manager, "/activities/{name}", taking(:nothing, reach: 3))
   }
 
   Grove {
     manager,
-    birds: with_study(manager, "ann", needing_quiet("birds")),
-    frogs: with_study(manager, "cy", needing_quiet("frogs")),
-    leaves: with_study(manager, "bo", `{"name":"leaves"}`),
+    birds: with_study(manager, "ann", proposal("birds", needs_quiet: true)),
+    frogs: with_study(manager, "cy", proposal("frogs", needs_quiet: true)),
+    leaves: with_study(manager, "bo", proposal("leaves")),
   }
 }
 
@@ -813,14 +839,13 @@ test "a retired activity is corrected like any other, and never comes back" {
     expect birds.book_at("watch", ["nest"], in_2040("03-02T12:00")).status() == 201
     expect retire(manager, "prune").status() == 200
 
-    refused = manager.put("/activities/prune", taking_nothing(50, 240))
+    refused = manager.put("/activities/prune", taking(:nothing, reach: 50, lingers: 240))
     expect refused.status() == 409 and refused.text_at("stranded.0.visit") == pruning.text_at("id")
-    expect manager.put("/activities/prune", taking_nothing(3, 0).replace("nothing", "samples"))
-        .status()
-      == 409
-    expect refusal(manager.put("/activities/Prune", taking_nothing(3, 0))) == "409 other_spelling"
+    expect manager.put("/activities/prune", taking(:samples, reach: 3)).status() == 409
+    expect refusal(manager.put("/activities/Prune", taking(:nothing, reach: 3)))
+      == "409 other_spelling"
 
-    corrected = manager.put("/activities/prune", taking_nothing(4, 0))
+    corrected = manager.put("/activities/prune", taking(:nothing, reach: 4))
     expect corrected.status() == 200 and corrected.json_at("retired") == "true"
     expect corrected.json_at("added") == "false"
 
@@ -839,7 +864,7 @@ test "only a request that's wrong in itself isn't told that its activity is reti
     expect refusal(leaves.book("prune", "oak", "12:00")) == "400 unknown"
     expect refusal(leaves.book_at("prune", ["nest"], "2026-03-02T12:00:00Z")) == "409 retired"
 
-    unconfirmed = leaves.client.post("/studies", `{"name":"ants"}`).text_at("id")
+    unconfirmed = leaves.client.post("/studies", proposal("ants")).text_at("id")
     expect refusal(Researcher { ..leaves, study: unconfirmed }.book("prune", "fig", "12:00"))
       == "409 retired"
   })
@@ -848,7 +873,7 @@ test "only a request that's wrong in itself isn't told that its activity is reti
 test "a retired activity's visits still disturb, keep their quiet and count their cuttings" {
   with_server(() => {
     Station { manager, ann, bo } = open_station_with_seasons()
-    put_record(manager, "/activities/snip", `{"takes":"cuttings","reach":0,"linger_minutes":0}`)
+    put_record(manager, "/activities/snip", taking(:cuttings, reach: 0))
     snip = ann.trip("snip", ["nest"]).put("cuttings_per_tree", 3).put("start", tomorrow("03:00"))
     expect ann.client.post("/visits", snip.finish()).status() == 201
     expect bo.book("fog", "fig", "14:00").status() == 201
@@ -959,7 +984,9 @@ test "studies and their trees are in the order of the list of trees, and namesak
     }
 
     // The last to be proposed is the first on the calendar.
-    ids = (names + ["Z"]).map(name => manager.post("/studies", needing_quiet(name)).text_at("id"))
+    ids = (names + ["Z"]).map(
+      name => manager.post("/studies", proposal(name, needs_quiet: true)).text_at("id")
+    )
     for i, study in ids {
       expect manager.post("/studies/{study}/confirm", "").status() == 200
       booked =
@@ -982,18 +1009,18 @@ test "studies and their trees are in the order of the list of trees, and namesak
 // the fig reaches the nest. No study needs quiet around its visits.
 fn open_glade() -> Grove {
   manager = log_in("manager")
-  put_record(manager, "/crane", `{"parking_bearing":340,"swing_reach":2,"swing_linger_minutes":10}`)
+  put_record(manager, "/crane", crane_parked_at(340))
   put_record(manager, "/trees/nest", tree_at(0, is_set_aside: true))
   put_record(manager, "/trees/fig", tree_at(30))
-  put_record(manager, "/trees/palm", tree_at(60).replace(":40", ":35"))
-  put_record(manager, "/trees/oak", tree_at(300).replace(":40", ":30"))
-  put_record(manager, "/activities/watch", taking_nothing(3, 0))
-  put_record(manager, "/activities/drill", taking_nothing(25, 240))
+  put_record(manager, "/trees/palm", tree_at(60, distance: 35))
+  put_record(manager, "/trees/oak", tree_at(300, distance: 30))
+  put_record(manager, "/activities/watch", taking(:nothing, reach: 3))
+  put_record(manager, "/activities/drill", taking(:nothing, reach: 25, lingers: 240))
   Grove {
     manager,
-    birds: with_study(manager, "ann", `{"name":"birds"}`),
-    frogs: with_study(manager, "cy", `{"name":"frogs"}`),
-    leaves: with_study(manager, "bo", `{"name":"leaves"}`),
+    birds: with_study(manager, "ann", proposal("birds")),
+    frogs: with_study(manager, "cy", proposal("frogs")),
+    leaves: with_study(manager, "bo", proposal("leaves")),
   }
 }
 
@@ -1067,9 +1094,9 @@ test "a proposal that's wrong is refused with its field, and so is an unconfirme
       ("trees", `"fig"`, `"nest"`),
       ("trees", `"nest","fig"`, ""),
       ("start", "09:00:00", "09:00:30"),
-      ("minutes", ":120", ":0"),
-      ("minutes", ":120", ":1440"),
-      ("minutes", `:120,"days":2`, ":527041"),
+      ("minutes", `"minutes":120`, `"minutes":0`),
+      ("minutes", `"minutes":120`, `"minutes":1440`),
+      ("minutes", `"minutes":120,"days":2`, `"minutes":527041`),
       ("days", `"days":2`, `"days":0`),
       ("days", `"days":2`, `"days":367`),
     ] {
@@ -1078,7 +1105,7 @@ test "a proposal that's wrong is refused with its field, and so is an unconfirme
     }
 
     expect birds.propose(["nest"], "9000-01-01T00:00:00Z", 1_439, days: 366).status() == 201
-    unconfirmed = birds.client.post("/studies", `{"name":"ants"}`).text_at("id")
+    unconfirmed = birds.client.post("/studies", proposal("ants")).text_at("id")
     expect refusal(Researcher { ..birds, study: unconfirmed }.propose_dawn()) == "409 not_confirmed"
   })
 }
@@ -1098,7 +1125,7 @@ test "a zone is proposed and confirmed before the crane is recorded" {
   with_server(() => {
     manager = log_in("manager")
     put_record(manager, "/trees/nest", tree_at(0))
-    _ = confirmed(manager, with_study(manager, "ann", `{"name":"birds"}`).propose_dawn())
+    _ = confirmed(manager, with_study(manager, "ann", proposal("birds")).propose_dawn())
   })
 }
 
@@ -1239,8 +1266,7 @@ test "a year of quiet outlasts a power failure, and ends on the minute" {
 
 // Drills for one minute at 09:00 tomorrow, and waits until 09:02.
 fn Researcher.drill_and_leave(self, tree: Str) -> Reply {
-  visit = @trip("drill", [tree]).put("start", tomorrow("09:00")).finish()
-  booked = @client.post("/visits", visit.replace(`"minutes":60`, `"minutes":1`))
+  booked = @book_at("drill", [tree], tomorrow("09:00"), minutes: 1)
   wait(day + 2m)
   booked
 }
@@ -1276,10 +1302,10 @@ test "quiet that has passed rules out nothing, though its zone stays" {
 
 test "a correction can't make a visit disturb a zone, once that's confirmed and until it's removed" {
   (path, body, cause) = each(
-    ("/crane", Text(`{"parking_bearing":10,"swing_reach":2,"swing_linger_minutes":10}`), "swing"),
+    ("/crane", crane_parked_at(10), "swing"),
     ("/trees/nest", tree_at(320, is_set_aside: true), "swing"),
     ("/trees/oak", tree_at(20), "swing"),
-    ("/activities/watch", taking_nothing(40, 0), "work"),
+    ("/activities/watch", taking(:nothing, reach: 40), "work"),
   )
   with_server(() => {
     Grove { manager, birds, leaves, .. } = open_glade()
@@ -1298,7 +1324,7 @@ test "a correction can't make a visit disturb a zone, once that's confirmed and 
         + `"study":{"id":"BIRDS","name":"birds","researcher":"ann"},"zone":"DAWN",`
         + `"first_start":"2040-03-01T09:00:00.000Z","last_start":"2040-03-01T09:00:00.000Z"}`
 
-    put_record(manager, "/activities/watch", taking_nothing(36, 0))
+    put_record(manager, "/activities/watch", taking(:nothing, reach: 36))
     expect manager.delete(path_of(dawn)).status() == 204
     put_record(manager, path, body)
   })
@@ -1309,7 +1335,7 @@ test "a visit that's over holds up a correction that would make it linger into a
     Grove { manager, birds, leaves, .. } = open_glade()
     drilled = leaves.drill_and_leave("fig")
     _ = confirmed(manager, birds.propose(["nest"], tomorrow("13:01"), 1_440))
-    longer = taking_nothing(25, 241)
+    longer = taking(:nothing, reach: 25, lingers: 241)
     wait(238m)
     expect manager.put("/activities/drill", longer).text_at("stranded.0.visit")
       == drilled.text_at("id")
@@ -1323,8 +1349,8 @@ test "a visit that's over holds up a correction that would make it linger into a
 // Ann has both the birds and the moths. Only the birds need quiet.
 data Camp { manager: TestClient, birds: Researcher, moths: Researcher, leaves: Researcher }
 
-fn Researcher.with_another_study(self, manager: TestClient, proposal: Str) -> Researcher {
-  study = @client.post("/studies", proposal).text_at("id")
+fn Researcher.with_another_study(self, manager: TestClient, proposed: Str) -> Researcher {
+  study = @client.post("/studies", proposed).text_at("id")
   expect manager.post("/studies/{study}/confirm", "").status() == 200
   Researcher { ..self, study }
 }
@@ -1332,19 +1358,19 @@ fn Researcher.with_another_study(self, manager: TestClient, proposal: Str) -> Re
 // The crane swings over the nest on its way to the palm, but not to the oak.
 fn open_camp() -> Camp {
   manager = log_in("manager")
-  put_record(manager, "/crane", `{"parking_bearing":340,"swing_reach":2,"swing_linger_minutes":10}`)
+  put_record(manager, "/crane", crane_parked_at(340))
   put_record(manager, "/trees/nest", tree_at(0, is_set_aside: true))
-  put_record(manager, "/trees/palm", tree_at(60, cuttings: 20).replace(":40", ":35"))
-  put_record(manager, "/trees/oak", tree_at(300).replace(":40", ":30"))
-  put_record(manager, "/activities/watch", taking_nothing(3, 0))
-  put_record(manager, "/activities/cut", `{"takes":"cuttings","reach":10,"linger_minutes":240}`)
+  put_record(manager, "/trees/palm", tree_at(60, distance: 35, cuttings: 20))
+  put_record(manager, "/trees/oak", tree_at(300, distance: 30))
+  put_record(manager, "/activities/watch", taking(:nothing, reach: 3))
+  put_record(manager, "/activities/cut", taking(:cuttings, reach: 10, lingers: 240))
   put_record(manager, "/seasons/wet", season(in_2040("01-01T00:00"), in_2040("06-01T00:00")))
-  birds = with_study(manager, "ann", needing_quiet("birds"))
+  birds = with_study(manager, "ann", proposal("birds", needs_quiet: true))
   Camp {
     manager,
     birds,
-    moths: birds.with_another_study(manager, `{"name":"moths"}`),
-    leaves: with_study(manager, "bo", `{"name":"leaves"}`),
+    moths: birds.with_another_study(manager, proposal("moths")),
+    leaves: with_study(manager, "bo", proposal("leaves")),
   }
 }
 
@@ -1429,7 +1455,7 @@ test "a hand-over's refusals come in order, and leave the visit as it was" {
   with_server(() => {
     Camp { manager, moths, leaves, .. } = open_camp()
     booked = moths.book("watch", "oak", "09:00")
-    proposed = leaves.client.post("/studies", `{"name":"ants"}`).text_at("id")
+    proposed = leaves.client.post("/studies", proposal("ants")).text_at("id")
     expect refusal(hand_over(manager, booked, proposed)) == "409 not_confirmed"
 
     studies = [proposed, leaves.study, moths.study]
@@ -1541,7 +1567,7 @@ test "a visit isn't handed over while it would disturb another of its old study'
 test "a visit isn't handed into quiet that another would disturb, even one that's over" {
   with_server(() => {
     Camp { manager, birds, moths, leaves } = open_camp()
-    put_record(manager, "/activities/drill", taking_nothing(25, 240))
+    put_record(manager, "/activities/drill", taking(:nothing, reach: 25, lingers: 240))
     _ = leaves.drill_and_leave("oak")
     early = moths.book("watch", "oak", "15:00")
     expect conflicts_in(hand_over(manager, early, birds.study))
@@ -1577,18 +1603,18 @@ data Plot { manager: TestClient, birds: Researcher, leaves: Researcher }
 // The wet season began yesterday. Only the birds need quiet.
 fn open_plot() -> Plot {
   manager = log_in("manager")
-  put_record(manager, "/crane", `{"parking_bearing":340,"swing_reach":2,"swing_linger_minutes":10}`)
+  put_record(manager, "/crane", crane_parked_at(340))
   put_record(manager, "/trees/nest", tree_at(0, is_set_aside: true, cuttings: 20))
   put_record(manager, "/trees/fig", tree_at(30, cuttings: 20))
-  put_record(manager, "/trees/palm", tree_at(60, cuttings: 20).replace(":40", ":35"))
-  put_record(manager, "/trees/oak", tree_at(300, cuttings: 20).replace(":40", ":30"))
-  put_record(manager, "/activities/watch", taking_nothing(3, 0))
-  put_record(manager, "/activities/cut", `{"takes":"cuttings","reach":10,"linger_minutes":240}`)
+  put_record(manager, "/trees/palm", tree_at(60, distance: 35, cuttings: 20))
+  put_record(manager, "/trees/oak", tree_at(300, distance: 30, cuttings: 20))
+  put_record(manager, "/activities/watch", taking(:nothing, reach: 3))
+  put_record(manager, "/activities/cut", taking(:cuttings, reach: 10, lingers: 240))
   put_record(manager, "/seasons/wet", season("2027-02-28T00:00:00Z", "2027-06-08T00:00:00Z"))
   Plot {
     manager,
-    birds: with_study(manager, "ann", needing_quiet("birds")),
-    leaves: with_study(manager, "bo", `{"name":"leaves"}`),
+    birds: with_study(manager, "ann", proposal("birds", needs_quiet: true)),
+    leaves: with_study(manager, "bo", proposal("leaves")),
   }
 }
 
@@ -1617,7 +1643,7 @@ test "an invisible character or another kind of space doesn't make a new name" {
       expect put_named(manager, "trees", name, tree_at(90)).json_at("added") == "true"
     }
 
-    watching = put_named(manager, "activities", "watch\u{200b}", taking_nothing(3, 0))
+    watching = put_named(manager, "activities", "watch\u{200b}", taking(:nothing, reach: 3))
     expect recorded_as(watching) == "watch"
     later = season(in_2040("01-01T00:00"), in_2040("06-01T00:00"))
     expect recorded_as(put_named(manager, "seasons", "wet\u{200b}", later)) == "wet"
@@ -1664,7 +1690,7 @@ fn keyed(client: TestClient, key: Str) -> TestClient { client.with_header("idemp
 test "a correction that's retried weeks later doesn't lift a tree's protection" {
   with_server(() => {
     Plot { manager, leaves, .. } = open_plot()
-    (moved, ants) = (tree_at(31, cuttings: 20), `{"name":"ants"}`)
+    (moved, ants) = (tree_at(31, cuttings: 20), proposal("ants"))
     corrected = keyed(manager, "k1").put("/trees/fig", moved)
     proposed = keyed(manager, "k2").post("/studies", ants)
     put_record(manager, "/trees/fig", tree_at(31, is_set_aside: true, cuttings: 20))
@@ -1708,7 +1734,7 @@ fn send(
 fn send_each_kind_of_write(manager: TestClient, other_study: Str) -> List<Write> {
   begun = Researcher { client: manager, study: other_study }.begin_watching().text_at("id")
   var sent = List<Write>()
-  study = send(edit sent, manager, "POST", "/studies", `{"name":"ants"}`).text_at("id")
+  study = send(edit sent, manager, "POST", "/studies", proposal("ants")).text_at("id")
   _ = send(edit sent, manager, "POST", "/studies/{study}/confirm")
   ants = Researcher { client: manager, study }
   trip = ants.trip("watch", ["oak"]).put("start", in_2040("03-02T12:00")).finish()
@@ -1722,10 +1748,10 @@ fn send_each_kind_of_write(manager: TestClient, other_study: Str) -> List<Write>
     ("POST", "{zone}/confirm", ""),
     ("DELETE", zone, ""),
     ("DELETE", "/studies/{study}", ""),
-    ("PUT", "/crane", `{"parking_bearing":0,"swing_reach":2,"swing_linger_minutes":10}`),
+    ("PUT", "/crane", crane_parked_at(0)),
     ("PUT", "/trees/fig", tree_at(30, cuttings: 20)),  // This changes nothing.
     ("DELETE", "/trees/palm", ""),
-    ("PUT", "/activities/prune", taking_nothing(3, 0)),
+    ("PUT", "/activities/prune", taking(:nothing, reach: 3)),
     ("POST", "/activities/prune/retire", ""),
     ("PUT", "/seasons/dry", season(in_2040("01-01T00:00"), in_2040("06-01T00:00"))),
     ("DELETE", "/seasons/dry", ""),
@@ -1799,7 +1825,7 @@ test "a new manager shuts the old one out, and lets them back in" {
     }
 
     put_record(second, "/trees/fig", tree_at(31))
-    ants = leaves.with_another_study(second, `{"name":"ants"}`)
+    ants = leaves.with_another_study(second, proposal("ants"))
     expect cancel(second, ants.watch("oak", "12:00")).status() == 204
 
     expect set_password(second, "manager").status() == 204
@@ -1854,8 +1880,10 @@ fn Researcher.begin_watching(self) -> Reply {
 
 // It begins a day and a minute after the clock starts.
 fn Researcher.cut_for_a_week(self) -> Reply {
-  visit = @trip("cut", ["palm"]).put("cuttings_per_tree", 20).put("start", tomorrow("09:01"))
-  @client.post("/visits", visit.finish().replace(`"minutes":60`, `"minutes":10080`))
+  visit = @trip("cut", ["palm"], minutes: 10_080)
+    .put("cuttings_per_tree", 20)
+    .put("start", tomorrow("09:01"))
+  @client.post("/visits", visit.finish())
 }
 
 test "a mistaken visit is ended, which frees the crane and gives no cuttings back" {
@@ -1897,8 +1925,7 @@ test "whenever a visit is ended, it keeps the minutes that have begun, and frees
 ) {
   with_server(() => {
     Plot { manager, birds, leaves } = open_plot()
-    visit = birds.trip("watch", ["nest"]).put("start", tomorrow("09:01")).finish()
-    booked = birds.client.post("/visits", visit.replace(":60,", ":{minutes},"))
+    booked = birds.book_at("watch", ["nest"], tomorrow("09:01"), minutes)
     wait(day + seconds * 1s)
     reply = end(if is_manager { manager } else { birds.client }, booked)
     if seconds < 60 {
@@ -2138,14 +2165,15 @@ test "whatever fails, an acknowledged visit is kept and a retry doesn't book it 
 // Makes each kind of request once, so that the tests below can vary them.
 fn set_up_customer(name: Str) -> Customer {
   manager = log_in("manager")
-  put_record(manager, "/crane", `{"parking_bearing":340,"swing_reach":2,"swing_linger_minutes":10}`)
+  put_record(manager, "/crane", crane_parked_at(340))
   put_record(manager, "/trees/fig", tree_at(10))
   put_record(manager, "/trees/palm", tree_at(60))
-  put_record(manager, "/activities/fog", `{"takes":"samples","reach":10,"linger_minutes":240}`)
-  put_record(manager, "/activities/cut", `{"takes":"cuttings","reach":5,"linger_minutes":30}`)
+  put_record(manager, "/activities/fog", taking(:samples, reach: 10, lingers: 240))
+  put_record(manager, "/activities/cut", taking(:cuttings, reach: 5, lingers: 30))
   put_record(manager, "/seasons/wet", season(tomorrow("00:00"), tomorrow("23:00")))
 
-  study = `{"name":"NAME","quiet":{"before_minutes":30,"after_minutes":0}}`.replace("NAME", name)
+  quiet = json.object().put("before_minutes", 30).put("after_minutes", 0)
+  study = json.object().put("name", name).object("quiet", quiet).finish()
   researcher = with_study(manager, name, study)
   _ = researcher.client.post("/studies", study)
   asked = researcher.trip("cut", ["fig"])
@@ -2160,7 +2188,7 @@ fn set_up_customer(name: Str) -> Customer {
     expect hand_over(researcher.client, booked, next.study).status() == 200
   }
 
-  put_record(manager, "/activities/watch", taking_nothing(3, 0))
+  put_record(manager, "/activities/watch", taking(:nothing, reach: 3))
   expect end(researcher.client, researcher.begin_watching()).status() == 200
 
   expect researcher.propose(["palm"], tomorrow("20:00"), 60, days: 2).status() == 201
@@ -2168,7 +2196,7 @@ fn set_up_customer(name: Str) -> Customer {
 
   put_record(manager, "/seasons/dry", season(tomorrow("23:00"), tomorrow("23:30")))
   expect manager.delete("/seasons/dry").status() == 204
-  put_record(manager, "/activities/prune", taking_nothing(3, 0))
+  put_record(manager, "/activities/prune", taking(:nothing, reach: 3))
   expect retire(manager, "prune").status() == 200
   put_record(manager, "/trees/plam", tree_at(60))
   expect manager.delete("/trees/plam").status() == 204
