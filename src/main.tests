@@ -17,10 +17,12 @@ const manager_settings: List<Text> = ["MANAGER_NAME=manager", "MANAGER_PASSWORD=
 
 fn with_server(scene: fn()) { scenarios.run(main, settings: manager_settings, scene) }
 
-fn log_in(name: Str) -> TestClient {
-  as_user(name)
-    .with_login(anonymous().post("/login", "name={name}&password={name}+password", :form))
+// Everyone's password is their name and then " password".
+fn try_to_log_in(name: Str) -> Reply {
+  anonymous().post("/login", "name={name}&password={name}+password", :form)
 }
+
+fn log_in(name: Str) -> TestClient { as_user(name).with_login(try_to_log_in(name)) }
 
 fn add_researcher(manager: TestClient, name: Str) -> TestClient {
   account = json.object().put("name", name).put("password", "{name} password").finish()
@@ -160,7 +162,7 @@ test "an activity or a season is corrected by its own spelling, and by no other"
     for _ in 0..2 { put_record(manager, "/{list}/first", body) }
 
     refused = manager.put("/{list}/First", body)
-    expect refused.status() == 409 and refused.text_at("recorded_as") == "first"
+    expect recorded_as(refused) == "first"
     expect manager.get("/{list}").int_at("items.size") == 1
   })
 }
@@ -226,8 +228,8 @@ fn put_record(manager: TestClient, path: Str, body: Str) {
   expect manager.put(path, body).status() == 200
 }
 
-fn with_study(manager: TestClient, name: Str, proposed: Str) -> Researcher {
-  client = add_researcher(manager, name)
+// The client proposes a study, and the manager confirms it.
+fn add_study(manager: TestClient, client: TestClient, proposed: Str) -> Researcher {
   study = client.post("/studies", proposed).text_at("id")
   expect manager.post("/studies/{study}/confirm", "").status() == 200
   Researcher { client, study }
@@ -247,8 +249,12 @@ fn open_station() -> Station {
   put_record(manager, "/activities/cut", taking(:cuttings, reach: 5, lingers: 30))
 
   birds = proposal("birds", needs_quiet: true)
-  ann = with_study(manager, "ann", birds)
-  Station { manager, ann, bo: with_study(manager, "bo", proposal("leaves")) }
+  ann = add_study(manager, add_researcher(manager, "ann"), birds)
+  Station {
+    manager,
+    ann,
+    bo: add_study(manager, add_researcher(manager, "bo"), proposal("leaves")),
+  }
 }
 
 // A time on the day after the clock starts.
@@ -394,7 +400,7 @@ test "nothing is offered or booked until the crane is recorded" {
     manager = log_in("manager")
     put_record(manager, "/trees/fig", tree_at(350))
     put_record(manager, "/activities/watch", taking(:nothing, reach: 0))
-    bo = with_study(manager, "bo", proposal("leaves"))
+    bo = add_study(manager, add_researcher(manager, "bo"), proposal("leaves"))
     expect bo.book("watch", "fig", "12:00").text_at("error") == "no_crane"
     expect bo.search("watch", "fig", tomorrow("04:00"), tomorrow("18:00")).text_at("error")
       == "no_crane"
@@ -455,10 +461,10 @@ fn Researcher.search(self, activity: Str, tree: Str, from: Str, until: Str) -> R
   @client.post("/workable-times", asked.finish())
 }
 
-// Each run of workable starts, such as "05:00-06:30".
-fn workable_in(reply: Reply) -> List<Text> {
-  json.parse(reply.body).at("workable").items().map(it => {
-    "{it.at("first_start").text()[11..16]}-{it.at("last_start").text()[11..16]}"
+// Each run of starts in this list, such as "03-01T11:00 03-02T04:00".
+fn starts_in(reply: Reply, list: Str) -> List<Text> {
+  json.parse(reply.body).at(list).items().map(it => {
+    "{it.at("first_start").text()[5..16]} {it.at("last_start").text()[5..16]}"
   })
 }
 
@@ -467,11 +473,11 @@ test "a search gives the starts that work, and what rules out the rest" {
     Station { ann, bo, .. } = open_station()
     expect ann.book("watch", "nest", "12:00").status() == 201
     found = bo.search("fog", "fig", tomorrow("04:00"), tomorrow("18:00"))
-    expect workable_in(found) == ["04:00-05:00", "13:15-17:00"]
+    expect starts_in(found, "workable") == ["03-02T04:00 03-02T05:00", "03-02T13:15 03-02T17:00"]
     expect conflicts_in(found) == ["crane_in_use of birds", "would_disturb work nest of birds"]
 
     none_work = bo.search("fog", "palm", tomorrow("09:00"), tomorrow("11:00"))
-    expect workable_in(none_work).is_empty()
+    expect starts_in(none_work, "workable").is_empty()
     expect conflicts_in(none_work) == ["would_disturb swing nest of birds"]
   })
 }
@@ -480,10 +486,11 @@ test "a search leaves out the past, and needs a window that holds the visit" {
   with_server(() => {
     Station { bo, .. } = open_station()
     today = bo.search("fog", "fig", "2027-03-01T04:00:00-04:00", "2027-03-01T08:00:00-04:00")
-    expect workable_in(today) == ["09:01-11:00"] and conflicts_in(today) == ["in_the_past"]
+    expect starts_in(today, "workable") == ["03-01T09:01 03-01T11:00"]
+      and conflicts_in(today) == ["in_the_past"]
 
-    expect workable_in(bo.search("fog", "fig", tomorrow("09:00"), tomorrow("10:00")))
-      == ["09:00-09:00"]
+    expect starts_in(bo.search("fog", "fig", tomorrow("09:00"), tomorrow("10:00")), "workable")
+      == ["03-02T09:00 03-02T09:00"]
     for until in [tomorrow("08:00"), tomorrow("09:59"), "2028-03-02T09:01:00Z"] {
       expect bo.search("fog", "fig", tomorrow("09:00"), until).text_at("field") == "until"
     }
@@ -516,12 +523,11 @@ test "the crane goes to the trees in the order that's asked for" {
 
     asked = bo.trip("fog", trees).put("from", tomorrow("10:30")).put("until", tomorrow("11:30"))
     found = bo.client.post("/workable-times", asked.finish())
-    booked =
-      bo.client.post("/visits", bo.trip("fog", trees).put("start", tomorrow("10:30")).finish())
+    booked = bo.book_at("fog", trees, tomorrow("10:30"))
     if ends_at_oak {
       expect conflicts_in(each(found, booked)) == ["would_disturb swing nest of birds"]
     } else {
-      expect workable_in(found) == ["10:30-10:30"]
+      expect starts_in(found, "workable") == ["03-02T10:30 03-02T10:30"]
       expect booked.json_at("trees") == `["kapok","oak","teak"]`
     }
   })
@@ -553,7 +559,7 @@ test "a tree that's set aside can be watched, but never sampled" {
     put_record(manager, "/trees/fig", tree_at(350, is_set_aside: true))
     expect conflicts_in(bo.book("fog", "fig", "12:00")) == ["set_aside fig"]
     found = bo.search("fog", "fig", tomorrow("04:00"), tomorrow("18:00"))
-    expect workable_in(found).is_empty() and conflicts_in(found) == ["set_aside fig"]
+    expect starts_in(found, "workable").is_empty() and conflicts_in(found) == ["set_aside fig"]
 
     expect bo.book("watch", "fig", "12:00").status() == 201
     sampling = taking(:samples, reach: 0)
@@ -581,8 +587,8 @@ test "setting a tree aside by another spelling of its name is refused, and adds 
     manager = log_in("manager")
     put_record(manager, "/trees/{"ipê".percent_encode()}", tree_at(10))
     for name in ["ipe\u{302}", "Ipê", "ipê "] {
-      refused = manager.put("/trees/{name.percent_encode()}", tree_at(10, is_set_aside: true))
-      expect refused.status() == 409 and refused.text_at("recorded_as") == "ipê"
+      refused = put_named(manager, "trees", name, tree_at(10, is_set_aside: true))
+      expect recorded_as(refused) == "ipê"
     }
 
     expect manager.get("/trees").int_at("items.size") == 1
@@ -683,25 +689,25 @@ fn open_station_with_seasons() -> Station {
   station
 }
 
-fn Researcher.cut(self, trees: List<Text>, cuttings: Int, time: Str) -> Reply {
-  visit = @trip("cut", trees).put("cuttings_per_tree", cuttings).put("start", tomorrow(time))
+fn Researcher.cut(self, trees: List<Text>, cuttings: Int, start: Str, minutes: Int = 60) -> Reply {
+  visit = @trip("cut", trees, minutes).put("cuttings_per_tree", cuttings).put("start", start)
   @client.post("/visits", visit.finish())
 }
 
 test "all studies share a tree's count, which starts again each season" {
   with_server(() => {
     Station { ann, bo, .. } = open_station_with_seasons()
-    first = ann.cut(["fig"], 3, "01:00")
+    first = ann.cut(["fig"], 3, tomorrow("01:00"))
     expect first.text_at("season") == "wet" and first.int_at("cuttings_per_tree") == 3
-    refused = bo.cut(["palm", "fig"], 3, "06:00")
+    refused = bo.cut(["palm", "fig"], 3, tomorrow("06:00"))
     expect conflicts_in(refused) == ["too_many_cuttings fig"]
     expect refused.text_at("conflicts.0.season") == "wet"
 
-    expect bo.cut(["palm", "fig"], 2, "06:00").status() == 201
-    expect conflicts_in(bo.cut(["fig"], 1, "08:00")) == ["too_many_cuttings fig"]
-    expect bo.cut(["fig"], 5, "14:00").text_at("season") == "dry"
+    expect bo.cut(["palm", "fig"], 2, tomorrow("06:00")).status() == 201
+    expect conflicts_in(bo.cut(["fig"], 1, tomorrow("08:00"))) == ["too_many_cuttings fig"]
+    expect bo.cut(["fig"], 5, tomorrow("14:00")).text_at("season") == "dry"
     expect cancel(ann.client, first).status() == 204
-    expect bo.cut(["fig"], 3, "08:00").status() == 201
+    expect bo.cut(["fig"], 3, tomorrow("08:00")).status() == 201
   })
 }
 
@@ -709,7 +715,7 @@ test "cuttings are only offered and booked wholly inside a season that has room"
   with_server(() => {
     Station { manager, bo, .. } = open_station_with_seasons()
     for time in ["11:01", "13:59"] {
-      expect conflicts_in(bo.cut(["fig"], 1, time)) == ["out_of_season"]
+      expect conflicts_in(bo.cut(["fig"], 1, tomorrow(time))) == ["out_of_season"]
     }
 
     asked = bo.trip("cut", ["fig"])
@@ -717,19 +723,21 @@ test "cuttings are only offered and booked wholly inside a season that has room"
       .put("from", tomorrow("09:00"))
       .put("until", tomorrow("23:00"))
       .finish()
-    expect workable_in(bo.client.post("/workable-times", asked)) == ["09:00-11:00", "14:00-19:00"]
-    expect bo.cut(["fig"], 3, "01:00").status() == 201
-    expect workable_in(bo.client.post("/workable-times", asked)) == ["14:00-19:00"]
+    expect starts_in(bo.client.post("/workable-times", asked), "workable")
+      == ["03-02T09:00 03-02T11:00", "03-02T14:00 03-02T19:00"]
+    expect bo.cut(["fig"], 3, tomorrow("01:00")).status() == 201
+    expect starts_in(bo.client.post("/workable-times", asked), "workable")
+      == ["03-02T14:00 03-02T19:00"]
 
     put_record(manager, "/trees/palm", tree_at(60, is_set_aside: true))
-    expect conflicts_in(bo.cut(["fig", "palm"], 1, "14:00")) == ["set_aside palm"]
+    expect conflicts_in(bo.cut(["fig", "palm"], 1, tomorrow("14:00"))) == ["set_aside palm"]
   })
 }
 
 test "the manager can't undercut booked cuttings, until their season is over" {
   with_server(() => {
     Station { manager, bo, .. } = open_station_with_seasons()
-    booked = bo.cut(["fig"], 4, "10:00")
+    booked = bo.cut(["fig"], 4, tomorrow("10:00"))
     outside = "That would leave booked cuttings outside their season."
     expect conflict_message(manager.delete("/seasons/wet")) == outside
     shorter = season(tomorrow("00:00"), tomorrow("10:59"))
@@ -747,7 +755,7 @@ test "the manager can't undercut booked cuttings, until their season is over" {
 test "a season that's over can't be reopened with more cuttings than a tree now allows" {
   with_server(() => {
     Station { manager, bo, .. } = open_station_with_seasons()
-    expect bo.cut(["fig"], 4, "10:00").status() == 201
+    expect bo.cut(["fig"], 4, tomorrow("10:00")).status() == 201
     wait(day + 3h)
     put_record(manager, "/trees/fig", tree_at(350, cuttings: 3))
     put_record(manager, "/seasons/wet", season(tomorrow("01:00"), tomorrow("12:00")))  // still over
@@ -777,9 +785,9 @@ fn open_grove() -> Grove {
 
   Grove {
     manager,
-    birds: with_study(manager, "ann", proposal("birds", needs_quiet: true)),
-    frogs: with_study(manager, "cy", proposal("frogs", needs_quiet: true)),
-    leaves: with_study(manager, "bo", proposal("leaves")),
+    birds: add_study(manager, add_researcher(manager, "ann"), proposal("birds", needs_quiet: true)),
+    frogs: add_study(manager, add_researcher(manager, "cy"), proposal("frogs", needs_quiet: true)),
+    leaves: add_study(manager, add_researcher(manager, "bo"), proposal("leaves")),
   }
 }
 
@@ -882,7 +890,7 @@ test "a retired activity's visits still disturb, keep their quiet and count thei
     expect conflicts_in(ann.book("watch", "nest", "20:00"))
       == ["would_be_disturbed work nest of leaves"]
     expect conflicts_in(bo.book("watch", "palm", "01:00")) == ["would_disturb swing nest of birds"]
-    expect conflicts_in(bo.cut(["nest"], 3, "08:00")) == ["too_many_cuttings nest"]
+    expect conflicts_in(bo.cut(["nest"], 3, tomorrow("08:00"))) == ["too_many_cuttings nest"]
   })
 }
 
@@ -1018,9 +1026,9 @@ fn open_glade() -> Grove {
   put_record(manager, "/activities/drill", taking(:nothing, reach: 25, lingers: 240))
   Grove {
     manager,
-    birds: with_study(manager, "ann", proposal("birds")),
-    frogs: with_study(manager, "cy", proposal("frogs")),
-    leaves: with_study(manager, "bo", proposal("leaves")),
+    birds: add_study(manager, add_researcher(manager, "ann"), proposal("birds")),
+    frogs: add_study(manager, add_researcher(manager, "cy"), proposal("frogs")),
+    leaves: add_study(manager, add_researcher(manager, "bo"), proposal("leaves")),
   }
 }
 
@@ -1028,12 +1036,18 @@ fn Researcher.zone(self, trees: List<Text>, start: Str, minutes: Int) -> json.Wr
   json.object().put("study", @study).put("trees", trees).put("start", start).put("minutes", minutes)
 }
 
-fn Researcher.propose(self, trees: List<Text>, start: Str, minutes: Int, days: Int = 1) -> Reply {
+fn Researcher.propose_zone(
+  self,
+  trees: List<Text>,
+  start: Str,
+  minutes: Int,
+  days: Int = 1,
+) -> Reply {
   @client.post("/quiet-zones", @zone(trees, start, minutes).put("days", days).finish())
 }
 
 fn Researcher.propose_dawn(self) -> Reply {
-  @propose(["nest"], in_2040("03-01T09:00"), 120, days: 3)
+  @propose_zone(["nest"], in_2040("03-01T09:00"), 120, days: 3)
 }
 
 fn path_of(zone: Reply) -> Text { "/quiet-zones/{zone.text_at("id")}" }
@@ -1104,7 +1118,7 @@ test "a proposal that's wrong is refused with its field, and so is an unconfirme
       expect refused.status() == 400 and refused.text_at("field") == field
     }
 
-    expect birds.propose(["nest"], "9000-01-01T00:00:00Z", 1_439, days: 366).status() == 201
+    expect birds.propose_zone(["nest"], "9000-01-01T00:00:00Z", 1_439, days: 366).status() == 201
     unconfirmed = birds.client.post("/studies", proposal("ants")).text_at("id")
     expect refusal(Researcher { ..birds, study: unconfirmed }.propose_dawn()) == "409 not_confirmed"
   })
@@ -1113,11 +1127,12 @@ test "a proposal that's wrong is refused with its field, and so is an unconfirme
 test "a zone is proposed only if some of its quiet comes after the present minute" {
   with_server(() => {
     Grove { birds, .. } = open_glade()
-    expect refusal(birds.propose(["nest"], "2020-03-01T09:00:00Z", 120, days: 3)) == "409 is_over"
+    expect refusal(birds.propose_zone(["nest"], "2020-03-01T09:00:00Z", 120, days: 3))
+      == "409 is_over"
     wait(day)
-    expect refusal(birds.propose(["nest"], tomorrow("08:00"), 61)) == "409 is_over"
-    expect birds.propose(["nest"], tomorrow("08:00"), 62).status() == 201
-    expect birds.propose(["nest"], tomorrow("08:00"), 1, days: 2).status() == 201
+    expect refusal(birds.propose_zone(["nest"], tomorrow("08:00"), 61)) == "409 is_over"
+    expect birds.propose_zone(["nest"], tomorrow("08:00"), 62).status() == 201
+    expect birds.propose_zone(["nest"], tomorrow("08:00"), 1, days: 2).status() == 201
   })
 }
 
@@ -1125,14 +1140,17 @@ test "a zone is proposed and confirmed before the crane is recorded" {
   with_server(() => {
     manager = log_in("manager")
     put_record(manager, "/trees/nest", tree_at(0))
-    _ = confirmed(manager, with_study(manager, "ann", proposal("birds")).propose_dawn())
+    _ = confirmed(
+      manager,
+      add_study(manager, add_researcher(manager, "ann"), proposal("birds")).propose_dawn(),
+    )
   })
 }
 
 test "a study has at most 100 zones, counting those that are over" {
   with_server(() => {
     Grove { birds, frogs, .. } = open_glade()
-    over = birds.propose(["nest"], tomorrow("08:00"), 1)
+    over = birds.propose_zone(["nest"], tomorrow("08:00"), 1)
     wait(day)
     for _ in 0..99 { expect birds.propose_dawn().status() == 201 }
     expect conflict_message(birds.propose_dawn()) == "The study has too many zones."
@@ -1160,7 +1178,7 @@ test "a zone shows the other studies' visits that disturb it, earliest first, an
     expect leaves.book_at("watch", ["oak"], in_2040("03-01T09:00")).status() == 201
     expect birds.book_at("watch", ["nest"], in_2040("03-01T10:00")).status() == 201
 
-    zone = birds.propose(["palm", "nest", "fig"], in_2040("03-01T09:00"), 120, days: 3)
+    zone = birds.propose_zone(["palm", "nest", "fig"], in_2040("03-01T09:00"), 120, days: 3)
     later = (swings_over.text_at("id"), Text("frogs fig nest palm"))
     expect visits_in(zone) == [(lingers.text_at("id"), "leaves fig palm"), later]
     expect zone.json_at("visits_in_the_way.0.study").replace(leaves.study, "ID")
@@ -1177,13 +1195,6 @@ fn confirm(client: TestClient, zone: Reply) -> Reply { client.post("{path_of(zon
 fn confirmed(manager: TestClient, take zone: Reply) -> Reply {
   expect confirm(manager, zone).status() == 200
   zone
-}
-
-// Each run of starts in this list, such as "03-01T11:00 03-02T04:00".
-fn starts_in(reply: Reply, list: Str) -> List<Text> {
-  json.parse(reply.body).at(list).items().map(it => {
-    "{it.at("first_start").text()[5..16]} {it.at("last_start").text()[5..16]}"
-  })
 }
 
 test "a zone protects nothing until the manager confirms it, which takes a clear calendar" {
@@ -1243,7 +1254,7 @@ test "a zone leaves the crane free, lets its own study in, and overlaps other zo
     expect leaves.book_at("watch", ["oak"], in_2040("03-01T09:00")).status() == 201
     expect birds.book_at("watch", ["nest"], in_2040("03-02T09:00")).status() == 201
 
-    shared_dawn = confirmed(manager, frogs.propose(["nest"], in_2040("03-03T09:00"), 120))
+    shared_dawn = confirmed(manager, frogs.propose_zone(["nest"], in_2040("03-03T09:00"), 120))
     refused = birds.book_at("watch", ["nest"], in_2040("03-03T09:00"))
     expect conflicts_in(refused)
       == ["would_disturb work nest of frogs", "would_disturb swing nest of frogs"]
@@ -1256,7 +1267,7 @@ test "a zone leaves the crane free, lets its own study in, and overlaps other zo
 test "a year of quiet outlasts a power failure, and ends on the minute" {
   with_server(() => {
     Grove { manager, frogs, leaves, .. } = open_glade()
-    _ = confirmed(manager, frogs.propose(["fig"], in_2040("01-01T00:00"), 527_040))
+    _ = confirmed(manager, frogs.propose_zone(["fig"], in_2040("01-01T00:00"), 527_040))
     power_loss()
     start([])
     expect leaves.book_at("watch", ["palm"], in_2040("12-31T23:59")).status() == 409
@@ -1276,21 +1287,21 @@ test "a visit that's over is in the way while it lingers into quiet that's still
     Grove { manager, birds, leaves, .. } = open_glade()
     drilled = leaves.drill_and_leave("fig")
     for time in ["09:00", "13:00"] {
-      zone = birds.propose(["nest"], tomorrow(time), 1_440)
+      zone = birds.propose_zone(["nest"], tomorrow(time), 1_440)
       expect visits_in(zone) == [(drilled.text_at("id"), "leaves nest")]
       expect refusal(confirm(manager, zone)) == "409 disturbed"
     }
 
-    _ = confirmed(manager, birds.propose(["nest"], tomorrow("13:01"), 1_440))
-    _ = confirmed(manager, birds.propose(["nest"], tomorrow("09:00"), 1, days: 2))
+    _ = confirmed(manager, birds.propose_zone(["nest"], tomorrow("13:01"), 1_440))
+    _ = confirmed(manager, birds.propose_zone(["nest"], tomorrow("09:00"), 1, days: 2))
   })
 }
 
 test "quiet that has passed rules out nothing, though its zone stays" {
   with_server(() => {
     Grove { manager, birds, leaves, .. } = open_glade()
-    over = birds.propose(["nest"], tomorrow("08:00"), 61)
-    _ = confirmed(manager, birds.propose(["nest"], tomorrow("06:00"), 240))
+    over = birds.propose_zone(["nest"], tomorrow("08:00"), 61)
+    _ = confirmed(manager, birds.propose_zone(["nest"], tomorrow("06:00"), 240))
     wait(day)
     expect confirm(manager, over).status() == 200
     found = leaves.search("watch", "palm", tomorrow("00:00"), tomorrow("12:00"))
@@ -1334,7 +1345,7 @@ test "a visit that's over holds up a correction that would make it linger into a
   with_server(() => {
     Grove { manager, birds, leaves, .. } = open_glade()
     drilled = leaves.drill_and_leave("fig")
-    _ = confirmed(manager, birds.propose(["nest"], tomorrow("13:01"), 1_440))
+    _ = confirmed(manager, birds.propose_zone(["nest"], tomorrow("13:01"), 1_440))
     longer = taking(:nothing, reach: 25, lingers: 241)
     wait(238m)
     expect manager.put("/activities/drill", longer).text_at("stranded.0.visit")
@@ -1349,12 +1360,6 @@ test "a visit that's over holds up a correction that would make it linger into a
 // Ann has both the birds and the moths. Only the birds need quiet.
 data Camp { manager: TestClient, birds: Researcher, moths: Researcher, leaves: Researcher }
 
-fn Researcher.with_another_study(self, manager: TestClient, proposed: Str) -> Researcher {
-  study = @client.post("/studies", proposed).text_at("id")
-  expect manager.post("/studies/{study}/confirm", "").status() == 200
-  Researcher { ..self, study }
-}
-
 // The crane swings over the nest on its way to the palm, but not to the oak.
 fn open_camp() -> Camp {
   manager = log_in("manager")
@@ -1365,12 +1370,12 @@ fn open_camp() -> Camp {
   put_record(manager, "/activities/watch", taking(:nothing, reach: 3))
   put_record(manager, "/activities/cut", taking(:cuttings, reach: 10, lingers: 240))
   put_record(manager, "/seasons/wet", season(in_2040("01-01T00:00"), in_2040("06-01T00:00")))
-  birds = with_study(manager, "ann", proposal("birds", needs_quiet: true))
+  birds = add_study(manager, add_researcher(manager, "ann"), proposal("birds", needs_quiet: true))
   Camp {
     manager,
     birds,
-    moths: birds.with_another_study(manager, proposal("moths")),
-    leaves: with_study(manager, "bo", proposal("leaves")),
+    moths: add_study(manager, birds.client, proposal("moths")),
+    leaves: add_study(manager, add_researcher(manager, "bo"), proposal("leaves")),
   }
 }
 
@@ -1379,11 +1384,6 @@ fn Researcher.watch(self, tree: Str, time: Str) -> Reply {
   booked = @book_at("watch", [tree], in_2040("03-02T{time}"))
   expect booked.status() == 201
   booked
-}
-
-fn Researcher.cut_palm(self, cuttings: Int, time: Str) -> Reply {
-  visit = @trip("cut", ["palm"]).put("cuttings_per_tree", cuttings).put("start", in_2040(time))
-  @client.post("/visits", visit.finish())
 }
 
 fn naming(study: Str) -> Text { json.object().put("study", study).finish() }
@@ -1439,14 +1439,14 @@ test "only the manager hands a visit between researchers, and then it's wholly t
 test "a visit that's handed over keeps its cuttings, which count once" {
   with_server(() => {
     Camp { manager, moths, leaves, .. } = open_camp()
-    handed = hand_over(manager, moths.cut_palm(20, "03-02T12:00"), leaves.study)
+    handed = hand_over(manager, moths.cut(["palm"], 20, in_2040("03-02T12:00")), leaves.study)
     expect handed.status() == 200
     expect handed.int_at("cuttings_per_tree") == 20 and handed.text_at("season") == "wet"
 
-    refused = moths.cut_palm(1, "03-09T12:00")
+    refused = moths.cut(["palm"], 1, in_2040("03-09T12:00"))
     expect refused.status() == 409 and conflicts_in(refused) == ["too_many_cuttings palm"]
     expect cancel(leaves.client, handed).status() == 204
-    expect moths.cut_palm(1, "03-09T12:00").status() == 201
+    expect moths.cut(["palm"], 1, in_2040("03-09T12:00")).status() == 201
   })
 }
 
@@ -1613,8 +1613,8 @@ fn open_plot() -> Plot {
   put_record(manager, "/seasons/wet", season("2027-02-28T00:00:00Z", "2027-06-08T00:00:00Z"))
   Plot {
     manager,
-    birds: with_study(manager, "ann", proposal("birds", needs_quiet: true)),
-    leaves: with_study(manager, "bo", proposal("leaves")),
+    birds: add_study(manager, add_researcher(manager, "ann"), proposal("birds", needs_quiet: true)),
+    leaves: add_study(manager, add_researcher(manager, "bo"), proposal("leaves")),
   }
 }
 
@@ -1707,10 +1707,7 @@ test "a correction that's retried weeks later doesn't lift a tree's protection" 
     expect keyed(again, "k2").post("/studies", ants).body == proposed.body
     expect again.get("/studies").int_at("items.size") == 3
 
-    cut = leaves.trip("cut", ["fig"])
-      .put("cuttings_per_tree", 1)
-      .put("start", "2027-03-31T09:00:00Z")
-    refused = log_in("bo").post("/visits", cut.finish())
+    refused = Researcher { ..leaves, client: log_in("bo") }.cut(["fig"], 1, "2027-03-31T09:00:00Z")
     expect refused.status() == 409 and conflicts_in(refused) == ["set_aside fig"]
   })
 }
@@ -1803,10 +1800,6 @@ fn set_password(client: TestClient, name: Str) -> Reply {
   client.put("/researchers/{name}/password", password)
 }
 
-fn try_to_log_in(name: Str) -> Reply {
-  anonymous().post("/login", "name={name}&password={name}+password", :form)
-}
-
 test "a new manager shuts the old one out, and lets them back in" {
   with_server(() => {
     Plot { manager, leaves, .. } = open_plot()
@@ -1825,7 +1818,7 @@ test "a new manager shuts the old one out, and lets them back in" {
     }
 
     put_record(second, "/trees/fig", tree_at(31))
-    ants = leaves.with_another_study(second, proposal("ants"))
+    ants = add_study(second, leaves.client, proposal("ants"))
     expect cancel(second, ants.watch("oak", "12:00")).status() == 204
 
     expect set_password(second, "manager").status() == 204
@@ -1878,18 +1871,10 @@ fn Researcher.begin_watching(self) -> Reply {
   booked
 }
 
-// It begins a day and a minute after the clock starts.
-fn Researcher.cut_for_a_week(self) -> Reply {
-  visit = @trip("cut", ["palm"], minutes: 10_080)
-    .put("cuttings_per_tree", 20)
-    .put("start", tomorrow("09:01"))
-  @client.post("/visits", visit.finish())
-}
-
 test "a mistaken visit is ended, which frees the crane and gives no cuttings back" {
   with_server(() => {
     Plot { manager, birds, leaves } = open_plot()
-    booked = leaves.cut_for_a_week()
+    booked = leaves.cut(["palm"], 20, tomorrow("09:01"), minutes: 10_080)
     expect refusal(end(birds.client, booked)) == "403 not_yours"
     expect refusal(end(manager, booked)) == "409 not_begun"
     expect birds.client.post("/visits/none/end", "").status() == 404
@@ -1902,9 +1887,8 @@ test "a mistaken visit is ended, which frees the crane and gives no cuttings bac
 
     expect leaves.book("watch", "oak", "09:03").status() == 201
     found = birds.search("watch", "palm", tomorrow("09:00"), tomorrow("23:00"))
-    expect workable_in(found) == ["15:03-22:00"]
-    one_more = leaves.trip("cut", ["palm"]).put("cuttings_per_tree", 1)
-    refused = leaves.client.post("/visits", one_more.put("start", "2027-03-03T09:00:00Z").finish())
+    expect starts_in(found, "workable") == ["03-02T15:03 03-02T22:00"]
+    refused = leaves.cut(["palm"], 1, "2027-03-03T09:00:00Z")
     expect refused.status() == 409 and conflicts_in(refused) == ["too_many_cuttings palm"]
     expect refusal(cancel(manager, booked)) == "409 has_begun"
 
@@ -1938,7 +1922,7 @@ test "whenever a visit is ended, it keeps the minutes that have begun, and frees
     expect reply.text_at("quiet_period.until") == tomorrow("09:{1 + kept + 15}")
     for (tree, first_free) in [("oak", 1 + seconds / 60), ("nest", 1 + kept + 15)] {
       found = leaves.search("watch", tree, tomorrow("09:00"), tomorrow("11:00"))
-      expect workable_in(found) == ["09:{first_free.zero_pad(2)}-10:00"]
+      expect starts_in(found, "workable") == ["03-02T09:{first_free.zero_pad(2)} 03-02T10:00"]
     }
   })
 }
@@ -1983,7 +1967,7 @@ test "three requests at once can't take more cuttings than the tree has" {
   with_server(() => {
     Station { bo, .. } = open_station_with_seasons()
     statuses = simulate(only: [], () => {
-      tasks.map_index(3, i => Int(bo.cut(["fig"], 2, "0{i}:00").status()))
+      tasks.map_index(3, i => Int(bo.cut(["fig"], 2, tomorrow("0{i}:00")).status()))
     })
 
     expect count_of(statuses, 201) == 2 and count_of(statuses, 409) == 1
@@ -2038,7 +2022,7 @@ test "a tree isn't both removed and booked, when the two race" {
 test "a zone isn't both confirmed and disturbed, when the manager races a booking" {
   with_server(() => {
     Grove { manager, birds, leaves, .. } = open_glade()
-    zone = birds.propose(["nest"], tomorrow("12:00"), 60)
+    zone = birds.propose_zone(["nest"], tomorrow("12:00"), 60)
     statuses = simulate(only: [], () => tasks.map_index(2, i => {
       reply = if i == 0 { leaves.book("watch", "palm", "12:00") } else { confirm(manager, zone) }
       Int(reply.status())
@@ -2051,7 +2035,7 @@ test "a zone isn't both confirmed and disturbed, when the manager races a bookin
 test "a zone isn't both confirmed and moved into a visit's way, when the two race" {
   with_server(() => {
     Grove { manager, birds, leaves, .. } = open_glade()
-    zone = birds.propose(["nest"], tomorrow("12:00"), 60)
+    zone = birds.propose_zone(["nest"], tomorrow("12:00"), 60)
     expect leaves.book("watch", "oak", "12:00").status() == 201
     statuses = simulate(only: [], () => tasks.map_index(2, i => {
       reply = if i == 0 { manager.put("/trees/nest", tree_at(320)) } else { confirm(manager, zone) }
@@ -2083,12 +2067,12 @@ test "a visit isn't both handed into quiet and disturbed, when the two race" {
 test "nobody takes a visit's time or its cuttings while it's handed over" {
   with_server(() => {
     Camp { manager, birds, moths, leaves } = open_camp()
-    booked = moths.cut_palm(20, "03-02T12:00")
+    booked = moths.cut(["palm"], 20, in_2040("03-02T12:00"))
     statuses = simulate(only: [], () => tasks.map_index(3, i => {
       reply = match i {
         0 => hand_over(manager, booked, leaves.study)
         1 => birds.book_at("watch", ["oak"], in_2040("03-02T12:00"))
-        else => birds.cut_palm(1, "03-09T12:00")
+        else => birds.cut(["palm"], 1, in_2040("03-09T12:00"))
       }
 
       Int(reply.status())
@@ -2101,7 +2085,7 @@ test "nobody takes a visit's time or its cuttings while it's handed over" {
 test "whatever fails, a visit is with one study or the other, and an acknowledged hand-over is kept" {
   with_server(() => {
     Camp { manager, moths, leaves, .. } = open_camp()
-    booked = moths.cut_palm(20, "03-02T12:00")
+    booked = moths.cut(["palm"], 20, in_2040("03-02T12:00"))
     reply = simulate(() => hand_over(manager, booked, leaves.study))
     saved = manager.get("/visits").json_at("items")
     expect saved == "[{booked.body.replace(moths.study, leaves.study)}]"
@@ -2112,7 +2096,7 @@ test "whatever fails, a visit is with one study or the other, and an acknowledge
 test "a visit is ended once, and its time goes to one study at most, when they all race" {
   with_server(() => {
     Plot { manager, birds, leaves } = open_plot()
-    booked = leaves.cut_for_a_week()
+    booked = leaves.cut(["palm"], 20, tomorrow("09:01"), minutes: 10_080)
     wait(day + 3h)
     replies = simulate(only: [], () => tasks.map_index(4, i => match i {
       0 => end(manager, booked)
@@ -2131,7 +2115,7 @@ test "a visit is ended once, and its time goes to one study at most, when they a
 test "whatever fails, an acknowledged ending is kept" {
   with_server(() => {
     Plot { manager, leaves, .. } = open_plot()
-    booked = leaves.cut_for_a_week()
+    booked = leaves.cut(["palm"], 20, tomorrow("09:01"), minutes: 10_080)
     wait(day + 3h)
     reply = simulate(() => end(manager, booked))
     if reply.end is :status(200) { expect is_current(manager, reply) }
@@ -2139,8 +2123,7 @@ test "whatever fails, an acknowledged ending is kept" {
 }
 
 fn cut_with_key(who: Researcher, i: Int) -> Reply {
-  client = who.client.with_header("idempotency-key", "key-{i}")
-  Researcher { ..who, client }.cut(["fig"], 2, "0{i}:00")
+  Researcher { ..who, client: keyed(who.client, "key-{i}") }.cut(["fig"], 2, tomorrow("0{i}:00"))
 }
 
 test "whatever fails, an acknowledged visit is kept and a retry doesn't book it twice" {
@@ -2156,7 +2139,7 @@ test "whatever fails, an acknowledged visit is kept and a retry doesn't book it 
     power_loss()
     start([])
     expect bo.client.get("/visits").int_at("items.size") == 2
-    expect conflicts_in(bo.cut(["fig"], 2, "08:00")) == ["too_many_cuttings fig"]
+    expect conflicts_in(bo.cut(["fig"], 2, tomorrow("08:00"))) == ["too_many_cuttings fig"]
   })
 }
 
@@ -2174,7 +2157,7 @@ fn set_up_customer(name: Str) -> Customer {
 
   quiet = json.object().put("before_minutes", 30).put("after_minutes", 0)
   study = json.object().put("name", name).object("quiet", quiet).finish()
-  researcher = with_study(manager, name, study)
+  researcher = add_study(manager, add_researcher(manager, name), study)
   _ = researcher.client.post("/studies", study)
   asked = researcher.trip("cut", ["fig"])
     .put("cuttings_per_tree", 2)
@@ -2182,17 +2165,17 @@ fn set_up_customer(name: Str) -> Customer {
     .put("until", tomorrow("23:00"))
   start =
     researcher.client.post("/workable-times", asked.finish()).text_at("workable.0.first_start")
-  booked = researcher.cut(["fig", "palm"], 2, start[11..16])
+  booked = researcher.cut(["fig", "palm"], 2, start)
   expect booked.status() == 201
-  for next in [researcher.with_another_study(manager, study), researcher] {
+  for next in [add_study(manager, researcher.client, study), researcher] {
     expect hand_over(researcher.client, booked, next.study).status() == 200
   }
 
   put_record(manager, "/activities/watch", taking(:nothing, reach: 3))
   expect end(researcher.client, researcher.begin_watching()).status() == 200
 
-  expect researcher.propose(["palm"], tomorrow("20:00"), 60, days: 2).status() == 201
-  _ = confirmed(manager, researcher.propose(["fig"], tomorrow("20:00"), 60))
+  expect researcher.propose_zone(["palm"], tomorrow("20:00"), 60, days: 2).status() == 201
+  _ = confirmed(manager, researcher.propose_zone(["fig"], tomorrow("20:00"), 60))
 
   put_record(manager, "/seasons/dry", season(tomorrow("23:00"), tomorrow("23:30")))
   expect manager.delete("/seasons/dry").status() == 204
