@@ -44,7 +44,7 @@ fn tree_at(
   bearing: Int,
   distance: Int = 40,
   is_set_aside: Bool = false,
-  cuttings: Int = 5,
+  cuttings: Int = 20,
 ) -> Text {
   json.object()
     .put("bearing", bearing)
@@ -62,6 +62,8 @@ fn taking(takes: Takes, reach: Int, lingers: Int = 0) -> Text {
 fn season(from: Str, until: Str) -> Text {
   json.object().put("from", from).put("until", until).finish()
 }
+
+fn season_in_2040() -> Text { season(in_2040("01-01T00:00"), in_2040("06-01T00:00")) }
 
 // A study. If it needs quiet, that's two hours before each visit and 15 minutes after.
 fn proposal(name: Str, needs_quiet: Bool = false) -> Text {
@@ -221,8 +223,8 @@ test "only its researcher or the manager withdraws a study" {
 
 data Researcher { client: TestClient, study: Text }
 
-// Ann watches birds, which need two hours of quiet before and 15 minutes after. Bo studies leaves.
-data Station { manager: TestClient, ann: Researcher, bo: Researcher }
+// Ann watches birds, and Bo studies leaves.
+data Station { manager: TestClient, birds: Researcher, leaves: Researcher }
 
 fn put_record(manager: TestClient, path: Str, body: Str) {
   expect manager.put(path, body).status() == 200
@@ -235,26 +237,43 @@ fn add_study(manager: TestClient, client: TestClient, proposed: Str) -> Research
   Researcher { client, study }
 }
 
-// The crane parks just west of north. The nest is due north, with the fig beside it, and the palm
-// is far beyond it. The kapok is in the other direction.
-fn open_station() -> Station {
+// The crane parks just west of north. Going east, it swings over the fig, the nest and then the
+// palm. The oak is the other way. Fogging the fig reaches the nest, which is set aside. The wet
+// season began yesterday, and lasts 100 days.
+fn open_station(birds_need_quiet: Bool = true) -> Station {
   manager = log_in("manager")
   put_record(manager, "/crane", crane_parked_at(340))
-  put_record(manager, "/trees/nest", tree_at(0))
   put_record(manager, "/trees/fig", tree_at(350))
-  put_record(manager, "/trees/palm", tree_at(60))
-  put_record(manager, "/trees/kapok", tree_at(250))
-  put_record(manager, "/activities/watch", taking(:nothing, reach: 0))
+  put_record(manager, "/trees/nest", tree_at(0, is_set_aside: true))
+  put_record(manager, "/trees/palm", tree_at(60, distance: 35))
+  put_record(manager, "/trees/oak", tree_at(300, distance: 30))
+  put_record(manager, "/activities/watch", taking(:nothing, reach: 3))
   put_record(manager, "/activities/fog", taking(:samples, reach: 10, lingers: 240))
-  put_record(manager, "/activities/cut", taking(:cuttings, reach: 5, lingers: 30))
-
-  birds = proposal("birds", needs_quiet: true)
-  ann = add_study(manager, add_researcher(manager, "ann"), birds)
+  put_record(manager, "/activities/cut", taking(:cuttings, reach: 10, lingers: 240))
+  put_record(manager, "/seasons/wet", season("2027-02-28T00:00:00Z", "2027-06-08T00:00:00Z"))
   Station {
     manager,
-    ann,
-    bo: add_study(manager, add_researcher(manager, "bo"), proposal("leaves")),
+    birds: add_study(manager, add_researcher(manager, "ann"), proposal("birds", birds_need_quiet)),
+    leaves: add_study(manager, add_researcher(manager, "bo"), proposal("leaves")),
   }
+}
+
+// This is a third researcher's study.
+fn add_frogs(manager: TestClient, needs_quiet: Bool) -> Researcher {
+  add_study(manager, add_researcher(manager, "cy"), proposal("frogs", needs_quiet))
+}
+
+// This is a second study of the same researcher's, and needs no quiet.
+fn add_moths(manager: TestClient, owner: Researcher) -> Researcher {
+  add_study(manager, owner.client, proposal("moths"))
+}
+
+// The inga is between the nest and the palm.
+fn add_inga(manager: TestClient) { put_record(manager, "/trees/inga", tree_at(30)) }
+
+// From the inga, drilling reaches the nest and the palm.
+fn add_drilling(manager: TestClient) {
+  put_record(manager, "/activities/drill", taking(:nothing, reach: 25, lingers: 240))
 }
 
 // A time on the day after the clock starts.
@@ -300,25 +319,26 @@ fn conflict_message(reply: Reply) -> Text {
 
 test "a booked visit shows its quiet period, and the calendar is in order" {
   with_server(() => {
-    Station { ann, bo, .. } = open_station()
-    booked = ann.book("watch", "nest", "12:00")
+    Station { birds, leaves, .. } = open_station()
+    booked = birds.book("watch", "nest", "12:00")
     expect booked.status() == 201
     expect booked.text_at("quiet_period.from") == tomorrow("10:00")
     expect booked.text_at("quiet_period.until") == tomorrow("13:15")
-    expect bo.client.get("/visits/{booked.text_at("id")}").body == booked.body
+    expect leaves.client.get("/visits/{booked.text_at("id")}").body == booked.body
 
-    earlier = bo.book("fog", "kapok", "11:00")
-    expect bo.client.get("/visits").json_at("items") == "[{earlier.body},{booked.body}]"
-    expect bo.client.get("/visits?from={tomorrow("11:01")}").json_at("items") == "[{booked.body}]"
+    earlier = leaves.book("fog", "oak", "11:00")
+    expect leaves.client.get("/visits").json_at("items") == "[{earlier.body},{booked.body}]"
+    expect leaves.client.get("/visits?from={tomorrow("11:01")}").json_at("items")
+      == "[{booked.body}]"
   })
 }
 
 test "a visit can't disturb a quiet period from before it or from after it" {
   with_server(() => {
-    Station { ann, bo, .. } = open_station()
-    booked = ann.book("watch", "nest", "12:00")
+    Station { birds, leaves, .. } = open_station()
+    booked = birds.book("watch", "nest", "12:00")
     for time in ["05:01", "13:14"] {
-      refused = bo.book("fog", "fig", time)
+      refused = leaves.book("fog", "fig", time)
       expect refused.status() == 409
       expect conflicts_in(refused) == ["would_disturb work nest of birds"]
       expect refused.text_at("conflicts.0.visit") == booked.text_at("id")
@@ -327,41 +347,42 @@ test "a visit can't disturb a quiet period from before it or from after it" {
       expect refused.text_at("conflicts.0.last_start") == tomorrow("13:14")
     }
 
-    for time in ["05:00", "13:15"] { expect bo.book("fog", "fig", time).status() == 201 }
+    for time in ["05:00", "13:15"] { expect leaves.book("fog", "fig", time).status() == 201 }
   })
 }
 
 test "a quiet period can't be booked where a booked visit would disturb it" {
   with_server(() => {
-    Station { ann, bo, .. } = open_station()
-    expect bo.book("fog", "fig", "08:00").status() == 201
+    Station { birds, leaves, .. } = open_station()
+    expect leaves.book("fog", "fig", "08:00").status() == 201
     for time in ["06:46", "14:59"] {
-      expect conflicts_in(ann.book("watch", "nest", time))
+      expect conflicts_in(birds.book("watch", "nest", time))
         == ["would_be_disturbed work nest of leaves"]
     }
 
-    for time in ["06:45", "15:00"] { expect ann.book("watch", "nest", time).status() == 201 }
+    for time in ["06:45", "15:00"] { expect birds.book("watch", "nest", time).status() == 201 }
   })
 }
 
 test "a swing across north disturbs the nest, and the crane takes one visit at a time" {
   with_server(() => {
-    Station { ann, bo, .. } = open_station()
-    expect ann.book("watch", "nest", "12:00").status() == 201
-    expect conflicts_in(bo.book("fog", "palm", "10:30")) == ["would_disturb swing nest of birds"]
-    expect conflicts_in(bo.book("fog", "kapok", "11:01")) == ["crane_in_use of birds"]
-    expect bo.book("fog", "kapok", "11:00").status() == 201
+    Station { birds, leaves, .. } = open_station()
+    expect birds.book("watch", "nest", "12:00").status() == 201
+    expect conflicts_in(leaves.book("fog", "palm", "10:30"))
+      == ["would_disturb swing nest of birds"]
+    expect conflicts_in(leaves.book("fog", "oak", "11:01")) == ["crane_in_use of birds"]
+    expect leaves.book("fog", "oak", "11:00").status() == 201
   })
 }
 
 test "a request that's wrong is refused with its field" {
   with_server(() => {
-    Station { bo, .. } = open_station()
-    good = bo.trip("fog", ["fig", "palm"]).put("start", tomorrow("12:00")).finish()
+    Station { leaves, .. } = open_station()
+    good = leaves.trip("fog", ["fig", "palm"]).put("start", tomorrow("12:00")).finish()
     for (field, right, wrong) in [
-      ("study", bo.study[..], "nothing"),
+      ("study", leaves.study[..], "nothing"),
       ("activity", "fog", "dance"),
-      ("trees[1]", "palm", "oak"),
+      ("trees[1]", "palm", "teak"),
       ("trees", "palm", "fig"),
       ("trees", `"fig","palm"`, ""),
       ("minutes", `"minutes":60`, `"minutes":0`),
@@ -370,28 +391,28 @@ test "a request that's wrong is refused with its field" {
       ("start", "12:00:00", "12:00:30"),
       ("start", "2027-", "9999-"),
     ] {
-      refused = bo.client.post("/visits", good.replace(right, wrong))
+      refused = leaves.client.post("/visits", good.replace(right, wrong))
       expect refused.status() == 400 and refused.text_at("field") == field
     }
 
-    expect conflicts_in(bo.client.post("/visits", good.replace("2027-", "2026-")))
+    expect conflicts_in(leaves.client.post("/visits", good.replace("2027-", "2026-")))
       == ["in_the_past"]
   })
 }
 
 test "a researcher books only for a study of their own that's confirmed" {
   with_server(() => {
-    Station { ann, bo, .. } = open_station()
-    expect Researcher { ..bo, study: ann.study }.book("fog", "fig", "12:00").status() == 403
+    Station { birds, leaves, .. } = open_station()
+    expect Researcher { ..leaves, study: birds.study }.book("fog", "fig", "12:00").status() == 403
     proposed = Researcher {
-      ..bo,
-      study: bo.client.post("/studies", proposal("ants")).text_at("id"),
+      ..leaves,
+      study: leaves.client.post("/studies", proposal("ants")).text_at("id"),
     }
 
     expect proposed.book("fog", "fig", "12:00").text_at("error") == "not_confirmed"
 
-    expect bo.book("fog", "fig", "12:00").status() == 201
-    expect bo.client.delete("/studies/{bo.study}").text_at("error") == "has_visits"
+    expect leaves.book("fog", "fig", "12:00").status() == 201
+    expect leaves.client.delete("/studies/{leaves.study}").text_at("error") == "has_visits"
   })
 }
 
@@ -400,18 +421,18 @@ test "nothing is offered or booked until the crane is recorded" {
     manager = log_in("manager")
     put_record(manager, "/trees/fig", tree_at(350))
     put_record(manager, "/activities/watch", taking(:nothing, reach: 0))
-    bo = add_study(manager, add_researcher(manager, "bo"), proposal("leaves"))
-    expect bo.book("watch", "fig", "12:00").text_at("error") == "no_crane"
-    expect bo.search("watch", "fig", tomorrow("04:00"), tomorrow("18:00")).text_at("error")
+    leaves = add_study(manager, add_researcher(manager, "bo"), proposal("leaves"))
+    expect leaves.book("watch", "fig", "12:00").text_at("error") == "no_crane"
+    expect leaves.search("watch", "fig", tomorrow("04:00"), tomorrow("18:00")).text_at("error")
       == "no_crane"
   })
 }
 
 test "what an activity takes can change only while no visit has it" {
   with_server(() => {
-    Station { manager, bo, .. } = open_station()
-    booked = bo.book("watch", "fig", "12:00")
-    cutting = taking(:cuttings, reach: 0)
+    Station { manager, leaves, .. } = open_station()
+    booked = leaves.book("watch", "fig", "12:00")
+    cutting = taking(:cuttings, reach: 3)
     expect conflict_message(manager.put("/activities/watch", cutting))
       == "Visits have been booked for this activity, so what it takes can't change."
     put_record(manager, "/activities/watch", taking(:nothing, reach: 1))
@@ -430,26 +451,26 @@ fn cancel(client: TestClient, booked: Reply) -> Reply {
 
 test "its researcher or the manager cancels a visit, which frees its quiet period" {
   with_server(() => {
-    Station { manager, ann, bo } = open_station()
-    for client in [ann.client, manager] {
-      booked = ann.book("watch", "nest", "12:00")
-      expect cancel(bo.client, booked).status() == 403
+    Station { manager, birds, leaves } = open_station()
+    for client in [birds.client, manager] {
+      booked = birds.book("watch", "nest", "12:00")
+      expect cancel(leaves.client, booked).status() == 403
       expect cancel(client, booked).status() == 204
       expect cancel(client, booked).status() == 404
     }
 
-    expect bo.book("fog", "nest", "11:00").status() == 201
+    expect leaves.book("watch", "nest", "11:00").status() == 201
   })
 }
 
 test "a visit that has begun can't be canceled, and what it disturbed still counts" {
   with_server(() => {
-    Station { manager, ann, bo } = open_station()
-    booked = bo.book("fog", "fig", "09:00")
+    Station { manager, birds, leaves } = open_station()
+    booked = leaves.book("fog", "fig", "09:00")
     wait(day)
     expect cancel(manager, booked).text_at("error") == "has_begun"
     wait(2h)
-    expect conflicts_in(ann.book("watch", "nest", "15:59"))
+    expect conflicts_in(birds.book("watch", "nest", "15:59"))
       == ["would_be_disturbed work nest of leaves"]
   })
 }
@@ -470,13 +491,13 @@ fn starts_in(reply: Reply, list: Str) -> List<Text> {
 
 test "a search gives the starts that work, and what rules out the rest" {
   with_server(() => {
-    Station { ann, bo, .. } = open_station()
-    expect ann.book("watch", "nest", "12:00").status() == 201
-    found = bo.search("fog", "fig", tomorrow("04:00"), tomorrow("18:00"))
+    Station { birds, leaves, .. } = open_station()
+    expect birds.book("watch", "nest", "12:00").status() == 201
+    found = leaves.search("fog", "fig", tomorrow("04:00"), tomorrow("18:00"))
     expect starts_in(found, "workable") == ["03-02T04:00 03-02T05:00", "03-02T13:15 03-02T17:00"]
     expect conflicts_in(found) == ["crane_in_use of birds", "would_disturb work nest of birds"]
 
-    none_work = bo.search("fog", "palm", tomorrow("09:00"), tomorrow("11:00"))
+    none_work = leaves.search("fog", "palm", tomorrow("09:00"), tomorrow("11:00"))
     expect starts_in(none_work, "workable").is_empty()
     expect conflicts_in(none_work) == ["would_disturb swing nest of birds"]
   })
@@ -484,34 +505,35 @@ test "a search gives the starts that work, and what rules out the rest" {
 
 test "a search leaves out the past, and needs a window that holds the visit" {
   with_server(() => {
-    Station { bo, .. } = open_station()
-    today = bo.search("fog", "fig", "2027-03-01T04:00:00-04:00", "2027-03-01T08:00:00-04:00")
+    Station { leaves, .. } = open_station()
+    today = leaves.search("fog", "fig", "2027-03-01T04:00:00-04:00", "2027-03-01T08:00:00-04:00")
     expect starts_in(today, "workable") == ["03-01T09:01 03-01T11:00"]
       and conflicts_in(today) == ["in_the_past"]
 
-    expect starts_in(bo.search("fog", "fig", tomorrow("09:00"), tomorrow("10:00")), "workable")
+    expect starts_in(leaves.search("fog", "fig", tomorrow("09:00"), tomorrow("10:00")), "workable")
       == ["03-02T09:00 03-02T09:00"]
     for until in [tomorrow("08:00"), tomorrow("09:59"), "2028-03-02T09:01:00Z"] {
-      expect bo.search("fog", "fig", tomorrow("09:00"), until).text_at("field") == "until"
+      expect leaves.search("fog", "fig", tomorrow("09:00"), until).text_at("field") == "until"
     }
   })
 }
 
 test "the next minute can be booked, and the present one can't" {
   with_server(() => {
-    Station { bo, .. } = open_station()
+    Station { leaves, .. } = open_station()
     wait(day + 59s)
-    expect conflicts_in(bo.book("fog", "fig", "09:00")) == ["in_the_past"]
-    expect bo.book("fog", "fig", "09:01").status() == 201
+    expect conflicts_in(leaves.book("fog", "fig", "09:00")) == ["in_the_past"]
+    expect leaves.book("fog", "fig", "09:01").status() == 201
   })
 }
 
 test "the crane goes to the trees in the order that's asked for" {
   with_server(() => {
-    Station { manager, ann, bo } = open_station()
+    Station { manager, birds, leaves } = open_station()
+    put_record(manager, "/trees/kapok", tree_at(250))
     put_record(manager, "/trees/oak", tree_at(150))
     put_record(manager, "/trees/teak", tree_at(200))
-    expect ann.book("watch", "nest", "12:00").status() == 201
+    expect birds.book("watch", "nest", "12:00").status() == 201
 
     // From the oak, the shorter way back to parking is across north.
     ends_at_oak = each(true, false)
@@ -521,9 +543,9 @@ test "the crane goes to the trees in the order that's asked for" {
       ["kapok", "oak", "teak"]
     }
 
-    asked = bo.trip("fog", trees).put("from", tomorrow("10:30")).put("until", tomorrow("11:30"))
-    found = bo.client.post("/workable-times", asked.finish())
-    booked = bo.book_at("fog", trees, tomorrow("10:30"))
+    asked = leaves.trip("fog", trees).put("from", tomorrow("10:30")).put("until", tomorrow("11:30"))
+    found = leaves.client.post("/workable-times", asked.finish())
+    booked = leaves.book_at("fog", trees, tomorrow("10:30"))
     if ends_at_oak {
       expect conflicts_in(each(found, booked)) == ["would_disturb swing nest of birds"]
     } else {
@@ -535,11 +557,10 @@ test "the crane goes to the trees in the order that's asked for" {
 
 test "a reply lists and counts every reason, even if they rule out the same start" {
   with_server(() => {
-    Station { manager, ann, bo } = open_station()
-    put_record(manager, "/trees/nest", tree_at(0, is_set_aside: true))
-    expect ann.book("watch", "nest", "12:00").status() == 201
-    found = bo.search("fog", "nest", tomorrow("12:00"), tomorrow("13:00"))
-    for reply in [found, bo.book("fog", "nest", "12:00")] {
+    Station { birds, leaves, .. } = open_station()
+    expect birds.book("watch", "nest", "12:00").status() == 201
+    found = leaves.search("fog", "nest", tomorrow("12:00"), tomorrow("13:00"))
+    for reply in [found, leaves.book("fog", "nest", "12:00")] {
       expect conflicts_in(reply) == [
         "set_aside nest",
         "crane_in_use of birds",
@@ -555,22 +576,22 @@ test "a reply lists and counts every reason, even if they rule out the same star
 
 test "a tree that's set aside can be watched, but never sampled" {
   with_server(() => {
-    Station { manager, bo, .. } = open_station()
+    Station { manager, leaves, .. } = open_station()
     put_record(manager, "/trees/fig", tree_at(350, is_set_aside: true))
-    expect conflicts_in(bo.book("fog", "fig", "12:00")) == ["set_aside fig"]
-    found = bo.search("fog", "fig", tomorrow("04:00"), tomorrow("18:00"))
+    expect conflicts_in(leaves.book("fog", "fig", "12:00")) == ["set_aside fig"]
+    found = leaves.search("fog", "fig", tomorrow("04:00"), tomorrow("18:00"))
     expect starts_in(found, "workable").is_empty() and conflicts_in(found) == ["set_aside fig"]
 
-    expect bo.book("watch", "fig", "12:00").status() == 201
-    sampling = taking(:samples, reach: 0)
+    expect leaves.book("watch", "fig", "12:00").status() == 201
+    sampling = taking(:samples, reach: 3)
     expect manager.put("/activities/watch", sampling).status() == 409
   })
 }
 
 test "a tree can't be set aside until the visits that sample it are over" {
   with_server(() => {
-    Station { manager, bo, .. } = open_station()
-    booked = bo.book("fog", "fig", "09:00")
+    Station { manager, leaves, .. } = open_station()
+    booked = leaves.book("fog", "fig", "09:00")
     refused = manager.put("/trees/fig", tree_at(350, is_set_aside: true))
     expect refused.status() == 409 and refused.text_at("stranded.0.visit") == booked.text_at("id")
     expect manager.get("/trees").json_at("items.0.set_aside") == "false"
@@ -598,12 +619,12 @@ test "setting a tree aside by another spelling of its name is refused, and adds 
 
 // ## Corrections
 
-// Each of these makes work in the kapok disturb the nest.
+// Each of these makes work in the oak disturb the nest.
 fn harmful_correction() -> (Text, Text) {
   each(
     ("/crane", crane_parked_at(10)),
-    ("/trees/nest", tree_at(255)),
-    ("/trees/kapok", tree_at(5)),
+    ("/trees/nest", tree_at(305, distance: 30, is_set_aside: true)),
+    ("/trees/oak", tree_at(5)),
     ("/activities/fog", taking(:samples, reach: 70, lingers: 240)),
   )
 }
@@ -611,20 +632,20 @@ fn harmful_correction() -> (Text, Text) {
 test "a correction that would make visits clash is refused, and changes nothing" {
   (path, body) = harmful_correction()
   with_server(() => {
-    Station { manager, ann, bo } = open_station()
-    (watching, fogging) = (ann.book("watch", "nest", "12:00"), bo.book("fog", "kapok", "10:00"))
+    Station { manager, birds, leaves } = open_station()
+    (watching, fogging) = (birds.book("watch", "nest", "12:00"), leaves.book("fog", "oak", "10:00"))
     refused = manager.put(path, body)
     expect refused.status() == 409
     expect refused.contains(watching.text_at("id")) and refused.contains(fogging.text_at("id"))
     expect refused.json_at("stranded.0.conflict.trees") == `["nest"]`
-    expect bo.book("fog", "kapok", "11:00").status() == 201
+    expect leaves.book("fog", "oak", "11:00").status() == 201
   })
 }
 
 test "a refused correction tells of each visit from its own side" {
   with_server(() => {
-    Station { manager, ann, bo } = open_station()
-    (watching, fogging) = (ann.book("watch", "nest", "12:00"), bo.book("fog", "kapok", "10:00"))
+    Station { manager, birds, leaves } = open_station()
+    (watching, fogging) = (birds.book("watch", "nest", "12:00"), leaves.book("fog", "oak", "10:00"))
     refused = manager.put("/crane", crane_parked_at(10))
     expect refused.int_at("stranded.size") == 2
     for i, (own, other, reason) in [
@@ -643,19 +664,19 @@ test "a refused correction tells of each visit from its own side" {
 test "a correction applies to the visits that are already booked" {
   (path, body) = harmful_correction()
   with_server(() => {
-    Station { manager, ann, bo } = open_station()
-    (watching, fogging) = (ann.book("watch", "nest", "12:00"), bo.book("fog", "kapok", "10:00"))
+    Station { manager, birds, leaves } = open_station()
+    (watching, fogging) = (birds.book("watch", "nest", "12:00"), leaves.book("fog", "oak", "10:00"))
     expect fogging.status() == 201 and cancel(manager, watching).status() == 204
     expect manager.put(path, body).status() == 200
-    expect ann.book("watch", "nest", "12:00").status() == 409
+    expect birds.book("watch", "nest", "12:00").status() == 409
   })
 }
 
 test "a clash holds up a correction only while one of the visits can be canceled" {
   (path, body) = harmful_correction()
   with_server(() => {
-    Station { manager, ann, bo } = open_station()
-    _ = (ann.book("watch", "nest", "12:00"), bo.book("fog", "kapok", "10:00"))
+    Station { manager, birds, leaves } = open_station()
+    _ = (birds.book("watch", "nest", "12:00"), leaves.book("fog", "oak", "10:00"))
     wait(day + 179m)
     expect manager.put(path, body).status() == 409
     wait(1m)
@@ -681,12 +702,13 @@ test "the manager records seasons that don't overlap" {
   })
 }
 
-// The wet season ends at noon tomorrow, and the dry one runs from 14:00 to 20:00.
-fn open_station_with_seasons() -> Station {
-  station = open_station()
-  put_record(station.manager, "/seasons/wet", season(tomorrow("00:00"), tomorrow("12:00")))
-  put_record(station.manager, "/seasons/dry", season(tomorrow("14:00"), tomorrow("20:00")))
-  station
+// The fig and the palm allow only five cuttings a season. The wet season ends at noon tomorrow, and
+// a dry one runs from 14:00 to 20:00.
+fn ration_cuttings(manager: TestClient) {
+  put_record(manager, "/trees/fig", tree_at(350, cuttings: 5))
+  put_record(manager, "/trees/palm", tree_at(60, distance: 35, cuttings: 5))
+  put_record(manager, "/seasons/wet", season(tomorrow("00:00"), tomorrow("12:00")))
+  put_record(manager, "/seasons/dry", season(tomorrow("14:00"), tomorrow("20:00")))
 }
 
 fn Researcher.cut(self, trees: List<Text>, cuttings: Int, start: Str, minutes: Int = 60) -> Reply {
@@ -696,48 +718,51 @@ fn Researcher.cut(self, trees: List<Text>, cuttings: Int, start: Str, minutes: I
 
 test "all studies share a tree's count, which starts again each season" {
   with_server(() => {
-    Station { ann, bo, .. } = open_station_with_seasons()
-    first = ann.cut(["fig"], 3, tomorrow("01:00"))
+    Station { manager, birds, leaves } = open_station()
+    ration_cuttings(manager)
+    first = birds.cut(["fig"], 3, tomorrow("01:00"))
     expect first.text_at("season") == "wet" and first.int_at("cuttings_per_tree") == 3
-    refused = bo.cut(["palm", "fig"], 3, tomorrow("06:00"))
+    refused = leaves.cut(["palm", "fig"], 3, tomorrow("06:00"))
     expect conflicts_in(refused) == ["too_many_cuttings fig"]
     expect refused.text_at("conflicts.0.season") == "wet"
 
-    expect bo.cut(["palm", "fig"], 2, tomorrow("06:00")).status() == 201
-    expect conflicts_in(bo.cut(["fig"], 1, tomorrow("08:00"))) == ["too_many_cuttings fig"]
-    expect bo.cut(["fig"], 5, tomorrow("14:00")).text_at("season") == "dry"
-    expect cancel(ann.client, first).status() == 204
-    expect bo.cut(["fig"], 3, tomorrow("08:00")).status() == 201
+    expect leaves.cut(["palm", "fig"], 2, tomorrow("06:00")).status() == 201
+    expect conflicts_in(leaves.cut(["fig"], 1, tomorrow("08:00"))) == ["too_many_cuttings fig"]
+    expect leaves.cut(["fig"], 5, tomorrow("14:00")).text_at("season") == "dry"
+    expect cancel(birds.client, first).status() == 204
+    expect leaves.cut(["fig"], 3, tomorrow("08:00")).status() == 201
   })
 }
 
 test "cuttings are only offered and booked wholly inside a season that has room" {
   with_server(() => {
-    Station { manager, bo, .. } = open_station_with_seasons()
+    Station { manager, leaves, .. } = open_station()
+    ration_cuttings(manager)
     for time in ["11:01", "13:59"] {
-      expect conflicts_in(bo.cut(["fig"], 1, tomorrow(time))) == ["out_of_season"]
+      expect conflicts_in(leaves.cut(["fig"], 1, tomorrow(time))) == ["out_of_season"]
     }
 
-    asked = bo.trip("cut", ["fig"])
+    asked = leaves.trip("cut", ["fig"])
       .put("cuttings_per_tree", 3)
       .put("from", tomorrow("09:00"))
       .put("until", tomorrow("23:00"))
       .finish()
-    expect starts_in(bo.client.post("/workable-times", asked), "workable")
+    expect starts_in(leaves.client.post("/workable-times", asked), "workable")
       == ["03-02T09:00 03-02T11:00", "03-02T14:00 03-02T19:00"]
-    expect bo.cut(["fig"], 3, tomorrow("01:00")).status() == 201
-    expect starts_in(bo.client.post("/workable-times", asked), "workable")
+    expect leaves.cut(["fig"], 3, tomorrow("01:00")).status() == 201
+    expect starts_in(leaves.client.post("/workable-times", asked), "workable")
       == ["03-02T14:00 03-02T19:00"]
 
     put_record(manager, "/trees/palm", tree_at(60, is_set_aside: true))
-    expect conflicts_in(bo.cut(["fig", "palm"], 1, tomorrow("14:00"))) == ["set_aside palm"]
+    expect conflicts_in(leaves.cut(["fig", "palm"], 1, tomorrow("14:00"))) == ["set_aside palm"]
   })
 }
 
 test "the manager can't undercut booked cuttings, until their season is over" {
   with_server(() => {
-    Station { manager, bo, .. } = open_station_with_seasons()
-    booked = bo.cut(["fig"], 4, tomorrow("10:00"))
+    Station { manager, leaves, .. } = open_station()
+    ration_cuttings(manager)
+    booked = leaves.cut(["fig"], 4, tomorrow("10:00"))
     outside = "That would leave booked cuttings outside their season."
     expect conflict_message(manager.delete("/seasons/wet")) == outside
     shorter = season(tomorrow("00:00"), tomorrow("10:59"))
@@ -754,8 +779,9 @@ test "the manager can't undercut booked cuttings, until their season is over" {
 
 test "a season that's over can't be reopened with more cuttings than a tree now allows" {
   with_server(() => {
-    Station { manager, bo, .. } = open_station_with_seasons()
-    expect bo.cut(["fig"], 4, tomorrow("10:00")).status() == 201
+    Station { manager, leaves, .. } = open_station()
+    ration_cuttings(manager)
+    expect leaves.cut(["fig"], 4, tomorrow("10:00")).status() == 201
     wait(day + 3h)
     put_record(manager, "/trees/fig", tree_at(350, cuttings: 3))
     put_record(manager, "/seasons/wet", season(tomorrow("01:00"), tomorrow("12:00")))  // still over
@@ -768,28 +794,6 @@ test "a season that's over can't be reopened with more cuttings than a tree now 
 }
 
 // ## Retiring an activity
-
-data Grove { manager: TestClient, birds: Researcher, frogs: Researcher, leaves: Researcher }
-
-// The crane swings over the nest and the fig on its way to the palm. Pruning is wrongly recorded as
-// taking nothing.
-fn open_grove() -> Grove {
-  manager = log_in("manager")
-  put_record(manager, "/crane", crane_parked_at(340))
-  put_record(manager, "/trees/nest", tree_at(0, is_set_aside: true))
-  put_record(manager, "/trees/fig", tree_at(30))
-  put_record(manager, "/trees/palm", tree_at(60, distance: 35))
-  for name in ["watch", "prune"] {
-    put_record(manager, "/activities/{name}", taking(:nothing, reach: 3))
-  }
-
-  Grove {
-    manager,
-    birds: add_study(manager, add_researcher(manager, "ann"), proposal("birds", needs_quiet: true)),
-    frogs: add_study(manager, add_researcher(manager, "cy"), proposal("frogs", needs_quiet: true)),
-    leaves: add_study(manager, add_researcher(manager, "bo"), proposal("leaves")),
-  }
-}
 
 // Takes a time such as "03-02T12:00".
 fn in_2040(time: Str) -> Text { "2040-{time}:00Z" }
@@ -805,7 +809,8 @@ fn refusal(reply: Reply) -> Text { "{reply.status()} {reply.text_at("error")}" }
 
 test "the manager retires an activity, and is told of its visits to come" {
   with_server(() => {
-    Grove { manager, leaves, .. } = open_grove()
+    Station { manager, leaves, .. } = open_station()
+    put_record(manager, "/activities/prune", taking(:nothing, reach: 3))
     later = leaves.book_at("prune", ["palm"], in_2040("03-03T12:00"))
     earlier = leaves.book_at("prune", ["palm"], in_2040("03-02T12:00"))
     expect retire(leaves.client, "prune").status() == 403
@@ -829,7 +834,8 @@ test "the manager retires an activity, and is told of its visits to come" {
 
 test "the visits to come are of every study, but not of another activity, nor once they begin" {
   with_server(() => {
-    Grove { manager, birds, leaves, .. } = open_grove()
+    Station { manager, birds, leaves } = open_station()
+    put_record(manager, "/activities/prune", taking(:nothing, reach: 3))
     (first, last) = (leaves.book("prune", "palm", "09:00"), leaves.book("prune", "palm", "20:00"))
     second = birds.book("prune", "nest", "14:00")
     expect leaves.book("watch", "palm", "22:00").status() == 201
@@ -842,7 +848,8 @@ test "the visits to come are of every study, but not of another activity, nor on
 
 test "a retired activity is corrected like any other, and never comes back" {
   with_server(() => {
-    Grove { manager, birds, leaves, .. } = open_grove()
+    Station { manager, birds, leaves } = open_station()
+    put_record(manager, "/activities/prune", taking(:nothing, reach: 3))
     pruning = leaves.book_at("prune", ["palm"], in_2040("03-02T08:00"))
     expect birds.book_at("watch", ["nest"], in_2040("03-02T12:00")).status() == 201
     expect retire(manager, "prune").status() == 200
@@ -860,16 +867,19 @@ test "a retired activity is corrected like any other, and never comes back" {
     power_loss()
     start([])
     expect manager.get("/activities").json_at("items")
-      == `[{"name":"prune","takes":"nothing","reach":4.0,"linger_minutes":0,"retired":true},`
+      == `[{"name":"cut","takes":"cuttings","reach":10.0,"linger_minutes":240,"retired":false},`
+        + `{"name":"fog","takes":"samples","reach":10.0,"linger_minutes":240,"retired":false},`
+        + `{"name":"prune","takes":"nothing","reach":4.0,"linger_minutes":0,"retired":true},`
         + `{"name":"watch","takes":"nothing","reach":3.0,"linger_minutes":0,"retired":false}]`
   })
 }
 
 test "only a request that's wrong in itself isn't told that its activity is retired" {
   with_server(() => {
-    Grove { manager, leaves, .. } = open_grove()
+    Station { manager, leaves, .. } = open_station()
+    put_record(manager, "/activities/prune", taking(:nothing, reach: 3))
     expect retire(manager, "prune").status() == 200
-    expect refusal(leaves.book("prune", "oak", "12:00")) == "400 unknown"
+    expect refusal(leaves.book("prune", "teak", "12:00")) == "400 unknown"
     expect refusal(leaves.book_at("prune", ["nest"], "2026-03-02T12:00:00Z")) == "409 retired"
 
     unconfirmed = leaves.client.post("/studies", proposal("ants")).text_at("id")
@@ -880,17 +890,19 @@ test "only a request that's wrong in itself isn't told that its activity is reti
 
 test "a retired activity's visits still disturb, keep their quiet and count their cuttings" {
   with_server(() => {
-    Station { manager, ann, bo } = open_station_with_seasons()
+    Station { manager, birds, leaves } = open_station()
+    put_record(manager, "/trees/nest", tree_at(0, cuttings: 5))
     put_record(manager, "/activities/snip", taking(:cuttings, reach: 0))
-    snip = ann.trip("snip", ["nest"]).put("cuttings_per_tree", 3).put("start", tomorrow("03:00"))
-    expect ann.client.post("/visits", snip.finish()).status() == 201
-    expect bo.book("fog", "fig", "14:00").status() == 201
+    snip = birds.trip("snip", ["nest"]).put("cuttings_per_tree", 3).put("start", tomorrow("03:00"))
+    expect birds.client.post("/visits", snip.finish()).status() == 201
+    expect leaves.book("fog", "fig", "14:00").status() == 201
     for name in ["snip", "fog"] { expect retire(manager, name).status() == 200 }
 
-    expect conflicts_in(ann.book("watch", "nest", "20:00"))
+    expect conflicts_in(birds.book("watch", "nest", "20:00"))
       == ["would_be_disturbed work nest of leaves"]
-    expect conflicts_in(bo.book("watch", "palm", "01:00")) == ["would_disturb swing nest of birds"]
-    expect conflicts_in(bo.cut(["nest"], 3, tomorrow("08:00"))) == ["too_many_cuttings nest"]
+    expect conflicts_in(leaves.book("watch", "palm", "01:00"))
+      == ["would_disturb swing nest of birds"]
+    expect conflicts_in(leaves.cut(["nest"], 3, tomorrow("08:00"))) == ["too_many_cuttings nest"]
   })
 }
 
@@ -898,7 +910,7 @@ test "a retired activity's visits still disturb, keep their quiet and count thei
 
 test "the manager removes a mistyped tree, which frees its name" {
   with_server(() => {
-    Grove { manager, leaves, .. } = open_grove()
+    Station { manager, leaves, .. } = open_station()
     set_aside = tree_at(60, is_set_aside: true)
     expect manager.put("/trees/plam", set_aside).json_at("added") == "true"
     expect manager.put("/trees/plam", set_aside).json_at("added") == "false"
@@ -917,7 +929,7 @@ test "the manager removes a mistyped tree, which frees its name" {
 
 test "a tree can be removed once its visit is canceled, but never once it's made" {
   with_server(() => {
-    Grove { manager, leaves, .. } = open_grove()
+    Station { manager, leaves, .. } = open_station()
     booked = leaves.book_at("watch", ["fig", "palm"], tomorrow("12:00"))
     expect refusal(manager.delete("/trees/palm")) == "409 has_visits"
 
@@ -945,22 +957,24 @@ fn studies_in(reply: Reply) -> List<Text> {
 test "a busy study doesn't hide another" {
   set_time_limit(120s)
   with_server(() => {
-    Grove { birds, frogs, leaves, .. } = open_grove()
+    Station { manager, birds, leaves } = open_station()
+    frogs = add_frogs(manager, needs_quiet: true)
+    add_inga(manager)
     new_year = time.parse(in_2040("01-01T12:00")) else panic("it's a time")
     for i in 0..250 {
       expect birds.book_at("watch", ["nest"], time.format(new_year + i * day)).status() == 201
     }
 
-    expect frogs.book_at("watch", ["fig"], in_2040("12-01T12:00")).status() == 201
+    expect frogs.book_at("watch", ["inga"], in_2040("12-01T12:00")).status() == 201
     found = leaves.search("watch", "palm", in_2040("01-01T00:00"), in_2040("12-31T00:00"))
     expect found.int_at("conflicts.size") == 200 and found.int_at("conflict_count") == 502
-    expect studies_in(found) == ["birds 500 nest", "frogs 2 fig"]
+    expect studies_in(found) == ["birds 500 nest", "frogs 2 inga"]
   })
 }
 
 test "the asker's own study can be in the way, and a conflict with no study names none" {
   with_server(() => {
-    Grove { leaves, .. } = open_grove()
+    Station { leaves, .. } = open_station()
     expect leaves.book_at("watch", ["palm"], in_2040("03-02T12:00")).status() == 201
     refused = leaves.book_at("watch", ["palm"], in_2040("03-02T12:00"))
     expect refused.status() == 409
@@ -975,17 +989,19 @@ test "the asker's own study can be in the way, and a conflict with no study name
 
 test "a study's entry has the trees whose quiet would be broken, on either side" {
   with_server(() => {
-    Grove { birds, frogs, .. } = open_grove()
-    expect frogs.book_at("watch", ["palm", "fig"], tomorrow("12:00")).status() == 201
+    Station { manager, birds, .. } = open_station()
+    frogs = add_frogs(manager, needs_quiet: true)
+    add_inga(manager)
+    expect frogs.book_at("watch", ["palm", "inga"], tomorrow("12:00")).status() == 201
     expect studies_in(birds.book("watch", "nest", "14:00")) == ["frogs 1 nest"]
-    expect studies_in(birds.book_at("watch", ["nest", "fig"], tomorrow("11:00")))
-      == ["frogs 4 fig nest"]
+    expect studies_in(birds.book_at("watch", ["nest", "inga"], tomorrow("11:00")))
+      == ["frogs 4 inga nest"]
   })
 }
 
 test "studies and their trees are in the order of the list of trees, and namesakes go by id" {
   with_server(() => {
-    Grove { manager, leaves, .. } = open_grove()
+    Station { manager, leaves, .. } = open_station()
     names: List<Text> = ["é", "b", "a9", "Z", "a10", "a b", "a", "🌴", "ﬁr"]
     for name in names {
       put_record(manager, "/trees/{name.percent_encode()}", tree_at(20))
@@ -1013,25 +1029,6 @@ test "studies and their trees are in the order of the list of trees, and namesak
 
 // ## Quiet zones
 
-// The crane swings over the nest on its way to the fig or the palm, but not to the oak. Drilling
-// the fig reaches the nest. No study needs quiet around its visits.
-fn open_glade() -> Grove {
-  manager = log_in("manager")
-  put_record(manager, "/crane", crane_parked_at(340))
-  put_record(manager, "/trees/nest", tree_at(0, is_set_aside: true))
-  put_record(manager, "/trees/fig", tree_at(30))
-  put_record(manager, "/trees/palm", tree_at(60, distance: 35))
-  put_record(manager, "/trees/oak", tree_at(300, distance: 30))
-  put_record(manager, "/activities/watch", taking(:nothing, reach: 3))
-  put_record(manager, "/activities/drill", taking(:nothing, reach: 25, lingers: 240))
-  Grove {
-    manager,
-    birds: add_study(manager, add_researcher(manager, "ann"), proposal("birds")),
-    frogs: add_study(manager, add_researcher(manager, "cy"), proposal("frogs")),
-    leaves: add_study(manager, add_researcher(manager, "bo"), proposal("leaves")),
-  }
-}
-
 fn Researcher.zone(self, trees: List<Text>, start: Str, minutes: Int) -> json.Writer {
   json.object().put("study", @study).put("trees", trees).put("start", start).put("minutes", minutes)
 }
@@ -1054,7 +1051,7 @@ fn path_of(zone: Reply) -> Text { "/quiet-zones/{zone.text_at("id")}" }
 
 test "anyone reads a zone, and zones are listed by start, a page at a time" {
   with_server(() => {
-    Grove { manager, birds, leaves, .. } = open_glade()
+    Station { manager, birds, leaves } = open_station(birds_need_quiet: false)
     dawn = birds.propose_dawn()
     expect dawn.status() == 201
     expect dawn.body.replace(dawn.text_at("id"), "ID").replace(birds.study, "BIRDS")
@@ -1075,7 +1072,7 @@ test "anyone reads a zone, and zones are listed by start, a page at a time" {
 
 test "a zone keeps its tree and its study, until its researcher or the manager removes it" {
   with_server(() => {
-    Grove { manager, birds, leaves, .. } = open_glade()
+    Station { manager, birds, leaves } = open_station(birds_need_quiet: false)
     expect Researcher { ..leaves, study: birds.study }.propose_dawn().status() == 403
     for client in [birds.client, manager] {
       dawn = birds.propose_dawn()
@@ -1100,7 +1097,7 @@ test "a zone keeps its tree and its study, until its researcher or the manager r
 
 test "a proposal that's wrong is refused with its field, and so is an unconfirmed study's" {
   with_server(() => {
-    Grove { birds, .. } = open_glade()
+    Station { birds, .. } = open_station(birds_need_quiet: false)
     good = birds.zone(["nest", "fig"], in_2040("03-01T09:00"), 120).put("days", 2).finish()
     for (field, right, wrong) in [
       ("study", birds.study[..], "nothing"),
@@ -1126,7 +1123,7 @@ test "a proposal that's wrong is refused with its field, and so is an unconfirme
 
 test "a zone is proposed only if some of its quiet comes after the present minute" {
   with_server(() => {
-    Grove { birds, .. } = open_glade()
+    Station { birds, .. } = open_station(birds_need_quiet: false)
     expect refusal(birds.propose_zone(["nest"], "2020-03-01T09:00:00Z", 120, days: 3))
       == "409 is_over"
     wait(day)
@@ -1149,7 +1146,8 @@ test "a zone is proposed and confirmed before the crane is recorded" {
 
 test "a study has at most 100 zones, counting those that are over" {
   with_server(() => {
-    Grove { birds, frogs, .. } = open_glade()
+    Station { manager, birds, .. } = open_station(birds_need_quiet: false)
+    frogs = add_frogs(manager, needs_quiet: false)
     over = birds.propose_zone(["nest"], tomorrow("08:00"), 1)
     wait(day)
     for _ in 0..99 { expect birds.propose_dawn().status() == 201 }
@@ -1171,16 +1169,19 @@ fn visits_in(reply: Reply) -> List<(Text, Text)> {
 
 test "a zone shows the other studies' visits that disturb it, earliest first, and afresh" {
   with_server(() => {
-    Grove { birds, frogs, leaves, .. } = open_glade()
+    Station { manager, birds, leaves } = open_station(birds_need_quiet: false)
+    frogs = add_frogs(manager, needs_quiet: false)
+    add_inga(manager)
+    add_drilling(manager)
     swings_over = frogs.book_at("watch", ["palm"], in_2040("03-03T10:59"))
     lingers = leaves.book_at("drill", ["palm"], in_2040("03-02T04:01"))  // Its swing doesn't.
     expect leaves.book_at("drill", ["palm"], in_2040("03-01T04:00")).status() == 201
     expect leaves.book_at("watch", ["oak"], in_2040("03-01T09:00")).status() == 201
     expect birds.book_at("watch", ["nest"], in_2040("03-01T10:00")).status() == 201
 
-    zone = birds.propose_zone(["palm", "nest", "fig"], in_2040("03-01T09:00"), 120, days: 3)
-    later = (swings_over.text_at("id"), Text("frogs fig nest palm"))
-    expect visits_in(zone) == [(lingers.text_at("id"), "leaves fig palm"), later]
+    zone = birds.propose_zone(["palm", "nest", "inga"], in_2040("03-01T09:00"), 120, days: 3)
+    later = (swings_over.text_at("id"), Text("frogs inga nest palm"))
+    expect visits_in(zone) == [(lingers.text_at("id"), "leaves inga palm"), later]
     expect zone.json_at("visits_in_the_way.0.study").replace(leaves.study, "ID")
       == `{"id":"ID","name":"leaves","researcher":"bo"}`
 
@@ -1199,7 +1200,7 @@ fn confirmed(manager: TestClient, take zone: Reply) -> Reply {
 
 test "a zone protects nothing until the manager confirms it, which takes a clear calendar" {
   with_server(() => {
-    Grove { manager, birds, leaves, .. } = open_glade()
+    Station { manager, birds, leaves } = open_station(birds_need_quiet: false)
     dawn = birds.propose_dawn()
     booked = leaves.book_at("watch", ["palm"], in_2040("03-02T10:00"))
     expect confirm(birds.client, dawn).status() == 403
@@ -1232,9 +1233,11 @@ test "a zone protects nothing until the manager confirms it, which takes a clear
 
 test "a search goes around each repeat, with a conflict for each cause" {
   with_server(() => {
-    Grove { manager, birds, leaves, .. } = open_glade()
+    Station { manager, birds, leaves } = open_station(birds_need_quiet: false)
+    add_inga(manager)
+    add_drilling(manager)
     _ = confirmed(manager, birds.propose_dawn())
-    found = leaves.search("drill", "fig", in_2040("03-01T00:00"), in_2040("03-05T00:00"))
+    found = leaves.search("drill", "inga", in_2040("03-01T00:00"), in_2040("03-05T00:00"))
     expect starts_in(found, "workable") == [
       "03-01T00:00 03-01T04:00",
       "03-01T11:00 03-02T04:00",
@@ -1249,7 +1252,8 @@ test "a search goes around each repeat, with a conflict for each cause" {
 
 test "a zone leaves the crane free, lets its own study in, and overlaps other zones" {
   with_server(() => {
-    Grove { manager, birds, frogs, leaves } = open_glade()
+    Station { manager, birds, leaves } = open_station(birds_need_quiet: false)
+    frogs = add_frogs(manager, needs_quiet: false)
     _ = confirmed(manager, birds.propose_dawn())
     expect leaves.book_at("watch", ["oak"], in_2040("03-01T09:00")).status() == 201
     expect birds.book_at("watch", ["nest"], in_2040("03-02T09:00")).status() == 201
@@ -1266,8 +1270,10 @@ test "a zone leaves the crane free, lets its own study in, and overlaps other zo
 
 test "a year of quiet outlasts a power failure, and ends on the minute" {
   with_server(() => {
-    Grove { manager, frogs, leaves, .. } = open_glade()
-    _ = confirmed(manager, frogs.propose_zone(["fig"], in_2040("01-01T00:00"), 527_040))
+    Station { manager, leaves, .. } = open_station(birds_need_quiet: false)
+    frogs = add_frogs(manager, needs_quiet: false)
+    add_inga(manager)
+    _ = confirmed(manager, frogs.propose_zone(["inga"], in_2040("01-01T00:00"), 527_040))
     power_loss()
     start([])
     expect leaves.book_at("watch", ["palm"], in_2040("12-31T23:59")).status() == 409
@@ -1284,8 +1290,10 @@ fn Researcher.drill_and_leave(self, tree: Str) -> Reply {
 
 test "a visit that's over is in the way while it lingers into quiet that's still to come" {
   with_server(() => {
-    Grove { manager, birds, leaves, .. } = open_glade()
-    drilled = leaves.drill_and_leave("fig")
+    Station { manager, birds, leaves } = open_station(birds_need_quiet: false)
+    add_inga(manager)
+    add_drilling(manager)
+    drilled = leaves.drill_and_leave("inga")
     for time in ["09:00", "13:00"] {
       zone = birds.propose_zone(["nest"], tomorrow(time), 1_440)
       expect visits_in(zone) == [(drilled.text_at("id"), "leaves nest")]
@@ -1299,7 +1307,7 @@ test "a visit that's over is in the way while it lingers into quiet that's still
 
 test "quiet that has passed rules out nothing, though its zone stays" {
   with_server(() => {
-    Grove { manager, birds, leaves, .. } = open_glade()
+    Station { manager, birds, leaves } = open_station(birds_need_quiet: false)
     over = birds.propose_zone(["nest"], tomorrow("08:00"), 61)
     _ = confirmed(manager, birds.propose_zone(["nest"], tomorrow("06:00"), 240))
     wait(day)
@@ -1319,7 +1327,7 @@ test "a correction can't make a visit disturb a zone, once that's confirmed and 
     ("/activities/watch", taking(:nothing, reach: 40), "work"),
   )
   with_server(() => {
-    Grove { manager, birds, leaves, .. } = open_glade()
+    Station { manager, birds, leaves } = open_station(birds_need_quiet: false)
     dawn = confirmed(manager, birds.propose_dawn())
     expect birds.propose_dawn().status() == 201
     booked = leaves.book_at("watch", ["oak"], in_2040("03-01T09:00"))
@@ -1343,8 +1351,10 @@ test "a correction can't make a visit disturb a zone, once that's confirmed and 
 
 test "a visit that's over holds up a correction that would make it linger into a zone" {
   with_server(() => {
-    Grove { manager, birds, leaves, .. } = open_glade()
-    drilled = leaves.drill_and_leave("fig")
+    Station { manager, birds, leaves } = open_station(birds_need_quiet: false)
+    add_inga(manager)
+    add_drilling(manager)
+    drilled = leaves.drill_and_leave("inga")
     _ = confirmed(manager, birds.propose_zone(["nest"], tomorrow("13:01"), 1_440))
     longer = taking(:nothing, reach: 25, lingers: 241)
     wait(238m)
@@ -1356,28 +1366,6 @@ test "a visit that's over holds up a correction that would make it linger into a
 }
 
 // ## Handing a visit over
-
-// Ann has both the birds and the moths. Only the birds need quiet.
-data Camp { manager: TestClient, birds: Researcher, moths: Researcher, leaves: Researcher }
-
-// The crane swings over the nest on its way to the palm, but not to the oak.
-fn open_camp() -> Camp {
-  manager = log_in("manager")
-  put_record(manager, "/crane", crane_parked_at(340))
-  put_record(manager, "/trees/nest", tree_at(0, is_set_aside: true))
-  put_record(manager, "/trees/palm", tree_at(60, distance: 35, cuttings: 20))
-  put_record(manager, "/trees/oak", tree_at(300, distance: 30))
-  put_record(manager, "/activities/watch", taking(:nothing, reach: 3))
-  put_record(manager, "/activities/cut", taking(:cuttings, reach: 10, lingers: 240))
-  put_record(manager, "/seasons/wet", season(in_2040("01-01T00:00"), in_2040("06-01T00:00")))
-  birds = add_study(manager, add_researcher(manager, "ann"), proposal("birds", needs_quiet: true))
-  Camp {
-    manager,
-    birds,
-    moths: add_study(manager, birds.client, proposal("moths")),
-    leaves: add_study(manager, add_researcher(manager, "bo"), proposal("leaves")),
-  }
-}
 
 // Books a visit on March 2, 2040.
 fn Researcher.watch(self, tree: Str, time: Str) -> Reply {
@@ -1399,7 +1387,8 @@ fn is_current(client: TestClient, visit: Reply) -> Bool {
 
 test "a researcher hands a visit between their own studies, and it takes the new one's quiet" {
   with_server(() => {
-    Camp { birds, moths, .. } = open_camp()
+    Station { manager, birds, .. } = open_station()
+    moths = add_moths(manager, birds)
     booked = moths.watch("nest", "12:00")
     handed = hand_over(moths.client, booked, birds.study)
     quiet = `"quiet_period":{"from":"2040-03-02T10:00:00.000Z","until":"2040-03-02T13:15:00.000Z"}`
@@ -1421,7 +1410,7 @@ test "a researcher hands a visit between their own studies, and it takes the new
 
 test "only the manager hands a visit between researchers, and then it's wholly the new study's" {
   with_server(() => {
-    Camp { manager, birds, leaves, .. } = open_camp()
+    Station { manager, birds, leaves } = open_station()
     booked = leaves.watch("oak", "12:00")
     for client in [leaves.client, birds.client] {
       expect refusal(hand_over(client, booked, birds.study)) == "403 not_yours"
@@ -1438,7 +1427,9 @@ test "only the manager hands a visit between researchers, and then it's wholly t
 
 test "a visit that's handed over keeps its cuttings, which count once" {
   with_server(() => {
-    Camp { manager, moths, leaves, .. } = open_camp()
+    Station { manager, birds, leaves } = open_station()
+    moths = add_moths(manager, birds)
+    put_record(manager, "/seasons/wet", season_in_2040())
     handed = hand_over(manager, moths.cut(["palm"], 20, in_2040("03-02T12:00")), leaves.study)
     expect handed.status() == 200
     expect handed.int_at("cuttings_per_tree") == 20 and handed.text_at("season") == "wet"
@@ -1453,7 +1444,8 @@ test "a visit that's handed over keeps its cuttings, which count once" {
 // Each request also has all the faults of those before it.
 test "a hand-over's refusals come in order, and leave the visit as it was" {
   with_server(() => {
-    Camp { manager, moths, leaves, .. } = open_camp()
+    Station { manager, birds, leaves } = open_station()
+    moths = add_moths(manager, birds)
     booked = moths.book("watch", "oak", "09:00")
     proposed = leaves.client.post("/studies", proposal("ants")).text_at("id")
     expect refusal(hand_over(manager, booked, proposed)) == "409 not_confirmed"
@@ -1483,7 +1475,8 @@ test "a hand-over's refusals come in order, and leave the visit as it was" {
 
 test "a hand-over takes a visit and a study that are on record, and nothing else" {
   with_server(() => {
-    Camp { manager, moths, leaves, .. } = open_camp()
+    Station { manager, birds, leaves } = open_station()
+    moths = add_moths(manager, birds)
     booked = moths.watch("oak", "12:00")
     expect manager.post("/visits/none/hand-over", naming(leaves.study)).status() == 404
     expect refusal(hand_over(manager, booked, "nobody")) == "400 unknown"
@@ -1499,7 +1492,8 @@ test "a hand-over takes a visit and a study that are on record, and nothing else
 
 test "a visit can be handed over until the minute that it begins" {
   with_server(() => {
-    Camp { manager, moths, leaves, .. } = open_camp()
+    Station { manager, birds, leaves } = open_station()
+    moths = add_moths(manager, birds)
     booked = leaves.book("watch", "oak", "09:01")
     wait(day)
     handed = hand_over(manager, booked, moths.study)
@@ -1526,7 +1520,8 @@ fn Researcher.fill_quota(self) -> Reply {
 test "a study that has 1,000 visits to come is handed no more" {
   set_time_limit(120s)
   with_server(() => {
-    Camp { manager, birds, moths, leaves } = open_camp()
+    Station { manager, birds, leaves } = open_station()
+    moths = add_moths(manager, birds)
     too_many = "The study has too many visits to come."
     first = leaves.fill_quota()
     booked = moths.watch("oak", "12:00")
@@ -1549,7 +1544,8 @@ test "a visit isn't handed over while it would disturb another of its old study'
   (tree, time, causes) =
     each(("palm", "09:00", ["swing"][..]), ("nest", "13:14", ["work", "swing"][..]))
   with_server(() => {
-    Camp { birds, moths, .. } = open_camp()
+    Station { manager, birds, .. } = open_station()
+    moths = add_moths(manager, birds)
     (quiet, booked) = (birds.watch("nest", "12:00"), birds.watch(tree, time))
     refused = hand_over(birds.client, booked, moths.study)
     expect conflict_message(refused) == "the visit can't be handed over"
@@ -1566,8 +1562,9 @@ test "a visit isn't handed over while it would disturb another of its old study'
 
 test "a visit isn't handed into quiet that another would disturb, even one that's over" {
   with_server(() => {
-    Camp { manager, birds, moths, leaves } = open_camp()
-    put_record(manager, "/activities/drill", taking(:nothing, reach: 25, lingers: 240))
+    Station { manager, birds, leaves } = open_station()
+    moths = add_moths(manager, birds)
+    add_drilling(manager)
     _ = leaves.drill_and_leave("oak")
     early = moths.book("watch", "oak", "15:00")
     expect conflicts_in(hand_over(manager, early, birds.study))
@@ -1581,7 +1578,8 @@ test "a visit isn't handed into quiet that another would disturb, even one that'
 
 test "a visit isn't handed over inside its old study's zone, if that's confirmed" {
   with_server(() => {
-    Camp { manager, moths, leaves, .. } = open_camp()
+    Station { manager, birds, leaves } = open_station()
+    moths = add_moths(manager, birds)
     (zone, booked) = (moths.propose_dawn(), moths.watch("palm", "10:00"))
     expect hand_over(manager, booked, leaves.study).status() == 200
     expect visits_in(confirm(manager, zone)) == [(booked.text_at("id"), "leaves nest")]
@@ -1598,26 +1596,6 @@ test "a visit isn't handed over inside its old study's zone, if that's confirmed
 
 // ## Names that only look the same
 
-data Plot { manager: TestClient, birds: Researcher, leaves: Researcher }
-
-// The wet season began yesterday. Only the birds need quiet.
-fn open_plot() -> Plot {
-  manager = log_in("manager")
-  put_record(manager, "/crane", crane_parked_at(340))
-  put_record(manager, "/trees/nest", tree_at(0, is_set_aside: true, cuttings: 20))
-  put_record(manager, "/trees/fig", tree_at(30, cuttings: 20))
-  put_record(manager, "/trees/palm", tree_at(60, distance: 35, cuttings: 20))
-  put_record(manager, "/trees/oak", tree_at(300, distance: 30, cuttings: 20))
-  put_record(manager, "/activities/watch", taking(:nothing, reach: 3))
-  put_record(manager, "/activities/cut", taking(:cuttings, reach: 10, lingers: 240))
-  put_record(manager, "/seasons/wet", season("2027-02-28T00:00:00Z", "2027-06-08T00:00:00Z"))
-  Plot {
-    manager,
-    birds: add_study(manager, add_researcher(manager, "ann"), proposal("birds", needs_quiet: true)),
-    leaves: add_study(manager, add_researcher(manager, "bo"), proposal("leaves")),
-  }
-}
-
 fn put_named(manager: TestClient, list: Str, name: Str, body: Str) -> Reply {
   manager.put("/{list}/{name.percent_encode()}", body)
 }
@@ -1629,7 +1607,7 @@ fn recorded_as(reply: Reply) -> Text {
 
 test "an invisible character or another kind of space doesn't make a new name" {
   with_server(() => {
-    Plot { manager, .. } = open_plot()
+    Station { manager, .. } = open_station()
     for name in ["ne\u{200b}st", "ne\u{ad}st", "ne\u{2060}st", "\u{feff}Nest"] {
       expect recorded_as(put_named(manager, "trees", name, tree_at(0))) == "nest"
     }
@@ -1645,7 +1623,7 @@ test "an invisible character or another kind of space doesn't make a new name" {
 
     watching = put_named(manager, "activities", "watch\u{200b}", taking(:nothing, reach: 3))
     expect recorded_as(watching) == "watch"
-    later = season(in_2040("01-01T00:00"), in_2040("06-01T00:00"))
+    later = season_in_2040()
     expect recorded_as(put_named(manager, "seasons", "wet\u{200b}", later)) == "wet"
   })
 }
@@ -1689,11 +1667,11 @@ fn keyed(client: TestClient, key: Str) -> TestClient { client.with_header("idemp
 
 test "a correction that's retried weeks later doesn't lift a tree's protection" {
   with_server(() => {
-    Plot { manager, leaves, .. } = open_plot()
-    (moved, ants) = (tree_at(31, cuttings: 20), proposal("ants"))
+    Station { manager, leaves, .. } = open_station()
+    (moved, ants) = (tree_at(31), proposal("ants"))
     corrected = keyed(manager, "k1").put("/trees/fig", moved)
     proposed = keyed(manager, "k2").post("/studies", ants)
-    put_record(manager, "/trees/fig", tree_at(31, is_set_aside: true, cuttings: 20))
+    put_record(manager, "/trees/fig", tree_at(31, is_set_aside: true))
 
     wait(25h)
     expect keyed(manager, "k1").put("/trees/fig", moved).body == corrected.body
@@ -1746,11 +1724,11 @@ fn send_each_kind_of_write(manager: TestClient, other_study: Str) -> List<Write>
     ("DELETE", zone, ""),
     ("DELETE", "/studies/{study}", ""),
     ("PUT", "/crane", crane_parked_at(0)),
-    ("PUT", "/trees/fig", tree_at(30, cuttings: 20)),  // This changes nothing.
+    ("PUT", "/trees/fig", tree_at(350)),  // This changes nothing.
     ("DELETE", "/trees/palm", ""),
     ("PUT", "/activities/prune", taking(:nothing, reach: 3)),
     ("POST", "/activities/prune/retire", ""),
-    ("PUT", "/seasons/dry", season(in_2040("01-01T00:00"), in_2040("06-01T00:00"))),
+    ("PUT", "/seasons/dry", season_in_2040()),
     ("DELETE", "/seasons/dry", ""),
     ("POST", "/researchers", `{"name":"cy","password":"cy password"}`),
     ("PUT", "/researchers/cy/password", `{"password":"another password"}`),
@@ -1765,7 +1743,7 @@ type HoursEarly = Int where 0 <= it < 30 * 24
 
 test "no kind of write is done again for 30 days" (early: HoursEarly, loses_power: Bool) {
   with_server(() => {
-    Plot { manager, leaves, .. } = open_plot()
+    Station { manager, leaves, .. } = open_station()
     sent = send_each_kind_of_write(manager, leaves.study)
     wait(30 * day - 1m - early * 1h)
     if loses_power {
@@ -1802,7 +1780,7 @@ fn set_password(client: TestClient, name: Str) -> Reply {
 
 test "a new manager shuts the old one out, and lets them back in" {
   with_server(() => {
-    Plot { manager, leaves, .. } = open_plot()
+    Station { manager, leaves, .. } = open_station()
     restart_with_manager("second")
     second = log_in("second")
     for client in [manager, second] {
@@ -1873,7 +1851,7 @@ fn Researcher.begin_watching(self) -> Reply {
 
 test "a mistaken visit is ended, which frees the crane and gives no cuttings back" {
   with_server(() => {
-    Plot { manager, birds, leaves } = open_plot()
+    Station { manager, birds, leaves } = open_station()
     booked = leaves.cut(["palm"], 20, tomorrow("09:01"), minutes: 10_080)
     expect refusal(end(birds.client, booked)) == "403 not_yours"
     expect refusal(end(manager, booked)) == "409 not_begun"
@@ -1908,7 +1886,7 @@ test "whenever a visit is ended, it keeps the minutes that have begun, and frees
   is_manager: Bool,
 ) {
   with_server(() => {
-    Plot { manager, birds, leaves } = open_plot()
+    Station { manager, birds, leaves } = open_station()
     booked = birds.book_at("watch", ["nest"], tomorrow("09:01"), minutes)
     wait(day + seconds * 1s)
     reply = end(if is_manager { manager } else { birds.client }, booked)
@@ -1929,7 +1907,7 @@ test "whenever a visit is ended, it keeps the minutes that have begun, and frees
 
 test "a visit is ended though its activity is retired, and a correction has left it clashing" {
   with_server(() => {
-    Plot { manager, birds, leaves } = open_plot()
+    Station { manager, birds, leaves } = open_station()
     expect leaves.book("watch", "oak", "08:00").status() == 201
     booked = birds.book("watch", "nest", "09:00")
     wait(day)
@@ -1945,11 +1923,11 @@ fn count_of(statuses: [Int], wanted: Int) -> Int { statuses.count(it => it == wa
 
 test "of three requests at once that all clash, exactly one is booked" {
   with_server(() => {
-    Station { ann, bo, .. } = open_station()
+    Station { birds, leaves, .. } = open_station()
     requests = [
-      (ann, "watch", "nest", "12:00"),
-      (bo, "fog", "fig", "11:00"),
-      (bo, "fog", "palm", "11:30"),
+      (birds, "watch", "nest", "12:00"),
+      (leaves, "fog", "fig", "11:00"),
+      (leaves, "fog", "palm", "11:30"),
     ]
     statuses = simulate(only: [], () => {
       tasks.map(
@@ -1959,15 +1937,16 @@ test "of three requests at once that all clash, exactly one is booked" {
     })
 
     expect count_of(statuses, 201) == 1 and count_of(statuses, 409) == 2
-    expect ann.client.get("/visits").int_at("items.size") == 1
+    expect birds.client.get("/visits").int_at("items.size") == 1
   })
 }
 
 test "three requests at once can't take more cuttings than the tree has" {
   with_server(() => {
-    Station { bo, .. } = open_station_with_seasons()
+    Station { manager, leaves, .. } = open_station()
+    ration_cuttings(manager)
     statuses = simulate(only: [], () => {
-      tasks.map_index(3, i => Int(bo.cut(["fig"], 2, tomorrow("0{i}:00")).status()))
+      tasks.map_index(3, i => Int(leaves.cut(["fig"], 2, tomorrow("0{i}:00")).status()))
     })
 
     expect count_of(statuses, 201) == 2 and count_of(statuses, 409) == 1
@@ -1976,10 +1955,10 @@ test "three requests at once can't take more cuttings than the tree has" {
 
 test "a tree isn't both set aside and booked for sampling, when the two race" {
   with_server(() => {
-    Station { manager, bo, .. } = open_station()
+    Station { manager, leaves, .. } = open_station()
     statuses = simulate(only: [], () => tasks.map_index(2, i => {
       reply = if i == 0 {
-        bo.book("fog", "fig", "12:00")
+        leaves.book("fog", "fig", "12:00")
       } else {
         manager.put("/trees/fig", tree_at(350, is_set_aside: true))
       }
@@ -1993,9 +1972,9 @@ test "a tree isn't both set aside and booked for sampling, when the two race" {
 
 test "a booking that races its activity's retirement is either refused or listed" {
   with_server(() => {
-    Station { manager, bo, .. } = open_station()
+    Station { manager, leaves, .. } = open_station()
     replies = simulate(only: [], () => tasks.map_index(2, i => {
-      if i == 0 { bo.book("fog", "fig", "12:00") } else { retire(manager, "fog") }
+      if i == 0 { leaves.book("fog", "fig", "12:00") } else { retire(manager, "fog") }
     }))
 
     (booking, listed) = (replies[0], replies[1].json_at("visits_to_come"))
@@ -2009,9 +1988,9 @@ test "a booking that races its activity's retirement is either refused or listed
 
 test "a tree isn't both removed and booked, when the two race" {
   with_server(() => {
-    Station { manager, bo, .. } = open_station()
+    Station { manager, leaves, .. } = open_station()
     statuses = simulate(only: [], () => tasks.map_index(2, i => {
-      reply = if i == 0 { bo.book("fog", "fig", "12:00") } else { manager.delete("/trees/fig") }
+      reply = if i == 0 { leaves.book("fog", "fig", "12:00") } else { manager.delete("/trees/fig") }
       Int(reply.status())
     }))
 
@@ -2021,7 +2000,7 @@ test "a tree isn't both removed and booked, when the two race" {
 
 test "a zone isn't both confirmed and disturbed, when the manager races a booking" {
   with_server(() => {
-    Grove { manager, birds, leaves, .. } = open_glade()
+    Station { manager, birds, leaves } = open_station(birds_need_quiet: false)
     zone = birds.propose_zone(["nest"], tomorrow("12:00"), 60)
     statuses = simulate(only: [], () => tasks.map_index(2, i => {
       reply = if i == 0 { leaves.book("watch", "palm", "12:00") } else { confirm(manager, zone) }
@@ -2034,7 +2013,7 @@ test "a zone isn't both confirmed and disturbed, when the manager races a bookin
 
 test "a zone isn't both confirmed and moved into a visit's way, when the two race" {
   with_server(() => {
-    Grove { manager, birds, leaves, .. } = open_glade()
+    Station { manager, birds, leaves } = open_station(birds_need_quiet: false)
     zone = birds.propose_zone(["nest"], tomorrow("12:00"), 60)
     expect leaves.book("watch", "oak", "12:00").status() == 201
     statuses = simulate(only: [], () => tasks.map_index(2, i => {
@@ -2048,7 +2027,8 @@ test "a zone isn't both confirmed and moved into a visit's way, when the two rac
 
 test "a visit isn't both handed into quiet and disturbed, when the two race" {
   with_server(() => {
-    Camp { birds, moths, leaves, .. } = open_camp()
+    Station { manager, birds, leaves } = open_station()
+    moths = add_moths(manager, birds)
     booked = moths.book("watch", "nest", "12:00")
     statuses = simulate(only: [], () => tasks.map_index(2, i => {
       reply = if i == 0 {
@@ -2066,7 +2046,9 @@ test "a visit isn't both handed into quiet and disturbed, when the two race" {
 
 test "nobody takes a visit's time or its cuttings while it's handed over" {
   with_server(() => {
-    Camp { manager, birds, moths, leaves } = open_camp()
+    Station { manager, birds, leaves } = open_station()
+    moths = add_moths(manager, birds)
+    put_record(manager, "/seasons/wet", season_in_2040())
     booked = moths.cut(["palm"], 20, in_2040("03-02T12:00"))
     statuses = simulate(only: [], () => tasks.map_index(3, i => {
       reply = match i {
@@ -2084,7 +2066,9 @@ test "nobody takes a visit's time or its cuttings while it's handed over" {
 
 test "whatever fails, a visit is with one study or the other, and an acknowledged hand-over is kept" {
   with_server(() => {
-    Camp { manager, moths, leaves, .. } = open_camp()
+    Station { manager, birds, leaves } = open_station()
+    moths = add_moths(manager, birds)
+    put_record(manager, "/seasons/wet", season_in_2040())
     booked = moths.cut(["palm"], 20, in_2040("03-02T12:00"))
     reply = simulate(() => hand_over(manager, booked, leaves.study))
     saved = manager.get("/visits").json_at("items")
@@ -2095,7 +2079,7 @@ test "whatever fails, a visit is with one study or the other, and an acknowledge
 
 test "a visit is ended once, and its time goes to one study at most, when they all race" {
   with_server(() => {
-    Plot { manager, birds, leaves } = open_plot()
+    Station { manager, birds, leaves } = open_station()
     booked = leaves.cut(["palm"], 20, tomorrow("09:01"), minutes: 10_080)
     wait(day + 3h)
     replies = simulate(only: [], () => tasks.map_index(4, i => match i {
@@ -2114,7 +2098,7 @@ test "a visit is ended once, and its time goes to one study at most, when they a
 
 test "whatever fails, an acknowledged ending is kept" {
   with_server(() => {
-    Plot { manager, leaves, .. } = open_plot()
+    Station { manager, leaves, .. } = open_station()
     booked = leaves.cut(["palm"], 20, tomorrow("09:01"), minutes: 10_080)
     wait(day + 3h)
     reply = simulate(() => end(manager, booked))
@@ -2128,18 +2112,19 @@ fn cut_with_key(who: Researcher, i: Int) -> Reply {
 
 test "whatever fails, an acknowledged visit is kept and a retry doesn't book it twice" {
   with_server(() => {
-    Station { bo, .. } = open_station_with_seasons()
-    replies = simulate(() => tasks.map_index(2, i => cut_with_key(bo, i)))
-    saved = bo.client.get("/visits")
+    Station { manager, leaves, .. } = open_station()
+    ration_cuttings(manager)
+    replies = simulate(() => tasks.map_index(2, i => cut_with_key(leaves, i)))
+    saved = leaves.client.get("/visits")
     for reply in replies {
       if reply.end is :status(201) { expect saved.contains(reply.text_at("id")) }
     }
 
-    for i in 0..2 { expect cut_with_key(bo, i).status() == 201 }
+    for i in 0..2 { expect cut_with_key(leaves, i).status() == 201 }
     power_loss()
     start([])
-    expect bo.client.get("/visits").int_at("items.size") == 2
-    expect conflicts_in(bo.cut(["fig"], 2, tomorrow("08:00"))) == ["too_many_cuttings fig"]
+    expect leaves.client.get("/visits").int_at("items.size") == 2
+    expect conflicts_in(leaves.cut(["fig"], 2, tomorrow("08:00"))) == ["too_many_cuttings fig"]
   })
 }
 
