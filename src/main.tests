@@ -4,73 +4,27 @@ import json
 import tasks
 import time
 import server/access_test { Customer }
+import server/members
 import server/request_search
+import server/saved_state
 import server/scenarios {
   Reply, TestClient, anonymous, as_user, day, power_loss, start, stored_rows, wait,
 }
-import ./geometry { Position }
-import ./state { Takes, Tree }
+import /src/geometry { Position }
+import /src/state { database, Tree }
+import ./scenes/helpers/bodies {
+  crane_parked_at, in_2040, naming, proposal, season, season_in_2040, taking, tomorrow, tree_at,
+}
+import ./scenes/helpers/replies {
+  conflict_message, conflicts_in, ids_of, refusal, starts_in, studies_in, visits_in, without_added,
+}
+import ./scenes/helpers/station {
+  add_drilling, add_frogs, add_inga, add_moths, add_researcher, add_study, cancel, confirm,
+  confirmed, end, hand_over, is_current, keyed, log_in, manager_settings, open_station, path_of,
+  put_record, ration_cuttings, Researcher, retire, Station, try_to_log_in, with_server,
+}
 
 with scenarios
-
-const manager_settings: List<Text> = ["MANAGER_NAME=manager", "MANAGER_PASSWORD=manager password"]
-
-fn with_server(scene: fn()) { scenarios.run(main, settings: manager_settings, scene) }
-
-// Everyone's password is their name and then " password".
-fn try_to_log_in(name: Str) -> Reply {
-  anonymous().post("/login", "name={name}&password={name}+password", :form)
-}
-
-fn log_in(name: Str) -> TestClient { as_user(name).with_login(try_to_log_in(name)) }
-
-fn add_researcher(manager: TestClient, name: Str) -> TestClient {
-  account = json.object().put("name", name).put("password", "{name} password").finish()
-  expect manager.post("/researchers", account).status() == 201
-  log_in(name)
-}
-
-// ## The bodies of requests
-
-fn crane_parked_at(bearing: Int) -> Text {
-  json.object()
-    .put("parking_bearing", bearing)
-    .put("swing_reach", 2)
-    .put("swing_linger_minutes", 10)
-    .finish()
-}
-
-fn tree_at(
-  bearing: Int,
-  distance: Int = 40,
-  is_set_aside: Bool = false,
-  cuttings: Int = 20,
-) -> Text {
-  json.object()
-    .put("bearing", bearing)
-    .put("distance", distance)
-    .put("set_aside", is_set_aside)
-    .put("cuttings_per_season", cuttings)
-    .finish()
-}
-
-// An activity.
-fn taking(takes: Takes, reach: Int, lingers: Int = 0) -> Text {
-  json.object().put("takes", takes.name).put("reach", reach).put("linger_minutes", lingers).finish()
-}
-
-fn season(from: Str, until: Str) -> Text {
-  json.object().put("from", from).put("until", until).finish()
-}
-
-fn season_in_2040() -> Text { season(in_2040("01-01T00:00"), in_2040("06-01T00:00")) }
-
-// A study. If it needs quiet, that's two hours before each visit and 15 minutes after.
-fn proposal(name: Str, needs_quiet: Bool = false) -> Text {
-  study = json.object().put("name", name)
-  if not needs_quiet { return study.finish() }
-  study.object("quiet", json.object().put("before_minutes", 120).put("after_minutes", 15)).finish()
-}
 
 // ## Accounts
 
@@ -101,9 +55,6 @@ test "a researcher changes their password, is shut out, and is let back in" {
 }
 
 // ## The station's records
-
-// The record that a PUT has added, as a list should show it.
-fn without_added(reply: Reply) -> Text { reply.body.replace(`,"added":true`, "") }
 
 test "the manager records a tree's position" {
   with_server(() => {
@@ -220,102 +171,6 @@ test "only its researcher or the manager withdraws a study" {
 }
 
 // ## Booking
-
-data Researcher { client: TestClient, study: Text }
-
-// Ann watches birds, and Bo studies leaves.
-data Station { manager: TestClient, birds: Researcher, leaves: Researcher }
-
-fn put_record(manager: TestClient, path: Str, body: Str) {
-  expect manager.put(path, body).status() == 200
-}
-
-// The client proposes a study, and the manager confirms it.
-fn add_study(manager: TestClient, client: TestClient, proposed: Str) -> Researcher {
-  study = client.post("/studies", proposed).text_at("id")
-  expect manager.post("/studies/{study}/confirm", "").status() == 200
-  Researcher { client, study }
-}
-
-// The crane parks just west of north. Going east, it swings over the fig, the nest and then the
-// palm. The oak is the other way. Fogging the fig reaches the nest, which is set aside. The wet
-// season began yesterday, and lasts 100 days.
-fn open_station(birds_need_quiet: Bool = true) -> Station {
-  manager = log_in("manager")
-  put_record(manager, "/crane", crane_parked_at(340))
-  put_record(manager, "/trees/fig", tree_at(350))
-  put_record(manager, "/trees/nest", tree_at(0, is_set_aside: true))
-  put_record(manager, "/trees/palm", tree_at(60, distance: 35))
-  put_record(manager, "/trees/oak", tree_at(300, distance: 30))
-  put_record(manager, "/activities/watch", taking(:nothing, reach: 3))
-  put_record(manager, "/activities/fog", taking(:samples, reach: 10, lingers: 240))
-  put_record(manager, "/activities/cut", taking(:cuttings, reach: 10, lingers: 240))
-  put_record(manager, "/seasons/wet", season("2027-02-28T00:00:00Z", "2027-06-08T00:00:00Z"))
-  Station {
-    manager,
-    birds: add_study(manager, add_researcher(manager, "ann"), proposal("birds", birds_need_quiet)),
-    leaves: add_study(manager, add_researcher(manager, "bo"), proposal("leaves")),
-  }
-}
-
-// This is a third researcher's study.
-fn add_frogs(manager: TestClient, needs_quiet: Bool) -> Researcher {
-  add_study(manager, add_researcher(manager, "cy"), proposal("frogs", needs_quiet))
-}
-
-// This is a second study of the same researcher's, and needs no quiet.
-fn add_moths(manager: TestClient, owner: Researcher) -> Researcher {
-  add_study(manager, owner.client, proposal("moths"))
-}
-
-// The inga is between the nest and the palm.
-fn add_inga(manager: TestClient) { put_record(manager, "/trees/inga", tree_at(30)) }
-
-// From the inga, drilling reaches the nest and the palm.
-fn add_drilling(manager: TestClient) {
-  put_record(manager, "/activities/drill", taking(:nothing, reach: 25, lingers: 240))
-}
-
-// A time on the day after the clock starts.
-fn tomorrow(time: Str) -> Text { "2027-03-02T{time}:00.000Z" }
-
-fn Researcher.trip(self, activity: Str, trees: List<Text>, minutes: Int = 60) -> json.Writer {
-  json.object()
-    .put("study", @study)
-    .put("activity", activity)
-    .put("trees", trees)
-    .put("minutes", minutes)
-}
-
-fn Researcher.book_at(
-  self,
-  activity: Str,
-  trees: List<Text>,
-  start: Str,
-  minutes: Int = 60,
-) -> Reply {
-  @client.post("/visits", @trip(activity, trees, minutes).put("start", start).finish())
-}
-
-fn Researcher.book(self, activity: Str, tree: Str, time: Str) -> Reply {
-  @book_at(activity, [tree], tomorrow(time))
-}
-
-// Each conflict in a few words, such as "would_disturb work nest of birds".
-fn conflicts_in(reply: Reply) -> List<Text> {
-  json.parse(reply.body).at("conflicts").items().map(it => {
-    words = [it.at("reason").opt_text(), it.at("cause").opt_text()].filter_map(word => word)
-    trees = it.at("trees").decode<List<Text>>()
-    study = it.at("study").at("name").opt_text().map(name => " of {name}") else ""
-    "{(words + trees).join(" ")}{study}"
-  })
-}
-
-// The message of a refusal that has status 409.
-fn conflict_message(reply: Reply) -> Text {
-  expect reply.status() == 409
-  reply.text_at("message")
-}
 
 test "a booked visit shows its quiet period, and the calendar is in order" {
   with_server(() => {
@@ -445,10 +300,6 @@ test "what an activity takes can change only while no visit has it" {
 
 // ## Canceling
 
-fn cancel(client: TestClient, booked: Reply) -> Reply {
-  client.delete("/visits/{booked.text_at("id")}")
-}
-
 test "its researcher or the manager cancels a visit, which frees its quiet period" {
   with_server(() => {
     Station { manager, birds, leaves } = open_station()
@@ -476,18 +327,6 @@ test "a visit that has begun can't be canceled, and what it disturbed still coun
 }
 
 // ## Workable times
-
-fn Researcher.search(self, activity: Str, tree: Str, from: Str, until: Str) -> Reply {
-  asked = @trip(activity, [tree]).put("from", from).put("until", until)
-  @client.post("/workable-times", asked.finish())
-}
-
-// Each run of starts in this list, such as "03-01T11:00 03-02T04:00".
-fn starts_in(reply: Reply, list: Str) -> List<Text> {
-  json.parse(reply.body).at(list).items().map(it => {
-    "{it.at("first_start").text()[5..16]} {it.at("last_start").text()[5..16]}"
-  })
-}
 
 test "a search gives the starts that work, and what rules out the rest" {
   with_server(() => {
@@ -702,20 +541,6 @@ test "the manager records seasons that don't overlap" {
   })
 }
 
-// The fig and the palm allow only five cuttings a season. The wet season ends at noon tomorrow, and
-// a dry one runs from 14:00 to 20:00.
-fn ration_cuttings(manager: TestClient) {
-  put_record(manager, "/trees/fig", tree_at(350, cuttings: 5))
-  put_record(manager, "/trees/palm", tree_at(60, distance: 35, cuttings: 5))
-  put_record(manager, "/seasons/wet", season(tomorrow("00:00"), tomorrow("12:00")))
-  put_record(manager, "/seasons/dry", season(tomorrow("14:00"), tomorrow("20:00")))
-}
-
-fn Researcher.cut(self, trees: List<Text>, cuttings: Int, start: Str, minutes: Int = 60) -> Reply {
-  visit = @trip("cut", trees, minutes).put("cuttings_per_tree", cuttings).put("start", start)
-  @client.post("/visits", visit.finish())
-}
-
 test "all studies share a tree's count, which starts again each season" {
   with_server(() => {
     Station { manager, birds, leaves } = open_station()
@@ -794,18 +619,6 @@ test "a season that's over can't be reopened with more cuttings than a tree now 
 }
 
 // ## Retiring an activity
-
-// Takes a time such as "03-02T12:00".
-fn in_2040(time: Str) -> Text { "2040-{time}:00Z" }
-
-fn retire(client: TestClient, activity: Str) -> Reply {
-  client.post("/activities/{activity}/retire", "")
-}
-
-fn ids_of(booked: [Reply]) -> Text { json.encode(booked.map(it => it.text_at("id"))) }
-
-// Such as "409 retired".
-fn refusal(reply: Reply) -> Text { "{reply.status()} {reply.text_at("error")}" }
 
 test "the manager retires an activity, and is told of its visits to come" {
   with_server(() => {
@@ -946,14 +759,6 @@ test "a tree can be removed once its visit is canceled, but never once it's made
 
 // ## The studies in the way
 
-// Each in a few words, such as "birds 2 fig nest".
-fn studies_in(reply: Reply) -> List<Text> {
-  json.parse(reply.body).at("studies_in_the_way").items().map(it => {
-    head: List<Text> = [it.at("name").text(), "{it.at("conflict_count").int()}"]
-    (head + it.at("trees").decode<List<Text>>()).join(" ")
-  })
-}
-
 test "a busy study doesn't hide another" {
   set_time_limit(120s)
   with_server(() => {
@@ -1028,26 +833,6 @@ test "studies and their trees are in the order of the list of trees, and namesak
 }
 
 // ## Quiet zones
-
-fn Researcher.zone(self, trees: List<Text>, start: Str, minutes: Int) -> json.Writer {
-  json.object().put("study", @study).put("trees", trees).put("start", start).put("minutes", minutes)
-}
-
-fn Researcher.propose_zone(
-  self,
-  trees: List<Text>,
-  start: Str,
-  minutes: Int,
-  days: Int = 1,
-) -> Reply {
-  @client.post("/quiet-zones", @zone(trees, start, minutes).put("days", days).finish())
-}
-
-fn Researcher.propose_dawn(self) -> Reply {
-  @propose_zone(["nest"], in_2040("03-01T09:00"), 120, days: 3)
-}
-
-fn path_of(zone: Reply) -> Text { "/quiet-zones/{zone.text_at("id")}" }
 
 test "anyone reads a zone, and zones are listed by start, a page at a time" {
   with_server(() => {
@@ -1159,14 +944,6 @@ test "a study has at most 100 zones, counting those that are over" {
   })
 }
 
-// Each as its visit's id and a few words, such as "leaves fig nest".
-fn visits_in(reply: Reply) -> List<(Text, Text)> {
-  json.parse(reply.body).at("visits_in_the_way").items().map(it => {
-    trees = it.at("trees").decode<List<Text>>()
-    (it.at("visit").text(), "{it.at("study").at("name").text()} {trees.join(" ")}")
-  })
-}
-
 test "a zone shows the other studies' visits that disturb it, earliest first, and afresh" {
   with_server(() => {
     Station { manager, birds, leaves } = open_station(birds_need_quiet: false)
@@ -1189,13 +966,6 @@ test "a zone shows the other studies' visits that disturb it, earliest first, an
     expect visits_in(frogs.client.get(path_of(zone))) == [later]
     expect not frogs.client.get("/quiet-zones").contains("visits_in_the_way")
   })
-}
-
-fn confirm(client: TestClient, zone: Reply) -> Reply { client.post("{path_of(zone)}/confirm", "") }
-
-fn confirmed(manager: TestClient, take zone: Reply) -> Reply {
-  expect confirm(manager, zone).status() == 200
-  zone
 }
 
 test "a zone protects nothing until the manager confirms it, which takes a clear calendar" {
@@ -1279,13 +1049,6 @@ test "a year of quiet outlasts a power failure, and ends on the minute" {
     expect leaves.book_at("watch", ["palm"], in_2040("12-31T23:59")).status() == 409
     expect leaves.book_at("watch", ["palm"], "2041-01-01T00:00:00Z").status() == 201
   })
-}
-
-// Drills for one minute at 09:00 tomorrow, and waits until 09:02.
-fn Researcher.drill_and_leave(self, tree: Str) -> Reply {
-  booked = @book_at("drill", [tree], tomorrow("09:00"), minutes: 1)
-  wait(day + 2m)
-  booked
 }
 
 test "a visit that's over is in the way while it lingers into quiet that's still to come" {
@@ -1372,17 +1135,6 @@ fn Researcher.watch(self, tree: Str, time: Str) -> Reply {
   booked = @book_at("watch", [tree], in_2040("03-02T{time}"))
   expect booked.status() == 201
   booked
-}
-
-fn naming(study: Str) -> Text { json.object().put("study", study).finish() }
-
-fn hand_over(client: TestClient, booked: Reply, study: Str) -> Reply {
-  client.post("/visits/{booked.text_at("id")}/hand-over", naming(study))
-}
-
-// Whether the visit is now just as this reply showed it.
-fn is_current(client: TestClient, visit: Reply) -> Bool {
-  client.get("/visits/{visit.text_at("id")}").body == visit.body
 }
 
 test "a researcher hands a visit between their own studies, and it takes the new one's quiet" {
@@ -1663,8 +1415,6 @@ test "twins that are already saved stay, and each is corrected by its exact name
 
 // ## Late retries
 
-fn keyed(client: TestClient, key: Str) -> TestClient { client.with_header("idempotency-key", key) }
-
 test "a correction that's retried weeks later doesn't lift a tree's protection" {
   with_server(() => {
     Station { manager, leaves, .. } = open_station()
@@ -1835,19 +1585,6 @@ test "only a later manager shuts a manager out or sets their password" {
 }
 
 // ## Ending a visit
-
-fn end(client: TestClient, booked: Reply) -> Reply {
-  client.post("/visits/{booked.text_at("id")}/end", "")
-}
-
-// Books the first hour that's free on the clock's first day, and waits until it has begun.
-fn Researcher.begin_watching(self) -> Reply {
-  found = @search("watch", "fig", "2027-03-01T09:00:00Z", tomorrow("00:00"))
-  start = found.text_at("workable.0.first_start")
-  booked = @book_at("watch", ["fig"], start)
-  wait((time.parse(start) else panic("it's a time")) - Clock.now() + 1ms)
-  booked
-}
 
 test "a mistaken visit is ended, which frees the crane and gives no cuttings back" {
   with_server(() => {
