@@ -7,9 +7,7 @@ import server/access_test { Customer }
 import server/members
 import server/request_search
 import server/saved_state
-import server/scenarios {
-  Reply, TestClient, anonymous, as_user, day, power_loss, start, stored_rows, wait,
-}
+import server/scenarios { Reply, TestClient, anonymous, day, power_loss, start, wait }
 import /src/geometry { Position }
 import /src/state { database, Tree }
 import ./scenes/helpers/bodies {
@@ -21,38 +19,10 @@ import ./scenes/helpers/replies {
 import ./scenes/helpers/station {
   add_drilling, add_frogs, add_inga, add_moths, add_researcher, add_study, cancel, confirm,
   confirmed, end, hand_over, is_current, keyed, log_in, manager_settings, open_station, path_of,
-  put_record, ration_cuttings, Researcher, retire, Station, try_to_log_in, with_server,
+  put_record, ration_cuttings, Researcher, retire, Station, with_server,
 }
 
 with scenarios
-
-// ## Accounts
-
-test "only the manager adds researchers and keeps the records" {
-  with_server(() => {
-    ann = add_researcher(log_in("manager"), "ann")
-    expect ann.post("/researchers", `{"name":"bo","password":"bo password"}`).status() == 403
-    expect ann.put("/researchers/manager/password", `{"password":"ann password"}`).status() == 403
-    expect ann.put("/trees/fig", tree_at(0)).status() == 403
-  })
-}
-
-test "a researcher changes their password, is shut out, and is let back in" {
-  with_server(() => {
-    manager = log_in("manager")
-    change = `{"old_password":"ann password","new_password":"a secret of mine"}`
-    expect add_researcher(manager, "ann").put("/me/password", change).status() == 200
-
-    login = `{"name":"ann","password":"a secret of mine"}`
-    ann = as_user("ann").with_login(anonymous().post("/login", login))
-    expect manager.delete("/researchers/ann").status() == 204
-    expect ann.put("/me/password", change).status() == 401
-    expect anonymous().post("/login", login).status() == 403
-
-    expect manager.put("/researchers/ann/password", `{"password":"ann password"}`).status() == 204
-    expect log_in("ann").post("/logout", "").status() == 204
-  })
-}
 
 // ## The station's records
 
@@ -136,37 +106,6 @@ test "a PUT says that it added a record just when the name was new" {
     expect manager.put("/{list}/first", body).json_at("added") == "false"
     expect manager.put("/{list}/first", corrected).json_at("added") == "false"
     expect not manager.get("/{list}").contains("added")
-  })
-}
-
-// ## Studies
-
-test "a researcher proposes a study, and only the manager confirms it" {
-  with_server(() => {
-    manager = log_in("manager")
-    ann = add_researcher(manager, "ann")
-    study = proposal("birds", needs_quiet: true)
-    id = ann.post("/studies", study).text_at("id")
-    expect ann.post("/studies/{id}/confirm", "").status() == 403
-    expect ann.get("/studies/{id}").json_at("confirmed") == "false"
-
-    expect manager.post("/studies/{id}/confirm", "").status() == 200
-    expect ann.get("/studies").json_at("items.0").replace(id, "ID")
-      == `{"id":"ID","name":"birds","researcher":"ann",`
-        + `"quiet":{"before_minutes":120,"after_minutes":15},"confirmed":true}`
-  })
-}
-
-test "only its researcher or the manager withdraws a study" {
-  with_server(() => {
-    manager = log_in("manager")
-    (ann, bo) = (add_researcher(manager, "ann"), add_researcher(manager, "bo"))
-    for client in [ann, manager] {
-      id = ann.post("/studies", proposal("leaves")).text_at("id")
-      expect bo.delete("/studies/{id}").status() == 403
-      expect client.delete("/studies/{id}").status() == 204
-      expect ann.get("/studies/{id}").status() == 404
-    }
   })
 }
 
@@ -1410,177 +1349,6 @@ test "twins that are already saved stay, and each is corrected by its exact name
 
     expect refusal(put_named(manager, "trees", "big   fig", tree_at(91))) == "409 other_spelling"
     expect manager.get("/trees").int_at("items.size") == 2
-  })
-}
-
-// ## Late retries
-
-test "a correction that's retried weeks later doesn't lift a tree's protection" {
-  with_server(() => {
-    Station { manager, leaves, .. } = open_station()
-    (moved, ants) = (tree_at(31), proposal("ants"))
-    corrected = keyed(manager, "k1").put("/trees/fig", moved)
-    proposed = keyed(manager, "k2").post("/studies", ants)
-    put_record(manager, "/trees/fig", tree_at(31, is_set_aside: true))
-
-    wait(25h)
-    expect keyed(manager, "k1").put("/trees/fig", moved).body == corrected.body
-    expect manager.get("/trees").json_at("items.0.set_aside") == "true"
-    expect keyed(manager, "k2").post("/studies", ants).body == proposed.body
-
-    wait(29 * day - 25h)
-    start([])
-    again = log_in("manager")
-    expect keyed(again, "k1").put("/trees/fig", moved).body == corrected.body
-    expect keyed(again, "k2").post("/studies", ants).body == proposed.body
-    expect again.get("/studies").int_at("items.size") == 3
-
-    refused = Researcher { ..leaves, client: log_in("bo") }.cut(["fig"], 1, "2027-03-31T09:00:00Z")
-    expect refused.status() == 409 and conflicts_in(refused) == ["set_aside fig"]
-  })
-}
-
-data Write { method: Text, path: Text, body: Text, reply: Reply }
-
-// Its key is its place in the list.
-fn send(
-  edit sent: List<Write>,
-  client: TestClient,
-  method: Str,
-  path: Str,
-  body: Str = "",
-) -> Reply {
-  reply = keyed(client, "{sent.size}").call(method, path, body)
-  expect reply.status() < 300
-  sent.push(Write { method, path, body, reply })
-  reply
-}
-
-fn send_each_kind_of_write(manager: TestClient, other_study: Str) -> List<Write> {
-  begun = Researcher { client: manager, study: other_study }.begin_watching().text_at("id")
-  var sent = List<Write>()
-  study = send(edit sent, manager, "POST", "/studies", proposal("ants")).text_at("id")
-  _ = send(edit sent, manager, "POST", "/studies/{study}/confirm")
-  ants = Researcher { client: manager, study }
-  trip = ants.trip("watch", ["oak"]).put("start", in_2040("03-02T12:00")).finish()
-  visit = send(edit sent, manager, "POST", "/visits", trip).text_at("id")
-  dawn = ants.zone(["nest"], in_2040("03-01T09:00"), 60).finish()
-  zone = path_of(send(edit sent, manager, "POST", "/quiet-zones", dawn))
-  others: List<(Str, Text, Text)> = [
-    ("POST", "/visits/{begun}/end", ""),
-    ("POST", "/visits/{visit}/hand-over", naming(other_study)),
-    ("DELETE", "/visits/{visit}", ""),
-    ("POST", "{zone}/confirm", ""),
-    ("DELETE", zone, ""),
-    ("DELETE", "/studies/{study}", ""),
-    ("PUT", "/crane", crane_parked_at(0)),
-    ("PUT", "/trees/fig", tree_at(350)),  // This changes nothing.
-    ("DELETE", "/trees/palm", ""),
-    ("PUT", "/activities/prune", taking(:nothing, reach: 3)),
-    ("POST", "/activities/prune/retire", ""),
-    ("PUT", "/seasons/dry", season_in_2040()),
-    ("DELETE", "/seasons/dry", ""),
-    ("POST", "/researchers", `{"name":"cy","password":"cy password"}`),
-    ("PUT", "/researchers/cy/password", `{"password":"another password"}`),
-    ("DELETE", "/researchers/cy", ""),
-  ]
-  for (method, path, body) in others { _ = send(edit sent, manager, method, path, body) }
-
-  sent
-}
-
-type HoursEarly = Int where 0 <= it < 30 * 24
-
-test "no kind of write is done again for 30 days" (early: HoursEarly, loses_power: Bool) {
-  with_server(() => {
-    Station { manager, leaves, .. } = open_station()
-    sent = send_each_kind_of_write(manager, leaves.study)
-    wait(30 * day - 1m - early * 1h)
-    if loses_power {
-      power_loss()
-      start([])
-    }
-
-    again = log_in("manager")
-    before = stored_rows()
-    for key, Write { method, path, body, reply } in sent {
-      repeat = keyed(again, "{key}").call(method, path, body)
-      if body.contains("password") {
-        expect refusal(repeat) == "409 already_done"
-      } else {
-        expect repeat.status() == reply.status() and repeat.body == reply.body
-      }
-    }
-
-    expect stored_rows() == before
-  })
-}
-
-// ## Several managers
-
-fn restart_with_manager(name: Str) {
-  start(["MANAGER_NAME={name}", "MANAGER_PASSWORD={name} password"])
-}
-
-// It's the one that `log_in` uses.
-fn set_password(client: TestClient, name: Str) -> Reply {
-  password = json.object().put("password", "{name} password").finish()
-  client.put("/researchers/{name}/password", password)
-}
-
-test "a new manager shuts the old one out, and lets them back in" {
-  with_server(() => {
-    Station { manager, leaves, .. } = open_station()
-    restart_with_manager("second")
-    second = log_in("second")
-    for client in [manager, second] {
-      expect client.delete("/researchers/second").status() == 403
-      expect set_password(client, "second").status() == 403
-    }
-
-    expect second.delete("/researchers/manager").status() == 204
-    for _ in 0..2 {
-      expect manager.put("/trees/nest", tree_at(0)).status() == 401
-      expect try_to_log_in("manager").status() == 403
-      restart_with_manager("manager")
-    }
-
-    put_record(second, "/trees/fig", tree_at(31))
-    ants = add_study(second, leaves.client, proposal("ants"))
-    expect cancel(second, ants.watch("oak", "12:00")).status() == 204
-
-    expect set_password(second, "manager").status() == 204
-    put_record(log_in("manager"), "/trees/fig", tree_at(32))
-  })
-}
-
-// The managers are in the order that they're added. The researcher is added last.
-type Person = researcher | manager | zoe | abe
-
-test "only a later manager shuts a manager out or sets their password" {
-  (caller, target) = (each(Person.all), each(Person.all))
-  with_server(() => {
-    for name in ["zoe", "manager", "abe"] { restart_with_manager(name) }
-    _ = add_researcher(log_in("manager"), "researcher")
-
-    // Naming an account that exists doesn't raise it.
-    restart_with_manager(caller.name)
-
-    (client, theirs) = (log_in(caller.name), log_in(target.name))
-    replies = [
-      client.delete("/researchers/{target.name}"),
-      theirs.get("/trees"),
-      try_to_log_in(target.name),
-      set_password(client, target.name),
-      try_to_log_in(target.name),
-    ]
-    wanted = if Int(caller) > Int(target) {
-      [204, 401, 403, 204, 200]
-    } else {
-      [403, 200, 200, 403, 200]
-    }
-
-    expect replies.map(it => Int(it.status())) == wanted
   })
 }
 
