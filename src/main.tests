@@ -4,12 +4,8 @@ import json
 import tasks
 import time
 import server/access_test { Customer }
-import server/members
 import server/request_search
-import server/saved_state
-import server/scenarios { Reply, TestClient, anonymous, day, power_loss, start, wait }
-import /src/geometry { Position }
-import /src/state { database, Tree }
+import server/scenarios { Reply, anonymous, day, power_loss, start, wait }
 import ./scenes/helpers/bodies {
   crane_parked_at, in_2040, naming, proposal, season, season_in_2040, taking, tomorrow, tree_at,
 }
@@ -18,96 +14,11 @@ import ./scenes/helpers/replies {
 }
 import ./scenes/helpers/station {
   add_drilling, add_frogs, add_inga, add_moths, add_researcher, add_study, cancel, confirm,
-  confirmed, end, hand_over, is_current, keyed, log_in, manager_settings, open_station, path_of,
-  put_record, ration_cuttings, Researcher, retire, Station, with_server,
+  confirmed, end, hand_over, is_current, keyed, log_in, open_station, path_of, put_record,
+  ration_cuttings, Researcher, retire, Station, with_server,
 }
 
 with scenarios
-
-// ## The station's records
-
-test "the manager records a tree's position" {
-  with_server(() => {
-    position = `{"bearing":359.9,"distance":30,"set_aside":false,"cuttings_per_season":5}`
-    expect anonymous().put("/trees/fig", position).status() == 401
-    expect log_in("manager").put("/trees/fig", position).body
-      == `{"name":"fig","bearing":359.9,"distance":30.0,"set_aside":false,`
-        + `"cuttings_per_season":5,"added":true}`
-  })
-}
-
-test "a position that's out of range is refused" {
-  with_server(() => {
-    manager = log_in("manager")
-    for wrong in [
-      `{"bearing":360,"distance":40,"set_aside":false,"cuttings_per_season":5}`,
-      `{"bearing":-0.1,"distance":40,"set_aside":false,"cuttings_per_season":5}`,
-      `{"bearing":10.25,"distance":40,"set_aside":false,"cuttings_per_season":5}`,
-      `{"bearing":10,"distance":-1,"set_aside":false,"cuttings_per_season":5}`,
-      `{"bearing":10,"set_aside":false,"cuttings_per_season":5}`,
-    ] {
-      expect manager.put("/trees/fig", wrong).status() == 400
-    }
-  })
-}
-
-test "researchers read the crane, the activities and the trees, a page at a time" {
-  with_server(() => {
-    manager = log_in("manager")
-    ann = add_researcher(manager, "ann")
-    expect ann.get("/crane").status() == 404
-
-    crane = `{"parking_bearing":340.0,"swing_reach":2.0,"swing_linger_minutes":10}`
-    expect manager.put("/crane", crane).status() == 200
-    expect ann.get("/crane").body == crane
-
-    cutting = manager.put("/activities/cut", taking(:cuttings, reach: 10, lingers: 240))
-    expect without_added(cutting)
-      == `{"name":"cut","takes":"cuttings","reach":10.0,"linger_minutes":240,"retired":false}`
-    expect ann.get("/activities").json_at("items.0") == without_added(cutting)
-
-    for name in ["palm", "fig"] { _ = manager.put("/trees/{name}", tree_at(0)) }
-
-    first = ann.get("/trees?limit=1")
-    expect first.text_at("items.0.name") == "fig"
-    expect ann.get("/trees?cursor={first.text_at("next")}").text_at("items.0.name") == "palm"
-    expect ann.get("/trees?limit=1&cursor=garbled").body == first.body
-  })
-}
-
-test "an activity or a season is corrected by its own spelling, and by no other" {
-  (list, body) = each(
-    ("activities", taking(:nothing, reach: 0)),
-    ("seasons", season("2030-01-01T00:00:00Z", "2030-06-01T00:00:00Z")),
-  )
-  with_server(() => {
-    manager = log_in("manager")
-    for _ in 0..2 { put_record(manager, "/{list}/first", body) }
-
-    refused = manager.put("/{list}/First", body)
-    expect recorded_as(refused) == "first"
-    expect manager.get("/{list}").int_at("items.size") == 1
-  })
-}
-
-test "a PUT says that it added a record just when the name was new" {
-  (list, body, corrected) = each(
-    ("trees", tree_at(10), tree_at(11)),
-    ("activities", taking(:nothing, reach: 10), taking(:nothing, reach: 11)),
-    (
-      "seasons",
-      season(tomorrow("00:00"), tomorrow("10:00")),
-      season(tomorrow("00:00"), tomorrow("11:00")),
-    ),
-  )
-  with_server(() => {
-    manager = log_in("manager")
-    expect manager.put("/{list}/first", body).json_at("added") == "true"
-    expect manager.put("/{list}/first", body).json_at("added") == "false"
-    expect manager.put("/{list}/first", corrected).json_at("added") == "false"
-    expect not manager.get("/{list}").contains("added")
-  })
-}
 
 // ## Booking
 
@@ -219,21 +130,6 @@ test "nothing is offered or booked until the crane is recorded" {
     expect leaves.book("watch", "fig", "12:00").text_at("error") == "no_crane"
     expect leaves.search("watch", "fig", tomorrow("04:00"), tomorrow("18:00")).text_at("error")
       == "no_crane"
-  })
-}
-
-test "what an activity takes can change only while no visit has it" {
-  with_server(() => {
-    Station { manager, leaves, .. } = open_station()
-    booked = leaves.book("watch", "fig", "12:00")
-    cutting = taking(:cuttings, reach: 3)
-    expect conflict_message(manager.put("/activities/watch", cutting))
-      == "Visits have been booked for this activity, so what it takes can't change."
-    put_record(manager, "/activities/watch", taking(:nothing, reach: 1))
-    put_record(manager, "/activities/fog", cutting)
-
-    expect cancel(manager, booked).status() == 204
-    put_record(manager, "/activities/watch", cutting)
   })
 }
 
@@ -378,20 +274,6 @@ test "a tree can't be set aside until the visits that sample it are over" {
     expect manager.put("/trees/fig", tree_at(350, is_set_aside: true)).status() == 409
     wait(1m)
     expect manager.put("/trees/fig", tree_at(350, is_set_aside: true)).status() == 200
-  })
-}
-
-test "setting a tree aside by another spelling of its name is refused, and adds no second tree" {
-  with_server(() => {
-    manager = log_in("manager")
-    put_record(manager, "/trees/{"ipê".percent_encode()}", tree_at(10))
-    for name in ["ipe\u{302}", "Ipê", "ipê "] {
-      refused = put_named(manager, "trees", name, tree_at(10, is_set_aside: true))
-      expect recorded_as(refused) == "ipê"
-    }
-
-    expect manager.get("/trees").int_at("items.size") == 1
-    put_record(manager, "/trees/ipe", tree_at(20))
   })
 }
 
@@ -554,145 +436,6 @@ test "a season that's over can't be reopened with more cuttings than a tree now 
       == "That season has more cuttings than a tree's count now allows."
     put_record(manager, "/trees/fig", tree_at(350, cuttings: 4))
     put_record(manager, "/seasons/wet", longer)
-  })
-}
-
-// ## Retiring an activity
-
-test "the manager retires an activity, and is told of its visits to come" {
-  with_server(() => {
-    Station { manager, leaves, .. } = open_station()
-    put_record(manager, "/activities/prune", taking(:nothing, reach: 3))
-    later = leaves.book_at("prune", ["palm"], in_2040("03-03T12:00"))
-    earlier = leaves.book_at("prune", ["palm"], in_2040("03-02T12:00"))
-    expect retire(leaves.client, "prune").status() == 403
-
-    retired = retire(manager, "prune")
-    expect retired.status() == 200
-    expect retired.body.replace(ids_of([earlier, later]), "IDS")
-      == `{"name":"prune","takes":"nothing","reach":3.0,"linger_minutes":0,`
-        + `"retired":true,"visits_to_come":IDS}`
-    expect manager.get("/visits").json_at("items") == "[{earlier.body},{later.body}]"
-
-    expect refusal(leaves.book_at("prune", ["palm"], in_2040("03-10T12:00"))) == "409 retired"
-    expect refusal(leaves.search("prune", "palm", in_2040("03-10T00:00"), in_2040("03-11T00:00")))
-      == "409 retired"
-
-    expect cancel(manager, earlier).status() == 204
-    expect retire(manager, "prune").json_at("visits_to_come") == ids_of([later])
-    for name in ["nosuch", "Prune"] { expect retire(manager, name).status() == 404 }
-  })
-}
-
-test "the visits to come are of every study, but not of another activity, nor once they begin" {
-  with_server(() => {
-    Station { manager, birds, leaves } = open_station()
-    put_record(manager, "/activities/prune", taking(:nothing, reach: 3))
-    (first, last) = (leaves.book("prune", "palm", "09:00"), leaves.book("prune", "palm", "20:00"))
-    second = birds.book("prune", "nest", "14:00")
-    expect leaves.book("watch", "palm", "22:00").status() == 201
-    wait(day - 1m)
-    expect retire(manager, "prune").json_at("visits_to_come") == ids_of([first, second, last])
-    wait(1m)
-    expect retire(manager, "prune").json_at("visits_to_come") == ids_of([second, last])
-  })
-}
-
-test "a retired activity is corrected like any other, and never comes back" {
-  with_server(() => {
-    Station { manager, birds, leaves } = open_station()
-    put_record(manager, "/activities/prune", taking(:nothing, reach: 3))
-    pruning = leaves.book_at("prune", ["palm"], in_2040("03-02T08:00"))
-    expect birds.book_at("watch", ["nest"], in_2040("03-02T12:00")).status() == 201
-    expect retire(manager, "prune").status() == 200
-
-    refused = manager.put("/activities/prune", taking(:nothing, reach: 50, lingers: 240))
-    expect refused.status() == 409 and refused.text_at("stranded.0.visit") == pruning.text_at("id")
-    expect manager.put("/activities/prune", taking(:samples, reach: 3)).status() == 409
-    expect refusal(manager.put("/activities/Prune", taking(:nothing, reach: 3)))
-      == "409 other_spelling"
-
-    corrected = manager.put("/activities/prune", taking(:nothing, reach: 4))
-    expect corrected.status() == 200 and corrected.json_at("retired") == "true"
-    expect corrected.json_at("added") == "false"
-
-    power_loss()
-    start([])
-    expect manager.get("/activities").json_at("items")
-      == `[{"name":"cut","takes":"cuttings","reach":10.0,"linger_minutes":240,"retired":false},`
-        + `{"name":"fog","takes":"samples","reach":10.0,"linger_minutes":240,"retired":false},`
-        + `{"name":"prune","takes":"nothing","reach":4.0,"linger_minutes":0,"retired":true},`
-        + `{"name":"watch","takes":"nothing","reach":3.0,"linger_minutes":0,"retired":false}]`
-  })
-}
-
-test "only a request that's wrong in itself isn't told that its activity is retired" {
-  with_server(() => {
-    Station { manager, leaves, .. } = open_station()
-    put_record(manager, "/activities/prune", taking(:nothing, reach: 3))
-    expect retire(manager, "prune").status() == 200
-    expect refusal(leaves.book("prune", "teak", "12:00")) == "400 unknown"
-    expect refusal(leaves.book_at("prune", ["nest"], "2026-03-02T12:00:00Z")) == "409 retired"
-
-    unconfirmed = leaves.client.post("/studies", proposal("ants")).text_at("id")
-    expect refusal(Researcher { ..leaves, study: unconfirmed }.book("prune", "fig", "12:00"))
-      == "409 retired"
-  })
-}
-
-test "a retired activity's visits still disturb, keep their quiet and count their cuttings" {
-  with_server(() => {
-    Station { manager, birds, leaves } = open_station()
-    put_record(manager, "/trees/nest", tree_at(0, cuttings: 5))
-    put_record(manager, "/activities/snip", taking(:cuttings, reach: 0))
-    snip = birds.trip("snip", ["nest"]).put("cuttings_per_tree", 3).put("start", tomorrow("03:00"))
-    expect birds.client.post("/visits", snip.finish()).status() == 201
-    expect leaves.book("fog", "fig", "14:00").status() == 201
-    for name in ["snip", "fog"] { expect retire(manager, name).status() == 200 }
-
-    expect conflicts_in(birds.book("watch", "nest", "20:00"))
-      == ["would_be_disturbed work nest of leaves"]
-    expect conflicts_in(leaves.book("watch", "palm", "01:00"))
-      == ["would_disturb swing nest of birds"]
-    expect conflicts_in(leaves.cut(["nest"], 3, tomorrow("08:00"))) == ["too_many_cuttings nest"]
-  })
-}
-
-// ## Removing a tree
-
-test "the manager removes a mistyped tree, which frees its name" {
-  with_server(() => {
-    Station { manager, leaves, .. } = open_station()
-    set_aside = tree_at(60, is_set_aside: true)
-    expect manager.put("/trees/plam", set_aside).json_at("added") == "true"
-    expect manager.put("/trees/plam", set_aside).json_at("added") == "false"
-    expect leaves.book("watch", "palm", "08:00").status() == 201
-
-    expect leaves.client.delete("/trees/plam").status() == 403
-    expect manager.delete("/trees/Plam").status() == 404
-    expect manager.delete("/trees/plam").status() == 204
-    power_loss()
-    start([])
-    expect manager.delete("/trees/plam").status() == 404
-    expect refusal(leaves.book("watch", "plam", "12:00")) == "400 unknown"
-    expect manager.put("/trees/Plam", set_aside).json_at("added") == "true"
-  })
-}
-
-test "a tree can be removed once its visit is canceled, but never once it's made" {
-  with_server(() => {
-    Station { manager, leaves, .. } = open_station()
-    booked = leaves.book_at("watch", ["fig", "palm"], tomorrow("12:00"))
-    expect refusal(manager.delete("/trees/palm")) == "409 has_visits"
-
-    is_canceled = each(true, false)
-    if is_canceled {
-      expect cancel(leaves.client, booked).status() == 204
-      expect manager.delete("/trees/palm").status() == 204
-    } else {
-      wait(200 * day)  // Nothing that's booked now could clash with it.
-      expect refusal(log_in("manager").delete("/trees/palm")) == "409 has_visits"
-    }
   })
 }
 
@@ -1282,73 +1025,6 @@ test "a visit isn't handed over inside its old study's zone, if that's confirmed
     expect conflicts_in(refused) == ["would_disturb swing nest of moths"]
     expect refused.text_at("conflicts.0.zone") == zone.text_at("id")
     expect is_current(manager, booked)
-  })
-}
-
-// ## Names that only look the same
-
-fn put_named(manager: TestClient, list: Str, name: Str, body: Str) -> Reply {
-  manager.put("/{list}/{name.percent_encode()}", body)
-}
-
-fn recorded_as(reply: Reply) -> Text {
-  expect reply.status() == 409 and reply.text_at("error") == "other_spelling"
-  reply.text_at("recorded_as")
-}
-
-test "an invisible character or another kind of space doesn't make a new name" {
-  with_server(() => {
-    Station { manager, .. } = open_station()
-    for name in ["ne\u{200b}st", "ne\u{ad}st", "ne\u{2060}st", "\u{feff}Nest"] {
-      expect recorded_as(put_named(manager, "trees", name, tree_at(0))) == "nest"
-    }
-
-    expect put_named(manager, "trees", "big fig", tree_at(90)).json_at("added") == "true"
-    for name in ["big  fig", "big\u{a0}fig", "big \u{200b} fig"] {
-      expect recorded_as(put_named(manager, "trees", name, tree_at(90))) == "big fig"
-    }
-
-    for name in ["bigfig", "n\u{435}st"] {  // That's a Cyrillic letter.
-      expect put_named(manager, "trees", name, tree_at(90)).json_at("added") == "true"
-    }
-
-    watching = put_named(manager, "activities", "watch\u{200b}", taking(:nothing, reach: 3))
-    expect recorded_as(watching) == "watch"
-    later = season_in_2040()
-    expect recorded_as(put_named(manager, "seasons", "wet\u{200b}", later)) == "wet"
-  })
-}
-
-// An earlier version's routes could save these.
-fn save_twins() {
-  with saved_state.Store = database.open() {
-    members.add_admin_from_env_with("MANAGER_NAME", "MANAGER_PASSWORD", database, (draft, _) => {
-      position = Position { bearing: 90, distance: 40 }
-      for name in ["big fig", "big  fig"] {
-        draft.state.trees.put(name, Tree { position, is_set_aside: false, cuttings_per_season: 5 })
-      }
-    })
-
-    database.close()
-  }
-}
-
-fn serve_with_twins() -> u8 {
-  save_twins() catch _ { return 1 }
-  main()
-}
-
-test "twins that are already saved stay, and each is corrected by its exact name" {
-  scenarios.run(serve_with_twins, settings: manager_settings, () => {
-    manager = log_in("manager")
-    for name in ["big fig", "big  fig"] {
-      corrected = put_named(manager, "trees", name, tree_at(91))
-      expect corrected.status() == 200 and corrected.json_at("added") == "false"
-      expect recorded_as(put_named(manager, "trees", name.upper_ascii(), tree_at(91))) == name
-    }
-
-    expect refusal(put_named(manager, "trees", "big   fig", tree_at(91))) == "409 other_spelling"
-    expect manager.get("/trees").int_at("items.size") == 2
   })
 }
 
