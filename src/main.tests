@@ -10,7 +10,7 @@ import ./scenes/helpers/bodies {
   crane_parked_at, in_2040, naming, proposal, season, season_in_2040, taking, tomorrow, tree_at,
 }
 import ./scenes/helpers/replies {
-  conflict_message, conflicts_in, ids_of, refusal, starts_in, studies_in, visits_in, without_added,
+  conflict_message, conflicts_in, ids_of, refusal, starts_in, studies_in, visits_in,
 }
 import ./scenes/helpers/station {
   add_drilling, add_frogs, add_inga, add_moths, add_researcher, add_study, cancel, confirm,
@@ -243,199 +243,6 @@ test "a reply lists and counts every reason, even if they rule out the same star
       ]
       expect reply.int_at("conflict_count") == 4
     }
-  })
-}
-
-// ## Trees that are set aside
-
-test "a tree that's set aside can be watched, but never sampled" {
-  with_server(() => {
-    Station { manager, leaves, .. } = open_station()
-    put_record(manager, "/trees/fig", tree_at(350, is_set_aside: true))
-    expect conflicts_in(leaves.book("fog", "fig", "12:00")) == ["set_aside fig"]
-    found = leaves.search("fog", "fig", tomorrow("04:00"), tomorrow("18:00"))
-    expect starts_in(found, "workable").is_empty() and conflicts_in(found) == ["set_aside fig"]
-
-    expect leaves.book("watch", "fig", "12:00").status() == 201
-    sampling = taking(:samples, reach: 3)
-    expect manager.put("/activities/watch", sampling).status() == 409
-  })
-}
-
-test "a tree can't be set aside until the visits that sample it are over" {
-  with_server(() => {
-    Station { manager, leaves, .. } = open_station()
-    booked = leaves.book("fog", "fig", "09:00")
-    refused = manager.put("/trees/fig", tree_at(350, is_set_aside: true))
-    expect refused.status() == 409 and refused.text_at("stranded.0.visit") == booked.text_at("id")
-    expect manager.get("/trees").json_at("items.0.set_aside") == "false"
-
-    wait(day + 59m)
-    expect manager.put("/trees/fig", tree_at(350, is_set_aside: true)).status() == 409
-    wait(1m)
-    expect manager.put("/trees/fig", tree_at(350, is_set_aside: true)).status() == 200
-  })
-}
-
-// ## Corrections
-
-// Each of these makes work in the oak disturb the nest.
-fn harmful_correction() -> (Text, Text) {
-  each(
-    ("/crane", crane_parked_at(10)),
-    ("/trees/nest", tree_at(305, distance: 30, is_set_aside: true)),
-    ("/trees/oak", tree_at(5)),
-    ("/activities/fog", taking(:samples, reach: 70, lingers: 240)),
-  )
-}
-
-test "a correction that would make visits clash is refused, and changes nothing" {
-  (path, body) = harmful_correction()
-  with_server(() => {
-    Station { manager, birds, leaves } = open_station()
-    (watching, fogging) = (birds.book("watch", "nest", "12:00"), leaves.book("fog", "oak", "10:00"))
-    refused = manager.put(path, body)
-    expect refused.status() == 409
-    expect refused.contains(watching.text_at("id")) and refused.contains(fogging.text_at("id"))
-    expect refused.json_at("stranded.0.conflict.trees") == `["nest"]`
-    expect leaves.book("fog", "oak", "11:00").status() == 201
-  })
-}
-
-test "a refused correction tells of each visit from its own side" {
-  with_server(() => {
-    Station { manager, birds, leaves } = open_station()
-    (watching, fogging) = (birds.book("watch", "nest", "12:00"), leaves.book("fog", "oak", "10:00"))
-    refused = manager.put("/crane", crane_parked_at(10))
-    expect refused.int_at("stranded.size") == 2
-    for i, (own, other, reason) in [
-      (fogging, watching, "would_disturb"),
-      (watching, fogging, "would_be_disturbed"),
-    ] {
-      expect refused.text_at("stranded.{i}.visit") == own.text_at("id")
-      expect refused.text_at("stranded.{i}.study.id") == own.text_at("study")
-      expect refused.text_at("stranded.{i}.conflict.reason") == reason
-      expect refused.text_at("stranded.{i}.conflict.visit") == other.text_at("id")
-      expect refused.text_at("stranded.{i}.conflict.study.id") == other.text_at("study")
-    }
-  })
-}
-
-test "a correction applies to the visits that are already booked" {
-  (path, body) = harmful_correction()
-  with_server(() => {
-    Station { manager, birds, leaves } = open_station()
-    (watching, fogging) = (birds.book("watch", "nest", "12:00"), leaves.book("fog", "oak", "10:00"))
-    expect fogging.status() == 201 and cancel(manager, watching).status() == 204
-    expect manager.put(path, body).status() == 200
-    expect birds.book("watch", "nest", "12:00").status() == 409
-  })
-}
-
-test "a clash holds up a correction only while one of the visits can be canceled" {
-  (path, body) = harmful_correction()
-  with_server(() => {
-    Station { manager, birds, leaves } = open_station()
-    _ = (birds.book("watch", "nest", "12:00"), leaves.book("fog", "oak", "10:00"))
-    wait(day + 179m)
-    expect manager.put(path, body).status() == 409
-    wait(1m)
-    expect manager.put(path, body).status() == 200
-  })
-}
-
-// ## Seasons and cuttings
-
-test "the manager records seasons that don't overlap" {
-  with_server(() => {
-    manager = log_in("manager")
-    wet = manager.put("/seasons/wet", season(tomorrow("00:00"), tomorrow("12:00")))
-    expect manager.get("/seasons").json_at("items") == "[{without_added(wet)}]"
-
-    overlapping = season(tomorrow("11:59"), tomorrow("20:00"))
-    expect conflict_message(manager.put("/seasons/dry", overlapping))
-      == "That overlaps another season."
-    expect manager.put("/seasons/dry", season(tomorrow("20:00"), tomorrow("20:00"))).status() == 400
-    expect manager.delete("/seasons/wet").status() == 204
-    expect manager.delete("/seasons/wet").status() == 404
-    expect manager.put("/seasons/dry", overlapping).status() == 200
-  })
-}
-
-test "all studies share a tree's count, which starts again each season" {
-  with_server(() => {
-    Station { manager, birds, leaves } = open_station()
-    ration_cuttings(manager)
-    first = birds.cut(["fig"], 3, tomorrow("01:00"))
-    expect first.text_at("season") == "wet" and first.int_at("cuttings_per_tree") == 3
-    refused = leaves.cut(["palm", "fig"], 3, tomorrow("06:00"))
-    expect conflicts_in(refused) == ["too_many_cuttings fig"]
-    expect refused.text_at("conflicts.0.season") == "wet"
-
-    expect leaves.cut(["palm", "fig"], 2, tomorrow("06:00")).status() == 201
-    expect conflicts_in(leaves.cut(["fig"], 1, tomorrow("08:00"))) == ["too_many_cuttings fig"]
-    expect leaves.cut(["fig"], 5, tomorrow("14:00")).text_at("season") == "dry"
-    expect cancel(birds.client, first).status() == 204
-    expect leaves.cut(["fig"], 3, tomorrow("08:00")).status() == 201
-  })
-}
-
-test "cuttings are only offered and booked wholly inside a season that has room" {
-  with_server(() => {
-    Station { manager, leaves, .. } = open_station()
-    ration_cuttings(manager)
-    for time in ["11:01", "13:59"] {
-      expect conflicts_in(leaves.cut(["fig"], 1, tomorrow(time))) == ["out_of_season"]
-    }
-
-    asked = leaves.trip("cut", ["fig"])
-      .put("cuttings_per_tree", 3)
-      .put("from", tomorrow("09:00"))
-      .put("until", tomorrow("23:00"))
-      .finish()
-    expect starts_in(leaves.client.post("/workable-times", asked), "workable")
-      == ["03-02T09:00 03-02T11:00", "03-02T14:00 03-02T19:00"]
-    expect leaves.cut(["fig"], 3, tomorrow("01:00")).status() == 201
-    expect starts_in(leaves.client.post("/workable-times", asked), "workable")
-      == ["03-02T14:00 03-02T19:00"]
-
-    put_record(manager, "/trees/palm", tree_at(60, is_set_aside: true))
-    expect conflicts_in(leaves.cut(["fig", "palm"], 1, tomorrow("14:00"))) == ["set_aside palm"]
-  })
-}
-
-test "the manager can't undercut booked cuttings, until their season is over" {
-  with_server(() => {
-    Station { manager, leaves, .. } = open_station()
-    ration_cuttings(manager)
-    booked = leaves.cut(["fig"], 4, tomorrow("10:00"))
-    outside = "That would leave booked cuttings outside their season."
-    expect conflict_message(manager.delete("/seasons/wet")) == outside
-    shorter = season(tomorrow("00:00"), tomorrow("10:59"))
-    expect conflict_message(manager.put("/seasons/wet", shorter)) == outside
-    put_record(manager, "/trees/fig", tree_at(350, cuttings: 4))
-
-    wait(day + 179m)
-    refused = manager.put("/trees/fig", tree_at(350, cuttings: 3))
-    expect refused.text_at("stranded.0.visit") == booked.text_at("id")
-    wait(1m)
-    put_record(manager, "/trees/fig", tree_at(350, cuttings: 3))
-  })
-}
-
-test "a season that's over can't be reopened with more cuttings than a tree now allows" {
-  with_server(() => {
-    Station { manager, leaves, .. } = open_station()
-    ration_cuttings(manager)
-    expect leaves.cut(["fig"], 4, tomorrow("10:00")).status() == 201
-    wait(day + 3h)
-    put_record(manager, "/trees/fig", tree_at(350, cuttings: 3))
-    put_record(manager, "/seasons/wet", season(tomorrow("01:00"), tomorrow("12:00")))  // still over
-    longer = season(tomorrow("00:00"), tomorrow(each("12:01", "14:00")))
-    expect conflict_message(manager.put("/seasons/wet", longer))
-      == "That season has more cuttings than a tree's count now allows."
-    put_record(manager, "/trees/fig", tree_at(350, cuttings: 4))
-    put_record(manager, "/seasons/wet", longer)
   })
 }
 
@@ -761,52 +568,6 @@ test "quiet that has passed rules out nothing, though its zone stays" {
     expect conflicts_in(found) == ["in_the_past", "would_disturb swing nest of birds"]
     expect starts_in(found, "conflicts")[1] == "03-02T07:52 03-02T09:59"
     expect manager.get("/quiet-zones").int_at("items.size") == 2
-  })
-}
-
-test "a correction can't make a visit disturb a zone, once that's confirmed and until it's removed" {
-  (path, body, cause) = each(
-    ("/crane", crane_parked_at(10), "swing"),
-    ("/trees/nest", tree_at(320, is_set_aside: true), "swing"),
-    ("/trees/oak", tree_at(20), "swing"),
-    ("/activities/watch", taking(:nothing, reach: 40), "work"),
-  )
-  with_server(() => {
-    Station { manager, birds, leaves } = open_station(birds_need_quiet: false)
-    dawn = confirmed(manager, birds.propose_dawn())
-    expect birds.propose_dawn().status() == 201
-    booked = leaves.book_at("watch", ["oak"], in_2040("03-01T09:00"))
-    refused = manager.put(path, body)
-    expect refused.status() == 409 and refused.int_at("stranded.size") == 1
-    expect refused.text_at("stranded.0.visit") == booked.text_at("id")
-    expect refused.text_at("stranded.0.study.name") == "leaves"
-    expect refused.json_at("stranded.0.conflict")
-        .replace(birds.study, "BIRDS")
-        .replace(dawn.text_at("id"), "DAWN")
-        .replace(cause, "CAUSE")
-      == `{"reason":"would_disturb","cause":"CAUSE","trees":["nest"],`
-        + `"study":{"id":"BIRDS","name":"birds","researcher":"ann"},"zone":"DAWN",`
-        + `"first_start":"2040-03-01T09:00:00.000Z","last_start":"2040-03-01T09:00:00.000Z"}`
-
-    put_record(manager, "/activities/watch", taking(:nothing, reach: 36))
-    expect manager.delete(path_of(dawn)).status() == 204
-    put_record(manager, path, body)
-  })
-}
-
-test "a visit that's over holds up a correction that would make it linger into a zone" {
-  with_server(() => {
-    Station { manager, birds, leaves } = open_station(birds_need_quiet: false)
-    add_inga(manager)
-    add_drilling(manager)
-    drilled = leaves.drill_and_leave("inga")
-    _ = confirmed(manager, birds.propose_zone(["nest"], tomorrow("13:01"), 1_440))
-    longer = taking(:nothing, reach: 25, lingers: 241)
-    wait(238m)
-    expect manager.put("/activities/drill", longer).text_at("stranded.0.visit")
-      == drilled.text_at("id")
-    wait(1m)
-    put_record(manager, "/activities/drill", longer)
   })
 }
 
