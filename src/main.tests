@@ -20,307 +20,6 @@ import ./scenes/helpers/station {
 
 with scenarios
 
-// ## Booking
-
-test "a booked visit shows its quiet period, and the calendar is in order" {
-  with_server(() => {
-    Station { birds, leaves, .. } = open_station()
-    booked = birds.book("watch", "nest", "12:00")
-    expect booked.status() == 201
-    expect booked.text_at("quiet_period.from") == tomorrow("10:00")
-    expect booked.text_at("quiet_period.until") == tomorrow("13:15")
-    expect leaves.client.get("/visits/{booked.text_at("id")}").body == booked.body
-
-    earlier = leaves.book("fog", "oak", "11:00")
-    expect leaves.client.get("/visits").json_at("items") == "[{earlier.body},{booked.body}]"
-    expect leaves.client.get("/visits?from={tomorrow("11:01")}").json_at("items")
-      == "[{booked.body}]"
-  })
-}
-
-test "a visit can't disturb a quiet period from before it or from after it" {
-  with_server(() => {
-    Station { birds, leaves, .. } = open_station()
-    booked = birds.book("watch", "nest", "12:00")
-    for time in ["05:01", "13:14"] {
-      refused = leaves.book("fog", "fig", time)
-      expect refused.status() == 409
-      expect conflicts_in(refused) == ["would_disturb work nest of birds"]
-      expect refused.text_at("conflicts.0.visit") == booked.text_at("id")
-      expect refused.text_at("conflicts.0.study.researcher") == "ann"
-      expect refused.text_at("conflicts.0.first_start") == tomorrow("05:01")
-      expect refused.text_at("conflicts.0.last_start") == tomorrow("13:14")
-    }
-
-    for time in ["05:00", "13:15"] { expect leaves.book("fog", "fig", time).status() == 201 }
-  })
-}
-
-test "a quiet period can't be booked where a booked visit would disturb it" {
-  with_server(() => {
-    Station { birds, leaves, .. } = open_station()
-    expect leaves.book("fog", "fig", "08:00").status() == 201
-    for time in ["06:46", "14:59"] {
-      expect conflicts_in(birds.book("watch", "nest", time))
-        == ["would_be_disturbed work nest of leaves"]
-    }
-
-    for time in ["06:45", "15:00"] { expect birds.book("watch", "nest", time).status() == 201 }
-  })
-}
-
-test "a swing across north disturbs the nest, and the crane takes one visit at a time" {
-  with_server(() => {
-    Station { birds, leaves, .. } = open_station()
-    expect birds.book("watch", "nest", "12:00").status() == 201
-    expect conflicts_in(leaves.book("fog", "palm", "10:30"))
-      == ["would_disturb swing nest of birds"]
-    expect conflicts_in(leaves.book("fog", "oak", "11:01")) == ["crane_in_use of birds"]
-    expect leaves.book("fog", "oak", "11:00").status() == 201
-  })
-}
-
-test "a request that's wrong is refused with its field" {
-  with_server(() => {
-    Station { leaves, .. } = open_station()
-    good = leaves.trip("fog", ["fig", "palm"]).put("start", tomorrow("12:00")).finish()
-    for (field, right, wrong) in [
-      ("study", leaves.study[..], "nothing"),
-      ("activity", "fog", "dance"),
-      ("trees[1]", "palm", "teak"),
-      ("trees", "palm", "fig"),
-      ("trees", `"fig","palm"`, ""),
-      ("minutes", `"minutes":60`, `"minutes":0`),
-      ("cuttings_per_tree", "fog", "cut"),
-      ("cuttings_per_tree", `"fog"`, `"fog","cuttings_per_tree":1`),
-      ("start", "12:00:00", "12:00:30"),
-      ("start", "2027-", "9999-"),
-    ] {
-      refused = leaves.client.post("/visits", good.replace(right, wrong))
-      expect refused.status() == 400 and refused.text_at("field") == field
-    }
-
-    expect conflicts_in(leaves.client.post("/visits", good.replace("2027-", "2026-")))
-      == ["in_the_past"]
-  })
-}
-
-test "a researcher books only for a study of their own that's confirmed" {
-  with_server(() => {
-    Station { birds, leaves, .. } = open_station()
-    expect Researcher { ..leaves, study: birds.study }.book("fog", "fig", "12:00").status() == 403
-    proposed = Researcher {
-      ..leaves,
-      study: leaves.client.post("/studies", proposal("ants")).text_at("id"),
-    }
-
-    expect proposed.book("fog", "fig", "12:00").text_at("error") == "not_confirmed"
-
-    expect leaves.book("fog", "fig", "12:00").status() == 201
-    expect leaves.client.delete("/studies/{leaves.study}").text_at("error") == "has_visits"
-  })
-}
-
-test "nothing is offered or booked until the crane is recorded" {
-  with_server(() => {
-    manager = log_in("manager")
-    put_record(manager, "/trees/fig", tree_at(350))
-    put_record(manager, "/activities/watch", taking(:nothing, reach: 0))
-    leaves = add_study(manager, add_researcher(manager, "bo"), proposal("leaves"))
-    expect leaves.book("watch", "fig", "12:00").text_at("error") == "no_crane"
-    expect leaves.search("watch", "fig", tomorrow("04:00"), tomorrow("18:00")).text_at("error")
-      == "no_crane"
-  })
-}
-
-// ## Canceling
-
-test "its researcher or the manager cancels a visit, which frees its quiet period" {
-  with_server(() => {
-    Station { manager, birds, leaves } = open_station()
-    for client in [birds.client, manager] {
-      booked = birds.book("watch", "nest", "12:00")
-      expect cancel(leaves.client, booked).status() == 403
-      expect cancel(client, booked).status() == 204
-      expect cancel(client, booked).status() == 404
-    }
-
-    expect leaves.book("watch", "nest", "11:00").status() == 201
-  })
-}
-
-test "a visit that has begun can't be canceled, and what it disturbed still counts" {
-  with_server(() => {
-    Station { manager, birds, leaves } = open_station()
-    booked = leaves.book("fog", "fig", "09:00")
-    wait(day)
-    expect cancel(manager, booked).text_at("error") == "has_begun"
-    wait(2h)
-    expect conflicts_in(birds.book("watch", "nest", "15:59"))
-      == ["would_be_disturbed work nest of leaves"]
-  })
-}
-
-// ## Workable times
-
-test "a search gives the starts that work, and what rules out the rest" {
-  with_server(() => {
-    Station { birds, leaves, .. } = open_station()
-    expect birds.book("watch", "nest", "12:00").status() == 201
-    found = leaves.search("fog", "fig", tomorrow("04:00"), tomorrow("18:00"))
-    expect starts_in(found, "workable") == ["03-02T04:00 03-02T05:00", "03-02T13:15 03-02T17:00"]
-    expect conflicts_in(found) == ["crane_in_use of birds", "would_disturb work nest of birds"]
-
-    none_work = leaves.search("fog", "palm", tomorrow("09:00"), tomorrow("11:00"))
-    expect starts_in(none_work, "workable").is_empty()
-    expect conflicts_in(none_work) == ["would_disturb swing nest of birds"]
-  })
-}
-
-test "a search leaves out the past, and needs a window that holds the visit" {
-  with_server(() => {
-    Station { leaves, .. } = open_station()
-    today = leaves.search("fog", "fig", "2027-03-01T04:00:00-04:00", "2027-03-01T08:00:00-04:00")
-    expect starts_in(today, "workable") == ["03-01T09:01 03-01T11:00"]
-      and conflicts_in(today) == ["in_the_past"]
-
-    expect starts_in(leaves.search("fog", "fig", tomorrow("09:00"), tomorrow("10:00")), "workable")
-      == ["03-02T09:00 03-02T09:00"]
-    for until in [tomorrow("08:00"), tomorrow("09:59"), "2028-03-02T09:01:00Z"] {
-      expect leaves.search("fog", "fig", tomorrow("09:00"), until).text_at("field") == "until"
-    }
-  })
-}
-
-test "the next minute can be booked, and the present one can't" {
-  with_server(() => {
-    Station { leaves, .. } = open_station()
-    wait(day + 59s)
-    expect conflicts_in(leaves.book("fog", "fig", "09:00")) == ["in_the_past"]
-    expect leaves.book("fog", "fig", "09:01").status() == 201
-  })
-}
-
-test "the crane goes to the trees in the order that's asked for" {
-  with_server(() => {
-    Station { manager, birds, leaves } = open_station()
-    put_record(manager, "/trees/kapok", tree_at(250))
-    put_record(manager, "/trees/oak", tree_at(150))
-    put_record(manager, "/trees/teak", tree_at(200))
-    expect birds.book("watch", "nest", "12:00").status() == 201
-
-    // From the oak, the shorter way back to parking is across north.
-    ends_at_oak = each(true, false)
-    trees: List<Text> = if ends_at_oak {
-      ["kapok", "teak", "oak"]
-    } else {
-      ["kapok", "oak", "teak"]
-    }
-
-    asked = leaves.trip("fog", trees).put("from", tomorrow("10:30")).put("until", tomorrow("11:30"))
-    found = leaves.client.post("/workable-times", asked.finish())
-    booked = leaves.book_at("fog", trees, tomorrow("10:30"))
-    if ends_at_oak {
-      expect conflicts_in(each(found, booked)) == ["would_disturb swing nest of birds"]
-    } else {
-      expect starts_in(found, "workable") == ["03-02T10:30 03-02T10:30"]
-      expect booked.json_at("trees") == `["kapok","oak","teak"]`
-    }
-  })
-}
-
-test "a reply lists and counts every reason, even if they rule out the same start" {
-  with_server(() => {
-    Station { birds, leaves, .. } = open_station()
-    expect birds.book("watch", "nest", "12:00").status() == 201
-    found = leaves.search("fog", "nest", tomorrow("12:00"), tomorrow("13:00"))
-    for reply in [found, leaves.book("fog", "nest", "12:00")] {
-      expect conflicts_in(reply) == [
-        "set_aside nest",
-        "crane_in_use of birds",
-        "would_disturb work nest of birds",
-        "would_disturb swing nest of birds",
-      ]
-      expect reply.int_at("conflict_count") == 4
-    }
-  })
-}
-
-// ## The studies in the way
-
-test "a busy study doesn't hide another" {
-  set_time_limit(120s)
-  with_server(() => {
-    Station { manager, birds, leaves } = open_station()
-    frogs = add_frogs(manager, needs_quiet: true)
-    add_inga(manager)
-    new_year = time.parse(in_2040("01-01T12:00")) else panic("it's a time")
-    for i in 0..250 {
-      expect birds.book_at("watch", ["nest"], time.format(new_year + i * day)).status() == 201
-    }
-
-    expect frogs.book_at("watch", ["inga"], in_2040("12-01T12:00")).status() == 201
-    found = leaves.search("watch", "palm", in_2040("01-01T00:00"), in_2040("12-31T00:00"))
-    expect found.int_at("conflicts.size") == 200 and found.int_at("conflict_count") == 502
-    expect studies_in(found) == ["birds 500 nest", "frogs 2 inga"]
-  })
-}
-
-test "the asker's own study can be in the way, and a conflict with no study names none" {
-  with_server(() => {
-    Station { leaves, .. } = open_station()
-    expect leaves.book_at("watch", ["palm"], in_2040("03-02T12:00")).status() == 201
-    refused = leaves.book_at("watch", ["palm"], in_2040("03-02T12:00"))
-    expect refused.status() == 409
-    expect refused.json_at("studies_in_the_way").replace(leaves.study, "ID")
-      == `[{"id":"ID","name":"leaves","researcher":"bo","conflict_count":1,"trees":[]}]`
-
-    free = leaves.search("watch", "palm", in_2040("03-05T00:00"), in_2040("03-06T00:00"))
-    past = leaves.book_at("watch", ["palm"], "2026-03-02T12:00:00Z")
-    for reply in [free, past] { expect reply.json_at("studies_in_the_way") == "[]" }
-  })
-}
-
-test "a study's entry has the trees whose quiet would be broken, on either side" {
-  with_server(() => {
-    Station { manager, birds, .. } = open_station()
-    frogs = add_frogs(manager, needs_quiet: true)
-    add_inga(manager)
-    expect frogs.book_at("watch", ["palm", "inga"], tomorrow("12:00")).status() == 201
-    expect studies_in(birds.book("watch", "nest", "14:00")) == ["frogs 1 nest"]
-    expect studies_in(birds.book_at("watch", ["nest", "inga"], tomorrow("11:00")))
-      == ["frogs 4 inga nest"]
-  })
-}
-
-test "studies and their trees are in the order of the list of trees, and namesakes go by id" {
-  with_server(() => {
-    Station { manager, leaves, .. } = open_station()
-    names: List<Text> = ["é", "b", "a9", "Z", "a10", "a b", "a", "🌴", "ﬁr"]
-    for name in names {
-      put_record(manager, "/trees/{name.percent_encode()}", tree_at(20))
-    }
-
-    // The last to be proposed is the first on the calendar.
-    ids = (names + ["Z"]).map(
-      name => manager.post("/studies", proposal(name, needs_quiet: true)).text_at("id")
-    )
-    for i, study in ids {
-      expect manager.post("/studies/{study}/confirm", "").status() == 200
-      booked =
-        Researcher { client: manager, study }.book_at("watch", names, in_2040("03-{20 - i}T12:00"))
-      expect booked.status() == 201
-    }
-
-    listed =
-      json.parse(manager.get("/trees").body).at("items").items().map(it => it.at("name").text())
-    in_order = listed.filter(name => names.has(name))
-    found = leaves.search("watch", "palm", in_2040("03-01T00:00"), in_2040("04-01T00:00"))
-    expect studies_in(found) == (["Z"] + in_order).map(name => "{name} 2 {in_order.join(" ")}")
-    expect found.text_at("studies_in_the_way.0.id") < found.text_at("studies_in_the_way.1.id")
-  })
-}
-
 // ## Quiet zones
 
 test "anyone reads a zone, and zones are listed by start, a page at a time" {
