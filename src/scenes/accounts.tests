@@ -1,10 +1,11 @@
 // Researchers' and managers' accounts.
 import json
 import server/scenarios { Reply, TestClient, anonymous, as_user, start }
-import ./helpers/bodies { proposal, tree_at }
+import ./helpers/bodies { in_2040, proposal, tree_at }
+import ./helpers/replies { conflicts_in }
 import ./helpers/station {
-  add_researcher, add_study, cancel, log_in, open_station, put_record, Station, try_to_log_in,
-  with_server,
+  add_researcher, add_study, cancel, confirmed, log_in, open_station, path_of, put_record, Station,
+  try_to_log_in, with_server,
 }
 
 with scenarios
@@ -32,6 +33,26 @@ test "a researcher changes their password, is shut out, and is let back in" {
 
     expect manager.put("/researchers/ann/password", `{"password":"ann password"}`).status() == 204
     expect log_in("ann").post("/logout", "").status() == 204
+  })
+}
+
+test "a researcher who's shut out keeps their quiet, until the manager takes it away" {
+  with_server(() => {
+    Station { manager, birds, leaves } = open_station()
+    booked = birds.book_at("watch", ["nest"], in_2040("03-02T12:00"))
+    zone = confirmed(manager, birds.propose_zone(["nest"], in_2040("03-05T09:00"), 120))
+    expect manager.delete("/researchers/ann").status() == 204
+
+    starts = [in_2040("03-02T10:00"), in_2040("03-05T10:00")]
+    for at in starts {
+      refused = leaves.book_at("watch", ["palm"], at)
+      expect refused.status() == 409
+      expect conflicts_in(refused) == ["would_disturb swing nest of birds"]
+    }
+
+    expect cancel(manager, booked).status() == 204
+    expect manager.delete(path_of(zone)).status() == 204
+    for at in starts { expect leaves.book_at("watch", ["palm"], at).status() == 201 }
   })
 }
 

@@ -1,6 +1,7 @@
 // Correcting a record that booked visits or confirmed zones use.
 import server/scenarios { day, wait }
 import ./helpers/bodies { crane_parked_at, in_2040, taking, tomorrow, tree_at }
+import ./helpers/replies { conflicts_in }
 import ./helpers/station {
   add_drilling, add_inga, cancel, confirmed, open_station, path_of, put_record, Station,
   with_server,
@@ -70,6 +71,18 @@ test "a clash holds up a correction only while one of the visits can be canceled
     expect manager.put(path, body).status() == 409
     wait(1m)
     expect manager.put(path, body).status() == 200
+  })
+}
+
+test "a new parking bearing applies to a swing that's over, and still lingers" {
+  with_server(() => {
+    Station { manager, birds, leaves } = open_station()
+    expect leaves.book("watch", "palm", "09:01").status() == 201
+    wait(day + 1m + 61m)
+    expect conflicts_in(birds.book("watch", "nest", "12:01"))
+      == ["would_be_disturbed swing nest of leaves"]
+    put_record(manager, "/crane", crane_parked_at(50))
+    expect birds.book("watch", "nest", "12:01").status() == 201
   })
 }
 

@@ -3,7 +3,7 @@ import server/scenarios { day, start, wait }
 import ./helpers/bodies { tomorrow, tree_at }
 import ./helpers/replies { conflicts_in, refusal, starts_in }
 import ./helpers/station {
-  cancel, end, is_current, open_station, put_record, retire, Station, with_server,
+  cancel, confirm, end, is_current, open_station, put_record, retire, Station, with_server,
 }
 
 with scenarios
@@ -33,6 +33,40 @@ test "a mistaken visit is ended, which frees the crane and gives no cuttings bac
     start([])
     again = end(leaves.client, booked)
     expect again.status() == 200 and again.body == ended.body
+  })
+}
+
+test "a visit that's ended lingers from its new end, and is in no later zone's way" {
+  with_server(() => {
+    Station { manager, birds, leaves } = open_station()
+    booked = leaves.cut(["palm"], 20, tomorrow("09:01"), minutes: 10_080)
+    earlier = birds.propose_zone(["palm"], tomorrow("13:02"), 60)
+    later = birds.propose_zone(["palm"], tomorrow("13:03"), 60)
+    expect refusal(confirm(manager, later)) == "409 disturbed"
+
+    wait(day + 1m + 90s)
+    expect end(manager, booked).status() == 200
+    expect refusal(confirm(manager, earlier)) == "409 disturbed"
+    expect confirm(manager, later).status() == 200
+  })
+}
+
+test "a visit that's ended samples its tree until the minute is out, and its cuttings stay" {
+  with_server(() => {
+    Station { manager, leaves, .. } = open_station()
+    booked = leaves.cut(["palm"], 20, tomorrow("09:01"), minutes: 10_080)
+    wait(day + 1m + 90s)
+    expect end(manager, booked).status() == 200
+
+    set_aside = tree_at(60, distance: 35, is_set_aside: true)
+    early = manager.put("/trees/palm", set_aside)
+    expect early.status() == 409 and early.text_at("stranded.0.conflict.reason") == "set_aside"
+    wait(30s)
+    put_record(manager, "/trees/palm", set_aside)
+
+    lower = manager.put("/trees/palm", tree_at(60, distance: 35, is_set_aside: true, cuttings: 19))
+    expect lower.status() == 409
+    expect lower.text_at("stranded.0.conflict.reason") == "too_many_cuttings"
   })
 }
 

@@ -74,6 +74,18 @@ test "a PUT says that it added a record just when the name was new" {
   })
 }
 
+test "a name can't have a slash, and a time comes back in UTC" {
+  with_server(() => {
+    Station { manager, .. } = open_station()
+    dates = season("2039-12-01T00:00:00-04:00", "2040-06-01T00:00:00Z")
+    expect refusal(manager.put("/seasons/2039%2F40", dates)) == "400 odd_path"
+
+    added = manager.put("/seasons/2039-40", dates)
+    expect added.status() == 200 and added.json_at("added") == "true"
+    expect added.text_at("from") == "2039-12-01T04:00:00.000Z"
+  })
+}
+
 // ## Removing a tree
 
 test "the manager removes a mistyped tree, which frees its name" {

@@ -5,7 +5,7 @@ import ./helpers/bodies {
 }
 import ./helpers/replies { conflicts_in, refusal }
 import ./helpers/station {
-  keyed, log_in, open_station, path_of, put_record, Researcher, Station, with_server,
+  cancel, keyed, log_in, open_station, path_of, put_record, Researcher, Station, with_server,
 }
 
 with scenarios
@@ -34,6 +34,27 @@ test "a correction that's retried weeks later doesn't lift a tree's protection" 
     expect refused.status() == 409 and conflicts_in(refused) == ["set_aside fig"]
   })
 }
+
+test "a key is kept only if its write is saved, and is forgotten after 30 days" {
+  with_server(() => {
+    Station { manager, birds, leaves } = open_station()
+    watching = birds.book_at("watch", ["nest"], in_2040("03-02T12:00"))
+    (retrying, at) =
+      (Researcher { ..leaves, client: keyed(leaves.client, "k1") }, in_2040("03-02T10:00"))
+    expect retrying.book_at("watch", ["palm"], at).status() == 409
+    expect cancel(birds.client, watching).status() == 204
+    booked = retrying.book_at("watch", ["palm"], at)
+    repeat = retrying.book_at("watch", ["palm"], at)
+    expect booked.status() == 201 and repeat.status() == 201 and repeat.body == booked.body
+
+    first = keyed(manager, "k2").post("/studies", proposal("ants"))
+    wait(31 * day)
+    second = keyed(log_in("manager"), "k2").post("/studies", proposal("ants"))
+    expect second.status() == 201 and second.text_at("id") != first.text_at("id")
+  })
+}
+
+// ## Every kind of write
 
 data Write { method: Text, path: Text, body: Text, reply: Reply }
 

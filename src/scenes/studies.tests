@@ -1,7 +1,8 @@
 // Proposing, confirming and withdrawing studies.
-import server/scenarios
+import server/scenarios { Reply }
 import ./helpers/bodies { proposal }
-import ./helpers/station { add_researcher, log_in, with_server }
+import ./helpers/replies { conflicts_in, refusal }
+import ./helpers/station { add_researcher, log_in, open_station, Researcher, Station, with_server }
 
 with scenarios
 
@@ -31,5 +32,26 @@ test "only its researcher or the manager withdraws a study" {
       expect client.delete("/studies/{id}").status() == 204
       expect ann.get("/studies/{id}").status() == 404
     }
+  })
+}
+
+// Asks for a visit and for a zone, both long past.
+fn ask_for_both(who: Researcher, tree: Str) -> List<Reply> {
+  past = "2020-03-02T12:00:00Z"
+  [who.book_at("watch", [tree], past), who.propose_zone([tree], past, 60)]
+}
+
+test "a study's visits and zones are refused in the same order" {
+  with_server(() => {
+    Station { manager, birds, leaves } = open_station()
+    study = birds.client.post("/studies", proposal("ants")).text_at("id")
+    stranger = Researcher { ..leaves, study }
+    for reply in ask_for_both(stranger, "teak") { expect refusal(reply) == "400 unknown" }
+    for reply in ask_for_both(stranger, "oak") { expect refusal(reply) == "409 not_confirmed" }
+    expect manager.post("/studies/{study}/confirm", "").status() == 200
+    for reply in ask_for_both(stranger, "oak") { expect refusal(reply) == "403 not_yours" }
+
+    own = ask_for_both(Researcher { ..birds, study }, "oak")
+    expect conflicts_in(own[0]) == ["in_the_past"] and refusal(own[1]) == "409 is_over"
   })
 }
