@@ -1,6 +1,6 @@
-// Makes test/crowded.stet's corrections with 20,000 visits booked, which takes about a minute to
+// Makes each kind of correction with 20,000 visits booked, which takes about a minute to
 // set up. Build it, and run it in an empty folder with the settings that test/service.stet names.
-import /test/crowded { Shape }
+import /test/full_calendar { Shape }
 
 const many = Shape {
   name: "many",
@@ -12,6 +12,4 @@ const many = Shape {
   hours_apart: 72,  // so that they're quicker to book
 }
 
-fn main() -> u8 {
-  if crowded.count_wrong_answers(many) == 0 { 0 } else { 1 }
-}
+fn main() { full_calendar.fill_and_correct(many) }

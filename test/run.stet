@@ -1,11 +1,11 @@
 // Runs the built server on real sockets and files, with the largest visit, the longest quiet and a
-// study's whole quota. Tests of behavior, races and failures are in src/main.tests.
+// study's whole quota. Tests of behavior, races and failures are in src/scenes/.
 import exec
 import json { Json }
 import time
 import unix
 import web
-import ./service { add_study, hour, log_in, put, start }
+import ./service { activity, add_study, book, crane, hour, log_in, put, send, start, tree, trip }
 
 const most_trees = 30
 const most_visits = 1_000
@@ -21,44 +21,24 @@ data Found is Json {
 }
 
 fn record_station(api: web.Client) {
-  put(api, "/crane", `{"parking_bearing":340,"swing_reach":2,"swing_linger_minutes":10}`)
-  put(api, "/activities/cut", `{"takes":"cuttings","reach":5,"linger_minutes":129600}`)
+  put(api, "/crane", crane(parking: 340, reach: 2, lingers: 10))
+  put(api, "/activities/cut", activity(reach: 5, lingers: 129_600, takes: "cuttings"))
   put(api, "/seasons/all", `{"from":"2100-01-01T00:00:00Z","until":"2102-01-01T00:00:00Z"}`)
-  for i in 0..most_trees {
-    tree = json.object().put("bearing", i * 12).put("distance", 1_000).put("set_aside", false)
-    put(api, "/trees/{i}", tree.put("cuttings_per_season", 1_000_000).finish())
-  }
+  for i in 0..most_trees { put(api, "/trees/{i}", tree(F64(i * 12), 1_000.0)) }
 }
 
-fn trip(study: Str) -> json.Writer {
-  json.object()
-    .put("study", study)
-    .put("activity", "cut")
-    .put("trees", List.filled_by(most_trees, i => "{i}"))
-    .put("minutes", 60)
-    .put("cuttings_per_tree", 1)
-}
-
-// Returns false if it's refused with 409.
-fn book(api: web.Client, study: Str, at: Moment) -> Bool {
-  visit = trip(study).put("start", time.format(at)).finish()
-  match api.send("/visits", web.Request { method: "POST", body: :json(visit) }) {
-    :response(reply) if reply.status == 201 => true
-    :response(reply) if reply.status == 409 => false
-    else => panic("a visit was neither booked nor refused")
-  }
+fn cut_every_tree(study: Str) -> json.Writer {
+  trip(study, List.filled_by(most_trees, i => "{i}"), doing: "cut").put("cuttings_per_tree", 1)
 }
 
 data Visit is Json { id: Text, study: Text }
 data Calendar is Json { items: List<Visit> }
 data Refused is Json { conflict_count: Int }
 
-fn hand_over(api: web.Client, at: Moment, study: Str) -> web.Response {
+fn hand_over(api: web.Client, at: Moment, study: Str, status: Int) -> web.Response {
   visit = api.get_json<Calendar>("/visits?from={time.format(at)}").items[0]
-  request = web.Request { method: "POST", body: :json(json.object().put("study", study).finish()) }
-  sent = api.send("/visits/{visit.id}/hand-over", request)
-  :response(reply) = sent else panic("a hand-over wasn't answered")
-  reply
+  body = json.object().put("study", study).finish()
+  send(api, "POST", "/visits/{visit.id}/hand-over", body, status)
 }
 
 fn main() {
@@ -67,18 +47,18 @@ fn main() {
   record_station(api)
 
   (busy, other) = (add_study(api, quiet_days: 90), add_study(api, quiet_days: 90))
-  for i in 0..most_visits {
-    if not book(api, busy, hour(i)) { panic("a visit was refused") }
-  }
+  for i in 0..most_visits { book(api, cut_every_tree(busy), hour(i)) }
 
-  if book(api, busy, hour(most_visits)) { panic("the quota wasn't kept") }
+  book(api, cut_every_tree(busy), hour(most_visits), status: 409)  // Its quota is full.
 
   // The visits are really on the disk.
   _ = exec.stop(server, :kill, 0s)
   server = start()
 
   // The last one's work lingers for 90 days, and then the other study needs 90 days of quiet.
-  year = trip(other).put("from", time.format(hour(0))).put("until", time.format(hour(366 * 24)))
+  year = cut_every_tree(other)
+    .put("from", time.format(hour(0)))
+    .put("until", time.format(hour(366 * 24)))
   found = api.post_json<Found>("/workable-times", year.finish())
   free = Starts { first_start: hour(most_visits + 180 * 24), last_start: hour(366 * 24 - 1) }
   if found.workable != [free] { panic("the wrong times were offered") }
@@ -91,19 +71,19 @@ fn main() {
     panic("the wrong studies were named")
   }
 
-  if book(api, other, free.first_start - 1m) { panic("a visit was booked too early") }
-  if not book(api, other, free.first_start) { panic("a time that was offered was refused") }
+  book(api, cut_every_tree(other), free.first_start - 1m, status: 409)
+  book(api, cut_every_tree(other), free.first_start)
 
   // The busy study's first visit would disturb each of its others, and be disturbed, by both
   // causes.
   third = add_study(api, quiet_days: 90)
-  refused = json.decode<Refused>(hand_over(api, hour(0), third).body)
+  refused = json.decode<Refused>(hand_over(api, hour(0), third, status: 409).body)
   if refused.conflict_count != 4 * (most_visits - 1) { panic("the wrong conflicts were counted") }
-  handed = json.decode<Visit>(hand_over(api, free.first_start, third).body)
+  handed = json.decode<Visit>(hand_over(api, free.first_start, third, status: 200).body)
   if handed.study != third { panic("a visit wasn't handed over") }
 
   // This compares every visit with every other.
-  put(api, "/crane", `{"parking_bearing":0,"swing_reach":3,"swing_linger_minutes":20}`)
+  put(api, "/crane", crane(parking: 0, reach: 3, lingers: 20))
 
   // On Windows, :term is a kill.
   stopped = exec.stop(server, :term, 10s)

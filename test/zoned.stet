@@ -4,8 +4,7 @@ import json { Json }
 import random
 import time
 import web
-import ./crowded { activity, book, crane, tree }
-import ./service { add_study, hour, log_in, put, start }
+import ./service { activity, add_study, book, crane, hour, log_in, put, send, start, tree, trip }
 
 const zone_count = 50
 const visit_count = 2_000
@@ -34,7 +33,7 @@ fn add_southern_trees(api: web.Client) {
   var rng = random.new(1)
   for number in 0..zone_count {
     for name in trees_of_zone(number) {
-      put(api, "/trees/{name}", tree(rng.between(100, 260), rng.between(40, 90)))
+      put(api, "/trees/{name}", tree(F64(rng.between(100, 260)), F64(rng.between(40, 90))))
     }
   }
 }
@@ -51,11 +50,7 @@ data Found is Json { conflict_count: Int, studies_in_the_way: List<InTheWay> }
 
 fn search_a_year(api: web.Client) {
   put(api, "/activities/blast", activity(reach: 1_000, lingers: 0))
-  year = json.object()
-    .put("study", add_study(api, quiet_days: 0))
-    .put("activity", "blast")
-    .put("trees", trees_of_zone(0))
-    .put("minutes", 60)
+  year = trip(add_study(api, quiet_days: 0), trees_of_zone(0), doing: "blast")
     .put("from", time.format(hour(0)))
     .put("until", time.format(hour(366 * 24)))
   found = api.post_json<Found>("/workable-times", year.finish())
@@ -72,21 +67,20 @@ fn search_a_year(api: web.Client) {
 fn add_visits(api: web.Client) {
   var rng = random.new(2)
   put(api, "/activities/watch", activity(reach: 1, lingers: 0))
-  put(api, "/trees/favorite", tree(0, 50))
+  put(api, "/trees/favorite", tree(0.0, 50.0))
   trees = List.filled_by(300, i => "north-{i}")
   for name in trees {
-    put(api, "/trees/{name}", tree(rng.between(-80, 80).floor_mod(360), rng.between(40, 90)))
+    put(
+      api,
+      "/trees/{name}",
+      tree(F64(rng.between(-80, 80).floor_mod(360)), F64(rng.between(40, 90))),
+    )
   }
 
   studies = List.filled_by(2, _ => add_study(api, quiet_days: 0))
   for i in 0..visit_count {
-    book(api, studies[i % 2], rng.sample(trees, most_trees - 1) + ["favorite"], hour(4 * i))
+    book(api, trip(studies[i % 2], rng.sample(trees, most_trees - 1) + ["favorite"]), hour(4 * i))
   }
-}
-
-fn expect_status(api: web.Client, path: Url, request: web.Request, wanted: Int) {
-  :response(reply) = api.send(path, request) else panic("a request wasn't answered")
-  if reply.status != wanted { panic("a request got {reply.status}, and not {wanted}") }
 }
 
 fn propose_and_confirm(api: web.Client) {
@@ -95,25 +89,20 @@ fn propose_and_confirm(api: web.Client) {
   disturbed = propose(api, study, List.filled_by(most_trees, i => "north-{i}"))
   for (zone, in_the_way, status) in [(clear, 0, 200), (disturbed, visit_count, 409)] {
     if zone.visits_in_the_way.size != in_the_way { panic("the wrong visits were listed") }
-    expect_status(api, "/quiet-zones/{zone.id}/confirm", web.Request { method: "POST" }, status)
+    _ = send(api, "POST", "/quiet-zones/{zone.id}/confirm", `{}`, status)
   }
 }
 
 // The visits are three hours apart, so none of these makes them clash with each other.
 fn correct_records(api: web.Client) {
-  corrections: List<(Url, Text, Int)> = [
-    ("/crane", crane(parking: 1, reach: 2), 200),
-    ("/activities/watch", activity(reach: 2, lingers: 180), 200),
-    ("/trees/favorite", tree(5, 60), 200),
-    ("/trees/{trees_of_zone(0)[0]}", tree(180, 60), 200),
-    ("/crane", crane(parking: 180, reach: 2), 409),
-    ("/activities/watch", activity(reach: 1_000, lingers: 180), 409),
-    ("/trees/favorite", tree(180, 60), 409),
-    ("/trees/{trees_of_zone(zone_count - 1)[0]}", tree(5, 60), 409),
-  ]
-  for (path, body, status) in corrections {
-    expect_status(api, path, web.Request { method: "PUT", body: :json(body) }, status)
-  }
+  put(api, "/crane", crane(parking: 1, reach: 2))
+  put(api, "/activities/watch", activity(reach: 2, lingers: 180))
+  put(api, "/trees/favorite", tree(5.0, 60.0))
+  put(api, "/trees/{trees_of_zone(0)[0]}", tree(180.0, 60.0))
+  put(api, "/crane", crane(parking: 180, reach: 2), status: 409)
+  put(api, "/activities/watch", activity(reach: 1_000, lingers: 180), status: 409)
+  put(api, "/trees/favorite", tree(180.0, 60.0), status: 409)
+  put(api, "/trees/{trees_of_zone(zone_count - 1)[0]}", tree(5.0, 60.0), status: 409)
 }
 
 fn main() {
