@@ -1,176 +1,18 @@
 // What stands in the way of a trip, given all that's stored.
 import ./areas { Area }
+import ./booking_spec
 import ./clashes { Cause, ClashKind, Crane, longest_visit, longest_wait, Minute, Place, Plan }
-import ./geometry { Position }
 import ./promises
+import ./reasons { Obstacle, Reason }
 import ./sampling
 import ./spans { Span }
 import ./state { State, Trip, Visit, Zone }
-
-pub type Reason =
-  | in_the_past
-  | set_aside
-  | out_of_season
-  | too_many_cuttings(season: Text)
-  | clash(visit_id: Text, kind: ClashKind)
-  | zone(zone_id: Text, cause: Cause)
-
-// The trip can't begin at any of `starts`. A zone's repeats share their list of trees, since a copy
-// for each would take more memory than a request may use.
-pub data Obstacle { reason: Reason, trees: Frozen<List<Text>>, starts: Span }
-
-// ## The rule
-
-pub spec fn plan_of(state: State, trip: Trip) -> Plan? {
-  study = try state.studies.row(trip.study_id)
-  activity = try state.activities.row(trip.activity)
-  if not trip.trees.all(name => state.trees.row(name) is not none) { return none }
-  places = trip.trees.map(name => Place { tree: name, position: position_of(state, name) })
-  Plan {
-    study: trip.study_id,
-    minutes: trip.minutes,
-    places,
-    work: activity.work,
-    quiet: study.quiet,
-  }
-}
-
-spec fn position_of(state: State, tree: Str) -> Position {
-  state.trees.row(tree)?.position else Position { bearing: 0, distance: 0 }
-}
-
-pub spec fn is_clear_of(state: State, trip: Trip, start: Int, booked: Visit) -> Bool {
-  crane = state.crane else return false
-  new = plan_of(state, trip) else return false
-  other = plan_of(state, booked.trip) else return true
-  clashes.can_both_go(crane, new, start, other, booked.start)
-}
-
-pub spec fn area_of(state: State, zone: Zone) -> Area? {
-  if not zone.trees.all(name => state.trees.row(name) is not none) { return none }
-  places = zone.trees.map(name => Place { tree: name, position: position_of(state, name) })
-  Area { study: zone.study_id, places, schedule: zone.schedule }
-}
-
-pub spec fn disturbs_zone(
-  state: State,
-  trip: Trip,
-  start: Int,
-  zone: Zone,
-  cause: Cause,
-  now: Int,
-) -> Bool {
-  crane = state.crane else return false
-  visit = plan_of(state, trip) else return false
-  quiet = area_of(state, zone) else return false
-  quiet.is_disturbed_by(crane, cause, visit, start, now)
-}
-
-pub spec fn reaches_in_zone(state: State, trip: Trip, zone: Zone, cause: Cause, tree: Str) -> Bool {
-  crane = state.crane else return false
-  visit = plan_of(state, trip) else return false
-  quiet = area_of(state, zone) else return false
-  clashes.reaches_tree_of(crane, visit, cause, quiet.places, tree)
-}
-
-pub spec fn spares_zones(state: State, trip: Trip, start: Int, now: Int) -> Bool {
-  every id: Text, cause: Cause {
-    if state.zones.row(id) is some(zone) and zone.is_confirmed {
-      not disturbs_zone(state, trip, start, zone, cause, now)
-    }
-  }
-}
-
-pub spec fn is_workable(state: State, trip: Trip, start: Int, now: Int) -> Bool {
-  start > now
-    and sampling.spares_trees_set_aside(state, trip)
-    and sampling.may_cut(state, trip, start)
-    and spares_zones(state, trip, start, now)
-    and every id: Text {
-      if state.visits.row(id) is some(booked) { is_clear_of(state, trip, start, booked) }
-    }
-}
-
-// ## What a caller is told
-
-pub spec fn has_clash(state: State, trip: Trip, start: Int, id: Str, kind: ClashKind) -> Bool {
-  crane = state.crane else return false
-  booked = state.visits.row(id) else return false
-  new = plan_of(state, trip) else return false
-  other = plan_of(state, booked.trip) else return false
-  clashes.has_clash(crane, kind, new, start, other, booked.start)
-}
-
-spec fn is_out_of_season(state: State, trip: Trip, start: Int) -> Bool {
-  trip.cuttings_per_tree > 0 and every name: Text {
-    if state.seasons.row(name) is some(season) { not sampling.is_inside(season, trip, start) }
-  }
-}
-
-spec fn cuts_too_much(state: State, trip: Trip, start: Int, name: Str) -> Bool {
-  trip.cuttings_per_tree > 0
-    and state.seasons.row(name) is some(season)
-    and sampling.is_inside(season, trip, start)
-    and not sampling.has_room(state, trip, name)
-}
-
-pub spec fn Reason.rules_out(self, state: State, trip: Trip, start: Int, now: Int) -> Bool {
-  match self {
-    :in_the_past => start <= now
-    :set_aside => not sampling.spares_trees_set_aside(state, trip)
-    :out_of_season => is_out_of_season(state, trip, start)
-    :too_many_cuttings(season) => cuts_too_much(state, trip, start, season)
-    :clash(id, kind) => has_clash(state, trip, start, id, kind)
-    :zone(id, cause) => state.zones.row(id) is some(zone)
-      and zone.is_confirmed
-      and disturbs_zone(state, trip, start, zone, cause, now)
-  }
-}
-
-pub spec fn Reason.involves(self, state: State, trip: Trip, tree: Str) -> Bool {
-  match self {
-    :in_the_past | :out_of_season => false
-    :set_aside => sampling.samples_set_aside(state, trip, tree)
-    :too_many_cuttings(season) => sampling.would_exhaust(state, trip, season, tree)
-    :clash(id, kind) => state.crane is some(crane)
-      and state.visits.row(id) is some(booked)
-      and plan_of(state, trip) is some(new)
-      and plan_of(state, booked.trip) is some(other)
-      and clashes.involves(crane, kind, new, other, tree)
-    :zone(id, cause) =>
-      state.zones.row(id) is some(zone) and reaches_in_zone(state, trip, zone, cause, tree)
-  }
-}
-
-// Its reason holds at each of its starts, and it names just the trees that the reason is about.
-spec fn Obstacle.is_real(self, state: State, trip: Trip, now: Int) -> Bool {
-  (every start: Int {
-    if @starts.has(start) { @reason.rules_out(state, trip, start, now) }
-  })
-    and every tree: Text {
-      @trees.value.has(tree) == @reason.involves(state, trip, tree)
-    }
-}
-
-spec fn lists(found: [Obstacle], reason: Reason, start: Int) -> Bool {
-  any obstacle in found { obstacle.reason == reason and obstacle.starts.has(start) }
-}
-
-// Each obstacle is real, and each reason that rules out a wanted start is listed for that start.
-pub spec fn explains(found: [Obstacle], state: State, trip: Trip, wanted: Span, now: Int) -> Bool {
-  (every obstacle in found { obstacle.is_real(state, trip, now) })
-    and every reason: Reason, start: Int {
-      if wanted.has(start) and reason.rules_out(state, trip, start, now) {
-        lists(found, reason, start)
-      }
-    }
-}
 
 // ## Other visits
 
 // Visits keep only names, so the manager's corrections apply to those that are already booked.
 pub fn plan(state: State, trip: Trip) -> Plan {
-  claim plan_of(state, trip) == some(result)
+  claim booking_spec.plan_of(state, trip) == some(result)
 
   study = state.study(trip.study_id)
   activity = state.activity(trip.activity)
@@ -240,7 +82,7 @@ pub fn visits_in_the_way(
     result.any(obstacle => obstacle.starts.has(start)) == any id: Text {
       except != id
         and state.visits.row(id) is some(booked)
-        and not is_clear_of(state, trip, start, booked)
+        and not booking_spec.is_clear_of(state, trip, start, booked)
     }
   }
 
@@ -251,8 +93,8 @@ pub fn visits_in_the_way(
 
   claim every obstacle in result { obstacle.reason is :clash(id, _) and except != id }
   claim every id: Text, kind: ClashKind, start: Int {
-    if except != id and wanted.has(start) and has_clash(state, trip, start, id, kind) {
-      lists(result, :clash(id, kind), start)
+    if except != id and wanted.has(start) and reasons.has_clash(state, trip, start, id, kind) {
+      reasons.lists(result, :clash(id, kind), start)
     }
   }
 
@@ -264,7 +106,7 @@ pub fn visits_in_the_way(
     invariant every start in wanted.from..wanted.until {
       found.any(obstacle => obstacle.starts.has(start))
         == any (earlier_id, earlier) in nearby[..done] {
-          except != earlier_id and not is_clear_of(state, trip, start, earlier)
+          except != earlier_id and not booking_spec.is_clear_of(state, trip, start, earlier)
         }
     }
 
@@ -272,8 +114,8 @@ pub fn visits_in_the_way(
       every kind: ClashKind, start: Int {
         if except != earlier
             and wanted.has(start)
-            and has_clash(state, trip, start, earlier, kind) {
-          lists(found, :clash(earlier, kind), start)
+            and reasons.has_clash(state, trip, start, earlier, kind) {
+          reasons.lists(found, :clash(earlier, kind), start)
         }
       }
     }
@@ -295,7 +137,7 @@ pub fn visits_in_the_way(
 
 // Zones keep only names too.
 pub fn area(state: State, zone: Zone) -> Area {
-  claim area_of(state, zone) == some(result)
+  claim booking_spec.area_of(state, zone) == some(result)
 
   places = zone.trees.map(name => Place { tree: name, position: state.tree(name).position })
   Area { study: zone.study_id, places, schedule: zone.schedule }
@@ -342,7 +184,7 @@ fn zone_in_the_way(
 
   claim every start: Int {
     if wanted.has(start) and quiet.is_disturbed_by(crane, cause, new, start, now) {
-      lists(result, :zone(id, cause), start)
+      reasons.lists(result, :zone(id, cause), start)
     }
   }
 
@@ -355,7 +197,8 @@ fn zone_in_the_way(
 
 pub fn zones_in_the_way(state: State, trip: Trip, wanted: Span, now: Int) -> List<Obstacle> {
   claim every start in wanted.from..wanted.until {
-    result.any(obstacle => obstacle.starts.has(start)) == not spares_zones(state, trip, start, now)
+    result.any(obstacle => obstacle.starts.has(start))
+      == not booking_spec.spares_zones(state, trip, start, now)
   }
 
   claim every obstacle in result {
@@ -365,7 +208,7 @@ pub fn zones_in_the_way(state: State, trip: Trip, wanted: Span, now: Int) -> Lis
   claim every obstacle in result { obstacle.reason is :zone(_, _) }
   claim every id: Text, cause: Cause, start: Int {
     if wanted.has(start) and Reason.zone(id, cause).rules_out(state, trip, start, now) {
-      lists(result, :zone(id, cause), start)
+      reasons.lists(result, :zone(id, cause), start)
     }
   }
 
@@ -382,8 +225,9 @@ pub fn zones_in_the_way(state: State, trip: Trip, wanted: Span, now: Int) -> Lis
 
     invariant every (earlier_id, earlier) in zones[..done] {
       every cause: Cause, start: Int {
-        if wanted.has(start) and disturbs_zone(state, trip, start, earlier, cause, now) {
-          lists(found, :zone(earlier_id, cause), start)
+        if wanted.has(start)
+            and booking_spec.disturbs_zone(state, trip, start, earlier, cause, now) {
+          reasons.lists(found, :zone(earlier_id, cause), start)
         }
       }
     }
@@ -404,15 +248,15 @@ pub data Intruder { visit_id: Text, trees: List<Text> }
 pub spec fn intrudes(state: State, visit_id: Str, zone: Zone, now: Int) -> Bool {
   visit = state.visits.row(visit_id) else return false
   any cause: Cause {
-    disturbs_zone(state, visit.trip, visit.start, zone, cause, now)
+    booking_spec.disturbs_zone(state, visit.trip, visit.start, zone, cause, now)
   }
 }
 
 pub spec fn intrudes_at(state: State, visit_id: Str, zone: Zone, tree: Str, now: Int) -> Bool {
   visit = state.visits.row(visit_id) else return false
   any cause: Cause {
-    disturbs_zone(state, visit.trip, visit.start, zone, cause, now)
-      and reaches_in_zone(state, visit.trip, zone, cause, tree)
+    booking_spec.disturbs_zone(state, visit.trip, visit.start, zone, cause, now)
+      and booking_spec.reaches_in_zone(state, visit.trip, zone, cause, tree)
   }
 }
 
@@ -473,14 +317,14 @@ fn seasons_in_the_way(state: State, trip: Trip, wanted: Span) -> List<Obstacle> 
   }
 
   claim every start: Int {
-    if wanted.has(start) and is_out_of_season(state, trip, start) {
-      lists(result, :out_of_season, start)
+    if wanted.has(start) and reasons.is_out_of_season(state, trip, start) {
+      reasons.lists(result, :out_of_season, start)
     }
   }
 
   claim every name: Text, start: Int {
-    if wanted.has(start) and cuts_too_much(state, trip, start, name) {
-      lists(result, :too_many_cuttings(name), start)
+    if wanted.has(start) and reasons.cuts_too_much(state, trip, start, name) {
+      reasons.lists(result, :too_many_cuttings(name), start)
     }
   }
 
@@ -507,8 +351,8 @@ fn seasons_in_the_way(state: State, trip: Trip, wanted: Span) -> List<Obstacle> 
 
     invariant every (earlier, _) in seasons[..done] {
       every start: Int {
-        if wanted.has(start) and cuts_too_much(state, trip, start, earlier) {
-          lists(found, :too_many_cuttings(earlier), start)
+        if wanted.has(start) and reasons.cuts_too_much(state, trip, start, earlier) {
+          reasons.lists(found, :too_many_cuttings(earlier), start)
         }
       }
     }
@@ -529,11 +373,12 @@ fn seasons_in_the_way(state: State, trip: Trip, wanted: Span) -> List<Obstacle> 
 // Each thing that keeps a trip from beginning at one of the `wanted` minutes.
 pub fn obstacles(state: State, trip: Trip, wanted: Span, now: Int) -> List<Obstacle> {
   claim every start in wanted.from..wanted.until {
-    result.any(obstacle => obstacle.starts.has(start)) == not is_workable(state, trip, start, now)
+    result.any(obstacle => obstacle.starts.has(start))
+      == not booking_spec.is_workable(state, trip, start, now)
   }
 
   claim every obstacle in result { obstacle.starts.overlaps(wanted) }
-  claim explains(result, state, trip, wanted, now)
+  claim reasons.explains(result, state, trip, wanted, now)
 
   var found = List<Obstacle>()
   past = Span { from: wanted.from, until: now + 1 }
@@ -551,7 +396,7 @@ pub fn obstacles(state: State, trip: Trip, wanted: Span, now: Int) -> List<Obsta
     if reason is not :zone(_, _)
         and wanted.has(start)
         and reason.rules_out(state, trip, start, now) {
-      lists(others, reason, start)
+      reasons.lists(others, reason, start)
     }
   }
 
@@ -567,7 +412,7 @@ pub fn search(state: State, trip: Trip, window: Span, now: Int) -> Options {
     result.workable.any(span => span.has(start))
       == (window.from <= start
         and start + trip.minutes <= window.until
-        and is_workable(state, trip, start, now))
+        and booking_spec.is_workable(state, trip, start, now))
   }
 
   claim every obstacle in result.obstacles { obstacle.is_real(state, trip, now) }
@@ -579,7 +424,7 @@ pub fn search(state: State, trip: Trip, window: Span, now: Int) -> Options {
     if window.from <= start
         and start + trip.minutes <= window.until
         and reason.rules_out(state, trip, start, now) {
-      lists(result.obstacles, reason, start)
+      reasons.lists(result.obstacles, reason, start)
     }
   }
 
@@ -590,8 +435,8 @@ pub fn search(state: State, trip: Trip, window: Span, now: Int) -> Options {
 
 // Books a visit unless something is in its way, and returns what is.
 pub fn book(edit state: State, id: Str, trip: Trip, start: Minute, now: Int) -> List<Obstacle> {
-  claim result.is_empty() == is_workable(old state, trip, start, now)
-  claim explains(result, old state, trip, spans.just(start), now)
+  claim result.is_empty() == booking_spec.is_workable(old state, trip, start, now)
+  claim reasons.explains(result, old state, trip, spans.just(start), now)
   claim every obstacle in result { obstacle.starts.has(start) }
   claim if result.is_empty() {
     state.visits.row(id) is some(visit)
@@ -630,9 +475,9 @@ pub fn book(edit state: State, id: Str, trip: Trip, start: Minute, now: Int) -> 
 
 // Whether `new` would be clear of the confirmed zones, and of every visit but the one with this id.
 spec fn can_replace(state: State, id: Str, new: Visit, now: Int) -> Bool {
-  spares_zones(state, new.trip, new.start, now) and every other_id: Text {
+  booking_spec.spares_zones(state, new.trip, new.start, now) and every other_id: Text {
     if other_id != id and state.visits.row(other_id) is some(other) {
-      is_clear_of(state, new.trip, new.start, other)
+      booking_spec.is_clear_of(state, new.trip, new.start, other)
     }
   }
 }
@@ -644,13 +489,9 @@ spec fn explains_replacing(found: [Obstacle], state: State, id: Str, new: Visit,
   })
     and every reason: Reason {
       if reason.is_with_another(id) and reason.rules_out(state, new.trip, new.start, now) {
-        lists(found, reason, new.start)
+        reasons.lists(found, reason, new.start)
       }
     }
-}
-
-spec fn Reason.is_with_another(self, visit_id: Str) -> Bool {
-  self is :zone(_, _) or (self is :clash(id, _) and id != visit_id)
 }
 
 // Gives a visit to a study unless that would break someone's quiet, and returns what's in the way.
@@ -722,8 +563,15 @@ pub fn end(edit state: State, id: Str, now: Int) -> Visit {
   if minutes >= visit.trip.minutes { return visit }
 
   prove every zone: Zone, cause: Cause {
-    if disturbs_zone(state, Trip { ..visit.trip, minutes }, visit.start, zone, cause, now) {
-      disturbs_zone(state, visit.trip, visit.start, zone, cause, now)
+    if booking_spec.disturbs_zone(
+      state,
+      Trip { ..visit.trip, minutes },
+      visit.start,
+      zone,
+      cause,
+      now,
+    ) {
+      booking_spec.disturbs_zone(state, visit.trip, visit.start, zone, cause, now)
     }
   }
 

@@ -2,11 +2,12 @@ import server/saved_state
 import ./clashes { Crane, Disturbance, Quiet, Wait }
 import ./conflicts
 import ./corrections { Record }
-import ./geometry { Bearing, Meters, Tenths }
+import ./geometry { Bearing, Meters, Position, Tenths }
+import ./reasons { Obstacle }
 import ./schedules { Schedule }
 import ./seasons
-import ./wire
 import ./state { Activity, manager_role, Name, Season, Study, Takes, Tree }
+import ./wire
 
 // It has one tree, and every time is as long as it may be.
 fn slow_station() -> State {

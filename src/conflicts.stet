@@ -1,9 +1,10 @@
 // Tells a caller what's in the way: which trees, which studies, and for which starts.
 import json { Json }
 import server/http { Response }
-import ./calendar { Obstacle, Reason }
-import ./clashes { Cause, ClashKind }
+import ./calendar
+import ./clashes { Cause }
 import ./corrections { Stranded }
+import ./reasons { Obstacle, Reason }
 import ./spans { Span }
 import ./state { State, Trip, Zone }
 import ./wire
@@ -262,7 +263,7 @@ pub proof fn names_just_the_studies_in_conflict(
   study_id: Text,
   tree: Text,
 ) {
-  require calendar.explains(obstacles, state, trip, wanted, now)
+  require reasons.explains(obstacles, state, trip, wanted, now)
   require every obstacle in obstacles { obstacle.starts.overlaps(wanted) }
   claim if studies_in_the_way(state, obstacles) returns entries {
     (any entry in entries { entry.id == study_id }) == any reason: Reason, start: Int {

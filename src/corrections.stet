@@ -1,10 +1,12 @@
 // Finds the booked visits that a change to the station's records would put in the wrong. A lone
 // State is the one with that change made.
-import ./calendar { Obstacle, Reason }
+import ./booking_spec
+import ./calendar
 import ./clashes { Cause, Crane, last_minute, longest_visit }
 import ./disturbers { Booked, Pair }
 import ./intrusions { Guarded }
 import ./promises
+import ./reasons { Obstacle, Reason }
 import ./sampling
 import ./spans { Span }
 import ./state { State, Trip, Visit, Zone }
@@ -25,7 +27,7 @@ spec fn Stranded.is_real(self, state: State, now: Int) -> Bool {
     :clash(other_id, kind) => other_id != @visit_id
       and state.visits.row(other_id) is some(other)
       and max(visit.start, other.start) > now
-      and calendar.has_clash(state, visit.trip, visit.start, other_id, kind)
+      and reasons.has_clash(state, visit.trip, visit.start, other_id, kind)
       and every tree: Text { trees.has(tree) == reason.involves(state, visit.trip, tree) }
     :zone(_, _) => reason.rules_out(state, visit.trip, visit.start, now)
       and every tree: Text { trees.has(tree) == reason.involves(state, visit.trip, tree) }
@@ -81,16 +83,16 @@ fn Record.shifts_disturbance(self, before: State, after: State) -> Bool {
         and promises.is_on_record(before, trip)
         and not (result and @is_used_by(trip)) {
       after.crane == before.crane
-        and calendar.plan_of(after, trip) == calendar.plan_of(before, trip)
+        and booking_spec.plan_of(after, trip) == booking_spec.plan_of(before, trip)
     }
   }
 
   // Nor does a zone.
   claim every zone: Zone {
     if @is_all_that_changed(before, after)
-        and calendar.area_of(before, zone) is not none
+        and booking_spec.area_of(before, zone) is not none
         and not (result and @is_in(zone)) {
-      calendar.area_of(after, zone) == calendar.area_of(before, zone)
+      booking_spec.area_of(after, zone) == booking_spec.area_of(before, zone)
     }
   }
 
@@ -171,7 +173,7 @@ pub fn stranded_by(before: State, after: State, record: Record, now: Int) -> Lis
 spec fn are_recent_and_coming(all: [Booked], state: State, record: Record, now: Int) -> Bool {
   (every one in all {
     state.visits.row(one.id) == some(one.visit)
-      and calendar.plan_of(state, one.visit.trip) == some(one.plan)
+      and booking_spec.plan_of(state, one.visit.trip) == some(one.plan)
       and one.is_corrected == record.is_used_by(one.visit.trip)
   })
     and every id: Text {
@@ -256,7 +258,7 @@ spec fn Record.leaves_zones_quiet(self, state: State, now: Int) -> Bool {
         and state.zones.row(zone_id) is some(zone)
         and zone.is_confirmed
         and (@is_used_by(visit.trip) or @is_in(zone)) {
-      not calendar.disturbs_zone(state, visit.trip, visit.start, zone, cause, now)
+      not booking_spec.disturbs_zone(state, visit.trip, visit.start, zone, cause, now)
     }
   }
 }
@@ -295,10 +297,10 @@ fn clashing(state: State, record: Record, now: Int) -> List<Stranded> {
           and state.visits.row(other_id) is some(other)
           and (one.start + one.trip.minutes <= other.start
             or other.start + other.trip.minutes <= one.start)
-          and calendar.plan_of(state, one.trip) is not none
+          and booking_spec.plan_of(state, one.trip) is not none
           and record.is_used_by(one.trip)
           and max(one.start, other.start) > now {
-        calendar.is_clear_of(state, one.trip, one.start, other)
+        booking_spec.is_clear_of(state, one.trip, one.start, other)
       }
     }
   }

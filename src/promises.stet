@@ -1,12 +1,12 @@
 // What the station promises of its whole calendar. `State.rules` has each of these proved for every
 // route: if it holds before a change, it holds after it. Nothing here runs.
 import server/store
-import ./calendar
+import ./booking_spec
 import ./clashes { Cause }
+import ./geometry
 import ./sampling
 import ./spelling
 import ./state { Season, State, Tree, Trip, Visit, Zone }
-import ./geometry
 
 // ## The names of records
 
@@ -53,7 +53,7 @@ pub spec fn has_no_clash(state: State, now: Int) -> Bool {
         and state.visits.row(id) is some(one)
         and state.visits.row(other_id) is some(other)
         and max(one.start, other.start) > now {
-      calendar.is_clear_of(state, one.trip, one.start, other)
+      booking_spec.is_clear_of(state, one.trip, one.start, other)
     }
   }
 }
@@ -85,7 +85,7 @@ pub spec fn zones_are_on_record(state: State) -> Bool {
 pub spec fn is_left_quiet(state: State, zone: Zone, now: Int) -> Bool {
   every id: Text, cause: Cause {
     if state.visits.row(id) is some(visit) {
-      not calendar.disturbs_zone(state, visit.trip, visit.start, zone, cause, now)
+      not booking_spec.disturbs_zone(state, visit.trip, visit.start, zone, cause, now)
     }
   }
 }
@@ -226,9 +226,9 @@ pub proof fn nobody_climbs_into_a_quiet_zone(
 
   claim visit.trip.study_id == zone.study_id
 
-  plan = calendar.plan_of(state, visit.trip) else return
+  plan = booking_spec.plan_of(state, visit.trip) else return
   tree = state.trees.row(name) else return
   geometry.work_reaches_its_own_tree(tree.position, plan.work.reach)
   prove zone.schedule.has_quiet_in(visit.start, visit.start + plan.minutes + plan.work.lingers, now)
-  prove not calendar.disturbs_zone(state, visit.trip, visit.start, zone, :work, now)
+  prove not booking_spec.disturbs_zone(state, visit.trip, visit.start, zone, :work, now)
 }
