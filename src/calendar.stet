@@ -242,68 +242,6 @@ pub fn zones_in_the_way(state: State, trip: Trip, wanted: Span, now: Int) -> Lis
   found
 }
 
-// A visit that disturbs a zone, and the zone's trees that it disturbs, in order.
-pub data Intruder { visit_id: Text, trees: List<Text> }
-
-pub spec fn intrudes(state: State, visit_id: Str, zone: Zone, now: Int) -> Bool {
-  visit = state.visits.row(visit_id) else return false
-  any cause: Cause {
-    booking_spec.disturbs_zone(state, visit.trip, visit.start, zone, cause, now)
-  }
-}
-
-pub spec fn intrudes_at(state: State, visit_id: Str, zone: Zone, tree: Str, now: Int) -> Bool {
-  visit = state.visits.row(visit_id) else return false
-  any cause: Cause {
-    booking_spec.disturbs_zone(state, visit.trip, visit.start, zone, cause, now)
-      and booking_spec.reaches_in_zone(state, visit.trip, zone, cause, tree)
-  }
-}
-
-// Earliest first, whether or not they've begun.
-pub fn intruders(state: State, zone: Zone, now: Int) -> List<Intruder> {
-  claim every id: Text {
-    (any it in result { it.visit_id == id }) == intrudes(state, id, zone, now)
-  }
-
-  claim every it in result {
-    every tree: Text {
-      it.trees.has(tree) == intrudes_at(state, it.visit_id, zone, tree, now)
-    }
-  }
-
-  claim if result.is_empty() { promises.is_left_quiet(state, zone, now) }
-
-  crane = state.crane else return []  // Nothing is booked without one.
-  quiet = area(state, zone)
-  to_come = Span { from: max(zone.schedule.start, now), until: zone.schedule.end() }
-  var found = List<Intruder>()
-  nearby = visits_near(state, to_come)
-  for done, (id, visit) in nearby {
-    invariant every it in found { intrudes(state, it.visit_id, zone, now) }
-    invariant every it in found {
-      every tree: Text {
-        it.trees.has(tree) == intrudes_at(state, it.visit_id, zone, tree, now)
-      }
-    }
-
-    invariant every (earlier, _) in nearby[..done] {
-      if intrudes(state, earlier, zone, now) {
-        any it in found { it.visit_id == earlier }
-      }
-    }
-
-    booked = plan(state, visit.trip)
-    trees =
-      Cause.all.flat_map(cause => quiet.trees_disturbed(crane, cause, booked, visit.start, now))
-    if not trees.is_empty() {
-      found.push(Intruder { visit_id: id, trees: Set.of(trees).keys().sorted() })
-    }
-  }
-
-  found
-}
-
 // ## Seasons
 
 fn seasons_in_the_way(state: State, trip: Trip, wanted: Span) -> List<Obstacle> {

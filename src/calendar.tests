@@ -3,6 +3,7 @@ import ./clashes { Crane, Disturbance, Quiet, Wait }
 import ./conflicts
 import ./corrections { Record }
 import ./geometry { Bearing, Meters, Position, Tenths }
+import ./intrusions { Intruder }
 import ./reasons { Obstacle }
 import ./schedules { Schedule }
 import ./seasons
@@ -404,7 +405,7 @@ fn confirm_zone(edit state: State, edit model: Model, index: Int) {
     .sorted_by(it => it.start)
     .map(it => Intruder { visit_id: it.id, trees: model.zone_trees_harmed(it, wanted) })
     .filter(it => not it.trees.is_empty())
-  expect intruders(state, zone, model.now) == in_the_way
+  expect intrusions.intruders(state, zone, model.now) == in_the_way
   if in_the_way.is_empty() {
     state.zones.put(wanted.id, Zone { ..zone, is_confirmed: true })
     model.zones[index].is_confirmed = true

@@ -1,9 +1,9 @@
 // Tells a caller what's in the way: which trees, which studies, and for which starts.
 import json { Json }
 import server/http { Response }
-import ./calendar
 import ./clashes { Cause }
 import ./corrections { Stranded }
+import ./intrusions
 import ./reasons { Obstacle, Reason }
 import ./spans { Span }
 import ./state { State, Trip, Zone }
@@ -313,21 +313,21 @@ pub fn refuse(state: State, obstacles: [Obstacle], message: Str) -> Response {
 
 // ## The visits that disturb a zone
 
-pub data VisitInTheWay { visit: Text, study: StudyName, trees: List<Text> }
-pub VisitInTheWay is Json
+pub data IntruderView { visit: Text, study: StudyName, trees: List<Text> }
+pub IntruderView is Json
 
 // This is never cut short either.
-pub fn visits_in_the_way(state: State, zone: Zone, now: Int) -> List<VisitInTheWay> {
-  calendar.intruders(state, zone, now).map(it => VisitInTheWay {
+pub fn list_intruders(state: State, zone: Zone, now: Int) -> List<IntruderView> {
+  intrusions.intruders(state, zone, now).map(it => IntruderView {
     visit: it.visit_id,
     study: study_of(state, it.visit_id),
     trees: it.trees,
   })
 }
 
-data RefusedZone is Json { error: Text, message: Text, visits_in_the_way: List<VisitInTheWay> }
+data RefusedZone is Json { error: Text, message: Text, visits_in_the_way: List<IntruderView> }
 
-pub fn refuse_zone(take visits: List<VisitInTheWay>) -> Response {
+pub fn refuse_zone(take visits: List<IntruderView>) -> Response {
   message = "visits that are booked disturb the zone"
   http.json(409, json.encode(RefusedZone {
     error: "disturbed",

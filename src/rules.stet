@@ -3,6 +3,8 @@
 // route should have refused it.
 part of state
 
+import ./intrusions
+
 fn season_rules(before: State, after: State, edit tx: Tx) {
   State { seasons, .. } = after
 
@@ -127,7 +129,7 @@ fn clash_rules(before: State, after: State, edit tx: Tx) {
   })
     and zones.all_changes(before.zones, (_, _, row) => {
       zone = row else return true
-      not zone.is_confirmed or calendar.intruders(after, zone, now).is_empty()
+      not zone.is_confirmed or intrusions.intruders(after, zone, now).is_empty()
     })
 
   tx.guard_rule("no visit disturbs a confirmed zone", spares_zones)

@@ -6,12 +6,12 @@ import server/http { Request, Response, SignedIn, Staff }
 import server/verbs { Verbs }
 import ./access
 import ./clashes { minutes_per_day }
-import ./conflicts { VisitInTheWay }
+import ./conflicts { IntruderView }
+import ./promises
 import ./schedules { Days, QuietLength, Schedule }
 import ./state { database, State, TreeNames, Zone }
 import ./visits
 import ./wire { Listing, Paging, WholeMinute }
-import ./promises
 
 pub fn add_routes(edit router: http.Router<Text>) {
   router.read("GET /quiet-zones", list)
@@ -44,10 +44,10 @@ fn view(id: Str, zone: Zone) -> ZoneView {
   }
 }
 
-data FullView is Json { zone: Flat<ZoneView>, visits_in_the_way: List<VisitInTheWay> }
+data FullView is Json { zone: Flat<ZoneView>, visits_in_the_way: List<IntruderView> }
 
 fn full_view(state: State, id: Str, zone: Zone, now: Int) -> FullView {
-  visits_in_the_way = conflicts.visits_in_the_way(state, zone, now)
+  visits_in_the_way = conflicts.list_intruders(state, zone, now)
   FullView { zone: Flat(view(id, zone)), visits_in_the_way }
 }
 
@@ -99,7 +99,7 @@ fn propose(caller: SignedIn<Text>, request: Request, new: NewZone) -> Response {
 fn confirm(manager: Staff<Text>, request: Request, id: Str) -> Response {
   database.write(request, manager, (state, tx) => {
     zone = Zone { ..error.found(state.zones.get(id)), is_confirmed: true }
-    in_the_way = conflicts.visits_in_the_way(state, zone, clashes.minute_of(tx.now))
+    in_the_way = conflicts.list_intruders(state, zone, clashes.minute_of(tx.now))
     if not in_the_way.is_empty() { return conflicts.refuse_zone(in_the_way) }
 
     state.zones.put(id, zone)
