@@ -5,6 +5,7 @@ import json { Json }
 import server/http { Request, Response, SignedIn }
 import server/verbs { Verbs }
 import ./access
+import ./bookings
 import ./calendar
 import ./clashes { Length, minutes_per_day }
 import ./conflicts { Conflict, StudyInTheWay }
@@ -184,7 +185,7 @@ fn book(caller: SignedIn<Text>, request: Request, new: NewVisit) -> Response {
     check_trip(state, trip)
     access.check_may_act_for(tx, state.study(trip.study_id))
     id = tx.new_id()
-    obstacles = calendar.book(edit state, id, trip, wire.minute(start), clashes.minute_of(tx.now))
+    obstacles = bookings.book(edit state, id, trip, wire.minute(start), clashes.minute_of(tx.now))
     if not obstacles.is_empty() {
       return conflicts.refuse(state, obstacles, "the visit can't be booked")
     }
@@ -223,7 +224,7 @@ fn hand_over(caller: SignedIn<Text>, request: Request, id: Str, asked: HandOver)
     check_confirmed(study)
     now = clashes.minute_of(tx.now)
     check_has_room(state, asked.study, visit, now)
-    obstacles = calendar.hand_over(edit state, id, asked.study, now)
+    obstacles = bookings.hand_over(edit state, id, asked.study, now)
     if not obstacles.is_empty() {
       return conflicts.refuse(state, obstacles, "the visit can't be handed over")
     }
@@ -241,7 +242,7 @@ fn end(caller: SignedIn<Text>, request: Request, id: Str) -> Response {
       fail error.conflict("the visit hasn't begun", code: "not_begun")
     }
 
-    ended = calendar.end(edit state, id, clashes.minute_of(tx.now))
+    ended = bookings.end(edit state, id, clashes.minute_of(tx.now))
     http.json_of(200, view(state, id, ended))
   })
 }

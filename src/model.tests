@@ -1,5 +1,10 @@
+// Compares searches, bookings, zones and corrections with a plain model. The model knows only what
+// the spec says of a whole calendar. A step is allowed if the calendar is still sound afterward. It
+// walks through minutes and degrees, and shares no helper with the code.
 import server/saved_state
-import ./clashes { Crane, Disturbance, Quiet, Wait }
+import ./bookings
+import ./calendar { Options }
+import ./clashes { Crane, Disturbance, Minute, Quiet, Wait }
 import ./conflicts
 import ./corrections { Record }
 import ./geometry { Bearing, Meters, Position, Tenths }
@@ -7,51 +12,9 @@ import ./intrusions { Intruder }
 import ./reasons { Obstacle }
 import ./schedules { Schedule }
 import ./seasons
-import ./state { Activity, manager_role, Name, Season, Study, Takes, Tree }
+import ./spans { Span }
+import ./state { Activity, manager_role, Name, Season, State, Study, Takes, Tree, Trip, Zone }
 import ./wire
-
-// It has one tree, and every time is as long as it may be.
-fn slow_station() -> State {
-  lasting = Disturbance { reach: 0, lingers: longest_wait }
-  var state = State { crane: Crane { parking: 0, swing: Disturbance { reach: 0, lingers: 0 } } }
-  state.trees.put("fig", Tree {
-    position: Position { bearing: 90, distance: 20 },
-    is_set_aside: false,
-    cuttings_per_season: 0,
-  })
-
-  state.activities.put("climb", Activity { takes: :nothing, work: lasting })
-  leaves = Study { name: "a study", researcher_id: "ann", researcher_name: "ann", quiet: none }
-  state.studies.put("leaves", leaves)
-  state.studies.put("birds", Study { ..leaves, quiet: Quiet { before: longest_wait, after: 0 } })
-  state
-}
-
-fn climb(study_id: Str) -> Trip {
-  Trip { study_id, activity: "climb", trees: ["fig"], minutes: longest_visit }
-}
-
-test "a clash is found at the longest range, whichever visit is booked first" {
-  is_far_enough = each(false, true)
-  days_187 = 187 * 24 * 60
-  leaves = (climb("leaves"), 100)
-  birds = (climb("birds"), 100 + days_187 - if is_far_enough { 0 } else { 1 })
-  (first, second) = each((leaves, birds), (birds, leaves))
-  var state = slow_station()
-  expect book(edit state, "first", first.0, first.1, 0).is_empty()
-  expect book(edit state, "second", second.0, second.1, 0).is_empty() == is_far_enough
-  expect state.visits.has("second") == is_far_enough
-}
-
-test "a visit begins after the present minute" {
-  var state = slow_station()
-  expect book(edit state, "late", climb("birds"), 100, 100).map(it => it.reason) == [:in_the_past]
-  expect book(edit state, "soon", climb("birds"), 101, 100).is_empty()
-}
-
-// ## Against a plain model
-// The model knows only what the spec says of a whole calendar. A step is allowed if the calendar is
-// still sound afterward. It walks through minutes and degrees, and shares no helper with the code.
 
 type Three = Int where 0 <= it <= 2
 type Slot = Int where 0 <= it <= 40
@@ -316,7 +279,7 @@ fn search_and_book(edit state: State, edit model: Model, id: Str, asked: Asked) 
   }
 
   Options { workable: offered, obstacles: found } =
-    search(state, trip, Span { from: opening, until: opening + 40 + minutes }, model.now)
+    calendar.search(state, trip, Span { from: opening, until: opening + 40 + minutes }, model.now)
   expect studies_named(state, found) == model.studies_in_the_way(visit, opening, opening + 40)
 
   var allowed = List<Minute>()
@@ -326,13 +289,13 @@ fn search_and_book(edit state: State, edit model: Model, id: Str, asked: Asked) 
     if is_allowed {
       allowed.push(start)
     } else {
-      expect not book(edit state, id, trip, start, model.now).is_empty()
+      expect not bookings.book(edit state, id, trip, start, model.now).is_empty()
     }
   }
 
   if allowed.is_empty() { return }
   start = allowed[asked.pick % allowed.size]
-  expect book(edit state, id, trip, start, model.now).is_empty()
+  expect bookings.book(edit state, id, trip, start, model.now).is_empty()
   model.visits.push(ModelVisit { ..visit, start })
 }
 
@@ -341,7 +304,7 @@ fn try_to_hand_over(edit state: State, edit model: Model, pick: Slot, study: Thr
   if to_come.is_empty() { return }
   handed = ModelVisit { ..to_come[pick % to_come.size], study }
   rest = Model { ..model, visits: model.visits.filter(it => it.id != handed.id) }
-  found = hand_over(edit state, handed.id, "{study}", model.now)
+  found = bookings.hand_over(edit state, handed.id, "{study}", model.now)
   expect found.is_empty() == rest.allows(handed)
   expect studies_named(state, found) == rest.studies_in_the_way(handed, handed.start, handed.start)
   if found.is_empty() { model.visits = rest.visits + [handed] }
@@ -356,7 +319,7 @@ fn wait_and_end(edit state: State, edit model: Model, pick: Slot, minutes_in: Th
   model.now = max(model.now, model.visits[index].start + minutes_in)
   edit visit = model.visits[index]
   while visit.start + visit.minutes - 1 > model.now { visit.minutes -= 1 }
-  expect end(edit state, visit.id, model.now).trip.minutes == visit.minutes
+  expect bookings.end(edit state, visit.id, model.now).trip.minutes == visit.minutes
   expect model.is_sound()
 }
 
