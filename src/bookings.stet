@@ -1,12 +1,12 @@
 // Booking a visit, handing it over and ending it. Their routes are in visits.stet.
 import ./booking_spec
-import ./calendar
 import ./clashes { Cause, Minute }
 import ./promises
 import ./reasons { Obstacle, Reason }
 import ./sampling
 import ./spans
 import ./state { State, Trip, Visit, Zone }
+import ./trips
 
 // Books a visit unless something is in its way, and returns what is.
 pub fn book(edit state: State, id: Str, trip: Trip, start: Minute, now: Int) -> List<Obstacle> {
@@ -38,7 +38,7 @@ pub fn book(edit state: State, id: Str, trip: Trip, start: Minute, now: Int) -> 
 
   claim if promises.keeps_zones_quiet(old state, now) { promises.keeps_zones_quiet(state, now) }
 
-  found = calendar.obstacles(state, trip, spans.just(start), now)
+  found = trips.obstacles(state, trip, spans.just(start), now)
   if found.is_empty() {
     state.visits.insert(id, Visit { trip, start, season: sampling.season_for(state, trip, start) })
   }
@@ -111,8 +111,8 @@ fn obstacles_to_replacing(state: State, id: Str, new: Visit, now: Int) -> List<O
   claim explains_replacing(result, state, id, new, now)
 
   wanted = spans.just(new.start)
-  visits = calendar.visits_in_the_way(state, new.trip, wanted, except: id)
-  zones = calendar.zones_in_the_way(state, new.trip, wanted, now)
+  visits = trips.visits_in_the_way(state, new.trip, wanted, except: id)
+  zones = trips.zones_in_the_way(state, new.trip, wanted, now)
   visits + zones
 }
 

@@ -3,7 +3,6 @@
 // walks through minutes and degrees, and shares no helper with the code.
 import server/saved_state
 import ./bookings
-import ./calendar { Options }
 import ./clashes { Crane, Disturbance, Minute, Quiet, Wait }
 import ./conflicts
 import ./corrections { Record }
@@ -14,6 +13,7 @@ import ./schedules { Schedule }
 import ./seasons
 import ./spans { Span }
 import ./state { Activity, manager_role, Name, Season, State, Study, Takes, Tree, Trip, Zone }
+import ./trips { Options }
 import ./wire
 
 type Three = Int where 0 <= it <= 2
@@ -279,7 +279,7 @@ fn search_and_book(edit state: State, edit model: Model, id: Str, asked: Asked) 
   }
 
   Options { workable: offered, obstacles: found } =
-    calendar.search(state, trip, Span { from: opening, until: opening + 40 + minutes }, model.now)
+    trips.search(state, trip, Span { from: opening, until: opening + 40 + minutes }, model.now)
   expect studies_named(state, found) == model.studies_in_the_way(visit, opening, opening + 40)
 
   var allowed = List<Minute>()

@@ -7,7 +7,6 @@ import server/http { Request, Response, SignedIn, Staff }
 import server/saved_state { Tx }
 import server/store
 import server/verbs { Verbs }
-import ./calendar
 import ./clashes { Crane, Disturbance, Wait }
 import ./conflicts
 import ./corrections { Record }
@@ -215,7 +214,7 @@ fn retire_activity(manager: Staff<Text>, request: Request, name: Name) -> Respon
   database.write(request, manager, (state, tx) => {
     activity = Activity { ..error.found(state.activities.get(name)), is_retired: true }
     state.activities.put(name, activity)
-    visits_to_come = calendar.visits_to_come(state, name, clashes.minute_of(tx.now))
+    visits_to_come = state.visits_to_come_with(name, clashes.minute_of(tx.now))
     http.json_of(200, Retired { activity: Flat(activity_view(name, activity)), visits_to_come })
   })
 }

@@ -4,6 +4,7 @@
 part of state
 
 import ./intrusions
+import ./trips
 
 fn season_rules(before: State, after: State, edit tx: Tx) {
   State { seasons, .. } = after
@@ -119,13 +120,13 @@ fn clash_rules(before: State, after: State, edit tx: Tx) {
 
   // A booked visit always clashes with itself, over the crane.
   is_clear = all_bookings(before, after, now, visit => {
-    calendar.visits_in_the_way(after, visit.trip, spans.just(visit.start)).size == 1
+    trips.visits_in_the_way(after, visit.trip, spans.just(visit.start)).size == 1
   })
 
   tx.guard_rule("a new visit clashes with no other", is_clear)
 
   spares_zones = all_bookings(before, after, now, visit => {
-    calendar.zones_in_the_way(after, visit.trip, spans.just(visit.start), now).is_empty()
+    trips.zones_in_the_way(after, visit.trip, spans.just(visit.start), now).is_empty()
   })
     and zones.all_changes(before.zones, (_, _, row) => {
       zone = row else return true

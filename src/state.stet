@@ -3,7 +3,6 @@ part rules
 
 import server/saved_state { Tx }
 import server/store
-import ./calendar
 import ./clashes { Crane, Disturbance, Length, Minute, Quiet }
 import ./corrections
 import ./geometry { Position }
@@ -161,6 +160,31 @@ pub fn State.is_booked(self, activity: Str) -> Bool {
   claim result == any id: Text { @visits.row(id)?.trip.activity == activity }
 
   @visits.count_by(it => it.activity, activity) > 0
+}
+
+// The ids of an activity's visits that haven't begun, earliest first.
+pub fn State.visits_to_come_with(self, activity: Str, now: Int) -> List<Text> {
+  claim every id: Text {
+    result.has(id)
+      == (@visits.row(id) is some(visit) and visit.trip.activity == activity and visit.start > now)
+  }
+
+  claim every i in 1..result.size {
+    @visits.row(result[i - 1]) is some(earlier)
+      and @visits.row(result[i]) is some(later)
+      and earlier.start <= later.start
+  }
+
+  coming = @visits.all_by(it => it.start).after(now).keys()
+  prove every i in 0..coming.size {
+    every j in i..coming.size {
+      @visits.row(coming[i]) is some(earlier)
+        and @visits.row(coming[j]) is some(later)
+        and earlier.start <= later.start
+    }
+  }
+
+  coming.filter(id => @visits.get(id)?.trip.activity == activity)
 }
 
 // This reads the whole calendar, since removing a tree is too rare to be worth an index.

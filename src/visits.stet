@@ -14,6 +14,7 @@ import ./state {
   Activity, Cuttings, database, max_visits_to_come, Name, State, Study, too_many_visits, TreeNames,
   Trip, Visit,
 }
+import ./trips
 import ./wire { Listing, PageSize, WholeMinute }
 
 pub fn add_routes(edit router: http.Router<Text>) {
@@ -154,7 +155,7 @@ fn search(_: SignedIn<Text>, request: Request, asked: Search) -> Found {
   now = clashes.minute_of(Clock.now())
   database.read(request, state => {
     check_trip(state, trip)
-    options = calendar.search(state, trip, window, now)
+    options = trips.search(state, trip, window, now)
     workable = options.workable.map(starts => {
       (first_start, last_start) = wire.first_and_last(starts)
       Starts { first_start, last_start }
