@@ -6,184 +6,119 @@ part of state
 import ./intrusions
 import ./trips
 
-fn season_rules(before: State, after: State, edit tx: Tx) {
-  State { seasons, .. } = after
+pub State is saved_state.Stored {
+  keeps_members = true
 
-  seasons_are_apart = seasons.all_changes(before.seasons, (_, _, row) => {
-    season = row else return true
-    seasons.all().values().count(other => other.span().overlaps(season.span())) == 1
-  })
+  fn rules(before: State, after: State, edit tx: Tx) {
+    // A new table won't compile until it's listed here, as a reminder to give it rules.
+    State { crane: _, trees: _, activities: _, seasons: _, studies: _, visits: _, zones: _ } = after
 
-  tx.guard_rule("seasons don't overlap", seasons_are_apart)
-}
+    kept_quiet =
+      tx.keeps_rule("the quiet that a study needs never changes", keeps_quiet(before, after))
+    proved require kept_quiet
 
-fn study_rules(before: State, after: State, edit tx: Tx) {
-  State { studies, .. } = after
+    is_own = changes_own_visits(before, after, tx)
+    kept_own = tx.keeps_rule("only its researcher or the manager books or cancels a visit", is_own)
+    proved require kept_own
 
-  within_quota = studies.all_new_values(
-    before.studies,
-    it => it.researcher_id,
-    id => studies.count_by(it => it.researcher, id) <= 1_000,
-  )
-  tx.guard_rule(
-    "a researcher has at most 1,000 studies",
-    within_quota,
-    message: "You have too many studies.",
-  )
-}
+    is_kept = keeps_history(before, after, tx.now)
+    kept_history = tx.keeps_rule("a visit that has begun stays on the calendar", is_kept)
+    proved require kept_history
 
-fn visit_rules(before: State, after: State, edit tx: Tx) {
-  State { studies, visits, .. } = after
-  now = clashes.minute_of(tx.now)
+    is_fair_edit = only_hands_over_or_ends(before, after, tx.now)
+    kept_visits = tx.keeps_rule("a visit changes only by a hand-over or an ending", is_fair_edit)
+    proved require kept_visits
 
-  is_confirmed = visits.all_new_values(
-    before.visits,
-    visit => visit.trip.study_id,
-    id => studies.get(id)?.is_confirmed == true,
-  )
-    and studies.all_changes(before.studies, (id, _, study) => {
-      study?.is_confirmed == true or not after.has_visits(id)
-    })
+    kept_ahead =
+      tx.keeps_rule("a visit is booked before it begins", books_ahead(before, after, tx.now))
+    proved require kept_ahead
 
-  tx.guard_rule("only a confirmed study has visits", is_confirmed)
+    kept_retired =
+      tx.keeps_rule("a retired activity never comes back", keeps_retired(before, after))
+    proved require kept_retired
 
-  within_visit_quota = visits.all_new_values(
-    before.visits,
-    visit => visit.trip.study_id,
-    id => after.count_visits_to_come(id, now) <= max_visits_to_come,
-  )
-  tx.guard_rule(
-    "a study has at most 1,000 visits to come",
-    within_visit_quota,
-    message: too_many_visits,
-  )
-}
+    is_in_use = books_none_retired(before, after, tx.now)
+    kept_in_use = tx.keeps_rule("no visit is booked with a retired activity", is_in_use)
+    proved require kept_in_use
 
-fn zone_rules(before: State, after: State, edit tx: Tx) {
-  State { trees, studies, zones, .. } = after
+    kept_trees = tx.keeps_rule(
+      "a tree that a visit names is never removed",
+      keeps_visited_trees(before, after),
+    )
+    proved require kept_trees
 
-  is_confirmed = zones.all_new_values(
-    before.zones,
-    zone => zone.study_id,
-    id => studies.get(id)?.is_confirmed == true,
-  )
-    and studies.all_changes(before.studies, (id, _, study) => {
-      study?.is_confirmed == true or not after.has_zones(id)
-    })
+    is_manager = tx.role >= manager_role
+    may_record = is_manager or keeps_records(before, after)
+    kept_records = tx.keeps_rule("only the manager changes the station's records", may_record)
+    proved require kept_records
 
-  tx.guard_rule("only a confirmed study has zones", is_confirmed)
+    may_change = is_manager or changes_own_studies(before, after, tx)
+    kept_studies = tx.keeps_rule("a researcher changes only their own studies", may_change)
+    proved require kept_studies
 
-  has_its_trees = zones.all_new_values(
-    before.zones,
-    zone => zone.trees,
-    names => names.all(name => trees.has(name)),
-  )
-    and trees.all_changes(before.trees, (name, _, row) => {
-      row is not none or not after.is_in_a_zone(name)
-    })
+    may_confirm = is_manager or confirms_none(before, after)
+    kept_confirming = tx.keeps_rule("only the manager confirms a study", may_confirm)
+    proved require kept_confirming
 
-  tx.guard_rule("a zone's trees are on record", has_its_trees)
+    is_own_zone = changes_own_zones(before, after, tx)
+    kept_own_zones =
+      tx.keeps_rule("only its researcher or the manager proposes or removes a zone", is_own_zone)
+    proved require kept_own_zones
 
-  within_quota = zones.all_new_values(
-    before.zones,
-    zone => zone.study_id,
-    id => zones.count_by(it => it.study, id) <= 100,
-  )
-  tx.guard_rule(
-    "a study has at most 100 zones",
-    within_quota,
-    message: "The study has too many zones.",
-  )
-}
+    may_confirm_zone = is_manager or confirms_no_zone(before, after)
+    kept_confirming_zones = tx.keeps_rule("only the manager confirms a zone", may_confirm_zone)
+    proved require kept_confirming_zones
 
-// Tests each visit that's booked or handed over. One that's ended only gives up time, so it needn't
-// pass as a new one would: its activity may be retired, or a correction may have left it clashing.
-fn all_bookings(before: State, after: State, now: Int, is_allowed: fn(Visit) -> Bool) -> Bool {
-  after.visits.all_changes(before.visits, (_, was, row) => {
-    visit = row else return true
-    is_an_ending(was, row, now) or is_allowed(visit)
-  })
-}
+    kept_zones = tx.keeps_rule("a zone is never edited", edits_no_zone(before, after))
+    proved require kept_zones
 
-// Whether the visit is just shortened, so as to end when the present minute does.
-fn is_an_ending(was: Visit?, row: Visit?, now: Int) -> Bool {
-  (some(earlier), some(later)) = (was, row) else return false
-  minutes = later.trip.minutes
-  later == Visit { ..earlier, trip: Trip { ..earlier.trip, minutes } }
-    and minutes < earlier.trip.minutes
-    and later.start + minutes - 1 == now
-}
+    season_rules(before, after, edit tx)
+    study_rules(before, after, edit tx)
+    visit_rules(before, after, edit tx)
+    zone_rules(before, after, edit tx)
+    clash_rules(before, after, edit tx)
+    sampling_rules(before, after, edit tx)
 
-fn clash_rules(before: State, after: State, edit tx: Tx) {
-  State { trees, activities, zones, .. } = after
-  now = clashes.minute_of(tx.now)
+    // Only the tests that break a rule on purpose skip these (see package.stet).
+    if not tx.skips_proof {
+      proved require promises.adds_no_twin(before.trees, after.trees)
+      proved require promises.adds_no_twin(before.activities, after.activities)
+      proved require promises.adds_no_twin(before.seasons, after.seasons)
 
-  // A booked visit always clashes with itself, over the crane.
-  is_clear = all_bookings(before, after, now, visit => {
-    trips.visits_in_the_way(after, visit.trip, spans.just(visit.start)).size == 1
-  })
+      proved require if promises.visits_are_on_record(before) {
+        promises.visits_are_on_record(after)
+      }
 
-  tx.guard_rule("a new visit clashes with no other", is_clear)
+      proved require if promises.visits_are_on_record(before)
+          and promises.never_shares_the_crane(before) {
+        promises.never_shares_the_crane(after)
+      }
 
-  spares_zones = all_bookings(before, after, now, visit => {
-    trips.zones_in_the_way(after, visit.trip, spans.just(visit.start), now).is_empty()
-  })
-    and zones.all_changes(before.zones, (_, _, row) => {
-      zone = row else return true
-      not zone.is_confirmed or intrusions.intruders(after, zone, now).is_empty()
-    })
+      spec now = clashes.minute_of(tx.now)
+      proved require if promises.visits_are_on_record(before)
+          and promises.has_no_clash(before, now) {
+        promises.has_no_clash(after, now)
+      }
 
-  tx.guard_rule("no visit disturbs a confirmed zone", spares_zones)
+      proved require if promises.zones_are_on_record(before) { promises.zones_are_on_record(after) }
 
-  leaves_clear = corrections.new_clashes(before, after, :crane, now).is_empty()
-    and trees.all_changes(before.trees, (name, _, row) => {
-      row is none or corrections.new_clashes(before, after, :tree(name), now).is_empty()
-    })
-    and activities.all_changes(before.activities, (name, _, _) => {
-      corrections.new_clashes(before, after, :activity(name), now).is_empty()
-    })
+      proved require if promises.visits_are_on_record(before)
+          and promises.zones_are_on_record(before)
+          and promises.keeps_zones_quiet(before, now) {
+        promises.keeps_zones_quiet(after, now)
+      }
 
-  tx.guard_rule("a correction makes no visits clash", leaves_clear)
-}
+      proved require if promises.visits_are_on_record(before)
+          and promises.spares_trees_set_aside(before, now) {
+        promises.spares_trees_set_aside(after, now)
+      }
 
-fn sampling_rules(before: State, after: State, edit tx: Tx) {
-  State { trees, activities, seasons, visits, .. } = after
-  now = clashes.minute_of(tx.now)
-
-  spares_set_aside = all_bookings(before, after, now, visit => {
-    sampling.forbidden_trees(after, visit.trip).is_empty()
-  })
-    and trees.all_changes(before.trees, (name, was, row) => {
-      was is none or row is none or corrections.sampling_set_aside(after, name, now).is_empty()
-    })
-
-  tx.guard_rule("a tree that's set aside isn't sampled", spares_set_aside)
-
-  within_counts = all_bookings(before, after, now, it => sampling.is_counted_and_allowed(after, it))
-    and trees.all_changes(before.trees, (name, was, row) => {
-      was is none or row is none or corrections.cutting_too_much(after, name, now).is_empty()
-    })
-
-  tx.guard_rule("cuttings are within a tree's seasonal count", within_counts)
-
-  holds_its_cuttings = seasons.all_changes(before.seasons, (name, _, _) => {
-    sampling.holds_its_cuttings(after, name)
-  })
-
-  tx.guard_rule("a season holds the visits that count toward it", holds_its_cuttings)
-
-  reopens_within_counts = seasons.all_changes(before.seasons, (name, _, row) => {
-    season = row else return true
-    season.until <= now or sampling.is_within_counts(after, name)
-  })
-
-  tx.guard_rule("a season is only reopened within its trees' counts", reopens_within_counts)
-
-  keeps_takes = activities.all_changes(before.activities, (name, was, row) => {
-    was?.takes == row?.takes or visits.count_by(it => it.activity, name) == 0
-  })
-
-  tx.guard_rule("what a booked activity takes never changes", keeps_takes)
+      proved require if promises.visits_are_on_record(before)
+          and promises.keeps_seasonal_counts(before, now) {
+        promises.keeps_seasonal_counts(after, now)
+      }
+    }
+  }
 }
 
 // ## The rules that are proved of every route, as well as checked
@@ -286,4 +221,22 @@ fn edits_no_zone(before: State, after: State) -> Bool {
       or later == Zone { ..earlier, is_confirmed: true }
     else => true
   })
+}
+
+// Tests each visit that's booked or handed over. One that's ended only gives up time, so it needn't
+// pass as a new one would: its activity may be retired, or a correction may have left it clashing.
+fn all_bookings(before: State, after: State, now: Int, is_allowed: fn(Visit) -> Bool) -> Bool {
+  after.visits.all_changes(before.visits, (_, was, row) => {
+    visit = row else return true
+    is_an_ending(was, row, now) or is_allowed(visit)
+  })
+}
+
+// Whether the visit is just shortened, so as to end when the present minute does.
+fn is_an_ending(was: Visit?, row: Visit?, now: Int) -> Bool {
+  (some(earlier), some(later)) = (was, row) else return false
+  minutes = later.trip.minutes
+  later == Visit { ..earlier, trip: Trip { ..earlier.trip, minutes } }
+    and minutes < earlier.trip.minutes
+    and later.start + minutes - 1 == now
 }

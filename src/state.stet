@@ -1,5 +1,5 @@
 // The stored data. rules.stet has the rules that every change to it has to follow.
-part rules
+part rules, guarded_rules
 
 import server/saved_state { Tx }
 import server/store
@@ -13,10 +13,6 @@ import ./spans { Span }
 
 // Researchers have role 0. The first manager has this one, and later managers have higher ones.
 pub const manager_role = 1
-
-// Each study's quota.
-pub const max_visits_to_come = 1_000
-pub const too_many_visits = "The study has too many visits to come."
 
 pub type Name = Text
   where not it.is_blank() and it.char_count() <= 80, "must have 1 to 80 characters"
@@ -216,119 +212,4 @@ pub fn State.is_in_a_zone(self, tree: Str) -> Bool {
   }
 
   false
-}
-
-pub State is saved_state.Stored {
-  keeps_members = true
-
-  fn rules(before: State, after: State, edit tx: Tx) {
-    // A new table won't compile until it's listed here, as a reminder to give it rules.
-    State { crane: _, trees: _, activities: _, seasons: _, studies: _, visits: _, zones: _ } = after
-
-    kept_quiet =
-      tx.keeps_rule("the quiet that a study needs never changes", keeps_quiet(before, after))
-    proved require kept_quiet
-
-    is_own = changes_own_visits(before, after, tx)
-    kept_own = tx.keeps_rule("only its researcher or the manager books or cancels a visit", is_own)
-    proved require kept_own
-
-    is_kept = keeps_history(before, after, tx.now)
-    kept_history = tx.keeps_rule("a visit that has begun stays on the calendar", is_kept)
-    proved require kept_history
-
-    is_fair_edit = only_hands_over_or_ends(before, after, tx.now)
-    kept_visits = tx.keeps_rule("a visit changes only by a hand-over or an ending", is_fair_edit)
-    proved require kept_visits
-
-    kept_ahead =
-      tx.keeps_rule("a visit is booked before it begins", books_ahead(before, after, tx.now))
-    proved require kept_ahead
-
-    kept_retired =
-      tx.keeps_rule("a retired activity never comes back", keeps_retired(before, after))
-    proved require kept_retired
-
-    is_in_use = books_none_retired(before, after, tx.now)
-    kept_in_use = tx.keeps_rule("no visit is booked with a retired activity", is_in_use)
-    proved require kept_in_use
-
-    kept_trees = tx.keeps_rule(
-      "a tree that a visit names is never removed",
-      keeps_visited_trees(before, after),
-    )
-    proved require kept_trees
-
-    is_manager = tx.role >= manager_role
-    may_record = is_manager or keeps_records(before, after)
-    kept_records = tx.keeps_rule("only the manager changes the station's records", may_record)
-    proved require kept_records
-
-    may_change = is_manager or changes_own_studies(before, after, tx)
-    kept_studies = tx.keeps_rule("a researcher changes only their own studies", may_change)
-    proved require kept_studies
-
-    may_confirm = is_manager or confirms_none(before, after)
-    kept_confirming = tx.keeps_rule("only the manager confirms a study", may_confirm)
-    proved require kept_confirming
-
-    is_own_zone = changes_own_zones(before, after, tx)
-    kept_own_zones =
-      tx.keeps_rule("only its researcher or the manager proposes or removes a zone", is_own_zone)
-    proved require kept_own_zones
-
-    may_confirm_zone = is_manager or confirms_no_zone(before, after)
-    kept_confirming_zones = tx.keeps_rule("only the manager confirms a zone", may_confirm_zone)
-    proved require kept_confirming_zones
-
-    kept_zones = tx.keeps_rule("a zone is never edited", edits_no_zone(before, after))
-    proved require kept_zones
-
-    season_rules(before, after, edit tx)
-    study_rules(before, after, edit tx)
-    visit_rules(before, after, edit tx)
-    zone_rules(before, after, edit tx)
-    clash_rules(before, after, edit tx)
-    sampling_rules(before, after, edit tx)
-
-    // Only the tests that break a rule on purpose skip these (see package.stet).
-    if not tx.skips_proof {
-      proved require promises.adds_no_twin(before.trees, after.trees)
-      proved require promises.adds_no_twin(before.activities, after.activities)
-      proved require promises.adds_no_twin(before.seasons, after.seasons)
-
-      proved require if promises.visits_are_on_record(before) {
-        promises.visits_are_on_record(after)
-      }
-
-      proved require if promises.visits_are_on_record(before)
-          and promises.never_shares_the_crane(before) {
-        promises.never_shares_the_crane(after)
-      }
-
-      spec now = clashes.minute_of(tx.now)
-      proved require if promises.visits_are_on_record(before)
-          and promises.has_no_clash(before, now) {
-        promises.has_no_clash(after, now)
-      }
-
-      proved require if promises.zones_are_on_record(before) { promises.zones_are_on_record(after) }
-
-      proved require if promises.visits_are_on_record(before)
-          and promises.zones_are_on_record(before)
-          and promises.keeps_zones_quiet(before, now) {
-        promises.keeps_zones_quiet(after, now)
-      }
-
-      proved require if promises.visits_are_on_record(before)
-          and promises.spares_trees_set_aside(before, now) {
-        promises.spares_trees_set_aside(after, now)
-      }
-
-      proved require if promises.visits_are_on_record(before)
-          and promises.keeps_seasonal_counts(before, now) {
-        promises.keeps_seasonal_counts(after, now)
-      }
-    }
-  }
 }
