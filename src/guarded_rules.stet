@@ -2,12 +2,14 @@
 // second defense for promises.stet, so they're written apart from it.
 part of state
 
-// Each study's quota.
-pub const max_visits_to_come = 1_000
+// The names of the quotas' rules give these numbers too.
+const max_studies_per_researcher = 1_000
+const max_zones_per_study = 100
+pub const max_visits_to_come = 1_000  // for each study
 
 pub const too_many_visits = "The study has too many visits to come."
 
-fn season_rules(before: State, after: State, edit tx: Tx) {
+fn guard_seasons(before: State, after: State, edit tx: Tx) {
   State { seasons, .. } = after
 
   seasons_are_apart = seasons.all_changes(before.seasons, (_, _, row) => {
@@ -18,13 +20,13 @@ fn season_rules(before: State, after: State, edit tx: Tx) {
   tx.guard_rule("seasons don't overlap", seasons_are_apart)
 }
 
-fn study_rules(before: State, after: State, edit tx: Tx) {
+fn guard_studies(before: State, after: State, edit tx: Tx) {
   State { studies, .. } = after
 
   within_quota = studies.all_new_values(
     before.studies,
     it => it.researcher_id,
-    id => studies.count_by(it => it.researcher, id) <= 1_000,
+    id => studies.count_by(it => it.researcher, id) <= max_studies_per_researcher,
   )
   tx.guard_rule(
     "a researcher has at most 1,000 studies",
@@ -33,7 +35,7 @@ fn study_rules(before: State, after: State, edit tx: Tx) {
   )
 }
 
-fn visit_rules(before: State, after: State, edit tx: Tx) {
+fn guard_visits(before: State, after: State, edit tx: Tx) {
   State { studies, visits, .. } = after
   now = clashes.minute_of(tx.now)
 
@@ -60,7 +62,7 @@ fn visit_rules(before: State, after: State, edit tx: Tx) {
   )
 }
 
-fn zone_rules(before: State, after: State, edit tx: Tx) {
+fn guard_zones(before: State, after: State, edit tx: Tx) {
   State { trees, studies, zones, .. } = after
 
   is_confirmed = zones.all_new_values(
@@ -88,7 +90,7 @@ fn zone_rules(before: State, after: State, edit tx: Tx) {
   within_quota = zones.all_new_values(
     before.zones,
     zone => zone.study_id,
-    id => zones.count_by(it => it.study, id) <= 100,
+    id => zones.count_by(it => it.study, id) <= max_zones_per_study,
   )
   tx.guard_rule(
     "a study has at most 100 zones",
@@ -97,7 +99,7 @@ fn zone_rules(before: State, after: State, edit tx: Tx) {
   )
 }
 
-fn clash_rules(before: State, after: State, edit tx: Tx) {
+fn guard_clashes(before: State, after: State, edit tx: Tx) {
   State { trees, activities, zones, .. } = after
   now = clashes.minute_of(tx.now)
 
@@ -129,22 +131,30 @@ fn clash_rules(before: State, after: State, edit tx: Tx) {
   tx.guard_rule("a correction makes no visits clash", leaves_clear)
 }
 
-fn sampling_rules(before: State, after: State, edit tx: Tx) {
-  State { trees, activities, seasons, visits, .. } = after
+// Tests each tree that's corrected. No visit names one that's being added or removed, so there's no
+// need to read the calendar for those.
+fn all_corrected_trees(before: State, after: State, is_allowed: fn(Str) -> Bool) -> Bool {
+  after.trees.all_changes(before.trees, (name, was, row) => {
+    was is none or row is none or is_allowed(name)
+  })
+}
+
+fn guard_sampling(before: State, after: State, edit tx: Tx) {
+  State { activities, seasons, visits, .. } = after
   now = clashes.minute_of(tx.now)
 
   spares_set_aside = all_bookings(before, after, now, visit => {
     sampling.forbidden_trees(after, visit.trip).is_empty()
   })
-    and trees.all_changes(before.trees, (name, was, row) => {
-      was is none or row is none or corrections.sampling_set_aside(after, name, now).is_empty()
+    and all_corrected_trees(before, after, name => {
+      corrections.sampling_set_aside(after, name, now).is_empty()
     })
 
   tx.guard_rule("a tree that's set aside isn't sampled", spares_set_aside)
 
   within_counts = all_bookings(before, after, now, it => sampling.is_counted_and_allowed(after, it))
-    and trees.all_changes(before.trees, (name, was, row) => {
-      was is none or row is none or corrections.cutting_too_much(after, name, now).is_empty()
+    and all_corrected_trees(before, after, name => {
+      corrections.cutting_too_much(after, name, now).is_empty()
     })
 
   tx.guard_rule("cuttings are within a tree's seasonal count", within_counts)

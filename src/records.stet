@@ -11,6 +11,7 @@ import ./clashes { Crane, Disturbance, Wait }
 import ./conflicts
 import ./corrections { Record }
 import ./geometry { Bearing, Meters, Position }
+import ./promises
 import ./seasons
 import ./spelling
 import ./state { Activity, Cuttings, database, Name, Season, State, Takes, Tree }
@@ -143,6 +144,21 @@ fn put_tree(manager: Staff<Text>, request: Request, name: Name, form: TreeForm) 
   })
 }
 
+// The proof that the route keeps the promises needs this claim.
+fn remove_unvisited_tree(edit state: State, name: Str) {
+  proved require every id: Text {
+    if state.visits.row(id) is some(visit) {
+      every tree in visit.trip.trees { tree != name }
+    }
+  }
+
+  claim every now: Int {
+    if promises.has_no_clash(old state, now) { promises.has_no_clash(state, now) }
+  }
+
+  state.trees.remove(name)
+}
+
 fn remove_tree(manager: Staff<Text>, request: Request, name: Name) -> Response {
   database.write(request, manager, (state, _) => {
     if not state.trees.has(name) { fail error.not_found() }
@@ -154,7 +170,7 @@ fn remove_tree(manager: Staff<Text>, request: Request, name: Name) -> Response {
       fail error.conflict("a quiet zone names the tree", code: "has_zones")
     }
 
-    state.trees.remove(name)
+    remove_unvisited_tree(edit state, name)
     http.empty(204)
   })
 }

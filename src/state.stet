@@ -6,10 +6,12 @@ import server/store
 import ./clashes { Crane, Disturbance, Length, Minute, Quiet }
 import ./corrections
 import ./geometry { Position }
+import ./intrusions
 import ./promises
 import ./sampling
 import ./schedules { Schedule }
 import ./spans { Span }
+import ./trips
 
 // Researchers have role 0. The first manager has this one, and later managers have higher ones.
 pub const manager_role = 1

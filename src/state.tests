@@ -122,14 +122,14 @@ test "a new visit clashes with no other" {
 }
 
 test "only its researcher or the manager books or cancels a visit" {
-  rule = "only its researcher or the manager books or cancels a visit"
+  rule = "only its researcher or the manager books, hands over, ends or cancels a visit"
   expect broken_rule(each("ann", "manager"), state => state.visits.remove("booked")) is none
   expect broken_rule("bo", state => state.visits.remove("booked")) == rule
   expect broken_rule("bo", state => state.visits.put("new", visit("ann", 5_000))) == rule
 }
 
 test "a visit that has begun stays on the calendar" {
-  rule = "a visit that has begun stays on the calendar"
+  rule = "a visit that has begun can only be ended, at the present minute"
   expect broken_rule("manager", state => state.visits.remove("begun")) == rule
   expect broken_rule("ann", state => state.visits.put("begun", visit("ann", 5_000))) == rule
 }
@@ -144,12 +144,12 @@ test "only the manager, or a researcher who has both studies, hands a visit over
     hand_to_bo,
   ) is none
   expect broken_rule(each("ann", "bo"), hand_to_bo)
-    == "only its researcher or the manager books or cancels a visit"
+    == "only its researcher or the manager books, hands over, ends or cancels a visit"
 }
 
 test "a visit that has begun stays with its study" {
   expect broken_rule("manager", state => state.visits.put("begun", visit("bo", 0)))
-    == "a visit that has begun stays on the calendar"
+    == "a visit that has begun can only be ended, at the present minute"
 }
 
 test "a visit changes only by a hand-over or an ending" {
@@ -172,7 +172,7 @@ test "only its researcher or the manager ends a visit" {
   ended = lasting(visit("ann", 0), 10)
   expect broken_by_ending(each("ann", "manager"), ended) is none
   expect broken_by_ending("bo", ended)
-    == "only its researcher or the manager books or cancels a visit"
+    == "only its researcher or the manager books, hands over, ends or cancels a visit"
 }
 
 test "a visit is ended just when the present minute is, and nothing else about it changes" {
@@ -182,13 +182,14 @@ test "a visit is ended just when the present minute is, and nothing else about i
     lasting(visit("bo", 0), 10),
     lasting(visit("ann", 1), 9),
   )
-  expect broken_by_ending("manager", wrong) == "a visit that has begun stays on the calendar"
+  expect broken_by_ending("manager", wrong)
+    == "a visit that has begun can only be ended, at the present minute"
 }
 
 test "ending a visit that's over doesn't lengthen it" {
   longer = lasting(visit("ann", 0), 31)
   expect broken_rule_at(30m, _ => {}, "manager", state => state.visits.put("begun", longer))
-    == "a visit that has begun stays on the calendar"
+    == "a visit that has begun can only be ended, at the present minute"
 }
 
 test "a visit is booked before it begins" {
