@@ -10,7 +10,7 @@ import ./state { State, Trip, Zone }
 import ./wire
 
 // A long search can meet thousands, so a reply has this many, and a count of them all.
-const max_listed = 200
+pub const max_listed = 200
 
 data StudyName { id: Text, name: Text, researcher: Text }
 

@@ -96,6 +96,7 @@ fn Record.shifts_disturbance(self, before: State, after: State) -> Bool {
     }
   }
 
+  // `stranded_by` has tested this, but the store's rules call `new_clashes` directly.
   if @is_new_to(before) { return false }
   match self {
     :crane => before.crane != after.crane
@@ -157,6 +158,7 @@ pub fn stranded_by(before: State, after: State, record: Record, now: Int) -> Lis
       and promises.spares_trees_set_aside(after, now)
       and promises.no_tree_is_overbooked(after, now))
 
+  // `new_clashes` tests this too, but the checks on sampling would still read the calendar.
   if record.is_new_to(before) { return [] }
 
   var found = List<Stranded>()

@@ -1,9 +1,10 @@
-// Finds which visits disturb which, across a whole calendar. Comparing every two would take longer
-// than the store allows a change. So this takes a study at a time, and looks only at the visits
-// that disturb something while it needs quiet. Those keep going back to the same trees, and so does
-// the study, so each tree is taken once.
+// Finds which visits disturb which, after a correction. Comparing every two would take longer than
+// the routes in records.stet allow. So for each cause, this takes a study at a time, and looks only
+// at the suspects: other studies' visits that disturb something while it needs quiet. Those keep
+// going back to the same trees, and so does the study, so each of its trees is taken once.
 import ./clashes { Cause, Crane, Plan }
-import ./geometry { Meters, Position, Sweep }
+import ./conflicts
+import ./geometry { Meters, Position, Sweep, Work }
 import ./spans { Span }
 import ./state { Visit }
 
@@ -13,8 +14,9 @@ pub data Booked { id: Text, visit: Visit, plan: Plan, is_corrected: Bool }
 // Two indexes in a list of Booked.
 pub data Pair { disturber: Int, disturbed: Int }
 
-// Any pair is enough to refuse a correction, and a wild one could cause millions.
-pub const enough = 200
+// Any clash refuses a correction, and a wild one could cause millions. So a search stops once it
+// has as many as a reply lists.
+pub const enough = conflicts.max_listed
 
 // If both have begun, there's nothing left to cancel, so a clash doesn't hold up the correction.
 pub fn can_hold_up(a: Booked, b: Booked, now: Int) -> Bool {
@@ -40,6 +42,7 @@ pub spec fn is_in_order(all: [Booked]) -> Bool {
 
 // ## Where and when quiet is needed
 
+// A tree at which this study needs quiet.
 data Spot { study: Text, position: Position }
 
 // The quiet period of the visit at this index.
@@ -101,11 +104,11 @@ fn needs_by_position(needs: [Need], all: [Booked]) -> Map<Position, List<Need>> 
 
 // ## Where visits disturb
 
-type Source = work(Position, reach: Meters) | sweep(Sweep, reach: Meters)
+type Source = work(Work) | sweep(Sweep, reach: Meters)
 
 fn Source.reaches(self, tree: Position) -> Bool {
   match self {
-    :work(position, reach) => position.is_within(reach, tree)
+    :work(work) => work.reaches(tree)
     :sweep(sweep, reach) => sweep.comes_within(reach, tree)
   }
 }
@@ -118,7 +121,10 @@ fn sources_of(crane: Crane, cause: Cause, plan: Plan) -> List<Source> {
   }
 
   match cause {
-    :work => plan.places.map(place => Source.work(place.position, plan.work.reach))
+    :work => plan.places.map(place => Source.work(Work {
+      position: place.position,
+      reach: plan.work.reach,
+    }))
     :swing => [Source.sweep(plan.sweep(crane), crane.swing.reach)]
   }
 }
@@ -139,165 +145,9 @@ fn sources_among(crane: Crane, cause: Cause, all: [Booked], among: [Int]) -> Lis
   sources.keys()
 }
 
-// ## Who breaks it
+// ## Who breaks whose quiet
 
-spec fn Spot.is_spared_by(
-  self,
-  crane: Crane,
-  cause: Cause,
-  one: Booked,
-  needs: [Need],
-  all: [Booked],
-  now: Int,
-) -> Bool {
-  not clashes.is_reached(crane, one.plan, cause, @position) or every need in needs {
-    if all.get(need.at) is some(other) { not harms(crane, cause, one, other, now) }
-  }
-}
-
-// The visits in `among` that disturb during one of these periods, where one of the two uses the
-// corrected record. `times` has the time for which each visit disturbs.
-fn visits_during(needs: [Need], all: [Booked], times: [Span], among: [Int]) -> List<Int> {
-  proved require spans.are_in_order(times) and times.size == all.size
-  proved require spans.are_indexes_in_order(among, all.size)
-  claim every at in result { among.has(at) }
-  claim every at in among {
-    every need in needs {
-      if need.period.overlaps(times[at])
-          and (all[at].is_corrected or all.get(need.at)?.is_corrected == true) {
-        result.has(at)
-      }
-    }
-  }
-
-  periods = needs.map(need => need.period)
-  corrected_periods = needs.filter(need => all[need.at].is_corrected).map(need => need.period)
-  spans.find_overlapping(times, among, periods).filter(at => all[at].is_corrected)
-    + spans.find_overlapping(times, among, corrected_periods).filter(at => not all[at].is_corrected)
-}
-
-fn pairs_at(
-  crane: Crane,
-  cause: Cause,
-  all: [Booked],
-  times: [Span],
-  suspects: [Int],
-  spot: Spot,
-  needs: [Need],
-  now: Int,
-) -> List<Pair> {
-  proved require is_in_order(all) and every need in needs { need.is_at(spot, all) }
-  proved require times == all.map(one => one.plan.time_disturbing(crane, cause, one.visit.start))
-  proved require spans.are_indexes_in_order(suspects, all.size)
-  proved require every at in suspects { all[at].plan.study != spot.study }
-  claim every pair in result { pair.is_real(crane, all, now) }
-  claim if result.is_empty() {
-    every at in suspects { spot.is_spared_by(crane, cause, all[at], needs, all, now) }
-  }
-
-  during = visits_during(needs, all, times, suspects)
-  prove every at in suspects {
-    during.has(at) or spot.is_spared_by(crane, cause, all[at], needs, all, now)
-  }
-
-  var found = List<Pair>()
-  for done, at in during {
-    invariant every pair in found { pair.is_real(crane, all, now) }
-    invariant if found.is_empty() {
-      every earlier in during[..done] {
-        spot.is_spared_by(crane, cause, all[earlier], needs, all, now)
-      }
-    }
-
-    one = all[at]
-    if not one.plan.reaches(crane, cause, spot.position) { continue }
-
-    found += needs
-      .filter(need => need.period.overlaps(times[at]) and can_hold_up(one, all[need.at], now))
-      .map(need => Pair { disturber: at, disturbed: need.at })
-    if found.size >= enough { return found }
-  }
-
-  found
-}
-
-fn pairs_against(
-  crane: Crane,
-  cause: Cause,
-  all: [Booked],
-  times: [Span],
-  suspects: [Int],
-  study: Str,
-  needs: [Need],
-  now: Int,
-) -> Set<Pair> {
-  proved require is_in_order(all) and every need in needs { need.is_of(study, all) }
-  proved require times == all.map(one => one.plan.time_disturbing(crane, cause, one.visit.start))
-  proved require spans.are_indexes_in_order(suspects, all.size)
-  proved require every at in suspects { all[at].plan.study != study }
-  claim every pair in result { pair.is_real(crane, all, now) }
-  claim if result.is_empty() {
-    every at in suspects {
-      every need in needs { not harms(crane, cause, all[at], all[need.at], now) }
-    }
-  }
-
-  sources = sources_among(crane, cause, all, suspects)
-  by_position = needs_by_position(needs, all)
-  var found = Set<Pair>()
-  for position, here in by_position {
-    invariant if found.is_empty() {
-      every done, there in by_position {
-        _rest.has(done) or every at in suspects {
-          Spot { study, position: done }.is_spared_by(crane, cause, all[at], there, all, now)
-        }
-      }
-    }
-
-    if not sources.any(source => source.reaches(position)) { continue }
-    spot = Spot { study, position }
-    pairs = pairs_at(crane, cause, all, times, suspects, spot, here, now)
-    if pairs.is_empty() { continue }
-    found.extend(pairs)
-    prove found.has(pairs[0])
-    if found.size >= enough { return found }
-  }
-
-  found
-}
-
-fn pairs_by(crane: Crane, cause: Cause, all: [Booked], now: Int) -> Set<Pair> {
-  proved require is_in_order(all)
-  claim every pair in result { pair.is_real(crane, all, now) }
-  claim if result.is_empty() {
-    every a in all {
-      every b in all { not harms(crane, cause, a, b, now) }
-    }
-  }
-
-  times = all.map(one => one.plan.time_disturbing(crane, cause, one.visit.start))
-  everyone = List.filled_by(all.size, at => at)
-  by_study = needs_by_study(all)
-  var found = Set<Pair>()
-  for study, needs in by_study {
-    invariant if found.is_empty() {
-      every done, its_needs in by_study {
-        _rest.has(done) or every one in all {
-          every need in its_needs { not harms(crane, cause, one, all[need.at], now) }
-        }
-      }
-    }
-
-    during = visits_during(needs, all, times, everyone)
-    suspects = during.filter(at => all[at].plan.study != study).sorted()
-    found.add_all(pairs_against(crane, cause, all, times, suspects, study, needs, now))
-    if found.size >= enough { return found }
-  }
-
-  found
-}
-
-// Finds every pair, or at least 200 of them.
+// Finds every pair, or `enough` of them.
 pub fn find(crane: Crane, all: [Booked], now: Int) -> List<Pair> {
   proved require is_in_order(all)
   claim every pair in result { pair.is_real(crane, all, now) }
@@ -311,5 +161,138 @@ pub fn find(crane: Crane, all: [Booked], now: Int) -> List<Pair> {
     }
   }
 
-  pairs_by(crane, :work, all, now).union(pairs_by(crane, :swing, all, now)).keys()
+  by_work = pairs_for_cause(crane, :work, all, now)
+  by_work.union(pairs_for_cause(crane, :swing, all, now)).keys()
+}
+
+// What stays the same while the calendar is searched for one cause. `times` has the time for which
+// each visit disturbs by that cause.
+data Scan { crane: Crane, cause: Cause, all: [Booked], times: [Span], now: Int }
+
+spec fn Scan.is_valid(self) -> Bool {
+  is_in_order(@all)
+    and @times == @all.map(one => one.plan.time_disturbing(@crane, @cause, one.visit.start))
+}
+
+spec fn Scan.spares(self, one: Booked, tree: Position, needs: [Need]) -> Bool {
+  not clashes.is_reached(@crane, one.plan, @cause, tree) or every need in needs {
+    if @all.get(need.at) is some(other) { not harms(@crane, @cause, one, other, @now) }
+  }
+}
+
+fn pairs_for_cause(crane: Crane, cause: Cause, all: [Booked], now: Int) -> Set<Pair> {
+  proved require is_in_order(all)
+  claim every pair in result { pair.is_real(crane, all, now) }
+  claim if result.is_empty() {
+    every a in all {
+      every b in all { not harms(crane, cause, a, b, now) }
+    }
+  }
+
+  times = all.map(one => one.plan.time_disturbing(crane, cause, one.visit.start))
+  scan = Scan { crane, cause, all, times, now }
+  everyone = List.filled_by(all.size, at => at)
+  by_study = needs_by_study(all)
+  var found = Set<Pair>()
+  for study, needs in by_study {
+    invariant if found.is_empty() {
+      every done, its_needs in by_study {
+        _rest.has(done) or every one in all {
+          every need in its_needs { not harms(crane, cause, one, all[need.at], now) }
+        }
+      }
+    }
+
+    during = scan.visits_during(needs, everyone)
+    suspects = during.filter(at => all[at].plan.study != study).sorted()
+    found.add_all(scan.pairs_for_study(study, needs, suspects))
+    if found.size >= enough { return found }
+  }
+
+  found
+}
+
+fn Scan.pairs_for_study(self, study: Str, needs: [Need], suspects: [Int]) -> Set<Pair> {
+  proved require @is_valid() and every need in needs { need.is_of(study, @all) }
+  proved require spans.are_indexes_in_order(suspects, @all.size)
+  proved require every at in suspects { @all[at].plan.study != study }
+  claim every pair in result { pair.is_real(@crane, @all, @now) }
+  claim if result.is_empty() {
+    every at in suspects {
+      every need in needs { not harms(@crane, @cause, @all[at], @all[need.at], @now) }
+    }
+  }
+
+  sources = sources_among(@crane, @cause, @all, suspects)
+  by_position = needs_by_position(needs, @all)
+  var found = Set<Pair>()
+  for position, here in by_position {
+    invariant if found.is_empty() {
+      every done, there in by_position {
+        _rest.has(done) or every at in suspects { @spares(@all[at], done, there) }
+      }
+    }
+
+    if not sources.any(source => source.reaches(position)) { continue }
+    pairs = @pairs_for_tree(Spot { study, position }, here, suspects)
+    if pairs.is_empty() { continue }
+    found.extend(pairs)
+    prove found.has(pairs[0])
+    if found.size >= enough { return found }
+  }
+
+  found
+}
+
+fn Scan.pairs_for_tree(self, spot: Spot, needs: [Need], suspects: [Int]) -> List<Pair> {
+  proved require @is_valid() and every need in needs { need.is_at(spot, @all) }
+  proved require spans.are_indexes_in_order(suspects, @all.size)
+  proved require every at in suspects { @all[at].plan.study != spot.study }
+  claim every pair in result { pair.is_real(@crane, @all, @now) }
+  claim if result.is_empty() {
+    every at in suspects { @spares(@all[at], spot.position, needs) }
+  }
+
+  during = @visits_during(needs, suspects)
+  prove every at in suspects { during.has(at) or @spares(@all[at], spot.position, needs) }
+
+  var found = List<Pair>()
+  for done, at in during {
+    invariant every pair in found { pair.is_real(@crane, @all, @now) }
+    invariant if found.is_empty() {
+      every earlier in during[..done] { @spares(@all[earlier], spot.position, needs) }
+    }
+
+    one = @all[at]
+    if not one.plan.reaches(@crane, @cause, spot.position) { continue }
+
+    found += needs
+      .filter(need => need.period.overlaps(@times[at]) and can_hold_up(one, @all[need.at], @now))
+      .map(need => Pair { disturber: at, disturbed: need.at })
+    if found.size >= enough { return found }
+  }
+
+  found
+}
+
+// The visits in `among` that disturb during one of these periods, where one of the two uses the
+// corrected record.
+fn Scan.visits_during(self, needs: [Need], among: [Int]) -> List<Int> {
+  proved require spans.are_in_order(@times) and @times.size == @all.size
+  proved require spans.are_indexes_in_order(among, @all.size)
+  claim every at in result { among.has(at) }
+  claim every at in among {
+    every need in needs {
+      if need.period.overlaps(@times[at])
+          and (@all[at].is_corrected or @all.get(need.at)?.is_corrected == true) {
+        result.has(at)
+      }
+    }
+  }
+
+  Scan { all, times, .. } = self
+  periods = needs.map(need => need.period)
+  corrected_periods = needs.filter(need => all[need.at].is_corrected).map(need => need.period)
+  spans.find_overlapping(times, among, periods).filter(at => all[at].is_corrected)
+    + spans.find_overlapping(times, among, corrected_periods).filter(at => not all[at].is_corrected)
 }

@@ -70,6 +70,11 @@ pub fn Position.is_within(self, reach: Meters, other: Position) -> Bool {
   (a * a + b * b - limit * limit) * cosine_scale <= 2 * a * b * cosine
 }
 
+// Work that's done in one tree.
+pub data Work { position: Position, reach: Meters }
+
+pub fn Work.reaches(self, tree: Position) -> Bool { @position.is_within(@reach, tree) }
+
 fn is_near_the_jib(tree: Position, angle: Angle, reach: Meters) -> Bool {
   // Past a right angle, the nearest part of the jib is at the mast.
   sine = -cosines[quarter_turn + min(angle, quarter_turn)]

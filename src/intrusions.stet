@@ -4,7 +4,7 @@ import ./booking_spec
 import ./calendar
 import ./clashes { Cause, Crane, Plan }
 import ./disturbers { Booked, enough }
-import ./geometry { Meters, Position, Sweep }
+import ./geometry { Sweep, Work }
 import ./promises
 import ./spans { Span }
 import ./state { State, Zone }
@@ -105,24 +105,22 @@ fn Guarded.minds(self, crane: Crane, cause: Cause, one: Booked, now: Int) -> Boo
   (@is_corrected or one.is_corrected) and @area.minds(crane, cause, one.plan, one.visit.start, now)
 }
 
-data Work { position: Position, reach: Meters }
-
-fn Work.reaches(self, area: Area) -> Bool {
-  area.places.any(tree => @position.is_within(@reach, tree.position))
+fn is_in_reach(area: Area, work: Work) -> Bool {
+  area.places.any(tree => work.reaches(tree.position))
 }
 
 // `harmless` has the work that's been found not to reach this area.
 fn work_reaches(plan: Plan, area: Area, edit harmless: Set<Work>) -> Bool {
-  proved require every work in harmless { not work.reaches(area) }
-  claim every work in harmless { not work.reaches(area) }
+  proved require every work in harmless { not is_in_reach(area, work) }
+  claim every work in harmless { not is_in_reach(area, work) }
   claim result == any place in plan.places {
-    Work { position: place.position, reach: plan.work.reach }.reaches(area)
+    is_in_reach(area, Work { position: place.position, reach: plan.work.reach })
   }
 
   for place in plan.places {
     work = Work { position: place.position, reach: plan.work.reach }
     if harmless.has(work) { continue }
-    if work.reaches(area) { return true }
+    if is_in_reach(area, work) { return true }
     harmless.add(work)
   }
 
@@ -172,7 +170,7 @@ fn swinging_near(
   found
 }
 
-// Finds every one that has to do with the corrected record, or at least 200 of them.
+// Finds every one that has to do with the corrected record, or `enough` of them.
 pub fn find(crane: Crane, all: [Booked], zones: [Guarded], now: Int) -> List<Intrusion> {
   claim every it in result { it.is_real(crane, all, zones, now) }
   claim if result.is_empty() {
