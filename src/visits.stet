@@ -7,12 +7,13 @@ import server/verbs { Verbs }
 import ./access
 import ./bookings
 import ./calendar
+import ./checks
 import ./clashes { Length, minutes_per_day }
 import ./conflicts { Conflict, StudyInTheWay }
 import ./spans { Span }
 import ./state {
-  Activity, Cuttings, database, max_visits_to_come, Name, State, Study, too_many_visits, TreeNames,
-  Trip, Visit,
+  Activity, Cuttings, database, max_visits_to_come, Name, State, too_many_visits, TreeNames, Trip,
+  Visit,
 }
 import ./trips
 import ./wire { Listing, PageSize, WholeMinute }
@@ -81,22 +82,6 @@ fn show(_: SignedIn<Text>, id: Str) -> VisitView {
 
 // ## Booking
 
-pub fn unknown(field: Str) -> error.Error {
-  error.with_field(error.bad_request("that isn't on record", code: "unknown"), field)
-}
-
-pub fn check_trees(state: State, trees: TreeNames) {
-  for index, name in trees {
-    if not state.trees.has(name) { fail unknown("trees[{index}]") }
-  }
-}
-
-pub fn check_confirmed(study: Study) {
-  if not study.is_confirmed {
-    fail error.conflict("the manager hasn't confirmed this study", code: "not_confirmed")
-  }
-}
-
 fn check_not_retired(activity: Activity) {
   if activity.is_retired {
     fail error.conflict("the manager has retired this activity", code: "retired")
@@ -105,9 +90,9 @@ fn check_not_retired(activity: Activity) {
 
 // Refuses a trip that's wrong at any time, whatever else is booked.
 fn check_trip(state: State, trip: Trip) {
-  study = state.studies.get(trip.study_id) else fail unknown("study")
-  activity = state.activities.get(trip.activity) else fail unknown("activity")
-  check_trees(state, trip.trees)
+  study = state.studies.get(trip.study_id) else fail checks.unknown("study")
+  activity = state.activities.get(trip.activity) else fail checks.unknown("activity")
+  checks.check_trees(state, trip.trees)
 
   if (activity.takes is :cuttings) != (trip.cuttings_per_tree > 0) {
     problem =
@@ -116,7 +101,7 @@ fn check_trip(state: State, trip: Trip) {
   }
 
   check_not_retired(activity)
-  check_confirmed(study)
+  checks.check_confirmed(study)
   if state.crane is none {
     fail error.conflict("the manager hasn't recorded the crane's swing", code: "no_crane")
   }
@@ -217,12 +202,12 @@ data HandOver is Json { study: Text }
 fn hand_over(caller: SignedIn<Text>, request: Request, id: Str, asked: HandOver) -> Response {
   database.write(request, caller, (state, tx) => {
     visit = error.found(state.visits.get(id))
-    study = state.studies.get(asked.study) else fail unknown("study")
+    study = state.studies.get(asked.study) else fail checks.unknown("study")
     access.check_may_act_for(tx, state.study(visit.trip.study_id))
     access.check_may_act_for(tx, study)
     check_not_begun(visit, tx.now)
     check_not_retired(state.activity(visit.trip.activity))
-    check_confirmed(study)
+    checks.check_confirmed(study)
     now = clashes.minute_of(tx.now)
     check_has_room(state, asked.study, visit, now)
     obstacles = bookings.hand_over(edit state, id, asked.study, now)

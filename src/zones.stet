@@ -5,12 +5,12 @@ import json { Json }
 import server/http { Request, Response, SignedIn, Staff }
 import server/verbs { Verbs }
 import ./access
+import ./checks
 import ./clashes { minutes_per_day }
 import ./conflicts { IntruderView }
 import ./promises
 import ./schedules { Days, QuietLength, Schedule }
 import ./state { database, State, TreeNames, Zone }
-import ./visits
 import ./wire { Listing, Paging, WholeMinute }
 
 pub fn add_routes(edit router: http.Router<Text>) {
@@ -79,9 +79,9 @@ fn propose(caller: SignedIn<Text>, request: Request, new: NewZone) -> Response {
 
   zone = Zone { study_id, trees, schedule: Schedule { start: wire.minute(start), minutes, days } }
   database.write(request, caller, (state, tx) => {
-    study = state.studies.get(zone.study_id) else fail visits.unknown("study")
-    visits.check_trees(state, zone.trees)
-    visits.check_confirmed(study)
+    study = state.studies.get(zone.study_id) else fail checks.unknown("study")
+    checks.check_trees(state, zone.trees)
+    checks.check_confirmed(study)
     access.check_may_act_for(tx, study)
     now = clashes.minute_of(tx.now)
     if zone.schedule.is_over(now) {
