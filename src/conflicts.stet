@@ -351,10 +351,3 @@ pub fn refuse_correction(state: State, stranded: [Stranded]) -> Response {
   message = "visits that are booked would break the rules"
   http.json(409, json.encode(RefusedCorrection { error: "conflict", message, stranded: views }))
 }
-
-data RefusedName is Json { error: Text, message: Text, recorded_as: Text }
-
-pub fn refuse_name(recorded_as: Str) -> Response {
-  message = "that name is on record with another spelling"
-  http.json(409, json.encode(RefusedName { error: "other_spelling", message, recorded_as }))
-}

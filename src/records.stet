@@ -2,10 +2,8 @@
 import error
 import format { Flat }
 import json { Json }
-import unicode
 import server/http { Request, Response, SignedIn, Staff }
 import server/saved_state { Tx }
-import server/store
 import server/verbs { Verbs }
 import ./clashes { Crane, Disturbance, Wait }
 import ./conflicts
@@ -33,25 +31,6 @@ pub fn add_routes(edit router: http.Router<Text>) {
     group.write("PUT /trees/:name", put_tree)
     group.write("PUT /activities/:name", put_activity)
   })
-}
-
-// If this name is new, finds one on record that counts as the same.
-fn other_spelling<Row: Copy + Owned>(records: store.Table<Text, Row>, name: Str) -> Text? {
-  claim match result {
-    some(other) => records.row(name) is none
-      and records.row(other) is not none
-      and spelling.key(other) == spelling.key(name)
-    none => records.row(name) is not none or every other: Text {
-      if records.row(other) is not none { spelling.key(other) != spelling.key(name) }
-    }
-  }
-
-  if records.has(name) { return none }
-  key = spelling.key(name)
-  matches = records.all().keys().filter(other => spelling.key(other) == key)
-
-  // An earlier version may have saved twins. The one with the same spacing is the one that's meant.
-  matches.min_by(other => unicode.name_key(other) != unicode.name_key(name))
 }
 
 // A mistyped name adds a record, and `added` is how the manager can tell that from a correction.
@@ -138,7 +117,7 @@ fn put_tree(manager: Staff<Text>, request: Request, name: Name, form: TreeForm) 
   }
 
   database.write(request, manager, (state, tx) => {
-    if other_spelling(state.trees, name) is some(other) { return conflicts.refuse_name(other) }
+    if spelling.find_twin(state.trees, name) is some(other) { return spelling.refuse(other) }
     reply = Recorded { record: Flat(tree_view(name, tree)), added: not state.trees.has(name) }
     correct(edit state, tx, :tree(name), reply, it => it.trees.put(name, tree))
   })
@@ -207,7 +186,7 @@ fn put_activity(
 ) -> Response {
   work = Disturbance { reach: form.reach, lingers: form.linger_minutes }
   database.write(request, manager, (state, tx) => {
-    if other_spelling(state.activities, name) is some(other) { return conflicts.refuse_name(other) }
+    if spelling.find_twin(state.activities, name) is some(other) { return spelling.refuse(other) }
 
     // Otherwise visits that were booked to watch could turn into ones that sample.
     if state.activities.get(name)?.takes != form.takes and state.is_booked(name) {
@@ -267,7 +246,7 @@ fn put_season(manager: Staff<Text>, request: Request, name: Name, form: SeasonFo
 
   season = Season { from, until }
   database.write(request, manager, (state, tx) => {
-    if other_spelling(state.seasons, name) is some(other) { return conflicts.refuse_name(other) }
+    if spelling.find_twin(state.seasons, name) is some(other) { return spelling.refuse(other) }
     reply = Recorded { record: Flat(season_view(name, season)), added: not state.seasons.has(name) }
     seasons.put(edit state, name, season, clashes.minute_of(tx.now)) catch e { fail explain(e) }
     http.json_of(200, reply)
