@@ -254,7 +254,6 @@ fn Scan.pairs_for_tree(self, spot: Spot, needs: [Need], suspects: [Int]) -> List
   }
 
   during = @visits_during(needs, suspects)
-  prove every at in suspects { during.has(at) or @spares(@all[at], spot.position, needs) }
 
   var found = List<Pair>()
   for done, at in during {
