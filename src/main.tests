@@ -15,8 +15,8 @@ with scenarios
 fn set_up_customer(name: Str) -> Customer {
   manager = log_in("manager")
   put_record(manager, "/crane", crane_parked_at(340))
-  put_record(manager, "/trees/fig", tree_at(10))
-  put_record(manager, "/trees/palm", tree_at(60))
+  put_record(manager, "/trees/fig", tree_at(10, cuttings: 5))
+  put_record(manager, "/trees/palm", tree_at(60, cuttings: 5))
   put_record(manager, "/activities/fog", taking(:samples, reach: 10, lingers: 240))
   put_record(manager, "/activities/cut", taking(:cuttings, reach: 5, lingers: 30))
   put_record(manager, "/seasons/wet", season(tomorrow("00:00"), tomorrow("23:00")))
